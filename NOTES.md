@@ -1,0 +1,32 @@
+# Notes
+
+## Open questions
+The brief leaves these open. Each says what the app does until the owner decides otherwise.
+- **Is a guide tested against every fault, or only those on its subject?** Against every one, as the brief says. So a guide about the screen has to send the heating faults to support, or cure them.
+- **Do pointless questions and look-alike faults stop a guide from being published?** No, they're advice. Only a wrong ending or an unfinished branch does.
+- **May a guide be published while no fault is recorded?** Yes. It gets its cautions as faults are added.
+- **Should a caution name the fault?** It doesn't, since the fault table may hold defects that haven't been announced.
+
+## Rules that always hold
+### Who may see and do what
+| | Follow live guides | See drafts and faults | Write, publish and withdraw guides | Keep faults, symptoms and remedies | Give roles |
+|-|-|-|-|-|-|
+| A customer, signed in or not | yes | | | | |
+| A writer | yes | yes | yes | | |
+| An engineer | yes | yes | | yes | |
+| An admin | yes | yes | yes | yes | yes |
+
+Whoever joins is a customer until an admin gives them a role. A writer can't change a fault to get a guide to pass.
+
+### Guides
+- A guide is published only if every fault that's recorded at that moment reaches its own remedy or a referral to support.
+- A live guide has no unfinished branch, even one that no fault reaches.
+- Customers follow a guide's questions as they were published. Editing its draft changes nothing for them.
+- A customer sees a caution on a live ending exactly while some recorded fault would wrongly reach it.
+- No guide ever stops an engineer from adding or changing a fault.
+- A symptom or a remedy can't be deleted while a fault, a draft or a live guide uses it.
+- Nobody saves over, publishes or deletes a change that they haven't seen.
+
+## Other rules
+- A fault shows each symptom always, sometimes or never. "Sometimes" is walked down both answers, and both have to end well. A new symptom starts as "never" for every fault.
+- A fault that customers can't cure themselves has no remedy. Only a referral is right for it.
