@@ -1,0 +1,17 @@
+// What the engineers record, which guides are built from and tested against.
+
+// A form shows the message that follows each `where`.
+pub type Name = Text
+  where not it.is_blank() and it.char_count() <= 80, "Enter a name of up to 80 characters."
+
+pub type Wording = Text
+  where not it.is_blank() and it.char_count() <= 160, "Enter a question of up to 160 characters."
+
+pub type Note = Text where it.char_count() <= 400, "Keep this to 400 characters."
+
+// Something that a customer can check, and say yes or no to. A writer's question about it starts
+// from `wording` and `hint`.
+pub data Symptom { name: Name, wording: Wording, hint: Note = "" }
+
+// Each map is by id.
+pub data Catalog { symptoms: Map<Text, Symptom> = Map() }

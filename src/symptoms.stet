@@ -1,0 +1,46 @@
+// The things that a customer can check. Engineers keep them.
+import calls { Edit, Seen }
+import server/backend { Tx, User }
+import ../share/catalog { Symptom }
+import ./naming
+import ./state { permit, stamp, State }
+
+// A symptom as someone saw it when they chose to delete it.
+pub data ShownSymptom { key id: Text, symptom: Symptom }
+
+export query list(user: User, db: State) -> List<ShownSymptom> {
+  db.catalog(user).symptoms.map((id, symptom) => ShownSymptom { id, symptom })
+}
+
+export mutation add(user: User, edit db: State, edit tx: Tx, symptom: Symptom) -> Text {
+  permit(tx, :keep_faults)
+  id = tx.new_id()
+  check_name(db, user, id, symptom)
+  db.symptoms.insert(id, stamp(tx, symptom))
+  id
+}
+
+export mutation update(
+  user: User,
+  edit db: State,
+  edit tx: Tx,
+  id: Text,
+  change: Edit<Symptom>,
+) -> Symptom {
+  permit(tx, :keep_faults)
+  symptom = change.over(db.symptom(user, id))
+  check_name(db, user, id, symptom)
+  db.symptoms.put(id, stamp(tx, symptom))
+  symptom
+}
+
+export mutation delete(user: User, edit db: State, edit tx: Tx, seen: Seen<ShownSymptom>) {
+  permit(tx, :keep_faults)
+  id = seen.value.id
+  seen.check_unchanged(ShownSymptom { id, symptom: db.symptom(user, id) })
+  db.symptoms.remove(id)
+}
+
+fn check_name(db: State, user: User, id: Str, symptom: Symptom) {
+  naming.check_is_free(symptom.name, id, db.catalog(user).symptoms, other => other.name)
+}
