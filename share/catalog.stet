@@ -9,9 +9,19 @@ pub type Wording = Text
 
 pub type Note = Text where it.char_count() <= 400, "Keep this to 400 characters."
 
+pub type Instructions = Text
+  where not it.is_blank() and it.char_count() <= 2_000, "Enter steps of up to 2,000 characters."
+
 // Something that a customer can check, and say yes or no to. A writer's question about it starts
 // from `wording` and `hint`.
 pub data Symptom { name: Name, wording: Wording, hint: Note = "" }
 
+// `instructions` has a step on each line.
+pub data Remedy { name: Name, instructions: Instructions }
+
+pub fn Remedy.steps(self) -> List<Text> {
+  @instructions.lines().filter(line => not line.is_blank()).map(line => Text(line.trim()))
+}
+
 // Each map is by id.
-pub data Catalog { symptoms: Map<Text, Symptom> = Map() }
+pub data Catalog { symptoms: Map<Text, Symptom> = Map(), remedies: Map<Text, Remedy> = Map() }

@@ -7,6 +7,7 @@
 
 .two-lines { display: grid; gap: 0.125rem; padding-block: 0.375rem }
 .two-lines small { color: var(--muted-foreground) }
+td .steps { margin: 0.375rem 0; padding-inline-start: 1.25rem }
 
 .sign-in { width: 100%; max-width: 24rem; margin-inline: auto }
 .signed-out { visibility: hidden }

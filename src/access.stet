@@ -44,10 +44,15 @@ fn check_is_colleague(user: User) {
 
 pub fn State.catalog(self, user: User) -> Catalog {
   check_is_colleague(user)
-  Catalog { symptoms: unstamped(@symptoms) }
+  Catalog { symptoms: unstamped(@symptoms), remedies: unstamped(@remedies) }
 }
 
 pub fn State.symptom(self, user: User, id: Str) -> Symptom {
   check_is_colleague(user)
   @symptoms.get(id)?.value else fail calls.not_found("That symptom has been deleted.")
+}
+
+pub fn State.remedy(self, user: User, id: Str) -> Remedy {
+  check_is_colleague(user)
+  @remedies.get(id)?.value else fail calls.not_found("That remedy has been deleted.")
 }

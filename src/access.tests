@@ -32,9 +32,9 @@ test "only an admin can tell what a member's email address is" with scenarios {
 
 // Each role is refused everything but what follows `except`, so a route that's added later is too.
 const for_everyone = "/_calls/account/* /_calls/reset/* /_calls/session /_calls/sign_out"
-const for_colleagues = "{for_everyone} /_calls/symptoms/list"
+const for_colleagues = "{for_everyone} /_calls/symptoms/list /_calls/remedies/list"
 const for_writers = for_colleagues
-const for_engineers = "{for_colleagues} /_calls/symptoms/*"
+const for_engineers = "{for_colleagues} /_calls/symptoms/* /_calls/remedies/*"
 
 // This is called for each of two customers, on one server.
 fn set_up_users(name: Str) -> Customer {
@@ -46,7 +46,7 @@ fn set_up_users(name: Str) -> Customer {
   Customer {
     people: [copy customer],
     staff: [copy admin, copy writer, copy engineer],
-    staff_only: ["/_calls/people/*", "/_calls/symptoms/*"],
+    staff_only: ["/_calls/people/*", "/_calls/symptoms/*", "/_calls/remedies/*"],
     refused: [
       (signed_out, "/_calls/account/my_permissions"),
       (customer, "/_calls/* except {for_everyone}"),

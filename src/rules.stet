@@ -9,7 +9,7 @@ pub State is saved_state.Stored {
 
   fn rules(before: State, after: State, edit tx: saved_state.Tx) {
     // A new table won't compile until it's listed here.
-    State { names, symptoms } = after
+    State { names, symptoms, remedies } = after
 
     only_own_name = names.all_changes(before.names, (member_id, _, _) => member_id == tx.user_id)
     tx.guard_rule(
@@ -18,6 +18,7 @@ pub State is saved_state.Stored {
     )
 
     is_catalog_unchanged = symptoms.all_changes(before.symptoms, (_, _, _) => false)
+      and remedies.all_changes(before.remedies, (_, _, _) => false)
     kept_catalog = tx.keeps_rule(
       "only an engineer changes the faults, symptoms and remedies",
       is_catalog_unchanged or is_allowed(tx.role, :keep_faults),

@@ -8,7 +8,7 @@ import server/backend { User }
 import server/members
 import server/saved_state
 import server/store
-import ../share/catalog { Catalog, Symptom }
+import ../share/catalog { Catalog, Remedy, Symptom }
 import ../share/permissions { Permission }
 import ./roles { Role }
 
@@ -31,6 +31,7 @@ pub type State {
   // By user id. Show these to others, and not email addresses.
   pub names: store.Table<Text, UserName> = store.Table(),
   pub symptoms: store.Table<Text, Stamped<Symptom>> = store.Table(),
+  pub remedies: store.Table<Text, Stamped<Remedy>> = store.Table(),
 }
 
 pub State is store.Tables

@@ -2,6 +2,7 @@
 // would notice if a rule were weakened or removed.
 
 const blank_screen = Symptom { name: "Blank screen", wording: "Is the screen blank?" }
+const batteries = Remedy { name: "New batteries", instructions: "Put them in." }
 
 fn stamped<T>(take value: T) -> Stamped<T> { Stamped { value, by_id: "ann", at: Moment.epoch() } }
 
@@ -28,4 +29,5 @@ test "only an admin can set someone else's name" (role: Role) {
 test "only an engineer changes the faults, symptoms and remedies" (role: Role) {
   is_engineer = role is :engineer | :admin
   expect can(role, db => db.symptoms.put("new", stamped(blank_screen))) == is_engineer
+  expect can(role, db => db.remedies.put("new", stamped(batteries))) == is_engineer
 }

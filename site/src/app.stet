@@ -5,6 +5,7 @@ import ./layout { Narrow }
 import ./account_screen
 import ./help_screen
 import ./people_screen
+import ./remedies_screen
 import ./reset_screens
 import ./sign_in { SignInForm }
 import ./symptoms_screen

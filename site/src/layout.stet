@@ -61,6 +61,9 @@ view WorkshopLinks() {
     <a href="/symptoms" aria-current={if @section == "symptoms" { "page" }}>
       <Icon name={icons.eye}/>"Symptoms"
     </a>
+    <a href="/remedies" aria-current={if @section == "remedies" { "page" }}>
+      <Icon name={icons.wrench}/>"Remedies"
+    </a>
     <a href="/" aria-current={if @section == "" or @section == "help" { "page" }}>
       <Icon name={icons.life_buoy}/>"Help site"
     </a>

@@ -8,7 +8,8 @@ import widgets/dialog
 import ../../share/catalog { Symptom }
 import ../../src/account
 import ../../src/symptoms { ShownSymptom }
-import ./layout { Field, IconButton, LongField, SaveOrCancel, Shell }
+import ./layout { Field, LongField, SaveOrCancel, Shell }
+import ./row_actions { RowActions }
 
 data Row { id: Text, name: Text, wording: Text, hint: Text }
 
@@ -66,18 +67,12 @@ fn row_for(shown: ShownSymptom) -> Row {
 
 view Actions(shown: ShownSymptom) {
   live decision = calls.deciding_on(shown)
-  live name = shown.symptom.name
   var is_editing = false
 
-  <IconButton icon={icons.pencil} label="Edit {@name}" on.click={@is_editing = true}/>
-  <IconButton
-    icon={icons.trash_2}
-    label="Delete {@name}"
-    on.click={
-      if await dialog.confirm("Delete “{@name}”?", accept: "Delete", is_destructive: true) {
-        await Server.symptoms.delete(@decision.seen)
-      }
-    }
+  <RowActions
+    name={shown.symptom.name}
+    on.change={@is_editing = true}
+    on.delete={await Server.symptoms.delete(@decision.seen)}
   />
   if @is_editing {
     <SymptomForm saved={shown} on.close={@is_editing = false}/>
