@@ -29,6 +29,7 @@ Whoever joins is a customer until an admin gives them a role. A writer can't cha
 
 ## Other rules
 - A fault shows each symptom always, sometimes or never. "Sometimes" is walked down both answers, and both have to end well. A new symptom starts as "never" for every fault.
+- A fault needs at least one symptom.
 - A fault that customers can't cure themselves has no remedy. Only a referral is right for it.
 - Two symptoms, two remedies or two faults can't share a name.
 - An edit to a remedy shows in live guides at once. An edit to a symptom doesn't, since each guide has its own wording.

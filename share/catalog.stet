@@ -1,4 +1,5 @@
 // What the engineers record, which guides are built from and tested against.
+import ./fault { Fault }
 
 // A form shows the message that follows each `where`.
 pub type Name = Text
@@ -24,4 +25,30 @@ pub fn Remedy.steps(self) -> List<Text> {
 }
 
 // Each map is by id.
-pub data Catalog { symptoms: Map<Text, Symptom> = Map(), remedies: Map<Text, Remedy> = Map() }
+pub data Catalog {
+  symptoms: Map<Text, Symptom> = Map(),
+  remedies: Map<Text, Remedy> = Map(),
+  faults: Map<Text, Fault> = Map(),
+}
+
+// A screen can hold an id for a moment after its row has gone, so these don't panic.
+pub fn Catalog.symptom_name(self, id: Str) -> Text {
+  @symptoms.get(id)?.name else "A deleted symptom"
+}
+
+pub fn Catalog.remedy_name(self, id: Str) -> Text {
+  @remedies.get(id)?.name else "A deleted remedy"
+}
+
+pub fn Catalog.cure_for(self, fault: Fault) -> Text {
+  if fault.remedy_id is some(id) { @remedy_name(id) } else { "Refer to support" }
+}
+
+// These are in the order of their names, for people to choose from.
+pub fn Catalog.symptom_ids(self) -> List<Text> {
+  @symptoms.keys().sorted_by(id => @symptom_name(id).lower_ascii())
+}
+
+pub fn Catalog.remedy_ids(self) -> List<Text> {
+  @remedies.keys().sorted_by(id => @remedy_name(id).lower_ascii())
+}

@@ -9,6 +9,10 @@
 .two-lines small { color: var(--muted-foreground) }
 td .steps { margin: 0.375rem 0; padding-inline-start: 1.25rem }
 
+.back { display: inline-flex; align-items: center; gap: 0.25rem; width: fit-content; font-size: 0.875rem; text-decoration: none }
+.badges { display: flex; flex-wrap: wrap; gap: 0.25rem; padding-block: 0.25rem }
+.badge.sometimes { background: none; outline: 1px dashed var(--input); outline-offset: -1px }
+
 .sign-in { width: 100%; max-width: 24rem; margin-inline: auto }
 .signed-out { visibility: hidden }
 .sign-in-again { width: 26rem; border: 0; background: none; box-shadow: none }

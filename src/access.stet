@@ -44,7 +44,11 @@ fn check_is_colleague(user: User) {
 
 pub fn State.catalog(self, user: User) -> Catalog {
   check_is_colleague(user)
-  Catalog { symptoms: unstamped(@symptoms), remedies: unstamped(@remedies) }
+  Catalog {
+    symptoms: unstamped(@symptoms),
+    remedies: unstamped(@remedies),
+    faults: unstamped(@faults),
+  }
 }
 
 pub fn State.symptom(self, user: User, id: Str) -> Symptom {
@@ -55,4 +59,15 @@ pub fn State.symptom(self, user: User, id: Str) -> Symptom {
 pub fn State.remedy(self, user: User, id: Str) -> Remedy {
   check_is_colleague(user)
   @remedies.get(id)?.value else fail calls.not_found("That remedy has been deleted.")
+}
+
+pub fn State.fault(self, user: User, id: Str) -> Stamped<Fault> {
+  check_is_colleague(user)
+  @faults.get(id) else fail calls.not_found("That fault has been deleted.")
+}
+
+// The names of whatever refers to this symptom or remedy.
+pub fn State.users_of(self, user: User, id: Str) -> List<Text> {
+  check_is_colleague(user)
+  @user_names(id)
 }

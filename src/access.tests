@@ -32,9 +32,12 @@ test "only an admin can tell what a member's email address is" with scenarios {
 
 // Each role is refused everything but what follows `except`, so a route that's added later is too.
 const for_everyone = "/_calls/account/* /_calls/reset/* /_calls/session /_calls/sign_out"
-const for_colleagues = "{for_everyone} /_calls/symptoms/list /_calls/remedies/list"
+const for_colleagues = """
+  {for_everyone} /_calls/symptoms/list /_calls/remedies/list /_calls/faults/whole_catalog
+  /_calls/faults/one
+  """
 const for_writers = for_colleagues
-const for_engineers = "{for_colleagues} /_calls/symptoms/* /_calls/remedies/*"
+const for_engineers = "{for_colleagues} /_calls/symptoms/* /_calls/remedies/* /_calls/faults/*"
 
 // This is called for each of two customers, on one server.
 fn set_up_users(name: Str) -> Customer {
@@ -46,7 +49,9 @@ fn set_up_users(name: Str) -> Customer {
   Customer {
     people: [copy customer],
     staff: [copy admin, copy writer, copy engineer],
-    staff_only: ["/_calls/people/*", "/_calls/symptoms/*", "/_calls/remedies/*"],
+    staff_only: [
+      "/_calls/people/*", "/_calls/symptoms/*", "/_calls/remedies/*", "/_calls/faults/*",
+    ],
     refused: [
       (signed_out, "/_calls/account/my_permissions"),
       (customer, "/_calls/* except {for_everyone}"),

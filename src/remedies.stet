@@ -3,6 +3,7 @@ import calls { Edit, Seen }
 import server/backend { Tx, User }
 import ../share/catalog { Remedy }
 import ./naming
+import ./references
 import ./state { permit, stamp, State }
 
 // A remedy as someone saw it when they chose to delete it.
@@ -39,6 +40,7 @@ export mutation delete(user: User, edit db: State, edit tx: Tx, seen: Seen<Shown
   permit(tx, :keep_faults)
   id = seen.value.id
   seen.check_unchanged(ShownRemedy { id, remedy: db.remedy(user, id) })
+  references.check_is_unused(db.users_of(user, id))
   db.remedies.remove(id)
 }
 

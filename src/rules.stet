@@ -9,7 +9,7 @@ pub State is saved_state.Stored {
 
   fn rules(before: State, after: State, edit tx: saved_state.Tx) {
     // A new table won't compile until it's listed here.
-    State { names, symptoms, remedies } = after
+    State { names, symptoms, remedies, faults } = after
 
     only_own_name = names.all_changes(before.names, (member_id, _, _) => member_id == tx.user_id)
     tx.guard_rule(
@@ -19,10 +19,49 @@ pub State is saved_state.Stored {
 
     is_catalog_unchanged = symptoms.all_changes(before.symptoms, (_, _, _) => false)
       and remedies.all_changes(before.remedies, (_, _, _) => false)
+      and faults.all_changes(before.faults, (_, _, _) => false)
     kept_catalog = tx.keeps_rule(
       "only an engineer changes the faults, symptoms and remedies",
       is_catalog_unchanged or is_allowed(tx.role, :keep_faults),
     )
     proved require kept_catalog
   }
+
+  // A reference takes two rules, since it can be broken at either end. These are checked on every
+  // change, and aren't proved.
+  fn invariants(before: State, after: State, edit checks: saved_state.Checks) {
+    State { symptoms, remedies, faults, .. } = after
+
+    faults_refer_well = faults.all_new_values(
+      before.faults,
+      row => row.value,
+      fault => after.has_all(fault.symptom_ids(), fault.remedy_ids()),
+    )
+    checks.guard_rule("a fault's symptoms and remedy exist", faults_refer_well)
+
+    only_unused_go = symptoms.all_changes(
+      before.symptoms,
+      (id, _, _) => symptoms.has(id) or after.user_names(id).is_empty(),
+    )
+      and remedies.all_changes(
+        before.remedies,
+        (id, _, _) => remedies.has(id) or after.user_names(id).is_empty(),
+      )
+    checks.guard_rule("a symptom or a remedy isn't deleted while it's used", only_unused_go)
+  }
+}
+
+fn State.has_all(self, symptom_ids: [Text], remedy_ids: [Text]) -> Bool {
+  symptom_ids.all(id => @symptoms.has(id)) and remedy_ids.all(id => @remedies.has(id))
+}
+
+// No symptom has the same id as a remedy, so this serves for both.
+fn State.user_names(self, id: Str) -> List<Text> {
+  var names = List<Text>()
+  for row in @faults.all() {
+    fault = row.value().value
+    if fault.symptom_ids().has(id) or fault.remedy_id == id { names.push(fault.name) }
+  }
+
+  names
 }

@@ -9,6 +9,7 @@ import server/members
 import server/saved_state
 import server/store
 import ../share/catalog { Catalog, Remedy, Symptom }
+import ../share/fault { Fault }
 import ../share/permissions { Permission }
 import ./roles { Role }
 
@@ -32,9 +33,15 @@ pub type State {
   pub names: store.Table<Text, UserName> = store.Table(),
   pub symptoms: store.Table<Text, Stamped<Symptom>> = store.Table(),
   pub remedies: store.Table<Text, Stamped<Remedy>> = store.Table(),
+
+  // This is private, since it may hold defects that haven't been announced.
+  faults: store.Table<Text, Stamped<Fault>> = store.Table(),
 }
 
 pub State is store.Tables
+
+pub fn State.put_fault(edit self, id: Str, take fault: Stamped<Fault>) { @faults.put(id, fault) }
+pub fn State.remove_fault(edit self, id: Str) { @faults.remove(id) }
 
 pub const database = saved_state.Database<State>.new()
 

@@ -3,12 +3,15 @@
 
 const blank_screen = Symptom { name: "Blank screen", wording: "Is the screen blank?" }
 const batteries = Remedy { name: "New batteries", instructions: "Put them in." }
+const flat = Fault { name: "Flat batteries", remedy_id: "batteries", always: ["blank"] }
 
 fn stamped<T>(take value: T) -> Stamped<T> { Stamped { value, by_id: "ann", at: Moment.epoch() } }
 
 fn workshop() -> State {
   var db = State {}
   db.symptoms.insert("blank", stamped(blank_screen))
+  db.remedies.insert("batteries", stamped(batteries))
+  db.faults.insert("flat", stamped(flat))
   db
 }
 
@@ -30,4 +33,13 @@ test "only an engineer changes the faults, symptoms and remedies" (role: Role) {
   is_engineer = role is :engineer | :admin
   expect can(role, db => db.symptoms.put("new", stamped(blank_screen))) == is_engineer
   expect can(role, db => db.remedies.put("new", stamped(batteries))) == is_engineer
+  expect can(role, db => db.faults.remove("flat")) == is_engineer
+}
+
+test "a fault never refers to a symptom or a remedy that isn't there" {
+  expect can(:admin, db => db.faults.put("new", stamped(flat)))
+  expect not can(:admin, db => db.faults.put("new", stamped(Fault { ..flat, sometimes: ["gone"] })))
+  expect not can(:admin, db => db.faults.put("new", stamped(Fault { ..flat, remedy_id: "gone" })))
+  expect not can(:admin, db => db.symptoms.remove("blank"))
+  expect not can(:admin, db => db.remedies.remove("batteries"))
 }

@@ -3,6 +3,7 @@ import calls { Edit, Seen }
 import server/backend { Tx, User }
 import ../share/catalog { Symptom }
 import ./naming
+import ./references
 import ./state { permit, stamp, State }
 
 // A symptom as someone saw it when they chose to delete it.
@@ -38,6 +39,7 @@ export mutation delete(user: User, edit db: State, edit tx: Tx, seen: Seen<Shown
   permit(tx, :keep_faults)
   id = seen.value.id
   seen.check_unchanged(ShownSymptom { id, symptom: db.symptom(user, id) })
+  references.check_is_unused(db.users_of(user, id))
   db.symptoms.remove(id)
 }
 

@@ -3,6 +3,8 @@ import calls { CallError }
 import site
 import ./layout { Narrow }
 import ./account_screen
+import ./fault_editor
+import ./faults_screen
 import ./help_screen
 import ./people_screen
 import ./remedies_screen

@@ -58,6 +58,9 @@ view WorkshopLinks() {
   live section = router.segments().first() else ""
 
   <nav aria-label="Workshop">
+    <a href="/faults" aria-current={if @section == "faults" or @section == "new-fault" { "page" }}>
+      <Icon name={icons.zap}/>"Faults"
+    </a>
     <a href="/symptoms" aria-current={if @section == "symptoms" { "page" }}>
       <Icon name={icons.eye}/>"Symptoms"
     </a>
@@ -86,6 +89,10 @@ view AccountMenu(me: Me) {
   </div>
 }
 
+pub view BackLink(children: view(), ...a) {
+  <a class="back" ...><Icon name={icons.arrow_left}/>children()</a>
+}
+
 // An input and its label. If what's typed is refused, Stet puts the reason after the label, inside
 // the div.
 pub view Field(label: Str, ...input) {<div><label>{label} <input .../></label></div>}
@@ -94,7 +101,7 @@ pub view LongField(label: Str, ...textarea) {
   <div><label>{label} <textarea ...></textarea></label></div>
 }
 
-// The end of a form that's in a dialog.
+// The end of a form.
 pub view SaveOrCancel(save: Str = "Save", on.cancel) {
   <footer>
     <button type="button" on.click={on.cancel()}>"Cancel"</button>

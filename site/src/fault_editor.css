@@ -1,0 +1,8 @@
+.fault-form { display: grid; grid-template-columns: minmax(0, 1fr) 22rem; gap: 1.5rem; align-items: start; max-width: none }
+.fault-form > aside { position: sticky; top: 5rem }
+.symptom-choices .always[aria-pressed=true] { background: var(--primary); color: var(--primary-foreground) }
+.symptom-choices .sometimes[aria-pressed=true] { background: var(--selected); color: var(--primary-text) }
+
+@media (width < 56rem) {
+  .fault-form { grid-template-columns: minmax(0, 1fr) }
+}

@@ -1,0 +1,67 @@
+// The engineers' table of faults.
+import fields
+import icons { Icon }
+import extra/data_table { column, DataTable }
+import ../../share/catalog { Catalog }
+import ../../share/fault { Fault }
+import ../../src/account
+import ../../src/faults
+import ./layout { Shell }
+
+// `symptoms` is only for the search, since its cell draws them as badges.
+data Row { id: Text, name: Text, symptoms: Text, remedy: Text }
+
+Row is fields.Fields
+
+view FaultsScreen() at "/faults" in Shell {
+  live known = await Server.faults.whole_catalog()
+  live permissions = await Server.account.my_permissions()
+  live columns = [
+    column("name", "Fault", cell_class: "wrap"),
+    column("symptoms", "Symptoms", sortable: false, cell_class: "wrap"),
+    column("remedy", "Remedy", filter: true, cell_class: "wrap"),
+  ]
+  live rows = @known.faults.map((id, fault) => row_for(@known, id, fault))
+  live table = data_table.table(@rows, row => row.id, @columns, default_sort: "name")
+
+  <title>"Faults"</title>
+  <main class="flow">
+    <header>
+      <hgroup>
+        <h1>"Faults"</h1>
+        <p>"Everything that's known to go wrong. Every guide is tested against all of these."</p>
+      </hgroup>
+      if @permissions.has(:keep_faults) {
+        <a class="button primary" href="/new-fault"><Icon name={icons.plus}/>"Record a fault"</a>
+      }
+    </header>
+    <DataTable table={@table} label="Faults" empty="No faults have been recorded yet.">
+      view cell(row, field) {
+        fault = @known.faults.get(row.id) else return
+        match field {
+          "name" => <a class="row-link" href="/faults/{row.id}">{row.name}</a>
+          "symptoms" => <SymptomBadges known={@known} fault={fault}/>
+          else => "{@table.cell_text(row, field)}"
+        }
+      }
+    </DataTable>
+  </main>
+}
+
+fn row_for(known: Catalog, id: Str, fault: Fault) -> Row {
+  Row {
+    id,
+    name: fault.name,
+    symptoms: fault.symptom_ids().map(it => known.symptom_name(it)).join(", "),
+    remedy: known.cure_for(fault),
+  }
+}
+
+pub view SymptomBadges(known: Catalog, fault: Fault) {
+  <div class="badges">
+    for id in fault.always { <span class="badge">{known.symptom_name(id)}</span> }
+    for id in fault.sometimes {
+      <span class="badge sometimes">"{known.symptom_name(id)} (sometimes)"</span>
+    }
+  </div>
+}

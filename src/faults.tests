@@ -1,0 +1,108 @@
+import test_tabs { css }
+import server/scenarios
+import ./main { play }
+import ./team { engineer, stock, writer }
+
+test "the table shows each fault's symptoms and remedy" with scenarios, test_tabs {
+  play(() => {
+    _ = stock(engineer())
+    tab = writer().open_tab("/faults")
+    expect tab.texts(css("tbody .row-link")) == ["Flat batteries", "Tripped breaker", "Wrong mode"]
+    expect tab.texts(css("tbody .badge")) == [
+      "Blank screen",
+      "Battery icon",
+      "No heat (sometimes)",
+      "Blank screen",
+      "No heat",
+      "No heat",
+    ]
+    expect tab.texts(css("tbody td:last-child"))
+      == ["New batteries", "Reset the breaker", "Switch to Heat"]
+  })
+}
+
+test "an engineer records a fault, changes it and deletes it" with scenarios, test_tabs {
+  play(() => {
+    eric = engineer()
+    _ = stock(eric)
+    tab = eric.open_tab("/new-fault")
+    tab.type("Name", "Burnt relay")
+    tab.click("Save fault")
+    expect tab.is_visible("Choose at least one symptom that this fault shows.")
+    tab.click("No heat: Always")
+    tab.click("Blank screen: Sometimes")
+    tab.click("Save fault")
+    expect tab.texts(css("tbody tr:first-child .badge")) == ["No heat", "Blank screen (sometimes)"]
+    expect tab.texts(css("tbody td:last-child"))[0] == "Refer to support"
+
+    tab.click("Burnt relay")
+    tab.click("No heat: Never")
+    tab.click("Blank screen: Always")
+    tab.click("Save fault")
+    expect tab.texts(css("tbody tr:first-child .badge")) == ["Blank screen"]
+
+    tab.click("Burnt relay")
+    tab.click("Delete fault")
+    tab.click("Delete")
+    expect tab.address() == "/faults" and tab.count(css("tbody .row-link")) == 3
+  })
+}
+
+test "a writer can't change a fault, by the page or without it" with scenarios, test_tabs {
+  play(() => {
+    (ids, wendy) = (stock(engineer()), writer())
+    tab = wendy.open_tab("/faults/{ids.flat}")
+    expect tab.is_disabled("No heat: Always") and not tab.is_visible("Save fault")
+    shown = wendy.send(Server.faults.one(ids.flat)).shown
+    change = Edit.of(shown.fault, Fault { ..shown.fault, remedy_id: none })
+    expect wendy.send(Server.faults.update(ids.flat, change)) fails e and e.kind is :forbidden
+    expect wendy.send(Server.faults.delete(Seen.of(shown))) fails e and e.kind is :forbidden
+  })
+}
+
+test "one engineer doesn't save over another's change" with scenarios {
+  play(() => {
+    (eric, eva) = (engineer(), engineer("eva"))
+    id = stock(eric).flat
+    shown = eric.send(Server.faults.one(id)).shown
+    _ = eva.send(Server.faults.update(id, Edit.of(shown.fault, Fault {
+      ..shown.fault,
+      note: "AA",
+    })))
+
+    expect eric.send(Server.faults.update(id, Edit.of(shown.fault, shown.fault))) fails _
+    expect eric.send(Server.faults.delete(Seen.of(shown))) fails _
+    now_saved = eric.send(Server.faults.one(id))
+    expect now_saved.shown.fault.note == "AA" and now_saved.changed_by == "eva"
+  })
+}
+
+test "a fault lists each symptom once, and can't use what isn't there" with scenarios {
+  play(() => {
+    eric = engineer()
+    ids = stock(eric)
+    fault = Fault { name: "Odd", always: [ids.blank, ids.blank], sometimes: [ids.blank] }
+    expect eric.send(Server.faults.add(Fault { ..fault, sometimes: ["gone"] })) fails e
+      and e.message.contains("deleted a symptom")
+    expect eric.send(Server.faults.add(Fault { ..fault, remedy_id: "gone" })) fails e
+      and e.message.contains("deleted a remedy")
+    id = eric.send(Server.faults.add(fault))
+    expect eric.send(Server.faults.one(id)).shown.fault
+      == Fault { name: "Odd", always: [ids.blank] }
+  })
+}
+
+test "a symptom or a remedy that a fault uses can't be deleted" with scenarios, test_tabs {
+  play(() => {
+    eric = engineer()
+    _ = stock(eric)
+    tab = eric.open_tab("/symptoms")
+    tab.click("Delete Blank screen")
+    tab.click("Delete")
+    expect tab.is_visible("That can't be deleted, since it's used by “Flat batteries” and 1 more.")
+    tab.click("Remedies")
+    tab.click("Delete Switch to Heat")
+    tab.click("Delete")
+    expect tab.is_visible("That can't be deleted, since it's used by “Wrong mode”.")
+  })
+}
