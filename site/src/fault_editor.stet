@@ -67,7 +67,7 @@ view DeleteButton(shown: ShownFault) {
 }
 
 view FaultForm(known: Catalog, saved: ShownFault?, may_edit: Bool) {
-  var draft = Draft.of(saved?.fault)
+  var draft = Draft.of(copy saved?.fault)
 
   <form
     class="fault-form"

@@ -1,0 +1,53 @@
+// Walks a fault through a guide. This decides what may be published, and where customers are
+// cautioned. promises.stet proves what that means for a customer.
+import ./fault { Fault }
+import ./tree { Answer, Ending, Step }
+
+// Whether a customer who has the fault could give this answer about the symptom.
+pub fn may_answer(fault: Fault, symptom_id: Str, answer: Answer) -> Bool {
+  match fault.frequency(symptom_id) {
+    :always => answer is :yes
+    :sometimes => true
+    :never_shown => answer is :no
+  }
+}
+
+pub fn suits(ending: Ending, fault: Fault) -> Bool {
+  match ending {
+    :remedy(id) => fault.remedy_id == id
+    :referral => true
+    :unfinished => false
+  }
+}
+
+// Whether every ending that the fault can reach suits it.
+pub fn passes(step: Step, fault: Fault) -> Bool {
+  match step {
+    :end(ending) => suits(ending, fault)
+    :ask(question, yes, no) => {
+      (not may_answer(fault, question.symptom_id, :yes) or passes(yes, fault))
+        and (not may_answer(fault, question.symptom_id, :no) or passes(no, fault))
+    }
+  }
+}
+
+pub fn can_publish(root: Step, faults: [Fault]) -> Bool {
+  root.is_finished() and faults.all(fault => passes(root, fault))
+}
+
+// Whether a customer who has the fault could give all of these answers.
+pub fn reaches(step: Step, path: [Answer], fault: Fault) -> Bool {
+  [answer, ..] = path else return true
+  :ask(question, yes, no) = step else return false
+  may_answer(fault, question.symptom_id, answer)
+    and if answer is :yes { reaches(yes, path[1..], fault) } else { reaches(no, path[1..], fault) }
+}
+
+// Whether the path leads to an ending that the fault would wrongly reach.
+pub fn misleads(root: Step, path: [Answer], fault: Fault) -> Bool {
+  root.at(path) is some(:end(ending)) and not suits(ending, fault) and reaches(root, path, fault)
+}
+
+pub fn needs_caution(root: Step, path: [Answer], faults: [Fault]) -> Bool {
+  faults.any(fault => misleads(root, path, fault))
+}

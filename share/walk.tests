@@ -1,0 +1,35 @@
+import ./examples { ask, cure, flat, good_guide, support, tripped, unfinished, wrong_mode }
+
+test "a guide that takes each fault to its remedy can be published" {
+  expect can_publish(good_guide(), [flat, tripped, wrong_mode])
+}
+
+test "a referral suits any fault, and is all that suits one with no remedy" {
+  burnt = Fault { name: "burnt", always: ["cold"] }
+  expect can_publish(support, [flat, tripped, burnt])
+  expect not can_publish(good_guide(), [flat, tripped, burnt])
+}
+
+test "one wrong ending is enough to stop a guide" {
+  expect not can_publish(ask("blank", cure("batteries"), cure("heat")), [flat, tripped, wrong_mode])
+}
+
+test "a symptom that only shows sometimes has to end well both ways" {
+  expect not passes(ask("cold", cure("batteries"), cure("heat")), flat)
+  expect not passes(ask("cold", cure("heat"), cure("batteries")), flat)
+  expect passes(ask("cold", support, cure("batteries")), flat)
+}
+
+test "an unfinished branch stops a guide, even if no fault reaches it" {
+  expect not can_publish(ask("cold", support, unfinished), [wrong_mode])
+  expect not can_publish(unfinished, [])
+}
+
+test "a new fault puts a caution on just the endings that it wrongly reaches" {
+  loose = Fault { name: "loose", remedy_id: "batteries", always: ["blank"], sometimes: ["icon"] }
+  faults = [flat, tripped, wrong_mode, loose]
+  expect needs_caution(good_guide(), [:yes, :no], faults)
+  expect not needs_caution(good_guide(), [:yes, :yes], faults)
+  expect not needs_caution(good_guide(), [:no], faults)
+  expect not needs_caution(good_guide(), [:yes], faults)
+}
