@@ -25,3 +25,53 @@ pub fn Step.is_finished(self) -> Bool {
     :end(ending) => ending is not :unfinished
   }
 }
+
+pub data Turn { question: Question, answer: Answer }
+
+// A step, with the questions and answers that lead to it. That's all that an edit of it depends on,
+// so writers who work on different branches don't get in each other's way.
+pub data Place { trail: List<Turn>, step: Step }
+
+pub fn Place.path(self) -> List<Answer> { @trail.map(turn => turn.answer) }
+
+pub fn Step.place(self, path: [Answer]) -> Place? {
+  [answer, ..] = path else return Place { trail: [], step: self }
+  :ask(question, yes, no) = self else return none
+  var found = try if answer is :yes { yes.place(path[1..]) } else { no.place(path[1..]) }
+  found.trail.insert(0, Turn { question, answer })
+  found
+}
+
+// Changes nothing if the path runs past an ending.
+pub fn Step.replaced(self, path: [Answer], new_step: Step) -> Step {
+  [answer, ..] = path else return copy new_step
+  :ask(question, yes, no) = self else return copy self
+  match answer {
+    :yes => :ask(question, yes.replaced(path[1..], new_step), no)
+    :no => :ask(question, yes, no.replaced(path[1..], new_step))
+  }
+}
+
+pub fn Step.questions(self) -> List<Question> {
+  :ask(question, yes, no) = self else return []
+  var all: List<Question> = [question]
+  all + yes.questions() + no.questions()
+}
+
+pub fn Step.symptom_ids(self) -> List<Text> { @questions().map(question => question.symptom_id) }
+
+pub fn Step.remedy_ids(self) -> List<Text> {
+  match self {
+    :ask(_, yes, no) => yes.remedy_ids() + no.remedy_ids()
+    :end(:remedy(id)) => [id]
+    :end(_) => []
+  }
+}
+
+pub fn Step.refers_to(self, id: Str) -> Bool { @symptom_ids().has(id) or @remedy_ids().has(id) }
+
+// The most questions that one customer can be asked.
+pub fn Step.depth(self) -> Int {
+  :ask(_, yes, no) = self else return 0
+  1 + max(yes.depth(), no.depth())
+}

@@ -66,6 +66,11 @@ pub fn State.fault(self, user: User, id: Str) -> Stamped<Fault> {
   @faults.get(id) else fail calls.not_found("That fault has been deleted.")
 }
 
+pub fn State.draft(self, user: User, id: Str) -> Stamped<Guide> {
+  check_is_colleague(user)
+  @drafts.get(id) else fail calls.not_found("That guide has been deleted.")
+}
+
 // The names of whatever refers to this symptom or remedy.
 pub fn State.users_of(self, user: User, id: Str) -> List<Text> {
   check_is_colleague(user)

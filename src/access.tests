@@ -1,9 +1,11 @@
 import server/access_test { Customer }
 import server/scenarios { anonymous }
 import server/two_worlds
+import ../share/examples { support }
 import ./account { joined, signed_in }
 import ./main { play }
 import ./people { invited }
+import ./team { new_guide }
 
 // This fails if a user can see or change what's another's, or use what isn't for their role. It
 // finds each export by itself.
@@ -34,9 +36,9 @@ test "only an admin can tell what a member's email address is" with scenarios {
 const for_everyone = "/_calls/account/* /_calls/reset/* /_calls/session /_calls/sign_out"
 const for_colleagues = """
   {for_everyone} /_calls/symptoms/list /_calls/remedies/list /_calls/faults/whole_catalog
-  /_calls/faults/one
+  /_calls/faults/one /_calls/guides/one
   """
-const for_writers = for_colleagues
+const for_writers = "{for_colleagues} /_calls/drafts/* /_calls/guides/*"
 const for_engineers = "{for_colleagues} /_calls/symptoms/* /_calls/remedies/* /_calls/faults/*"
 
 // This is called for each of two customers, on one server.
@@ -46,12 +48,13 @@ fn set_up_users(name: Str) -> Customer {
   (writer, _) = invited("writer-{name}", :writer)
   (engineer, _) = invited("engineer-{name}", :engineer)
   (leaver, leaver_id) = invited("left-{name}", :engineer)
+  _ = new_guide(writer, support, title: "Guide of {name}")
   Customer {
     people: [copy customer],
     staff: [copy admin, copy writer, copy engineer],
-    staff_only: [
-      "/_calls/people/*", "/_calls/symptoms/*", "/_calls/remedies/*", "/_calls/faults/*",
-    ],
+    staff_only: ["people", "symptoms", "remedies", "faults", "drafts", "guides"].map(
+      it => "/_calls/{it}/*"
+    ),
     refused: [
       (signed_out, "/_calls/account/my_permissions"),
       (customer, "/_calls/* except {for_everyone}"),

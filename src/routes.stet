@@ -3,7 +3,9 @@ import server/backend
 import server/http
 import ./account
 import ./account_mail
+import ./drafts
 import ./faults
+import ./guides
 import ./people
 import ./remedies
 import ./reset
@@ -20,7 +22,9 @@ pub fn config() -> http.Config {
 // A file's add_routes serves its queries and mutations.
 pub fn add(edit router: backend.Router) {
   account.add_routes(edit router)
+  drafts.add_routes(edit router)
   faults.add_routes(edit router)
+  guides.add_routes(edit router)
   people.add_routes(edit router)
   remedies.add_routes(edit router)
   reset.add_routes(edit router)

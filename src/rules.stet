@@ -9,7 +9,7 @@ pub State is saved_state.Stored {
 
   fn rules(before: State, after: State, edit tx: saved_state.Tx) {
     // A new table won't compile until it's listed here.
-    State { names, symptoms, remedies, faults } = after
+    State { names, symptoms, remedies, faults, drafts } = after
 
     only_own_name = names.all_changes(before.names, (member_id, _, _) => member_id == tx.user_id)
     tx.guard_rule(
@@ -25,12 +25,19 @@ pub State is saved_state.Stored {
       is_catalog_unchanged or is_allowed(tx.role, :keep_faults),
     )
     proved require kept_catalog
+
+    are_guides_unchanged = drafts.all_changes(before.drafts, (_, _, _) => false)
+    kept_guides = tx.keeps_rule(
+      "only a writer changes a guide",
+      are_guides_unchanged or is_allowed(tx.role, :write_guides),
+    )
+    proved require kept_guides
   }
 
   // A reference takes two rules, since it can be broken at either end. These are checked on every
   // change, and aren't proved.
   fn invariants(before: State, after: State, edit checks: saved_state.Checks) {
-    State { symptoms, remedies, faults, .. } = after
+    State { symptoms, remedies, faults, drafts, .. } = after
 
     faults_refer_well = faults.all_new_values(
       before.faults,
@@ -38,6 +45,13 @@ pub State is saved_state.Stored {
       fault => after.has_all(fault.symptom_ids(), fault.remedy_ids()),
     )
     checks.guard_rule("a fault's symptoms and remedy exist", faults_refer_well)
+
+    drafts_refer_well = drafts.all_new_values(
+      before.drafts,
+      row => row.value.root,
+      root => after.has_all(root.symptom_ids(), root.remedy_ids()),
+    )
+    checks.guard_rule("a guide's symptoms and remedies exist", drafts_refer_well)
 
     only_unused_go = symptoms.all_changes(
       before.symptoms,
@@ -61,6 +75,11 @@ fn State.user_names(self, id: Str) -> List<Text> {
   for row in @faults.all() {
     fault = row.value().value
     if fault.symptom_ids().has(id) or fault.remedy_id == id { names.push(fault.name) }
+  }
+
+  for row in @drafts.all() {
+    draft = row.value().value
+    if draft.root.refers_to(id) { names.push(draft.about.title) }
   }
 
   names

@@ -10,6 +10,7 @@ import server/saved_state
 import server/store
 import ../share/catalog { Catalog, Remedy, Symptom }
 import ../share/fault { Fault }
+import ../share/guide { Guide }
 import ../share/permissions { Permission }
 import ./roles { Role }
 
@@ -34,14 +35,17 @@ pub type State {
   pub symptoms: store.Table<Text, Stamped<Symptom>> = store.Table(),
   pub remedies: store.Table<Text, Stamped<Remedy>> = store.Table(),
 
-  // This is private, since it may hold defects that haven't been announced.
+  // These are private. They may hold defects that haven't been announced, and untested advice.
   faults: store.Table<Text, Stamped<Fault>> = store.Table(),
+  drafts: store.Table<Text, Stamped<Guide>> = store.Table(),
 }
 
 pub State is store.Tables
 
 pub fn State.put_fault(edit self, id: Str, take fault: Stamped<Fault>) { @faults.put(id, fault) }
 pub fn State.remove_fault(edit self, id: Str) { @faults.remove(id) }
+pub fn State.put_draft(edit self, id: Str, take draft: Stamped<Guide>) { @drafts.put(id, draft) }
+pub fn State.remove_guide(edit self, id: Str) { @drafts.remove(id) }
 
 pub const database = saved_state.Database<State>.new()
 

@@ -1,5 +1,8 @@
 // These tests break each rule in rules.stet on purpose. The mutations never do, so nothing else
 // would notice if a rule were weakened or removed.
+import ../share/examples { ask, cure, support }
+import ../share/guide { About }
+import ../share/tree { Step }
 
 const blank_screen = Symptom { name: "Blank screen", wording: "Is the screen blank?" }
 const batteries = Remedy { name: "New batteries", instructions: "Put them in." }
@@ -7,11 +10,17 @@ const flat = Fault { name: "Flat batteries", remedy_id: "batteries", always: ["b
 
 fn stamped<T>(take value: T) -> Stamped<T> { Stamped { value, by_id: "ann", at: Moment.epoch() } }
 
+fn guide_of(root: Step) -> Stamped<Guide> {
+  stamped(Guide { about: About { title: "Help" }, root })
+}
+
 fn workshop() -> State {
   var db = State {}
   db.symptoms.insert("blank", stamped(blank_screen))
   db.remedies.insert("batteries", stamped(batteries))
   db.faults.insert("flat", stamped(flat))
+  db.remedies.insert("heat", stamped(Remedy { ..batteries, name: "Switch to Heat" }))
+  db.drafts.insert("help", guide_of(cure("heat")))
   db
 }
 
@@ -42,4 +51,16 @@ test "a fault never refers to a symptom or a remedy that isn't there" {
   expect not can(:admin, db => db.faults.put("new", stamped(Fault { ..flat, remedy_id: "gone" })))
   expect not can(:admin, db => db.symptoms.remove("blank"))
   expect not can(:admin, db => db.remedies.remove("batteries"))
+}
+
+test "only a writer changes a guide" (role: Role) {
+  is_writer = role is :writer | :admin
+  expect can(role, db => db.drafts.put("help", guide_of(support))) == is_writer
+  expect can(role, db => db.drafts.remove("help")) == is_writer
+}
+
+test "a guide never refers to a symptom or a remedy that isn't there" {
+  expect not can(:admin, db => db.drafts.put("new", guide_of(cure("gone"))))
+  expect not can(:admin, db => db.drafts.put("new", guide_of(ask("gone", support, support))))
+  expect not can(:admin, db => db.remedies.remove("heat"))
 }

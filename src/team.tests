@@ -1,8 +1,13 @@
 // The people and the faults that most scenes need.
+import calls { Seen }
 import server/scenarios { TestClient }
 import ../share/catalog { Remedy, Symptom }
 import ../share/fault { Fault }
+import ../share/guide { About }
+import ../share/tree { Answer, Place, Step }
+import ./drafts
 import ./faults
+import ./guides { ShownDraft }
 import ./people { invited }
 import ./remedies
 import ./symptoms
@@ -55,3 +60,18 @@ pub fn add_remedy(eric: TestClient, name: Str) -> Text {
 }
 
 pub fn add_fault(eric: TestClient, fault: Fault) -> Text { eric.send(Server.faults.add(fault)) }
+
+// Returns the id of a new draft.
+pub fn new_guide(wendy: TestClient, root: Step, title: Str = "No heat") -> Text {
+  id = wendy.send(Server.drafts.create(About { title }))
+  wendy.send(Server.drafts.replace(id, place_in(wendy, id, []), root))
+  id
+}
+
+pub fn draft_of(colleague: TestClient, id: Str) -> ShownDraft {
+  colleague.send(Server.guides.one(id)).draft
+}
+
+pub fn place_in(colleague: TestClient, id: Str, path: [Answer]) -> Seen<Place> {
+  Seen.of(draft_of(colleague, id).guide.root.place(path) else panic("there's no such step"))
+}

@@ -1,0 +1,74 @@
+// Writing guides. Any writer may edit any draft, and nothing here changes what customers see.
+import calls { Edit, Seen }
+import server/backend { Tx, User }
+import ../share/guide { About, Guide, max_in_a_row, max_questions }
+import ../share/tree { Answer, Place, Question, Step }
+import ./references
+import ./state { permit, stamp, State }
+
+export mutation create(edit db: State, edit tx: Tx, about: About) -> Text {
+  permit(tx, :write_guides)
+  id = tx.new_id()
+  db.put_draft(id, stamp(tx, Guide { about }))
+  id
+}
+
+export mutation describe(
+  user: User,
+  edit db: State,
+  edit tx: Tx,
+  id: Text,
+  change: Edit<About>,
+) -> About {
+  permit(tx, :write_guides)
+  draft = db.draft(user, id).value
+  about = change.over(draft.about)
+  db.put_draft(id, stamp(tx, Guide { ..draft, about }))
+  about
+}
+
+// Puts `step` in the place of the one that the writer saw, and of all that follows it.
+export mutation replace(
+  user: User,
+  edit db: State,
+  edit tx: Tx,
+  id: Text,
+  seen: Seen<Place>,
+  step: Step,
+) {
+  permit(tx, :write_guides)
+  draft = db.draft(user, id).value
+  path = seen.value.path()
+  seen.check_unchanged(draft.root.place(path) else fail step_has_gone())
+  save_root(user, edit db, tx, id, draft.about, draft.root.replaced(path, step))
+}
+
+// Changes one question, and keeps whatever its answers lead to by now.
+export mutation reword(
+  user: User,
+  edit db: State,
+  edit tx: Tx,
+  id: Text,
+  path: List<Answer>,
+  change: Edit<Question>,
+) -> Question {
+  permit(tx, :write_guides)
+  draft = db.draft(user, id).value
+  some(:ask(saved, yes, no)) = draft.root.at(path) else fail step_has_gone()
+  question = change.over(saved)
+  save_root(user, edit db, tx, id, draft.about, draft.root.replaced(path, :ask(question, yes, no)))
+  question
+}
+
+fn step_has_gone() -> calls.CallError { calls.invalid("Another writer has removed that step.") }
+
+fn save_root(user: User, edit db: State, tx: Tx, id: Str, about: About, root: Step) {
+  if not guide.fits(root) {
+    fail calls.invalid(
+      "A guide can have {max_questions} questions, and ask {max_in_a_row} in a row."
+    )
+  }
+
+  references.check_exist(db.catalog(user), root.symptom_ids(), root.remedy_ids())
+  db.put_draft(id, stamp(tx, Guide { about, root }))
+}
