@@ -1,5 +1,5 @@
-// Short ways to write guides and faults, for the tests in this folder.
-import ./fault { Fault }
+// Short ways to write guides and faults, and small random ones, for the tests in this folder.
+import ./fault { Fault, Frequency }
 import ./tree { Question, Step }
 
 pub fn ask(symptom_id: Str, yes: Step, no: Step) -> Step {
@@ -20,6 +20,36 @@ pub const flat = Fault {
 pub const tripped = Fault { name: "tripped", remedy_id: "breaker", always: ["blank", "cold"] }
 pub const wrong_mode = Fault { name: "wrong mode", remedy_id: "heat", always: ["cold"] }
 
+pub fn by_name(faults: [Fault]) -> Map<Text, Fault> { Map.of(faults, it => (Text(it.name), it)) }
+
 pub fn good_guide() -> Step {
   ask("blank", ask("icon", cure("batteries"), cure("breaker")), cure("heat"))
+}
+
+// With so few symptoms and remedies, random guides and faults have much to do with each other.
+pub type Sign = blank | icon | cold
+pub type Cure = batteries | breaker | heat
+pub type SmallGuide = asks(Sign, SmallGuide, SmallGuide) | cures(Cure) | refers | stops
+pub data SmallFault { cure: Cure?, blank: Frequency, icon: Frequency, cold: Frequency }
+
+pub fn SmallGuide.step(self) -> Step {
+  match self {
+    :asks(sign, yes, no) => ask(sign.name, yes.step(), no.step())
+    :cures(remedy) => cure(remedy.name)
+    :refers => support
+    :stops => unfinished
+  }
+}
+
+pub fn SmallFault.fault(self) -> Fault {
+  Fault { name: "random", remedy_id: @cure.map(it => Text(it.name)) }
+    .with_frequency("blank", @blank)
+    .with_frequency("icon", @icon)
+    .with_frequency("cold", @cold)
+}
+
+pub fn numbered(faults: [SmallFault]) -> Map<Text, Fault> {
+  var by_id = Map<Text, Fault>()
+  for i, small in faults { by_id["{i}"] = small.fault() }
+  by_id
 }

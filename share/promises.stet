@@ -2,6 +2,7 @@
 // they can see, and answers each question truthfully. None of this runs: `stet prove` checks it for
 // every guide, fault and customer.
 import ./fault { Fault }
+import ./look_alikes { can_tell_apart }
 import ./tree { Answer, Step }
 import ./walk { can_publish, misleads, needs_caution, passes, reaches }
 
@@ -98,6 +99,14 @@ pub proof fn finished_guides_always_end(step: Step, path: [Answer]) {
     finished_guides_always_end(yes, path[1..])
     finished_guides_always_end(no, path[1..])
   }
+}
+
+// Two faults are reported as look-alikes exactly when one customer could have either.
+pub proof fn look_alikes_are_alike(first: Fault, second: Fault, seen: [Text]) {
+  claim if could_have(seen, first) and could_have(seen, second) { not can_tell_apart(first, second) }
+
+  spec both = first.always + second.always
+  claim if not can_tell_apart(first, second) { could_have(both, first) and could_have(both, second) }
 }
 
 // ## Lemmas

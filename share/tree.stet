@@ -6,6 +6,9 @@ pub table Answer | label: Str | letter: Str {
   no             | "No"       | "n"
 }
 
+// A path as it's written in an address, such as "yny".
+pub fn letters(path: [Answer]) -> Text { path.map(answer => answer.letter).join("") }
+
 // "Yes" means that the customer has the symptom.
 pub data Question { symptom_id: Text, wording: Wording, hint: Note = "" }
 
@@ -50,6 +53,15 @@ pub fn Step.replaced(self, path: [Answer], new_step: Step) -> Step {
     :yes => :ask(question, yes.replaced(path[1..], new_step), no)
     :no => :ask(question, yes, no.replaced(path[1..], new_step))
   }
+}
+
+// The path to every step, with each before those that follow it, and "yes" before "no".
+pub fn Step.paths(self) -> List<List<Answer>> {
+  var all: List<List<Answer>> = [[]]
+  :ask(_, yes, no) = self else return all
+  for path in yes.paths() { all.push([Answer.yes] + path) }
+  for path in no.paths() { all.push([Answer.no] + path) }
+  all
 }
 
 pub fn Step.questions(self) -> List<Question> {

@@ -1,0 +1,104 @@
+// What a writer is told about each step of a guide, once every fault has been walked through it.
+import ./fault { Fault }
+import ./tree { Answer, Ending, Place, Step }
+import ./walk
+
+// Why a question doesn't help to find the remedy.
+pub type Pointless =
+  | already_asked
+  | same_either_way      // Both answers lead to the same thing.
+  | same_answer(Answer)  // Every fault that gets here gives this answer.
+  | same_cure            // Every fault that gets here needs the same thing.
+  | all_go_both_ways
+
+pub type Finding = wrong_ending(fault_ids: List<Text>) | unfinished | pointless(Pointless)
+
+// The rest are only advice.
+pub fn Finding.stops_publishing(self) -> Bool { self is not :pointless(_) }
+
+// One step, with the faults that can reach it. Its `id` is its path, as in "yny".
+pub data Stop { key id: Text, place: Place, fault_ids: List<Text>, finding: Finding? }
+
+// Gives each step before those that follow it, and "yes" before "no".
+pub fn stops(root: Step, faults: Map<Text, Fault>) -> List<Stop> {
+  root.paths().map(path => stop_at(root, path, faults))
+}
+
+fn stop_at(root: Step, path: [Answer], faults: Map<Text, Fault>) -> Stop {
+  place = root.place(path) else panic("the path came from this guide")
+  fault_ids = ids_where(faults, fault => walk.reaches(root, path, fault))
+  finding: Finding? = match place.step {
+    :end(:unfinished) => :unfinished
+    :end(_) => {
+      misled = ids_where(faults, fault => walk.misleads(root, path, fault))
+      if misled.is_empty() { none } else { :wrong_ending(misled) }
+    }
+    :ask(_, _, _) => why_pointless(place, fault_ids.filter_map(id => copy faults.get(id)))
+      .map(why => Finding.pointless(why))
+  }
+
+  Stop { id: tree.letters(path), place, fault_ids, finding }
+}
+
+fn ids_where(faults: Map<Text, Fault>, is_wanted: fn(Fault) -> Bool) -> List<Text> {
+  var ids = List<Text>()
+  for id, fault in faults {
+    if is_wanted(fault) { ids.push(id) }
+  }
+
+  ids
+}
+
+// `faults` are those that reach the question.
+fn why_pointless(place: Place, faults: [Fault]) -> Pointless? {
+  :ask(question, yes, no) = place.step else return none
+  symptom_id = question.symptom_id
+  if place.trail.any(turn => turn.question.symptom_id == symptom_id) { return :already_asked }
+  if yes == no and yes.is_finished() { return :same_either_way }
+
+  // If no fault gets here, a question further up has been reported already.
+  first = try faults.first()
+  if faults.all(fault => fault.frequency(symptom_id) == first.frequency(symptom_id)) {
+    return match first.frequency(symptom_id) {
+      :always => :same_answer(:yes)
+      :never_shown => :same_answer(:no)
+      :sometimes => :all_go_both_ways
+    }
+  }
+
+  if faults.all(fault => fault.remedy_id == first.remedy_id) { :same_cure } else { none }
+}
+
+// How one fault fares. It gets the first of these that any of its endings deserves.
+pub table Verdict | label: Str        | tone: Literal {
+  misled          | "Wrong ending"    | "danger"
+  stranded        | "Unfinished"      | "warning"
+  referred        | "Sent to support" | "primary"
+  cured           | "Right remedy"    | "success"
+}
+
+pub fn verdict_at(ending: Ending, fault: Fault) -> Verdict {
+  match ending {
+    :unfinished => :stranded
+    :referral => :referred
+    :remedy(_) => if walk.suits(ending, fault) { :cured } else { :misled }
+  }
+}
+
+pub fn verdict(step: Step, fault: Fault) -> Verdict {
+  // What the writer is shown agrees with what decides whether they can publish.
+  claim (result is :cured | :referred) == walk.passes(step, fault)
+
+  match step {
+    :end(ending) => verdict_at(ending, fault)
+    :ask(question, yes, no) => match fault.frequency(question.symptom_id) {
+      :always => verdict(yes, fault)
+      :never_shown => verdict(no, fault)
+      :sometimes => worse(verdict(yes, fault), verdict(no, fault))
+    }
+  }
+}
+
+fn worse(first: Verdict, second: Verdict) -> Verdict {
+  if Int(first) <= Int(second) { first } else { second }
+}
