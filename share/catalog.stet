@@ -40,6 +40,8 @@ pub fn Catalog.remedy_name(self, id: Str) -> Text {
   @remedies.get(id)?.name else "A deleted remedy"
 }
 
+pub fn Catalog.fault_name(self, id: Str) -> Text { @faults.get(id)?.name else "A deleted fault" }
+
 pub fn Catalog.cure_for(self, fault: Fault) -> Text {
   if fault.remedy_id is some(id) { @remedy_name(id) } else { "Refer to support" }
 }

@@ -103,10 +103,14 @@ pub proof fn finished_guides_always_end(step: Step, path: [Answer]) {
 
 // Two faults are reported as look-alikes exactly when one customer could have either.
 pub proof fn look_alikes_are_alike(first: Fault, second: Fault, seen: [Text]) {
-  claim if could_have(seen, first) and could_have(seen, second) { not can_tell_apart(first, second) }
+  claim if could_have(seen, first) and could_have(seen, second) {
+    not can_tell_apart(first, second)
+  }
 
   spec both = first.always + second.always
-  claim if not can_tell_apart(first, second) { could_have(both, first) and could_have(both, second) }
+  claim if not can_tell_apart(first, second) {
+    could_have(both, first) and could_have(both, second)
+  }
 }
 
 // ## Lemmas

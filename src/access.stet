@@ -66,6 +66,11 @@ pub fn State.fault(self, user: User, id: Str) -> Stamped<Fault> {
   @faults.get(id) else fail calls.not_found("That fault has been deleted.")
 }
 
+pub fn State.all_drafts(self, user: User) -> Map<Text, Stamped<Guide>> {
+  check_is_colleague(user)
+  @drafts.all().to_map()
+}
+
 pub fn State.draft(self, user: User, id: Str) -> Stamped<Guide> {
   check_is_colleague(user)
   @drafts.get(id) else fail calls.not_found("That guide has been deleted.")

@@ -36,7 +36,7 @@ test "only an admin can tell what a member's email address is" with scenarios {
 const for_everyone = "/_calls/account/* /_calls/reset/* /_calls/session /_calls/sign_out"
 const for_colleagues = """
   {for_everyone} /_calls/symptoms/list /_calls/remedies/list /_calls/faults/whole_catalog
-  /_calls/faults/one /_calls/guides/one
+  /_calls/faults/one /_calls/guides/list /_calls/guides/one
   """
 const for_writers = "{for_colleagues} /_calls/drafts/* /_calls/guides/*"
 const for_engineers = "{for_colleagues} /_calls/symptoms/* /_calls/remedies/* /_calls/faults/*"

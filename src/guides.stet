@@ -1,7 +1,9 @@
 // What writers and engineers see of the guides.
 import calls { Seen }
 import server/backend { Tx, User }
-import ../share/guide { Guide }
+import ../share/guide { About, Guide }
+import ../share/review
+import ../share/walk
 import ./account
 import ./state { permit, State }
 
@@ -9,6 +11,31 @@ import ./state { permit, State }
 pub data ShownDraft { key id: Text, guide: Guide }
 
 pub data Workbench { draft: ShownDraft, changed_by: Text, changed_at: Moment }
+
+pub data Summary {
+  key id: Text,
+  about: About,
+  question_count: Int,
+  misled_count: Int,
+  can_publish: Bool,
+  changed_by: Text,
+  changed_at: Moment,
+}
+
+export query list(user: User, db: State) -> List<Summary> {
+  faults = db.catalog(user).faults.values()
+  summaries = db.all_drafts(user).map((id, saved) => Summary {
+    id,
+    about: saved.value.about,
+    question_count: saved.value.root.questions().size,
+    misled_count: faults.count(fault => review.verdict(saved.value.root, fault) is :misled),
+    can_publish: walk.can_publish(saved.value.root, faults),
+    changed_by: account.name_of(db, saved.by_id),
+    changed_at: saved.at,
+  })
+
+  summaries.sorted_by(summary => summary.about.title.lower_ascii())
+}
 
 export query one(user: User, db: State, id: Text) -> Workbench {
   saved = db.draft(user, id)

@@ -2,6 +2,7 @@
 import calls { Seen }
 import server/scenarios { TestClient }
 import ../share/catalog { Remedy, Symptom }
+import ../share/examples { ask, cure }
 import ../share/fault { Fault }
 import ../share/guide { About }
 import ../share/tree { Answer, Place, Step }
@@ -60,6 +61,11 @@ pub fn add_remedy(eric: TestClient, name: Str) -> Text {
 }
 
 pub fn add_fault(eric: TestClient, fault: Fault) -> Text { eric.send(Server.faults.add(fault)) }
+
+// This takes each of those faults to its remedy.
+pub fn good_root(ids: Stock) -> Step {
+  ask(ids.blank, ask(ids.icon, cure(ids.batteries), cure(ids.breaker)), cure(ids.heat_mode))
+}
 
 // Returns the id of a new draft.
 pub fn new_guide(wendy: TestClient, root: Step, title: Str = "No heat") -> Text {

@@ -5,12 +5,14 @@ import ./layout { Narrow }
 import ./account_screen
 import ./fault_editor
 import ./faults_screen
+import ./guides_screen
 import ./help_screen
 import ./people_screen
 import ./remedies_screen
 import ./reset_screens
 import ./sign_in { SignInForm }
 import ./symptoms_screen
+import ./workbench
 
 const config = site.Config {}
 

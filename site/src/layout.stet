@@ -58,6 +58,9 @@ view WorkshopLinks() {
   live section = router.segments().first() else ""
 
   <nav aria-label="Workshop">
+    <a href="/guides" aria-current={if @section == "guides" { "page" }}>
+      <Icon name={icons.git_fork}/>"Guides"
+    </a>
     <a href="/faults" aria-current={if @section == "faults" or @section == "new-fault" { "page" }}>
       <Icon name={icons.zap}/>"Faults"
     </a>

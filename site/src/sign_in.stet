@@ -11,7 +11,7 @@ view SignInScreen() at "/sign-in" in Narrow {
   task move_on {
     run while @me is not none
 
-    router.replace(if @me?.role == :customer { "/" } else { "/symptoms" })
+    router.replace(if @me?.role == :customer { "/" } else { "/guides" })
   }
 
   <title>"Sign in"</title>

@@ -1,0 +1,58 @@
+.chart {
+  --across: 2.75rem;
+  --down: 1.75rem;
+  --line: var(--input);
+  display: grid;
+  grid-auto-columns: 11.25rem;
+  align-content: start;
+  gap: var(--down) var(--across);
+  min-height: 24rem;
+  padding: 1.25rem;
+  overflow-x: auto;
+  position: relative;
+  border: 1px solid var(--border);
+  border-radius: var(--radius);
+  background: radial-gradient(var(--accent) 1px, transparent 1px) 0 0 / 16px 16px local, var(--muted);
+}
+
+.node {
+  position: relative;
+  z-index: 1;
+  display: flex;
+  flex-direction: column;
+  align-items: stretch;
+  justify-content: space-between;
+  gap: 0.375rem;
+  height: auto;
+  padding: 0.5rem 0.625rem;
+  scroll-margin: 6rem;
+  border: 1px solid var(--line);
+  border-radius: var(--radius);
+  background: var(--card);
+  font-size: 0.8125rem;
+  line-height: 1.3;
+  text-align: start;
+  white-space: normal;
+  overflow-wrap: anywhere;
+}
+
+.node:hover { box-shadow: 0 2px 8px #0003 }
+.node[aria-pressed=true] { outline: 3px solid var(--ring); outline-offset: 2px }
+.node:has(.ending) { border-color: var(--success-mark); background: var(--success-soft) }
+.node:has(.referral) { border-color: var(--ring); background: var(--selected) }
+.node.wrong { border-color: var(--destructive); background: var(--destructive-soft) }
+.node.unfinished { border: 1px dashed var(--warning-mark); background: var(--warning-soft) }
+
+.words { font-weight: 550 }
+.ending { display: flex; gap: 0.375rem }
+.ending :global(svg) { flex: none; margin-top: 0.0625rem }
+.foot { display: flex; align-items: center; justify-content: space-between; font-size: 0.75rem }
+.count { color: var(--muted-foreground) }
+
+/* A "yes" lies in the gap before its step. A "no" runs down from its question, behind that. */
+.edge { position: relative; color: var(--muted-foreground); font-size: 0.75rem; font-weight: 600 }
+.edge span { position: absolute }
+.edge.yes { align-self: center; width: var(--across); margin-inline-start: calc(-1 * var(--across)); border-top: 2px solid var(--line) }
+.edge.yes span { inset: auto 0 0.25rem; text-align: center }
+.edge.no { justify-self: center; margin-bottom: calc(-1 * var(--down)); border-inline-start: 2px solid var(--line) }
+.edge.no span { inset: auto auto 0.3rem 0.375rem }

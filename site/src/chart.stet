@@ -1,0 +1,89 @@
+// Draws a guide as a ladder: "yes" goes across, and "no" goes down. That takes one row for each
+// ending and few columns, so the words stay at full size.
+import icons { Icon }
+import ../../share/catalog { Catalog }
+import ../../share/review { Stop }
+import ../../share/tree { Answer, Ending }
+import ./phrases
+
+// A step's cell in the grid, counting from 1. `row_above` is the row of the question before it.
+data Cell { stop: Stop, row: Int, column: Int, row_above: Int }
+
+fn lay_out(stops: [Stop]) -> List<Cell> {
+  var cells = List<Cell>(), row = 1
+  var rows = Map<List<Answer>, Int>()
+  for stop in stops {
+    path = stop.place.path()
+    row_above = if path.is_empty() { row } else { rows.get(path[..path.size - 1]) else row }
+    cells.push(Cell { stop, row, column: 1 + path.count(it => it is :yes), row_above })
+    rows[path] = row
+    if stop.place.step is :end(_) { row += 1 }
+  }
+
+  cells
+}
+
+pub view Chart(known: Catalog, stops: [Stop], selected_id: Text?, on.select: Text) {
+  <div class="chart" role="group" aria-label="Chart of the guide">
+    for cell in lay_out(stops) key cell.stop.id {
+      if cell.stop.place.trail.last() is some(turn) { <Edge cell={cell} answer={turn.answer}/> }
+      <Node
+        known={known}
+        stop={cell.stop}
+        style.grid-row="{cell.row}"
+        style.grid-column="{cell.column}"
+        aria-pressed={selected_id == cell.stop.id}
+        on.click={on.select(cell.stop.id)}
+      />
+    }
+  </div>
+}
+
+view Edge(cell: Cell, answer: Answer) {
+  <div
+    class="edge {answer.name}"
+    aria-hidden="true"
+    style.grid-row-start="{cell.row_above}"
+    style.grid-row-end="{max(cell.row, cell.row_above + 1)}"
+    style.grid-column="{cell.column}"
+  >
+    <span>{answer.label}</span>
+  </div>
+}
+
+view Node(known: Catalog, stop: Stop, ...button) {
+  live path = stop.place.path()
+
+  <button
+    type="button"
+    id="step-{stop.id}"
+    class="plain node"
+    class.wrong={stop.finding is some(:wrong_ending(_))}
+    class.unfinished={stop.finding is some(:unfinished)}
+    ...
+  >
+    <span class="sr-only">"{phrases.whereabouts(@path)}: "</span>
+    match stop.place.step {
+      :ask(question, _, _) => <span class="words">{question.wording}</span>
+      :end(ending) => <span class="words ending" class.referral={ending is :referral}>
+        <Icon name={icon_for(ending)}/>{phrases.ending(known, ending)}
+      </span>
+    }
+    <span class="foot">
+      <span class="count">{phrases.fault_count(stop.fault_ids.size)}</span>
+      match stop.finding {
+        some(:wrong_ending(ids)) => <span class="badge danger">"{ids.size} wrong"</span>
+        some(:pointless(_)) => <span class="badge warning">"Pointless"</span>
+        some(:unfinished) | none => {}
+      }
+    </span>
+  </button>
+}
+
+pub fn icon_for(ending: Ending) -> icons.Drawing {
+  match ending {
+    :remedy(_) => icons.wrench
+    :referral => icons.headset
+    :unfinished => icons.circle_dashed
+  }
+}

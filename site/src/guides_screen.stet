@@ -1,0 +1,75 @@
+// Every guide, with how its draft does against the faults.
+import icons { Icon }
+import router
+import widgets/dialog
+import widgets/relative_time { RelativeTime }
+import ../../src/account
+import ../../src/drafts
+import ../../src/guides { Summary }
+import ./layout { Field, LongField, SaveOrCancel, Shell }
+
+view GuidesScreen() at "/guides" in Shell {
+  live summaries = await Server.guides.list()
+  live permissions = await Server.account.my_permissions()
+  var is_adding = false
+
+  <title>"Guides"</title>
+  <main class="flow">
+    <header>
+      <hgroup>
+        <h1>"Guides"</h1>
+        <p>"A guide can go live once every fault reaches its own remedy, or support."</p>
+      </hgroup>
+      if @permissions.has(:write_guides) {
+        <button class="primary" on.click={@is_adding = true}>
+          <Icon name={icons.plus}/>"New guide"
+        </button>
+      }
+    </header>
+    if @summaries.is_empty() { <p class="empty">"Nobody has written a guide yet."</p> }
+    <ul class="tiles">
+      for summary in @summaries { <GuideTile summary={summary}/> }
+    </ul>
+    if @is_adding { <NewGuideForm on.close={@is_adding = false}/> }
+  </main>
+}
+
+view GuideTile(summary: Summary) {
+  <li class="card tile">
+    <h2><a href="/guides/{summary.id}">{summary.about.title}</a></h2>
+    <p class="muted">{summary.about.summary}</p>
+    <DraftStatus summary={summary}/>
+    <small class="muted">
+      "{summary.question_count.with_noun("question", "questions")} · {summary.changed_by}, "
+      <RelativeTime at={summary.changed_at} is_past={true}/>
+    </small>
+  </li>
+}
+
+view DraftStatus(summary: Summary) {
+  if summary.misled_count > 0 {
+    <p class="status danger">
+      "Draft misleads {summary.misled_count.with_noun("fault", "faults")}"
+    </p>
+  } else if not summary.can_publish {
+    <p class="status warning">"Draft is unfinished"</p>
+  } else {
+    <p class="status success">"Draft passes"</p>
+  }
+}
+
+view NewGuideForm(on.close) {
+  <dialog.Dialog aria-label="New guide" on.close={on.close()}>
+    <form
+      on.submit={
+        id = await Server.drafts.create(form)
+        router.push("/guides/{id}")
+      }
+    >
+      <h2>"New guide"</h2>
+      <Field label="Title" name="title" placeholder="My heating won't come on" required autofocus/>
+      <LongField label="Summary for customers (optional)" name="summary"/>
+      <SaveOrCancel save="Start writing" on.cancel={on.close()}/>
+    </form>
+  </dialog.Dialog>
+}

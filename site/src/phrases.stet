@@ -1,0 +1,36 @@
+// The words that the workshop's screens use for steps, faults and findings.
+import ../../share/catalog { Catalog }
+import ../../share/review { Pointless }
+import ../../share/tree { Answer, Ending, Step }
+
+pub fn ending(known: Catalog, end: Ending) -> Text {
+  match end {
+    :remedy(id) => known.remedy_name(id)
+    :referral => "Refer to support"
+    :unfinished => "Unfinished"
+  }
+}
+
+pub fn step(known: Catalog, shown: Step) -> Text {
+  match shown {
+    :ask(question, _, _) => question.wording
+    :end(end) => ending(known, end)
+  }
+}
+
+pub fn whereabouts(path: [Answer]) -> Text {
+  if path.is_empty() { "First step" } else { "After {path.map(it => it.name).join(", ")}" }
+}
+
+pub fn fault_count(count: Int) -> Text {
+  if count == 0 { "No known fault" } else { count.with_noun("fault", "faults") }
+}
+
+pub table pointless(why: Pointless) -> Str {
+  :already_asked     => "The customer has already been asked about this symptom."
+  :same_either_way   => "Both answers lead to the same thing."
+  :same_answer(:yes) => "Every fault that gets here answers yes."
+  :same_answer(:no)  => "Every fault that gets here answers no."
+  :same_cure         => "Every fault that gets here needs the same remedy."
+  :all_go_both_ways  => "Every fault that gets here could answer either way."
+}
