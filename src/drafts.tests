@@ -1,10 +1,13 @@
+import test_tabs { becomes_true, css, wait }
 import server/scenarios
 import ../share/examples { ask, cure, support, unfinished }
 import ./guides
 import ./main { play }
 import ./remedies
 import ./symptoms
-import ./team { add_remedy, add_symptom, draft_of, engineer, new_guide, place_in, stock, writer }
+import ./team {
+  add_remedy, add_symptom, draft_of, engineer, good_root, new_guide, place_in, stock, writer,
+}
 
 test "two writers who work on different branches keep both changes" with scenarios {
   play(() => {
@@ -84,5 +87,124 @@ test "an engineer can read a draft, but can't change it" with scenarios {
       and e.message == "Only a writer can change a guide."
     expect eric.send(Server.guides.delete(Seen.of(draft_of(eric, id)))) fails e
       and e.kind is :forbidden
+  })
+}
+
+// ## Through the page
+
+test "a writer builds a guide from nothing" with scenarios, test_tabs {
+  play(() => {
+    _ = stock(engineer())
+    tab = writer().open_tab("/guides")
+    tab.click("New guide")
+    tab.type("Title", "No heat")
+    tab.click("Start writing")
+    tab.click("Ask a question here")
+    tab.type("Symptom", "No heat (2 yes, 0 no, 1 either)")
+    tab.type("Symptom", "Blank screen (2 yes, 1 no)")
+    expect tab.value("Question") == "Is the screen blank?"
+    tab.click("Add question")
+    tab.click(css("#step-n"))
+    tab.type("Ending", "Switch to Heat")
+    tab.click("End here")
+    tab.click(css("#step-y"))
+    tab.click("End here")
+    expect tab.texts(css(".node .words"))
+      == ["Is the screen blank?", "Refer to support", "Switch to Heat"]
+    expect tab.texts(css(".score dd")) == ["1 fault", "2 faults", "0 faults", "0 faults"]
+  })
+}
+
+test "a wrong ending is mended by a question, which keeps it under one answer"
+    with scenarios, test_tabs {
+  play(() => {
+    (ids, wendy) = (stock(engineer()), writer())
+    tab = wendy.open_tab("/guides/{new_guide(wendy, ask(ids.blank, cure(ids.breaker), support))}")
+    tab.click(css("button.finding"))
+    expect tab.texts(css(".arrivals a")) == ["Flat batteries", "Tripped breaker"]
+    expect tab.texts(css(".arrivals .badge")) == ["Wrong ending", "Right remedy"]
+    tab.click("Ask a question here")
+    tab.type("Symptom", "Battery icon (1 yes, 1 no)")
+    tab.type("Move “Reset the breaker” under", "No")
+    tab.click("Add question")
+    expect tab.texts(css(".node .ending"))
+      == ["Unfinished", "Reset the breaker", "Refer to support"]
+    expect tab.texts(css(".arrivals .badge")) == ["Yes", "No"]
+
+    tab.click("Edit question")
+    tab.type("Question", "Was there a battery icon?")
+    tab.click("Save")
+    expect tab.texts(css("#step-y .words")) == ["Was there a battery icon?"]
+  })
+}
+
+test "a question is removed, and that can be undone" with scenarios, test_tabs {
+  play(() => {
+    (ids, wendy) = (stock(engineer()), writer())
+    id = new_guide(wendy, good_root(ids))
+    tab = wendy.open_tab("/guides/{id}")
+    (choice, kept) = each(
+      ("Keep what follows Yes", "New batteries"),
+      ("Keep what follows No", "Reset the breaker"),
+      ("Keep neither", "Unfinished"),
+    )
+    tab.click(css("#step-y"))
+    tab.click("Remove")
+    tab.click(choice)
+    expect tab.texts(css(".node .ending")) == [kept, "Switch to Heat"]
+    tab.click("Undo")
+    expect draft_of(wendy, id).guide.root == good_root(ids)
+  })
+}
+
+test "a writer is stopped once if a step changes while it's open" with scenarios, test_tabs {
+  play(() => {
+    (ids, wendy, will) = (stock(engineer()), writer(), writer("will"))
+    id = new_guide(wendy, unfinished)
+    tab = wendy.open_tab("/guides/{id}")
+    will.send(Server.drafts.replace(id, place_in(will, id, []), cure(ids.breaker)))
+    expect becomes_true(2s, () => tab.is_visible(css(".node.wrong")))
+    wait(1s)
+    tab.type("Ending", "Refer to support")
+    tab.click("End here")
+    expect tab.has_text(css("body"), "has changed since")
+    expect draft_of(wendy, id).guide.root == cure(ids.breaker)
+    tab.click("End here")
+    expect draft_of(wendy, id).guide.root == support
+  })
+}
+
+test "a question is added once, even if the reply is lost" with scenarios, test_tabs {
+  play(() => {
+    (_, wendy) = (stock(engineer()), writer())
+    tab = wendy.open_tab("/guides/{new_guide(wendy, unfinished)}")
+    tab.click("Ask a question here")
+    tab.type("Symptom", "Blank screen (2 yes, 1 no)")
+    tab.set_network(:lost_reply(1))
+    tab.click("Add question")
+    wait(1m)
+    expect tab.texts(css(".node .words")) == ["Is the screen blank?", "Unfinished", "Unfinished"]
+    expect not tab.is_visible("Add question")
+  })
+}
+
+test "a writer renames a guide and deletes it, which an engineer isn't offered"
+    with scenarios, test_tabs {
+  play(() => {
+    wendy = writer()
+    id = new_guide(wendy, unfinished)
+    his = engineer().open_tab("/guides/{id}")
+    expect not his.is_visible("More for this guide") and not his.is_visible("End here")
+
+    tab = wendy.open_tab("/guides/{id}")
+    tab.click("More for this guide")
+    tab.click("Edit title and summary")
+    tab.type("Title", "Cold house")
+    tab.click("Save")
+    expect tab.texts(css("h1")) == ["Cold house"]
+    tab.click("More for this guide")
+    tab.click("Delete guide")
+    tab.click("Delete")
+    expect tab.is_visible("Nobody has written a guide yet.")
   })
 }

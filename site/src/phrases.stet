@@ -1,5 +1,6 @@
 // The words that the workshop's screens use for steps, faults and findings.
 import ../../share/catalog { Catalog }
+import ../../share/fault { Frequency }
 import ../../share/review { Pointless }
 import ../../share/tree { Answer, Ending, Step }
 
@@ -33,4 +34,11 @@ pub table pointless(why: Pointless) -> Str {
   :same_answer(:no)  => "Every fault that gets here answers no."
   :same_cure         => "Every fault that gets here needs the same remedy."
   :all_go_both_ways  => "Every fault that gets here could answer either way."
+}
+
+// How a customer answers, if their fault shows the symptom this often.
+pub table answer(frequency: Frequency) -> Str {
+  :always      => "Yes"
+  :sometimes   => "Either"
+  :never_shown => "No"
 }

@@ -4,18 +4,21 @@ import widgets/relative_time { RelativeTime }
 import ../../share/catalog { Catalog }
 import ../../share/review { Verdict }
 import ../../share/tree { Step }
+import ../../src/account
 import ../../src/faults
 import ../../src/guides
 import ./chart { Chart }
 import ./findings { Findings }
+import ./guide_menu { GuideMenu }
 import ./layout { BackLink, Shell }
+import ./step_panel { StepPanel }
 
 view WorkbenchScreen(id: Text) at "/guides/{id}" in Shell {
   live bench = await Server.guides.one(id)
   live known = await Server.faults.whole_catalog()
   live draft = @bench.draft.guide
-  live stops = review.stops(@draft.root, @known.faults)
-  var selected_id: Text? = none
+  live permissions = await Server.account.my_permissions()
+  live may_edit = @permissions.has(:write_guides)
 
   <title>{@draft.about.title}</title>
   <main class="flow workbench">
@@ -28,20 +31,45 @@ view WorkbenchScreen(id: Text) at "/guides/{id}" in Shell {
           <RelativeTime at={@bench.changed_at} is_past={true}/>
         </p>
       </hgroup>
+      if @may_edit { <GuideMenu bench={@bench}/> }
     </header>
     <Score known={@known} root={@draft.root}/>
-    <div class="bench">
-      <Chart
-        known={@known}
-        stops={@stops}
-        selected_id={@selected_id}
-        on.select={@selected_id = value}
-      />
-      <aside class="stack">
-        <Findings known={@known} stops={@stops} on.select={@selected_id = value}/>
-      </aside>
-    </div>
+    <Bench guide_id={id} known={@known} root={@draft.root} may_edit={@may_edit}/>
   </main>
+}
+
+view Bench(guide_id: Text, known: Catalog, root: Step, may_edit: Bool) {
+  live stops = review.stops(root, known.faults)
+
+  // A new guide has only one place to begin.
+  var selected_id: Text? = if root is :end(:unfinished) { "" } else { none }
+
+  fn jump_to(id: Text) {
+    @selected_id = id
+    Window.focus("step-{id}")
+  }
+
+  <div class="bench">
+    <Chart
+      known={known}
+      stops={@stops}
+      selected_id={@selected_id}
+      on.select={@selected_id = value}
+    />
+    <aside class="stack">
+      if @stops.first_where(it => it.id == @selected_id) is some(stop) {
+        <StepPanel
+          key={stop.id}
+          guide_id={guide_id}
+          known={known}
+          stop={stop}
+          may_edit={may_edit}
+          on.close={@selected_id = none}
+        />
+      }
+      <Findings known={known} stops={@stops} on.select={jump_to(value)}/>
+    </aside>
+  </div>
 }
 
 // How many faults get each verdict.

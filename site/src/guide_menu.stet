@@ -1,0 +1,61 @@
+// What a writer can do to a guide as a whole.
+import calls
+import editing { Draft }
+import icons { Icon }
+import router
+import widgets/dialog
+import widgets/menus
+import ../../share/guide { About }
+import ../../src/drafts
+import ../../src/guides { Workbench }
+import ./layout { Field, LongField, SaveOrCancel }
+
+pub view GuideMenu(bench: Workbench) {
+  live decision = calls.deciding_on(bench.draft)
+  var is_describing = false
+
+  fn delete() {
+    if await dialog.confirm(
+      "Delete this guide?",
+      detail: "This can't be undone.",
+      accept: "Delete",
+      is_destructive: true,
+    ) {
+      await Server.guides.delete(@decision.seen)
+      router.replace("/guides")
+    }
+  }
+
+  <menus.Menu class="icon" aria-label="More for this guide">
+    view label() { <Icon name={icons.ellipsis}/> }
+    <menus.MenuItem on.click={@is_describing = true}>"Edit title and summary"</menus.MenuItem>
+    <menus.MenuItem on.click={await delete()}>"Delete guide"</menus.MenuItem>
+  </menus.Menu>
+  if @is_describing {
+    <AboutForm
+      id={bench.draft.id}
+      about={bench.draft.guide.about}
+      on.close={@is_describing = false}
+    />
+  }
+}
+
+view AboutForm(id: Text, about: About, on.close) {
+  var draft = Draft.of(about)
+
+  <dialog.Dialog aria-label="Title and summary" on.close={on.close()}>
+    <form
+      edits={edit @draft}
+      key={id}
+      on.submit={
+        await Server.drafts.describe(id, form)
+        on.close()
+      }
+    >
+      <h2>"Title and summary"</h2>
+      <Field label="Title" value={edit @draft.title} required autofocus/>
+      <LongField label="Summary for customers (optional)" value={edit @draft.summary}/>
+      <SaveOrCancel on.cancel={on.close()}/>
+    </form>
+  </dialog.Dialog>
+}

@@ -1,0 +1,103 @@
+// The dialogs in which a writer adds a question, or edits one.
+import editing { Draft }
+import widgets/dialog
+import ../../share/catalog { Catalog }
+import ../../share/review { Stop }
+import ../../share/tree { Answer, Question, Step }
+import ../../src/drafts
+import ./layout { Field, LongField, SaveOrCancel }
+import ./phrases
+
+// The step that's there now moves under one of the new question's answers.
+pub view NewQuestionForm(known: Catalog, stop: Stop, on.add: Step, on.close) {
+  var draft = Draft<Question>.blank()
+  var moves_under = Answer.yes
+
+  fn add(question: Question) {
+    (kept, unfinished) = (stop.place.step, Step.end(:unfinished))
+    await on.add(
+      if @moves_under is :yes {
+        :ask(question, kept, unfinished)
+      } else {
+        :ask(question, unfinished, kept)
+      }
+    )
+  }
+
+  <dialog.Dialog aria-label="Add a question" on.close={on.close()}>
+    <form edits={edit @draft} key={stop.id} on.submit={await add(form)}>
+      <h2>"Add a question"</h2>
+      <QuestionFields known={known} stop={stop} question={edit @draft}/>
+      if stop.place.step is not :end(:unfinished) {
+        <label>
+          "Move “{phrases.step(known, stop.place.step)}” under"
+          <select value={edit @moves_under}>
+            for answer in Answer.all key answer {
+              <option value={answer.name}>{answer.label}</option>
+            }
+          </select>
+        </label>
+      }
+      <SaveOrCancel save="Add question" on.cancel={on.close()}/>
+    </form>
+  </dialog.Dialog>
+}
+
+pub view EditQuestionForm(
+  guide_id: Text,
+  known: Catalog,
+  stop: Stop,
+  question: Question,
+  on.close,
+) {
+  var draft = Draft.of(question)
+
+  <dialog.Dialog aria-label="Edit this question" on.close={on.close()}>
+    <form
+      edits={edit @draft}
+      key={stop.id}
+      on.submit={
+        await Server.drafts.reword(guide_id, stop.place.path(), form)
+        on.close()
+      }
+    >
+      <h2>"Edit this question"</h2>
+      <QuestionFields known={known} stop={stop} question={edit @draft}/>
+      <SaveOrCancel on.cancel={on.close()}/>
+    </form>
+  </dialog.Dialog>
+}
+
+view QuestionFields(known: Catalog, stop: Stop, edit question: Draft<Question>) {
+  // Words that were written for another symptom would be wrong, so a choice replaces them.
+  fn use_usual_words() {
+    symptom = known.symptoms.get(@question.symptom_id.text()) else return
+    @question.wording.set(symptom.wording)
+    @question.hint.set(symptom.hint)
+  }
+
+  <div>
+    <label>
+      "Symptom"
+      <select value={edit @question.symptom_id} on.change={use_usual_words()} required autofocus>
+        <option value="">"Choose one…"</option>
+        for id in known.symptom_ids() {
+          <option value={id}>"{known.symptom_name(id)} ({split(known, stop, id)})"</option>
+        }
+      </select>
+    </label>
+  </div>
+  <Field label="Question" value={edit @question.wording} required/>
+  <LongField label="How to check (optional)" value={edit @question.hint}/>
+  <p class="muted">
+    "Word it so that “Yes” means the customer has the symptom. The test takes that on trust."
+  </p>
+}
+
+// How the faults that get here would answer, as in "2 yes, 1 no".
+fn split(known: Catalog, stop: Stop, symptom_id: Str) -> Text {
+  frequencies = stop.fault_ids.filter_map(id => known.faults.get(id)?.frequency(symptom_id))
+  (yes, no) = (frequencies.count(it => it is :always), frequencies.count(it => it is :never_shown))
+  either = frequencies.size - yes - no
+  if either > 0 { "{yes} yes, {no} no, {either} either" } else { "{yes} yes, {no} no" }
+}

@@ -1,0 +1,12 @@
+.step-panel { --gap: 0.625rem; overflow-wrap: anywhere }
+.step-panel > header { display: flex; align-items: start; justify-content: space-between; gap: 0.5rem }
+h3 { margin-top: 0.5rem; font-size: 0.875rem }
+.row > :global(*) { flex: 1 }
+.ending-form { display: flex; flex-flow: row wrap; gap: 0.5rem }
+.ending-form select { flex: 1 1 0; min-width: 0; text-overflow: ellipsis }
+
+.arrivals { display: grid; gap: 0.5rem; margin: 0; padding: 0; list-style: none; font-size: 0.875rem }
+.arrivals li { display: flex; align-items: start; justify-content: space-between; gap: 0.5rem }
+.arrivals li > div { display: grid }
+.arrivals small { color: var(--muted-foreground) }
+.arrivals .badge { flex: none }

@@ -1,0 +1,153 @@
+// The step that's selected in the chart: which faults reach it, and what a writer can do to it.
+import calls
+import icons { Icon }
+import widgets/menus
+import ../../share/catalog { Catalog }
+import ../../share/fault { Fault }
+import ../../share/review { Stop }
+import ../../share/tree { Ending, Step }
+import ./layout { IconButton }
+import ./phrases
+import ./question_forms { EditQuestionForm, NewQuestionForm }
+import ./step_changes { replace_step }
+
+pub view StepPanel(guide_id: Text, known: Catalog, stop: Stop, may_edit: Bool, on.close) {
+  <section class="card stack step-panel" aria-label="Selected step">
+    <header>
+      <hgroup>
+        <small class="muted">{phrases.whereabouts(stop.place.path())}</small>
+        <h2>{phrases.step(known, stop.place.step)}</h2>
+      </hgroup>
+      <IconButton icon={icons.x} label="Close this step" on.click={on.close()}/>
+    </header>
+    if stop.place.step is :ask(question, _, _) {
+      <p class="muted">"Asks about “{known.symptom_name(question.symptom_id)}”."</p>
+    }
+    if stop.finding is some(:pointless(why)) {
+      <p class="alert warning">{phrases.pointless(why)}</p>
+    }
+    if may_edit {
+      <Changes guide_id={guide_id} known={known} stop={stop}/>
+    }
+    <h3>"Faults that get here"</h3>
+    if stop.fault_ids.is_empty() {
+      <p class="muted">"None that's recorded, so nothing tests this step."</p>
+    }
+    <ul class="arrivals">
+      for id in stop.fault_ids {
+        fault = known.faults.get(id) else continue
+        <li>
+          <div><a href="/faults/{id}">{fault.name}</a><small>{known.cure_for(fault)}</small></div>
+          <Outcome step={stop.place.step} fault={fault}/>
+        </li>
+      }
+    </ul>
+  </section>
+}
+
+// What becomes of a fault at this step.
+view Outcome(step: Step, fault: Fault) {
+  match step {
+    :ask(question, _, _) => <span class="badge">
+      {phrases.answer(fault.frequency(question.symptom_id))}
+    </span>
+    :end(ending) => {
+      verdict = review.verdict_at(ending, fault)
+      <span class="badge {verdict.tone}">{verdict.label}</span>
+    }
+  }
+}
+
+view Changes(guide_id: Text, known: Catalog, stop: Stop) {
+  live decision = calls.deciding_on(stop.place)
+  var is_asking = false
+  var is_rewording = false
+
+  fn change_to(step: Step, done: Text) { await replace_step(guide_id, @decision.seen, step, done) }
+
+  match stop.place.step {
+    :end(ending) => {
+      <EndingForm
+        known={known}
+        stop={stop}
+        ending={ending}
+        on.choose={await change_to(:end(value), "The ending has been changed.")}
+      />
+      <button on.click={@is_asking = true}>
+        <Icon name={icons.git_fork}/>"Ask a question here"
+      </button>
+    }
+    :ask(question, yes, no) => {
+      <div class="row">
+        <button on.click={@is_rewording = true}><Icon name={icons.pencil}/>"Edit question"</button>
+        <RemoveMenu
+          yes={yes}
+          no={no}
+          on.keep={await change_to(value, "The question has been removed.")}
+        />
+      </div>
+      <button on.click={@is_asking = true}>
+        <Icon name={icons.git_fork}/>"Ask another question first"
+      </button>
+      if @is_rewording {
+        <EditQuestionForm
+          guide_id={guide_id}
+          known={known}
+          stop={stop}
+          question={question}
+          on.close={@is_rewording = false}
+        />
+      }
+    }
+  }
+  if @is_asking {
+    <NewQuestionForm
+      known={known}
+      stop={stop}
+      on.add={
+        await change_to(value, "The question has been added.")
+        @is_asking = false
+      }
+      on.close={@is_asking = false}
+    />
+  }
+}
+
+// `on.keep` is given what takes the question's place.
+view RemoveMenu(yes: Step, no: Step, on.keep: Step) {
+  <menus.Menu>
+    view label() { <Icon name={icons.scissors}/>"Remove" }
+    <menus.MenuItem on.click={await on.keep(yes)}>"Keep what follows Yes"</menus.MenuItem>
+    <menus.MenuItem on.click={await on.keep(no)}>"Keep what follows No"</menus.MenuItem>
+    <menus.MenuItem on.click={await on.keep(:end(:unfinished))}>"Keep neither"</menus.MenuItem>
+  </menus.Menu>
+}
+
+view EndingForm(known: Catalog, stop: Stop, ending: Ending, on.choose: Ending) {
+  live needed = stop.fault_ids.filter_map(id => copy known.faults.get(id)?.remedy_id)
+
+  fn choose(remedy_id: Text?) {
+    await on.choose(if remedy_id is some(id) { :remedy(id) } else { :referral })
+  }
+
+  <form class="ending-form" on.submit={await choose(form)}>
+    <select
+      name="remedy_id"
+      aria-label="Ending"
+      value={if ending is :remedy(id) { id } else { "" }}
+    >
+      <option value="">"Refer to support"</option>
+      <optgroup label="Needed by a fault that gets here">
+        for id in known.remedy_ids() if @needed.has(id) {
+          <option value={id}>{known.remedy_name(id)}</option>
+        }
+      </optgroup>
+      <optgroup label="Other remedies">
+        for id in known.remedy_ids() if not @needed.has(id) {
+          <option value={id}>{known.remedy_name(id)}</option>
+        }
+      </optgroup>
+    </select>
+    <button>"End here"</button>
+  </form>
+}
