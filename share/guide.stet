@@ -8,7 +8,7 @@ pub const max_questions = 200
 // What customers choose a guide by.
 pub data About { title: Name, summary: Note = "" }
 
-pub data Guide { about: About, root: Step = :end(:unfinished) } where fits(root)
+pub data Guide { about: About, root: Step = :end(:unfinished) }
 
 pub fn fits(root: Step) -> Bool {
   root.depth() <= max_in_a_row and root.questions().size <= max_questions

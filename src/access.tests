@@ -5,7 +5,7 @@ import ../share/examples { support }
 import ./account { joined, signed_in }
 import ./main { play }
 import ./people { invited }
-import ./team { new_guide }
+import ./team { live_guide }
 
 // This fails if a user can see or change what's another's, or use what isn't for their role. It
 // finds each export by itself.
@@ -38,7 +38,7 @@ const for_colleagues = """
   {for_everyone} /_calls/symptoms/list /_calls/remedies/list /_calls/faults/whole_catalog
   /_calls/faults/one /_calls/guides/list /_calls/guides/one
   """
-const for_writers = "{for_colleagues} /_calls/drafts/* /_calls/guides/*"
+const for_writers = "{for_colleagues} /_calls/drafts/* /_calls/guides/* /_calls/publishing/*"
 const for_engineers = "{for_colleagues} /_calls/symptoms/* /_calls/remedies/* /_calls/faults/*"
 
 // This is called for each of two customers, on one server.
@@ -48,11 +48,11 @@ fn set_up_users(name: Str) -> Customer {
   (writer, _) = invited("writer-{name}", :writer)
   (engineer, _) = invited("engineer-{name}", :engineer)
   (leaver, leaver_id) = invited("left-{name}", :engineer)
-  _ = new_guide(writer, support, title: "Guide of {name}")
+  _ = live_guide(writer, support, title: "Guide of {name}")
   Customer {
     people: [copy customer],
     staff: [copy admin, copy writer, copy engineer],
-    staff_only: ["people", "symptoms", "remedies", "faults", "drafts", "guides"].map(
+    staff_only: ["people", "symptoms", "remedies", "faults", "drafts", "guides", "publishing"].map(
       it => "/_calls/{it}/*"
     ),
     refused: [

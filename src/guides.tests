@@ -4,8 +4,11 @@ import server/scenarios
 import ../share/examples { ask, cure, support, unfinished }
 import ../share/fault { Fault }
 import ../share/tree { Step }
+import ./drafts
 import ./main { play }
-import ./team { add_fault, engineer, good_root, new_guide, Stock, stock, writer }
+import ./team {
+  add_fault, engineer, good_root, live_guide, new_guide, place_in, Stock, stock, writer,
+}
 
 // Flat batteries can go either way at the second question, and Wrong mode is left unfinished.
 fn flawed_root(ids: Stock) -> Step {
@@ -72,13 +75,16 @@ test "an open draft is tested again as soon as an engineer adds a fault" with sc
 test "the list says how each draft does, in the order of their titles" with scenarios, test_tabs {
   play(() => {
     (ids, wendy) = (stock(engineer()), writer())
-    _ = new_guide(wendy, cure(ids.breaker), title: "C")
-    _ = new_guide(wendy, good_root(ids), title: "A")
+    edited = live_guide(wendy, support, title: "C")
+    wendy.send(Server.drafts.replace(edited, place_in(wendy, edited, []), cure(ids.breaker)))
+    _ = live_guide(wendy, good_root(ids), title: "A")
     _ = new_guide(wendy, ask(ids.cold, support, unfinished), title: "b")
     tab = wendy.open_tab("/guides")
     expect tab.texts(css(".tile h2")) == ["A", "b", "C"]
     expect tab.texts(css(".tile .status"))
       == ["Draft passes", "Draft is unfinished", "Draft misleads 2 faults"]
+    expect tab.texts(css(".tile .badge"))
+      == ["Live: edition 1", "Not live", "Live: edition 1", "Unpublished changes"]
     expect tab.has_text(css(".tile:first-child small"), "2 questions · wendy")
   })
 }

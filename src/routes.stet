@@ -7,6 +7,7 @@ import ./drafts
 import ./faults
 import ./guides
 import ./people
+import ./publishing
 import ./remedies
 import ./reset
 import ./state { database }
@@ -26,6 +27,7 @@ pub fn add(edit router: backend.Router) {
   faults.add_routes(edit router)
   guides.add_routes(edit router)
   people.add_routes(edit router)
+  publishing.add_routes(edit router)
   remedies.add_routes(edit router)
   reset.add_routes(edit router)
   symptoms.add_routes(edit router)

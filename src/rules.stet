@@ -9,7 +9,7 @@ pub State is saved_state.Stored {
 
   fn rules(before: State, after: State, edit tx: saved_state.Tx) {
     // A new table won't compile until it's listed here.
-    State { names, symptoms, remedies, faults, drafts } = after
+    State { names, symptoms, remedies, editions, live, faults, drafts } = after
 
     only_own_name = names.all_changes(before.names, (member_id, _, _) => member_id == tx.user_id)
     tx.guard_rule(
@@ -27,17 +27,34 @@ pub State is saved_state.Stored {
     proved require kept_catalog
 
     are_guides_unchanged = drafts.all_changes(before.drafts, (_, _, _) => false)
+      and editions.all_changes(before.editions, (_, _, _) => false)
+      and live.all_changes(before.live, (_, _, _) => false)
     kept_guides = tx.keeps_rule(
       "only a writer changes a guide",
       are_guides_unchanged or is_allowed(tx.role, :write_guides),
     )
     proved require kept_guides
+
+    // This only tests a guide as it goes live. A later fault brings a caution, and isn't refused.
+    only_passing_go_live = live.all_changes(before.live, (_, _, new_edition) => {
+      edition = new_edition else return true
+      walk.can_publish(edition.guide.root, recorded(faults))
+    })
+
+    kept_passing = tx.keeps_rule(
+      "a guide is published only if every fault reaches its own remedy or a referral",
+      only_passing_go_live,
+    )
+    proved require kept_passing
+
+    drafts_fit = drafts.all_new_values(before.drafts, row => row.value.root, guide.fits)
+    tx.guard_rule("a guide is within the limits on its size", drafts_fit)
   }
 
   // A reference takes two rules, since it can be broken at either end. These are checked on every
   // change, and aren't proved.
   fn invariants(before: State, after: State, edit checks: saved_state.Checks) {
-    State { symptoms, remedies, faults, drafts, .. } = after
+    State { symptoms, remedies, live, faults, drafts, .. } = after
 
     faults_refer_well = faults.all_new_values(
       before.faults,
@@ -51,7 +68,21 @@ pub State is saved_state.Stored {
       row => row.value.root,
       root => after.has_all(root.symptom_ids(), root.remedy_ids()),
     )
-    checks.guard_rule("a guide's symptoms and remedies exist", drafts_refer_well)
+    live_refer_well = live.all_new_values(
+      before.live,
+      edition => edition.guide.root,
+      root => after.has_all(root.symptom_ids(), root.remedy_ids()),
+    )
+    checks.guard_rule(
+      "a guide's symptoms and remedies exist",
+      drafts_refer_well and live_refer_well,
+    )
+
+    live_have_drafts = live.all_changes(
+      before.live,
+      (id, _, _) => drafts.has(id) or not live.has(id),
+    ) and drafts.all_changes(before.drafts, (id, _, _) => drafts.has(id) or not live.has(id))
+    checks.guard_rule("a live guide isn't deleted", live_have_drafts)
 
     only_unused_go = symptoms.all_changes(
       before.symptoms,
@@ -79,7 +110,8 @@ fn State.user_names(self, id: Str) -> List<Text> {
 
   for row in @drafts.all() {
     draft = row.value().value
-    if draft.root.refers_to(id) { names.push(draft.about.title) }
+    is_in_live = @live.get(row.key())?.guide.root.refers_to(id) == true
+    if draft.root.refers_to(id) or is_in_live { names.push(draft.about.title) }
   }
 
   names

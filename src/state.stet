@@ -12,6 +12,8 @@ import ../share/catalog { Catalog, Remedy, Symptom }
 import ../share/fault { Fault }
 import ../share/guide { Guide }
 import ../share/permissions { Permission }
+import ../share/tree { Step }
+import ../share/walk
 import ./roles { Role }
 
 pub type UserName = Text
@@ -28,12 +30,17 @@ fn unstamped<T: Copy + Owned>(rows: store.Table<Text, Stamped<T>>) -> Map<Text, 
   Map.of(rows.all().to_list(), ((id, row)) => (id, row.value))
 }
 
+// A guide as it was published. Each guide's editions are numbered from 1.
+pub data Edition { number: Int, guide: Guide, by_id: Text, at: Moment }
+
 // Each table is by id, unless it says otherwise.
 pub type State {
   // By user id. Show these to others, and not email addresses.
   pub names: store.Table<Text, UserName> = store.Table(),
   pub symptoms: store.Table<Text, Stamped<Symptom>> = store.Table(),
   pub remedies: store.Table<Text, Stamped<Remedy>> = store.Table(),
+  pub editions: store.Table<(Text, Int), Edition> = store.Table(),  // by guide id and number
+  pub live: store.Table<Text, Edition> = store.Table(),  // what customers follow, by guide id
 
   // These are private. They may hold defects that haven't been announced, and untested advice.
   faults: store.Table<Text, Stamped<Fault>> = store.Table(),
@@ -45,7 +52,20 @@ pub State is store.Tables
 pub fn State.put_fault(edit self, id: Str, take fault: Stamped<Fault>) { @faults.put(id, fault) }
 pub fn State.remove_fault(edit self, id: Str) { @faults.remove(id) }
 pub fn State.put_draft(edit self, id: Str, take draft: Stamped<Guide>) { @drafts.put(id, draft) }
-pub fn State.remove_guide(edit self, id: Str) { @drafts.remove(id) }
+
+pub fn State.remove_guide(edit self, id: Str) {
+  @drafts.remove(id)
+  for key in @editions.all().under(id).keys() { @editions.remove(key) }
+}
+
+pub fn State.lets_publish(self, root: Step) -> Bool { walk.can_publish(root, recorded(@faults)) }
+
+fn recorded(faults: store.Table<Text, Stamped<Fault>>) -> List<Fault> {
+  // The rules and the code both call this, so only this claim would notice a fault being left out.
+  claim result == faults.entries().map(entry => entry.1.value)
+
+  faults.all().to_list().map(entry => entry.1.value)
+}
 
 pub const database = saved_state.Database<State>.new()
 

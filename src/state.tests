@@ -1,6 +1,6 @@
 // These tests break each rule in rules.stet on purpose. The mutations never do, so nothing else
 // would notice if a rule were weakened or removed.
-import ../share/examples { ask, cure, support }
+import ../share/examples { ask, cure, support, unfinished }
 import ../share/guide { About }
 import ../share/tree { Step }
 
@@ -14,6 +14,10 @@ fn guide_of(root: Step) -> Stamped<Guide> {
   stamped(Guide { about: About { title: "Help" }, root })
 }
 
+fn edition_of(root: Step) -> Edition {
+  Edition { number: 1, guide: guide_of(root).value, by_id: "ann", at: Moment.epoch() }
+}
+
 fn workshop() -> State {
   var db = State {}
   db.symptoms.insert("blank", stamped(blank_screen))
@@ -21,6 +25,8 @@ fn workshop() -> State {
   db.faults.insert("flat", stamped(flat))
   db.remedies.insert("heat", stamped(Remedy { ..batteries, name: "Switch to Heat" }))
   db.drafts.insert("help", guide_of(cure("heat")))
+  db.drafts.insert("old", guide_of(support))
+  db.live.insert("old", edition_of(cure("batteries")))
   db
 }
 
@@ -57,10 +63,37 @@ test "only a writer changes a guide" (role: Role) {
   is_writer = role is :writer | :admin
   expect can(role, db => db.drafts.put("help", guide_of(support))) == is_writer
   expect can(role, db => db.drafts.remove("help")) == is_writer
+  expect can(role, db => db.live.remove("old")) == is_writer
+  expect can(role, db => db.editions.put(("old", 2), edition_of(support))) == is_writer
 }
 
 test "a guide never refers to a symptom or a remedy that isn't there" {
   expect not can(:admin, db => db.drafts.put("new", guide_of(cure("gone"))))
   expect not can(:admin, db => db.drafts.put("new", guide_of(ask("gone", support, support))))
   expect not can(:admin, db => db.remedies.remove("heat"))
+}
+
+test "a guide is published only if every fault reaches its own remedy or a referral" {
+  expect can(:writer, db => db.live.put("help", edition_of(each(cure("batteries"), support))))
+  expect not can(:admin, db => db.live.put(each("help", "old"), edition_of(cure("heat"))))
+  expect not can(:admin, db => db.live.put("help", edition_of(ask("blank", support, unfinished))))
+}
+
+test "a live guide doesn't stop a fault that it gets wrong" {
+  expect can(
+    :engineer,
+    db => db.faults.put(each("flat", "new"), stamped(Fault { ..flat, remedy_id: "heat" })),
+  )
+}
+
+test "a live guide isn't deleted, and refers only to what's there" {
+  expect not can(:admin, db => db.drafts.remove("old"))
+  expect not can(:admin, db => db.live.put("old", edition_of(ask("gone", support, support))))
+}
+
+test "a guide is within the limits on its size" {
+  var root = copy support
+  for _ in 0..7 { root = ask("blank", root, root) }
+  expect can(:writer, db => db.drafts.put("new", guide_of(root)))  // 127 questions
+  expect not can(:writer, db => db.drafts.put("new", guide_of(ask("blank", root, root))))
 }

@@ -10,6 +10,7 @@ import ./drafts
 import ./faults
 import ./guides { ShownDraft }
 import ./people { invited }
+import ./publishing
 import ./remedies
 import ./symptoms
 
@@ -72,6 +73,16 @@ pub fn new_guide(wendy: TestClient, root: Step, title: Str = "No heat") -> Text 
   id = wendy.send(Server.drafts.create(About { title }))
   wendy.send(Server.drafts.replace(id, place_in(wendy, id, []), root))
   id
+}
+
+pub fn live_guide(wendy: TestClient, root: Step, title: Str = "No heat") -> Text {
+  id = new_guide(wendy, root, title)
+  publish(wendy, id)
+  id
+}
+
+pub fn publish(wendy: TestClient, id: Str) {
+  wendy.send(Server.publishing.publish(Seen.of(draft_of(wendy, id))))
 }
 
 pub fn draft_of(colleague: TestClient, id: Str) -> ShownDraft {

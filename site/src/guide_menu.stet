@@ -7,7 +7,8 @@ import widgets/dialog
 import widgets/menus
 import ../../share/guide { About }
 import ../../src/drafts
-import ../../src/guides { Workbench }
+import ../../src/guides { LiveEdition, Workbench }
+import ../../src/publishing
 import ./layout { Field, LongField, SaveOrCancel }
 
 pub view GuideMenu(bench: Workbench) {
@@ -29,7 +30,13 @@ pub view GuideMenu(bench: Workbench) {
   <menus.Menu class="icon" aria-label="More for this guide">
     view label() { <Icon name={icons.ellipsis}/> }
     <menus.MenuItem on.click={@is_describing = true}>"Edit title and summary"</menus.MenuItem>
-    <menus.MenuItem on.click={await delete()}>"Delete guide"</menus.MenuItem>
+    if bench.live is some(edition) {
+      <menus.MenuItem on.click={await withdraw(edition)}>
+        "Withdraw from the help site"
+      </menus.MenuItem>
+    } else {
+      <menus.MenuItem on.click={await delete()}>"Delete guide"</menus.MenuItem>
+    }
   </menus.Menu>
   if @is_describing {
     <AboutForm
@@ -37,6 +44,18 @@ pub view GuideMenu(bench: Workbench) {
       about={bench.draft.guide.about}
       on.close={@is_describing = false}
     />
+  }
+}
+
+fn withdraw(edition: LiveEdition) {
+  detail = "Customers will no longer find it. Its draft stays."
+  if await dialog.confirm(
+    "Withdraw edition {edition.number}?",
+    detail: detail,
+    accept: "Withdraw",
+  ) {
+    // allow(unchecked-edit): The question names this edition, and a later one is refused.
+    await Server.publishing.withdraw(calls.Seen.of(edition))
   }
 }
 

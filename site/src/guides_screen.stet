@@ -7,6 +7,7 @@ import ../../src/account
 import ../../src/drafts
 import ../../src/guides { Summary }
 import ./layout { Field, LongField, SaveOrCancel, Shell }
+import ./publish_button { LiveBadge }
 
 view GuidesScreen() at "/guides" in Shell {
   live summaries = await Server.guides.list()
@@ -38,6 +39,12 @@ view GuideTile(summary: Summary) {
   <li class="card tile">
     <h2><a href="/guides/{summary.id}">{summary.about.title}</a></h2>
     <p class="muted">{summary.about.summary}</p>
+    <div class="badges">
+      <LiveBadge number={summary.live_number}/>
+      if summary.has_unpublished_changes {
+        <span class="badge primary">"Unpublished changes"</span>
+      }
+    </div>
     <DraftStatus summary={summary}/>
     <small class="muted">
       "{summary.question_count.with_noun("question", "questions")} · {summary.changed_by}, "

@@ -14,6 +14,7 @@ action offer_undo(guide_id: Text, before: Place, step: Step, done: Text) {
   restart if running
 
   if await toasts.show_with_button(done, "Undo") {
+    // allow(unchecked-edit): This is what the writer saved, and no refresh can change it.
     await Server.drafts.replace(guide_id, Seen.of(Place { ..before, step }), before.step)
   }
 }

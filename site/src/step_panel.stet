@@ -130,6 +130,7 @@ view EndingForm(known: Catalog, stop: Stop, ending: Ending, on.choose: Ending) {
     await on.choose(if remedy_id is some(id) { :remedy(id) } else { :referral })
   }
 
+  // allow(unchecked-edit): Whoever is given the choice saves it with a decision on this step.
   <form class="ending-form" on.submit={await choose(form)}>
     <select
       name="remedy_id"

@@ -4,6 +4,7 @@ import widgets/relative_time { RelativeTime }
 import ../../share/catalog { Catalog }
 import ../../share/review { Verdict }
 import ../../share/tree { Step }
+import ../../share/walk
 import ../../src/account
 import ../../src/faults
 import ../../src/guides
@@ -11,6 +12,7 @@ import ./chart { Chart }
 import ./findings { Findings }
 import ./guide_menu { GuideMenu }
 import ./layout { BackLink, Shell }
+import ./publish_button { LiveBadge, PublishButton }
 import ./step_panel { StepPanel }
 
 view WorkbenchScreen(id: Text) at "/guides/{id}" in Shell {
@@ -27,11 +29,20 @@ view WorkbenchScreen(id: Text) at "/guides/{id}" in Shell {
         <BackLink href="/guides">"Guides"</BackLink>
         <h1>{@draft.about.title}</h1>
         <p>
-          "Draft saved by {@bench.changed_by} "
+          <LiveBadge number={@bench.live?.number}/>
+          " Draft saved by {@bench.changed_by} "
           <RelativeTime at={@bench.changed_at} is_past={true}/>
         </p>
       </hgroup>
-      if @may_edit { <GuideMenu bench={@bench}/> }
+      if @may_edit {
+        <div class="row">
+          <PublishButton
+            bench={@bench}
+            can_publish={walk.can_publish(@draft.root, @known.faults.values())}
+          />
+          <GuideMenu bench={@bench}/>
+        </div>
+      }
     </header>
     <Score known={@known} root={@draft.root}/>
     <Bench guide_id={id} known={@known} root={@draft.root} may_edit={@may_edit}/>

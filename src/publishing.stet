@@ -1,0 +1,42 @@
+// Putting a guide in front of customers, and taking it away again.
+import calls { Seen }
+import server/backend { Tx, User }
+import ../share/tree { Step }
+import ../share/walk
+import ./guides { LiveEdition, ShownDraft }
+import ./state { Edition, permit, State }
+
+// The faults are read in this transaction, so one that an engineer has only just saved counts too.
+export mutation publish(user: User, edit db: State, edit tx: Tx, seen: Seen<ShownDraft>) {
+  permit(tx, :write_guides)
+  id = seen.value.id
+  draft = db.draft(user, id).value
+  seen.check_unchanged(ShownDraft { id, guide: draft })
+  if not db.lets_publish(draft.root) { fail calls.invalid(why_not(user, db, draft.root)) }
+
+  // Two writers may both press Publish.
+  if db.live.get(id)?.guide == draft { return }
+
+  number = db.editions.count_under(id) + 1
+  edition = Edition { number, guide: draft, by_id: tx.user_id, at: tx.now }
+  db.editions.put((id, number), edition)
+  db.live.put(id, edition)
+}
+
+fn why_not(user: User, db: State, root: Step) -> Text {
+  if not root.is_finished() {
+    return "This can't be published while a branch is unfinished."
+  }
+
+  failing = db.catalog(user).faults.values().filter(fault => not walk.passes(root, fault))
+  first = failing.first() else panic("a finished guide is only refused for a fault")
+  "This can't be published, since “{first.name}” would reach the wrong remedy."
+}
+
+export mutation withdraw(edit db: State, edit tx: Tx, seen: Seen<LiveEdition>) {
+  permit(tx, :write_guides)
+  id = seen.value.id
+  edition = db.live.get(id) else return
+  seen.check_unchanged(LiveEdition { id, number: edition.number, guide: edition.guide })
+  db.live.remove(id)
+}

@@ -1,0 +1,119 @@
+import test_tabs { css, wait }
+import server/scenarios { TestClient }
+import ../share/examples { ask, cure, support, unfinished }
+import ../share/fault { Fault }
+import ./drafts
+import ./main { play }
+import ./remedies
+import ./team {
+  add_fault, add_remedy, draft_of, engineer, good_root, live_guide, new_guide, place_in, publish,
+  stock, writer,
+}
+
+fn live_of(colleague: TestClient, id: Str) -> LiveEdition? {
+  colleague.send(Server.guides.one(id)).live
+}
+
+test "a writer publishes a draft that passes, and withdraws it" with scenarios, test_tabs {
+  play(() => {
+    (ids, wendy) = (stock(engineer()), writer())
+    id = new_guide(wendy, good_root(ids))
+    tab = wendy.open_tab("/guides/{id}")
+    expect tab.is_visible("Not live")
+    tab.click("Publish")
+    tab.click("Publish now")
+    expect tab.is_visible("Live: edition 1") and tab.is_disabled("Published")
+    expect live_of(wendy, id)?.guide.root == good_root(ids)
+    tab.click("More for this guide")
+    tab.click("Withdraw from the help site")
+    tab.click("Withdraw")
+    expect tab.is_visible("Not live") and live_of(wendy, id) is none
+  })
+}
+
+test "neither the page nor the server publishes a draft that fails" with scenarios, test_tabs {
+  play(() => {
+    (ids, wendy) = (stock(engineer()), writer())
+    (root, reason) = each(
+      (
+        ask(ids.blank, cure(ids.batteries), support),
+        "“Tripped breaker” would reach the wrong remedy",
+      ),
+      (ask(ids.cold, support, cure(ids.breaker)), "“Flat batteries” would reach the wrong remedy"),
+      (ask(ids.blank, support, ask(ids.cold, support, unfinished)), "a branch is unfinished"),
+    )
+    id = new_guide(wendy, root)
+    expect wendy.open_tab("/guides/{id}").is_disabled("Publish")
+    expect publish(wendy, id) fails e and e.message.contains(reason)
+    expect live_of(wendy, id) is none
+  })
+}
+
+test "a fault that's added while the writer is confirming stops the guide"
+    with scenarios, test_tabs {
+  play(() => {
+    (eric, wendy) = (engineer(), writer())
+    ids = stock(eric)
+    id = new_guide(wendy, good_root(ids))
+    tab = wendy.open_tab("/guides/{id}")
+    tab.click("Publish")
+    tab.set_network(:late_request(5s))
+    tab.click("Publish now")
+    _ = add_fault(eric, Fault { name: "Burnt relay", always: [ids.cold] })
+    tab.set_network(:ok)
+    wait(10s)
+    expect tab.has_text(css("body"), "“Burnt relay” would reach the wrong remedy")
+    expect live_of(wendy, id) is none
+  })
+}
+
+test "a writer doesn't publish another's change unseen" with scenarios {
+  play(() => {
+    (ids, wendy, will) = (stock(engineer()), writer(), writer("will"))
+    id = new_guide(wendy, good_root(ids))
+    seen = Seen.of(draft_of(wendy, id))
+    will.send(Server.drafts.replace(id, place_in(will, id, [:no]), support))
+    expect wendy.send(Server.publishing.publish(seen)) fails e
+      and e.message.contains("changed since")
+  })
+}
+
+test "publishing twice makes one edition, and a late withdrawal spares the next" with scenarios {
+  play(() => {
+    (ids, wendy, will) = (stock(engineer()), writer(), writer("will"))
+    id = live_guide(wendy, good_root(ids))
+    publish(will, id)
+    first = live_of(will, id) else panic("it's live")
+    expect first.number == 1
+
+    wendy.send(Server.drafts.replace(id, place_in(wendy, id, [:no]), support))
+    expect live_of(wendy, id) == first
+    publish(wendy, id)
+    expect will.send(Server.publishing.withdraw(Seen.of(first))) fails _
+    expect live_of(wendy, id)?.number == 2
+  })
+}
+
+test "an engineer can't publish or withdraw, and a live guide can't be deleted"
+    with scenarios, test_tabs {
+  play(() => {
+    (eric, wendy) = (engineer(), writer())
+    id = live_guide(wendy, support)
+    edition = live_of(eric, id) else panic("it's live")
+    expect not eric.open_tab("/guides/{id}").is_visible("Published")
+    expect publish(eric, id) fails e and e.kind is :forbidden
+    expect eric.send(Server.publishing.withdraw(Seen.of(edition))) fails e and e.kind is :forbidden
+    expect wendy.send(Server.guides.delete(Seen.of(draft_of(wendy, id)))) fails e
+      and e.message == "This guide is live. Withdraw it before you delete it."
+  })
+}
+
+test "a remedy that only a live guide still uses can't be deleted" with scenarios {
+  play(() => {
+    (eric, wendy) = (engineer(), writer())
+    id = live_guide(wendy, cure(add_remedy(eric, "Tap it")))
+    wendy.send(Server.drafts.replace(id, place_in(wendy, id, []), support))
+    remedy = Seen.of(eric.send(Server.remedies.list())[0])
+    expect eric.send(Server.remedies.delete(remedy)) fails e and e.message.contains("“No heat”")
+  })
+}
