@@ -35,3 +35,4 @@ Whoever joins is a customer until an admin gives them a role. A writer can't cha
 - An edit to a remedy shows in live guides at once. An edit to a symptom doesn't, since each guide has its own wording.
 - Any writer may edit any draft. A guide can have 200 questions, and ask 20 in a row.
 - A live guide has to be withdrawn before it can be deleted.
+- When a new edition goes live, a customer who is partway through moves to it, and keeps their answers up to the first question that has changed.

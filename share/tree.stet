@@ -9,6 +9,19 @@ pub table Answer | label: Str | letter: Str {
 // A path as it's written in an address, such as "yny".
 pub fn letters(path: [Answer]) -> Text { path.map(answer => answer.letter).join("") }
 
+pub fn read_letters(text: Str) -> List<Answer>? {
+  var path = List<Answer>()
+  for letter in text.bytes {
+    match letter {
+      'y' => path.push(:yes)
+      'n' => path.push(:no)
+      else => return none
+    }
+  }
+
+  path
+}
+
 // "Yes" means that the customer has the symptom.
 pub data Question { symptom_id: Text, wording: Wording, hint: Note = "" }
 

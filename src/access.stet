@@ -81,3 +81,19 @@ pub fn State.users_of(self, user: User, id: Str) -> List<Text> {
   check_is_colleague(user)
   @user_names(id)
 }
+
+// ## What anyone may read
+
+pub fn State.live_edition(self, id: Str) -> Edition {
+  @live.get(id) else fail calls.not_found("That guide isn't available.")
+}
+
+// The caution is all that a customer learns from the faults. It's worked out each time, so it can't
+// fall behind them.
+pub fn State.help_page(self, guide: Guide, path: [Answer]) -> HelpPage {
+  claim result.has_caution == walk.needs_caution(guide.root, path, recorded(@faults))
+
+  has_caution = walk.needs_caution(guide.root, path, recorded(@faults))
+  help_page.at(guide, path, unstamped(@remedies), has_caution)
+    else panic("the path is in the guide, and a live guide's remedies can't be deleted")
+}

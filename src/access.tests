@@ -2,10 +2,14 @@ import server/access_test { Customer }
 import server/scenarios { anonymous }
 import server/two_worlds
 import ../share/examples { support }
+import ../share/fault { Fault }
+import ../share/guide { About }
 import ./account { joined, signed_in }
 import ./main { play }
 import ./people { invited }
-import ./team { live_guide }
+import ./team { good_root, live_guide, place_in, stock }
+import ./faults
+import ./drafts
 
 // This fails if a user can see or change what's another's, or use what isn't for their role. It
 // finds each export by itself.
@@ -13,7 +17,7 @@ test "each route keeps users apart" with scenarios {
   set_time_limit(5m)
   access_test.run(play, set_up_users, [
     :shared("/_calls/account/join"),
-    :shared("/_calls/reset/*"),
+    :shared("/_calls/reset/*"), :shared("/_calls/help/*"),
   ])
 }
 
@@ -32,8 +36,40 @@ test "only an admin can tell what a member's email address is" with scenarios {
   })
 }
 
+test "customers can't tell what a fault is called, or what a draft says" with scenarios {
+  set_time_limit(5m)
+  is_fault = each(true, false)
+  two_worlds.run(play, worlds => {
+    (admin, bo) = (signed_in("admin"), joined("bo"))
+    ids = stock(admin)
+    id = live_guide(admin, good_root(ids))
+    place = place_in(admin, id, [:no])
+    _ = worlds.secretly_either(
+      owner: admin,
+      outsiders: [copy bo, anonymous()],
+      () => admin.post_call(
+        if is_fault {
+          Server.faults.add(Fault { name: "Melts", always: [ids.cold] })
+        } else {
+          Server.drafts.create(About { title: "Recall" })
+        }
+      ),
+      () => admin.post_call(
+        if is_fault {
+          Server.faults.add(Fault { name: "Hums", always: [ids.cold] })
+        } else {
+          Server.drafts.create(About { title: "Noises" })
+        }
+      ),
+    )
+    expect bo.send(Server.drafts.replace(id, place, support)) fails e and e.kind is :forbidden
+  })
+}
+
 // Each role is refused everything but what follows `except`, so a route that's added later is too.
-const for_everyone = "/_calls/account/* /_calls/reset/* /_calls/session /_calls/sign_out"
+const for_everyone =
+  "/_calls/account/* /_calls/reset/* /_calls/help/* /_calls/session /_calls/sign_out"
+
 const for_colleagues = """
   {for_everyone} /_calls/symptoms/list /_calls/remedies/list /_calls/faults/whole_catalog
   /_calls/faults/one /_calls/guides/list /_calls/guides/one

@@ -6,6 +6,7 @@ import ./account_mail
 import ./drafts
 import ./faults
 import ./guides
+import ./help
 import ./people
 import ./publishing
 import ./remedies
@@ -26,6 +27,7 @@ pub fn add(edit router: backend.Router) {
   drafts.add_routes(edit router)
   faults.add_routes(edit router)
   guides.add_routes(edit router)
+  help.add_routes(edit router)
   people.add_routes(edit router)
   publishing.add_routes(edit router)
   remedies.add_routes(edit router)

@@ -11,8 +11,9 @@ import server/store
 import ../share/catalog { Catalog, Remedy, Symptom }
 import ../share/fault { Fault }
 import ../share/guide { Guide }
+import ../share/help_page { HelpPage }
 import ../share/permissions { Permission }
-import ../share/tree { Step }
+import ../share/tree { Answer, Step }
 import ../share/walk
 import ./roles { Role }
 

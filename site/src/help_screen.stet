@@ -1,9 +1,74 @@
-// The first screen that a customer sees.
-import ./layout { Shell }
+// The help site: the list of live guides, and the screen where a customer follows one.
+import icons { Icon }
+import router
+import text_search
+import ../../share/tree
+import ../../src/help { Listing }
+import ./layout { BackLink, Shell }
+import ./walkthrough { Walkthrough }
 
-view HelpScreen() at "/" in Shell {
+view HelpScreen(edit search: Text = "") at "/" in Shell {
+  live listings = await Server.help.list()
+  live found = @listings.filter(listing => matches(listing, @search))
+
   <main class="flow">
-    <h1>"What's your thermostat doing?"</h1>
-    <p class="empty">"No guides have been published yet."</p>
+    <div class="welcome">
+      <div class="dial" aria-hidden="true"><span>"20°"</span></div>
+      <hgroup>
+        <h1>"What's your thermostat doing?"</h1>
+        <p>"Answer a few yes-or-no questions, and we'll take you to the fix."</p>
+      </hgroup>
+      <input
+        type="search"
+        aria-label="Search the guides"
+        placeholder="Search the guides"
+        value={edit @search}
+      />
+    </div>
+    if @listings.is_empty() {
+      <p class="empty">"No guides have been published yet."</p>
+    } else if @found.is_empty() {
+      <p class="empty">"No guide matches that. Try fewer words."</p>
+    }
+    <ul class="tiles">
+      for listing in @found {
+        <li class="card tile">
+          <h2><a href="/help/{listing.id}">{listing.about.title}</a></h2>
+          <p class="muted">{listing.about.summary}</p>
+          <small class="row length">
+            if listing.most_questions == 0 {
+              "No questions"
+            } else {
+              "At most {listing.most_questions.with_noun("question", "questions")}"
+            }
+            <Icon name={icons.arrow_right} class="end"/>
+          </small>
+        </li>
+      }
+    </ul>
+  </main>
+}
+
+fn matches(listing: Listing, search: Str) -> Bool {
+  text = "{listing.about.title} {listing.about.summary}"
+  search.words().list().all(word => text_search.contains(text, word))
+}
+
+// The answers are in the address, so Back undoes one, and a reload keeps them.
+view FollowScreen(id: Text, edition: Int? = none, answers: Text = "") at "/help/{id}" in Shell {
+  live visit = await Server.help.step(id, edition, answers)
+
+  <title>{@visit.page.about.title}</title>
+  <main class="flow narrow">
+    <hgroup><BackLink href="/">"All guides"</BackLink><h1>{@visit.page.about.title}</h1></hgroup>
+    if @visit.was_updated {
+      <p class="alert" role="status">
+        "This guide has been updated. We've kept the answers that still apply."
+      </p>
+    }
+    <Walkthrough
+      page={@visit.page}
+      on.go={router.push("/help/{id}?edition={@visit.edition}&answers={tree.letters(value)}")}
+    />
   </main>
 }

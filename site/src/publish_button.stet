@@ -23,7 +23,7 @@ pub view PublishButton(bench: Workbench, can_publish: Bool) {
     detail = if bench.live is none {
       "Anyone will be able to follow it on the help site."
     } else {
-      "It replaces the live edition. Customers who are partway through will start again."
+      "It replaces the live edition. Customers who are partway through keep the answers that still apply."
     }
 
     if await dialog.confirm("Publish this guide?", detail: detail, accept: "Publish now") {

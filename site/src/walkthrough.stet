@@ -1,0 +1,83 @@
+// One step of a guide, as a customer sees it. A writer's preview is drawn by this too.
+import icons { Icon }
+import ../../share/catalog { Remedy }
+import ../../share/help_page { HelpPage }
+import ../../share/tree { Answer }
+
+// `on.go` is given all the answers that lead to the step that's wanted.
+pub view Walkthrough(page: HelpPage, on.go: List<Answer>) {
+  live path = page.path()
+
+  <div class="stack walkthrough">
+    // The key gives each step a card of its own, so a double click can't answer two questions.
+    <section class="card stack now" key={tree.letters(@path)} aria-label="This step">
+      match page.screen {
+        :question(wording, hint) => {
+          <Progress number={@path.size + 1} most={@path.size + page.most_questions_left}/>
+          <h2 tabindex="-1" autofocus>{wording}</h2>
+          if not hint.is_blank() { <p class="muted hint">{hint}</p> }
+          <div class="answers">
+            for answer in Answer.all key answer {
+              <button type="button" on.click={on.go(@path + [answer])}>{answer.label}</button>
+            }
+          </div>
+        }
+        :remedy(remedy) => <RemedySteps remedy={remedy} has_caution={page.has_caution}/>
+        :referral => {
+          <p class="kicker"><Icon name={icons.headset}/>"One for our team"</p>
+          <h2 tabindex="-1" autofocus>"Please contact support"</h2>
+          <p>
+            "We'd like to look at this with you. Have your answers to hand, and we won't need to ask again."
+          </p>
+        }
+        :unfinished => <h2 tabindex="-1" autofocus>"This branch hasn't been written yet."</h2>
+      }
+    </section>
+    if not @path.is_empty() { <AnswersSoFar page={page} on.go={on.go(value)}/> }
+  </div>
+}
+
+view Progress(number: Int, most: Int) {
+  <p class="kicker">
+    if number == most { "Last question" } else { "Question {number} of at most {most}" }
+  </p>
+}
+
+view RemedySteps(remedy: Remedy, has_caution: Bool) {
+  <p class="kicker"><Icon name={icons.wrench}/>"Try this"</p>
+  <h2 tabindex="-1" autofocus>{remedy.name}</h2>
+  if has_caution {
+    <div class="alert warning caution" role="alert">
+      <Icon name={icons.triangle_alert}/>
+      <div>
+        <strong>"Caution: this may not be the right fix"</strong>
+        <p>
+          "Our engineers have found a fault that gives the same answers, and that these steps won't cure. If you're unsure, or they don't help, please contact support."
+        </p>
+      </div>
+    </div>
+  }
+  <ol class="steps">
+    for i, step in remedy.steps() key i { <li>{step}</li> }
+  </ol>
+}
+
+view AnswersSoFar(page: HelpPage, on.go: List<Answer>) {
+  <h3>"Your answers"</h3>
+  <ol class="list so-far">
+    for i, answered in page.answered key i {
+      <li>
+        <div>{answered.wording}</div>
+        <strong>{answered.answer.label}</strong>
+        <button
+          type="button"
+          class="link"
+          aria-label="Change answer {i + 1}"
+          on.click={on.go(page.path()[..i])}
+        >
+          "Change"
+        </button>
+      </li>
+    }
+  </ol>
+}

@@ -1,0 +1,155 @@
+// What customers see. The faults are those of `stock`, in team.tests.
+import calls { Edit, Seen }
+import test_tabs { becomes_true, css, open_tab }
+import server/scenarios { anonymous, kill, start }
+import ../share/examples { ask, cure, support }
+import ../share/fault { Fault }
+import ./drafts
+import ./faults
+import ./guides
+import ./main { play }
+import ./publishing
+import ./team {
+  add_fault, engineer, good_root, live_guide, new_guide, place_in, publish, stock, writer,
+}
+
+const caution = "Caution: this may not be the right fix"
+
+// Returns which of the three endings of `good_root` have a caution.
+fn cautioned(id: Str) -> List<Text> {
+  var paths: List<Text> = ["yy", "yn", "n"]
+  paths.filter(path => anonymous().send(Server.help.step(id, 1, path)).page.has_caution)
+}
+
+test "a customer follows a guide one question at a time, with no account"
+    with scenarios, test_tabs {
+  play(() => {
+    ids = stock(engineer())
+    _ = live_guide(writer(), good_root(ids))
+    tab = open_tab("/")
+    expect tab.is_visible("At most 2 questions")
+    tab.click("No heat")
+    expect tab.is_visible("Question 1 of at most 2") and tab.texts(css("h2")) == ["{ids.blank}?"]
+    tab.click("Yes")
+    expect tab.is_visible("Last question") and tab.texts(css("h2")) == ["{ids.icon}?"]
+    tab.click("No")
+    tab.reload()
+    expect tab.texts(css(".steps li")) == ["Get ready.", "Reset the breaker, please."]
+    expect tab.texts(css(".so-far strong")) == ["Yes", "No"] and not tab.is_visible(caution)
+
+    tab.back()
+    tab.click("Yes")
+    expect tab.texts(css("h2")) == ["New batteries"]
+    tab.click("Change answer 1")
+    tab.click("No")
+    expect tab.texts(css("h2")) == ["Switch to Heat"]
+  })
+}
+
+test "customers find only live guides, as they were published" with scenarios, test_tabs {
+  play(() => {
+    (ids, wendy) = (stock(engineer()), writer())
+    hidden = new_guide(wendy, support, title: "A draft")
+    id = live_guide(wendy, support, title: "No heat")
+    _ = live_guide(wendy, support, title: "Blank screen")
+    wendy.send(Server.drafts.replace(id, place_in(wendy, id, []), cure(ids.breaker)))
+    tab = open_tab("/")
+    expect tab.texts(css(".tile h2")) == ["Blank screen", "No heat"]
+    tab.type("Search the guides", "HEAT no")
+    expect tab.texts(css(".tile h2")) == ["No heat"]
+    tab.click("No heat")
+    expect tab.is_visible("Please contact support")
+    expect anonymous().send(Server.help.step(hidden, none, "")) fails e and e.kind is :not_found
+
+    edition = wendy.send(Server.guides.one(id)).live else panic("it's live")
+    wendy.send(Server.publishing.withdraw(Seen.of(edition)))
+    expect becomes_true(2s, () => tab.is_visible("That guide isn't available."))
+  })
+}
+
+test "a caution appears on an open ending when an engineer adds a fault" with scenarios, test_tabs {
+  play(() => {
+    eric = engineer()
+    ids = stock(eric)
+    id = live_guide(writer(), good_root(ids))
+    tab = open_tab("/help/{id}")
+    tab.click("No")
+    _ = add_fault(eric, Fault { name: "Burnt relay", always: [ids.cold] })
+    expect becomes_true(2s, () => tab.is_visible(caution))
+    expect not tab.received_text().contains("Burnt relay")
+    kill()
+    start([])
+    expect cautioned(id) == ["n"]
+  })
+}
+
+test "cautions follow a fault as it's changed and deleted" with scenarios {
+  play(() => {
+    eric = engineer()
+    ids = stock(eric)
+    id = live_guide(writer(), good_root(ids))
+    expect cautioned(id).is_empty()
+
+    flat = eric.send(Server.faults.one(ids.flat)).shown.fault
+    vaguer = flat.with_frequency(ids.icon, :sometimes).with_frequency(ids.blank, :sometimes)
+    saved = eric.send(Server.faults.update(ids.flat, Edit.of(flat, vaguer)))
+    expect cautioned(id) == ["yn", "n"]
+    _ = eric.send(Server.faults.update(ids.flat, Edit.of(saved, Fault {
+      ..flat,
+      remedy_id: ids.breaker,
+    })))
+
+    expect cautioned(id) == ["yy"]
+    eric.send(Server.faults.delete(Seen.of(eric.send(Server.faults.one(ids.flat)).shown)))
+    expect cautioned(id).is_empty()
+  })
+}
+
+test "a caution stays until the mended guide is published" with scenarios {
+  play(() => {
+    (eric, wendy) = (engineer(), writer())
+    ids = stock(eric)
+    id = live_guide(wendy, good_root(ids))
+    _ = add_fault(eric, Fault { name: "Burnt relay", always: [ids.cold] })
+    wendy.send(Server.drafts.replace(id, place_in(wendy, id, [:no]), support))
+    expect cautioned(id) == ["n"]
+    publish(wendy, id)
+    expect cautioned(id).is_empty()
+  })
+}
+
+test "a customer's answers never count for a new edition's other questions"
+    with scenarios, test_tabs {
+  play(() => {
+    (ids, wendy) = (stock(engineer()), writer())
+    id = live_guide(wendy, good_root(ids))
+    tab = open_tab("/help/{id}")
+    tab.click("Yes")
+    tab.click("No")
+    other = ask(ids.cold, support, cure(ids.batteries))
+    wendy.send(Server.drafts.replace(id, place_in(wendy, id, [:yes]), other))
+    publish(wendy, id)
+    expect becomes_true(2s, () => tab.texts(css("h2")) == ["{ids.cold}?"])
+    expect tab.texts(css(".so-far strong")) == ["Yes"]
+    expect tab.is_visible("This guide has been updated. We've kept the answers that still apply.")
+  })
+}
+
+test "an address that makes no sense leads to the first question" with scenarios {
+  play(() => {
+    id = live_guide(writer(), good_root(stock(engineer())))
+    for (edition, answers) in [(some(1), "nn"), (some(1), "y?"), (some(-7), "y"), (none, "y")] {
+      visit = anonymous().send(Server.help.step(id, edition, answers))
+      expect visit.page.answered.is_empty() and not visit.was_updated
+    }
+  })
+}
+
+test "a double click answers only one question" with scenarios, test_tabs {
+  play(() => {
+    id = live_guide(writer(), good_root(stock(engineer())))
+    tab = open_tab("/help/{id}")
+    tab.double_click("Yes")
+    expect tab.texts(css(".so-far strong")) == ["Yes"]
+  })
+}
