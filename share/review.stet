@@ -69,6 +69,13 @@ fn why_pointless(place: Place, faults: [Fault]) -> Pointless? {
   if faults.all(fault => fault.remedy_id == first.remedy_id) { :same_cure } else { none }
 }
 
+// The paths to the endings where customers would see a caution, if this guide were live.
+pub fn cautioned_paths(root: Step, faults: [Fault]) -> List<List<Answer>> {
+  // Most faults pass, and finding that out is far quicker than trying every path.
+  failing = faults.filter(fault => not walk.passes(root, fault))
+  root.paths().filter(path => walk.needs_caution(root, path, failing))
+}
+
 // How one fault fares. It gets the first of these that any of its endings deserves.
 pub table Verdict | label: Str        | tone: Literal {
   misled          | "Wrong ending"    | "danger"

@@ -63,3 +63,12 @@ test "there's a finding that stops a guide exactly when it can't be published" (
   is_stopped = stops(root, faults).any(stop => stop.finding?.stops_publishing() == true)
   expect is_stopped != walk.can_publish(root, faults.values())
 }
+
+test "the workshop lists just the cautions that customers see" (
+  guide: SmallGuide,
+  small: List<SmallFault>,
+) {
+  (root, faults) = (guide.step(), examples.numbered(small).values())
+  expect cautioned_paths(root, faults)
+    == root.paths().filter(it => walk.needs_caution(root, it, faults))
+}

@@ -71,6 +71,11 @@ pub fn State.all_drafts(self, user: User) -> Map<Text, Stamped<Guide>> {
   @drafts.all().to_map()
 }
 
+pub fn State.all_live(self, user: User) -> Map<Text, Edition> {
+  check_is_colleague(user)
+  @live.all().to_map()
+}
+
 pub fn State.draft(self, user: User, id: Str) -> Stamped<Guide> {
   check_is_colleague(user)
   @drafts.get(id) else fail calls.not_found("That guide has been deleted.")

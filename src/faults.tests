@@ -1,7 +1,8 @@
 import test_tabs { css }
 import server/scenarios
+import ../share/examples { support }
 import ./main { play }
-import ./team { engineer, stock, writer }
+import ./team { add_fault, engineer, good_root, live_guide, stock, writer }
 
 test "the table shows each fault's symptoms and remedy" with scenarios, test_tabs {
   play(() => {
@@ -16,7 +17,7 @@ test "the table shows each fault's symptoms and remedy" with scenarios, test_tab
       "No heat",
       "No heat",
     ]
-    expect tab.texts(css("tbody td:last-child"))
+    expect tab.texts(css("tbody td:nth-child(3)"))
       == ["New batteries", "Reset the breaker", "Switch to Heat"]
   })
 }
@@ -33,7 +34,7 @@ test "an engineer records a fault, changes it and deletes it" with scenarios, te
     tab.click("Blank screen: Sometimes")
     tab.click("Save fault")
     expect tab.texts(css("tbody tr:first-child .badge")) == ["No heat", "Blank screen (sometimes)"]
-    expect tab.texts(css("tbody td:last-child"))[0] == "Refer to support"
+    expect tab.texts(css("tbody td:nth-child(3)"))[0] == "Refer to support"
 
     tab.click("Burnt relay")
     tab.click("No heat: Never")
@@ -52,7 +53,8 @@ test "a writer can't change a fault, by the page or without it" with scenarios, 
   play(() => {
     (ids, wendy) = (stock(engineer()), writer())
     tab = wendy.open_tab("/faults/{ids.flat}")
-    expect tab.is_disabled("No heat: Always") and not tab.is_visible("Save fault")
+    expect tab.is_visible("No heat (sometimes)") and tab.is_visible("New batteries")
+    expect not tab.is_visible("No heat: Always") and not tab.is_visible("Save fault")
     shown = wendy.send(Server.faults.one(ids.flat)).shown
     change = Edit.of(shown.fault, Fault { ..shown.fault, remedy_id: none })
     expect wendy.send(Server.faults.update(ids.flat, change)) fails e and e.kind is :forbidden
@@ -104,5 +106,49 @@ test "a symptom or a remedy that a fault uses can't be deleted" with scenarios, 
     tab.click("Delete Switch to Heat")
     tab.click("Delete")
     expect tab.is_visible("That can't be deleted, since it's used by “Wrong mode”.")
+  })
+}
+
+test "an engineer sees what a fault will do to the live guides before saving it"
+    with scenarios, test_tabs {
+  play(() => {
+    (eric, wendy) = (engineer(), writer())
+    _ = live_guide(wendy, good_root(stock(eric)))
+    _ = live_guide(wendy, support, title: "Call us")
+    tab = eric.open_tab("/new-fault")
+    tab.click("Blank screen: Sometimes")
+    tab.click("No heat: Always")
+    tab.type("Remedy", "Reset the breaker")
+    expect tab.texts(css(".impact small"))
+      == ["Customers see a caution on “Switch to Heat”.", "Sent to support"]
+    expect tab.texts(css(".alike strong")) == ["Tripped breaker", "Wrong mode"]
+    tab.click("Blank screen: Always")
+    expect tab.texts(css(".impact small")) == ["Right remedy", "Sent to support"]
+    expect tab.texts(css(".alike small")) == ["They need the same remedy, so that does no harm."]
+  })
+}
+
+test "the workshop shows which faults and endings have cautions" with scenarios, test_tabs {
+  play(() => {
+    (eric, wendy) = (engineer(), writer())
+    ids = stock(eric)
+    _ = live_guide(wendy, good_root(ids))
+    _ = live_guide(wendy, support, title: "Call us")
+    _ = add_fault(eric, Fault { name: "Burnt relay", always: [ids.cold], sometimes: [ids.blank] })
+    tab = wendy.open_tab("/faults")
+    expect tab.texts(css("tbody .status")) == ["Caution in 1", "Handled", "Handled", "Handled"]
+    expect tab.texts(css(".look-alikes strong")) == [
+      "Can't tell apart: Tripped breaker and Burnt relay",
+      "Can't tell apart: Wrong mode and Burnt relay",
+    ]
+    tab.click("Guides")
+    expect tab.texts(css(".tile .badge")) == ["Live: edition 1", "Live: edition 1", "2 cautions"]
+    tab.click("No heat")
+    expect tab.texts(css(".live-cautions p")) == [
+      "Reset the breaker is wrong for “Burnt relay”.",
+      "Switch to Heat is wrong for “Burnt relay”.",
+    ]
+    tab.click(css(".live-cautions a", text: "Switch to Heat"))
+    expect tab.is_visible("Caution: this may not be the right fix")
   })
 }

@@ -1,11 +1,12 @@
 // What writers and engineers see of the guides.
 import calls { Seen }
 import server/backend { Tx, User }
+import ../share/fault { Fault }
 import ../share/guide { About, Guide }
 import ../share/review
 import ../share/walk
 import ./account
-import ./state { permit, State }
+import ./state { Edition, permit, Stamped, State }
 
 // A draft as a writer saw it when they made a decision about it.
 pub data ShownDraft { key id: Text, guide: Guide }
@@ -21,6 +22,7 @@ pub data Summary {
   misled_count: Int,
   can_publish: Bool,
   live_number: Int?,
+  caution_count: Int,
   has_unpublished_changes: Bool,
   changed_by: Text,
   changed_at: Moment,
@@ -28,26 +30,39 @@ pub data Summary {
 
 export query list(user: User, db: State) -> List<Summary> {
   faults = db.catalog(user).faults.values()
-  summaries = db.all_drafts(user).map((id, saved) => Summary {
+  summaries = db.all_drafts(user).map((id, saved) => summarize(db, id, saved, faults))
+  summaries.sorted_by(summary => summary.about.title.lower_ascii())
+}
+
+fn summarize(db: State, id: Str, saved: Stamped<Guide>, faults: [Fault]) -> Summary {
+  (draft, edition) = (saved.value, db.live.get(id))
+  Summary {
     id,
-    about: saved.value.about,
-    question_count: saved.value.root.questions().size,
-    misled_count: faults.count(fault => review.verdict(saved.value.root, fault) is :misled),
-    can_publish: walk.can_publish(saved.value.root, faults),
-    live_number: db.live.get(id)?.number,
-    has_unpublished_changes: db.live.get(id) is some(edition) and edition.guide != saved.value,
+    about: draft.about,
+    question_count: draft.root.questions().size,
+    misled_count: faults.count(fault => review.verdict(draft.root, fault) is :misled),
+    can_publish: walk.can_publish(draft.root, faults),
+    live_number: edition?.number,
+    caution_count: edition.map(it => review.cautioned_paths(it.guide.root, faults).size) else 0,
+    has_unpublished_changes: edition is some(it) and it.guide != draft,
     changed_by: account.name_of(db, saved.by_id),
     changed_at: saved.at,
-  })
+  }
+}
 
-  summaries.sorted_by(summary => summary.about.title.lower_ascii())
+pub fn shown_live(id: Str, edition: Edition) -> LiveEdition {
+  LiveEdition { id, number: edition.number, guide: edition.guide }
+}
+
+export query live_editions(user: User, db: State) -> List<LiveEdition> {
+  db.all_live(user).map((id, edition) => shown_live(id, edition))
 }
 
 export query one(user: User, db: State, id: Text) -> Workbench {
   saved = db.draft(user, id)
   Workbench {
     draft: ShownDraft { id, guide: saved.value },
-    live: db.live.get(id).map(it => LiveEdition { id, number: it.number, guide: it.guide }),
+    live: db.live.get(id).map(edition => shown_live(id, edition)),
     changed_by: account.name_of(db, saved.by_id),
     changed_at: saved.at,
   }

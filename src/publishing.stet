@@ -37,6 +37,6 @@ export mutation withdraw(edit db: State, edit tx: Tx, seen: Seen<LiveEdition>) {
   permit(tx, :write_guides)
   id = seen.value.id
   edition = db.live.get(id) else return
-  seen.check_unchanged(LiveEdition { id, number: edition.number, guide: edition.guide })
+  seen.check_unchanged(guides.shown_live(id, edition))
   db.live.remove(id)
 }

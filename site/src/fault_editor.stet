@@ -10,22 +10,31 @@ import ../../share/catalog { Catalog }
 import ../../share/fault { Fault, Frequency }
 import ../../src/account
 import ../../src/faults { ShownFault }
+import ../../src/guides { LiveEdition }
+import ./faults_screen { SymptomBadges }
+import ./impact { Impact }
 import ./layout { BackLink, Field, LongField, SaveOrCancel, Shell }
 
 view NewFaultScreen() at "/new-fault" in Shell {
   live known = await Server.faults.whole_catalog()
+  live editions = await Server.guides.live_editions()
   live permissions = await Server.account.my_permissions()
 
   <title>"Record a fault"</title>
   <main class="flow">
     <hgroup><BackLink href="/faults">"Faults"</BackLink><h1>"Record a fault"</h1></hgroup>
-    <FaultForm known={@known} saved={none} may_edit={@permissions.has(:keep_faults)}/>
+    if @permissions.has(:keep_faults) {
+      <FaultForm known={@known} editions={@editions} saved={none}/>
+    } else {
+      <p class="empty">"Only an engineer can record a fault."</p>
+    }
   </main>
 }
 
 view FaultScreen(id: Text) at "/faults/{id}" in Shell {
   live known = await Server.faults.whole_catalog()
   live found = await Server.faults.one(id)
+  live editions = await Server.guides.live_editions()
   live permissions = await Server.account.my_permissions()
   live may_edit = @permissions.has(:keep_faults)
 
@@ -39,8 +48,28 @@ view FaultScreen(id: Text) at "/faults/{id}" in Shell {
       </hgroup>
       if @may_edit { <DeleteButton shown={@found.shown}/> }
     </header>
-    <FaultForm known={@known} saved={@found.shown} may_edit={@may_edit}/>
+    if @may_edit {
+      <FaultForm known={@known} editions={@editions} saved={@found.shown}/>
+    } else {
+      <FaultFacts known={@known} editions={@editions} shown={@found.shown}/>
+    }
   </main>
+}
+
+view FaultFacts(known: Catalog, editions: [LiveEdition], shown: ShownFault) {
+  <div class="fault-form">
+    <section class="card stack">
+      <h2>"Symptoms"</h2>
+      <SymptomBadges known={known} fault={shown.fault}/>
+      <h2>"Remedy"</h2>
+      <p>{known.cure_for(shown.fault)}</p>
+      if not shown.fault.note.is_blank() { <h2>"Note"</h2><p>{shown.fault.note}</p> }
+      <p class="muted">"Only an engineer can change a fault."</p>
+    </section>
+    <aside class="stack">
+      <Impact known={known} editions={editions} fault={shown.fault} own_id={shown.id}/>
+    </aside>
+  </div>
 }
 
 view DeleteButton(shown: ShownFault) {
@@ -66,8 +95,22 @@ view DeleteButton(shown: ShownFault) {
   </button>
 }
 
-view FaultForm(known: Catalog, saved: ShownFault?, may_edit: Bool) {
+view FaultForm(known: Catalog, editions: [LiveEdition], saved: ShownFault?) {
   var draft = Draft.of(copy saved?.fault)
+
+  // The name plays no part in a walk, and may not have been typed yet.
+  live typed = Fault {
+    name: "?",
+    remedy_id: @draft.remedy_id.value(),
+    always: @draft.always.value() else [],
+    sometimes: @draft.sometimes.value() else [],
+  }
+
+  fn choose(id: Str, frequency: Frequency) {
+    changed = @typed.with_frequency(id, frequency)
+    @draft.always.set(changed.always)
+    @draft.sometimes.set(changed.sometimes)
+  }
 
   <form
     class="fault-form"
@@ -84,7 +127,7 @@ view FaultForm(known: Catalog, saved: ShownFault?, may_edit: Bool) {
       router.push("/faults")
     }
   >
-    <fieldset class="card stack" disabled={not may_edit}>
+    <fieldset class="card stack">
       <Field label="Name" value={edit @draft.name} placeholder="Flat batteries" required/>
       <label>
         "Remedy"
@@ -94,35 +137,18 @@ view FaultForm(known: Catalog, saved: ShownFault?, may_edit: Bool) {
         </select>
       </label>
       <LongField label="Note for colleagues (optional)" value={edit @draft.note}/>
-      <SymptomChoices known={known} always={edit @draft.always} sometimes={edit @draft.sometimes}/>
+      <SymptomChoices known={known} fault={@typed} on.choose={choose(value.0, value.1)}/>
     </fieldset>
     <aside class="stack">
-      if may_edit {
-        <SaveOrCancel save="Save fault" on.cancel={router.push("/faults")}/>
-      } else {
-        <p class="muted">"Only an engineer can change a fault."</p>
+      if not @typed.symptom_ids().is_empty() {
+        <Impact known={known} editions={editions} fault={@typed} own_id={saved?.id}/>
       }
+      <SaveOrCancel save="Save fault" on.cancel={router.push("/faults")}/>
     </aside>
   </form>
 }
 
-view SymptomChoices(
-  known: Catalog,
-  edit always: Draft<List<Text>>,
-  edit sometimes: Draft<List<Text>>,
-) {
-  live typed = Fault {
-    name: "?",
-    always: @always.value() else [],
-    sometimes: @sometimes.value() else [],
-  }
-
-  fn choose(id: Str, frequency: Frequency) {
-    changed = @typed.with_frequency(id, frequency)
-    @always.set(changed.always)
-    @sometimes.set(changed.sometimes)
-  }
-
+view SymptomChoices(known: Catalog, fault: Fault, on.choose: (Text, Frequency)) {
   <hgroup>
     <h2>"Which symptoms does it show?"</h2>
     <p>"“Sometimes” sends this fault down both answers to a question."</p>
@@ -141,8 +167,8 @@ view SymptomChoices(
               type="button"
               class="small {frequency.name}"
               aria-label="{name}: {frequency.label}"
-              aria-pressed={@typed.frequency(id) == frequency}
-              on.click={choose(id, frequency)}
+              aria-pressed={fault.frequency(id) == frequency}
+              on.click={on.choose((id, frequency))}
             >
               {frequency.label}
             </button>

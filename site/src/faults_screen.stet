@@ -4,24 +4,31 @@ import icons { Icon }
 import extra/data_table { column, DataTable }
 import ../../share/catalog { Catalog }
 import ../../share/fault { Fault }
+import ../../share/look_alikes
+import ../../share/walk
 import ../../src/account
 import ../../src/faults
+import ../../src/guides { LiveEdition }
+import ./findings { LookAlikeNote }
 import ./layout { Shell }
 
 // `symptoms` is only for the search, since its cell draws them as badges.
-data Row { id: Text, name: Text, symptoms: Text, remedy: Text }
+data Row { id: Text, name: Text, symptoms: Text, remedy: Text, misled_count: Int }
 
 Row is fields.Fields
 
 view FaultsScreen() at "/faults" in Shell {
   live known = await Server.faults.whole_catalog()
+  live editions = await Server.guides.live_editions()
   live permissions = await Server.account.my_permissions()
   live columns = [
     column("name", "Fault", cell_class: "wrap"),
     column("symptoms", "Symptoms", sortable: false, cell_class: "wrap"),
     column("remedy", "Remedy", filter: true, cell_class: "wrap"),
+    column("misled_count", "Live guides", searchable: false),
   ]
-  live rows = @known.faults.map((id, fault) => row_for(@known, id, fault))
+  live rows = @known.faults.map((id, fault) => row_for(@known, @editions, id, fault))
+  live pairs = look_alikes.pairs(@known.faults)
   live table = data_table.table(@rows, row => row.id, @columns, default_sort: "name")
 
   <title>"Faults"</title>
@@ -41,19 +48,33 @@ view FaultsScreen() at "/faults" in Shell {
         match field {
           "name" => <a class="row-link" href="/faults/{row.id}">{row.name}</a>
           "symptoms" => <SymptomBadges known={@known} fault={fault}/>
+          "misled_count" => if row.misled_count > 0 {
+            <span class="status warning">"Caution in {row.misled_count}"</span>
+          } else if not @editions.is_empty() {
+            <span class="status success">"Handled"</span>
+          }
           else => "{@table.cell_text(row, field)}"
         }
       }
     </DataTable>
+    if not @pairs.is_empty() {
+      <section class="stack">
+        <h2>"Look-alikes"</h2>
+        for pair in @pairs key (pair.first_id, pair.second_id) {
+          <LookAlikeNote known={@known} pair={pair}/>
+        }
+      </section>
+    }
   </main>
 }
 
-fn row_for(known: Catalog, id: Str, fault: Fault) -> Row {
+fn row_for(known: Catalog, editions: [LiveEdition], id: Str, fault: Fault) -> Row {
   Row {
     id,
     name: fault.name,
     symptoms: fault.symptom_ids().map(it => known.symptom_name(it)).join(", "),
     remedy: known.cure_for(fault),
+    misled_count: editions.count(edition => not walk.passes(edition.guide.root, fault)),
   }
 }
 

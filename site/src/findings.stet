@@ -74,12 +74,6 @@ pub view LookAlikeNote(known: Catalog, pair: LookAlikes) {
     <strong>
       "Can't tell apart: {known.fault_name(pair.first_id)} and {known.fault_name(pair.second_id)}"
     </strong>
-    <small>
-      if pair.have_same_cure {
-        "They need the same remedy, so that does no harm."
-      } else {
-        "Where they look the same, a guide has to refer to support, until an engineer records a symptom that separates them."
-      }
-    </small>
+    <small>{phrases.look_alike_advice(pair.have_same_cure)}</small>
   </div>
 }

@@ -41,6 +41,9 @@ view GuideTile(summary: Summary) {
     <p class="muted">{summary.about.summary}</p>
     <div class="badges">
       <LiveBadge number={summary.live_number}/>
+      if summary.caution_count > 0 {
+        <span class="badge warning">{summary.caution_count.with_noun("caution", "cautions")}</span>
+      }
       if summary.has_unpublished_changes {
         <span class="badge primary">"Unpublished changes"</span>
       }

@@ -42,3 +42,8 @@ pub table answer(frequency: Frequency) -> Str {
   :sometimes   => "Either"
   :never_shown => "No"
 }
+
+pub table look_alike_advice(have_same_cure: Bool) -> Str {
+  true  => "They need the same remedy, so that does no harm."
+  false => "Where they look the same, guides must refer to support. A new symptom could separate them."
+}

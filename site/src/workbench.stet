@@ -12,6 +12,7 @@ import ./chart { Chart }
 import ./findings { Findings }
 import ./guide_menu { GuideMenu }
 import ./layout { BackLink, Shell }
+import ./live_cautions { LiveCautions }
 import ./publish_button { LiveBadge, PublishButton }
 import ./step_panel { StepPanel }
 
@@ -44,6 +45,7 @@ view WorkbenchScreen(id: Text) at "/guides/{id}" in Shell {
         </div>
       }
     </header>
+    if @bench.live is some(edition) { <LiveCautions known={@known} edition={edition}/> }
     <Score known={@known} root={@draft.root}/>
     <Bench guide_id={id} known={@known} root={@draft.root} may_edit={@may_edit}/>
   </main>

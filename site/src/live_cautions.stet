@@ -1,0 +1,31 @@
+// Tells writers which endings of the live edition have a caution, and why.
+import icons { Icon }
+import ../../share/catalog { Catalog }
+import ../../share/review
+import ../../src/guides { LiveEdition }
+import ./phrases
+
+pub view LiveCautions(known: Catalog, edition: LiveEdition) {
+  live cautioned = review.stops(edition.guide.root, known.faults)
+    .filter(stop => stop.finding is some(:wrong_ending(_)))
+
+  if not @cautioned.is_empty() {
+    <div class="alert warning live-cautions">
+      <Icon name={icons.triangle_alert}/>
+      <div>
+        <strong>
+          "Customers see a caution on {@cautioned.size.with_noun("ending", "endings")}. Mend the draft and publish it again."
+        </strong>
+        for stop in @cautioned {
+          some(:wrong_ending(ids)) = stop.finding else continue
+          <p>
+            <a href="/help/{edition.id}?edition={edition.number}&answers={stop.id}">
+              {phrases.step(known, stop.place.step)}
+            </a>
+            " is wrong for {ids.map(id => "“{known.fault_name(id)}”").join(", ")}."
+          </p>
+        }
+      </div>
+    </div>
+  }
+}
