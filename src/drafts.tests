@@ -208,3 +208,16 @@ test "a writer renames a guide and deletes it, which an engineer isn't offered"
     expect tab.is_visible("Nobody has written a guide yet.")
   })
 }
+
+test "a suggestion finishes a branch, and leaves the rest alone" with scenarios, test_tabs {
+  play(() => {
+    (ids, wendy) = (stock(engineer()), writer())
+    tab = wendy.open_tab("/guides/{new_guide(wendy, ask(ids.blank, unfinished, support))}")
+    tab.click(css("#step-y"))
+    tab.click("Suggest the rest")
+    expect tab.texts(css("#step-y .words")) == ["Did you see a battery icon?"]
+    expect tab.texts(css(".node .ending"))
+      == ["New batteries", "Reset the breaker", "Refer to support"]
+    expect tab.is_enabled("Publish")
+  })
+}

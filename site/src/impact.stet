@@ -25,7 +25,7 @@ pub view Impact(known: Catalog, editions: [LiveEdition], fault: Fault, own_id: T
   if not @alike.is_empty() {
     <section class="card stack" aria-label="Look-alikes">
       <h2>"Can't be told apart from"</h2>
-      for id, other in @alike {
+      for other in @alike.values() key other.name {
         <div class="finding alike">
           <Icon name={icons.equal_approximately} class="muted"/>
           <strong>{other.name}</strong>

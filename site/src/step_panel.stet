@@ -4,7 +4,9 @@ import icons { Icon }
 import widgets/menus
 import ../../share/catalog { Catalog }
 import ../../share/fault { Fault }
+import ../../share/guide { max_in_a_row }
 import ../../share/review { Stop }
+import ../../share/suggest
 import ../../share/tree { Ending, Step }
 import ./layout { IconButton }
 import ./phrases
@@ -76,6 +78,14 @@ view Changes(guide_id: Text, known: Catalog, stop: Stop) {
       <button on.click={@is_asking = true}>
         <Icon name={icons.git_fork}/>"Ask a question here"
       </button>
+      if stop.finding is not none {
+        <button
+          class="ghost"
+          on.click={await change_to(suggestion(known, stop), "A suggestion has been filled in.")}
+        >
+          <Icon name={icons.wand_sparkles}/>"Suggest the rest"
+        </button>
+      }
     }
     :ask(question, yes, no) => {
       <div class="row">
@@ -111,6 +121,14 @@ view Changes(guide_id: Text, known: Catalog, stop: Stop) {
       on.close={@is_asking = false}
     />
   }
+}
+
+// More than this would be too much for a writer to check at once.
+const most_suggested = 40
+
+fn suggestion(known: Catalog, stop: Stop) -> Step {
+  faults = stop.fault_ids.filter_map(id => copy known.faults.get(id))
+  suggest.branch(faults, known.symptoms, most_suggested, max_in_a_row - stop.place.trail.size)
 }
 
 // `on.keep` is given what takes the question's place.

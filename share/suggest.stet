@@ -1,0 +1,48 @@
+// Proposes the questions that would take some faults to their remedies, for a writer to start from.
+import ./catalog { Symptom }
+import ./fault { Fault }
+import ./tree { Question, Step }
+import ./walk { may_answer, passes }
+
+// Uses at most `budget` questions, and `depth` in a row. Faults that it can't separate within those
+// limits are referred to support.
+pub fn branch(faults: [Fault], symptoms: Map<Text, Symptom>, budget: Int, depth: Int) -> Step {
+  claim every fault in faults { passes(result, fault) }
+  claim result.is_finished()
+
+  first = faults.first() else return :end(:referral)
+  if first.remedy_id is some(id) and faults.all(fault => fault.remedy_id == id) {
+    return :end(:remedy(id))
+  }
+
+  if budget <= 0 or depth <= 0 { return :end(:referral) }
+  question = best_question(faults, symptoms) else return :end(:referral)
+  saying_yes = faults.filter(fault => may_answer(fault, question.symptom_id, :yes))
+  saying_no = faults.filter(fault => may_answer(fault, question.symptom_id, :no))
+
+  // "No" also gets whatever "yes" leaves of its half.
+  yes = branch(saying_yes, symptoms, budget / 2, depth - 1)
+  no = branch(saying_no, symptoms, budget - 1 - yes.questions().size, depth - 1)
+  if yes is :end(:referral) and no is :end(:referral) { return :end(:referral) }
+  :ask(question, yes, no)
+}
+
+// The one that separates the most pairs of faults that need different things.
+fn best_question(faults: [Fault], symptoms: Map<Text, Symptom>) -> Question? {
+  var best: Question? = none, most = 0
+  for symptom_id, symptom in symptoms {
+    count = pairs_separated(faults, symptom_id)
+    if count > most {
+      most = count
+      best = Question { symptom_id, wording: symptom.wording, hint: symptom.hint }
+    }
+  }
+
+  best
+}
+
+fn pairs_separated(faults: [Fault], symptom_id: Str) -> Int {
+  showing = faults.filter(fault => fault.frequency(symptom_id) is :always)
+  lacking = faults.filter(fault => fault.frequency(symptom_id) is :never_shown)
+  showing.sum(fault => lacking.count(other => other.remedy_id != fault.remedy_id))
+}

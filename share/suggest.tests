@@ -1,0 +1,36 @@
+import ./examples { flat, SmallFault, support, tripped, wrong_mode }
+import ./look_alikes
+import ./review
+
+fn symptoms() -> Map<Text, Symptom> {
+  Map.of(
+    examples.Sign.all,
+    sign => (Text(sign.name), Symptom { name: sign.name, wording: "{sign.name}?" }),
+  )
+}
+
+test "faults that can be told apart each get their own remedy" {
+  expect branch([flat, tripped, wrong_mode], symptoms(), 40, 20) == examples.good_guide()
+}
+
+test "look-alikes that need different remedies are referred to support" {
+  expect branch([wrong_mode, Fault { ..wrong_mode, remedy_id: "relay" }], symptoms(), 40, 20)
+    == support
+}
+
+test "a fault is only referred if it has no remedy, or has a look-alike" (small: List<SmallFault>) {
+  faults = examples.numbered(small).values()
+  root = branch(faults, symptoms(), 40, 20)
+  for fault in faults {
+    is_clear = faults.all(
+      other => other.remedy_id == fault.remedy_id or look_alikes.can_tell_apart(fault, other)
+    )
+    if is_clear and fault.remedy_id is not none { expect review.verdict(root, fault) == :cured }
+  }
+}
+
+test "a suggestion keeps to its limits" (small: List<SmallFault>) {
+  (budget, depth) = (each(0..5), each(0..4))
+  root = branch(examples.numbered(small).values(), symptoms(), budget, depth)
+  expect root.questions().size <= budget and root.depth() <= depth
+}
