@@ -4,7 +4,7 @@ import server/backend { Tx, User }
 import ../share/tree { Step }
 import ../share/walk
 import ./guides { LiveEdition, ShownDraft }
-import ./state { Edition, permit, State }
+import ./state { permit, State }
 
 // The faults are read in this transaction, so one that an engineer has only just saved counts too.
 export mutation publish(user: User, edit db: State, edit tx: Tx, seen: Seen<ShownDraft>) {
@@ -15,12 +15,7 @@ export mutation publish(user: User, edit db: State, edit tx: Tx, seen: Seen<Show
   if not db.lets_publish(draft.root) { fail calls.invalid(why_not(user, db, draft.root)) }
 
   // Two writers may both press Publish.
-  if db.live.get(id)?.guide == draft { return }
-
-  number = db.editions.count_under(id) + 1
-  edition = Edition { number, guide: draft, by_id: tx.user_id, at: tx.now }
-  db.editions.put((id, number), edition)
-  db.live.put(id, edition)
+  if db.live.get(id)?.guide != draft { db.add_edition(tx, id, draft) }
 }
 
 fn why_not(user: User, db: State, root: Step) -> Text {

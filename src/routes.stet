@@ -11,6 +11,7 @@ import ./people
 import ./publishing
 import ./remedies
 import ./reset
+import ./samples
 import ./state { database }
 import ./symptoms
 
@@ -32,6 +33,7 @@ pub fn add(edit router: backend.Router) {
   publishing.add_routes(edit router)
   remedies.add_routes(edit router)
   reset.add_routes(edit router)
+  samples.add_routes(edit router)
   symptoms.add_routes(edit router)
   backend.add_sign_out(edit router, database)
   router.background(() => account_mail.send_codes(database))

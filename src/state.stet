@@ -61,6 +61,13 @@ pub fn State.remove_guide(edit self, id: Str) {
 
 pub fn State.lets_publish(self, root: Step) -> Bool { walk.can_publish(root, recorded(@faults)) }
 
+pub fn State.add_edition(edit self, tx: saved_state.Tx, id: Str, guide: Guide) {
+  number = @editions.count_under(id) + 1
+  edition = Edition { number, guide, by_id: tx.user_id, at: tx.now }
+  @editions.put((id, number), edition)
+  @live.put(id, edition)
+}
+
 fn recorded(faults: store.Table<Text, Stamped<Fault>>) -> List<Fault> {
   // The rules and the code both call this, so only this claim would notice a fault being left out.
   claim result == faults.entries().map(entry => entry.1.value)

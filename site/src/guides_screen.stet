@@ -6,12 +6,14 @@ import widgets/relative_time { RelativeTime }
 import ../../src/account
 import ../../src/drafts
 import ../../src/guides { Summary }
+import ../../src/samples
 import ./layout { Field, LongField, SaveOrCancel, Shell }
 import ./publish_button { LiveBadge }
 
 view GuidesScreen() at "/guides" in Shell {
   live summaries = await Server.guides.list()
   live permissions = await Server.account.my_permissions()
+  live can_load_sample = await Server.samples.can_load()
   var is_adding = false
 
   <title>"Guides"</title>
@@ -27,7 +29,14 @@ view GuidesScreen() at "/guides" in Shell {
         </button>
       }
     </header>
-    if @summaries.is_empty() { <p class="empty">"Nobody has written a guide yet."</p> }
+    if @summaries.is_empty() {
+      <div class="empty">
+        <p>"Nobody has written a guide yet."</p>
+        if @can_load_sample {
+          <button on.click={await Server.samples.load()}>"Load a sample thermostat"</button>
+        }
+      </div>
+    }
     <ul class="tiles">
       for summary in @summaries { <GuideTile summary={summary}/> }
     </ul>
