@@ -54,3 +54,7 @@ pub fn Catalog.symptom_ids(self) -> List<Text> {
 pub fn Catalog.remedy_ids(self) -> List<Text> {
   @remedies.keys().sorted_by(id => @remedy_name(id).lower_ascii())
 }
+
+pub fn Catalog.fault_ids(self) -> List<Text> {
+  @faults.keys().sorted_by(id => @fault_name(id).lower_ascii())
+}

@@ -88,3 +88,34 @@ test "the list says how each draft does, in the order of their titles" with scen
     expect tab.has_text(css(".tile:first-child small"), "2 questions · wendy")
   })
 }
+
+test "each fault's result is listed, worst first, and can be traced" with scenarios, test_tabs {
+  play(() => {
+    (ids, wendy) = (stock(engineer()), writer())
+    tab = wendy.open_tab("/guides/{new_guide(wendy, flawed_root(ids))}")
+    tab.click("Fault by fault")
+    expect tab.texts(css("tbody a")) == ["Flat batteries", "Wrong mode", "Tripped breaker"]
+    expect tab.texts(css("tbody td:nth-child(3)"))
+      == ["Reset the breaker, or New batteries", "Unfinished", "Reset the breaker"]
+    expect tab.texts(css("tbody .badge")) == ["Wrong ending", "Unfinished", "Right remedy"]
+    tab.click("Trace Tripped breaker")
+    expect tab.texts(css(".node:not(.faded) .words"))
+      == ["{ids.blank}?", "{ids.cold}?", "Reset the breaker"]
+    tab.type("Trace a fault", "Flat batteries")
+    expect tab.texts(css(".node.faded .words")) == ["Unfinished"]
+  })
+}
+
+test "a draft can be previewed as a customer would see it" with scenarios, test_tabs {
+  play(() => {
+    (ids, wendy) = (stock(engineer()), writer())
+    tab = wendy.open_tab("/guides/{new_guide(wendy, flawed_root(ids))}")
+    tab.click("Preview")
+    tab.click("No")
+    expect tab.is_visible("This branch hasn't been written yet.")
+    tab.click("Change answer 1")
+    tab.click("Yes")
+    tab.click("No")
+    expect tab.texts(css("dialog .steps li")) == ["Get ready.", "New batteries, please."]
+  })
+}

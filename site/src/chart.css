@@ -56,3 +56,9 @@
 .edge.yes span { inset: auto 0 0.25rem; text-align: center }
 .edge.no { justify-self: center; margin-bottom: calc(-1 * var(--down)); border-inline-start: 2px solid var(--line) }
 .edge.no span { inset: auto auto 0.3rem 0.375rem }
+
+/* While a fault is traced, its way stands out. A faded step stays opaque, to hide the line behind it. */
+.tracing .edge:not(.faded) { --line: var(--ring); color: var(--primary-text) }
+.tracing .node:not(.faded) { box-shadow: 0 0 0 2px var(--ring) }
+.tracing .node.faded { border-color: var(--border); background: var(--muted) }
+.node.faded > *, .edge.faded { opacity: 0.4 }

@@ -23,13 +23,28 @@ fn lay_out(stops: [Stop]) -> List<Cell> {
   cells
 }
 
-pub view Chart(known: Catalog, stops: [Stop], selected_id: Text?, on.select: Text) {
-  <div class="chart" role="group" aria-label="Chart of the guide">
+pub view Chart(
+  known: Catalog,
+  stops: [Stop],
+  selected_id: Text?,
+  traced_id: Text?,
+  on.select: Text,
+) {
+  <div
+    class="chart"
+    class.tracing={traced_id is not none}
+    role="group"
+    aria-label="Chart of the guide"
+  >
     for cell in lay_out(stops) key cell.stop.id {
-      if cell.stop.place.trail.last() is some(turn) { <Edge cell={cell} answer={turn.answer}/> }
+      is_faded = traced_id is some(id) and not cell.stop.fault_ids.has(id)
+      if cell.stop.place.trail.last() is some(turn) {
+        <Edge cell={cell} answer={turn.answer} is_faded={is_faded}/>
+      }
       <Node
         known={known}
         stop={cell.stop}
+        class.faded={is_faded}
         style.grid-row="{cell.row}"
         style.grid-column="{cell.column}"
         aria-pressed={selected_id == cell.stop.id}
@@ -39,9 +54,10 @@ pub view Chart(known: Catalog, stops: [Stop], selected_id: Text?, on.select: Tex
   </div>
 }
 
-view Edge(cell: Cell, answer: Answer) {
+view Edge(cell: Cell, answer: Answer, is_faded: Bool) {
   <div
     class="edge {answer.name}"
+    class.faded={is_faded}
     aria-hidden="true"
     style.grid-row-start="{cell.row_above}"
     style.grid-row-end="{max(cell.row, cell.row_above + 1)}"

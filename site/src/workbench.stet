@@ -1,6 +1,7 @@
 // Where a guide is written and tested. The page walks the faults itself, with the same code that
 // the server uses to decide what may be published.
 import widgets/relative_time { RelativeTime }
+import widgets/tabs
 import ../../share/catalog { Catalog }
 import ../../share/review { Verdict }
 import ../../share/tree { Step }
@@ -8,20 +9,27 @@ import ../../share/walk
 import ../../src/account
 import ../../src/faults
 import ../../src/guides
-import ./chart { Chart }
-import ./findings { Findings }
+import ./bench { Bench }
+import ./fault_results { FaultResults }
 import ./guide_menu { GuideMenu }
 import ./layout { BackLink, Shell }
 import ./live_cautions { LiveCautions }
+import ./preview { PreviewButton }
 import ./publish_button { LiveBadge, PublishButton }
-import ./step_panel { StepPanel }
 
-view WorkbenchScreen(id: Text) at "/guides/{id}" in Shell {
+table Tab | label: Str {
+  chart   | "Chart"
+  results | "Fault by fault"
+}
+
+view WorkbenchScreen(id: Text, edit show: Tab = :chart) at "/guides/{id}" in Shell {
   live bench = await Server.guides.one(id)
   live known = await Server.faults.whole_catalog()
   live draft = @bench.draft.guide
   live permissions = await Server.account.my_permissions()
   live may_edit = @permissions.has(:write_guides)
+  live stops = review.stops(@draft.root, @known.faults)
+  var traced_id = ""
 
   <title>{@draft.about.title}</title>
   <main class="flow workbench">
@@ -35,54 +43,46 @@ view WorkbenchScreen(id: Text) at "/guides/{id}" in Shell {
           <RelativeTime at={@bench.changed_at} is_past={true}/>
         </p>
       </hgroup>
-      if @may_edit {
-        <div class="row">
+      <div class="row">
+        <PreviewButton known={@known} draft={@draft}/>
+        if @may_edit {
           <PublishButton
             bench={@bench}
             can_publish={walk.can_publish(@draft.root, @known.faults.values())}
           />
           <GuideMenu bench={@bench}/>
-        </div>
-      }
+        }
+      </div>
     </header>
     if @bench.live is some(edition) { <LiveCautions known={@known} edition={edition}/> }
     <Score known={@known} root={@draft.root}/>
-    <Bench guide_id={id} known={@known} root={@draft.root} may_edit={@may_edit}/>
-  </main>
-}
-
-view Bench(guide_id: Text, known: Catalog, root: Step, may_edit: Bool) {
-  live stops = review.stops(root, known.faults)
-
-  // A new guide has only one place to begin.
-  var selected_id: Text? = if root is :end(:unfinished) { "" } else { none }
-
-  fn jump_to(id: Text) {
-    @selected_id = id
-    Window.focus("step-{id}")
-  }
-
-  <div class="bench">
-    <Chart
-      known={known}
-      stops={@stops}
-      selected_id={@selected_id}
-      on.select={@selected_id = value}
-    />
-    <aside class="stack">
-      if @stops.first_where(it => it.id == @selected_id) is some(stop) {
-        <StepPanel
-          key={stop.id}
-          guide_id={guide_id}
-          known={known}
-          stop={stop}
-          may_edit={may_edit}
-          on.close={@selected_id = none}
+    <tabs.Tabs
+      id="views"
+      aria-label="Views"
+      items={Tab.all}
+      selected={@show}
+      on.select={@show = value}
+    >
+      view label(item) { {item.label} }
+    </tabs.Tabs>
+    <tabs.Panel id="views">
+      match @show {
+        :chart => <Bench
+          guide_id={id}
+          known={@known}
+          stops={@stops}
+          may_edit={@may_edit}
+          traced_id={edit @traced_id}
+        />
+        :results => <FaultResults
+          known={@known}
+          root={@draft.root}
+          stops={@stops}
+          on.trace={(@traced_id, @show) = (value, :chart)}
         />
       }
-      <Findings known={known} stops={@stops} on.select={jump_to(value)}/>
-    </aside>
-  </div>
+    </tabs.Panel>
+  </main>
 }
 
 // How many faults get each verdict.
