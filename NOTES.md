@@ -36,3 +36,4 @@ Whoever joins is a customer until an admin gives them a role. A writer can't cha
 - Any writer may edit any draft. A guide can have 200 questions, and ask 20 in a row.
 - A live guide has to be withdrawn before it can be deleted.
 - When a new edition goes live, a customer who is partway through moves to it, and keeps their answers up to the first question that has changed.
+- Going back to an earlier edition only changes the draft, which then has to pass today's faults. It's refused if that edition uses something that has since been deleted.

@@ -81,6 +81,12 @@ pub fn State.draft(self, user: User, id: Str) -> Stamped<Guide> {
   @drafts.get(id) else fail calls.not_found("That guide has been deleted.")
 }
 
+// Gives the newest first.
+pub fn State.editions_of(self, user: User, id: Str) -> List<Edition> {
+  check_is_colleague(user)
+  @editions.all().under(id).reversed().values()
+}
+
 // The names of whatever refers to this symptom or remedy.
 pub fn State.users_of(self, user: User, id: Str) -> List<Text> {
   check_is_colleague(user)

@@ -72,7 +72,7 @@ const for_everyone =
 
 const for_colleagues = """
   {for_everyone} /_calls/symptoms/list /_calls/remedies/list /_calls/faults/whole_catalog
-  /_calls/faults/one /_calls/samples/can_load /_calls/guides/list /_calls/guides/live_editions /_calls/guides/one
+  /_calls/faults/one /_calls/samples/can_load /_calls/guides/history /_calls/guides/list /_calls/guides/live_editions /_calls/guides/one
   """
 const for_writers = "{for_colleagues} /_calls/drafts/* /_calls/guides/* /_calls/publishing/*"
 const for_engineers = "{for_colleagues} /_calls/symptoms/* /_calls/remedies/* /_calls/faults/*"

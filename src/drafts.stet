@@ -3,6 +3,7 @@ import calls { Edit, Seen }
 import server/backend { Tx, User }
 import ../share/guide { About, Guide, max_in_a_row, max_questions }
 import ../share/tree { Answer, Place, Question, Step }
+import ./guides { ShownDraft }
 import ./references
 import ./state { permit, stamp, State }
 
@@ -58,6 +59,21 @@ export mutation reword(
   question = change.over(saved)
   save_root(user, edit db, tx, id, draft.about, draft.root.replaced(path, :ask(question, yes, no)))
   question
+}
+
+// Makes the draft a copy of an earlier edition. To go live again, it has to pass today's faults.
+export mutation restore(
+  user: User,
+  edit db: State,
+  edit tx: Tx,
+  seen: Seen<ShownDraft>,
+  number: Int,
+) {
+  permit(tx, :write_guides)
+  id = seen.value.id
+  seen.check_unchanged(ShownDraft { id, guide: db.draft(user, id).value })
+  edition = db.editions.get((id, number)) else fail calls.not_found("There's no such edition.")
+  save_root(user, edit db, tx, id, edition.guide.about, edition.guide.root)
 }
 
 fn step_has_gone() -> calls.CallError { calls.invalid("Another writer has removed that step.") }

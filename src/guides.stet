@@ -68,6 +68,17 @@ export query one(user: User, db: State, id: Text) -> Workbench {
   }
 }
 
+pub data PastEdition { key number: Int, guide: Guide, published_by: Text, published_at: Moment }
+
+export query history(user: User, db: State, id: Text) -> List<PastEdition> {
+  db.editions_of(user, id).map(edition => PastEdition {
+    number: edition.number,
+    guide: edition.guide,
+    published_by: account.name_of(db, edition.by_id),
+    published_at: edition.at,
+  })
+}
+
 export mutation delete(user: User, edit db: State, edit tx: Tx, seen: Seen<ShownDraft>) {
   permit(tx, :write_guides)
   id = seen.value.id

@@ -117,3 +117,39 @@ test "a remedy that only a live guide still uses can't be deleted" with scenario
     expect eric.send(Server.remedies.delete(remedy)) fails e and e.message.contains("“No heat”")
   })
 }
+
+test "a writer compares the draft with an earlier edition, and goes back to it"
+    with scenarios, test_tabs {
+  play(() => {
+    (ids, wendy, will) = (stock(engineer()), writer(), writer("will"))
+    id = live_guide(wendy, good_root(ids))
+    will.send(Server.drafts.replace(id, place_in(will, id, [:no]), support))
+    publish(will, id)
+    tab = wendy.open_tab("/guides/{id}?show=editions")
+    expect tab.texts(css(".editions li strong")) == ["Edition 2", "Edition 1"]
+    expect tab.has_text(css(".editions li:first-child"), "will")
+      and tab.has_text(css(".editions li:first-child"), "Live")
+    expect tab.is_visible("The draft is the same as edition 2.")
+    tab.click("Edition 1")
+    expect tab.has_text(css(".editions"), "No: Switch to Heat")
+      and tab.has_text(css(".editions"), "No: Refer to support")
+    tab.click("Go back to edition 1")
+    tab.click("Replace the draft")
+    expect draft_of(wendy, id).guide.root == good_root(ids) and live_of(wendy, id)?.number == 2
+  })
+}
+
+test "an old edition isn't restored over unseen work, or with a deleted remedy" with scenarios {
+  play(() => {
+    (eric, wendy) = (engineer(), writer())
+    id = live_guide(wendy, cure(add_remedy(eric, "Tap it")))
+    stale = Seen.of(draft_of(wendy, id))
+    wendy.send(Server.drafts.replace(id, place_in(wendy, id, []), support))
+    publish(wendy, id)
+    expect wendy.send(Server.drafts.restore(stale, 1)) fails e
+      and e.message.contains("changed since")
+    eric.send(Server.remedies.delete(Seen.of(eric.send(Server.remedies.list())[0])))
+    expect wendy.send(Server.drafts.restore(Seen.of(draft_of(wendy, id)), 1)) fails e
+      and e.message == "An engineer has deleted a remedy that this uses."
+  })
+}

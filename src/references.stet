@@ -4,11 +4,11 @@ import ../share/catalog { Catalog }
 
 pub fn check_exist(known: Catalog, symptom_ids: [Text], remedy_ids: [Text]) {
   if not symptom_ids.all(id => known.symptoms.has(id)) {
-    fail calls.invalid("An engineer has deleted a symptom that this uses. Choose again.")
+    fail calls.invalid("An engineer has deleted a symptom that this uses.")
   }
 
   if not remedy_ids.all(id => known.remedies.has(id)) {
-    fail calls.invalid("An engineer has deleted a remedy that this uses. Choose again.")
+    fail calls.invalid("An engineer has deleted a remedy that this uses.")
   }
 }
 

@@ -10,6 +10,7 @@ import ../../src/account
 import ../../src/faults
 import ../../src/guides
 import ./bench { Bench }
+import ./editions { Editions }
 import ./fault_results { FaultResults }
 import ./guide_menu { GuideMenu }
 import ./layout { BackLink, Shell }
@@ -17,9 +18,10 @@ import ./live_cautions { LiveCautions }
 import ./preview { PreviewButton }
 import ./publish_button { LiveBadge, PublishButton }
 
-table Tab | label: Str {
-  chart   | "Chart"
-  results | "Fault by fault"
+table Tab  | label: Str {
+  chart    | "Chart"
+  results  | "Fault by fault"
+  editions | "Editions"
 }
 
 view WorkbenchScreen(id: Text, edit show: Tab = :chart) at "/guides/{id}" in Shell {
@@ -80,6 +82,7 @@ view WorkbenchScreen(id: Text, edit show: Tab = :chart) at "/guides/{id}" in She
           stops={@stops}
           on.trace={(@traced_id, @show) = (value, :chart)}
         />
+        :editions => <Editions known={@known} bench={@bench} may_edit={@may_edit}/>
       }
     </tabs.Panel>
   </main>
