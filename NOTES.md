@@ -9,7 +9,7 @@ The brief leaves these open. Each says what the app does until the owner decides
 
 ## Rules that always hold
 ### Who may see and do what
-| | Follow live guides | See drafts and faults | Write, publish and withdraw guides | Keep faults, symptoms and remedies | Give roles |
+| | Follow live guides | See drafts and faults | Write, publish and withdraw guides | Keep faults, symptoms and remedies | Give roles, set the support contact |
 |-|-|-|-|-|-|
 | A customer, signed in or not | yes | | | | |
 | A writer | yes | yes | yes | | |
@@ -37,3 +37,4 @@ Whoever joins is a customer until an admin gives them a role. A writer can't cha
 - A live guide has to be withdrawn before it can be deleted.
 - When a new edition goes live, a customer who is partway through moves to it, and keeps their answers up to the first question that has changed.
 - Going back to an earlier edition only changes the draft, which then has to pass today's faults. It's refused if that edition uses something that has since been deleted.
+- An admin can load the sample only while there are no symptoms, remedies or guides.

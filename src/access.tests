@@ -17,7 +17,7 @@ test "each route keeps users apart" with scenarios {
   set_time_limit(5m)
   access_test.run(play, set_up_users, [
     :shared("/_calls/account/join"),
-    :shared("/_calls/reset/*"), :shared("/_calls/help/*"),
+    :shared("/_calls/reset/*"), :shared("/_calls/help/*"), :shared("/_calls/contact/get"),
   ])
 }
 
@@ -67,8 +67,7 @@ test "customers can't tell what a fault is called, or what a draft says" with sc
 }
 
 // Each role is refused everything but what follows `except`, so a route that's added later is too.
-const for_everyone =
-  "/_calls/account/* /_calls/reset/* /_calls/help/* /_calls/session /_calls/sign_out"
+const for_everyone = "/_calls/account/* /_calls/reset/* /_calls/help/* /_calls/contact/get /_calls/session /_calls/sign_out"
 
 const for_colleagues = """
   {for_everyone} /_calls/symptoms/list /_calls/remedies/list /_calls/faults/whole_catalog
@@ -76,6 +75,11 @@ const for_colleagues = """
   """
 const for_writers = "{for_colleagues} /_calls/drafts/* /_calls/guides/* /_calls/publishing/*"
 const for_engineers = "{for_colleagues} /_calls/symptoms/* /_calls/remedies/* /_calls/faults/*"
+
+fn workshop_routes() -> List<Text> {
+  files = ["people", "symptoms", "remedies", "faults", "drafts", "guides", "publishing", "samples"]
+  files.map(file => "/_calls/{file}/*") + ["/_calls/contact/update"]
+}
 
 // This is called for each of two customers, on one server.
 fn set_up_users(name: Str) -> Customer {
@@ -88,9 +92,7 @@ fn set_up_users(name: Str) -> Customer {
   Customer {
     people: [copy customer],
     staff: [copy admin, copy writer, copy engineer],
-    staff_only: [
-      "people", "symptoms", "remedies", "faults", "drafts", "guides", "publishing", "samples",
-    ].map(it => "/_calls/{it}/*"),
+    staff_only: workshop_routes(),
     refused: [
       (signed_out, "/_calls/account/my_permissions"),
       (customer, "/_calls/* except {for_everyone}"),

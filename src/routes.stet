@@ -3,6 +3,7 @@ import server/backend
 import server/http
 import ./account
 import ./account_mail
+import ./contact
 import ./drafts
 import ./faults
 import ./guides
@@ -25,6 +26,7 @@ pub fn config() -> http.Config {
 // A file's add_routes serves its queries and mutations.
 pub fn add(edit router: backend.Router) {
   account.add_routes(edit router)
+  contact.add_routes(edit router)
   drafts.add_routes(edit router)
   faults.add_routes(edit router)
   guides.add_routes(edit router)

@@ -9,12 +9,17 @@ pub State is saved_state.Stored {
 
   fn rules(before: State, after: State, edit tx: saved_state.Tx) {
     // A new table won't compile until it's listed here.
-    State { names, symptoms, remedies, editions, live, faults, drafts } = after
+    State { names, symptoms, remedies, editions, live, support_contact, faults, drafts } = after
 
     only_own_name = names.all_changes(before.names, (member_id, _, _) => member_id == tx.user_id)
     tx.guard_rule(
       "only an admin can set someone else's name",
       only_own_name or is_allowed(tx.role, :administer),
+    )
+
+    tx.guard_rule(
+      "only an admin changes how to reach support",
+      support_contact == before.support_contact or is_allowed(tx.role, :administer),
     )
 
     is_catalog_unchanged = symptoms.all_changes(before.symptoms, (_, _, _) => false)

@@ -8,7 +8,7 @@ import server/backend { User }
 import server/members
 import server/saved_state
 import server/store
-import ../share/catalog { Catalog, Remedy, Symptom }
+import ../share/catalog { Catalog, Note, Remedy, Symptom }
 import ../share/fault { Fault }
 import ../share/guide { Guide }
 import ../share/help_page { HelpPage }
@@ -42,6 +42,7 @@ pub type State {
   pub remedies: store.Table<Text, Stamped<Remedy>> = store.Table(),
   pub editions: store.Table<(Text, Int), Edition> = store.Table(),  // by guide id and number
   pub live: store.Table<Text, Edition> = store.Table(),  // what customers follow, by guide id
+  pub support_contact: Note = "",
 
   // These are private. They may hold defects that haven't been announced, and untested advice.
   faults: store.Table<Text, Stamped<Fault>> = store.Table(),

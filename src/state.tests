@@ -44,6 +44,10 @@ test "only an admin can set someone else's name" (role: Role) {
   expect can(role, db => db.names.put("bo", "Bo")) == (role is :admin)
 }
 
+test "only an admin changes how to reach support" (role: Role) {
+  expect can(role, db => { db.support_contact = "Don't." }) == (role is :admin)
+}
+
 test "only an engineer changes the faults, symptoms and remedies" (role: Role) {
   is_engineer = role is :engineer | :admin
   expect can(role, db => db.symptoms.put("new", stamped(blank_screen))) == is_engineer

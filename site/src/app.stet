@@ -3,6 +3,7 @@ import calls { CallError }
 import site
 import ./layout { Narrow }
 import ./account_screen
+import ./contact_screen
 import ./fault_editor
 import ./faults_screen
 import ./guides_screen

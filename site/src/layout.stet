@@ -86,6 +86,7 @@ view AccountMenu(me: Me) {
       <menus.MenuLink href="/account">"Your account"</menus.MenuLink>
       if me.permissions.has(:administer) {
         <menus.MenuLink href="/people">"People"</menus.MenuLink>
+        <menus.MenuLink href="/contact">"Support contact"</menus.MenuLink>
       }
       <menus.MenuItem on.click={Server.sign_out("/")}>"Sign out"</menus.MenuItem>
     </menus.Menu>

@@ -15,6 +15,8 @@
 .steps li { display: grid; grid-template-columns: 1.625rem 1fr; gap: 0.75rem; margin: 0; counter-increment: step }
 .steps li::before { content: counter(step); height: 1.625rem; border-radius: 50%; background: var(--selected); color: var(--primary-text); font-size: 0.875rem; font-weight: 600; line-height: 1.625rem; text-align: center }
 
+.contact { margin-top: 0.5rem; padding-top: 1rem; border-top: 1px solid var(--border); font-size: 0.9375rem; white-space: pre-line }
+
 h3 { margin-top: 0.5rem; color: var(--muted-foreground); font-size: 0.875rem }
 .so-far li { flex-wrap: nowrap; align-items: baseline }
 .so-far strong, .so-far button { flex: none }

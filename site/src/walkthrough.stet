@@ -3,10 +3,12 @@ import icons { Icon }
 import ../../share/catalog { Remedy }
 import ../../share/help_page { HelpPage }
 import ../../share/tree { Answer }
+import ../../src/contact
 
 // `on.go` is given all the answers that lead to the step that's wanted.
 pub view Walkthrough(page: HelpPage, on.go: List<Answer>) {
   live path = page.path()
+  live support_contact = Server.contact.get()
 
   <div class="stack walkthrough">
     // The key gives each step a card of its own, so a double click can't answer two questions.
@@ -31,6 +33,16 @@ pub view Walkthrough(page: HelpPage, on.go: List<Answer>) {
           </p>
         }
         :unfinished => <h2 tabindex="-1" autofocus>"This branch hasn't been written yet."</h2>
+      }
+      if page.screen is :remedy(_) | :referral
+          and @support_contact is some(words)
+          and not words.is_blank() {
+        <div class="contact">
+          <strong>
+            if page.screen is :referral { "How to reach us" } else { "Still not working?" }
+          </strong>
+          <p>{words}</p>
+        </div>
       }
     </section>
     if not @path.is_empty() { <AnswersSoFar page={page} on.go={on.go(value)}/> }
