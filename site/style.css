@@ -5,6 +5,9 @@
 
 :root { --radius: 0.625rem }
 
+/* A dialog that a table's cell opens would otherwise take after that cell. */
+dialog { text-align: start; white-space: normal }
+
 .two-lines { display: grid; gap: 0.125rem; padding-block: 0.375rem }
 .two-lines small { color: var(--muted-foreground) }
 td .steps { margin: 0.375rem 0; padding-inline-start: 1.25rem }
@@ -26,6 +29,8 @@ td .steps { margin: 0.375rem 0; padding-inline-start: 1.25rem }
 .finding > svg { margin-top: 0.2rem }
 .finding > small { grid-column: 2; color: var(--muted-foreground) }
 button.finding:hover strong { text-decoration: underline }
+
+.people { --column-width: 20rem; align-items: start }
 
 .sign-in { width: 100%; max-width: 24rem; margin-inline: auto }
 .signed-out { visibility: hidden }

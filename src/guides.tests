@@ -82,7 +82,7 @@ test "the list says how each draft does, in the order of their titles" with scen
     tab = wendy.open_tab("/guides")
     expect tab.texts(css(".tile h2")) == ["A", "b", "C"]
     expect tab.texts(css(".tile .status"))
-      == ["Draft passes", "Draft is unfinished", "Draft misleads 2 faults"]
+      == ["Draft passes", "Draft is unfinished", "Draft ends wrongly for 2 faults"]
     expect tab.texts(css(".tile .badge"))
       == ["Live: edition 1", "Not live", "Live: edition 1", "Unpublished changes"]
     expect tab.has_text(css(".tile:first-child small"), "2 questions · wendy")

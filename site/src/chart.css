@@ -47,6 +47,7 @@
 .ending { display: flex; gap: 0.375rem }
 .ending :global(svg) { flex: none; margin-top: 0.0625rem }
 .foot { display: flex; align-items: center; justify-content: space-between; font-size: 0.75rem }
+.wrong .badge { background: var(--destructive-fill); color: var(--destructive-foreground) }
 .count { color: var(--muted-foreground) }
 
 /* A "yes" lies in the gap before its step. A "no" runs down from its question, behind that. */
@@ -59,6 +60,6 @@
 
 /* While a fault is traced, its way stands out. A faded step stays opaque, to hide the line behind it. */
 .tracing .edge:not(.faded) { --line: var(--ring); color: var(--primary-text) }
-.tracing .node:not(.faded) { box-shadow: 0 0 0 2px var(--ring) }
+.tracing .node:not(.faded, :has(.ending)) { border-color: var(--ring) }
 .tracing .node.faded { border-color: var(--border); background: var(--muted) }
 .node.faded > *, .edge.faded { opacity: 0.4 }

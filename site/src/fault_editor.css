@@ -1,5 +1,7 @@
 .fault-form { display: grid; grid-template-columns: minmax(0, 1fr) 22rem; gap: 1.5rem; align-items: start; max-width: none }
 .fault-form > aside { position: sticky; top: 5rem }
+.fault-form :global(footer) { display: flex; justify-content: end; gap: 0.5rem }
+.symptom-choices li { align-items: center }
 .symptom-choices .always[aria-pressed=true] { background: var(--primary); color: var(--primary-foreground) }
 .symptom-choices .sometimes[aria-pressed=true] { background: var(--selected); color: var(--primary-text) }
 

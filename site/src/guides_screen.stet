@@ -68,7 +68,7 @@ view GuideTile(summary: Summary) {
 view DraftStatus(summary: Summary) {
   if summary.misled_count > 0 {
     <p class="status danger">
-      "Draft misleads {summary.misled_count.with_noun("fault", "faults")}"
+      "Draft ends wrongly for {summary.misled_count.with_noun("fault", "faults")}"
     </p>
   } else if not summary.can_publish {
     <p class="status warning">"Draft is unfinished"</p>

@@ -2,6 +2,7 @@
 .welcome h1 { font-size: clamp(1.625rem, 5vw, 2.25rem) }
 .welcome p { font-size: 1.0625rem }
 .welcome input { width: min(26rem, 100%) }
+.tiles { grid-template-columns: repeat(auto-fit, minmax(min(19rem, 100%), 22rem)); justify-content: center; margin-top: 2rem }
 .length { color: var(--primary-text); font-weight: 550 }
 
 /* A thermostat's dial, which runs from cold to warm. */

@@ -28,7 +28,7 @@ pub view Layout(children: view()) {
 // A single column with no navigation, for signing in and for errors.
 pub view Narrow(children: view()) in Layout {
   <div class="shell">
-    <header><Brand/></header>
+    <header><Brand/><a class="button ghost end" href="/">"Help guides"</a></header>
     <main class="flow narrow">children()</main>
   </div>
 }

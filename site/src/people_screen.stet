@@ -16,13 +16,13 @@ view PeopleScreen() at "/people" in Shell {
         "Writers build and publish guides. Engineers keep the faults that guides are tested against."
       </p>
     </hgroup>
-    <div class="columns">
-      <section class="wide">
+    <div class="columns people">
+      <div class="wide">
         <ul class="list">
           for person in @everyone { <PersonRow person={person}/> }
         </ul>
-      </section>
-      <section><InviteForm/></section>
+      </div>
+      <InviteForm/>
     </div>
   </main>
 }

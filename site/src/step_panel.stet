@@ -80,7 +80,6 @@ view Changes(guide_id: Text, known: Catalog, stop: Stop) {
       </button>
       if stop.finding is not none {
         <button
-          class="ghost"
           on.click={await change_to(suggestion(known, stop), "A suggestion has been filled in.")}
         >
           <Icon name={icons.wand_sparkles}/>"Suggest the rest"

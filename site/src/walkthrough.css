@@ -5,7 +5,7 @@
 .hint { white-space: pre-line }
 
 .answers { display: grid; grid-template-columns: 1fr 1fr; gap: 0.75rem; margin-top: 0.5rem }
-.answers button { height: 3.5rem; border: 2px solid var(--ring); color: var(--primary-text); font-size: 1.125rem; font-weight: 600 }
+.answers button { height: 3.5rem; border: 2px solid var(--ring); background: var(--card); color: var(--primary-text); font-size: 1.125rem; font-weight: 600 }
 .answers button:hover { background: var(--selected) }
 
 .caution { border: 1px solid var(--warning-mark) }

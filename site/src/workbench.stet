@@ -39,10 +39,12 @@ view WorkbenchScreen(id: Text, edit show: Tab = :chart) at "/guides/{id}" in She
       <hgroup>
         <BackLink href="/guides">"Guides"</BackLink>
         <h1>{@draft.about.title}</h1>
-        <p>
+        <p class="byline">
           <LiveBadge number={@bench.live?.number}/>
-          " Draft saved by {@bench.changed_by} "
-          <RelativeTime at={@bench.changed_at} is_past={true}/>
+          <span>
+            "Draft saved by {@bench.changed_by} "
+            <RelativeTime at={@bench.changed_at} is_past={true}/>
+          </span>
         </p>
       </hgroup>
       <div class="row">
