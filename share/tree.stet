@@ -29,8 +29,10 @@ pub type Ending = remedy(id: Text) | referral | unfinished
 pub type Step = ask(question: Question, yes: Step, no: Step) | end(Ending)
 
 // Returns the step that these answers lead to, or none if they run past an ending.
-pub fn Step.at(self, path: [Answer]) -> Step? {
-  [answer, ..] = path else return copy self
+pub fn Step.at(self, path: [Answer]) -> read Step? {
+  from self
+
+  [answer, ..] = path else return self
   :ask(_, yes, no) = self else return none
   if answer is :yes { yes.at(path[1..]) } else { no.at(path[1..]) }
 }

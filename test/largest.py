@@ -1,0 +1,125 @@
+#!/usr/bin/env python3
+"""Runs the largest guide against 500 faults on the built server, with several writers at once."""
+import json
+import os
+import random
+import subprocess
+import time
+import urllib.error
+import urllib.request
+import uuid
+from concurrent.futures import ThreadPoolExecutor
+
+URL = os.environ["URL"]
+ADMIN = {"email": "admin@example.com", "password": "a-long-password"}
+REFERRAL = {"end": "referral"}
+
+
+def call(name, cookie="", **arguments):
+    """Returns the reply's status, its JSON and its headers."""
+    headers = {
+        "content-type": "application/json",
+        "origin": URL,
+        "cookie": cookie,
+        "idempotency-key": uuid.uuid4().hex,
+    }
+    request = urllib.request.Request(f"{URL}/_calls/{name}", json.dumps(arguments).encode(), headers)
+    try:
+        reply = urllib.request.urlopen(request, timeout=60)
+    except urllib.error.HTTPError as refusal:
+        reply = refusal
+    return reply.status, json.loads(reply.read() or "null"), reply.headers
+
+
+def send(name, cookie="", **arguments):
+    status, result, _ = call(name, cookie, **arguments)
+    assert status == 200, (name, status, result)
+    return result
+
+
+def wait_for_server():
+    for _ in range(300):
+        try:
+            return urllib.request.urlopen(f"{URL}/healthz", timeout=5)
+        except OSError:
+            time.sleep(0.1)
+    raise TimeoutError("the server didn't start")
+
+
+def ask(symptom_id, yes, no):
+    return {"ask": [{"symptom_id": symptom_id, "wording": "é" * 160, "hint": "é" * 400}, yes, no]}
+
+
+def tree_of(symptoms, size):
+    if size == 0:
+        return REFERRAL
+    half = (size - 1) // 2
+    return ask(symptoms[0], tree_of(symptoms[1:], half), tree_of(symptoms[1:], size - 1 - half))
+
+
+def place(step, answers):
+    trail = []
+    for answer in answers:
+        question, yes, no = step["ask"]
+        trail.append({"question": question, "answer": answer})
+        step = yes if answer == "yes" else no
+    return {"trail": trail, "step": step}
+
+
+def record_faults(admin):
+    """Returns the symptoms' ids and a remedy's. No fault shows any of the first ten symptoms."""
+    symptoms = [
+        send("symptoms/add", admin, symptom={"name": f"S{n}", "wording": "?"}) for n in range(100)
+    ]
+    remedy = send("remedies/add", admin, remedy={"name": "Tap it", "instructions": "Gently."})
+    chance = random.Random(1)
+    for n in range(500):
+        shown = chance.sample(symptoms[10:], 20)
+        send("faults/add", admin, fault={"name": f"F{n}", "always": shown[:10], "sometimes": shown[10:]})
+    return symptoms, remedy
+
+
+def write_guide(admin, symptoms, remedy):
+    """Returns the id of a draft with 200 questions, of which up to 20 are in a row."""
+    root = tree_of(symptoms[10:], 188)
+    for symptom_id in reversed(symptoms[:10] + symptoms[:2]):
+        root = ask(symptom_id, REFERRAL, root)
+    id = send("drafts/create", admin, about={"title": "Largest"})
+    send("drafts/replace", admin, id=id, seen=place({"end": "unfinished"}, []), step=root)
+
+    # Each of ten branches gets two edits at once, and exactly one of them has to be saved.
+    def edit(depth):
+        seen = place(root, ["no"] * depth + ["yes"])
+        return call("drafts/replace", admin, id=id, seen=seen, step={"end": {"remedy": remedy}})[0]
+
+    with ThreadPoolExecutor(8) as writers:
+        statuses = list(writers.map(edit, [n // 2 for n in range(20)]))
+    assert all(statuses[n : n + 2].count(200) == 1 for n in range(0, 20, 2)), statuses
+    assert max(statuses) < 500, statuses
+    return id
+
+
+def main():
+    admin = call("account/sign_in", **ADMIN)[2]["set-cookie"].split(";")[0]
+    symptoms, remedy = record_faults(admin)
+    id = write_guide(admin, symptoms, remedy)
+    draft = send("guides/one", admin, id=id)["draft"]
+    assert json.dumps(draft).count(remedy) == 10
+    send("publishing/publish", admin, seen=draft)
+
+    send("faults/add", admin, fault={"name": "New", "always": [symptoms[3]]})
+    assert send("guides/list", admin)[0]["caution_count"] == 1
+    began = time.monotonic()
+    for answers in ["n" * depth + last for depth in range(12) for last in ("", "y")]:
+        page = send("help/step", id=id, edition=1, answers=answers)["page"]
+        assert page["has_caution"] == (answers == "nnny"), answers
+    print(f"A customer's step took {(time.monotonic() - began) / 24 * 1000:.1f} ms.")
+
+
+settings = {"ADMIN_EMAIL": ADMIN["email"], "ADMIN_PASSWORD": ADMIN["password"]}
+with subprocess.Popen([os.environ["PROGRAM"]], env=os.environ | settings, stderr=subprocess.DEVNULL) as server:
+    try:
+        wait_for_server()
+        main()
+    finally:
+        server.terminate()
