@@ -38,3 +38,7 @@ Whoever joins is a customer until an admin gives them a role. A writer can't cha
 - When a new edition goes live, a customer who is partway through moves to it, and keeps their answers up to the first question that has changed.
 - Going back to an earlier edition only changes the draft, which then has to pass today's faults. It's refused if that edition uses something that has since been deleted.
 - An admin can load the sample only while there are no symptoms, remedies or guides.
+- A question is pointless if its symptom has already been asked about, if both answers lead to the same thing, if every fault that reaches it answers alike, or if they all need the same remedy.
+- Two faults are look-alikes unless there's a symptom that one always shows and the other never does.
+- A fault that can reach several endings is counted under its worst: wrong, then unfinished, then support.
+- A suggestion adds at most 40 questions, and refers to support whatever it hasn't separated by then.

@@ -219,5 +219,11 @@ test "a suggestion finishes a branch, and leaves the rest alone" with scenarios,
     expect tab.texts(css(".node .ending"))
       == ["New batteries", "Reset the breaker", "Refer to support"]
     expect tab.is_enabled("Publish")
+    tab.click(css("#step-n"))
+    tab.click("Suggest the rest")
+    expect tab.texts(css("#step-n .ending")) == ["Switch to Heat"]
+    wait(1s)
+    tab.click("Suggest the rest")
+    expect tab.is_visible("No question would do better for the faults that get here.")
   })
 }

@@ -3,12 +3,14 @@
   --down: 1.75rem;
   --line: var(--input);
   display: grid;
-  grid-auto-columns: 11.25rem;
+  grid-auto-columns: minmax(9.5rem, 11.25rem);
+  grid-auto-rows: max-content;
   align-content: start;
   gap: var(--down) var(--across);
   min-height: 24rem;
+  max-height: calc(100dvh - 8rem);
   padding: 1.25rem;
-  overflow-x: auto;
+  overflow: auto;
   position: relative;
   border: 1px solid var(--border);
   border-radius: var(--radius);

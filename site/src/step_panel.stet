@@ -2,6 +2,7 @@
 import calls
 import icons { Icon }
 import widgets/menus
+import widgets/toasts
 import ../../share/catalog { Catalog }
 import ../../share/fault { Fault }
 import ../../share/guide { max_in_a_row }
@@ -67,6 +68,15 @@ view Changes(guide_id: Text, known: Catalog, stop: Stop) {
 
   fn change_to(step: Step, done: Text) { await replace_step(guide_id, @decision.seen, step, done) }
 
+  fn fill_in() {
+    suggested = suggestion(known, stop)
+    if suggested == stop.place.step {
+      toasts.show("No question would do better for the faults that get here.")
+    } else {
+      await change_to(suggested, "A suggestion has been filled in.")
+    }
+  }
+
   match stop.place.step {
     :end(ending) => {
       <EndingForm
@@ -78,13 +88,9 @@ view Changes(guide_id: Text, known: Catalog, stop: Stop) {
       <button on.click={@is_asking = true}>
         <Icon name={icons.git_fork}/>"Ask a question here"
       </button>
-      if stop.finding is not none {
-        <button
-          on.click={await change_to(suggestion(known, stop), "A suggestion has been filled in.")}
-        >
-          <Icon name={icons.wand_sparkles}/>"Suggest the rest"
-        </button>
-      }
+      <button on.click={await fill_in()}>
+        <Icon name={icons.wand_sparkles}/>"Suggest the rest"
+      </button>
     }
     :ask(question, yes, no) => {
       <div class="row">
