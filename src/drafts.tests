@@ -224,6 +224,6 @@ test "a suggestion finishes a branch, and leaves the rest alone" with scenarios,
     expect tab.texts(css("#step-n .ending")) == ["Switch to Heat"]
     wait(1s)
     tab.click("Suggest the rest")
-    expect tab.is_visible("No question would do better for the faults that get here.")
+    expect tab.is_visible("There's nothing better to suggest for this ending.")
   })
 }

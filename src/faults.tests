@@ -1,6 +1,6 @@
 import test_tabs { css }
 import server/scenarios
-import ../share/examples { support }
+import ../share/examples { ask, support }
 import ./main { play }
 import ./team { add_fault, engineer, good_root, live_guide, stock, writer }
 
@@ -150,5 +150,18 @@ test "the workshop shows which faults and endings have cautions" with scenarios,
     ]
     tab.click(css(".live-cautions a", text: "Switch to Heat"))
     expect tab.is_visible("Caution: this may not be the right fix")
+  })
+}
+
+test "a fault isn't its own look-alike, and a pointless question isn't a caution"
+    with scenarios, test_tabs {
+  play(() => {
+    (eric, wendy) = (engineer(), writer())
+    ids = stock(eric)
+    id = live_guide(wendy, ask(ids.blank, support, support))
+    tab = eric.open_tab("/faults/{ids.flat}")
+    expect tab.texts(css(".impact small")) == ["Sent to support"] and tab.count(css(".alike")) == 0
+    tab.visit("/guides/{id}")
+    expect tab.is_visible("Pointless") and tab.count(css(".live-cautions")) == 0
   })
 }

@@ -1,7 +1,9 @@
+import calls { Edit }
 import test_tabs { css, wait }
 import server/scenarios { TestClient }
 import ../share/examples { ask, cure, support, unfinished }
 import ../share/fault { Fault }
+import ../share/guide { About }
 import ./drafts
 import ./main { play }
 import ./remedies
@@ -151,5 +153,28 @@ test "an old edition isn't restored over unseen work, or with a deleted remedy" 
     eric.send(Server.remedies.delete(Seen.of(eric.send(Server.remedies.list())[0])))
     expect wendy.send(Server.drafts.restore(Seen.of(draft_of(wendy, id)), 1)) fails e
       and e.message == "An engineer has deleted a remedy that this uses."
+  })
+}
+
+test "a new title alone makes a new edition" with scenarios {
+  play(() => {
+    wendy = writer()
+    id = live_guide(wendy, support)
+    about = draft_of(wendy, id).guide.about
+    _ = wendy.send(Server.drafts.describe(id, Edit.of(about, About { title: "Cold house" })))
+    expect live_of(wendy, id)?.guide.about == about
+    publish(wendy, id)
+    expect live_of(wendy, id)?.guide.about.title == "Cold house"
+  })
+}
+
+test "deleting a guide takes its editions, and no other guide's" with scenarios {
+  play(() => {
+    wendy = writer()
+    (kept, deleted) = (live_guide(wendy, support), live_guide(wendy, support))
+    wendy.send(Server.publishing.withdraw(Seen.of(live_of(wendy, deleted) else panic("it's live"))))
+    wendy.send(Server.guides.delete(Seen.of(draft_of(wendy, deleted))))
+    expect wendy.send(Server.guides.history(deleted)).is_empty()
+    expect wendy.send(Server.guides.history(kept)).size == 1
   })
 }

@@ -71,7 +71,7 @@ view Changes(guide_id: Text, known: Catalog, stop: Stop) {
   fn fill_in() {
     suggested = suggestion(known, stop)
     if suggested == stop.place.step {
-      toasts.show("No question would do better for the faults that get here.")
+      toasts.show("There's nothing better to suggest for this ending.")
     } else {
       await change_to(suggested, "A suggestion has been filled in.")
     }
