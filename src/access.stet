@@ -25,7 +25,14 @@ table refusal(permission: Permission) -> Str {
   :administer   => "Only an admin can do that."
 }
 
-fn is_allowed(rank: Int, permission: Permission) -> Bool { may(roles.with_rank(rank), permission) }
+fn is_allowed(rank: Int, permission: Permission) -> Bool {
+  // The rules and the code both call this, so only these claims would notice a mistake in it.
+  spec is_admin = rank == Role.admin.rank()
+  claim if permission is :write_guides { result == (is_admin or rank == Role.writer.rank()) }
+  claim if permission is :keep_faults { result == (is_admin or rank == Role.engineer.rank()) }
+
+  may(roles.with_rank(rank), permission)
+}
 
 pub fn permissions(user: User) -> List<Permission> {
   Permission.all.filter(permission => is_allowed(user.role, permission))
@@ -90,7 +97,7 @@ pub fn State.editions_of(self, user: User, id: Str) -> List<Edition> {
 // The names of whatever refers to this symptom or remedy.
 pub fn State.users_of(self, user: User, id: Str) -> List<Text> {
   check_is_colleague(user)
-  @user_names(id)
+  @referrers(id)
 }
 
 // ## What anyone may read

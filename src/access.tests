@@ -1,15 +1,19 @@
+import calls { Edit, Seen }
 import server/access_test { Customer }
 import server/scenarios { anonymous }
 import server/two_worlds
 import ../share/examples { support }
 import ../share/fault { Fault }
 import ../share/guide { About }
+import ../share/tree { Question }
 import ./account { joined, signed_in }
+import ./contact
+import ./drafts
+import ./faults
 import ./main { play }
 import ./people { invited }
-import ./team { good_root, live_guide, place_in, stock }
-import ./faults
-import ./drafts
+import ./samples
+import ./team { draft_of, good_root, live_guide, place_in, stock }
 
 // This fails if a user can see or change what's another's, or use what isn't for their role. It
 // finds each export by itself.
@@ -17,7 +21,9 @@ test "each route keeps users apart" with scenarios {
   set_time_limit(5m)
   access_test.run(play, set_up_users, [
     :shared("/_calls/account/join"),
-    :shared("/_calls/reset/*"), :shared("/_calls/help/*"), :shared("/_calls/contact/get"),
+    :shared("/_calls/reset/*"),
+    :shared("/_calls/help/*"),
+    :shared("/_calls/contact/get"),
   ])
 }
 
@@ -43,7 +49,7 @@ test "customers can't tell what a fault is called, or what a draft says" with sc
     (admin, bo) = (signed_in("admin"), joined("bo"))
     ids = stock(admin)
     id = live_guide(admin, good_root(ids))
-    place = place_in(admin, id, [:no])
+    (place, draft) = (place_in(admin, id, [:no]), Seen.of(draft_of(admin, id)))
     _ = worlds.secretly_either(
       owner: admin,
       outsiders: [copy bo, anonymous()],
@@ -62,16 +68,27 @@ test "customers can't tell what a fault is called, or what a draft says" with sc
         }
       ),
     )
+
+    // The test can't make up arguments for these.
+    question = Question { symptom_id: ids.blank, wording: "{ids.blank}?" }
     expect bo.send(Server.drafts.replace(id, place, support)) fails e and e.kind is :forbidden
+    expect bo.send(Server.drafts.reword(id, [], Edit.of(question, question))) fails e
+      and e.kind is :forbidden
+    expect bo.send(Server.drafts.restore(draft, 1)) fails e and e.kind is :forbidden
+    expect bo.send(Server.contact.update(Edit.of("", "Don't."))) fails e and e.kind is :forbidden
+    expect bo.send(Server.samples.load()) fails e and e.kind is :forbidden
   })
 }
 
 // Each role is refused everything but what follows `except`, so a route that's added later is too.
-const for_everyone = "/_calls/account/* /_calls/reset/* /_calls/help/* /_calls/contact/get /_calls/session /_calls/sign_out"
-
+const for_everyone = """
+  /_calls/account/* /_calls/reset/* /_calls/help/* /_calls/contact/get /_calls/session
+  /_calls/sign_out
+  """
 const for_colleagues = """
   {for_everyone} /_calls/symptoms/list /_calls/remedies/list /_calls/faults/whole_catalog
-  /_calls/faults/one /_calls/samples/can_load /_calls/guides/history /_calls/guides/list /_calls/guides/live_editions /_calls/guides/one
+  /_calls/faults/one /_calls/samples/can_load /_calls/guides/history /_calls/guides/list
+  /_calls/guides/live_editions /_calls/guides/one
   """
 const for_writers = "{for_colleagues} /_calls/drafts/* /_calls/guides/* /_calls/publishing/*"
 const for_engineers = "{for_colleagues} /_calls/symptoms/* /_calls/remedies/* /_calls/faults/*"

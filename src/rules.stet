@@ -1,5 +1,5 @@
 // The rules that every change has to follow, whichever mutation, job or sign-up makes it. A change
-// that breaks one saves nothing, and `stet prove` shows that none does.
+// that breaks one saves nothing, and for each `keeps_rule`, `stet prove` shows that none does.
 part of state
 
 pub State is saved_state.Stored {
@@ -83,20 +83,12 @@ pub State is saved_state.Stored {
       drafts_refer_well and live_refer_well,
     )
 
-    live_have_drafts = live.all_changes(
-      before.live,
-      (id, _, _) => drafts.has(id) or not live.has(id),
-    ) and drafts.all_changes(before.drafts, (id, _, _) => drafts.has(id) or not live.has(id))
+    live_have_drafts = live.all_changes(before.live, (id, _, _) => after.is_whole(id))
+      and drafts.all_changes(before.drafts, (id, _, _) => after.is_whole(id))
     checks.guard_rule("a live guide isn't deleted", live_have_drafts)
 
-    only_unused_go = symptoms.all_changes(
-      before.symptoms,
-      (id, _, _) => symptoms.has(id) or after.user_names(id).is_empty(),
-    )
-      and remedies.all_changes(
-        before.remedies,
-        (id, _, _) => remedies.has(id) or after.user_names(id).is_empty(),
-      )
+    only_unused_go = symptoms.all_changes(before.symptoms, (id, _, _) => not after.misses(id))
+      and remedies.all_changes(before.remedies, (id, _, _) => not after.misses(id))
     checks.guard_rule("a symptom or a remedy isn't deleted while it's used", only_unused_go)
   }
 }
@@ -105,8 +97,15 @@ fn State.has_all(self, symptom_ids: [Text], remedy_ids: [Text]) -> Bool {
   symptom_ids.all(id => @symptoms.has(id)) and remedy_ids.all(id => @remedies.has(id))
 }
 
+fn State.is_whole(self, guide_id: Str) -> Bool { @drafts.has(guide_id) or not @live.has(guide_id) }
+
+// Whether something refers to this symptom or remedy, though it isn't there.
+fn State.misses(self, id: Str) -> Bool {
+  not @symptoms.has(id) and not @remedies.has(id) and not @referrers(id).is_empty()
+}
+
 // No symptom has the same id as a remedy, so this serves for both.
-fn State.user_names(self, id: Str) -> List<Text> {
+fn State.referrers(self, id: Str) -> List<Text> {
   var names = List<Text>()
   for row in @faults.all() {
     fault = row.value().value
