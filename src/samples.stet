@@ -19,11 +19,7 @@ export mutation load(user: User, edit db: State, edit tx: Tx) {
   for (id, remedy) in sample_data.remedies() { db.remedies.put(id, stamp(tx, remedy)) }
   for fault in sample_data.faults() { db.put_fault(tx.new_id(), stamp(tx, fault)) }
   if db.support_contact.is_empty() { db.support_contact = sample_data.support_contact }
-  for guide in sample_data.guides() {
-    id = tx.new_id()
-    db.put_draft(id, stamp(tx, guide))
-    if db.lets_publish(guide.root) { db.add_edition(tx, id, guide) }
-  }
+  db.add_guides(edit tx, sample_data.guides())
 }
 
 // There can be no fault without a symptom.

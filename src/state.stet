@@ -69,6 +69,32 @@ pub fn State.add_edition(edit self, tx: saved_state.Tx, id: Str, guide: Guide) {
   @live.put(id, edition)
 }
 
+// Adds each as a draft, and publishes those that pass.
+pub fn State.add_guides(edit self, edit tx: saved_state.Tx, guides: [Guide]) {
+  claim identical(self, State { ..old self, drafts: @drafts, editions: @editions, live: @live })
+  claim @has_only_added_passing(old self)
+
+  spec before = self
+  for guide in guides {
+    invariant identical(self, State { ..before, drafts: @drafts, editions: @editions, live: @live })
+    invariant @has_only_added_passing(before)
+
+    id = tx.new_id()
+    passes = @lets_publish(guide.root)
+    prove passes == before.lets_publish(guide.root)
+    @put_draft(id, stamp(tx, guide))
+    if passes { @add_edition(tx, id, guide) }
+  }
+}
+
+spec fn State.has_only_added_passing(self, before: State) -> Bool {
+  every id: Text {
+    if @live.row(id) is some(edition) {
+      identical(before.live.row(id), some(edition)) or before.lets_publish(edition.guide.root)
+    }
+  }
+}
+
 fn recorded(faults: store.Table<Text, Stamped<Fault>>) -> List<Fault> {
   // The rules and the code both call this, so only this claim would notice a fault being left out.
   claim result == faults.entries().map(entry => entry.1.value)
