@@ -28,18 +28,31 @@ table refusal(permission: Permission) -> Str {
 fn is_allowed(rank: Int, permission: Permission) -> Bool {
   // The rules and the code both call this, so only these claims would notice a mistake in it.
   spec is_admin = rank == Role.admin.rank()
-  claim if permission is :write_guides { result == (is_admin or rank == Role.writer.rank()) }
-  claim if permission is :keep_faults { result == (is_admin or rank == Role.engineer.rank()) }
+  spec is_writer = rank == Role.writer.rank()
+  spec is_engineer = rank == Role.engineer.rank()
+  claim result == match permission {
+    :see_workshop => is_admin or is_writer or is_engineer
+    :write_guides => is_admin or is_writer
+    :keep_faults => is_admin or is_engineer
+    :administer => is_admin
+  }
+
+  // That's the rank of whoever has just joined, and of a job.
+  claim if rank == 0 { not result }
 
   may(roles.with_rank(rank), permission)
 }
 
 pub fn permissions(user: User) -> List<Permission> {
+  claim every permission: Permission { result.has(permission) == is_allowed(user.role, permission) }
+
   Permission.all.filter(permission => is_allowed(user.role, permission))
 }
 
 // A mutation begins with this. It goes by the transaction's role, as the rules do.
 pub fn permit(tx: saved_state.Tx, permission: Permission) {
+  claim succeeds == is_allowed(tx.role, permission)
+
   if not is_allowed(tx.role, permission) { fail calls.forbidden(refusal(permission)) }
 }
 

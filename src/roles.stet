@@ -18,3 +18,6 @@ pub table with_rank(rank: Int) -> Role {
 }
 
 claim every role: Role { with_rank(role.rank()) == role }
+
+// An export that takes `Staff` lets in an admin's rank and any above it, so there's none above.
+claim every role: Role { role is :admin or role.rank() < Role.admin.rank() }

@@ -17,10 +17,11 @@ pub State is saved_state.Stored {
       only_own_name or is_allowed(tx.role, :administer),
     )
 
-    tx.guard_rule(
+    kept_contact = tx.keeps_rule(
       "only an admin changes how to reach support",
       support_contact == before.support_contact or is_allowed(tx.role, :administer),
     )
+    proved require kept_contact
 
     is_catalog_unchanged = symptoms.all_changes(before.symptoms, (_, _, _) => false)
       and remedies.all_changes(before.remedies, (_, _, _) => false)
