@@ -2,6 +2,7 @@
 
 ## Open questions
 The brief leaves these open. Each says what the app does until the owner decides otherwise.
+- **Can a “sometimes” symptom come or go while a customer is answering?** It's taken that it can. So if a path asks about one twice, "yes, then no" has to end well too, or the guide is refused, or that ending gets a caution. If such symptoms in fact hold still, that's a false alarm. It was kept as the safer choice: only a customer who does answer both ways sees the caution, and a writer clears the refusal by removing the second question, which is already marked as pointless.
 - **Is a guide tested against every fault, or only those on its subject?** Against every one, as the brief says. So a guide about the screen has to send the heating faults to support, or cure them.
 - **Do pointless questions and look-alike faults stop a guide from being published?** No, they're advice. Only a wrong ending or an unfinished branch does.
 - **May a guide be published while no fault is recorded?** Yes. It gets its cautions as faults are added.
@@ -20,6 +21,7 @@ Whoever joins is a customer until an admin gives them a role. A writer can't cha
 
 ### Guides
 - A guide is published only if every fault that's recorded at that moment reaches its own remedy or a referral to support.
+- A guide is refused only if a branch is unfinished, or a truthful customer who has a recorded fault would end at the wrong remedy.
 - A live guide has no unfinished branch, even one that no fault reaches.
 - Customers follow a guide's questions as they were published. Editing its draft changes nothing for them.
 - A customer sees a caution on a live ending exactly while some recorded fault would wrongly reach it.
@@ -28,7 +30,7 @@ Whoever joins is a customer until an admin gives them a role. A writer can't cha
 - Nobody saves over, publishes or deletes a change that they haven't seen.
 
 ## Other rules
-- A fault shows each symptom always, sometimes or never. "Sometimes" is walked down both answers, and both have to end well. A new symptom starts as "never" for every fault.
+- A fault shows each symptom always, sometimes or never. "Sometimes" is walked down both answers each time that it's asked about, and both have to end well. A new symptom starts as "never" for every fault.
 - A fault needs at least one symptom.
 - A fault that customers can't cure themselves has no remedy. Only a referral is right for it.
 - Two symptoms, two remedies or two faults can't share a name.

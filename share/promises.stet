@@ -1,6 +1,9 @@
-// What the walk promises, from a customer's side. A customer here is just the list of symptoms that
-// they can see, and answers each question truthfully. None of this runs: `stet prove` checks it for
+// What the walk promises, from a customer's side. A customer here is just the symptoms that they
+// can see, and answers each question truthfully. None of this runs: `stet prove` checks it for
 // every guide, fault and customer.
+//
+// A symptom that a fault only shows sometimes may come or go between two questions. So a customer
+// has `looks`, with what they could see at each. A steady customer sees the same at all of them.
 import ./fault { Fault }
 import ./look_alikes { can_tell_apart }
 import ./tree { Answer, Step }
@@ -12,13 +15,30 @@ spec fn could_have(seen: [Text], fault: Fault) -> Bool {
     and (every id in seen { fault.always.has(id) or fault.sometimes.has(id) })
 }
 
-spec fn are_truthful(step: Step, answers: [Answer], seen: [Text]) -> Bool {
+spec data Look { seen: [Text] }
+spec data Customer { looks: [Look] }
+
+// Someone who has the fault gives these answers, by what they see at each question.
+spec fn are_truthful(step: Step, answers: [Answer], fault: Fault, looks: [Look]) -> Bool {
+  [answer, ..] = answers else return true
+  [look, ..] = looks else return false
+  :ask(question, yes, no) = step else return false
+  could_have(look.seen, fault)
+    and if look.seen.has(question.symptom_id) {
+      answer is :yes and are_truthful(yes, answers[1..], fault, looks[1..])
+    } else {
+      answer is :no and are_truthful(no, answers[1..], fault, looks[1..])
+    }
+}
+
+// Someone who sees just these symptoms throughout gives these answers.
+spec fn are_steady(step: Step, answers: [Answer], seen: [Text]) -> Bool {
   [answer, ..] = answers else return true
   :ask(question, yes, no) = step else return false
   if seen.has(question.symptom_id) {
-    answer is :yes and are_truthful(yes, answers[1..], seen)
+    answer is :yes and are_steady(yes, answers[1..], seen)
   } else {
-    answer is :no and are_truthful(no, answers[1..], seen)
+    answer is :no and are_steady(no, answers[1..], seen)
   }
 }
 
@@ -31,36 +51,98 @@ spec fn end_badly(root: Step, answers: [Answer], fault: Fault) -> Bool {
   }
 }
 
+// Some truthful customer who has the fault gives these answers, and ends badly.
+pub spec fn harms(root: Step, answers: [Answer], fault: Fault) -> Bool {
+  end_badly(root, answers, fault)
+    and any customer: Customer { are_truthful(root, answers, fault, customer.looks) }
+}
+
+// The same, for a customer whose symptoms neither come nor go.
+spec fn harms_steady(root: Step, answers: [Answer], fault: Fault) -> Bool {
+  end_badly(root, answers, fault) and any look: Look {
+    could_have(look.seen, fault) and are_steady(root, answers, look.seen)
+  }
+}
+
+// Some path asks about one symptom twice.
+spec fn asks_twice(step: Step) -> Bool {
+  :ask(question, yes, no) = step else return false
+  asks_about(yes, question.symptom_id)
+    or asks_about(no, question.symptom_id)
+    or asks_twice(yes)
+    or asks_twice(no)
+}
+
+spec fn asks_about(step: Step, symptom_id: Text) -> Bool {
+  :ask(question, yes, no) = step else return false
+  question.symptom_id == symptom_id or asks_about(yes, symptom_id) or asks_about(no, symptom_id)
+}
+
 // A guide that can be published takes everyone who has a recorded fault to its remedy or to
 // support.
-pub proof fn published_guides_help(
-  root: Step,
-  faults: [Fault],
-  fault: Fault,
-  seen: [Text],
-  answers: [Answer],
-) {
+pub proof fn published_guides_help(root: Step, faults: [Fault], fault: Fault, answers: [Answer]) {
   require can_publish(root, faults) and faults.has(fault)
-  require could_have(seen, fault) and are_truthful(root, answers, seen)
-  claim not end_badly(root, answers, fault)
+  claim not harms(root, answers, fault) and not harms_steady(root, answers, fault)
 
-  walk_follows_customer(root, fault, seen, answers)
+  misleading_is_harm(root, answers, fault)
   passing_never_misleads(root, answers, fault)
 }
 
-// Whatever the guide and the faults have become, nobody who has a recorded fault is given the wrong
-// remedy without a caution.
-pub proof fn nobody_is_misled_unwarned(
+// Whatever the guide and the faults have become, an ending has a caution exactly when somebody who
+// has a recorded fault would be given the wrong thing there.
+pub proof fn cautions_are_exact(root: Step, faults: [Fault], answers: [Answer]) {
+  claim needs_caution(root, answers, faults) == any fault in faults { harms(root, answers, fault) }
+
+  prove every fault in faults {
+    misleads(root, answers, fault) == harms(root, answers, fault)
+  } by {
+    misleading_is_harm(root, answers, fault)
+  }
+}
+
+// That doesn't rest on symptoms that come and go, unless the answers contradict each other. Where a
+// steady customer ends, whatever their fault, there's a caution exactly when one could be misled.
+pub proof fn cautions_are_exact_for_the_steady(
   root: Step,
   faults: [Fault],
-  fault: Fault,
-  seen: [Text],
   answers: [Answer],
+  seen: [Text],
 ) {
-  require faults.has(fault) and could_have(seen, fault) and are_truthful(root, answers, seen)
-  claim if end_badly(root, answers, fault) { needs_caution(root, answers, faults) }
+  require are_steady(root, answers, seen)
+  claim needs_caution(root, answers, faults)
+    == any fault in faults { harms_steady(root, answers, fault) }
 
-  walk_follows_customer(root, fault, seen, answers)
+  prove every fault in faults {
+    misleads(root, answers, fault) == harms_steady(root, answers, fault)
+  } by {
+    misleading_is_steady_harm(root, answers, fault, seen)
+  }
+}
+
+// A guide is only refused for a branch that's unfinished, or because somebody who has a recorded
+// fault would end badly. Unless it asks about a symptom twice, that's so even for steady customers.
+pub proof fn refusals_are_deserved(root: Step, faults: [Fault]) {
+  require not can_publish(root, faults)
+
+  // No guide that fits in memory is deeper.
+  require every fault in faults { wrong_path(root, fault).size <= Size.max_items() }
+  require unfinished_path(root).size <= Size.max_items()
+
+  spec has_dead_end = root.at(unfinished_path(root)) is some(:end(:unfinished))
+  claim has_dead_end or any fault in faults { harms(root, wrong_path(root, fault), fault) }
+  claim has_dead_end
+    or asks_twice(root)
+    or any fault in faults { harms_steady(root, wrong_path(root, fault), fault) }
+
+  unfinished_guides_have_a_dead_end(root)
+  prove every fault in faults {
+    if not passes(root, fault) {
+      harms(root, wrong_path(root, fault), fault)
+        and (asks_twice(root) or harms_steady(root, wrong_path(root, fault), fault))
+    }
+  } by {
+    failing_is_harm(root, fault)
+  }
 }
 
 // There are no false alarms: a guide has no caution anywhere while it could still be published.
@@ -124,13 +206,157 @@ spec fn wrong_path(step: Step, fault: Fault) -> [Answer] {
   }
 }
 
-proof fn walk_follows_customer(step: Step, fault: Fault, seen: [Text], answers: [Answer]) {
+spec fn unfinished_path(step: Step) -> [Answer] {
+  :ask(_, yes, no) = step else return []
+  if yes.is_finished() {
+    [Answer.no] + unfinished_path(no)
+  } else {
+    [Answer.yes] + unfinished_path(yes)
+  }
+}
+
+proof fn unfinished_guides_have_a_dead_end(step: Step) {
+  require unfinished_path(step).size <= Size.max_items()
+  claim step.is_finished() or step.at(unfinished_path(step)) is some(:end(:unfinished))
+
+  if step is :ask(_, yes, no) {
+    if yes.is_finished() {
+      unfinished_guides_have_a_dead_end(no)
+    } else {
+      unfinished_guides_have_a_dead_end(yes)
+    }
+  }
+}
+
+proof fn failing_is_harm(root: Step, fault: Fault) {
+  spec answers = wrong_path(root, fault)
+
+  require not passes(root, fault) and answers.size <= Size.max_items()
+
+  claim harms(root, answers, fault)
+  claim asks_twice(root) or harms_steady(root, answers, fault)
+
+  failures_have_an_ending(root, fault)
+  misleading_is_harm(root, answers, fault)
+  if not asks_twice(root) {
+    single_questions_suit_the_steady(root, answers, [])
+    misleading_is_steady_harm(root, answers, fault, affirmed(root, answers, []))
+  }
+}
+
+proof fn misleading_is_harm(root: Step, answers: [Answer], fault: Fault) {
+  claim misleads(root, answers, fault) == harms(root, answers, fault)
+  claim if harms_steady(root, answers, fault) { misleads(root, answers, fault) }
+
+  prove every customer: Customer {
+    if are_truthful(root, answers, fault, customer.looks) { reaches(root, answers, fault) }
+  } by {
+    walk_follows_customer(root, answers, fault, customer.looks)
+  }
+
+  prove every look: Look {
+    if could_have(look.seen, fault) and are_steady(root, answers, look.seen) {
+      reaches(root, answers, fault)
+    }
+  } by {
+    walk_follows_steady_customer(root, answers, fault, look.seen)
+  }
+
+  customer_follows_walk(root, answers, fault)
+  spec customer = Customer { looks: looks_for(answers, fault) }
+  prove if reaches(root, answers, fault) { are_truthful(root, answers, fault, customer.looks) }
+}
+
+proof fn misleading_is_steady_harm(root: Step, answers: [Answer], fault: Fault, seen: [Text]) {
+  require are_steady(root, answers, seen)
+  claim misleads(root, answers, fault) == harms_steady(root, answers, fault)
+
+  misleading_is_harm(root, answers, fault)
+  steady_customer_follows_walk(root, answers, fault, seen)
+  spec look = Look { seen: nearest(seen, fault) }
+  prove if reaches(root, answers, fault) {
+    could_have(look.seen, fault) and are_steady(root, answers, look.seen)
+  }
+}
+
+proof fn walk_follows_customer(step: Step, answers: [Answer], fault: Fault, looks: [Look]) {
+  claim if are_truthful(step, answers, fault, looks) { reaches(step, answers, fault) }
+
+  if step is :ask(_, yes, no) and answers.size > 0 and looks.size > 0 {
+    walk_follows_customer(yes, answers[1..], fault, looks[1..])
+    walk_follows_customer(no, answers[1..], fault, looks[1..])
+  }
+}
+
+proof fn walk_follows_steady_customer(step: Step, answers: [Answer], fault: Fault, seen: [Text]) {
   require could_have(seen, fault)
-  claim if are_truthful(step, answers, seen) { reaches(step, answers, fault) }
+  claim if are_steady(step, answers, seen) { reaches(step, answers, fault) }
 
   if step is :ask(_, yes, no) and answers.size > 0 {
-    walk_follows_customer(yes, fault, seen, answers[1..])
-    walk_follows_customer(no, fault, seen, answers[1..])
+    walk_follows_steady_customer(yes, answers[1..], fault, seen)
+    walk_follows_steady_customer(no, answers[1..], fault, seen)
+  }
+}
+
+// All that the fault can show is there for each "yes", and as little as it can for each "no".
+spec fn looks_for(answers: [Answer], fault: Fault) -> [Look] {
+  [answer, ..] = answers else return []
+  seen = if answer is :yes { fault.always + fault.sometimes } else { fault.always }
+  [Look { seen }] + looks_for(answers[1..], fault)
+}
+
+proof fn customer_follows_walk(step: Step, answers: [Answer], fault: Fault) {
+  claim if reaches(step, answers, fault) {
+    are_truthful(step, answers, fault, looks_for(answers, fault))
+  }
+
+  if step is :ask(_, yes, no) and answers.size > 0 {
+    customer_follows_walk(yes, answers[1..], fault)
+    customer_follows_walk(no, answers[1..], fault)
+  }
+}
+
+// As near to `seen` as the fault can look.
+spec fn nearest(seen: [Text], fault: Fault) -> [Text] {
+  fault.always + fault.sometimes.filter(id => seen.has(id))
+}
+
+proof fn steady_customer_follows_walk(step: Step, answers: [Answer], fault: Fault, seen: [Text]) {
+  claim could_have(nearest(seen, fault), fault)
+  claim if reaches(step, answers, fault) and are_steady(step, answers, seen) {
+    are_steady(step, answers, nearest(seen, fault))
+  }
+
+  if step is :ask(_, yes, no) and answers.size > 0 {
+    steady_customer_follows_walk(yes, answers[1..], fault, seen)
+    steady_customer_follows_walk(no, answers[1..], fault, seen)
+  }
+}
+
+// Adds to `earlier` the symptoms that these answers say yes to.
+spec fn affirmed(step: Step, answers: [Answer], earlier: [Text]) -> [Text] {
+  claim every id: Text { asks_about(step, id) or result.has(id) == earlier.has(id) }
+
+  [answer, ..] = answers else return earlier
+  :ask(question, yes, no) = step else return earlier
+  if answer is :yes {
+    affirmed(yes, answers[1..], earlier + [question.symptom_id])
+  } else {
+    affirmed(no, answers[1..], earlier)
+  }
+}
+
+proof fn single_questions_suit_the_steady(step: Step, answers: [Answer], earlier: [Text]) {
+  require not asks_twice(step) and step.at(answers) is not none
+  require every id in earlier { not asks_about(step, id) }
+  claim are_steady(step, answers, affirmed(step, answers, earlier))
+
+  if step is :ask(question, yes, no) and answers.size > 0 {
+    if answers[0] is :yes {
+      single_questions_suit_the_steady(yes, answers[1..], earlier + [question.symptom_id])
+    } else {
+      single_questions_suit_the_steady(no, answers[1..], earlier)
+    }
   }
 }
 

@@ -20,6 +20,14 @@ test "a symptom that only shows sometimes has to end well both ways" {
   expect passes(ask("cold", support, cure("batteries")), flat)
 }
 
+test "a symptom that only shows sometimes may have gone by the time that it's asked about again" {
+  root = ask("cold", ask("cold", support, cure("heat")), support)
+  expect not can_publish(root, [flat]) and needs_caution(root, [:yes, :no], [flat])
+
+  // Nobody whose fault always or never shows it gets there.
+  expect can_publish(root, [tripped, Fault { name: "dim", always: ["blank"] }])
+}
+
 test "an unfinished branch stops a guide, even if no fault reaches it" {
   expect not can_publish(ask("cold", support, unfinished), [wrong_mode])
   expect not can_publish(unfinished, [])
