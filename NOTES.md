@@ -24,6 +24,7 @@ Whoever joins is a customer until an admin gives them a role. A writer can't cha
 - A guide is refused only if a branch is unfinished, or a truthful customer who has a recorded fault would end at the wrong remedy.
 - A live guide has no unfinished branch, even one that no fault reaches.
 - Customers follow a guide's questions as they were published. Editing its draft changes nothing for them.
+- A published edition is never rewritten, and is only deleted with its guide. What's live is the guide's newest edition.
 - A customer sees a caution on a live ending exactly while some recorded fault would wrongly reach it.
 - No guide ever stops an engineer from adding or changing a fault.
 - A symptom or a remedy can't be deleted while a fault, a draft or a live guide uses it.

@@ -96,6 +96,20 @@ test "publishing twice makes one edition, and a late withdrawal spares the next"
   })
 }
 
+test "a guide that's withdrawn and published again gets a new number" with scenarios {
+  play(() => {
+    wendy = writer()
+    (id, other) = (live_guide(wendy, support), live_guide(wendy, support))
+    for _ in 0..2 {
+      wendy.send(Server.publishing.withdraw(Seen.of(live_of(wendy, id) else panic("it's live"))))
+      publish(wendy, id)
+    }
+
+    expect wendy.send(Server.guides.history(id)).map(it => it.number) == [3, 2, 1]
+    expect live_of(wendy, id)?.number == 3 and live_of(wendy, other)?.number == 1
+  })
+}
+
 test "an engineer can't publish or withdraw, and a live guide can't be deleted"
     with scenarios, test_tabs {
   play(() => {

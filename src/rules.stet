@@ -53,15 +53,47 @@ pub State is saved_state.Stored {
     )
     proved require kept_passing
 
+    // A customer's address names an edition, so its number has to go on meaning the same questions.
+    editions_are_fixed = editions.all_changes(before.editions, (key, old_edition, new_edition) => {
+      old_edition is none or (new_edition is none and not drafts.has(key.0))
+    })
+
+    kept_editions = tx.keeps_rule(
+      "an edition is never rewritten, and is only deleted with its guide",
+      editions_are_fixed,
+    )
+    proved require kept_editions
+
+    // So the history has nothing that skipped the test, and nothing is slipped in among the old.
+    new_editions_go_live = editions.all_changes(before.editions, (key, _, new_edition) => {
+      edition = new_edition else return true
+      edition.number == key.1 and live.get(key.0) == edition
+    })
+
+    kept_new = tx.keeps_rule("an edition is only added as it goes live", new_editions_go_live)
+    proved require kept_new
+
+    edits_stay_private = drafts.all_changes(before.drafts, (id, old_draft, _) => {
+      old_draft is none or live.get(id) == before.live.get(id)
+    })
+
+    kept_edits = tx.keeps_rule("editing a draft doesn't change what's live", edits_stay_private)
+    proved require kept_edits
+
     drafts_fit = drafts.all_new_values(before.drafts, row => row.value.root, guide.fits)
     tx.guard_rule("a guide is within the limits on its size", drafts_fit)
   }
 
-  // A reference takes two rules, since it can be broken at either end. These are checked on every
-  // change, and aren't proved.
   fn invariants(before: State, after: State, edit checks: saved_state.Checks) {
-    State { symptoms, remedies, live, faults, drafts, .. } = after
+    State { symptoms, remedies, editions, live, faults, drafts, .. } = after
 
+    live_are_newest = live.all_changes(before.live, (id, _, _) => after.is_up_to_date(id))
+      and editions.all_changes(before.editions, (key, _, _) => after.is_up_to_date(key.0))
+    kept_newest = checks.keeps_rule("what's live is the guide's newest edition", live_are_newest)
+    proved require kept_newest
+
+    // A reference takes two rules, since it can be broken at either end. These are checked on every
+    // change, and aren't proved.
     faults_refer_well = faults.all_new_values(
       before.faults,
       row => row.value,
@@ -92,6 +124,19 @@ pub State is saved_state.Stored {
       and remedies.all_changes(before.remedies, (id, _, _) => not after.misses(id))
     checks.guard_rule("a symptom or a remedy isn't deleted while it's used", only_unused_go)
   }
+}
+
+fn State.is_up_to_date(self, guide_id: Str) -> Bool {
+  claim result == @has_newest_live(guide_id)
+
+  edition = @live.get(guide_id) else return true
+  key = (Text(guide_id), edition.number)
+  later = @editions.all().under(guide_id).after(key).keys()
+  prove if later.size > 0 {
+    later[0].1 > edition.number and @editions.row((guide_id, later[0].1)) is not none
+  }
+
+  @editions.get(key) == edition and later.is_empty()
 }
 
 fn State.has_all(self, symptom_ids: [Text], remedy_ids: [Text]) -> Bool {

@@ -63,26 +63,48 @@ pub fn State.remove_guide(edit self, id: Str) {
 pub fn State.lets_publish(self, root: Step) -> Bool { walk.can_publish(root, recorded(@faults)) }
 
 pub fn State.add_edition(edit self, tx: saved_state.Tx, id: Str, guide: Guide) {
-  number = @editions.count_under(id) + 1
+  claim identical(self, State { ..old self, editions: @editions, live: @live })
+  claim @live.differs_only_at(old @live, id) and @live.row(id)?.guide == guide
+  claim @live.row(id) is some(edition)
+    and (old @editions).row((id, edition.number)) is none
+    and @editions.differs_only_at(old @editions, (id, edition.number))
+  claim @has_newest_live(id)
+
+  number = @last_number(id) + 1
   edition = Edition { number, guide, by_id: tx.user_id, at: tx.now }
-  @editions.put((id, number), edition)
+  @editions.insert((id, number), edition)
   @live.put(id, edition)
+}
+
+// This is 0 for a guide that has never been published.
+fn State.last_number(self, id: Str) -> Int {
+  claim every number: Int { number <= result or @editions.row((id, number)) is none }
+
+  @editions.all().under(id).keys().map(key => key.1).max() else 0
+}
+
+// If the guide is live, that's as the last of its editions.
+pub spec fn State.has_newest_live(self, id: Str) -> Bool {
+  edition = @live.row(id) else return true
+  @editions.row((id, edition.number)) == edition and every number: Int {
+    number <= edition.number or @editions.row((id, number)) is none
+  }
 }
 
 // Adds each as a draft, and publishes those that pass.
 pub fn State.add_guides(edit self, edit tx: saved_state.Tx, guides: [Guide]) {
   claim identical(self, State { ..old self, drafts: @drafts, editions: @editions, live: @live })
-  claim @has_only_added_passing(old self)
+  claim @has_only_added_passing(old self) and @has_only_added_guides(old self)
 
   spec before = self
   for guide in guides {
     invariant identical(self, State { ..before, drafts: @drafts, editions: @editions, live: @live })
-    invariant @has_only_added_passing(before)
+    invariant @has_only_added_passing(before) and @has_only_added_guides(before)
 
     id = tx.new_id()
     passes = @lets_publish(guide.root)
     prove passes == before.lets_publish(guide.root)
-    @put_draft(id, stamp(tx, guide))
+    @drafts.insert(id, stamp(tx, guide))
     if passes { @add_edition(tx, id, guide) }
   }
 }
@@ -93,6 +115,26 @@ spec fn State.has_only_added_passing(self, before: State) -> Bool {
       identical(before.live.row(id), some(edition)) or before.lets_publish(edition.guide.root)
     }
   }
+}
+
+// Each row is as it was, or belongs to a new guide whose one new edition is live.
+spec fn State.has_only_added_guides(self, before: State) -> Bool {
+  (every id: Text {
+    before.drafts.row(id) is none or identical(@drafts.row(id), before.drafts.row(id))
+  })
+    and (every id: Text {
+      identical(@live.row(id), before.live.row(id)) or @is_new_and_live(before, id)
+    })
+    and (every key: (Text, Int) {
+      identical(@editions.row(key), before.editions.row(key))
+        or (before.editions.row(key) is none
+          and @is_new_and_live(before, key.0)
+          and @live.row(key.0)?.number == key.1)
+    })
+}
+
+spec fn State.is_new_and_live(self, before: State, id: Str) -> Bool {
+  before.drafts.row(id) is none and @drafts.row(id) is not none and @has_newest_live(id)
 }
 
 fn recorded(faults: store.Table<Text, Stamped<Fault>>) -> List<Fault> {

@@ -14,8 +14,14 @@ fn guide_of(root: Step) -> Stamped<Guide> {
   stamped(Guide { about: About { title: "Help" }, root })
 }
 
-fn edition_of(root: Step) -> Edition {
-  Edition { number: 1, guide: guide_of(root).value, by_id: "ann", at: Moment.epoch() }
+fn edition_of(root: Step, number: Int) -> Edition {
+  Edition { number, guide: guide_of(root).value, by_id: "ann", at: Moment.epoch() }
+}
+
+// This breaks no rule about editions if the number is the guide's highest.
+fn State.go_live(edit self, id: Str, root: Step, number: Int = 9) {
+  @editions.put((id, number), edition_of(root, number))
+  @live.put(id, edition_of(root, number))
 }
 
 fn workshop() -> State {
@@ -26,17 +32,28 @@ fn workshop() -> State {
   db.remedies.insert("heat", stamped(Remedy { ..batteries, name: "Switch to Heat" }))
   db.drafts.insert("help", guide_of(cure("heat")))
   db.drafts.insert("old", guide_of(support))
-  db.live.insert("old", edition_of(cure("batteries")))
+  db.go_live("old", support, number: 1)
+  db.go_live("old", cure("batteries"), number: 3)
+  db.drafts.insert("withdrawn", guide_of(support))
+  db.editions.insert(("withdrawn", 1), edition_of(support, 1))
+  db.editions.insert(("withdrawn", 2), edition_of(support, 2))
   db
 }
 
-// Returns whether the rules let Ann make this edit, if she has this role.
-fn can(role: Role, make_edit: fn(edit State)) -> Bool {
+// Returns the rule that stops Ann from making this edit, if she has this role.
+fn broken_rule(role: Role, make_edit: fn(edit State)) -> Text? {
   before = workshop()
   var after = copy before, tx = saved_state.fake_tx("ann", Moment.epoch(), role.rank())
   make_edit(edit after)
   saved_state.run_rules(before, after, edit tx)
-  tx.broken_rule is none
+  tx.broken_rule.map(it => "{it}")
+}
+
+fn can(role: Role, make_edit: fn(edit State)) -> Bool { broken_rule(role, make_edit) is none }
+
+// Many bad edits break several rules, so this says which one has to stop it.
+fn breaks(rule: Str, make_edit: fn(edit State)) -> Bool {
+  broken_rule(:admin, make_edit)?.contains(rule) == true
 }
 
 test "only an admin can set someone else's name" (role: Role) {
@@ -68,7 +85,7 @@ test "only a writer changes a guide" (role: Role) {
   expect can(role, db => db.drafts.put("help", guide_of(support))) == is_writer
   expect can(role, db => db.drafts.remove("help")) == is_writer
   expect can(role, db => db.live.remove("old")) == is_writer
-  expect can(role, db => db.editions.put(("old", 2), edition_of(support))) == is_writer
+  expect can(role, db => db.go_live("old", support)) == is_writer
 }
 
 test "a guide never refers to a symptom or a remedy that isn't there" {
@@ -78,9 +95,9 @@ test "a guide never refers to a symptom or a remedy that isn't there" {
 }
 
 test "a guide is published only if every fault reaches its own remedy or a referral" {
-  expect can(:writer, db => db.live.put("help", edition_of(each(cure("batteries"), support))))
-  expect not can(:admin, db => db.live.put(each("help", "old"), edition_of(cure("heat"))))
-  expect not can(:admin, db => db.live.put("help", edition_of(ask("blank", support, unfinished))))
+  expect can(:writer, db => db.go_live("help", each(cure("batteries"), support)))
+  expect not can(:admin, db => db.go_live(each("help", "old"), cure("heat")))
+  expect not can(:admin, db => db.go_live("help", ask("blank", support, unfinished)))
 }
 
 test "a live guide doesn't stop a fault that it gets wrong" {
@@ -92,7 +109,7 @@ test "a live guide doesn't stop a fault that it gets wrong" {
 
 test "a live guide isn't deleted, and refers only to what's there" {
   expect not can(:admin, db => db.drafts.remove("old"))
-  expect not can(:admin, db => db.live.put("old", edition_of(ask("gone", support, support))))
+  expect not can(:admin, db => db.go_live("old", ask("gone", support, support)))
 }
 
 test "a guide is within the limits on its size" {
@@ -100,4 +117,37 @@ test "a guide is within the limits on its size" {
   for _ in 0..7 { root = ask("blank", root, root) }
   expect can(:writer, db => db.drafts.put("new", guide_of(root)))  // 127 questions
   expect not can(:writer, db => db.drafts.put("new", guide_of(ask("blank", root, root))))
+}
+
+test "an edition is never rewritten, and is only deleted with its guide" {
+  rule = "an edition is never rewritten"
+  expect breaks(rule, db => db.go_live("old", support, number: 3))
+  expect breaks(rule, db => db.editions.put(("old", 1), edition_of(cure("batteries"), 1)))
+  expect breaks(rule, db => db.editions.remove(each(("old", 1), ("withdrawn", 2))))
+  expect can(:writer, db => db.remove_guide("withdrawn"))
+}
+
+test "an edition is only added as it goes live" {
+  rule = "only added as it goes live"
+  expect breaks(rule, db => db.editions.put(("withdrawn", 3), edition_of(support, 3)))
+  expect breaks(rule, db => db.editions.put(("old", 2), edition_of(support, 2)))
+  expect breaks(rule, db => {
+    db.go_live("old", support, number: 5)
+    db.editions.put(("old", 4), edition_of(support, 5))
+  })
+}
+
+test "what's live is the guide's newest edition" {
+  rule = "the guide's newest edition"
+  expect breaks(rule, db => db.live.put(each("old", "withdrawn"), edition_of(support, 1)))
+  expect breaks(rule, db => db.live.put("old", edition_of(support, each(3, 4))))
+  expect breaks(rule, db => db.go_live("old", support, number: 2))
+  expect can(:writer, db => db.go_live(each("old", "withdrawn"), support, number: 4))
+}
+
+test "editing a draft doesn't change what's live" {
+  expect breaks("editing a draft", db => {
+    db.drafts.put("old", guide_of(ask("blank", support, support)))
+    if each(true, false) { db.go_live("old", support) } else { db.live.remove("old") }
+  })
 }
