@@ -7,11 +7,29 @@ pub table Answer | label: Str | letter: Str {
 }
 
 // A path as it's written in an address, such as "yny".
-pub fn letters(path: [Answer]) -> Text { path.map(answer => answer.letter).join("") }
+pub fn letters(path: [Answer]) -> Text {
+  claim read_letters(result) == path
+
+  path.map(answer => answer.letter).join("")
+}
+
+pub spec fn spells(text: Str, path: [Answer]) -> Bool {
+  text.size == path.size and every i, answer in path {
+    text[i] == if answer is :yes { 'y' } else { 'n' }
+  }
+}
 
 pub fn read_letters(text: Str) -> List<Answer>? {
+  claim if result is some(path) { spells(text, path) }
+  claim (result is none) == any letter in text.bytes { letter != 'y' and letter != 'n' }
+
   var path = List<Answer>()
-  for letter in text.bytes {
+  for at, letter in text.bytes {
+    invariant path.size == at
+    invariant every i, answer in path {
+      text[i] == if answer is :yes { 'y' } else { 'n' }
+    }
+
     match letter {
       'y' => path.push(:yes)
       'n' => path.push(:no)
@@ -52,7 +70,19 @@ pub data Place { trail: List<Turn>, step: Step }
 
 pub fn Place.path(self) -> List<Answer> { @trail.map(turn => turn.answer) }
 
+// The question that's asked after these answers, if they lead to one.
+pub spec fn Step.question_at(self, path: [Answer]) -> Question? {
+  if @at(path) is some(:ask(question, _, _)) { question } else { none }
+}
+
 pub fn Step.place(self, path: [Answer]) -> Place? {
+  claim result?.step == @at(path)
+  claim if result is some(place) {
+    place.trail.size == path.size and every i, turn in place.trail {
+      turn.answer == path[i] and @question_at(path[..i]) == turn.question
+    }
+  }
+
   [answer, ..] = path else return Place { trail: [], step: self }
   :ask(question, yes, no) = self else return none
   var found = try if answer is :yes { yes.place(path[1..]) } else { no.place(path[1..]) }

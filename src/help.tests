@@ -105,6 +105,26 @@ test "cautions follow a fault as it's changed and deleted" with scenarios {
   })
 }
 
+test "the page draws a caution on just the ending that needs one" with scenarios, test_tabs {
+  play(() => {
+    eric = engineer()
+    ids = stock(eric)
+    id = live_guide(writer(), good_root(ids))
+    _ = add_fault(eric, Fault { name: "Cut wire", always: [ids.blank] })
+    tab = open_tab("/help/{id}")
+    for (answers, heading) in [
+      ("", "{ids.blank}?"),
+      ("y", "{ids.icon}?"),
+      ("yy", "New batteries"),
+      ("yn", "Reset the breaker"),
+      ("n", "Switch to Heat"),
+    ] {
+      tab.visit("/help/{id}?edition=1&answers={answers}")
+      expect tab.texts(css("h2")) == [heading] and tab.is_visible(caution) == (answers == "yn")
+    }
+  })
+}
+
 test "a caution stays until the mended guide is published" with scenarios {
   play(() => {
     (eric, wendy) = (engineer(), writer())
@@ -132,6 +152,10 @@ test "a customer's answers never count for a new edition's other questions"
     expect becomes_true(2s, () => tab.texts(css("h2")) == ["{ids.cold}?"])
     expect tab.texts(css(".so-far strong")) == ["Yes"]
     expect tab.is_visible("This guide has been updated. We've kept the answers that still apply.")
+
+    // The next answer is to the new edition's question.
+    tab.click("No")
+    expect tab.texts(css("h2")) == ["New batteries"] and tab.count(css("main .alert")) == 0
   })
 }
 

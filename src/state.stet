@@ -28,6 +28,8 @@ pub fn stamp<T>(tx: saved_state.Tx, take value: T) -> Stamped<T> {
 }
 
 fn unstamped<T: Copy + Owned>(rows: store.Table<Text, Stamped<T>>) -> Map<Text, T> {
+  claim every id: Text { result.get(id) == rows.row(id)?.value }
+
   Map.of(rows.all().to_list(), ((id, row)) => (id, row.value))
 }
 
