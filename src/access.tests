@@ -1,19 +1,26 @@
 import calls { Edit, Seen }
 import server/access_test { Customer }
-import server/scenarios { anonymous }
+import server/scenarios { anonymous, TestClient }
 import server/two_worlds
-import ../share/examples { support }
+import ../share/catalog { Remedy, Symptom }
+import ../share/examples { ask, cure, support }
 import ../share/fault { Fault }
 import ../share/guide { About }
-import ../share/tree { Question }
+import ../share/tree { Place, Question }
 import ./account { joined, signed_in }
 import ./contact
 import ./drafts
 import ./faults
+import ./guides { ShownDraft }
+import ./help
 import ./main { play }
 import ./people { invited }
+import ./remedies
 import ./samples
-import ./team { draft_of, good_root, live_guide, place_in, stock }
+import ./symptoms
+import ./team {
+  add_fault, add_remedy, add_symptom, draft_of, good_root, live_guide, place_in, Stock, stock,
+}
 
 // This fails if a user can see or change what's another's, or use what isn't for their role. It
 // finds each export by itself.
@@ -69,15 +76,78 @@ test "customers can't tell what a fault is called, or what a draft says" with sc
       ),
     )
 
-    // The test can't make up arguments for these.
-    question = Question { symptom_id: ids.blank, wording: "{ids.blank}?" }
-    expect bo.send(Server.drafts.replace(id, place, support)) fails e and e.kind is :forbidden
-    expect bo.send(Server.drafts.reword(id, [], Edit.of(question, question))) fails e
-      and e.kind is :forbidden
-    expect bo.send(Server.drafts.restore(draft, 1)) fails e and e.kind is :forbidden
-    expect bo.send(Server.contact.update(Edit.of("", "Don't."))) fails e and e.kind is :forbidden
-    expect bo.send(Server.samples.load()) fails e and e.kind is :forbidden
+    expect_writes_refused(bo, ids, place, draft)
   })
+}
+
+// two_worlds can't make up arguments for these.
+fn expect_writes_refused(bo: TestClient, ids: Stock, place: Seen<Place>, draft: Seen<ShownDraft>) {
+  (id, question) = (draft.value.id, Question { symptom_id: ids.blank, wording: "{ids.blank}?" })
+  expect bo.send(Server.drafts.replace(id, place, support)) fails e and e.kind is :forbidden
+  expect bo.send(Server.drafts.reword(id, [], Edit.of(question, question))) fails e
+    and e.kind is :forbidden
+  expect bo.send(Server.drafts.restore(draft, 1)) fails e and e.kind is :forbidden
+  expect bo.send(Server.contact.update(Edit.of("", "Don't."))) fails e and e.kind is :forbidden
+  expect bo.send(Server.samples.load()) fails e and e.kind is :forbidden
+}
+
+// One world has all of these changes and the other none, so a leak of any one of them shows.
+test "customers can't tell of any work that leaves the live guides and their cautions as they were"
+    with scenarios {
+  set_time_limit(5m)
+  two_worlds.run(play, worlds => {
+    (admin, bo) = (signed_in("admin"), joined("bo"))
+    ids = stock(admin)
+    id = live_guide(admin, good_root(ids))
+    relay = add_fault(admin, Fault { name: "Burnt relay", always: [ids.cold] })
+    (hum, tap_it) = (add_symptom(admin, "Hum", "Does it hum?"), add_remedy(admin, "Tap it"))
+    (place, draft) = (place_in(admin, id, [:no]), Seen.of(draft_of(admin, id)))
+    symptom = Seen.of(admin.send(Server.symptoms.list())[0])
+    _ = worlds.secretly(owner: admin, outsiders: [copy bo, anonymous()], () => {
+      change_fault(admin, ids.flat, it => Fault { ..it, note: "Recall them.", sometimes: [hum] })
+
+      // The one caution stays, and has other causes.
+      change_fault(admin, relay, it => Fault { ..it, remedy_id: tap_it, always: [hum] })
+      _ = add_fault(admin, Fault { name: "Melts", always: [ids.icon] })
+
+      // Symptoms are hidden even while a live guide asks about them.
+      for shown in admin.send(Server.symptoms.list()) {
+        changed = Symptom { name: "{shown.symptom.name}!", wording: "Smoke?", hint: "Stand back." }
+        _ = admin.send(Server.symptoms.update(shown.id, Edit.of(shown.symptom, changed)))
+      }
+
+      for shown in admin.send(Server.remedies.list()) {
+        if shown.id != tap_it { continue }
+        changed = Remedy { name: "Send it back", instructions: "Don't use it." }
+        _ = admin.send(Server.remedies.update(tap_it, Edit.of(shown.remedy, changed)))
+      }
+
+      _ = (add_symptom(admin, "Sparks", "Are there sparks?"), add_remedy(admin, "Unplug it"))
+      about = draft_of(admin, id).guide.about
+      _ = admin.send(Server.drafts.describe(id, Edit.of(about, About {
+        title: "Recall",
+        summary: "Soon.",
+      })))
+
+      admin.post_call(
+        Server.drafts.replace(id, place_in(admin, id, [:no]), ask(hum, cure(tap_it), support))
+      )
+    })
+
+    // The id, the edition and the answers have to agree, so the test wouldn't find these by itself.
+    for answers in ["", "y", "yy", "yn", "n", "ny"] {
+      expect bo.send(Server.help.step(id, 1, answers)).page.has_caution == (answers == "n")
+      expect bo.send(Server.help.step(id, 2, answers)).page.answered.is_empty()
+    }
+
+    expect bo.send(Server.symptoms.delete(symptom)) fails e and e.kind is :forbidden
+    expect_writes_refused(bo, ids, place, draft)
+  })
+}
+
+fn change_fault(admin: TestClient, id: Str, change: fn(Fault) -> Fault) {
+  saved = admin.send(Server.faults.one(id)).shown.fault
+  _ = admin.send(Server.faults.update(id, Edit.of(saved, change(saved))))
 }
 
 // Each role is refused everything but what follows `except`, so a route that's added later is too.

@@ -13,6 +13,7 @@ import server/http
 import server/saved_state
 import ../share/promises  // so that `stet prove` checks them
 import ./people
+import ./privacy  // likewise
 import ./routes
 import ./state { database }
 
