@@ -22,6 +22,14 @@ pub fn Fault.frequency(self, symptom_id: Str) -> Frequency {
   if @sometimes.has(symptom_id) { :sometimes } else { :never_shown }
 }
 
+// They differ at most in the order of their symptoms, or in listing one twice.
+pub spec fn Fault.means_the_same(self, other: Fault) -> Bool {
+  @name == other.name
+    and @note == other.note
+    and @remedy_id == other.remedy_id
+    and every id: Text { @frequency(id) == other.frequency(id) }
+}
+
 pub fn Fault.with_frequency(self, symptom_id: Str, frequency: Frequency) -> Fault {
   var changed = copy self
   changed.always.retain(id => id != symptom_id)

@@ -90,8 +90,20 @@ pub fn Step.place(self, path: [Answer]) -> Place? {
   found
 }
 
+// It has `new_step` at the path. The questions on the way, and their other branches, are as before.
+pub spec fn Step.has_only_changed(self, before: Step, path: [Answer], new_step: Step) -> Bool {
+  [answer, ..] = path else return self == new_step
+  (:ask(question, yes, no), :ask(old_question, old_yes, old_no)) = (self, before) else return false
+  question == old_question and match answer {
+    :yes => no == old_no and yes.has_only_changed(old_yes, path[1..], new_step)
+    :no => yes == old_yes and no.has_only_changed(old_no, path[1..], new_step)
+  }
+}
+
 // Changes nothing if the path runs past an ending.
 pub fn Step.replaced(self, path: [Answer], new_step: Step) -> Step {
+  claim if @at(path) is not none { result.has_only_changed(self, path, new_step) }
+
   [answer, ..] = path else return copy new_step
   :ask(question, yes, no) = self else return copy self
   match answer {

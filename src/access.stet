@@ -25,6 +25,10 @@ table refusal(permission: Permission) -> Str {
   :administer   => "Only an admin can do that."
 }
 
+pub spec fn has_permission(user: User, tx: saved_state.Tx, permission: Permission) -> Bool {
+  is_allowed(tx.role, permission) and is_allowed(user.role, :see_workshop)
+}
+
 fn is_allowed(rank: Int, permission: Permission) -> Bool {
   // The rules and the code both call this, so only these claims would notice a mistake in it.
   spec is_admin = rank == Role.admin.rank()

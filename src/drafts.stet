@@ -21,6 +21,11 @@ export mutation describe(
   id: Text,
   change: Edit<About>,
 ) -> About {
+  claim if succeeds {
+    (old db).saved_draft(id) is some(was)
+      and db.saved_draft(id) == Guide { ..was, about: change.over(was.about) }
+  }
+
   permit(tx, :write_guides)
   draft = db.draft(user, id).value
   about = change.over(draft.about)
@@ -37,6 +42,13 @@ export mutation replace(
   seen: Seen<Place>,
   step: Step,
 ) {
+  spec path_seen = seen.value.path()
+  claim if succeeds {
+    (old db).saved_draft(id) is some(was)
+      and was.root.place(path_seen) == seen.value
+      and db.saved_draft(id)?.root.has_only_changed(was.root, path_seen, step) == true
+  }
+
   permit(tx, :write_guides)
   draft = db.draft(user, id).value
   path = seen.value.path()
@@ -53,6 +65,13 @@ export mutation reword(
   path: List<Answer>,
   change: Edit<Question>,
 ) -> Question {
+  claim if succeeds {
+    (old db).saved_draft(id) is some(was)
+      and was.root.at(path) is some(:ask(saved, yes, no))
+      and result == change.over(saved)
+      and db.saved_draft(id)?.root.has_only_changed(was.root, path, :ask(result, yes, no)) == true
+  }
+
   permit(tx, :write_guides)
   draft = db.draft(user, id).value
   some(:ask(saved, yes, no)) = draft.root.at(path) else fail step_has_gone()
@@ -69,6 +88,8 @@ export mutation restore(
   seen: Seen<ShownDraft>,
   number: Int,
 ) {
+  claim if succeeds { (old db).saved_draft(seen.value.id) == seen.value.guide }
+
   permit(tx, :write_guides)
   id = seen.value.id
   seen.check_unchanged(ShownDraft { id, guide: db.draft(user, id).value })

@@ -25,6 +25,8 @@ export query one(user: User, db: State, id: Text) -> FaultPage {
 }
 
 export mutation add(user: User, edit db: State, edit tx: Tx, fault: Fault) -> Text {
+  claim if succeeds { db.saved_fault(result)?.means_the_same(fault) == true }
+
   permit(tx, :keep_faults)
   id = tx.new_id()
   db.put_fault(id, stamp(tx, checked(db.catalog(user), id, fault)))
@@ -38,6 +40,12 @@ export mutation update(
   id: Text,
   change: Edit<Fault>,
 ) -> Fault {
+  claim if succeeds {
+    (old db).saved_fault(id) is some(was)
+      and db.saved_fault(id) == result
+      and result.means_the_same(change.over(was))
+  }
+
   permit(tx, :keep_faults)
   fault = checked(db.catalog(user), id, change.over(db.fault(user, id).value))
   db.put_fault(id, stamp(tx, fault))
@@ -45,6 +53,8 @@ export mutation update(
 }
 
 export mutation delete(user: User, edit db: State, edit tx: Tx, seen: Seen<ShownFault>) {
+  claim if succeeds { (old db).saved_fault(seen.value.id) == seen.value.fault }
+
   permit(tx, :keep_faults)
   id = seen.value.id
   seen.check_unchanged(ShownFault { id, fault: db.fault(user, id).value })
@@ -53,6 +63,8 @@ export mutation delete(user: User, edit db: State, edit tx: Tx, seen: Seen<Shown
 
 // Returns the fault with each of its symptoms listed just once.
 fn checked(known: Catalog, id: Str, fault: Fault) -> Fault {
+  claim if succeeds { result.means_the_same(fault) }
+
   naming.check_is_free(fault.name, id, known.faults, other => other.name)
   if fault.symptom_ids().is_empty() {
     fail calls.invalid("Choose at least one symptom that this fault shows.")

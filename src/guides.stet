@@ -80,6 +80,8 @@ export query history(user: User, db: State, id: Text) -> List<PastEdition> {
 }
 
 export mutation delete(user: User, edit db: State, edit tx: Tx, seen: Seen<ShownDraft>) {
+  claim if succeeds { (old db).saved_draft(seen.value.id) == seen.value.guide }
+
   permit(tx, :write_guides)
   id = seen.value.id
   seen.check_unchanged(ShownDraft { id, guide: db.draft(user, id).value })

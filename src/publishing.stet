@@ -8,6 +8,15 @@ import ./state { permit, State }
 
 // The faults are read in this transaction, so one that an engineer has only just saved counts too.
 export mutation publish(user: User, edit db: State, edit tx: Tx, seen: Seen<ShownDraft>) {
+  // What goes live is what the writer saw, and a draft that passes is never refused.
+  spec shown = seen.value
+  claim succeeds
+    == (state.has_permission(user, old tx, :write_guides)
+      and (old db).saved_draft(shown.id) == shown.guide
+      and (old db).lets_publish(shown.guide.root))
+  claim if succeeds { db.live.row(shown.id)?.guide == shown.guide }
+  claim db.live.differs_only_at(old db.live, shown.id)
+
   permit(tx, :write_guides)
   id = seen.value.id
   draft = db.draft(user, id).value
@@ -29,6 +38,14 @@ fn why_not(user: User, db: State, root: Step) -> Text {
 }
 
 export mutation withdraw(edit db: State, edit tx: Tx, seen: Seen<LiveEdition>) {
+  spec shown = seen.value
+  claim if succeeds {
+    db.live.row(shown.id) is none
+      and if (old db.live).row(shown.id) is some(edition) { edition.number == shown.number }
+  }
+
+  claim db.live.differs_only_at(old db.live, shown.id)
+
   permit(tx, :write_guides)
   id = seen.value.id
   edition = db.live.get(id) else return

@@ -29,6 +29,10 @@ export mutation update(
   id: Text,
   change: Edit<Remedy>,
 ) -> Remedy {
+  claim if succeeds {
+    (old db.remedies).row(id) is some(was) and db.remedies.row(id)?.value == change.over(was.value)
+  }
+
   permit(tx, :keep_faults)
   remedy = change.over(db.remedy(user, id))
   check_name(db, user, id, remedy)
@@ -37,6 +41,10 @@ export mutation update(
 }
 
 export mutation delete(user: User, edit db: State, edit tx: Tx, seen: Seen<ShownRemedy>) {
+  claim if succeeds {
+    (old db.remedies).row(seen.value.id)?.value == seen.value.remedy
+  }
+
   permit(tx, :keep_faults)
   id = seen.value.id
   seen.check_unchanged(ShownRemedy { id, remedy: db.remedy(user, id) })

@@ -53,6 +53,10 @@ pub type State {
 
 pub State is store.Tables
 
+// These let other modules' claims speak of the private rows. No code can call them.
+pub spec fn State.saved_fault(self, id: Str) -> Fault? { @faults.row(id)?.value }
+pub spec fn State.saved_draft(self, id: Str) -> Guide? { @drafts.row(id)?.value }
+
 pub fn State.put_fault(edit self, id: Str, take fault: Stamped<Fault>) { @faults.put(id, fault) }
 pub fn State.remove_fault(edit self, id: Str) { @faults.remove(id) }
 pub fn State.put_draft(edit self, id: Str, take draft: Stamped<Guide>) { @drafts.put(id, draft) }

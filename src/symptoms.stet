@@ -28,6 +28,10 @@ export mutation update(
   id: Text,
   change: Edit<Symptom>,
 ) -> Symptom {
+  claim if succeeds {
+    (old db.symptoms).row(id) is some(was) and db.symptoms.row(id)?.value == change.over(was.value)
+  }
+
   permit(tx, :keep_faults)
   symptom = change.over(db.symptom(user, id))
   check_name(db, user, id, symptom)
@@ -36,6 +40,10 @@ export mutation update(
 }
 
 export mutation delete(user: User, edit db: State, edit tx: Tx, seen: Seen<ShownSymptom>) {
+  claim if succeeds {
+    (old db.symptoms).row(seen.value.id)?.value == seen.value.symptom
+  }
+
   permit(tx, :keep_faults)
   id = seen.value.id
   seen.check_unchanged(ShownSymptom { id, symptom: db.symptom(user, id) })
