@@ -67,15 +67,10 @@ spec fn harms_steady(root: Step, answers: [Answer], fault: Fault) -> Bool {
 // Some path asks about one symptom twice.
 spec fn asks_twice(step: Step) -> Bool {
   :ask(question, yes, no) = step else return false
-  asks_about(yes, question.symptom_id)
-    or asks_about(no, question.symptom_id)
+  yes.asks_about(question.symptom_id)
+    or no.asks_about(question.symptom_id)
     or asks_twice(yes)
     or asks_twice(no)
-}
-
-spec fn asks_about(step: Step, symptom_id: Text) -> Bool {
-  :ask(question, yes, no) = step else return false
-  question.symptom_id == symptom_id or asks_about(yes, symptom_id) or asks_about(no, symptom_id)
 }
 
 // A guide that can be published takes everyone who has a recorded fault to its remedy or to
@@ -335,7 +330,7 @@ proof fn steady_customer_follows_walk(step: Step, answers: [Answer], fault: Faul
 
 // Adds to `earlier` the symptoms that these answers say yes to.
 spec fn affirmed(step: Step, answers: [Answer], earlier: [Text]) -> [Text] {
-  claim every id: Text { asks_about(step, id) or result.has(id) == earlier.has(id) }
+  claim every id: Text { step.asks_about(id) or result.has(id) == earlier.has(id) }
 
   [answer, ..] = answers else return earlier
   :ask(question, yes, no) = step else return earlier
@@ -348,7 +343,7 @@ spec fn affirmed(step: Step, answers: [Answer], earlier: [Text]) -> [Text] {
 
 proof fn single_questions_suit_the_steady(step: Step, answers: [Answer], earlier: [Text]) {
   require not asks_twice(step) and step.at(answers) is not none
-  require every id in earlier { not asks_about(step, id) }
+  require every id in earlier { not step.asks_about(id) }
   claim are_steady(step, answers, affirmed(step, answers, earlier))
 
   if step is :ask(question, yes, no) and answers.size > 0 {

@@ -122,14 +122,24 @@ pub fn Step.paths(self) -> List<List<Answer>> {
 }
 
 pub fn Step.questions(self) -> List<Question> {
+  claim every id: Text {
+    (any it in result { it.symptom_id == id }) == @asks_about(id)
+  }
+
   :ask(question, yes, no) = self else return []
   var all: List<Question> = [question]
   all + yes.questions() + no.questions()
 }
 
-pub fn Step.symptom_ids(self) -> List<Text> { @questions().map(question => question.symptom_id) }
+pub fn Step.symptom_ids(self) -> List<Text> {
+  claim every id: Text { result.has(id) == @asks_about(id) }
+
+  @questions().map(question => question.symptom_id)
+}
 
 pub fn Step.remedy_ids(self) -> List<Text> {
+  claim every id: Text { result.has(id) == @offers(id) }
+
   match self {
     :ask(_, yes, no) => yes.remedy_ids() + no.remedy_ids()
     :end(:remedy(id)) => [id]
@@ -137,7 +147,23 @@ pub fn Step.remedy_ids(self) -> List<Text> {
   }
 }
 
-pub fn Step.refers_to(self, id: Str) -> Bool { @symptom_ids().has(id) or @remedy_ids().has(id) }
+pub fn Step.refers_to(self, id: Str) -> Bool {
+  claim result == (@asks_about(id) or @offers(id))
+
+  @symptom_ids().has(id) or @remedy_ids().has(id)
+}
+
+pub spec fn Step.asks_about(self, symptom_id: Str) -> Bool {
+  :ask(question, yes, no) = self else return false
+  question.symptom_id == symptom_id or yes.asks_about(symptom_id) or no.asks_about(symptom_id)
+}
+
+pub spec fn Step.offers(self, remedy_id: Str) -> Bool {
+  match self {
+    :ask(_, yes, no) => yes.offers(remedy_id) or no.offers(remedy_id)
+    :end(ending) => ending == :remedy(remedy_id)
+  }
+}
 
 // The most questions that one customer can be asked.
 pub fn Step.depth(self) -> Int {

@@ -45,6 +45,8 @@ export mutation delete(user: User, edit db: State, edit tx: Tx, seen: Seen<Shown
     (old db.remedies).row(seen.value.id)?.value == seen.value.remedy
   }
 
+  claim if succeeds { not (old db).is_using(seen.value.id) }
+
   permit(tx, :keep_faults)
   id = seen.value.id
   seen.check_unchanged(ShownRemedy { id, remedy: db.remedy(user, id) })

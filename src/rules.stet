@@ -92,8 +92,8 @@ pub State is saved_state.Stored {
     kept_newest = checks.keeps_rule("what's live is the guide's newest edition", live_are_newest)
     proved require kept_newest
 
-    // A reference takes two rules, since it can be broken at either end. These are checked on every
-    // change, and aren't proved.
+    // A reference takes two rules, since it can be broken at either end. That what's saved refers
+    // only to what's there is checked on every change, and isn't proved.
     faults_refer_well = faults.all_new_values(
       before.faults,
       row => row.value,
@@ -118,11 +118,14 @@ pub State is saved_state.Stored {
 
     live_have_drafts = live.all_changes(before.live, (id, _, _) => after.is_whole(id))
       and drafts.all_changes(before.drafts, (id, _, _) => after.is_whole(id))
-    checks.guard_rule("a live guide isn't deleted", live_have_drafts)
+    kept_drafts = checks.keeps_rule("a live guide isn't deleted", live_have_drafts)
+    proved require kept_drafts
 
     only_unused_go = symptoms.all_changes(before.symptoms, (id, _, _) => not after.misses(id))
       and remedies.all_changes(before.remedies, (id, _, _) => not after.misses(id))
-    checks.guard_rule("a symptom or a remedy isn't deleted while it's used", only_unused_go)
+    kept_used =
+      checks.keeps_rule("a symptom or a remedy isn't deleted while it's used", only_unused_go)
+    proved require kept_used
   }
 }
 
@@ -147,18 +150,51 @@ fn State.is_whole(self, guide_id: Str) -> Bool { @drafts.has(guide_id) or not @l
 
 // Whether something refers to this symptom or remedy, though it isn't there.
 fn State.misses(self, id: Str) -> Bool {
+  claim result == (@symptoms.row(id) is none and @remedies.row(id) is none and @is_using(id))
+
   not @symptoms.has(id) and not @remedies.has(id) and not @referrers(id).is_empty()
+}
+
+// A fault, a draft or a live guide uses this symptom or remedy.
+pub spec fn State.is_using(self, id: Str) -> Bool {
+  any key: Text { @fault_uses(key, id) or @guide_uses(key, id) }
+}
+
+spec fn State.fault_uses(self, fault_id: Str, id: Str) -> Bool {
+  fault = @saved_fault(fault_id) else return false
+  fault.always.has(id) or fault.sometimes.has(id) or fault.remedy_id == id
+}
+
+// Every live guide has a draft.
+spec fn State.guide_uses(self, guide_id: Str, id: Str) -> Bool {
+  draft = @saved_draft(guide_id) else return false
+  draft.root.asks_about(id)
+    or draft.root.offers(id)
+    or (@live.row(guide_id) is some(it)
+      and (it.guide.root.asks_about(id) or it.guide.root.offers(id)))
 }
 
 // No symptom has the same id as a remedy, so this serves for both.
 fn State.referrers(self, id: Str) -> List<Text> {
+  // The rule and the code both call this, so only this claim would notice a use being missed.
+  claim result.is_empty() != @is_using(id)
+
   var names = List<Text>()
   for row in @faults.all() {
+    invariant names.is_empty() == every key: Text {
+      _rest.rows_left().get(key) is not none or not @fault_uses(key, id)
+    }
+
     fault = row.value().value
     if fault.symptom_ids().has(id) or fault.remedy_id == id { names.push(fault.name) }
   }
 
   for row in @drafts.all() {
+    invariant names.is_empty() == every key: Text {
+      not @fault_uses(key, id)
+        and (_rest.rows_left().get(key) is not none or not @guide_uses(key, id))
+    }
+
     draft = row.value().value
     is_in_live = @live.get(row.key())?.guide.root.refers_to(id) == true
     if draft.root.refers_to(id) or is_in_live { names.push(draft.about.title) }

@@ -100,12 +100,16 @@ pub spec fn State.has_newest_live(self, id: Str) -> Bool {
 // Adds each as a draft, and publishes those that pass.
 pub fn State.add_guides(edit self, edit tx: saved_state.Tx, guides: [Guide]) {
   claim identical(self, State { ..old self, drafts: @drafts, editions: @editions, live: @live })
-  claim @has_only_added_passing(old self) and @has_only_added_guides(old self)
+  claim @has_only_added_passing(old self)
+  claim @has_only_added_drafts(old self)
+  claim @has_only_added_editions(old self)
 
   spec before = self
   for guide in guides {
     invariant identical(self, State { ..before, drafts: @drafts, editions: @editions, live: @live })
-    invariant @has_only_added_passing(before) and @has_only_added_guides(before)
+    invariant @has_only_added_passing(before)
+    invariant @has_only_added_drafts(before)
+    invariant @has_only_added_editions(before)
 
     id = tx.new_id()
     passes = @lets_publish(guide.root)
@@ -123,24 +127,30 @@ spec fn State.has_only_added_passing(self, before: State) -> Bool {
   }
 }
 
-// Each row is as it was, or belongs to a new guide whose one new edition is live.
-spec fn State.has_only_added_guides(self, before: State) -> Bool {
-  (every id: Text {
-    before.drafts.row(id) is none or identical(@drafts.row(id), before.drafts.row(id))
-  })
-    and (every id: Text {
-      identical(@live.row(id), before.live.row(id)) or @is_new_and_live(before, id)
-    })
-    and (every key: (Text, Int) {
-      identical(@editions.row(key), before.editions.row(key))
-        or (before.editions.row(key) is none
-          and @is_new_and_live(before, key.0)
-          and @live.row(key.0)?.number == key.1)
-    })
+// Only a guide that's new has gone live.
+spec fn State.has_only_added_drafts(self, before: State) -> Bool {
+  every id: Text {
+    if before.drafts.row(id) is none and @drafts.row(id) is not none {
+      identical(@live.row(id), before.live.row(id)) or @has_newest_live(id)
+    } else {
+      identical(@drafts.row(id), before.drafts.row(id))
+        and identical(@live.row(id), before.live.row(id))
+    }
+  }
 }
 
-spec fn State.is_new_and_live(self, before: State, id: Str) -> Bool {
-  before.drafts.row(id) is none and @drafts.row(id) is not none and @has_newest_live(id)
+// Each edition is as it was, or is the one that a new guide has live.
+spec fn State.has_only_added_editions(self, before: State) -> Bool {
+  every key: (Text, Int) {
+    if not identical(@editions.row(key), before.editions.row(key)) {
+      before.editions.row(key) is none
+        and @editions.row(key) is some(edition)
+        and edition.number == key.1
+        and identical(@live.row(key.0), some(edition))
+        and @drafts.row(key.0) is not none
+        and @has_newest_live(key.0)
+    }
+  }
 }
 
 fn recorded(faults: store.Table<Text, Stamped<Fault>>) -> List<Fault> {

@@ -44,6 +44,8 @@ export mutation delete(user: User, edit db: State, edit tx: Tx, seen: Seen<Shown
     (old db.symptoms).row(seen.value.id)?.value == seen.value.symptom
   }
 
+  claim if succeeds { not (old db).is_using(seen.value.id) }
+
   permit(tx, :keep_faults)
   id = seen.value.id
   seen.check_unchanged(ShownSymptom { id, symptom: db.symptom(user, id) })
