@@ -1,0 +1,168 @@
+// Runs one guide through random edits, faults, publications and restarts, beside a plain model.
+// The model is written from NOTES.md, and uses nothing from share/walk.stet or share/review.stet.
+import calls { Edit, Seen }
+import server/scenarios { anonymous, kill, start, TestClient }
+import ../share/examples { ask, cure, support, unfinished }
+import ../share/fault { Fault, Frequency }
+import ../share/tree { Step }
+import ./drafts
+import ./faults
+import ./guides
+import ./help
+import ./main { play }
+import ./publishing
+import ./team { add_remedy, add_symptom, draft_of, engineer, new_guide, place_in, publish, writer }
+
+type Sign = blank | cold
+type End = batteries | breaker | referral | missing
+
+// The guide asks about `first`, and after a yes about `second`, which may be the same symptom.
+data Plan { first: Sign, second: Sign, yy: End, yn: End, n: End }
+
+// Every fault also shows a hum, which no guide asks about, since it needs at least one symptom.
+data Trouble { needs_batteries: Bool, blank: Frequency, cold: Frequency }
+
+type Action = write(Plan) | record(Trouble) | revise(Trouble) | forget | go_live | withdraw | crash
+type Actions = List<Action> where it.size <= 12
+
+data Model {
+  draft: Plan,
+  editions: List<Plan> = [],
+  is_live: Bool = false,
+  troubles: List<(Text, Trouble)> = [],
+}
+
+fn Trouble.shows(self, sign: Sign) -> Frequency {
+  if sign is :blank { @blank } else { @cold }
+}
+
+fn Plan.endings(self) -> List<(Text, End)> { [("yy", @yy), ("yn", @yn), ("n", @n)] }
+
+fn Model.is_wrong(self, plan: Plan, answers: Str, end: End) -> Bool {
+  @troubles.any(((_, trouble)) => {
+    (first, second) = (trouble.shows(plan.first), trouble.shows(plan.second))
+    gets_there = match answers {
+      "yy" => first is not :never_shown and second is not :never_shown
+      "yn" => first is not :never_shown and second is not :always
+      else => first is not :always
+    }
+
+    gets_there and end == if trouble.needs_batteries { :breaker } else { :batteries }
+  })
+}
+
+data Team { eric: TestClient, wendy: TestClient, ids: Map<Text, Text> }
+
+fn Team.id(self, name: Str) -> Text { @ids.get(name) else panic("it was recorded") }
+
+fn Team.ending(self, end: End) -> Step {
+  match end {
+    :referral => support
+    :missing => unfinished
+    else => cure(@id(end.name))
+  }
+}
+
+fn Team.root(self, plan: Plan) -> Step {
+  after_yes = ask(@id(plan.second.name), @ending(plan.yy), @ending(plan.yn))
+  ask(@id(plan.first.name), after_yes, @ending(plan.n))
+}
+
+fn Team.fault(self, name: Str, trouble: Trouble) -> Fault {
+  remedy_id = @id(if trouble.needs_batteries { "batteries" } else { "breaker" })
+  Fault { name, remedy_id, always: [@id("hum")] }
+    .with_frequency(@id("blank"), trouble.blank)
+    .with_frequency(@id("cold"), trouble.cold)
+}
+
+// A call that's refused fails the test, so this also shows that no guide holds up an engineer.
+fn Team.act(self, edit model: Model, id: Str, action: Action, turn: Int) {
+  match action {
+    :write(plan) => {
+      @wendy.send(Server.drafts.replace(id, place_in(@wendy, id, []), @root(plan)))
+      model.draft = plan
+    }
+    :record(trouble) => {
+      model.troubles.push((@eric.send(Server.faults.add(@fault("Fault {turn}", trouble))), trouble))
+    }
+    :revise(trouble) => if model.troubles.pop() is some((fault_id, _)) {
+      saved = @eric.send(Server.faults.one(fault_id)).shown.fault
+      _ = @eric.send(Server.faults.update(fault_id, Edit.of(saved, @fault(saved.name, trouble))))
+      model.troubles.insert(0, (fault_id, trouble))
+    }
+    :forget => if model.troubles.pop() is some((fault_id, _)) {
+      @eric.send(Server.faults.delete(Seen.of(@eric.send(Server.faults.one(fault_id)).shown)))
+    }
+    :go_live => {
+      draft = model.draft
+      if draft.endings()
+          .any(((answers, end)) => end is :missing or model.is_wrong(draft, answers, end)) {
+        expect publish(@wendy, id) fails e and e.kind is :invalid
+        return
+      }
+
+      publish(@wendy, id)
+      if not model.is_live or model.editions.last() != draft { model.editions.push(draft) }
+      model.is_live = true
+    }
+    :withdraw => if @wendy.send(Server.guides.one(id)).live is some(edition) {
+      @wendy.send(Server.publishing.withdraw(Seen.of(edition)))
+      model.is_live = false
+    }
+    :crash => {
+      kill()
+      start([])
+    }
+  }
+}
+
+fn Team.compare(self, model: Model, id: Str) {
+  history = @wendy.send(Server.guides.history(id)).reversed()
+  expect history.map(it => it.guide.root) == model.editions.map(plan => @root(plan))
+  summary = @wendy.send(Server.guides.list())[0]
+  expect anonymous().send(Server.help.list()).size == if model.is_live { 1 } else { 0 }
+  if not model.is_live {
+    expect anonymous().send(Server.help.step(id, 1, "n")) fails e and e.kind is :not_found
+    expect summary.live_number is none and summary.caution_count == 0
+    return
+  }
+
+  (number, live) = (model.editions.size, model.editions.last() else panic("it was published"))
+  for (answers, end) in live.endings() {
+    page = anonymous().send(Server.help.step(id, number, answers)).page
+    expect (if page.screen is :remedy(remedy) { remedy.name } else { "referral" }) == end.name
+    expect page.has_caution == model.is_wrong(live, answers, end)
+  }
+
+  expect summary.live_number == number and summary.has_unpublished_changes == (live != model.draft)
+  expect summary.caution_count
+    == live.endings().count(((answers, end)) => model.is_wrong(live, answers, end))
+
+  // Someone who began on the first edition keeps their answers up to the first question that's new.
+  began = model.editions[0]
+  kept = if began.first != live.first { 0 } else if began.second != live.second { 1 } else { 2 }
+  expect anonymous().send(Server.help.step(id, 1, "yn")).page.answered.size == kept
+}
+
+test "the server agrees with a plain model of a guide's life" (actions: Actions) with scenarios {
+  set_time_limit(2m)
+  play(() => {
+    var team = Team { eric: engineer(), wendy: writer(), ids: Map() }
+    for name in ["blank", "cold", "hum"] {
+      team.ids[name] = add_symptom(team.eric, name, "{name}?")
+    }
+
+    for name in ["batteries", "breaker"] { team.ids[name] = add_remedy(team.eric, name) }
+
+    // It begins live, since most of the rules are about a guide that is.
+    var model = Model {
+      draft: Plan { first: :blank, second: :cold, yy: :breaker, yn: :batteries, n: :referral },
+    }
+
+    id = new_guide(team.wendy, team.root(model.draft))
+    for turn, action in [Action.go_live] + actions {
+      team.act(edit model, id, action, turn)
+      team.compare(model, id)
+    }
+  })
+}
