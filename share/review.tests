@@ -72,3 +72,58 @@ test "the workshop lists just the cautions that customers see" (
   expect cautioned_paths(root, faults)
     == root.paths().filter(it => walk.needs_caution(root, it, faults))
 }
+
+// A plain model: every step that the fault can reach, by its path.
+fn visits(guide: SmallGuide, fault: SmallFault, path: Str) -> List<(Text, SmallGuide)> {
+  var found: List<(Text, SmallGuide)> = [(Text(path), copy guide)]
+  :asks(sign, yes, no) = guide else return found
+  shown = match sign {
+    :blank => fault.blank
+    :icon => fault.icon
+    :cold => fault.cold
+  }
+
+  if shown is not :never_shown { found += visits(yes, fault, "{path}y") }
+  if shown is not :always { found += visits(no, fault, "{path}n") }
+  found
+}
+
+fn is_wrong(step: SmallGuide, fault: SmallFault) -> Bool { step is :cures(it) and fault.cure != it }
+
+test "each step names all the faults that reach it, and all that it's wrong for" (
+  guide: SmallGuide,
+  small: List<SmallFault>,
+) {
+  found = stops(guide.step(), examples.numbered(small))
+  visited = small.map(fault => visits(guide, fault, ""))
+  expect visited.all(steps => steps.all(((path, _)) => found.count(it => it.id == path) == 1))
+  for stop in found {
+    var arrivals = List<Text>(), misled = List<Text>()
+    for i, fault in small {
+      (_, step) = visited[i].first_where(((path, _)) => path == stop.id) else continue
+      arrivals.push("{i}")
+      if is_wrong(step, fault) { misled.push("{i}") }
+    }
+
+    expect stop.fault_ids == arrivals
+    expect (if stop.finding is some(:wrong_ending(ids)) { copy ids } else { [] }) == misled
+  }
+}
+
+test "a fault is counted under the worst of the endings that it can reach" (
+  guide: SmallGuide,
+  fault: SmallFault,
+) {
+  steps = visits(guide, fault, "").map(it => it.1)
+  expected: Verdict = if steps.any(step => is_wrong(step, fault)) {
+    :misled
+  } else if steps.has(:stops) {
+    :stranded
+  } else if steps.has(:refers) {
+    :referred
+  } else {
+    :cured
+  }
+
+  expect verdict(guide.step(), fault.fault()) == expected
+}

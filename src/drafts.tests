@@ -62,6 +62,22 @@ test "a guide can ask 20 questions in a row, and no more" with scenarios {
   })
 }
 
+fn bushy(symptom_id: Str, questions: Int) -> Step {
+  if questions == 0 { return copy support }
+  half = (questions - 1) / 2
+  ask(symptom_id, bushy(symptom_id, half), bushy(symptom_id, questions - 1 - half))
+}
+
+test "a guide can have 200 questions, and no more" with scenarios {
+  play(() => {
+    (ids, wendy) = (stock(engineer()), writer())
+    id = new_guide(wendy, bushy(ids.blank, 200))
+    expect wendy.send(
+      Server.drafts.replace(id, place_in(wendy, id, []), bushy(ids.blank, 201))
+    ) fails e and e.message == "A guide can have 200 questions, and ask 20 in a row."
+  })
+}
+
 test "a draft can't use what's been deleted, and what it uses can't be deleted" with scenarios {
   play(() => {
     (eric, wendy) = (engineer(), writer())
