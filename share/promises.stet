@@ -52,7 +52,7 @@ spec fn end_badly(root: Step, answers: [Answer], fault: Fault) -> Bool {
 }
 
 // Some truthful customer who has the fault gives these answers, and ends badly.
-pub spec fn harms(root: Step, answers: [Answer], fault: Fault) -> Bool {
+spec fn harms(root: Step, answers: [Answer], fault: Fault) -> Bool {
   end_badly(root, answers, fault)
     and any customer: Customer { are_truthful(root, answers, fault, customer.looks) }
 }

@@ -25,6 +25,8 @@ table refusal(permission: Permission) -> Str {
   :administer   => "Only an admin can do that."
 }
 
+// For a mutation's claim. The server gives `user` and `tx` the same role, but a proof can't know
+// it.
 pub spec fn has_permission(user: User, tx: saved_state.Tx, permission: Permission) -> Bool {
   is_allowed(tx.role, permission) and is_allowed(user.role, :see_workshop)
 }
