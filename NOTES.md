@@ -19,6 +19,8 @@ The brief leaves these open. Each says what the app does until the owner decides
 
 Whoever joins is a customer until an admin gives them a role. A writer can't change a fault to get a guide to pass.
 
+The cautions are all that a customer learns of the faults. They learn nothing of a draft, or of a symptom or a remedy beyond what a published guide shows.
+
 ### Guides
 - A guide is published only if every fault that's recorded at that moment reaches its own remedy or a referral to support.
 - A guide is refused only if a branch is unfinished, or a truthful customer who has a recorded fault would end at the wrong remedy.

@@ -12,26 +12,58 @@ That needs Node 22.15 or later. Open http://127.0.0.1:8081, sign in, and press *
 An admin invites writers and engineers at /people, or gives a role to someone who has joined. Admins can demote or disable each other. `stet run` prints the mail that it would send.
 
 ## What's proved
-For every guide, every table of faults and every customer who answers truthfully (share/promises.stet):
+### What the walk means for a customer
+This is for every guide, every table of faults and every customer who answers truthfully (share/promises.stet). A symptom that a fault only shows sometimes may come or go between two questions.
 - A guide that passes takes anyone who has a recorded fault to that fault's remedy or to support, and has no unfinished branch.
-- Whatever the faults become, an ending that's wrong for such a customer's fault needs a caution. A guide that still passes needs none.
+- An ending needs a caution exactly when such a customer would get there and it's wrong for their fault. A guide that still passes needs none.
+- A guide only fails if it has an unfinished branch, or such a customer would end badly.
+- If symptoms instead hold still, a caution is still exact at any ending that a customer can reach, and a failure is still deserved unless some path asks about one symptom twice. That case is the first question in NOTES.md.
 - Two faults count as look-alikes exactly when one customer's symptoms could fit both. Listing the pairs is only tested.
-
-For every mutation, including any that's added later (src/rules.stet):
-- A guide goes live only if it passes against all the faults that are recorded at that moment. That one which passes is accepted is only tested.
-- Only engineers and admins change faults, symptoms and remedies, and only writers and admins change guides.
-
-And in three functions:
-- A customer's page is flagged for a caution exactly when its ending needs one, by the faults as they're saved now. Choosing that page, and drawing the caution, are only tested.
-- The verdict that a writer is shown for a fault is a good one exactly when that fault passes.
-- A suggested branch is finished, and passes for the faults that it was given.
 
 All of that takes a question's words on trust. Nothing can check that “Yes” really means the customer has the symptom, or that a remedy's steps work.
 
-## What's only tested
-- These are also checked on every change: nothing refers to a deleted symptom or remedy, a live guide isn't deleted, a guide keeps to its size limits, and only an admin sets the support contact.
-- Customers can't read faults or drafts. Those tables are private to one module, and src/access.tests tries each route as each role.
-- Pointless questions, out-of-date screens, lost replies, restarts, and everything that the page shows.
+### What a customer is sent
+These claims are on the queries themselves (src/help.stet, src/privacy.stet). Drawing the reply, with its caution, is only tested.
+- A step has the question or ending that the answers listed on it lead to in the live edition, with a remedy's steps as they're saved now. It has a caution exactly when that same ending needs one, by the faults as they're saved now.
+- A customer keeps all their answers while their edition is live. After a new one, they keep just those before the first question that has changed.
+- Apart from that caution, nothing in a step, the list of guides, the support contact or a person's own name and role depends on a fault, a draft, a symptom or a remedy that no live guide uses. Past editions aren't counted as secret.
+- Each of the workshop's nine queries refuses a customer, in the same words whatever is saved.
+
+The last two cover the queries that src/privacy.stet lists. They don't cover one that's added later, a mutation's refusal, or timing, such as when an open page is told to refresh.
+
+### What's saved
+This is for every mutation, including any that's added later (src/rules.stet). Each is also checked on every change.
+- A guide goes live only if it passes against all the faults that are recorded at that moment.
+- An edition is only added as it goes live, is never rewritten, and is only deleted with its guide. What's live is the guide's newest edition.
+- Editing a draft doesn't change what's live, and a live guide isn't deleted.
+- A symptom or a remedy isn't deleted while a fault, a draft or a live guide uses it.
+- Only engineers and admins change faults, symptoms and remedies, only writers and admins change guides, and only admins set the support contact.
+
+### What each mutation does
+These claims are on today's mutations, so a new one needs its own.
+- Publishing succeeds exactly when a writer or an admin has seen the draft as it's saved, and it passes. That draft is then what's live. That the run-time checks below let it through is only tested.
+- Nobody saves over a step, a question, a title, a fault, a symptom, a remedy or the support contact, or deletes one of those or a draft, unless it's as they saw it. The same goes for restoring over a draft, and for withdrawing an edition. For a form, the comparison itself is Stet's `Edit.over`.
+- Replacing or rewording a step leaves the guide's other branches alone.
+- A fault is saved with the symptoms and the remedy that the engineer gave it.
+
+### In single functions
+- Each of the four permissions belongs to exactly the roles in NOTES.md's table, and whoever has just joined has none.
+- The verdict that a writer is shown for a fault is a good one exactly when that fault passes.
+- A suggested branch is finished, and passes for the faults that it was given.
+
+Every proof is about calls that return, and not about one that panics. All take Stet's store at its word, and trust its sign-in to say who is calling.
+
+## What's only checked or tested
+Checked on every change, and not proved:
+- A fault or a guide is saved only if its symptoms and remedies exist.
+- A guide keeps to its size limits.
+- Only an admin sets someone else's name.
+
+Only tested:
+- src/access.tests finds every route, and tries it as each role. That's all that covers the People screen's routes. It also plays scenes twice, with different faults, notes, symptoms, unused remedies and drafts, and compares all that customers are sent.
+- No guide stops an engineer from saving a fault. src/lifecycle.tests takes a guide through random edits, faults, publications and restarts, beside a plain model.
+- The faults that the chart lists at each step, their verdicts and the look-alike pairs are compared with plain models.
+- Pointless questions, unique names, lost replies, and everything that the page shows.
 - test/largest.py runs a guide of 200 questions against 500 faults on the built server, with several edits at once.
 
 ## The code
@@ -41,7 +73,7 @@ All of that takes a question's words on trust. Nothing can check that “Yes” 
     stet release        # writes a release of the server, with the page in it, to out/
 
 - share/ is the logic that both sides use. Start at tree.stet and walk.stet.
-- src/ is the server. state.stet has the data, rules.stet its rules, and access.stet who may do what.
+- src/ is the server. state.stet has the data, rules.stet its rules, access.stet who may do what, and privacy.stet the proofs of what customers can't learn.
 - site/src/ is the page, which starts in app.stet.
 
 The page uses Stet's look, data_table, diff_view, icons, dialog, toasts, tabs, menus and relative_time. It leaves out these parts:
