@@ -1,8 +1,9 @@
-import test_tabs { css }
+import test_tabs { BrowserTab, css, wait }
 import server/scenarios
 import ../share/examples { ask, support }
 import ./main { play }
-import ./team { add_fault, engineer, good_root, live_guide, stock, writer }
+import ./symptoms
+import ./team { add_fault, add_symptom, engineer, good_root, live_guide, stock, writer }
 
 test "the table shows each fault's symptoms and remedy" with scenarios, test_tabs {
   play(() => {
@@ -76,6 +77,47 @@ test "one engineer doesn't save over another's change" with scenarios {
     expect eric.send(Server.faults.delete(Seen.of(shown))) fails _
     now_saved = eric.send(Server.faults.one(id))
     expect now_saved.shown.fault.note == "AA" and now_saved.changed_by == "eva"
+  })
+}
+
+// The form stops once if someone else has changed the fault, and asks about whatever both changed.
+fn save_keeping_mine(tab: BrowserTab) {
+  tab.click("Save fault")
+  if tab.address() == "/faults" { return }
+  for _ in 0..tab.count("Keep mine") { tab.click(css("button", text: "Keep mine")) }
+  wait(1s)
+  tab.click("Save fault")
+}
+
+test "two engineers who give one fault different symptoms keep both" with scenarios, test_tabs {
+  play(() => {
+    (eric, eva) = (engineer(), engineer("eva"))
+    ids = stock(eric)
+    (hum, smell) = (add_symptom(eric, "Hum", "Hum?"), add_symptom(eric, "Smell", "Smell?"))
+    tab = eric.open_tab("/faults/{ids.flat}")
+    tab.click("Hum: Always")
+    was = eva.send(Server.faults.one(ids.flat)).shown.fault
+    _ = eva.send(Server.faults.update(ids.flat, Edit.of(was, was.with_frequency(smell, :always))))
+    wait(2s)
+    save_keeping_mine(tab)
+    expect eva.send(Server.faults.one(ids.flat)).shown.fault.always
+      == [ids.blank, ids.icon, hum, smell]
+  })
+}
+
+test "a fault can be saved after a symptom that was chosen for it is deleted"
+    with scenarios, test_tabs {
+  play(() => {
+    (eric, eva) = (engineer(), engineer("eva"))
+    (_, _) = (add_symptom(eric, "Hum", "Hum?"), add_symptom(eric, "Smell", "Smell?"))
+    tab = eric.open_tab("/new-fault")
+    tab.type("Name", "Burnt relay")
+    tab.click("Hum: Sometimes")
+    tab.click("Smell: Always")
+    eva.send(Server.symptoms.delete(Seen.of(eva.send(Server.symptoms.list())[0])))
+    wait(2s)
+    save_keeping_mine(tab)
+    expect tab.address() == "/faults" and tab.texts(css("tbody .badge")) == ["Smell"]
   })
 }
 
