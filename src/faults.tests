@@ -1,6 +1,7 @@
 import test_tabs { BrowserTab, css, wait }
 import server/scenarios
 import ../share/examples { ask, support }
+import ../share/fault { Frequency }
 import ./main { play }
 import ./symptoms
 import ./team { add_fault, add_symptom, engineer, good_root, live_guide, stock, writer }
@@ -84,7 +85,7 @@ test "one engineer doesn't save over another's change" with scenarios {
 fn save_keeping_mine(tab: BrowserTab) {
   tab.click("Save fault")
   if tab.address() == "/faults" { return }
-  for _ in 0..tab.count("Keep mine") { tab.click(css("button", text: "Keep mine")) }
+  if tab.is_visible("Keep mine") { tab.click("Keep mine") }
   wait(1s)
   tab.click("Save fault")
 }
@@ -118,6 +119,27 @@ test "a fault can be saved after a symptom that was chosen for it is deleted"
     wait(2s)
     save_keeping_mine(tab)
     expect tab.address() == "/faults" and tab.texts(css("tbody .badge")) == ["Smell"]
+  })
+}
+
+test "each symptom is saved as the last engineer to change it chose" with scenarios, test_tabs {
+  set_time_limit(2m)
+  (first, his, hers) = (each(Frequency.all), each(Frequency.all), each(Frequency.all))
+  play(() => {
+    (eric, eva) = (engineer(), engineer("eva"))
+    (hum, smell) = (add_symptom(eric, "Hum", "Hum?"), add_symptom(eric, "Smell", "Smell?"))
+    id = add_fault(eric, Fault { name: "Burnt relay", always: [smell] }.with_frequency(hum, first))
+    tab = eric.open_tab("/faults/{id}")
+    tab.click("Hum: {his.label}")
+
+    was = eva.send(Server.faults.one(id)).shown.fault
+    changed = was.with_frequency(hum, hers).with_frequency(smell, :sometimes)
+    _ = eva.send(Server.faults.update(id, Edit.of(was, changed)))
+    wait(2s)
+    save_keeping_mine(tab)
+    saved = eva.send(Server.faults.one(id)).shown.fault
+    expect tab.address() == "/faults" and saved.frequency(smell) == :sometimes
+    expect saved.frequency(hum) == if his == first { hers } else { his }
   })
 }
 
