@@ -106,6 +106,23 @@ test "two engineers who give one fault different symptoms keep both" with scenar
   })
 }
 
+test "a save that arrives after another engineer's is refused" with scenarios, test_tabs {
+  play(() => {
+    (eric, eva) = (engineer(), engineer("eva"))
+    ids = stock(eric)
+    tab = eric.open_tab("/faults/{ids.flat}")
+    tab.click("No heat: Never")
+    tab.set_network(:late_request(5s))
+    tab.click("Save fault")
+    was = eva.send(Server.faults.one(ids.flat)).shown.fault
+    hers = eva.send(Server.faults.update(ids.flat, Edit.of(was, Fault { ..was, note: "AA" })))
+    tab.set_network(:ok)
+    wait(10s)
+    expect tab.has_text(css("form"), "has changed since you saw it")
+    expect eva.send(Server.faults.one(ids.flat)).shown.fault == hers
+  })
+}
+
 test "a fault can be saved after a symptom that was chosen for it is deleted"
     with scenarios, test_tabs {
   play(() => {
@@ -117,6 +134,7 @@ test "a fault can be saved after a symptom that was chosen for it is deleted"
     tab.click("Smell: Always")
     eva.send(Server.symptoms.delete(Seen.of(eva.send(Server.symptoms.list())[0])))
     wait(2s)
+    tab.click("A deleted symptom: Never")
     save_keeping_mine(tab)
     expect tab.address() == "/faults" and tab.texts(css("tbody .badge")) == ["Smell"]
   })
@@ -136,6 +154,8 @@ test "each symptom is saved as the last engineer to change it chose" with scenar
     changed = was.with_frequency(hum, hers).with_frequency(smell, :sometimes)
     _ = eva.send(Server.faults.update(id, Edit.of(was, changed)))
     wait(2s)
+    expect tab.texts(css(".saved-as"))
+      == if his == first or his == hers { [] } else { ["Saved as “{hers.label}”"] }
     save_keeping_mine(tab)
     saved = eva.send(Server.faults.one(id)).shown.fault
     expect tab.address() == "/faults" and saved.frequency(smell) == :sometimes

@@ -1,6 +1,7 @@
 // The screens where an engineer records or changes a fault. A writer can read the second.
-import calls
+import calls { Edit }
 import editing { Draft }
+import form_state
 import icons { Icon }
 import router
 import widgets/dialog
@@ -11,6 +12,7 @@ import ../../share/fault { Fault, Frequency }
 import ../../src/account
 import ../../src/faults { ShownFault }
 import ../../src/guides { LiveEdition }
+import ./fault_sheet { Sheet }
 import ./faults_screen { SymptomBadges }
 import ./impact { Impact }
 import ./layout { BackLink, Field, LongField, SaveOrCancel, Shell }
@@ -96,20 +98,23 @@ view DeleteButton(shown: ShownFault) {
 }
 
 view FaultForm(known: Catalog, editions: [LiveEdition], saved: ShownFault?) {
-  var draft = Draft.of(copy saved?.fault)
+  var draft = Draft.of(Sheet.of(known, copy saved?.fault))
 
   // The name plays no part in a walk, and may not have been typed yet.
-  live typed = Fault {
-    name: "?",
-    remedy_id: @draft.remedy_id.value(),
-    always: @draft.always.value() else [],
-    sometimes: @draft.sometimes.value() else [],
-  }
+  live typed = fault_sheet.with_symptoms(
+    Fault { name: "?", remedy_id: @draft.remedy_id.value() },
+    @draft.symptoms.value() else [],
+  )
 
-  fn choose(id: Str, frequency: Frequency) {
-    changed = @typed.with_frequency(id, frequency)
-    @draft.always.set(changed.always)
-    @draft.sometimes.set(changed.sometimes)
+  // Taking an Edit has the form stop and ask about any change that has reached the page. The server
+  // refuses the save for one that hasn't.
+  fn save(change: Edit<Sheet>) {
+    fault = form_state.typed(change).fault()
+    if saved is some(it) {
+      _ = await Server.faults.update(it.id, Edit.of(it.fault, fault))
+    } else {
+      _ = await Server.faults.add(fault)
+    }
   }
 
   <form
@@ -117,12 +122,7 @@ view FaultForm(known: Catalog, editions: [LiveEdition], saved: ShownFault?) {
     edits={edit @draft}
     key={saved?.id else ""}
     on.submit={
-      if saved is some(it) {
-        await Server.faults.update(it.id, form)
-      } else {
-        _ = await Server.faults.add(form)
-      }
-
+      await save(form)
       toasts.show("The fault has been saved.", kind: :success)
       router.push("/faults")
     }
@@ -137,7 +137,7 @@ view FaultForm(known: Catalog, editions: [LiveEdition], saved: ShownFault?) {
         </select>
       </label>
       <LongField label="Note for colleagues (optional)" value={edit @draft.note}/>
-      <SymptomChoices known={known} fault={@typed} on.choose={choose(value.0, value.1)}/>
+      <SymptomChoices known={known} saved={copy saved?.fault} sheet={edit @draft}/>
     </fieldset>
     <aside class="stack">
       if not @typed.symptom_ids().is_empty() {
@@ -148,7 +148,7 @@ view FaultForm(known: Catalog, editions: [LiveEdition], saved: ShownFault?) {
   </form>
 }
 
-view SymptomChoices(known: Catalog, fault: Fault, on.choose: (Text, Frequency)) {
+view SymptomChoices(known: Catalog, saved: Fault?, edit sheet: Draft<Sheet>) {
   <hgroup>
     <h2>"Which symptoms does it show?"</h2>
     <p>"“Sometimes” sends this fault down both answers to a question."</p>
@@ -157,18 +157,29 @@ view SymptomChoices(known: Catalog, fault: Fault, on.choose: (Text, Frequency)) 
     <p class="empty"><a href="/symptoms">"Add some symptoms first."</a></p>
   }
   <ul class="list symptom-choices">
-    for id in known.symptom_ids() {
-      name = known.symptom_name(id)
+    for i, row in @sheet.symptoms {
+      name = known.symptom_name(row.id.text())
       <li>
-        <div>{name}</div>
-        <span class="segmented" role="group" aria-label={name}>
+        <div>
+          {name}
+          // When Stet asks whose change to keep, it doesn't say what the other one is.
+          if saved?.frequency(row.id.text()) is some(was) and row.frequency.value() != was {
+            <small class="saved-as">"Saved as “{was.label}”"</small>
+          }
+        </div>
+        <span
+          class="segmented"
+          role="group"
+          aria-label={name}
+          form-part={edit @sheet.symptoms[i].frequency}
+        >
           for frequency in Frequency.all key frequency {
             <button
               type="button"
               class="small {frequency.name}"
               aria-label="{name}: {frequency.label}"
-              aria-pressed={fault.frequency(id) == frequency}
-              on.click={on.choose((id, frequency))}
+              aria-pressed={row.frequency.value() == frequency}
+              on.click={@sheet.symptoms[i].frequency.set(frequency)}
             >
               {frequency.label}
             </button>
