@@ -51,6 +51,27 @@ test "an engineer records a fault, changes it and deletes it" with scenarios, te
   })
 }
 
+test "a half-written fault is kept while its engineer goes to add a symptom"
+    with scenarios, test_tabs {
+  play(() => {
+    eric = engineer()
+    ids = stock(eric)
+    address = each(Text("/new-fault"), "/faults/{ids.flat}")
+    tab = eric.open_tab(address)
+    tab.type("Name", "Burnt relay")
+    tab.click("No heat: Always")
+    tab.click("Symptoms")
+    _ = add_symptom(eric, "Hum", "Hum?")
+    if each(true, false) { tab.back() } else { tab.visit(address) }
+    tab.click("Hum: Sometimes")
+    tab.reload()
+    expect tab.value("Name") == "Burnt relay"
+    save_keeping_mine(tab)
+    expect tab.has_text(css("tbody tr:first-child"), "No heat")
+      and tab.has_text(css("tbody tr:first-child"), "Hum (sometimes)")
+  })
+}
+
 test "a writer can't change a fault, by the page or without it" with scenarios, test_tabs {
   play(() => {
     (ids, wendy) = (stock(engineer()), writer())
