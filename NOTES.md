@@ -36,6 +36,7 @@ The cautions are all that a customer learns of the faults. They learn nothing of
 - A fault shows each symptom always, sometimes or never. "Sometimes" is walked down both answers each time that it's asked about, and both have to end well. A new symptom starts as "never" for every fault.
 - A fault needs at least one symptom.
 - If two engineers edit one fault at once, their changes are merged symptom by symptom. A fault's form stops once if that fault or the list of symptoms has changed while it was being filled in.
+- A half-written fault is kept on the engineer's device until they save it, cancel it or sign out.
 - A fault that customers can't cure themselves has no remedy. Only a referral is right for it.
 - Two symptoms, two remedies or two faults can't share a name.
 - An edit to a remedy shows in live guides at once. An edit to a symptom doesn't, since each guide has its own wording.

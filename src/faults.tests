@@ -72,6 +72,19 @@ test "a half-written fault is kept while its engineer goes to add a symptom"
   })
 }
 
+test "a fault that has been saved or canceled doesn't come back" with scenarios, test_tabs {
+  play(() => {
+    eric = engineer()
+    _ = stock(eric)
+    tab = eric.open_tab("/new-fault")
+    tab.type("Name", "Burnt relay")
+    tab.click("No heat: Always")
+    tab.click(each("Save fault", "Cancel"))
+    tab.click("Record a fault")
+    expect tab.value("Name") == "" and tab.count(css(".always[aria-pressed=true]")) == 0
+  })
+}
+
 test "a writer can't change a fault, by the page or without it" with scenarios, test_tabs {
   play(() => {
     (ids, wendy) = (stock(engineer()), writer())

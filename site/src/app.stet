@@ -1,5 +1,6 @@
 // The page. Each screen is a view with an address, in one of the files that's imported here.
 import calls { CallError }
+import drafts
 import site
 import ./layout { Narrow }
 import ./account_screen
@@ -15,7 +16,8 @@ import ./sign_in { SignInForm }
 import ./symptoms_screen
 import ./workbench
 
-const config = site.Config {}
+// A half-written fault may be a defect that hasn't been announced, so it goes at a sign-out.
+const config = site.Config { erase_unsent_at_sign_out: true }
 
 // This takes a screen's place if there's no such address, or if a query that the screen awaits is
 // refused.
@@ -28,5 +30,8 @@ view ErrorPage(error: CallError) at else in Narrow {
       <h1>{error.message}</h1>
       <a href="/">"See all the help guides"</a>
     </div>
+
+    // This has what was typed about a fault that someone has since deleted.
+    <drafts.UnsavedDrafts/>
   }
 }

@@ -1,6 +1,6 @@
 .fault-form { display: grid; grid-template-columns: minmax(0, 1fr) 22rem; gap: 1.5rem; align-items: start; max-width: none }
 .fault-form > aside { position: sticky; top: 5rem }
-.fault-form :global(footer) { display: flex; justify-content: end; gap: 0.5rem }
+.fault-form footer { display: flex; justify-content: end; gap: 0.5rem }
 .symptom-choices li { flex-wrap: wrap; align-items: center }
 .symptom-choices .saved-as { display: inline; margin-inline-start: 0.5rem }
 

@@ -1,5 +1,6 @@
 // The screens where an engineer records or changes a fault. A writer can read the second.
 import calls { Edit }
+import drafts
 import editing { Draft }
 import form_state
 import icons { Icon }
@@ -15,7 +16,7 @@ import ../../src/guides { LiveEdition }
 import ./fault_sheet { Sheet }
 import ./faults_screen { SymptomBadges }
 import ./impact { Impact }
-import ./layout { BackLink, Field, LongField, SaveOrCancel, Shell }
+import ./layout { BackLink, Field, LongField, Shell }
 
 view NewFaultScreen() at "/new-fault" in Shell {
   live known = await Server.faults.whole_catalog()
@@ -123,6 +124,7 @@ view FaultForm(known: Catalog, editions: [LiveEdition], saved: ShownFault?) {
     key={saved?.id else ""}
     on.submit={
       await save(form)
+      form.reset()
       toasts.show("The fault has been saved.", kind: :success)
       router.push("/faults")
     }
@@ -143,7 +145,11 @@ view FaultForm(known: Catalog, editions: [LiveEdition], saved: ShownFault?) {
       if not @typed.symptom_ids().is_empty() {
         <Impact known={known} editions={editions} fault={@typed} own_id={saved?.id}/>
       }
-      <SaveOrCancel save="Save fault" on.cancel={router.push("/faults")}/>
+      <drafts.Autosave name="fault"/>
+      <footer>
+        <button type="button" on.click={form.reset(); router.push("/faults")}>"Cancel"</button>
+        <button class="primary">"Save fault"</button>
+      </footer>
     </aside>
   </form>
 }
