@@ -1,4 +1,4 @@
-import test_tabs { becomes_true, css, wait }
+import test_tabs { becomes_true, BrowserTab, css, wait }
 import server/scenarios
 import ../share/examples { ask, cure, support, unfinished }
 import ./guides
@@ -187,6 +187,33 @@ test "a writer is stopped once if a step changes while it's open" with scenarios
     expect draft_of(wendy, id).guide.root == cure(ids.breaker)
     tab.click("End here")
     expect draft_of(wendy, id).guide.root == support
+  })
+}
+
+// Presses Save until the form has gone, and keeps what was typed if it asks.
+fn insist(tab: BrowserTab) {
+  for _ in 0..3 {
+    wait(10s)
+    if tab.is_visible("Keep mine") { tab.click("Keep mine") }
+    if tab.is_visible("Save") { tab.click("Save") }
+  }
+}
+
+test "new words don't land on a question that another writer has put in the old one's place"
+    with scenarios, test_tabs {
+  play(() => {
+    (ids, wendy, will) = (stock(engineer()), writer(), writer("will"))
+    id = new_guide(wendy, good_root(ids))
+    tab = wendy.open_tab("/guides/{id}")
+    tab.click(css("#step-y"))
+    tab.click("Edit question")
+    tab.type("Question", "Is there a battery icon?")
+    place = place_in(will, id, [:yes])
+    will.send(Server.drafts.replace(id, place, ask(ids.cold, place.value.step, support)))
+    his = draft_of(will, id).guide
+    insist(tab)
+    expect draft_of(will, id).guide == his
+    expect tab.has_text(css("body"), "Is there a battery icon?")
   })
 }
 
