@@ -217,6 +217,40 @@ test "new words don't land on a question that another writer has put in the old 
   })
 }
 
+// Will rewrites the guide round Wendy's question, either before she presses Save or just after.
+test "new words are saved exactly when their question is still asked after the same answers"
+    with scenarios, test_tabs {
+  set_time_limit(2m)
+  play(() => {
+    (ids, wendy, will) = (stock(engineer()), writer(), writer("will"))
+    id = new_guide(wendy, good_root(ids))
+    tab = wendy.open_tab("/guides/{id}")
+    tab.click(css("#step-y"))
+    tab.click("Edit question")
+    tab.type("How to check (optional)", "Look in the corner.")
+    if each(true, false) {
+      tab.set_network(:late_request(5s))
+      tab.click("Save")
+    }
+
+    first = Question { symptom_id: each(ids.blank, ids.cold), wording: "Reworded?" }
+    second = each(ask(ids.icon, support, support), ask(ids.cold, support, support), support)
+    will.send(Server.drafts.replace(id, place_in(will, id, []), :ask(first, second, support)))
+    tab.set_network(:ok)
+    insist(tab)
+
+    expected = if first.symptom_id == ids.blank
+        and second is :ask(question, yes, no)
+        and question.symptom_id == ids.icon {
+      Step.ask(Question { ..question, hint: "Look in the corner." }, yes, no)
+    } else {
+      copy second
+    }
+
+    expect draft_of(will, id).guide.root == :ask(first, expected, support)
+  })
+}
+
 test "a question is added once, even if the reply is lost" with scenarios, test_tabs {
   play(() => {
     (_, wendy) = (stock(engineer()), writer())
