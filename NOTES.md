@@ -41,6 +41,7 @@ The cautions are all that a customer learns of the faults. They learn nothing of
 - Two symptoms, two remedies or two faults can't share a name.
 - An edit to a remedy shows in live guides at once. An edit to a symptom doesn't, since each guide has its own wording.
 - Any writer may edit any draft. A guide can have 200 questions, and ask 20 in a row.
+- If another writer moves a question or changes its symptom while it's being edited, the form closes, and quotes what was typed.
 - A live guide has to be withdrawn before it can be deleted.
 - When a new edition goes live, a customer who is partway through moves to it, and keeps their answers up to the first question that has changed.
 - Going back to an earlier edition only changes the draft, which then has to pass today's faults. It's refused if that edition uses something that has since been deleted.

@@ -70,6 +70,14 @@ pub data Place { trail: List<Turn>, step: Step }
 
 pub fn Place.path(self) -> List<Answer> { @trail.map(turn => turn.answer) }
 
+// What a customer has said of one symptom, whatever the question's words were.
+pub data Reply { symptom_id: Text, answer: Answer }
+
+// A path can come to mean another branch when a question is added or removed, but these can't.
+pub fn Place.replies(self) -> List<Reply> {
+  @trail.map(turn => Reply { symptom_id: turn.question.symptom_id, answer: turn.answer })
+}
+
 // The question that's asked after these answers, if they lead to one.
 pub spec fn Step.question_at(self, path: [Answer]) -> Question? {
   if @at(path) is some(:ask(question, _, _)) { question } else { none }

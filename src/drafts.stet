@@ -2,7 +2,7 @@
 import calls { Edit, Seen }
 import server/backend { Tx, User }
 import ../share/guide { About, Guide, max_in_a_row, max_questions }
-import ../share/tree { Answer, Place, Question, Step }
+import ../share/tree { Place, Question, Reply, Step }
 import ./guides { ShownDraft }
 import ./references
 import ./state { permit, stamp, State }
@@ -56,25 +56,33 @@ export mutation replace(
   save_root(user, edit db, tx, id, draft.about, draft.root.replaced(path, step))
 }
 
-// Changes one question, and keeps whatever its answers lead to by now.
+// Changes the question that follows these replies, and keeps whatever its answers lead to by now.
 export mutation reword(
   user: User,
   edit db: State,
   edit tx: Tx,
   id: Text,
-  path: List<Answer>,
+  replies: List<Reply>,
   change: Edit<Question>,
 ) -> Question {
+  spec path_seen = replies.map(reply => reply.answer)
   claim if succeeds {
     (old db).saved_draft(id) is some(was)
-      and was.root.at(path) is some(:ask(saved, yes, no))
+      and (every i, reply in replies {
+        was.root.question_at(path_seen[..i])?.symptom_id == reply.symptom_id
+      })
+      and was.root.at(path_seen) is some(:ask(saved, yes, no))
       and result == change.over(saved)
-      and db.saved_draft(id)?.root.has_only_changed(was.root, path, :ask(result, yes, no)) == true
+      and db.saved_draft(id)?.root.has_only_changed(was.root, path_seen, :ask(result, yes, no))
+        == true
   }
 
   permit(tx, :write_guides)
   draft = db.draft(user, id).value
-  some(:ask(saved, yes, no)) = draft.root.at(path) else fail step_has_gone()
+  path = replies.map(reply => reply.answer)
+  place = draft.root.place(path) else fail step_has_gone()
+  if place.replies() != replies { fail step_has_gone() }
+  :ask(saved, yes, no) = place.step else fail step_has_gone()
   question = change.over(saved)
   save_root(user, edit db, tx, id, draft.about, draft.root.replaced(path, :ask(question, yes, no)))
   question
@@ -97,7 +105,9 @@ export mutation restore(
   save_root(user, edit db, tx, id, edition.guide.about, edition.guide.root)
 }
 
-fn step_has_gone() -> calls.CallError { calls.invalid("Another writer has removed that step.") }
+fn step_has_gone() -> calls.CallError {
+  calls.invalid("Another writer has removed that step, or moved it.")
+}
 
 fn save_root(user: User, edit db: State, tx: Tx, id: Str, about: About, root: Step) {
   if not guide.fits(root) {

@@ -43,7 +43,8 @@ test "rewording a question keeps another writer's changes under it" with scenari
     _ = wendy.send(Server.drafts.reword(id, [], Edit.of(before, after)))
     expect draft_of(wendy, id).guide.root == :ask(after, unfinished, support)
     expect will.send(Server.drafts.reword(id, [], Edit.of(before, before))) fails _
-    expect will.send(Server.drafts.reword(id, [:no], Edit.of(before, before))) fails _
+    after_no = place_in(will, id, [:no]).value.replies()
+    expect will.send(Server.drafts.reword(id, after_no, Edit.of(before, before))) fails _
   })
 }
 
@@ -151,6 +152,12 @@ test "a wrong ending is mended by a question, which keeps it under one answer"
     tab.type("Question", "Was there a battery icon?")
     tab.click("Save")
     expect tab.texts(css("#step-y .words")) == ["Was there a battery icon?"]
+
+    tab.click("Edit question")
+    tab.type("Symptom", "No heat (1 yes, 0 no, 1 either)")
+    tab.click("Save")
+    expect tab.texts(css("#step-y .words")) == ["Is the heating cold?"]
+    expect not tab.is_visible("Save") and tab.texts(css("#notices")).all(it => it.is_blank())
   })
 }
 

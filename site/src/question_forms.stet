@@ -1,5 +1,6 @@
 // The dialogs in which a writer adds a question, or edits one.
 import editing { Draft }
+import icons { Icon }
 import widgets/dialog
 import ../../share/catalog { Catalog }
 import ../../share/review { Stop }
@@ -43,13 +44,22 @@ pub view NewQuestionForm(known: Catalog, stop: Stop, on.add: Step, on.close) {
   </dialog.Dialog>
 }
 
-pub view EditQuestionForm(
-  guide_id: Text,
-  known: Catalog,
-  stop: Stop,
-  question: Question,
-  on.close,
-) {
+pub view EditQuestionButton(guide_id: Text, known: Catalog, stop: Stop, question: Question) {
+  var is_open = false
+
+  <button on.click={@is_open = true}><Icon name={icons.pencil}/>"Edit question"</button>
+  if @is_open {
+    <EditQuestionForm
+      guide_id={guide_id}
+      known={known}
+      stop={stop}
+      question={question}
+      on.close={@is_open = false}
+    />
+  }
+}
+
+view EditQuestionForm(guide_id: Text, known: Catalog, stop: Stop, question: Question, on.close) {
   var draft = Draft.of(question)
 
   <dialog.Dialog aria-label="Edit this question" on.close={on.close()}>
@@ -57,7 +67,7 @@ pub view EditQuestionForm(
       edits={edit @draft}
       key={stop.id}
       on.submit={
-        await Server.drafts.reword(guide_id, stop.place.path(), form)
+        await Server.drafts.reword(guide_id, stop.place.replies(), form)
         on.close()
       }
     >

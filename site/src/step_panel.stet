@@ -11,7 +11,7 @@ import ../../share/suggest
 import ../../share/tree { Ending, Step }
 import ./layout { IconButton }
 import ./phrases
-import ./question_forms { EditQuestionForm, NewQuestionForm }
+import ./question_forms { EditQuestionButton, NewQuestionForm }
 import ./step_changes { replace_step }
 
 pub view StepPanel(guide_id: Text, known: Catalog, stop: Stop, may_edit: Bool, on.close) {
@@ -64,7 +64,6 @@ view Outcome(step: Step, fault: Fault) {
 view Changes(guide_id: Text, known: Catalog, stop: Stop) {
   live decision = calls.deciding_on(stop.place)
   var is_asking = false
-  var is_rewording = false
 
   fn change_to(step: Step, done: Text) { await replace_step(guide_id, @decision.seen, step, done) }
 
@@ -94,7 +93,14 @@ view Changes(guide_id: Text, known: Catalog, stop: Stop) {
     }
     :ask(question, yes, no) => {
       <div class="row">
-        <button on.click={@is_rewording = true}><Icon name={icons.pencil}/>"Edit question"</button>
+        // The key closes the form if another question takes this one's place.
+        <EditQuestionButton
+          key={(stop.place.replies(), question.symptom_id)}
+          guide_id={guide_id}
+          known={known}
+          stop={stop}
+          question={question}
+        />
         <RemoveMenu
           yes={yes}
           no={no}
@@ -104,15 +110,6 @@ view Changes(guide_id: Text, known: Catalog, stop: Stop) {
       <button on.click={@is_asking = true}>
         <Icon name={icons.git_fork}/>"Ask another question first"
       </button>
-      if @is_rewording {
-        <EditQuestionForm
-          guide_id={guide_id}
-          known={known}
-          stop={stop}
-          question={question}
-          on.close={@is_rewording = false}
-        />
-      }
     }
   }
   if @is_asking {
