@@ -80,6 +80,25 @@ test "a writer doesn't publish another's change unseen" with scenarios {
   })
 }
 
+test "a writer doesn't undo another's withdrawal unseen" with scenarios, test_tabs {
+  play(() => {
+    (ids, wendy, will) = (stock(engineer()), writer(), writer("will"))
+    id = live_guide(wendy, good_root(ids))
+    wendy.send(Server.drafts.replace(id, place_in(wendy, id, [:no]), support))
+    tab = wendy.open_tab("/guides/{id}")
+    tab.click("Publish")
+    will.send(Server.publishing.withdraw(Seen.of(live_of(will, id) else panic("it's live"))))
+    wait(2s)
+    tab.click("Publish now")
+    expect live_of(wendy, id) is none and tab.has_text(css("body"), "has changed since")
+
+    // Now she knows.
+    tab.click("Publish")
+    tab.click("Publish now")
+    expect live_of(wendy, id)?.number == 2
+  })
+}
+
 test "publishing twice makes one edition, and a late withdrawal spares the next" with scenarios {
   play(() => {
     (ids, wendy, will) = (stock(engineer()), writer(), writer("will"))
