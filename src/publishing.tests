@@ -99,6 +99,39 @@ test "a writer doesn't undo another's withdrawal unseen" with scenarios, test_ta
   })
 }
 
+type Move = idle | go_live | take_down
+
+// Returns whether this changed what customers see.
+fn make_move(will: TestClient, id: Str, move: Move) -> Bool {
+  was = live_of(will, id)
+  if move is :go_live { publish(will, id) }
+  if move is :take_down and was is some(edition) {
+    will.send(Server.publishing.withdraw(Seen.of(edition)))
+  }
+
+  live_of(will, id) != was
+}
+
+test "a decision on a guide stands exactly if nobody has published or withdrawn it since"
+    with scenarios {
+  set_time_limit(2m)
+  (was_live, is_deleting) = each((true, false), (false, false), (false, true))
+  moves = [each(Move.all), each(Move.all)]
+  play(() => {
+    (wendy, will) = (writer(), writer("will"))
+    id = if was_live { live_guide(wendy, support) } else { new_guide(wendy, support) }
+    seen = Seen.of(draft_of(wendy, id))
+    is_stale = moves.map(move => make_move(will, id, move)).has(true)
+    decision = if is_deleting {
+      Server.guides.delete(seen)
+    } else {
+      Server.publishing.publish(seen)
+    }
+
+    expect wendy.post_call(decision).status() == if is_stale { 400 } else { 200 }
+  })
+}
+
 test "publishing twice makes one edition, and a late withdrawal spares the next" with scenarios {
   play(() => {
     (ids, wendy, will) = (stock(engineer()), writer(), writer("will"))
