@@ -30,7 +30,7 @@ The cautions are all that a customer learns of the faults. They learn nothing of
 - A customer sees a caution on a live ending exactly while some recorded fault would wrongly reach it.
 - No guide ever stops an engineer from adding or changing a fault.
 - A symptom or a remedy can't be deleted while a fault, a draft or a live guide uses it.
-- Nobody saves over, publishes or deletes a change that they haven't seen.
+- Nobody saves over, publishes or deletes a change that they haven't seen. Publishing or withdrawing a guide counts as a change to it.
 
 ## Other rules
 - A fault shows each symptom always, sometimes or never. "Sometimes" is walked down both answers each time that it's asked about, and both have to end well. A new symptom starts as "never" for every fault.

@@ -41,7 +41,7 @@ This is for every mutation, including any that's added later (src/rules.stet). E
 
 ### What each mutation does
 These claims are on today's mutations, so a new one needs its own.
-- Publishing succeeds exactly when a writer or an admin has seen the draft as it's saved, and it passes. That draft is then what's live. That the run-time checks below let it through is only tested.
+- Publishing succeeds exactly when a writer or an admin has seen the draft as it's saved, nobody has published or withdrawn the guide since, and it passes. That draft is then what's live. That the run-time checks below let it through is only tested.
 - Nobody saves over a step, a question, a title, a fault, a symptom, a remedy or the support contact, or deletes one of those or a draft, unless it's as they saw it. The same goes for restoring over a draft, and for withdrawing an edition. For a form, the comparison itself is Stet's `Edit.over`.
 - Replacing or rewording a step leaves the guide's other branches alone.
 - A fault is saved with the symptoms and the remedy that the engineer gave it.

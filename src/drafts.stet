@@ -96,11 +96,11 @@ export mutation restore(
   seen: Seen<ShownDraft>,
   number: Int,
 ) {
-  claim if succeeds { (old db).saved_draft(seen.value.id) == seen.value.guide }
+  claim if succeeds { seen.value.is_current(old db) }
 
   permit(tx, :write_guides)
   id = seen.value.id
-  seen.check_unchanged(ShownDraft { id, guide: db.draft(user, id).value })
+  seen.check_unchanged(guides.shown_draft(user, db, id))
   edition = db.editions.get((id, number)) else fail calls.not_found("There's no such edition.")
   save_root(user, edit db, tx, id, edition.guide.about, edition.guide.root)
 }

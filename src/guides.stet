@@ -8,8 +8,20 @@ import ../share/walk
 import ./account
 import ./state { Edition, permit, Stamped, State }
 
-// A draft as a writer saw it when they made a decision about it.
-pub data ShownDraft { key id: Text, guide: Guide }
+// A draft as a writer saw it when they made a decision about it. The last two fields tell if the
+// guide has been published or withdrawn since.
+pub data ShownDraft { key id: Text, guide: Guide, last_edition: Int, is_live: Bool }
+
+pub spec fn ShownDraft.is_current(self, db: State) -> Bool {
+  db.saved_draft(@id) == @guide
+    and @last_edition == db.last_number(@id)
+    and @is_live == (db.live.row(@id) is not none)
+}
+
+pub fn shown_draft(user: User, db: State, id: Str) -> ShownDraft {
+  guide = db.draft(user, id).value
+  ShownDraft { id, guide, last_edition: db.last_number(id), is_live: db.live.has(id) }
+}
 
 pub data LiveEdition { key id: Text, number: Int, guide: Guide }
 
@@ -61,7 +73,7 @@ export query live_editions(user: User, db: State) -> List<LiveEdition> {
 export query one(user: User, db: State, id: Text) -> Workbench {
   saved = db.draft(user, id)
   Workbench {
-    draft: ShownDraft { id, guide: saved.value },
+    draft: shown_draft(user, db, id),
     live: db.live.get(id).map(edition => shown_live(id, edition)),
     changed_by: account.name_of(db, saved.by_id),
     changed_at: saved.at,
@@ -80,11 +92,11 @@ export query history(user: User, db: State, id: Text) -> List<PastEdition> {
 }
 
 export mutation delete(user: User, edit db: State, edit tx: Tx, seen: Seen<ShownDraft>) {
-  claim if succeeds { (old db).saved_draft(seen.value.id) == seen.value.guide }
+  claim if succeeds { seen.value.is_current(old db) }
 
   permit(tx, :write_guides)
   id = seen.value.id
-  seen.check_unchanged(ShownDraft { id, guide: db.draft(user, id).value })
+  seen.check_unchanged(shown_draft(user, db, id))
   if db.live.has(id) {
     fail calls.invalid("This guide is live. Withdraw it before you delete it.")
   }

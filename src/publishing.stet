@@ -12,18 +12,18 @@ export mutation publish(user: User, edit db: State, edit tx: Tx, seen: Seen<Show
   spec shown = seen.value
   claim succeeds
     == (state.has_permission(user, old tx, :write_guides)
-      and (old db).saved_draft(shown.id) == shown.guide
+      and shown.is_current(old db)
       and (old db).lets_publish(shown.guide.root))
   claim if succeeds { db.live.row(shown.id)?.guide == shown.guide }
   claim db.live.differs_only_at(old db.live, shown.id)
 
   permit(tx, :write_guides)
   id = seen.value.id
-  draft = db.draft(user, id).value
-  seen.check_unchanged(ShownDraft { id, guide: draft })
+  seen.check_unchanged(guides.shown_draft(user, db, id))
+  draft = seen.value.guide
   if not db.lets_publish(draft.root) { fail calls.invalid(why_not(user, db, draft.root)) }
 
-  // Two writers may both press Publish.
+  // Publishing what's live already makes no new edition.
   if db.live.get(id)?.guide != draft { db.add_edition(tx, id, draft) }
 }
 

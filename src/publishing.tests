@@ -30,6 +30,12 @@ test "a writer publishes a draft that passes, and withdraws it" with scenarios, 
     tab.click("Withdraw from the help site")
     tab.click("Withdraw")
     expect tab.is_visible("Not live") and live_of(wendy, id) is none
+
+    // Her own changes don't stop her.
+    tab.click("More for this guide")
+    tab.click("Delete guide")
+    tab.click("Delete")
+    expect tab.is_visible("Nobody has written a guide yet.")
   })
 }
 

@@ -83,7 +83,8 @@ pub fn State.add_edition(edit self, tx: saved_state.Tx, id: Str, guide: Guide) {
 }
 
 // This is 0 for a guide that has never been published.
-fn State.last_number(self, id: Str) -> Int {
+pub fn State.last_number(self, id: Str) -> Int {
+  claim result == 0 or @editions.row((id, result)) is not none
   claim every number: Int { number <= result or @editions.row((id, number)) is none }
 
   @editions.all().under(id).keys().map(key => key.1).max() else 0
