@@ -14,6 +14,7 @@ import ./team {
 }
 
 const caution = "Caution: this may not be the right fix"
+const updated = "This guide has been updated. We've kept the answers that still apply."
 
 // Returns which of the three endings of `good_root` have a caution.
 fn cautioned(id: Str) -> List<Text> {
@@ -151,11 +152,24 @@ test "a customer's answers never count for a new edition's other questions"
     publish(wendy, id)
     expect becomes_true(2s, () => tab.texts(css("h2")) == ["{ids.cold}?"])
     expect tab.texts(css(".so-far strong")) == ["Yes"]
-    expect tab.is_visible("This guide has been updated. We've kept the answers that still apply.")
+    expect tab.is_visible(updated)
 
     // The next answer is to the new edition's question.
     tab.click("No")
     expect tab.texts(css("h2")) == ["New batteries"] and tab.count(css("main .alert")) == 0
+  })
+}
+
+test "a customer is told if the first question changes while they're checking it"
+    with scenarios, test_tabs {
+  play(() => {
+    (ids, wendy) = (stock(engineer()), writer())
+    id = live_guide(wendy, good_root(ids))
+    tab = open_tab("/help/{id}")
+    wendy.send(Server.drafts.replace(id, place_in(wendy, id, []), ask(ids.cold, support, support)))
+    publish(wendy, id)
+    expect becomes_true(2s, () => tab.texts(css("h2")) == ["{ids.cold}?"])
+    expect tab.is_visible(updated)
   })
 }
 
