@@ -1,9 +1,10 @@
 // What customers see. The faults are those of `stock`, in team.tests.
 import calls { Edit, Seen }
-import test_tabs { becomes_true, css, open_tab }
+import test_tabs { becomes_true, css, open_tab, wait }
 import server/scenarios { anonymous, kill, start }
 import ../share/examples { ask, cure, support }
 import ../share/fault { Fault }
+import ../share/tree { Question }
 import ./drafts
 import ./faults
 import ./guides
@@ -170,6 +171,38 @@ test "a customer is told if the first question changes while they're checking it
     publish(wendy, id)
     expect becomes_true(2s, () => tab.texts(css("h2")) == ["{ids.cold}?"])
     expect tab.is_visible(updated)
+  })
+}
+
+test "however a customer got to a question, it isn't replaced unnoticed" with scenarios, test_tabs {
+  (presses, path) = each(
+    (List<Text>(), List<Answer>()),
+    (["Yes"], [:yes]),
+    (["Yes", "Change answer 1"], []),
+    (["Yes", "No", "Change answer 2"], [:yes]),
+  )
+  play(() => {
+    (ids, wendy) = (stock(engineer()), writer())
+    id = live_guide(wendy, good_root(ids))
+    tab = open_tab("/help/{id}")
+    for label in presses { tab.click(label) }
+    for wording in ["Second edition?", "Third edition?"] {
+      tab.focus("Yes")
+      question = Question { symptom_id: ids.cold, wording }
+      wendy.send(
+        Server.drafts.replace(id, place_in(wendy, id, path), :ask(question, support, support))
+      )
+      publish(wendy, id)
+      expect becomes_true(2s, () => tab.texts(css("h2")) == [wording])
+
+      // So a screen reader reads it out, and Enter doesn't answer it.
+      expect tab.is_focused(css("h2")) and tab.is_visible(updated)
+    }
+
+    wait(1s)
+    tab.click("Yes")
+    tab.click("Change answer 1")
+    expect not tab.is_visible(updated)
   })
 }
 
