@@ -43,7 +43,7 @@ The cautions are all that a customer learns of the faults. They learn nothing of
 - Any writer may edit any draft. A guide can have 200 questions, and ask 20 in a row.
 - If another writer moves a question or changes its symptom while it's being edited, the form closes, and quotes what was typed.
 - A live guide has to be withdrawn before it can be deleted.
-- When a new edition goes live, a customer who is partway through moves to it, and keeps their answers up to the first question that has changed.
+- When a new edition goes live, a customer who has the guide open is told, moves to it, and keeps their answers up to the first question that has changed.
 - Going back to an earlier edition only changes the draft, which then has to pass today's faults. It's refused if that edition uses something that has since been deleted.
 - An admin can load the sample only while there are no symptoms, remedies or guides.
 - A question is pointless if its symptom has already been asked about, if both answers lead to the same thing, if every fault that reaches it answers alike, or if they all need the same remedy.

@@ -58,10 +58,14 @@ fn matches(listing: Listing, search: Str) -> Bool {
 view FollowScreen(id: Text, edition: Int? = none, answers: Text = "") at "/help/{id}" in Shell {
   live visit = await Server.help.step(id, edition, answers)
 
+  // The server can only tell of a new edition by the answers, and at first there are none.
+  var opened_on = @visit.edition
+  live has_new_start = answers.is_empty() and (edition else @opened_on) != @visit.edition
+
   <title>{@visit.page.about.title}</title>
   <main class="flow narrow">
     <hgroup><BackLink href="/">"All guides"</BackLink><h1>{@visit.page.about.title}</h1></hgroup>
-    if @visit.was_updated {
+    if @visit.was_updated or @has_new_start {
       <p class="alert" role="status">
         "This guide has been updated. We've kept the answers that still apply."
       </p>

@@ -11,8 +11,9 @@ pub view Walkthrough(page: HelpPage, on.go: List<Answer>) {
   live support_contact = Server.contact.get()
 
   <div class="stack walkthrough">
-    // The key gives each step a card of its own, so a double click can't answer two questions.
-    <section class="card stack now" key={tree.letters(@path)} aria-label="This step">
+    // The key gives each step a card of its own, so a double click can't answer two questions, and
+    // a question that replaces another gets the focus.
+    <section class="card stack now" key={(@path, page.screen)} aria-label="This step">
       match page.screen {
         :question(wording, hint) => {
           <Progress number={@path.size + 1} most={@path.size + page.most_questions_left}/>
