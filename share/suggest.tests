@@ -34,3 +34,22 @@ test "a suggestion keeps to its limits" (small: List<SmallFault>) {
   root = branch(examples.numbered(small).values(), symptoms(), budget, depth)
   expect root.questions().size <= budget and root.depth() <= depth
 }
+
+// Each fault has a remedy of its own, and always shows the numbered symptoms in its list.
+fn count_cured(shown: [List<Int>], budget: Int) -> Int {
+  faults = shown.map(numbers => {
+    always = numbers.map(number => Text("{number}"))
+    Fault { name: "F", remedy_id: always.join(" "), always }
+  })
+
+  known =
+    Map.of(faults.flat_map(it => it.always), id => (copy id, Symptom { name: id, wording: "?" }))
+  root = branch(faults, known, budget, 20)
+  faults.count(fault => review.verdict(root, fault) is :cured)
+}
+
+// Ten faults, which each show all but one of ten symptoms, take nine questions.
+test "a suggestion doesn't give up early when most faults answer yes" {
+  numbers = List.filled_by(10, it => it)
+  expect count_cured(numbers.map(lacking => numbers.filter(it => it != lacking)), 40) == 10
+}

@@ -311,3 +311,18 @@ test "a suggestion finishes a branch, and leaves the rest alone" with scenarios,
     expect tab.is_visible("There's nothing better to suggest for this ending.")
   })
 }
+
+test "a suggestion uses only the room that's left in the guide" with scenarios, test_tabs {
+  play(() => {
+    (ids, wendy) = (stock(engineer()), writer())
+
+    // Every fault gets to the last step, where it would take two questions to cure all three.
+    hum = add_symptom(engineer("eva"), "Hum", "Hum?")
+    id = new_guide(wendy, ask(hum, bushy(hum, 198), unfinished))
+    tab = wendy.open_tab("/guides/{id}")
+    tab.click(css("#step-n"))
+    tab.click("Suggest the rest")
+    root = draft_of(wendy, id).guide.root
+    expect root.is_finished() and root.questions().size == 200
+  })
+}
