@@ -53,3 +53,12 @@ test "a suggestion doesn't give up early when most faults answer yes" {
   numbers = List.filled_by(10, it => it)
   expect count_cured(numbers.map(lacking => numbers.filter(it => it != lacking)), 40) == 10
 }
+
+// Each number's bits are one fault's symptoms. Every question separates at least one more fault.
+test "a suggestion cures every fault if it may ask one question fewer than there are" (
+  patterns: List<u8>,
+) {
+  bits = List.filled_by(8, it => it)
+  shown = Set.of(patterns).keys().map(pattern => bits.filter(bit => (Int(pattern) >> bit) & 1 == 1))
+  expect count_cured(shown, shown.size - 1) == shown.size
+}
