@@ -49,4 +49,4 @@ The cautions are all that a customer learns of the faults. They learn nothing of
 - A question is pointless if its symptom has already been asked about, if both answers lead to the same thing, if every fault that reaches it answers alike, or if they all need the same remedy.
 - Two faults are look-alikes unless there's a symptom that one always shows and the other never does.
 - A fault that can reach several endings is counted under its worst: wrong, then unfinished, then support.
-- A suggestion adds at most 40 questions, and refers to support whatever it hasn't separated by then.
+- A suggestion adds at most 40 questions, or as many as the guide has room for, and refers to support whatever it doesn't separate. At each question, the answer that fewer faults give may use only half of what's left.

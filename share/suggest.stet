@@ -20,11 +20,13 @@ pub fn branch(faults: [Fault], symptoms: Map<Text, Symptom>, budget: Int, depth:
   saying_yes = faults.filter(fault => may_answer(fault, question.symptom_id, :yes))
   saying_no = faults.filter(fault => may_answer(fault, question.symptom_id, :no))
 
-  // "No" also gets whatever "yes" leaves of its half.
-  yes = branch(saying_yes, symptoms, budget / 2, depth - 1)
-  no = branch(saying_no, symptoms, budget - 1 - yes.questions().size, depth - 1)
-  if yes is :end(:referral) and no is :end(:referral) { return :end(:referral) }
-  :ask(question, yes, no)
+  // The answer with fewer faults may use half of the budget, and the other gets whatever is left.
+  is_yes_rarer = saying_yes.size <= saying_no.size
+  (fewer, more) = if is_yes_rarer { (saying_yes, saying_no) } else { (saying_no, saying_yes) }
+  rare = branch(fewer, symptoms, budget / 2, depth - 1)
+  common = branch(more, symptoms, budget - 1 - rare.questions().size, depth - 1)
+  if rare is :end(:referral) and common is :end(:referral) { return :end(:referral) }
+  if is_yes_rarer { :ask(question, rare, common) } else { :ask(question, common, rare) }
 }
 
 // The one that separates the most pairs of faults that need different things.

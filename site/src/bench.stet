@@ -1,5 +1,6 @@
 // The chart of a draft, with the selected step and the findings beside it.
 import ../../share/catalog { Catalog }
+import ../../share/guide { max_questions }
 import ../../share/review { Stop }
 import ./chart { Chart }
 import ./findings { Findings }
@@ -51,6 +52,7 @@ pub view Bench(
           guide_id={guide_id}
           known={known}
           stop={stop}
+          room={max_questions - stops.count(it => it.place.step is :ask(_, _, _))}
           may_edit={may_edit}
           on.close={@selected_id = none}
         />

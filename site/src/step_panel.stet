@@ -14,7 +14,8 @@ import ./phrases
 import ./question_forms { EditQuestionButton, NewQuestionForm }
 import ./step_changes { replace_step }
 
-pub view StepPanel(guide_id: Text, known: Catalog, stop: Stop, may_edit: Bool, on.close) {
+// `room` is how many more questions the guide can have.
+pub view StepPanel(guide_id: Text, known: Catalog, stop: Stop, room: Int, may_edit: Bool, on.close) {
   <section class="card stack step-panel" aria-label="Selected step">
     <header>
       <hgroup>
@@ -30,7 +31,7 @@ pub view StepPanel(guide_id: Text, known: Catalog, stop: Stop, may_edit: Bool, o
       <p class="alert warning">{phrases.pointless(why)}</p>
     }
     if may_edit {
-      <Changes guide_id={guide_id} known={known} stop={stop}/>
+      <Changes guide_id={guide_id} known={known} stop={stop} room={room}/>
     }
     <h3>"Faults that get here"</h3>
     if stop.fault_ids.is_empty() {
@@ -61,14 +62,14 @@ view Outcome(step: Step, fault: Fault) {
   }
 }
 
-view Changes(guide_id: Text, known: Catalog, stop: Stop) {
+view Changes(guide_id: Text, known: Catalog, stop: Stop, room: Int) {
   live decision = calls.deciding_on(stop.place)
   var is_asking = false
 
   fn change_to(step: Step, done: Text) { await replace_step(guide_id, @decision.seen, step, done) }
 
   fn fill_in() {
-    suggested = suggestion(known, stop)
+    suggested = suggestion(known, stop, room)
     if suggested == stop.place.step {
       toasts.show("There's nothing better to suggest for this ending.")
     } else {
@@ -128,9 +129,10 @@ view Changes(guide_id: Text, known: Catalog, stop: Stop) {
 // More than this would be too much for a writer to check at once.
 const most_suggested = 40
 
-fn suggestion(known: Catalog, stop: Stop) -> Step {
+fn suggestion(known: Catalog, stop: Stop, room: Int) -> Step {
   faults = stop.fault_ids.filter_map(id => copy known.faults.get(id))
-  suggest.branch(faults, known.symptoms, most_suggested, max_in_a_row - stop.place.trail.size)
+  budget = min(most_suggested, room)
+  suggest.branch(faults, known.symptoms, budget, max_in_a_row - stop.place.trail.size)
 }
 
 // `on.keep` is given what takes the question's place.
