@@ -161,6 +161,17 @@ test "a wrong ending is mended by a question, which keeps it under one answer"
   })
 }
 
+test "a question that's typed before its symptom is chosen is kept" with scenarios, test_tabs {
+  play(() => {
+    (_, wendy) = (stock(engineer()), writer())
+    tab = wendy.open_tab("/guides/{new_guide(wendy, unfinished)}")
+    tab.click("Ask a question here")
+    tab.type("Question", "Has the display gone dark?")
+    tab.type("Symptom", "Blank screen (2 yes, 1 no)")
+    expect tab.value("Question") == "Has the display gone dark?"
+  })
+}
+
 test "a question is removed, and that can be undone" with scenarios, test_tabs {
   play(() => {
     (ids, wendy) = (stock(engineer()), writer())
