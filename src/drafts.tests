@@ -1,5 +1,6 @@
 import test_tabs { becomes_true, BrowserTab, css, wait }
 import server/scenarios
+import ../share/catalog { Symptom }
 import ../share/examples { ask, cure, support, unfinished }
 import ./guides
 import ./main { play }
@@ -169,6 +170,26 @@ test "a question that's typed before its symptom is chosen is kept" with scenari
     tab.type("Question", "Has the display gone dark?")
     tab.type("Symptom", "Blank screen (2 yes, 1 no)")
     expect tab.value("Question") == "Has the display gone dark?"
+  })
+}
+
+test "a choice of symptom replaces just the words that were for another" with scenarios, test_tabs {
+  (had_symptom, wording, hint) = (each(true, false), each("", "Dark?"), each("", "Look."))
+  play(() => {
+    (eric, wendy) = (engineer(), writer())
+    for name in ["Hum", "Blank"] {
+      _ = eric.send(Server.symptoms.add(Symptom { name, wording: "{name}?", hint: "{name} hint" }))
+    }
+
+    tab = wendy.open_tab("/guides/{new_guide(wendy, unfinished)}")
+    tab.click("Ask a question here")
+    if had_symptom { tab.type("Symptom", "Hum (0 yes, 0 no)") }
+    tab.type("Question", wording)
+    tab.type("How to check (optional)", hint)
+    tab.type("Symptom", "Blank (0 yes, 0 no)")
+    expect tab.value("Question") == if had_symptom or wording == "" { "Blank?" } else { wording }
+    expect tab.value("How to check (optional)")
+      == if had_symptom or hint == "" { "Blank hint" } else { hint }
   })
 }
 
