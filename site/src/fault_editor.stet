@@ -147,7 +147,15 @@ view FaultForm(known: Catalog, editions: [LiveEdition], saved: ShownFault?) {
       }
       <drafts.Autosave name="fault"/>
       <footer>
-        <button type="button" on.click={form.reset(); router.push("/faults")}>"Cancel"</button>
+        <button
+          type="button"
+          on.click={
+            form.reset()
+            router.push("/faults")
+          }
+        >
+          "Cancel"
+        </button>
         <button class="primary">"Save fault"</button>
       </footer>
     </aside>

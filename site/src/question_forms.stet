@@ -79,11 +79,17 @@ view EditQuestionForm(guide_id: Text, known: Catalog, stop: Stop, question: Ques
 }
 
 view QuestionFields(known: Catalog, stop: Stop, edit question: Draft<Question>) {
-  // Words that were written for another symptom would be wrong, so a choice replaces them.
+  var had_symptom = not @question.symptom_id.text().is_empty()
+
+  // Words that were written for another symptom would be wrong, so a choice replaces those.
   fn use_usual_words() {
     symptom = known.symptoms.get(@question.symptom_id.text()) else return
-    @question.wording.set(symptom.wording)
-    @question.hint.set(symptom.hint)
+    if @had_symptom or @question.wording.text().is_blank() {
+      @question.wording.set(symptom.wording)
+    }
+
+    if @had_symptom or @question.hint.text().is_blank() { @question.hint.set(symptom.hint) }
+    @had_symptom = true
   }
 
   <div>

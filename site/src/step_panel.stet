@@ -15,7 +15,14 @@ import ./question_forms { EditQuestionButton, NewQuestionForm }
 import ./step_changes { replace_step }
 
 // `room` is how many more questions the guide can have.
-pub view StepPanel(guide_id: Text, known: Catalog, stop: Stop, room: Int, may_edit: Bool, on.close) {
+pub view StepPanel(
+  guide_id: Text,
+  known: Catalog,
+  stop: Stop,
+  room: Int,
+  may_edit: Bool,
+  on.close,
+) {
   <section class="card stack step-panel" aria-label="Selected step">
     <header>
       <hgroup>
