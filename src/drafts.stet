@@ -8,6 +8,8 @@ import ./references
 import ./state { permit, stamp, State }
 
 export mutation create(edit db: State, edit tx: Tx, about: About) -> Text {
+  claim if succeeds { db.only_changes_draft(old db, result) }
+
   permit(tx, :write_guides)
   id = tx.new_id()
   db.put_draft(id, stamp(tx, Guide { about }))
@@ -24,6 +26,7 @@ export mutation describe(
   claim if succeeds {
     (old db).saved_draft(id) is some(was)
       and db.saved_draft(id) == Guide { ..was, about: change.over(was.about) }
+      and db.only_changes_draft(old db, id)
   }
 
   permit(tx, :write_guides)
@@ -47,6 +50,8 @@ export mutation replace(
     (old db).saved_draft(id) is some(was)
       and was.root.place(path_seen) == seen.value
       and db.saved_draft(id)?.root.has_only_changed(was.root, path_seen, step) == true
+      and db.saved_draft(id)?.about == was.about
+      and db.only_changes_draft(old db, id)
   }
 
   permit(tx, :write_guides)
@@ -75,6 +80,8 @@ export mutation reword(
       and result == change.over(saved)
       and db.saved_draft(id)?.root.has_only_changed(was.root, path_seen, :ask(result, yes, no))
         == true
+      and db.saved_draft(id)?.about == was.about
+      and db.only_changes_draft(old db, id)
   }
 
   permit(tx, :write_guides)
@@ -96,7 +103,13 @@ export mutation restore(
   seen: Seen<ShownDraft>,
   number: Int,
 ) {
-  claim if succeeds { seen.value.is_current(old db) }
+  spec shown = seen.value
+  claim if succeeds {
+    shown.is_current(old db)
+      and db.editions.row((shown.id, number)) is some(edition)
+      and db.saved_draft(shown.id) == edition.guide
+      and db.only_changes_draft(old db, shown.id)
+  }
 
   permit(tx, :write_guides)
   id = seen.value.id

@@ -26,6 +26,7 @@ export query one(user: User, db: State, id: Text) -> FaultPage {
 
 export mutation add(user: User, edit db: State, edit tx: Tx, fault: Fault) -> Text {
   claim if succeeds { db.saved_fault(result)?.means_the_same(fault) == true }
+  claim if succeeds { db.only_changes_fault(old db, result) }
 
   permit(tx, :keep_faults)
   id = tx.new_id()
@@ -44,6 +45,7 @@ export mutation update(
     (old db).saved_fault(id) is some(was)
       and db.saved_fault(id) == result
       and result.means_the_same(change.over(was))
+      and db.only_changes_fault(old db, id)
   }
 
   permit(tx, :keep_faults)
@@ -54,6 +56,9 @@ export mutation update(
 
 export mutation delete(user: User, edit db: State, edit tx: Tx, seen: Seen<ShownFault>) {
   claim if succeeds { (old db).saved_fault(seen.value.id) == seen.value.fault }
+  claim if succeeds {
+    db.saved_fault(seen.value.id) is none and db.only_changes_fault(old db, seen.value.id)
+  }
 
   permit(tx, :keep_faults)
   id = seen.value.id

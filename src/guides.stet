@@ -92,7 +92,9 @@ export query history(user: User, db: State, id: Text) -> List<PastEdition> {
 }
 
 export mutation delete(user: User, edit db: State, edit tx: Tx, seen: Seen<ShownDraft>) {
-  claim if succeeds { seen.value.is_current(old db) }
+  claim if succeeds {
+    seen.value.is_current(old db) and db.only_loses_guide(old db, seen.value.id)
+  }
 
   permit(tx, :write_guides)
   id = seen.value.id

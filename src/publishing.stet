@@ -15,7 +15,7 @@ export mutation publish(user: User, edit db: State, edit tx: Tx, seen: Seen<Show
       and shown.is_current(old db)
       and (old db).lets_publish(shown.guide.root))
   claim if succeeds { db.live.row(shown.id)?.guide == shown.guide }
-  claim db.live.differs_only_at(old db.live, shown.id)
+  claim db.live.differs_only_at(old db.live, shown.id) and db.only_changes_editions(old db)
 
   permit(tx, :write_guides)
   id = seen.value.id
@@ -44,7 +44,7 @@ export mutation withdraw(edit db: State, edit tx: Tx, seen: Seen<LiveEdition>) {
       and if (old db.live).row(shown.id) is some(edition) { edition.number == shown.number }
   }
 
-  claim db.live.differs_only_at(old db.live, shown.id)
+  claim db.live.differs_only_at(old db.live, shown.id) and db.only_changes_editions(old db)
 
   permit(tx, :write_guides)
   id = seen.value.id

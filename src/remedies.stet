@@ -14,6 +14,8 @@ export query list(user: User, db: State) -> List<ShownRemedy> {
 }
 
 export mutation add(user: User, edit db: State, edit tx: Tx, remedy: Remedy) -> Text {
+  claim if succeeds { db.only_changes_remedy(old db, result) }
+
   permit(tx, :keep_faults)
   id = tx.new_id()
   check_name(db, user, id, remedy)
@@ -33,6 +35,8 @@ export mutation update(
     (old db.remedies).row(id) is some(was) and db.remedies.row(id)?.value == change.over(was.value)
   }
 
+  claim if succeeds { db.only_changes_remedy(old db, id) }
+
   permit(tx, :keep_faults)
   remedy = change.over(db.remedy(user, id))
   check_name(db, user, id, remedy)
@@ -43,6 +47,8 @@ export mutation update(
 export mutation delete(user: User, edit db: State, edit tx: Tx, seen: Seen<ShownRemedy>) {
   claim if succeeds {
     (old db.remedies).row(seen.value.id)?.value == seen.value.remedy
+      and db.remedies.row(seen.value.id) is none
+      and db.only_changes_remedy(old db, seen.value.id)
   }
 
   claim if succeeds { not (old db).is_using(seen.value.id) }

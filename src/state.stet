@@ -57,6 +57,38 @@ pub State is store.Tables
 pub spec fn State.saved_fault(self, id: Str) -> Fault? { @faults.row(id)?.value }
 pub spec fn State.saved_draft(self, id: Str) -> Guide? { @drafts.row(id)?.value }
 
+// These say how little a mutation changes. `id` is the one row that may differ from `before`.
+pub spec fn State.only_changes_fault(self, before: State, id: Str) -> Bool {
+  identical(self, State { ..before, faults: @faults })
+    and @faults.differs_only_at(before.faults, id)
+}
+
+pub spec fn State.only_changes_draft(self, before: State, id: Str) -> Bool {
+  identical(self, State { ..before, drafts: @drafts })
+    and @drafts.differs_only_at(before.drafts, id)
+}
+
+pub spec fn State.only_changes_symptom(self, before: State, id: Str) -> Bool {
+  identical(self, State { ..before, symptoms: @symptoms })
+    and @symptoms.differs_only_at(before.symptoms, id)
+}
+
+pub spec fn State.only_changes_remedy(self, before: State, id: Str) -> Bool {
+  identical(self, State { ..before, remedies: @remedies })
+    and @remedies.differs_only_at(before.remedies, id)
+}
+
+pub spec fn State.only_changes_editions(self, before: State) -> Bool {
+  identical(self, State { ..before, editions: @editions, live: @live })
+}
+
+// The guide has gone. Nothing else has changed but editions, which rules.stet ties to their guide.
+pub spec fn State.only_loses_guide(self, before: State, id: Str) -> Bool {
+  identical(self, State { ..before, drafts: @drafts, editions: @editions })
+    and @drafts.differs_only_at(before.drafts, id)
+    and @drafts.row(id) is none
+}
+
 pub fn State.put_fault(edit self, id: Str, take fault: Stamped<Fault>) { @faults.put(id, fault) }
 pub fn State.remove_fault(edit self, id: Str) { @faults.remove(id) }
 pub fn State.put_draft(edit self, id: Str, take draft: Stamped<Guide>) { @drafts.put(id, draft) }

@@ -14,6 +14,8 @@ export query list(user: User, db: State) -> List<ShownSymptom> {
 }
 
 export mutation add(user: User, edit db: State, edit tx: Tx, symptom: Symptom) -> Text {
+  claim if succeeds { db.only_changes_symptom(old db, result) }
+
   permit(tx, :keep_faults)
   id = tx.new_id()
   check_name(db, user, id, symptom)
@@ -32,6 +34,8 @@ export mutation update(
     (old db.symptoms).row(id) is some(was) and db.symptoms.row(id)?.value == change.over(was.value)
   }
 
+  claim if succeeds { db.only_changes_symptom(old db, id) }
+
   permit(tx, :keep_faults)
   symptom = change.over(db.symptom(user, id))
   check_name(db, user, id, symptom)
@@ -42,6 +46,8 @@ export mutation update(
 export mutation delete(user: User, edit db: State, edit tx: Tx, seen: Seen<ShownSymptom>) {
   claim if succeeds {
     (old db.symptoms).row(seen.value.id)?.value == seen.value.symptom
+      and db.symptoms.row(seen.value.id) is none
+      and db.only_changes_symptom(old db, seen.value.id)
   }
 
   claim if succeeds { not (old db).is_using(seen.value.id) }
