@@ -1,12 +1,18 @@
 # Notes
 
 ## Open questions
-The brief leaves these open. Each says what the app does until the owner decides otherwise.
+The brief leaves these open. Each says what the app does until the owner decides otherwise. The first three can send a customer to the wrong remedy with no caution, so they need an answer before the help site opens.
+- **May an ending that no recorded fault reaches offer a remedy?** Yes, untested. A new symptom starts as "never" for every fault, so "Can you smell burning? Yes: replace the batteries" passes until an engineer gives that symptom to a fault. The question is only marked as pointless. The alternative is to require a referral there.
+- **Who checks that a question's words match its symptom?** Only the writer. "Is the screen lit?" can be tied to "Blank screen", and passes though it sends everyone the wrong way. The alternative is to use only the engineers' wording, or to have an engineer approve any other.
+- **May an engineer change what a symptom or a remedy means while a live guide uses it?** Yes, and nothing is tested again: the guide keeps its old question, and shows the new steps at once. The forms warn of that. The alternative is to put a caution on the guide until it's published again.
 - **Can a “sometimes” symptom come or go while a customer is answering?** It's taken that it can. So if a path asks about one twice, "yes, then no" has to end well too, or the guide is refused, or that ending gets a caution. If such symptoms in fact hold still, that's a false alarm. It was kept as the safer choice: only a customer who does answer both ways sees the caution, and a writer clears the refusal by removing the second question, which is already marked as pointless.
 - **Is a guide tested against every fault, or only those on its subject?** Against every one, as the brief says. So a guide about the screen has to send the heating faults to support, or cure them.
 - **Do pointless questions and look-alike faults stop a guide from being published?** No, they're advice. Only a wrong ending or an unfinished branch does.
 - **May a guide be published while no fault is recorded?** Yes. It gets its cautions as faults are added.
 - **Should a caution name the fault?** It doesn't, since the fault table may hold defects that haven't been announced.
+- **Should removing a question ask first?** It doesn't, even if that takes the whole draft with it. Undo is offered for ten seconds, or until the next change, and after that only a published edition can be brought back.
+- **May a guide go live while there's no support contact?** Yes, and a referral then doesn't say how to reach support.
+- **Should the sample go live?** Two of its made-up guides do as soon as it's loaded, with a made-up phone number if none has been set.
 
 ## Rules that always hold
 ### Who may see and do what

@@ -43,13 +43,16 @@ This is for every mutation, including any that's added later (src/rules.stet). E
 These claims are on today's mutations, so a new one needs its own.
 - Publishing succeeds exactly when a writer or an admin has seen the draft as it's saved, nobody has published or withdrawn the guide since, and it passes. That draft is then what's live. That the run-time checks below let it through is only tested.
 - Nobody saves over a step, a question, a title, a fault, a symptom, a remedy or the support contact, or deletes one of those or a draft, unless it's as they saw it. The same goes for restoring over a draft, and for withdrawing an edition. For a form, the comparison itself is Stet's `Edit.over`.
-- Replacing or rewording a step leaves the guide's other branches alone.
-- A fault is saved with the symptoms and the remedy that the engineer gave it.
+- Adding, changing or deleting a fault, a symptom, a remedy or a draft touches no other, and nor does publishing or withdrawing a guide. Restoring an edition makes the draft a copy of it.
+- Replacing or rewording a step leaves the guide's title and its other branches alone. A question is only reworded if the same symptoms and answers still lead to it.
+- A fault is saved with the symptoms and the remedy that were sent for it.
+
+These begin with what the page sends. That it sends what the person really saw and chose, and how a form merges two people's changes, are only tested. So is that any of these but publishing ever succeeds.
 
 ### In single functions
 - Each of the four permissions belongs to exactly the roles in NOTES.md's table, and whoever has just joined has none.
 - The verdict that a writer is shown for a fault is a good one exactly when that fault passes.
-- A suggested branch is finished, and passes for the faults that it was given.
+- A suggested branch is finished, and passes for the faults that it was given. That it cures them where it can, and keeps to its limits, is only tested.
 
 Every proof is about calls that return, and not about one that panics. All take Stet's store at its word, and trust its sign-in to say who is calling.
 
@@ -76,7 +79,7 @@ Only tested:
 - src/ is the server. state.stet has the data, rules.stet its rules, access.stet who may do what, and privacy.stet the proofs of what customers can't learn.
 - site/src/ is the page, which starts in app.stet.
 
-The page uses Stet's look, data_table, diff_view, icons, dialog, toasts, tabs, menus and relative_time. It leaves out these parts:
+The page uses Stet's look, data_table, diff_view, drafts, icons, dialog, toasts, tabs, menus and relative_time. It leaves out these parts:
 - tree_view draws an outline, where the chart has to show both answers to a question and a fault's way through them.
 - zoomable begins by shrinking the chart until it all fits, and panes can't stack on a phone. The chart scrolls at full size.
 - undo keeps one person's history, and a draft is shared. Undo here is a change that the server checks like any other.
