@@ -2,6 +2,7 @@ import test_tabs { BrowserTab, css, wait }
 import server/scenarios
 import ../share/examples { ask, support }
 import ../share/fault { Frequency }
+import ./account { sign_in_by_form }
 import ./main { play }
 import ./symptoms
 import ./team { add_fault, add_symptom, engineer, good_root, live_guide, stock, writer }
@@ -82,6 +83,18 @@ test "a fault that has been saved or canceled doesn't come back" with scenarios,
     tab.click(each("Save fault", "Cancel"))
     tab.click("Record a fault")
     expect tab.value("Name") == "" and tab.count(css(".always[aria-pressed=true]")) == 0
+  })
+}
+
+test "a half-written fault doesn't outlast a sign-out" with scenarios, test_tabs {
+  play(() => {
+    tab = engineer().open_tab("/new-fault")
+    tab.type("Name", "Melts")
+    tab.click("Account of eric")
+    tab.click("Sign out")
+    tab.visit("/new-fault")
+    sign_in_by_form(tab, "eric", "a-password")
+    expect tab.value("Name") == "" and not tab.screen().contains("Melts")
   })
 }
 
