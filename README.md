@@ -17,7 +17,7 @@ This is for every guide, every table of faults and every customer who answers tr
 - A guide that passes takes anyone who has a recorded fault to that fault's remedy or to support, and has no unfinished branch.
 - An ending needs a caution exactly when such a customer would get there and it's wrong for their fault. A guide that still passes needs none.
 - A guide only fails if it has an unfinished branch, or such a customer would end badly.
-- If symptoms instead hold still, a caution is still exact at any ending that a customer can reach, and a failure is still deserved unless some path asks about one symptom twice. That case is the first question in NOTES.md.
+- If symptoms instead hold still, a caution is still exact at any ending that a customer can reach, and a failure is still deserved unless some path asks about one symptom twice. That case is an open question in NOTES.md.
 - Two faults count as look-alikes exactly when one customer's symptoms could fit both. Listing the pairs is only tested.
 
 All of that takes a question's words on trust. Nothing can check that “Yes” really means the customer has the symptom, or that a remedy's steps work.
@@ -43,7 +43,7 @@ This is for every mutation, including any that's added later (src/rules.stet). E
 These claims are on today's mutations, so a new one needs its own.
 - Publishing succeeds exactly when a writer or an admin has seen the draft as it's saved, nobody has published or withdrawn the guide since, and it passes. That draft is then what's live. That the run-time checks below let it through is only tested.
 - Nobody saves over a step, a question, a title, a fault, a symptom, a remedy or the support contact, or deletes one of those or a draft, unless it's as they saw it. The same goes for restoring over a draft, and for withdrawing an edition. For a form, the comparison itself is Stet's `Edit.over`.
-- Adding, changing or deleting a fault, a symptom, a remedy or a draft touches no other, and nor does publishing or withdrawing a guide. Restoring an edition makes the draft a copy of it.
+- Adding, changing or deleting a fault, a symptom, a remedy or a draft touches no other, and nor does publishing or withdrawing a guide. That a new one's id is unused is left to Stet. Restoring an edition makes the draft a copy of it.
 - Replacing or rewording a step leaves the guide's title and its other branches alone. A question is only reworded if the same symptoms and answers still lead to it.
 - A fault is saved with the symptoms and the remedy that were sent for it.
 
