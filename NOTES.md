@@ -1,18 +1,7 @@
 # Notes
 
 ## Open questions
-The brief leaves these open. Each says what the app does until the owner decides otherwise. The first three can send a customer to the wrong remedy with no caution, so they need an answer before the help site opens.
-- **May an ending that no recorded fault reaches offer a remedy?** Yes, untested. A new symptom starts as "never" for every fault, so "Can you smell burning? Yes: replace the batteries" passes until an engineer gives that symptom to a fault. The question is only marked as pointless. The alternative is to require a referral there.
-- **Who checks that a question's words match its symptom?** Only the writer. "Is the screen lit?" can be tied to "Blank screen", and passes though it sends everyone the wrong way. The alternative is to use only the engineers' wording, or to have an engineer approve any other.
-- **May an engineer change what a symptom or a remedy means while a live guide uses it?** Yes, and nothing is tested again: the guide keeps its old question, and shows the new steps at once. The forms warn of that. The alternative is to put a caution on the guide until it's published again.
-- **Can a “sometimes” symptom come or go while a customer is answering?** It's taken that it can. So if a path asks about one twice, "yes, then no" has to end well too, or the guide is refused, or that ending gets a caution. If such symptoms in fact hold still, that's a false alarm. It was kept as the safer choice: only a customer who does answer both ways sees the caution, and a writer clears the refusal by removing the second question, which is already marked as pointless.
-- **Is a guide tested against every fault, or only those on its subject?** Against every one, as the brief says. So a guide about the screen has to send the heating faults to support, or cure them.
-- **Do pointless questions and look-alike faults stop a guide from being published?** No, they're advice. Only a wrong ending or an unfinished branch does.
-- **May a guide be published while no fault is recorded?** Yes. It gets its cautions as faults are added.
-- **Should a caution name the fault?** It doesn't, since the fault table may hold defects that haven't been announced.
-- **Should removing a question ask first?** It doesn't, even if that takes the whole draft with it. Undo is offered for ten seconds, or until the next change, and after that only a published edition can be brought back.
-- **May a guide go live while there's no support contact?** Yes, and a referral then doesn't say how to reach support.
-- **Should the sample go live?** Two of its made-up guides do as soon as it's loaded, with a made-up phone number if none has been set.
+None. The owner's answers to the earlier ones are among the rules below.
 
 ## Rules that always hold
 ### Who may see and do what
@@ -28,8 +17,10 @@ Whoever joins is a customer until an admin gives them a role. A writer can't cha
 The cautions are all that a customer learns of the faults. They learn nothing of a draft, or of a symptom or a remedy beyond what a published guide shows.
 
 ### Guides
+An ending is *untested* if it offers a remedy and no recorded fault can reach it. A fault that reaches it through a "sometimes" symptom counts. So a referral is never untested, and nor is a wrong ending.
 - A guide is published only if every fault that's recorded at that moment reaches its own remedy or a referral to support.
-- A guide is refused only if a branch is unfinished, or a truthful customer who has a recorded fault would end at the wrong remedy.
+- When a guide goes live, each remedy ending in it is reached by at least one recorded fault, and is right for every recorded fault that reaches it.
+- A finished guide with no wrong ending and no untested ending is never refused for what's in it.
 - A live guide has no unfinished branch, even one that no fault reaches.
 - Customers follow a guide's questions as they were published. Editing its draft changes nothing for them.
 - A published edition is never rewritten, and is only deleted with its guide. What's live is the guide's newest edition.
@@ -39,6 +30,32 @@ The cautions are all that a customer learns of the faults. They learn nothing of
 - Nobody saves over, publishes or deletes a change that they haven't seen. Publishing or withdrawing a guide counts as a change to it.
 
 ## Other rules
+### Decided by the owner
+- The writer alone answers for a question's words.
+- An engineer may edit a symptom or a remedy that a live guide uses, and that brings no caution.
+- A "sometimes" symptom may come or go between two questions. So if a path asks about one twice, "yes, then no" has to end well too.
+- A guide is tested against every fault, and not just those on its subject.
+- Pointless questions and look-alikes are only advice.
+- A guide may be published while no fault is recorded, but only if it offers no remedy.
+- A caution names no fault.
+- The sample's two passing guides go live as it's loaded.
+
+### Untested endings
+- A refusal to publish names the remedy of each untested ending, even if the draft has something else wrong with it too.
+- The chart marks an untested ending, and doesn't draw it in green. The findings list it after the wrong endings and before the unfinished branches, and say that it needs a referral or a recorded fault.
+- The list of guides gives a draft's worst trouble: wrong endings, then untested ones, then unfinished branches.
+- A suggestion never adds an untested ending.
+- A live ending can be untested if a fault has since been changed or deleted, or if it was published before that was refused. Its guide stays live and unchanged, and that alone brings no caution. The list of guides tells staff how many the live edition has. Customers aren't told.
+
+### Removing a question
+- If removing a question would take any other with it, the writer is asked first, and told how many would go in all. Undo is offered for ten seconds, whether or not they were asked.
+- If the step changes while they're being asked, confirming removes nothing, and they're told.
+
+### The support contact
+- While it's blank, or is still exactly the sample's, the list of guides and the confirmation to publish say so. An admin gets a link to set it, and other staff are told to ask an admin. Publishing is still allowed, and the help site says nothing of it.
+- A contact that's only white space counts as blank.
+
+### The rest
 - A fault shows each symptom always, sometimes or never. "Sometimes" is walked down both answers each time that it's asked about, and both have to end well. A new symptom starts as "never" for every fault.
 - A fault needs at least one symptom.
 - If two engineers edit one fault at once, their changes are merged symptom by symptom. A fault's form stops once if that fault or the list of symptoms has changed while it was being filled in.
