@@ -11,7 +11,11 @@ pub type Pointless =
   | same_cure            // Every fault that gets here needs the same thing.
   | all_go_both_ways
 
-pub type Finding = wrong_ending(fault_ids: List<Text>) | unfinished | pointless(Pointless)
+pub type Finding =
+  | wrong_ending(fault_ids: List<Text>)
+  | untested
+  | unfinished
+  | pointless(Pointless)
 
 // The rest are only advice.
 pub fn Finding.stops_publishing(self) -> Bool { self is not :pointless(_) }
@@ -29,6 +33,7 @@ fn stop_at(root: Step, path: [Answer], faults: Map<Text, Fault>) -> Stop {
   fault_ids = ids_where(faults, fault => walk.reaches(root, path, fault))
   finding: Finding? = match place.step {
     :end(:unfinished) => :unfinished
+    :end(:remedy(_)) if fault_ids.is_empty() => :untested
     :end(_) => {
       misled = ids_where(faults, fault => walk.misleads(root, path, fault))
       if misled.is_empty() { none } else { :wrong_ending(misled) }

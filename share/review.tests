@@ -35,9 +35,9 @@ test "a question is pointless if it has been asked, or both answers end alike" {
 
 test "a question is pointless if it separates none of the faults that reach it" {
   expect findings(ask("blank", support, cure("heat")), [flat, tripped])
-    == [("", :pointless(:same_answer(:yes)))]
+    == [("", :pointless(:same_answer(:yes))), ("n", :untested)]
   expect findings(ask("icon", cure("heat"), support), [tripped, wrong_mode])
-    == [("", :pointless(:same_answer(:no)))]
+    == [("", :pointless(:same_answer(:no))), ("y", :untested)]
   expect findings(ask("cold", support, cure("batteries")), [flat])
     == [("", :pointless(:all_go_both_ways))]
 }
@@ -108,6 +108,23 @@ test "each step names all the faults that reach it, and all that it's wrong for"
     expect stop.fault_ids == arrivals
     expect (if stop.finding is some(:wrong_ending(ids)) { copy ids } else { [] }) == misled
   }
+}
+
+test "a step is untested exactly if it's a remedy that no fault visits" (
+  guide: SmallGuide,
+  small: List<SmallFault>,
+) {
+  // This fault visits every step.
+  vague = SmallFault { cure: none, blank: :sometimes, icon: :sometimes, cold: :sometimes }
+  visited = small.flat_map(fault => visits(guide, fault, "")).map(it => it.0)
+  expected = visits(guide, vague, "")
+    .filter(((path, step)) => step is :cures(_) and not visited.has(path))
+    .map(it => it.0)
+
+  (root, faults) = (guide.step(), examples.numbered(small))
+  expect stops(root, faults).filter(it => it.finding is some(:untested)).map(it => it.id)
+    == expected
+  expect walk.untested_paths(root, faults.values()).map(path => tree.letters(path)) == expected
 }
 
 test "a fault is counted under the worst of the endings that it can reach" (

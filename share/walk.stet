@@ -32,7 +32,9 @@ pub fn passes(step: Step, fault: Fault) -> Bool {
 }
 
 pub fn can_publish(root: Step, faults: [Fault]) -> Bool {
-  root.is_finished() and faults.all(fault => passes(root, fault))
+  root.is_finished()
+    and faults.all(fault => passes(root, fault))
+    and untested_paths(root, faults).is_empty()
 }
 
 // Whether a customer who has the fault could give all of these answers.
@@ -50,4 +52,13 @@ pub fn misleads(root: Step, path: [Answer], fault: Fault) -> Bool {
 
 pub fn needs_caution(root: Step, path: [Answer], faults: [Fault]) -> Bool {
   faults.any(fault => misleads(root, path, fault))
+}
+
+// Whether the path leads to a remedy that none of the faults can reach.
+pub fn is_untested(root: Step, path: [Answer], faults: [Fault]) -> Bool {
+  root.at(path) is some(:end(:remedy(_))) and not faults.any(fault => reaches(root, path, fault))
+}
+
+pub fn untested_paths(root: Step, faults: [Fault]) -> List<List<Answer>> {
+  root.paths().filter(path => is_untested(root, path, faults))
 }

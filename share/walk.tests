@@ -25,12 +25,33 @@ test "a symptom that only shows sometimes may have gone by the time that it's as
   expect not can_publish(root, [flat]) and needs_caution(root, [:yes, :no], [flat])
 
   // Nobody whose fault always or never shows it gets there.
-  expect can_publish(root, [tripped, Fault { name: "dim", always: ["blank"] }])
+  steady = [tripped, Fault { name: "dim", always: ["blank"] }]
+  expect steady.all(fault => passes(root, fault)) and untested_paths(root, steady) == [[:yes, :no]]
 }
 
 test "an unfinished branch stops a guide, even if no fault reaches it" {
   expect not can_publish(ask("cold", support, unfinished), [wrong_mode])
   expect not can_publish(unfinished, [])
+}
+
+test "a remedy that no fault reaches stops a guide, even if one reaches it elsewhere" {
+  root = ask("icon", cure("heat"), cure("heat"))
+  expect not can_publish(root, [wrong_mode]) and untested_paths(root, [wrong_mode]) == [[:yes]]
+  expect not needs_caution(root, [:yes], [wrong_mode])
+}
+
+test "a fault tests the endings that it only sometimes reaches" {
+  expect can_publish(ask("cold", cure("batteries"), cure("batteries")), [flat])
+  expect can_publish(ask("cold", ask("cold", support, cure("batteries")), support), [flat])
+}
+
+test "a referral, an unfinished branch and a wrong ending aren't untested" {
+  root = ask("icon", ask("cold", support, unfinished), cure("batteries"))
+  expect untested_paths(root, [wrong_mode]).is_empty()
+}
+
+test "with no faults, a guide can be published only if it offers no remedy" {
+  expect can_publish(ask("cold", support, support), []) and not can_publish(cure("heat"), [])
 }
 
 test "a new fault puts a caution on just the endings that it wrongly reaches" {

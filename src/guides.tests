@@ -1,13 +1,16 @@
 // What the workshop shows of a guide. The faults are those of `stock`, in team.tests.
+import calls { Edit }
 import test_tabs { becomes_true, css }
 import server/scenarios
 import ../share/examples { ask, cure, support, unfinished }
 import ../share/fault { Fault }
 import ../share/tree { Step }
 import ./drafts
+import ./faults
 import ./main { play }
 import ./team {
-  add_fault, engineer, good_root, live_guide, new_guide, place_in, Stock, stock, writer,
+  add_fault, engineer, fault_named, good_root, live_guide, load_sample, new_guide, place_in,
+  publish, Stock, stock, writer,
 }
 
 // Flat batteries can go either way at the second question, and Wrong mode is left unfinished.
@@ -117,5 +120,56 @@ test "a draft can be previewed as a customer would see it" with scenarios, test_
     tab.click("Yes")
     tab.click("No")
     expect tab.texts(css("dialog .steps li")) == ["Get ready.", "New batteries, please."]
+  })
+}
+
+// ## With the sample
+
+test "a remedy that no fault reaches is marked, and has to be mended before it's published"
+    with scenarios, test_tabs {
+  play(() => {
+    (_, wendy) = (load_sample(), writer())
+    id = new_guide(wendy, ask("smell", ask("wifi", cure("reconnect"), support), support))
+    tab = wendy.open_tab("/guides/{id}")
+    expect tab.texts(css(".node.untested .ending")) == ["Reconnect to Wi-Fi"]
+    expect tab.texts(css("#step-yy .badge")) == ["Untested"]
+    expect tab.texts(css(".score dd")) == ["0 faults", "11 faults", "0 faults", "0 faults"]
+    expect tab.is_visible("No fault ends here, so it needs a referral or a recorded fault.")
+    expect not tab.is_visible("Every fault reaches its own remedy, or support.")
+    expect tab.is_disabled("Publish")
+    expect publish(wendy, id) fails e and e.message.contains("“Reconnect to Wi-Fi”")
+
+    tab.click(css("#step-yy"))
+    if each(true, false) {
+      tab.click("Suggest the rest")
+    } else {
+      tab.type("Ending", "Refer to support")
+      tab.click("End here")
+    }
+
+    expect tab.texts(css("#step-yy .ending")) == ["Refer to support"]
+    tab.click("Publish")
+    tab.click("Publish now")
+    expect tab.is_visible("Live: edition 1")
+  })
+}
+
+test "an ending isn't untested if a fault sometimes reaches it, or wrongly does"
+    with scenarios, test_tabs {
+  play(() => {
+    (id, eric) = (load_sample("The temperature looks wrong"), engineer())
+    tab = writer().open_tab("/guides/{id}")
+    expect tab.texts(css(".node.untested .ending")) == ["Reconnect to Wi-Fi"]
+    (fault_id, lost) = fault_named(eric, "Lost Wi-Fi")
+    vaguer = lost.with_frequency("reading", :sometimes)
+    _ = eric.send(Server.faults.update(fault_id, Edit.of(lost, vaguer)))
+    expect becomes_true(2s, () => tab.count(css(".node.untested")) == 0)
+
+    tab.click(css("#step-ny"))
+    tab.type("Ending", "Reseat the thermostat")
+    tab.click("End here")
+    expect tab.is_visible("“Forgotten hold” ends here, but needs “Cancel the hold”.")
+    expect tab.texts(css("#step-ny .badge")) == ["1 wrong"]
+    expect tab.count(css(".node.untested")) == 0
   })
 }

@@ -22,7 +22,16 @@ data Plan { first: Sign, second: Sign, yy: End, yn: End, n: End }
 // Every fault also shows a hum, which no guide asks about, since it needs at least one symptom.
 data Trouble { needs_batteries: Bool, blank: Frequency, cold: Frequency }
 
-type Action = write(Plan) | record(Trouble) | revise(Trouble) | forget | go_live | withdraw | crash
+type Action =
+  | write(Plan)
+  | mend  // Refers each bad ending to support and publishes, since few random drafts pass.
+  | record(Trouble)
+  | revise(Trouble)
+  | forget
+  | go_live
+  | withdraw
+  | crash
+
 type Actions = List<Action> where it.size <= 12
 
 data Model {
@@ -38,17 +47,33 @@ fn Trouble.shows(self, sign: Sign) -> Frequency {
 
 fn Plan.endings(self) -> List<(Text, End)> { [("yy", @yy), ("yn", @yn), ("n", @n)] }
 
+fn Trouble.gets_to(self, plan: Plan, answers: Str) -> Bool {
+  (first, second) = (@shows(plan.first), @shows(plan.second))
+  match answers {
+    "yy" => first is not :never_shown and second is not :never_shown
+    "yn" => first is not :never_shown and second is not :always
+    else => first is not :always
+  }
+}
+
 fn Model.is_wrong(self, plan: Plan, answers: Str, end: End) -> Bool {
   @troubles.any(((_, trouble)) => {
-    (first, second) = (trouble.shows(plan.first), trouble.shows(plan.second))
-    gets_there = match answers {
-      "yy" => first is not :never_shown and second is not :never_shown
-      "yn" => first is not :never_shown and second is not :always
-      else => first is not :always
-    }
-
-    gets_there and end == if trouble.needs_batteries { :breaker } else { :batteries }
+    trouble.gets_to(plan, answers)
+      and end == if trouble.needs_batteries { :breaker } else { :batteries }
   })
+}
+
+fn Model.is_untested(self, plan: Plan, answers: Str, end: End) -> Bool {
+  end is :batteries | :breaker and not @troubles.any(((_, it)) => it.gets_to(plan, answers))
+}
+
+// Whether this ending stops the draft from being published.
+fn Model.is_bad(self, answers: Str, end: End) -> Bool {
+  end is :missing or @is_wrong(@draft, answers, end) or @is_untested(@draft, answers, end)
+}
+
+fn Model.mended(self, answers: Str, end: End) -> End {
+  if @is_bad(answers, end) { :referral } else { end }
 }
 
 data Team { eric: TestClient, wendy: TestClient, ids: Map<Text, Text> }
@@ -82,6 +107,17 @@ fn Team.act(self, edit model: Model, id: Str, action: Action, turn: Int) {
       @wendy.send(Server.drafts.replace(id, place_in(@wendy, id, []), @root(plan)))
       model.draft = plan
     }
+    :mend => {
+      plan = Plan {
+        ..model.draft,
+        yy: model.mended("yy", model.draft.yy),
+        yn: model.mended("yn", model.draft.yn),
+        n: model.mended("n", model.draft.n),
+      }
+
+      @act(edit model, id, :write(plan), turn)
+      @act(edit model, id, :go_live, turn)
+    }
     :record(trouble) => {
       model.troubles.push((@eric.send(Server.faults.add(@fault("Fault {turn}", trouble))), trouble))
     }
@@ -95,8 +131,7 @@ fn Team.act(self, edit model: Model, id: Str, action: Action, turn: Int) {
     }
     :go_live => {
       draft = model.draft
-      if draft.endings()
-          .any(((answers, end)) => end is :missing or model.is_wrong(draft, answers, end)) {
+      if draft.endings().any(((answers, end)) => model.is_bad(answers, end)) {
         expect publish(@wendy, id) fails e and e.kind is :invalid
         return
       }
@@ -160,7 +195,13 @@ test "the server agrees with a plain model of a guide's life" (actions: Actions)
     }
 
     id = new_guide(team.wendy, team.root(model.draft))
-    for turn, action in [Action.go_live] + actions {
+    opening: List<Action> = [
+      :record(Trouble { needs_batteries: false, blank: :always, cold: :always }),
+      :record(Trouble { needs_batteries: true, blank: :always, cold: :never_shown }),
+      :go_live,
+    ]
+
+    for turn, action in opening + actions {
       team.act(edit model, id, action, turn)
       team.compare(model, id)
     }

@@ -1,6 +1,7 @@
 // Putting a guide in front of customers, and taking it away again.
 import calls { Seen }
 import server/backend { Tx, User }
+import ../share/catalog { Catalog }
 import ../share/tree { Step }
 import ../share/walk
 import ./guides { LiveEdition, ShownDraft }
@@ -21,20 +22,30 @@ export mutation publish(user: User, edit db: State, edit tx: Tx, seen: Seen<Show
   id = seen.value.id
   seen.check_unchanged(guides.shown_draft(user, db, id))
   draft = seen.value.guide
-  if not db.lets_publish(draft.root) { fail calls.invalid(why_not(user, db, draft.root)) }
+  if not db.lets_publish(draft.root) { fail calls.invalid(why_not(db.catalog(user), draft.root)) }
 
   // Publishing what's live already makes no new edition.
   if db.live.get(id)?.guide != draft { db.add_edition(tx, id, draft) }
 }
 
-fn why_not(user: User, db: State, root: Step) -> Text {
-  if not root.is_finished() {
-    return "This can't be published while a branch is unfinished."
+// This names the remedies of any untested endings, whatever else is wrong.
+fn why_not(known: Catalog, root: Step) -> Text {
+  faults = known.faults.values()
+  reason = if not root.is_finished() {
+    "This can't be published while a branch is unfinished."
+  } else if faults.first_where(fault => not walk.passes(root, fault)) is some(first) {
+    "This can't be published, since “{first.name}” would reach the wrong remedy."
+  } else {
+    "This can't be published while an ending is untested."
   }
 
-  failing = db.catalog(user).faults.values().filter(fault => not walk.passes(root, fault))
-  first = failing.first() else panic("a finished guide is only refused for a fault")
-  "This can't be published, since “{first.name}” would reach the wrong remedy."
+  var names = Set<Text>()
+  for path in walk.untested_paths(root, faults) {
+    if root.at(path) is some(:end(:remedy(id))) { names.add("“{known.remedy_name(id)}”") }
+  }
+
+  if names.is_empty() { return reason }
+  "{reason} It offers {names.keys().join(", ")} where no recorded fault leads."
 }
 
 export mutation withdraw(edit db: State, edit tx: Tx, seen: Seen<LiveEdition>) {

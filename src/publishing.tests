@@ -8,8 +8,8 @@ import ./drafts
 import ./main { play }
 import ./remedies
 import ./team {
-  add_fault, add_remedy, draft_of, engineer, good_root, live_guide, new_guide, place_in, publish,
-  stock, writer,
+  add_fault, add_remedy, add_symptom, delete_fault, draft_of, engineer, good_root, live_guide,
+  new_guide, place_in, publish, stock, writer,
 }
 
 fn live_of(colleague: TestClient, id: Str) -> LiveEdition? {
@@ -53,6 +53,52 @@ test "neither the page nor the server publishes a draft that fails" with scenari
     id = new_guide(wendy, root)
     expect wendy.open_tab("/guides/{id}").is_disabled("Publish")
     expect publish(wendy, id) fails e and e.message.contains(reason)
+    expect live_of(wendy, id) is none
+  })
+}
+
+test "a refusal names each untested remedy once, whatever else is wrong" with scenarios {
+  play(() => {
+    (ids, wendy) = (stock(engineer()), writer())
+
+    // No fault shows a battery icon unless its screen is blank.
+    batteries = cure(ids.batteries)
+    unreached = ask(ids.cold, batteries, ask(ids.blank, cure(ids.breaker), batteries))
+    (other, reason) = each(
+      (support, "This can't be published while an ending is untested."),
+      (unfinished, "This can't be published while a branch is unfinished."),
+      (batteries, "This can't be published, since “Wrong mode” would reach the wrong remedy."),
+    )
+    id = new_guide(wendy, ask(ids.blank, support, ask(ids.icon, unreached, other)))
+    expect publish(wendy, id) fails e
+      and e.message
+        == "{reason} It offers “New batteries”, “Reset the breaker” where no recorded fault leads."
+  })
+}
+
+test "with no faults, a guide is published only if it offers no remedy" with scenarios {
+  play(() => {
+    (eric, wendy) = (engineer(), writer())
+    (hum, tap_it) = (add_symptom(eric, "Hum", "Hum?"), add_remedy(eric, "Tap it"))
+    expect live_guide(wendy, cure(tap_it)) fails e and e.message.contains("“Tap it”")
+    expect live_of(wendy, live_guide(wendy, ask(hum, support, support)))?.number == 1
+  })
+}
+
+test "a fault that's deleted while the writer is confirming stops a guide that it tested"
+    with scenarios, test_tabs {
+  play(() => {
+    (eric, wendy) = (engineer(), writer())
+    ids = stock(eric)
+    id = new_guide(wendy, good_root(ids))
+    tab = wendy.open_tab("/guides/{id}")
+    tab.click("Publish")
+    tab.set_network(:late_request(5s))
+    tab.click("Publish now")
+    delete_fault(eric, ids.flat)
+    tab.set_network(:ok)
+    wait(10s)
+    expect tab.has_text(css("body"), "It offers “New batteries” where no recorded fault leads.")
     expect live_of(wendy, id) is none
   })
 }
@@ -182,10 +228,19 @@ test "an engineer can't publish or withdraw, and a live guide can't be deleted"
   })
 }
 
+// Publishes a guide whose only step is a new remedy, and then deletes the fault that tested it.
+fn sole_user_of_a_remedy(eric: TestClient, wendy: TestClient) -> Text {
+  (hum, tap_it) = (add_symptom(eric, "Hum", "Hum?"), add_remedy(eric, "Tap it"))
+  fault_id = add_fault(eric, Fault { name: "Loose case", remedy_id: tap_it, always: [hum] })
+  id = live_guide(wendy, cure(tap_it))
+  delete_fault(eric, fault_id)
+  id
+}
+
 test "a remedy that only a live guide still uses can't be deleted" with scenarios {
   play(() => {
     (eric, wendy) = (engineer(), writer())
-    id = live_guide(wendy, cure(add_remedy(eric, "Tap it")))
+    id = sole_user_of_a_remedy(eric, wendy)
     wendy.send(Server.drafts.replace(id, place_in(wendy, id, []), support))
     remedy = Seen.of(eric.send(Server.remedies.list())[0])
     expect eric.send(Server.remedies.delete(remedy)) fails e and e.message.contains("“No heat”")
@@ -216,7 +271,7 @@ test "a writer compares the draft with an earlier edition, and goes back to it"
 test "an old edition isn't restored over unseen work, or with a deleted remedy" with scenarios {
   play(() => {
     (eric, wendy) = (engineer(), writer())
-    id = live_guide(wendy, cure(add_remedy(eric, "Tap it")))
+    id = sole_user_of_a_remedy(eric, wendy)
     stale = Seen.of(draft_of(wendy, id))
     wendy.send(Server.drafts.replace(id, place_in(wendy, id, []), support))
     publish(wendy, id)

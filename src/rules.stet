@@ -41,14 +41,15 @@ pub State is saved_state.Stored {
     )
     proved require kept_guides
 
-    // This only tests a guide as it goes live. A later fault brings a caution, and isn't refused.
+    // This only tests a guide as it goes live. A later change to the faults may bring a caution or
+    // leave an ending untested, and isn't refused.
     only_passing_go_live = live.all_changes(before.live, (_, _, new_edition) => {
       edition = new_edition else return true
       walk.can_publish(edition.guide.root, recorded(faults))
     })
 
     kept_passing = tx.keeps_rule(
-      "a guide is published only if every fault reaches its own remedy or a referral",
+      "a guide goes live only if every fault ends well, and some fault reaches each remedy",
       only_passing_go_live,
     )
     proved require kept_passing

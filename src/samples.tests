@@ -14,6 +14,7 @@ test "an admin loads the sample, whose last guide has each kind of finding"
     expect tab.texts(css(".score dd")) == ["2 faults", "0 faults", "8 faults", "1 fault"]
     expect tab.texts(css(".finding strong")) == [
       "Wrong ending: Calibrate the sensor",
+      "Untested ending: Reconnect to Wi-Fi",
       "Unfinished branch",
       "Pointless question: Is the Wi-Fi icon crossed out?",
       "Can't tell apart: Boiler lockout and Failed relay",

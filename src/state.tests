@@ -100,6 +100,18 @@ test "a guide is published only if every fault reaches its own remedy or a refer
   expect not can(:admin, db => db.go_live("help", ask("blank", support, unfinished)))
 }
 
+test "a guide is published only if a fault reaches each of its remedies" {
+  expect can(:writer, db => db.go_live("help", ask("blank", cure("batteries"), support)))
+  expect breaks(
+    "some fault reaches each remedy",
+    db => db.go_live(each("help", "old"), ask("blank", cure("batteries"), cure("batteries"))),
+  )
+}
+
+test "a live guide doesn't stop the last fault that tests it from being deleted" {
+  expect can(:engineer, db => db.faults.remove("flat"))
+}
+
 test "a live guide doesn't stop a fault that it gets wrong" {
   expect can(
     :engineer,

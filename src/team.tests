@@ -6,12 +6,14 @@ import ../share/examples { ask, cure }
 import ../share/fault { Fault }
 import ../share/guide { About }
 import ../share/tree { Answer, Place, Step }
+import ./account { signed_in }
 import ./drafts
 import ./faults
 import ./guides { ShownDraft }
 import ./people { invited }
 import ./publishing
 import ./remedies
+import ./samples
 import ./symptoms
 
 pub fn writer(name: Str = "wendy") -> TestClient { invited(name, :writer).0 }
@@ -63,6 +65,10 @@ pub fn add_remedy(eric: TestClient, name: Str) -> Text {
 
 pub fn add_fault(eric: TestClient, fault: Fault) -> Text { eric.send(Server.faults.add(fault)) }
 
+pub fn delete_fault(eric: TestClient, id: Str) {
+  eric.send(Server.faults.delete(Seen.of(eric.send(Server.faults.one(id)).shown)))
+}
+
 // This takes each of those faults to its remedy.
 pub fn good_root(ids: Stock) -> Step {
   ask(ids.blank, ask(ids.icon, cure(ids.batteries), cure(ids.breaker)), cure(ids.heat_mode))
@@ -91,4 +97,18 @@ pub fn draft_of(colleague: TestClient, id: Str) -> ShownDraft {
 
 pub fn place_in(colleague: TestClient, id: Str, path: [Answer]) -> Seen<Place> {
   Seen.of(draft_of(colleague, id).guide.root.place(path) else panic("there's no such step"))
+}
+
+// Returns the id of the sample's guide that has this title.
+pub fn load_sample(title: Str = "My heating won't come on") -> Text {
+  admin = signed_in("admin")
+  admin.send(Server.samples.load())
+  admin.send(Server.guides.list()).first_where(it => it.about.title == title)?.id
+    else panic("the sample has no such guide")
+}
+
+pub fn fault_named(colleague: TestClient, name: Str) -> (Text, Fault) {
+  known = colleague.send(Server.faults.whole_catalog())
+  known.faults.map((id, fault) => (copy id, copy fault)).first_where(it => it.1.name == name)
+    else panic("there's no such fault")
 }

@@ -105,6 +105,12 @@ def main():
     id = write_guide(admin, symptoms, remedy)
     draft = send("guides/one", admin, id=id)["draft"]
     assert json.dumps(draft).count(remedy) == 10
+
+    # The ten remedies are untested until a fault has been recorded for each.
+    for n in range(10):
+        status, refusal, _ = call("publishing/publish", admin, seen=draft)
+        assert status == 400 and "Tap it" in json.dumps(refusal), (status, refusal)
+        send("faults/add", admin, fault={"name": f"T{n}", "remedy_id": remedy, "always": [symptoms[n]]})
     send("publishing/publish", admin, seen=draft)
 
     send("faults/add", admin, fault={"name": "New", "always": [symptoms[3]]})

@@ -43,6 +43,7 @@
 .node:has(.ending) { border-color: var(--success-mark); background: var(--success-soft) }
 .node:has(.referral) { border-color: var(--ring); background: var(--selected) }
 .node.wrong { border-color: var(--destructive); background: var(--destructive-soft) }
+.node.untested { border-color: var(--warning-mark); background: var(--warning-soft) }
 .node.unfinished { border: 1px dashed var(--warning-mark); background: var(--warning-soft) }
 
 .words { font-weight: 550 }

@@ -33,8 +33,9 @@ pub view Findings(known: Catalog, stops: [Stop], on.select: Text) {
 
 table urgency(finding: Finding) -> Int {
   :wrong_ending(_) => 0
-  :unfinished      => 1
-  :pointless(_)    => 2
+  :untested        => 1
+  :unfinished      => 2
+  :pointless(_)    => 3
 }
 
 view FindingText(known: Catalog, stop: Stop, finding: Finding) {
@@ -48,6 +49,11 @@ view FindingText(known: Catalog, stop: Stop, finding: Finding) {
         fault = known.faults.get(id) else continue
         <small>"“{fault.name}” ends here, but needs “{known.cure_for(fault)}”."</small>
       }
+    }
+    :untested => {
+      <Icon name={icons.flask_conical_off} class="warning"/>
+      <strong>"Untested ending: {@words}"</strong>
+      <small>"No fault ends here, so it needs a referral or a recorded fault."</small>
     }
     :unfinished => {
       <Icon name={icons.circle_dashed} class="warning"/>
