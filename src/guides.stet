@@ -32,9 +32,11 @@ pub data Summary {
   about: About,
   question_count: Int,
   misled_count: Int,
+  untested_count: Int,
   can_publish: Bool,
   live_number: Int?,
   caution_count: Int,
+  live_untested_count: Int,
   has_unpublished_changes: Bool,
   changed_by: Text,
   changed_at: Moment,
@@ -53,9 +55,11 @@ fn summarize(db: State, id: Str, saved: Stamped<Guide>, faults: [Fault]) -> Summ
     about: draft.about,
     question_count: draft.root.questions().size,
     misled_count: faults.count(fault => review.verdict(draft.root, fault) is :misled),
+    untested_count: walk.untested_paths(draft.root, faults).size,
     can_publish: walk.can_publish(draft.root, faults),
     live_number: edition?.number,
     caution_count: edition.map(it => review.cautioned_paths(it.guide.root, faults).size) else 0,
+    live_untested_count: edition.map(it => walk.untested_paths(it.guide.root, faults).size) else 0,
     has_unpublished_changes: edition is some(it) and it.guide != draft,
     changed_by: account.name_of(db, saved.by_id),
     changed_at: saved.at,

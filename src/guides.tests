@@ -1,16 +1,17 @@
 // What the workshop shows of a guide. The faults are those of `stock`, in team.tests.
 import calls { Edit }
-import test_tabs { becomes_true, css }
+import test_tabs { becomes_true, css, open_tab }
 import server/scenarios
 import ../share/examples { ask, cure, support, unfinished }
 import ../share/fault { Fault }
+import ../share/guide { About }
 import ../share/tree { Step }
 import ./drafts
 import ./faults
 import ./main { play }
 import ./team {
-  add_fault, engineer, fault_named, good_root, live_guide, load_sample, new_guide, place_in,
-  publish, Stock, stock, writer,
+  add_fault, delete_fault, draft_of, engineer, fault_named, good_root, live_guide, load_sample,
+  new_guide, place_in, publish, Stock, stock, writer,
 }
 
 // Flat batteries can go either way at the second question, and Wrong mode is left unfinished.
@@ -89,6 +90,21 @@ test "the list says how each draft does, in the order of their titles" with scen
     expect tab.texts(css(".tile .badge"))
       == ["Live: edition 1", "Not live", "Live: edition 1", "Unpublished changes"]
     expect tab.has_text(css(".tile:first-child small"), "2 questions · wendy")
+  })
+}
+
+test "the list tells of a draft's untested endings before its unfinished branches"
+    with scenarios, test_tabs {
+  play(() => {
+    (ids, wendy) = (stock(engineer()), writer())
+    unreached = ask(ids.cold, cure(ids.breaker), cure(ids.breaker))
+    _ = new_guide(
+      wendy,
+      ask(ids.blank, each(support, unfinished), ask(ids.icon, unreached, support)),
+    )
+    tab = wendy.open_tab("/guides")
+    expect tab.texts(css(".tile .status")) == ["Draft has 2 untested endings"]
+    expect tab.texts(css(".tile .badge")) == ["Not live"]
   })
 }
 
@@ -171,5 +187,35 @@ test "an ending isn't untested if a fault sometimes reaches it, or wrongly does"
     expect tab.is_visible("“Forgotten hold” ends here, but needs “Cancel the hold”.")
     expect tab.texts(css("#step-ny .badge")) == ["1 wrong"]
     expect tab.count(css(".node.untested")) == 0
+  })
+}
+
+test "a live ending that loses its fault stays live, and only staff are told"
+    with scenarios, test_tabs {
+  play(() => {
+    (id, eric, wendy) = (load_sample(), engineer(), writer())
+    (fault_id, wrong_mode) = fault_named(eric, "Wrong mode")
+    delete_fault(eric, fault_id)
+    customer = open_tab("/help/{id}")
+    for answer in ["No", "No", "Yes"] { customer.click(answer) }
+    expect customer.texts(css("h2")) == ["Switch to Heat mode"]
+    expect customer.count(css("main .alert")) == 0
+    expect not customer.received_text().contains("untested_count")
+
+    list = eric.open_tab("/guides")
+    expect list.texts(css(".tile .badge"))
+      == ["Live: edition 1", "1 untested ending live", "Live: edition 1", "Not live"]
+    about = draft_of(wendy, id).guide.about
+    _ = wendy.send(Server.drafts.describe(id, Edit.of(about, About { ..about, summary: "Brr." })))
+    expect wendy.open_tab("/guides/{id}").is_disabled("Publish")
+    expect publish(wendy, id) fails e and e.message.contains("“Switch to Heat mode”")
+
+    _ = add_fault(eric, wrong_mode)
+    expect becomes_true(2s, () => not list.has_text(css(".tiles"), "untested"))
+    publish(wendy, id)
+    expect becomes_true(
+      2s,
+      () => list.texts(css(".tile .badge")) == ["Live: edition 2", "Live: edition 1", "Not live"],
+    )
   })
 }

@@ -10,6 +10,8 @@ test "an admin loads the sample, whose last guide has each kind of finding"
     tab = signed_in("admin").open_tab("/guides")
     tab.click("Load a sample thermostat")
     expect tab.texts(css(".tile .badge")) == ["Live: edition 1", "Live: edition 1", "Not live"]
+    expect tab.texts(css(".tile .status"))
+      == ["Draft passes", "Draft passes", "Draft ends wrongly for 1 fault"]
     tab.click("The temperature looks wrong")
     expect tab.texts(css(".score dd")) == ["2 faults", "0 faults", "8 faults", "1 fault"]
     expect tab.texts(css(".finding strong")) == [

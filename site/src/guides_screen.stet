@@ -21,7 +21,7 @@ view GuidesScreen() at "/guides" in Shell {
     <header>
       <hgroup>
         <h1>"Guides"</h1>
-        <p>"A guide can go live once every fault reaches its own remedy, or support."</p>
+        <p>"A guide can go live once every fault reaches its own remedy or support, and no remedy is untested."</p>
       </hgroup>
       if @permissions.has(:write_guides) {
         <button class="primary" on.click={@is_adding = true}>
@@ -53,6 +53,9 @@ view GuideTile(summary: Summary) {
       if summary.caution_count > 0 {
         <span class="badge warning">{summary.caution_count.with_noun("caution", "cautions")}</span>
       }
+      if summary.live_untested_count > 0 {
+        <span class="badge warning">"{untested_endings(summary.live_untested_count)} live"</span>
+      }
       if summary.has_unpublished_changes {
         <span class="badge primary">"Unpublished changes"</span>
       }
@@ -70,12 +73,16 @@ view DraftStatus(summary: Summary) {
     <p class="status danger">
       "Draft ends wrongly for {summary.misled_count.with_noun("fault", "faults")}"
     </p>
+  } else if summary.untested_count > 0 {
+    <p class="status warning">"Draft has {untested_endings(summary.untested_count)}"</p>
   } else if not summary.can_publish {
     <p class="status warning">"Draft is unfinished"</p>
   } else {
     <p class="status success">"Draft passes"</p>
   }
 }
+
+fn untested_endings(count: Int) -> Text { count.with_noun("untested ending", "untested endings") }
 
 view NewGuideForm(on.close) {
   <dialog.Dialog aria-label="New guide" on.close={on.close()}>
