@@ -1,6 +1,7 @@
 // The step that's selected in the chart: which faults reach it, and what a writer can do to it.
 import calls
 import icons { Icon }
+import widgets/dialog
 import widgets/menus
 import widgets/toasts
 import ../../share/catalog { Catalog }
@@ -75,6 +76,17 @@ view Changes(guide_id: Text, known: Catalog, stop: Stop, room: Int) {
 
   fn change_to(step: Step, done: Text) { await replace_step(guide_id, @decision.seen, step, done) }
 
+  // `kept` takes the question's place.
+  fn remove(kept: Step) {
+    // The count and `kept` are of the step as it is now, so it mustn't change while they answer.
+    seen = @decision.seen
+    count = seen.value.step.questions().size - kept.questions().size
+    if count == 1 or await confirm_removal(count) {
+      done = if count == 1 { "The question has" } else { "{count} questions have" }
+      await replace_step(guide_id, seen, kept, "{done} been removed.")
+    }
+  }
+
   fn fill_in() {
     suggested = suggestion(known, stop, room)
     if suggested == stop.place.step {
@@ -109,11 +121,7 @@ view Changes(guide_id: Text, known: Catalog, stop: Stop, room: Int) {
           stop={stop}
           question={question}
         />
-        <RemoveMenu
-          yes={yes}
-          no={no}
-          on.keep={await change_to(value, "The question has been removed.")}
-        />
+        <RemoveMenu yes={yes} no={no} on.keep={await remove(value)}/>
       </div>
       <button on.click={@is_asking = true}>
         <Icon name={icons.git_fork}/>"Ask another question first"
@@ -140,6 +148,15 @@ fn suggestion(known: Catalog, stop: Stop, room: Int) -> Step {
   faults = stop.fault_ids.filter_map(id => copy known.faults.get(id))
   budget = min(most_suggested, room)
   suggest.branch(faults, known.symptoms, budget, max_in_a_row - stop.place.trail.size)
+}
+
+fn confirm_removal(count: Int) -> Bool {
+  await dialog.confirm(
+    "Remove {count} questions?",
+    detail: "This question would go, along with {count - 1} more under it.",
+    accept: "Remove {count} questions",
+    is_destructive: true,
+  )
 }
 
 // `on.keep` is given what takes the question's place.
