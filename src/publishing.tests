@@ -132,6 +132,37 @@ test "a writer doesn't publish another's change unseen" with scenarios {
   })
 }
 
+test "a writer is stopped once if the draft changes before or while they confirm"
+    with scenarios, test_tabs {
+  is_confirming = each(true, false)
+  play(() => {
+    (ids, wendy, will) = (stock(engineer()), writer(), writer("will"))
+    id = new_guide(wendy, good_root(ids))
+    tab = wendy.open_tab("/guides/{id}")
+    if is_confirming { tab.click("Publish") }
+    will.send(Server.drafts.replace(id, place_in(will, id, [:no]), support))
+    wait(2s)
+    if not is_confirming { tab.click("Publish") }
+    tab.click("Publish now")
+    expect live_of(wendy, id) is none and tab.has_text(css("body"), "has changed since")
+    tab.click("Publish")
+    tab.click("Publish now")
+    expect live_of(wendy, id)?.number == 1
+  })
+}
+
+test "nothing is published if the writer backs out of the confirmation" with scenarios, test_tabs {
+  play(() => {
+    wendy = writer()
+    id = new_guide(wendy, support)
+    tab = wendy.open_tab("/guides/{id}")
+    tab.click("Publish")
+    expect tab.is_focused("Cancel")
+    if each(true, false) { tab.click("Cancel") } else { tab.press("escape") }
+    expect live_of(wendy, id) is none and tab.is_focused("Publish")
+  })
+}
+
 test "a writer doesn't undo another's withdrawal unseen" with scenarios, test_tabs {
   play(() => {
     (ids, wendy, will) = (stock(engineer()), writer(), writer("will"))
