@@ -5,8 +5,6 @@ import ../share/fault { Fault }
 import ../share/guide { About, Guide }
 import ../share/tree { Question, Step }
 
-pub const support_contact = "Call 555 0100, from 8:00 to 20:00, or write to help@example.com."
-
 pub fn symptoms() -> List<(Text, Symptom)> {
   [
     symptom(

@@ -1,6 +1,7 @@
 // Lets an admin fill an empty workshop with a sample.
 import calls
 import server/backend { Tx, User }
+import ../share/support_contact
 import ./sample_data
 import ./state { permit, stamp, State }
 
@@ -18,7 +19,7 @@ export mutation load(user: User, edit db: State, edit tx: Tx) {
   for (id, symptom) in sample_data.symptoms() { db.symptoms.put(id, stamp(tx, symptom)) }
   for (id, remedy) in sample_data.remedies() { db.remedies.put(id, stamp(tx, remedy)) }
   for fault in sample_data.faults() { db.put_fault(tx.new_id(), stamp(tx, fault)) }
-  if db.support_contact.is_empty() { db.support_contact = sample_data.support_contact }
+  if db.support_contact.is_empty() { db.support_contact = support_contact.sample }
   db.add_guides(edit tx, sample_data.guides())
 }
 

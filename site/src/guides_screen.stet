@@ -4,9 +4,11 @@ import router
 import widgets/dialog
 import widgets/relative_time { RelativeTime }
 import ../../src/account
+import ../../src/contact
 import ../../src/drafts
 import ../../src/guides { Summary }
 import ../../src/samples
+import ./contact_notice { ContactNotice }
 import ./layout { Field, LongField, SaveOrCancel, Shell }
 import ./publish_button { LiveBadge }
 
@@ -14,6 +16,7 @@ view GuidesScreen() at "/guides" in Shell {
   live summaries = await Server.guides.list()
   live permissions = await Server.account.my_permissions()
   live can_load_sample = await Server.samples.can_load()
+  live support_contact = await Server.contact.get()
   var is_adding = false
 
   <title>"Guides"</title>
@@ -21,7 +24,9 @@ view GuidesScreen() at "/guides" in Shell {
     <header>
       <hgroup>
         <h1>"Guides"</h1>
-        <p>"A guide can go live once every fault reaches its own remedy or support, and no remedy is untested."</p>
+        <p>
+          "A guide can go live once every fault reaches its own remedy or support, and no remedy is untested."
+        </p>
       </hgroup>
       if @permissions.has(:write_guides) {
         <button class="primary" on.click={@is_adding = true}>
@@ -29,6 +34,7 @@ view GuidesScreen() at "/guides" in Shell {
         </button>
       }
     </header>
+    <ContactNotice contact={@support_contact} may_set={@permissions.has(:administer)}/>
     if @summaries.is_empty() {
       <div class="empty">
         <p>"Nobody has written a guide yet."</p>

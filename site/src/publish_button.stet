@@ -15,18 +15,17 @@ pub view LiveBadge(number: Int?) {
   }
 }
 
-pub view PublishButton(bench: Workbench, can_publish: Bool) {
+// `children` are shown in the confirmation.
+pub view PublishButton(bench: Workbench, can_publish: Bool, children: view()) {
   live decision = calls.deciding_on(bench.draft)
   live is_published = bench.live?.guide == bench.draft.guide
+  var is_asking = false
+  var is_confirmed = false
 
   fn publish() {
-    detail = if bench.live is none {
-      "Anyone will be able to follow it on the help site."
-    } else {
-      "It replaces the live edition. Customers who are partway through keep the answers that still apply."
-    }
-
-    if await dialog.confirm("Publish this guide?", detail: detail, accept: "Publish now") {
+    @is_asking = true
+    await until not @is_asking
+    if @is_confirmed {
       await Server.publishing.publish(@decision.seen)
       toasts.show("The guide is live.", kind: :success)
     }
@@ -42,4 +41,38 @@ pub view PublishButton(bench: Workbench, can_publish: Bool) {
       <Icon name={icons.send}/>"Publish"
     }
   </button>
+  if @is_asking {
+    <Confirmation
+      is_live={bench.live is not none}
+      on.answer={(@is_asking, @is_confirmed) = (false, value)}
+    >
+      children()
+    </Confirmation>
+  }
+}
+
+// `dialog.confirm` only shows text, and this may have a link.
+view Confirmation(is_live: Bool, children: view(), on.answer: Bool) {
+  <dialog.AlertDialog
+    class="confirm"
+    aria-label="Publish this guide?"
+    aria-describedby="publishing-detail"
+    on.close={on.answer(false)}
+  >
+    <h2>"Publish this guide?"</h2>
+    <div id="publishing-detail" class="stack">
+      <p class="muted">
+        if is_live {
+          "It replaces the live edition. Customers who are partway through keep the answers that still apply."
+        } else {
+          "Anyone will be able to follow it on the help site."
+        }
+      </p>
+      children()
+    </div>
+    <div class="confirm-buttons">
+      <button type="button" autofocus on.click={on.answer(false)}>"Cancel"</button>
+      <button type="button" class="primary" on.click={on.answer(true)}>"Publish now"</button>
+    </div>
+  </dialog.AlertDialog>
 }

@@ -7,9 +7,11 @@ import ../../share/review { Verdict }
 import ../../share/tree { Step }
 import ../../share/walk
 import ../../src/account
+import ../../src/contact
 import ../../src/faults
 import ../../src/guides
 import ./bench { Bench }
+import ./contact_notice { ContactNotice }
 import ./editions { Editions }
 import ./fault_results { FaultResults }
 import ./guide_menu { GuideMenu }
@@ -29,6 +31,7 @@ view WorkbenchScreen(id: Text, edit show: Tab = :chart) at "/guides/{id}" in She
   live known = await Server.faults.whole_catalog()
   live draft = @bench.draft.guide
   live permissions = await Server.account.my_permissions()
+  live support_contact = await Server.contact.get()
   live may_edit = @permissions.has(:write_guides)
   live stops = review.stops(@draft.root, @known.faults)
   var traced_id = ""
@@ -53,7 +56,9 @@ view WorkbenchScreen(id: Text, edit show: Tab = :chart) at "/guides/{id}" in She
           <PublishButton
             bench={@bench}
             can_publish={walk.can_publish(@draft.root, @known.faults.values())}
-          />
+          >
+            <ContactNotice contact={@support_contact} may_set={@permissions.has(:administer)}/>
+          </PublishButton>
           <GuideMenu bench={@bench}/>
         }
       </div>
