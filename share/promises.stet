@@ -7,7 +7,7 @@
 import ./fault { Fault }
 import ./look_alikes { can_tell_apart }
 import ./tree { Answer, Step }
-import ./walk { can_publish, misleads, needs_caution, passes, reaches }
+import ./walk { can_publish, is_untested, misleads, needs_caution, passes, reaches }
 
 // They see all that the fault always shows, and nothing that it never does.
 spec fn could_have(seen: [Text], fault: Fault) -> Bool {
@@ -64,6 +64,17 @@ spec fn harms_steady(root: Step, answers: [Answer], fault: Fault) -> Bool {
   }
 }
 
+// Some truthful customer who has the fault gives these answers.
+spec fn could_give(root: Step, answers: [Answer], fault: Fault) -> Bool {
+  any customer: Customer { are_truthful(root, answers, fault, customer.looks) }
+}
+
+// These answers end at a remedy, and nobody who has a recorded fault would give them.
+spec fn end_at_a_guess(root: Step, answers: [Answer], faults: [Fault]) -> Bool {
+  root.at(answers) is some(:end(:remedy(_)))
+    and every fault in faults { not could_give(root, answers, fault) }
+}
+
 // Some path asks about one symptom twice.
 spec fn asks_twice(step: Step) -> Bool {
   :ask(question, yes, no) = step else return false
@@ -81,6 +92,40 @@ pub proof fn published_guides_help(root: Step, faults: [Fault], fault: Fault, an
 
   misleading_is_harm(root, answers, fault)
   passing_never_misleads(root, answers, fault)
+}
+
+// Whoever is given a remedy by a guide that can be published has answered as someone with a
+// recorded fault could, and it's the remedy of every recorded fault that fits those answers.
+pub proof fn published_remedies_are_tested(
+  root: Step,
+  faults: [Fault],
+  answers: List<Answer>,
+  remedy_id: Text,
+) {
+  require can_publish(root, faults) and root.at(answers) == some(:end(:remedy(remedy_id)))
+
+  claim any fault in faults { could_give(root, answers, fault) }
+  claim every fault in faults {
+    if could_give(root, answers, fault) { fault.remedy_id == remedy_id }
+  }
+
+  untested_endings_are_guesses(root, faults, answers)
+  prove every fault in faults { not harms(root, answers, fault) } by {
+    published_guides_help(root, faults, fault, answers)
+  }
+}
+
+// An ending is untested exactly when it offers a remedy for answers that fit no recorded fault. So
+// it's never a wrong ending too, and has no caution.
+pub proof fn untested_endings_are_guesses(root: Step, faults: [Fault], answers: [Answer]) {
+  claim is_untested(root, answers, faults) == end_at_a_guess(root, answers, faults)
+  claim not (is_untested(root, answers, faults) and needs_caution(root, answers, faults))
+
+  prove every fault in faults {
+    reaches(root, answers, fault) == could_give(root, answers, fault)
+  } by {
+    reaching_is_answering(root, answers, fault)
+  }
 }
 
 // Whatever the guide and the faults have become, an ending has a caution exactly when somebody who
@@ -114,8 +159,9 @@ pub proof fn cautions_are_exact_for_the_steady(
   }
 }
 
-// A guide is only refused for a branch that's unfinished, or because somebody who has a recorded
-// fault would end badly. Unless it asks about a symptom twice, that's so even for steady customers.
+// A guide is only refused for a branch that's unfinished, for a remedy that nobody who has a
+// recorded fault would get to, or because such a person would end badly. Unless it asks about a
+// symptom twice, that's so even for steady customers.
 pub proof fn refusals_are_deserved(root: Step, faults: [Fault]) {
   require not can_publish(root, faults)
 
@@ -124,12 +170,20 @@ pub proof fn refusals_are_deserved(root: Step, faults: [Fault]) {
   require unfinished_path(root).size <= Size.max_items()
 
   spec has_dead_end = root.at(unfinished_path(root)) is some(:end(:unfinished))
-  claim has_dead_end or any fault in faults { harms(root, wrong_path(root, fault), fault) }
+  spec has_guess = any answers: List<Answer> { end_at_a_guess(root, answers, faults) }
   claim has_dead_end
+    or has_guess
+    or any fault in faults { harms(root, wrong_path(root, fault), fault) }
+  claim has_dead_end
+    or has_guess
     or asks_twice(root)
     or any fault in faults { harms_steady(root, wrong_path(root, fault), fault) }
 
   unfinished_guides_have_a_dead_end(root)
+  if walk.untested_paths(root, faults).first() is some(path) {
+    untested_endings_are_guesses(root, faults, path)
+  }
+
   prove every fault in faults {
     if not passes(root, fault) {
       harms(root, wrong_path(root, fault), fault)
@@ -140,9 +194,10 @@ pub proof fn refusals_are_deserved(root: Step, faults: [Fault]) {
   }
 }
 
-// There are no false alarms: a guide has no caution anywhere while it could still be published.
+// There are no false alarms: a guide has no caution anywhere while every fault still passes, even
+// if it has untested endings.
 pub proof fn passing_guides_have_no_caution(root: Step, faults: [Fault], path: [Answer]) {
-  require can_publish(root, faults)
+  require can_publish(root, faults) or every fault in faults { passes(root, fault) }
   claim not needs_caution(root, path, faults)
 
   prove every fault in faults { not misleads(root, path, fault) } by {
@@ -243,18 +298,23 @@ proof fn misleading_is_harm(root: Step, answers: [Answer], fault: Fault) {
   claim misleads(root, answers, fault) == harms(root, answers, fault)
   claim if harms_steady(root, answers, fault) { misleads(root, answers, fault) }
 
-  prove every customer: Customer {
-    if are_truthful(root, answers, fault, customer.looks) { reaches(root, answers, fault) }
-  } by {
-    walk_follows_customer(root, answers, fault, customer.looks)
-  }
-
+  reaching_is_answering(root, answers, fault)
   prove every look: Look {
     if could_have(look.seen, fault) and are_steady(root, answers, look.seen) {
       reaches(root, answers, fault)
     }
   } by {
     walk_follows_steady_customer(root, answers, fault, look.seen)
+  }
+}
+
+proof fn reaching_is_answering(root: Step, answers: [Answer], fault: Fault) {
+  claim reaches(root, answers, fault) == could_give(root, answers, fault)
+
+  prove every customer: Customer {
+    if are_truthful(root, answers, fault, customer.looks) { reaches(root, answers, fault) }
+  } by {
+    walk_follows_customer(root, answers, fault, customer.looks)
   }
 
   customer_follows_walk(root, answers, fault)

@@ -1,14 +1,15 @@
 // Proposes the questions that would take some faults to their remedies, for a writer to start from.
 import ./catalog { Symptom }
 import ./fault { Fault }
-import ./tree { Question, Step }
-import ./walk { may_answer, passes }
+import ./tree { Answer, Question, Step }
+import ./walk { is_untested, may_answer, passes }
 
 // Uses at most `budget` questions, and `depth` in a row. Faults that it can't separate within those
 // limits are referred to support.
 pub fn branch(faults: [Fault], symptoms: Map<Text, Symptom>, budget: Int, depth: Int) -> Step {
   claim every fault in faults { passes(result, fault) }
   claim result.is_finished()
+  claim every path: List<Answer> { not is_untested(result, path, faults) }
 
   first = faults.first() else return :end(:referral)
   if first.remedy_id is some(id) and faults.all(fault => fault.remedy_id == id) {

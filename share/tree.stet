@@ -122,6 +122,10 @@ pub fn Step.replaced(self, path: [Answer], new_step: Step) -> Step {
 
 // The path to every step, with each before those that follow it, and "yes" before "no".
 pub fn Step.paths(self) -> List<List<Answer>> {
+  claim every path: List<Answer> {
+    if @at(path) is not none { result.has(path) }
+  }
+
   var all: List<List<Answer>> = [[]]
   :ask(_, yes, no) = self else return all
   for path in yes.paths() { all.push([Answer.yes] + path) }

@@ -60,5 +60,7 @@ pub fn is_untested(root: Step, path: [Answer], faults: [Fault]) -> Bool {
 }
 
 pub fn untested_paths(root: Step, faults: [Fault]) -> List<List<Answer>> {
+  claim every path: List<Answer> { result.has(path) == is_untested(root, path, faults) }
+
   root.paths().filter(path => is_untested(root, path, faults))
 }
