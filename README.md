@@ -1,6 +1,6 @@
 # Troubleshooting Guides Put to Test
 
-A help guide builder for thermostats. Engineers keep a table of faults, each with its symptoms and its remedy. Writers build guides of yes-or-no questions on a chart, which walks every fault through the draft and marks wrong endings, pointless questions and faults that can't be told apart. A guide goes live only once every fault reaches its own remedy or support. Customers follow it one question at a time, with no account, and see a caution on any ending that a later fault would wrongly reach.
+A help guide builder for thermostats. Engineers keep a table of faults, each with its symptoms and its remedy. Writers build guides of yes-or-no questions on a chart, which walks every fault through the draft and marks wrong endings, untested remedies, pointless questions and faults that can't be told apart. A guide goes live only once every fault reaches its own remedy or support, and some fault reaches each remedy that it offers. Customers follow it one question at a time, with no account, and see a caution on any ending that a later fault would wrongly reach.
 
 NOTES.md has the rules, and who may do what.
 
@@ -15,9 +15,11 @@ An admin invites writers and engineers at /people, or gives a role to someone wh
 ### What the walk means for a customer
 This is for every guide, every table of faults and every customer who answers truthfully (share/promises.stet). A symptom that a fault only shows sometimes may come or go between two questions.
 - A guide that passes takes anyone who has a recorded fault to that fault's remedy or to support, and has no unfinished branch.
+- Someone who has a recorded fault could get to each remedy in a guide that passes, and it's the right one for every such person who could.
+- An ending is untested exactly when it offers a remedy that no such customer could get to. That brings no caution. Marking and counting those endings for staff is only tested.
 - An ending needs a caution exactly when such a customer would get there and it's wrong for their fault. A guide that still passes needs none.
-- A guide only fails if it has an unfinished branch, or such a customer would end badly.
-- If symptoms instead hold still, a caution is still exact at any ending that a customer can reach, and a failure is still deserved unless some path asks about one symptom twice. That case is an open question in NOTES.md.
+- A guide only fails if it has an unfinished branch or an untested ending, or such a customer would end badly.
+- If symptoms instead hold still, a caution is still exact at any ending that a customer can reach, and a failure is still deserved unless some path asks about one symptom twice. An ending that takes both answers about one symptom can count as tested, though no steady customer gets there.
 - Two faults count as look-alikes exactly when one customer's symptoms could fit both. Listing the pairs is only tested.
 
 All of that takes a question's words on trust. Nothing can check that “Yes” really means the customer has the symptom, or that a remedy's steps work.
@@ -33,7 +35,7 @@ The last two cover the queries that src/privacy.stet lists. They don't cover one
 
 ### What's saved
 This is for every mutation, including any that's added later (src/rules.stet). Each is also checked on every change.
-- A guide goes live only if it passes against all the faults that are recorded at that moment.
+- A guide goes live only if it passes against all the faults that are recorded at that moment, so with no untested ending. One that's live already may come to have some.
 - An edition is only added as it goes live, is never rewritten, and is only deleted with its guide. What's live is the guide's newest edition.
 - Editing a draft doesn't change what's live, and a live guide isn't deleted.
 - A symptom or a remedy isn't deleted while a fault, a draft or a live guide uses it.
@@ -52,7 +54,7 @@ These begin with what the page sends. That it sends what the person really saw a
 ### In single functions
 - Each of the four permissions belongs to exactly the roles in NOTES.md's table, and whoever has just joined has none.
 - The verdict that a writer is shown for a fault is a good one exactly when that fault passes.
-- A suggested branch is finished, and passes for the faults that it was given. That it cures them where it can, and keeps to its limits, is only tested.
+- A suggested branch is finished, ends well for the faults that it was given, and offers no remedy that none of them reaches. That it's given the faults that reach its step, cures them where it can, and keeps to its limits, is only tested.
 
 Every proof is about calls that return, and not about one that panics. All take Stet's store at its word, and trust its sign-in to say who is calling.
 
@@ -65,9 +67,9 @@ Checked on every change, and not proved:
 Only tested:
 - src/access.tests finds every route, and tries it as each role. That's all that covers the People screen's routes. It also plays scenes twice, with different faults, notes, symptoms, unused remedies and drafts, and compares all that customers are sent.
 - No guide stops an engineer from saving a fault. src/lifecycle.tests takes a guide through random edits, faults, publications and restarts, beside a plain model.
-- The faults that the chart lists at each step, their verdicts and the look-alike pairs are compared with plain models.
-- Pointless questions, unique names, lost replies, and everything that the page shows.
-- test/largest.py runs a guide of 200 questions against 500 faults on the built server, with several edits at once.
+- The faults that the chart lists at each step, their verdicts, the untested endings and the look-alike pairs are compared with plain models.
+- Pointless questions, unique names, lost replies, the words of a refusal, and everything that the page shows. That includes asking before a branch is removed, and the notices about the support contact.
+- test/largest.py runs a guide of 200 questions against over 500 faults on the built server, with several edits at once.
 
 ## The code
     stet test           # checks the code and runs its tests; --scripts also tries the built server

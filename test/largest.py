@@ -1,5 +1,5 @@
 #!/usr/bin/env python3
-"""Runs the largest guide against 500 faults on the built server, with several writers at once."""
+"""Runs the largest guide against over 500 faults on the built server, with several writers at once."""
 import json
 import os
 import random
