@@ -5,28 +5,31 @@ None. The owner's answers to the earlier ones are among the rules below.
 
 ## Rules that always hold
 ### Who may see and do what
-| | Follow live guides | See drafts and faults | Write, publish and withdraw guides | Keep faults, symptoms and remedies | Give roles, set the support contact |
+| | Follow live guides | See drafts and faults | Write, publish and withdraw guides | Keep faults, symptoms and remedies, and their marks | Give roles, set the support contact |
 |-|-|-|-|-|-|
 | A customer, signed in or not | yes | | | | |
 | A writer | yes | yes | yes | | |
 | An engineer | yes | yes | | yes | |
 | An admin | yes | yes | yes | yes | yes |
 
-Whoever joins is a customer until an admin gives them a role. A writer can't change a fault to get a guide to pass.
+Whoever joins is a customer until an admin gives them a role. A writer can't change a fault or a mark to get a guide to pass.
 
-The cautions are all that a customer learns of the faults. They learn nothing of a draft, or of a symptom or a remedy beyond what a published guide shows.
+The cautions are all that a customer learns of the faults, or of either mark. They learn nothing of a draft, or of a symptom or a remedy beyond what a published guide shows.
 
 ### Guides
 An ending is *untested* if it offers a remedy and no recorded fault can reach it. A fault that reaches it through a "sometimes" symptom counts. So a referral is never untested, and nor is a wrong ending.
-- A guide is published only if every fault that's recorded at that moment reaches its own remedy or a referral to support.
-- When a guide goes live, each remedy ending in it is reached by at least one recorded fault, and is right for every recorded fault that reaches it.
-- A finished guide with no wrong ending and no untested ending is never refused for what's in it.
+
+A *try* shows a remedy's steps and asks "Did that fix it?" A fault whose own remedy is tried stops there, and every other goes on by No. A remedy can be marked *safe to try*, and a fault *dangerous*. A try is *wrong* for a fault that reaches it and needs something else, if the remedy isn't safe to try or the fault is dangerous. It's *untested* if it isn't wrong, and cures no recorded fault that reaches it. Endings are judged without the marks.
+- A customer who has a recorded fault and answers truthfully is never asked, without a caution, to try a remedy other than their own, unless it's safe to try and their fault isn't dangerous.
+- A guide is published only if every fault that's recorded at that moment ends at its own remedy or a referral to support, and meets no wrong try.
+- When a guide goes live, each remedy that it offers, by a try or an ending, cures a recorded fault that gets there. An ending's is right for every one that does.
+- A finished guide with no wrong or untested ending or try is never refused for what's in it.
 - A live guide has no unfinished branch, even one that no fault reaches.
 - Customers follow a guide's questions as they were published. Editing its draft changes nothing for them.
 - A published edition is never rewritten, and is only deleted with its guide. What's live is the guide's newest edition.
-- A customer sees a caution on a live ending exactly while some recorded fault would wrongly reach it.
-- No guide ever stops an engineer from adding or changing a fault.
-- A symptom or a remedy can't be deleted while a fault, a draft or a live guide uses it.
+- A customer sees a caution on a live ending exactly while some recorded fault would wrongly reach it, and on a live try exactly while it's wrong for some recorded fault.
+- No guide ever stops an engineer from adding or changing a fault, or from changing a mark.
+- A symptom or a remedy can't be deleted while a fault, a draft or a live guide uses it. Trying a remedy is using it.
 - Nobody saves over, publishes or deletes a change that they haven't seen. Publishing or withdrawing a guide counts as a change to it.
 
 ## Other rules
@@ -40,8 +43,21 @@ An ending is *untested* if it offers a remedy and no recorded fault can reach it
 - A caution names no fault.
 - The sample's two passing guides go live as it's loaded.
 
+### Tries
+- Both marks start unset, also in data from before there were any. All staff see them. The sample marks "Reset the boiler", "Replace the batteries" and "Reseat the thermostat" as safe, and "Scorched terminal" as dangerous.
+- Editing a remedy's steps doesn't clear its mark.
+- Yes to a try ends the guide with a word of thanks, and No leads to a step of any kind. "Your answers" lists what was tried and whether it helped, and lets that be changed.
+- A try's caution is above its steps, says to contact support before trying it, and gives the contact unless that's blank. It's the same whichever mark brought it.
+- A writer can put a try before any step, change its remedy, or remove it. Removing it keeps what follows, so they aren't asked first.
+- A try counts as a question wherever questions are counted or limited. It's never called pointless.
+- Wrong and untested tries count as wrong and untested endings do, in the findings, the counts and publishing. So a fault that meets a wrong try is counted under "Wrong ending", wherever it goes next. The finding says whether the remedy isn't safe, the fault is dangerous, or both.
+- After a new edition, an answer to a try is kept only if the same remedy is tried at that place.
+- Where no symptom separates faults that need different things, and none of them is dangerous, a suggestion tries their safe remedies. The one that cures most comes first, and ties go by name. Once the faults that are left all need the same thing it ends with that, and if it runs out of safe remedies or room it refers. It never adds a wrong or an untested try.
+- The advice on two look-alikes names a try if one's remedy is safe and the other isn't dangerous. It goes by those two faults alone, so the chart may still find that try wrong for a third.
+- The table of faults says "Only sent to support" of a fault that has a remedy, brings no caution, and can't get to that remedy in any live guide. One that gets there only by a "sometimes" symptom is "Handled".
+
 ### Untested endings
-- A refusal to publish names the remedy of each untested ending, even if the draft has something else wrong with it too.
+- A refusal to publish names the remedy of each untested ending or try, even if the draft has something else wrong with it too.
 - The chart marks an untested ending, and doesn't draw it in green. The findings list it after the wrong endings and before the unfinished branches, and say that it needs a referral or a recorded fault.
 - The list of guides gives a draft's worst trouble: wrong endings, then untested ones, then unfinished branches.
 - A suggestion never adds an untested ending.
@@ -64,7 +80,7 @@ An ending is *untested* if it offers a remedy and no recorded fault can reach it
 - Two symptoms, two remedies or two faults can't share a name.
 - An edit to a remedy shows in live guides at once. An edit to a symptom doesn't, since each guide has its own wording.
 - Any writer may edit any draft. A guide can have 200 questions, and ask 20 in a row.
-- If another writer moves a question or changes its symptom while it's being edited, the form closes, and quotes what was typed.
+- If another writer moves a question, or changes its symptom or a try above it, while it's being edited, the form closes, and quotes what was typed.
 - A live guide has to be withdrawn before it can be deleted.
 - When a new edition goes live, a customer who has the guide open is told, moves to it, and keeps their answers up to the first question that has changed.
 - Going back to an earlier edition only changes the draft, which then has to pass today's faults. It's refused if that edition uses something that has since been deleted.
@@ -72,4 +88,4 @@ An ending is *untested* if it offers a remedy and no recorded fault can reach it
 - A question is pointless if its symptom has already been asked about, if both answers lead to the same thing, if every fault that reaches it answers alike, or if they all need the same remedy.
 - Two faults are look-alikes unless there's a symptom that one always shows and the other never does.
 - A fault that can reach several endings is counted under its worst: wrong, then unfinished, then support.
-- A suggestion adds at most 40 questions, or as many as the guide has room for, and refers to support whatever it doesn't separate. At each question, the answer that fewer faults give may use only half of what's left.
+- A suggestion adds at most 40 questions, or as many as the guide has room for, and refers to support whatever it doesn't separate or cure by a try. At each question, the answer that fewer faults give may use only half of what's left.
