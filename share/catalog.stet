@@ -17,10 +17,18 @@ pub type Instructions = Text
 // from `wording` and `hint`.
 pub data Symptom { name: Name, wording: Wording, hint: Note = "" }
 
-// `instructions` has a step on each line.
-pub data Remedy { name: Name, instructions: Instructions }
+// `instructions` has a step on each line. A remedy is safe to try if it's harmless when it isn't
+// the cure.
+pub data Remedy { name: Name, instructions: Instructions, is_safe_to_try: Bool = false }
 
-pub fn Remedy.steps(self) -> List<Text> {
+// All that a customer may be shown of a remedy, so it has no mark.
+pub data Directions { name: Name, instructions: Instructions }
+
+pub fn Remedy.directions(self) -> Directions {
+  Directions { name: @name, instructions: @instructions }
+}
+
+pub fn Directions.steps(self) -> List<Text> {
   @instructions.lines().filter(line => not line.is_blank()).map(line => Text(line.trim()))
 }
 

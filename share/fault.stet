@@ -2,13 +2,14 @@
 import ./catalog { Name, Note }
 
 // `always` and `sometimes` have symptoms' ids, and the fault never shows any other. One that has no
-// remedy can only be put right by support.
+// remedy can only be put right by support. If it's dangerous, nothing else may be tried for it.
 pub data Fault {
   name: Name,
   note: Note = "",
   remedy_id: Text? = none,
   always: List<Text> = [],
   sometimes: List<Text> = [],
+  is_dangerous: Bool = false,
 }
 
 pub table Frequency | label: Str {
@@ -27,6 +28,7 @@ pub spec fn Fault.means_the_same(self, other: Fault) -> Bool {
   @name == other.name
     and @note == other.note
     and @remedy_id == other.remedy_id
+    and @is_dangerous == other.is_dangerous
     and every id: Text { @frequency(id) == other.frequency(id) }
 }
 

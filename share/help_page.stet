@@ -1,9 +1,9 @@
-// What a customer is shown at one step of a guide. It says nothing about any fault.
-import ./catalog { Remedy }
+// What a customer is shown at one step of a guide. It says nothing about any fault or mark.
+import ./catalog { Directions, Remedy }
 import ./guide { About, Guide }
 import ./tree { Answer }
 
-pub type Screen = question(wording: Text, hint: Text) | remedy(Remedy) | referral | unfinished
+pub type Screen = question(wording: Text, hint: Text) | remedy(Directions) | referral | unfinished
 
 pub data Answered { wording: Text, answer: Answer }
 
@@ -45,14 +45,15 @@ pub fn at(
   claim if result is some(page) { page.is_at(guide, path) and page.has_caution == has_caution }
   claim match guide.root.at(path) {
     none => result is none
-    some(:end(:remedy(id))) => result?.screen == remedies.get(id).map(it => Screen.remedy(it))
+    some(:end(:remedy(id))) =>
+      result?.screen == remedies.get(id).map(it => Screen.remedy(it.directions()))
     some(_) => result is not none
   }
 
   place = try guide.root.place(path)
   screen: Screen = match place.step {
     :ask(question, _, _) => :question(question.wording, question.hint)
-    :end(:remedy(id)) => :remedy(try remedies.get(id))
+    :end(:remedy(id)) => :remedy((try remedies.get(id)).directions())
     :end(:referral) => :referral
     :end(:unfinished) => :unfinished
   }

@@ -14,6 +14,7 @@ td .steps { margin: 0.375rem 0; padding-inline-start: 1.25rem }
 
 .back { display: inline-flex; align-items: center; gap: 0.25rem; width: fit-content; font-size: 0.875rem; text-decoration: none }
 .badges { display: flex; flex-wrap: wrap; gap: 0.25rem; padding-block: 0.25rem }
+.marked { display: flex; flex-wrap: wrap; align-items: center; gap: 0.25rem 0.5rem; padding-block: 0.25rem }
 .badge.sometimes { background: none; outline: 1px dashed var(--input); outline-offset: -1px }
 
 /* Cards in a grid. The heading's link covers its whole card. */

@@ -131,7 +131,7 @@ pub spec fn State.is_true_page(self, page: HelpPage, guide: Guide, path: [Answer
   page.is_at(guide, path)
     and page.has_caution == walk.needs_caution(guide.root, path, recorded(@faults))
     and if guide.root.at(path) is some(:end(:remedy(id))) {
-      @remedies.row(id) is some(saved) and page.screen == :remedy(saved.value)
+      @remedies.row(id) is some(saved) and page.screen == :remedy(saved.value.directions())
     }
 }
 

@@ -19,7 +19,8 @@ import ./remedies
 import ./samples
 import ./symptoms
 import ./team {
-  add_fault, add_remedy, add_symptom, draft_of, good_root, live_guide, place_in, Stock, stock,
+  add_fault, add_remedy, add_symptom, draft_of, good_root, live_guide, mark_dangerous, mark_safe,
+  place_in, Stock, stock,
 }
 
 // This fails if a user can see or change what's another's, or use what isn't for their role. It
@@ -105,6 +106,9 @@ test "customers can't tell of any work that leaves the live guides and their cau
     symptom = Seen.of(admin.send(Server.symptoms.list())[0])
     _ = worlds.secretly(owner: admin, outsiders: [copy bo, anonymous()], () => {
       change_fault(admin, ids.flat, it => Fault { ..it, note: "Recall them.", sometimes: [hum] })
+
+      mark_dangerous(admin, "Flat batteries", true)
+      mark_safe(admin, ids.batteries, true)
 
       // The one caution stays, and has other causes.
       change_fault(admin, relay, it => Fault { ..it, remedy_id: tap_it, always: [hum] })

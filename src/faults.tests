@@ -5,7 +5,10 @@ import ../share/fault { Frequency }
 import ./account { sign_in_by_form }
 import ./main { play }
 import ./symptoms
-import ./team { add_fault, add_symptom, engineer, good_root, live_guide, stock, writer }
+import ./team {
+  add_fault, add_symptom, engineer, fault_named, good_root, live_guide, load_sample, mark_dangerous,
+  stock, writer,
+}
 
 test "the table shows each fault's symptoms and remedy" with scenarios, test_tabs {
   play(() => {
@@ -108,6 +111,40 @@ test "a writer can't change a fault, by the page or without it" with scenarios, 
     change = Edit.of(shown.fault, Fault { ..shown.fault, remedy_id: none })
     expect wendy.send(Server.faults.update(ids.flat, change)) fails e and e.kind is :forbidden
     expect wendy.send(Server.faults.delete(Seen.of(shown))) fails e and e.kind is :forbidden
+  })
+}
+
+test "an engineer marks a fault as dangerous, which a writer sees and can't change"
+    with scenarios, test_tabs {
+  play(() => {
+    (_, eric, wendy) = (load_sample(), engineer(), writer())
+    (his, hers) = (eric.open_tab("/faults"), wendy.open_tab("/faults"))
+    dangerous = css(".marked:has(.badge) a")
+    expect hers.texts(dangerous) == ["Scorched terminal"]
+    expect mark_dangerous(wendy, "Scorched terminal", false) fails e and e.kind is :forbidden
+    for name in ["Scorched terminal", "Failed relay"] {
+      his.click(name)
+      his.click("Dangerous")
+      his.click("Save fault")
+    }
+
+    hers.reload()
+    expect hers.texts(dangerous) == ["Failed relay"]
+    hers.click("Failed relay")
+    expect hers.is_visible("Dangerous")
+  })
+}
+
+test "an engineer's edit keeps a mark that another has set meanwhile" with scenarios, test_tabs {
+  play(() => {
+    (eric, eva) = (engineer(), engineer("eva"))
+    tab = eric.open_tab("/faults/{stock(eric).flat}")
+    tab.click("No heat: Never")
+    mark_dangerous(eva, "Flat batteries", true)
+    wait(2s)
+    save_keeping_mine(tab)
+    (_, saved) = fault_named(eva, "Flat batteries")
+    expect saved.is_dangerous and saved.sometimes.is_empty()
   })
 }
 

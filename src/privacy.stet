@@ -20,8 +20,8 @@ fn outcome<T, E>(query: fn() -> T fails E) -> Outcome<T, E> {
   :replied(query() catch refusal { return :refused(refusal) })
 }
 
-// They agree on what's been published. This says nothing of their faults, drafts and symptoms, or
-// of any remedy that no live guide uses.
+// They agree on what's been published. This says nothing of their faults, drafts and symptoms, of
+// which remedies are safe to try, or of any remedy that no live guide uses.
 spec fn publish_the_same(db: State, other: State) -> Bool {
   identical(db.live, other.live)
     and identical(db.editions, other.editions)
@@ -29,7 +29,9 @@ spec fn publish_the_same(db: State, other: State) -> Bool {
     and every id: Text {
       every path: List<Answer> {
         if db.live.row(id)?.guide.root.at(path) is some(:end(:remedy(remedy_id))) {
-          db.remedies.row(remedy_id)?.value == other.remedies.row(remedy_id)?.value
+          db.remedies.row(remedy_id)?.value.name == other.remedies.row(remedy_id)?.value.name
+            and db.remedies.row(remedy_id)?.value.instructions
+              == other.remedies.row(remedy_id)?.value.instructions
         }
       }
     }

@@ -1,7 +1,7 @@
 import test_tabs { css }
 import server/scenarios
 import ./main { play }
-import ./team { engineer, writer }
+import ./team { engineer, load_sample, mark_safe, writer }
 
 const batteries = Remedy { name: "New batteries", instructions: "Put them in." }
 
@@ -30,5 +30,34 @@ test "a remedy is refused if its name is taken, or a writer sends it" with scena
     _ = eric.send(Server.remedies.add(batteries))
     expect eric.send(Server.remedies.add(batteries)) fails e
       and e.message == "That name is already in use."
+  })
+}
+
+test "an engineer marks a remedy as safe to try, which a writer sees and can't change"
+    with scenarios, test_tabs {
+  play(() => {
+    (_, eric, wendy) = (load_sample(), engineer(), writer())
+    (his, hers) = (eric.open_tab("/remedies"), wendy.open_tab("/remedies"))
+    safe = css(".marked:has(.badge) strong")
+    expect hers.texts(safe)
+      == ["Replace the batteries", "Reseat the thermostat", "Reset the boiler"]
+    expect mark_safe(wendy, "boiler", false) fails e and e.kind is :forbidden
+    for name in ["Reset the boiler", "Cancel the hold"] {
+      his.click("Edit {name}")
+      his.click("Safe to try")
+      his.click("Save")
+    }
+
+    for name in ["Tap it", "Wait"] {
+      his.click("Add a remedy")
+      his.type("Name", name)
+      his.type("Steps, one on each line", "Gently.")
+      if name == "Wait" { his.click("Safe to try") }
+      his.click("Save")
+    }
+
+    hers.reload()
+    expect hers.texts(safe)
+      == ["Cancel the hold", "Replace the batteries", "Reseat the thermostat", "Wait"]
   })
 }

@@ -58,7 +58,7 @@ pub fn symptoms() -> List<(Text, Symptom)> {
 
 pub fn remedies() -> List<(Text, Remedy)> {
   [
-    remedy("batteries", "Replace the batteries", [
+    safe_remedy("batteries", "Replace the batteries", [
       "Pull the thermostat straight off its wall plate.",
       "Put in two new AA alkaline batteries.",
       "Push it back on, and wait a minute for it to start.",
@@ -68,7 +68,7 @@ pub fn remedies() -> List<(Text, Remedy)> {
       "Switch it fully off, and then on.",
       "If it trips again, leave it off and contact support.",
     ]),
-    remedy("reseat", "Reseat the thermostat", [
+    safe_remedy("reseat", "Reseat the thermostat", [
       "Pull the thermostat off its wall plate.",
       "Line up the pins, and press until it clicks.",
     ]),
@@ -76,7 +76,7 @@ pub fn remedies() -> List<(Text, Remedy)> {
       "Press Mode until the screen says Heat.",
       "Set it 2° above the room's temperature.",
     ]),
-    remedy("boiler", "Reset the boiler", [
+    safe_remedy("boiler", "Reset the boiler", [
       "Hold the boiler's Reset button for five seconds.",
       "Wait ten minutes for the radiators to warm.",
     ]),
@@ -111,6 +111,7 @@ pub fn faults() -> List<Fault> {
       note: "A fire risk. Always send a technician.",
       always: ["smell"],
       sometimes: ["blank", "cold"],
+      is_dangerous: true,
     },
     Fault { name: "Wrong mode", remedy_id: "heat", always: ["cold", "mode"] },
     Fault { name: "Boiler lockout", remedy_id: "boiler", always: ["cold", "flame"] },
@@ -164,6 +165,10 @@ fn symptom(id: Str, name: Str, wording: Str, hint: Str) -> (Text, Symptom) {
 
 fn remedy(id: Str, name: Str, steps: [Str]) -> (Text, Remedy) {
   (id, Remedy { name, instructions: steps.join("\n") })
+}
+
+fn safe_remedy(id: Str, name: Str, steps: [Str]) -> (Text, Remedy) {
+  (id, Remedy { ..remedy(id, name, steps).1, is_safe_to_try: true })
 }
 
 fn ask(symptom_id: Str, yes: Step, no: Step) -> Step {

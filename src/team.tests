@@ -1,5 +1,5 @@
 // The people and the faults that most scenes need.
-import calls { Seen }
+import calls { Edit, Seen }
 import server/scenarios { TestClient }
 import ../share/catalog { Remedy, Symptom }
 import ../share/examples { ask, cure }
@@ -111,4 +111,16 @@ pub fn fault_named(colleague: TestClient, name: Str) -> (Text, Fault) {
   known = colleague.send(Server.faults.whole_catalog())
   known.faults.map((id, fault) => (copy id, copy fault)).first_where(it => it.1.name == name)
     else panic("there's no such fault")
+}
+
+pub fn mark_safe(eric: TestClient, remedy_id: Str, is_safe_to_try: Bool) {
+  saved = eric.send(Server.faults.whole_catalog()).remedies.get(remedy_id)
+    else panic("there's no such remedy")
+  change = Edit.of(saved, Remedy { ..saved, is_safe_to_try })
+  _ = eric.send(Server.remedies.update(remedy_id, change))
+}
+
+pub fn mark_dangerous(eric: TestClient, name: Str, is_dangerous: Bool) {
+  (id, saved) = fault_named(eric, name)
+  _ = eric.send(Server.faults.update(id, Edit.of(saved, Fault { ..saved, is_dangerous })))
 }

@@ -14,9 +14,9 @@ import ../../src/account
 import ../../src/faults { ShownFault }
 import ../../src/guides { LiveEdition }
 import ./fault_sheet { Sheet }
-import ./faults_screen { SymptomBadges }
+import ./faults_screen { DangerBadge, SymptomBadges }
 import ./impact { Impact }
-import ./layout { BackLink, Field, LongField, Shell }
+import ./layout { BackLink, Checkbox, Field, LongField, Shell }
 
 view NewFaultScreen() at "/new-fault" in Shell {
   live known = await Server.faults.whole_catalog()
@@ -62,6 +62,7 @@ view FaultScreen(id: Text) at "/faults/{id}" in Shell {
 view FaultFacts(known: Catalog, editions: [LiveEdition], shown: ShownFault) {
   <div class="fault-form">
     <section class="card stack">
+      <DangerBadge fault={shown.fault}/>
       <h2>"Symptoms"</h2>
       <SymptomBadges known={known} fault={shown.fault}/>
       <h2>"Remedy"</h2>
@@ -103,7 +104,11 @@ view FaultForm(known: Catalog, editions: [LiveEdition], saved: ShownFault?) {
 
   // The name plays no part in a walk, and may not have been typed yet.
   live typed = fault_sheet.with_symptoms(
-    Fault { name: "?", remedy_id: @draft.remedy_id.value() },
+    Fault {
+      name: "?",
+      remedy_id: @draft.remedy_id.value(),
+      is_dangerous: @draft.is_dangerous.value() == true,
+    },
     @draft.symptoms.value() else [],
   )
 
@@ -138,6 +143,11 @@ view FaultForm(known: Catalog, editions: [LiveEdition], saved: ShownFault?) {
           for id in known.remedy_ids() { <option value={id}>{known.remedy_name(id)}</option> }
         </select>
       </label>
+      <Checkbox
+        label="Dangerous"
+        hint="No guide may try any remedy for it but its own, even one that's safe to try."
+        checked={edit @draft.is_dangerous}
+      />
       <LongField label="Note for colleagues (optional)" value={edit @draft.note}/>
       <SymptomChoices known={known} saved={copy saved?.fault} sheet={edit @draft}/>
     </fieldset>

@@ -46,7 +46,10 @@ view FaultsScreen() at "/faults" in Shell {
       view cell(row, field) {
         fault = @known.faults.get(row.id) else return
         match field {
-          "name" => <a class="row-link" href="/faults/{row.id}">{row.name}</a>
+          "name" => <div class="marked">
+            <a class="row-link" href="/faults/{row.id}">{row.name}</a>
+            <DangerBadge fault={fault}/>
+          </div>
           "symptoms" => <SymptomBadges known={@known} fault={fault}/>
           "misled_count" => if row.misled_count > 0 {
             <span class="status warning">"Caution in {row.misled_count}"</span>
@@ -76,6 +79,10 @@ fn row_for(known: Catalog, editions: [LiveEdition], id: Str, fault: Fault) -> Ro
     remedy: known.cure_for(fault),
     misled_count: editions.count(edition => not walk.passes(edition.guide.root, fault)),
   }
+}
+
+pub view DangerBadge(fault: Fault) {
+  if fault.is_dangerous { <span class="badge danger">"Dangerous"</span> }
 }
 
 pub view SymptomBadges(known: Catalog, fault: Fault) {

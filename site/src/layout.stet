@@ -105,6 +105,10 @@ pub view LongField(label: Str, ...textarea) {
   <div><label>{label} <textarea ...></textarea></label></div>
 }
 
+pub view Checkbox(label: Str, hint: Str, ...input) {
+  <div><label><input type="checkbox" .../>{label}</label><small class="muted">{hint}</small></div>
+}
+
 // The end of a form.
 pub view SaveOrCancel(save: Str = "Save", on.cancel) {
   <footer>

@@ -7,7 +7,7 @@ import extra/data_table { column, DataTable }
 import widgets/dialog
 import ../../src/account
 import ../../src/remedies { ShownRemedy }
-import ./layout { Field, LongField, SaveOrCancel, Shell }
+import ./layout { Checkbox, Field, LongField, SaveOrCancel, Shell }
 import ./row_actions { RowActions }
 
 data Row { id: Text, name: Text, instructions: Text }
@@ -31,7 +31,7 @@ view RemediesScreen() at "/remedies" in Shell {
     <header>
       <hgroup>
         <h1>"Remedies"</h1>
-        <p>"What customers are told to do at the end of a guide."</p>
+        <p>"What customers are told to try, along the way or at the end of a guide."</p>
       </hgroup>
       if @may_edit {
         <button class="primary" on.click={@is_adding = true}>
@@ -43,9 +43,12 @@ view RemediesScreen() at "/remedies" in Shell {
       view cell(row, field) {
         shown = @listed.first_where(it => it.id == row.id) else return
         match field {
-          "name" => <strong>{row.name}</strong>
+          "name" => <div class="marked">
+            <strong>{row.name}</strong>
+            if shown.remedy.is_safe_to_try { <span class="badge success">"Safe to try"</span> }
+          </div>
           "instructions" => <ol class="steps">
-            for i, step in shown.remedy.steps() key i { <li>{step}</li> }
+            for i, step in shown.remedy.directions().steps() key i { <li>{step}</li> }
           </ol>
           "actions" => if @may_edit { <Actions shown={shown}/> }
           else => "{@table.cell_text(row, field)}"
@@ -106,9 +109,14 @@ view RemedyForm(saved: ShownRemedy?, on.close) {
         rows="5"
         required
       />
+      <Checkbox
+        label="Safe to try"
+        hint="It's harmless when it isn't the cure. Without this, a live try has a caution if a fault that needs something else gets there."
+        checked={edit @draft.is_safe_to_try}
+      />
       if saved is not none {
         <p class="muted">
-          "Customers see this change at once, in every live guide that ends here."
+          "Customers see this change at once, in every live guide that offers it."
         </p>
       }
       <SaveOrCancel on.cancel={on.close()}/>

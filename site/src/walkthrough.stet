@@ -1,6 +1,6 @@
 // One step of a guide, as a customer sees it. A writer's preview is drawn by this too.
 import icons { Icon }
-import ../../share/catalog { Remedy }
+import ../../share/catalog { Directions }
 import ../../share/help_page { HelpPage }
 import ../../share/tree { Answer }
 import ../../src/contact
@@ -56,7 +56,7 @@ view Progress(number: Int, most: Int) {
   </p>
 }
 
-view RemedySteps(remedy: Remedy, has_caution: Bool) {
+view RemedySteps(remedy: Directions, has_caution: Bool) {
   <p class="kicker"><Icon name={icons.wrench}/>"Try this"</p>
   <h2 tabindex="-1" autofocus>{remedy.name}</h2>
   if has_caution {
