@@ -7,6 +7,7 @@ pub fn ask(symptom_id: Str, yes: Step, no: Step) -> Step {
 }
 
 pub fn cure(id: Str) -> Step { :end(:remedy(id)) }
+pub fn attempt(remedy_id: Str, next: Step) -> Step { :attempt(remedy_id, next) }
 pub const support = Step.end(:referral)
 pub const unfinished = Step.end(:unfinished)
 

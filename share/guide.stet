@@ -11,5 +11,5 @@ pub data About { title: Name, summary: Note = "" }
 pub data Guide { about: About, root: Step = :end(:unfinished) }
 
 pub fn fits(root: Step) -> Bool {
-  root.depth() <= max_in_a_row and root.questions().size <= max_questions
+  root.depth() <= max_in_a_row and root.question_count() <= max_questions
 }

@@ -3,9 +3,17 @@ import ./catalog { Directions, Remedy }
 import ./guide { About, Guide }
 import ./tree { Answer }
 
-pub type Screen = question(wording: Text, hint: Text) | remedy(Directions) | referral | unfinished
+pub type Screen =
+  | question(wording: Text, hint: Text)
+  | attempt(Directions)
+  | fixed  // A try has worked.
+  | remedy(Directions)
+  | referral
+  | unfinished
 
-pub data Answered { wording: Text, answer: Answer }
+pub type Asked = question(wording: Text) | attempt(remedy_name: Text)
+
+pub data Answered { asked: Asked, answer: Answer }
 
 pub data HelpPage {
   about: About,
@@ -17,55 +25,77 @@ pub data HelpPage {
 
 pub fn HelpPage.path(self) -> List<Answer> { @answered.map(it => it.answer) }
 
-// The page lists just these answers, each beside the question that it was given to, and shows what
-// they lead to. A remedy's steps are left to the caller.
-pub spec fn HelpPage.is_at(self, guide: Guide, path: [Answer]) -> Bool {
-  step = guide.root.at(path) else return false
+// The page lists just these answers, each beside the question or the try that it was given to, and
+// shows what they lead to.
+pub spec fn HelpPage.is_at(
+  self,
+  guide: Guide,
+  path: [Answer],
+  remedies: Map<Text, Remedy>,
+) -> Bool {
   @about == guide.about
-    and @most_questions_left == step.depth()
+    and @most_questions_left == (guide.root.at(path)?.depth() else 0)
     and @answered.size == path.size
     and (every i, it in @answered {
-      it.answer == path[i] and guide.root.question_at(path[..i])?.wording == it.wording
+      it.answer == path[i] and match guide.root.prompt_at(path[..i]) {
+        some(:question(question)) => it.asked == :question(question.wording)
+        some(:attempt(id)) => remedies.get(id) is some(tried) and it.asked == :attempt(tried.name)
+        none => false
+      }
     })
-    and match step {
-      :ask(question, _, _) => @screen == :question(question.wording, question.hint)
-      :end(:remedy(_)) => @screen is :remedy(_)
-      :end(:referral) => @screen is :referral
-      :end(:unfinished) => @screen is :unfinished
+    and match guide.root.at(path) {
+      some(:ask(question, _, _)) => @screen == :question(question.wording, question.hint)
+      some(:attempt(id, _)) => remedies.get(id) is some(it) and @screen == :attempt(it.directions())
+      some(:end(:remedy(id))) =>
+        remedies.get(id) is some(it) and @screen == :remedy(it.directions())
+      some(:end(:referral)) => @screen is :referral
+      some(:end(:unfinished)) => @screen is :unfinished
+      none => guide.root.is_fixed_by(path) and @screen is :fixed
     }
 }
 
-// Returns none if the path runs past an ending, or leads to a remedy that isn't there.
+// Returns none if the path runs past the guide's end, or meets a remedy that isn't there.
 pub fn at(
   guide: Guide,
   path: [Answer],
   remedies: Map<Text, Remedy>,
   has_caution: Bool,
 ) -> HelpPage? {
-  claim if result is some(page) { page.is_at(guide, path) and page.has_caution == has_caution }
-  claim match guide.root.at(path) {
-    none => result is none
-    some(:end(:remedy(id))) =>
-      result?.screen == remedies.get(id).map(it => Screen.remedy(it.directions()))
-    some(_) => result is not none
+  claim if result is some(page) {
+    page.is_at(guide, path, remedies) and page.has_caution == has_caution
   }
 
-  place = try guide.root.place(path)
-  screen: Screen = match place.step {
-    :ask(question, _, _) => :question(question.wording, question.hint)
-    :end(:remedy(id)) => :remedy((try remedies.get(id)).directions())
-    :end(:referral) => :referral
-    :end(:unfinished) => :unfinished
+  spec has_remedies = every i in 0..=path.size {
+    if guide.root.at(path[..i])?.remedy_id() is some(id) { remedies.has(id) }
+  }
+
+  claim (result is not none) == (guide.root.accepts(path) and has_remedies)
+
+  var answered = List<Answered>()
+  for turn in try guide.root.trail(path) {
+    asked: Asked = match turn.prompt {
+      :question(question) => :question(question.wording)
+      :attempt(id) => :attempt((try remedies.get(id)).name)
+    }
+
+    answered.push(Answered { asked, answer: turn.answer })
+  }
+
+  step = guide.root.at(path)
+  screen: Screen = match step {
+    some(:ask(question, _, _)) => :question(question.wording, question.hint)
+    some(:attempt(id, _)) => :attempt((try remedies.get(id)).directions())
+    some(:end(:remedy(id))) => :remedy((try remedies.get(id)).directions())
+    some(:end(:referral)) => :referral
+    some(:end(:unfinished)) => :unfinished
+    none => :fixed
   }
 
   HelpPage {
     about: guide.about,
-    answered: place.trail.map(turn => Answered {
-      wording: turn.question.wording,
-      answer: turn.answer,
-    }),
+    answered,
     screen,
-    most_questions_left: place.step.depth(),
+    most_questions_left: step?.depth() else 0,
     has_caution,
   }
 }

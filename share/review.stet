@@ -1,6 +1,6 @@
 // What a writer is told about each step of a guide, once every fault has been walked through it.
 import ./fault { Fault }
-import ./tree { Answer, Ending, Place, Step }
+import ./tree { Answer, Place, Step }
 import ./walk
 
 // Why a question doesn't help to find the remedy.
@@ -33,8 +33,8 @@ fn stop_at(root: Step, path: [Answer], faults: Map<Text, Fault>) -> Stop {
   fault_ids = ids_where(faults, fault => walk.reaches(root, path, fault))
   finding: Finding? = match place.step {
     :end(:unfinished) => :unfinished
-    :end(:remedy(_)) if fault_ids.is_empty() => :untested
-    :end(_) => {
+    :end(:remedy(_)) | :attempt(_, _) if fault_ids.is_empty() => :untested
+    :end(_) | :attempt(_, _) => {
       misled = ids_where(faults, fault => walk.misleads(root, path, fault))
       if misled.is_empty() { none } else { :wrong_ending(misled) }
     }
@@ -58,10 +58,10 @@ fn ids_where(faults: Map<Text, Fault>, is_wanted: fn(Fault) -> Bool) -> List<Tex
 fn why_pointless(place: Place, faults: [Fault]) -> Pointless? {
   :ask(question, yes, no) = place.step else return none
   symptom_id = question.symptom_id
-  if place.trail.any(turn => turn.question.symptom_id == symptom_id) { return :already_asked }
+  if place.trail.any(turn => turn.prompt.subject_id() == symptom_id) { return :already_asked }
   if yes == no and yes.is_finished() { return :same_either_way }
 
-  // If no fault gets here, a question further up has been reported already.
+  // If no fault gets here, a try has cured them all, or a question above has been reported.
   first = try faults.first()
   if faults.all(fault => fault.frequency(symptom_id) == first.frequency(symptom_id)) {
     return match first.frequency(symptom_id) {
@@ -89,20 +89,14 @@ pub table Verdict | label: Str        | tone: Literal {
   cured           | "Right remedy"    | "success"
 }
 
-pub fn verdict_at(ending: Ending, fault: Fault) -> Verdict {
-  match ending {
-    :unfinished => :stranded
-    :referral => :referred
-    :remedy(_) => if walk.suits(ending, fault) { :cured } else { :misled }
-  }
-}
-
 pub fn verdict(step: Step, fault: Fault) -> Verdict {
   // What the writer is shown agrees with what decides whether they can publish.
   claim (result is :cured | :referred) == walk.passes(step, fault)
 
   match step {
-    :end(ending) => verdict_at(ending, fault)
+    :end(:unfinished) => :stranded
+    :end(:referral) => :referred
+    :end(:remedy(id)) | :attempt(id, _) => if fault.remedy_id == id { :cured } else { :misled }
     :ask(question, yes, no) => match fault.frequency(question.symptom_id) {
       :always => verdict(yes, fault)
       :never_shown => verdict(no, fault)

@@ -25,7 +25,7 @@ pub fn branch(faults: [Fault], symptoms: Map<Text, Symptom>, budget: Int, depth:
   is_yes_rarer = saying_yes.size <= saying_no.size
   (fewer, more) = if is_yes_rarer { (saying_yes, saying_no) } else { (saying_no, saying_yes) }
   rare = branch(fewer, symptoms, budget / 2, depth - 1)
-  common = branch(more, symptoms, budget - 1 - rare.questions().size, depth - 1)
+  common = branch(more, symptoms, budget - 1 - rare.question_count(), depth - 1)
   if rare is :end(:referral) and common is :end(:referral) { return :end(:referral) }
   if is_yes_rarer { :ask(question, rare, common) } else { :ask(question, common, rare) }
 }

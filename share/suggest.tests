@@ -32,7 +32,7 @@ test "a fault is only referred if it has no remedy, or has a look-alike" (small:
 test "a suggestion keeps to its limits" (small: List<SmallFault>) {
   (budget, depth) = (each(0..5), each(0..4))
   root = branch(examples.numbered(small).values(), symptoms(), budget, depth)
-  expect root.questions().size <= budget and root.depth() <= depth
+  expect root.question_count() <= budget and root.depth() <= depth
 }
 
 // Each fault has a remedy of its own, and always shows the numbered symptoms in its list.

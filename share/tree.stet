@@ -1,4 +1,4 @@
-// A guide's questions and endings. A step is named by its path: the answers that lead to it.
+// A guide's questions, tries and endings. A step is named by its path: the answers that lead to it.
 import ./catalog { Note, Wording }
 
 pub table Answer | label: Str | letter: Str {
@@ -44,79 +44,160 @@ pub fn read_letters(text: Str) -> List<Answer>? {
 pub data Question { symptom_id: Text, wording: Wording, hint: Note = "" }
 
 pub type Ending = remedy(id: Text) | referral | unfinished
-pub type Step = ask(question: Question, yes: Step, no: Step) | end(Ending)
 
-// Returns the step that these answers lead to, or none if they run past an ending.
+// An `attempt` is what people call a try, which is a reserved word. It offers a remedy, and asks if
+// that fixed it. "No" leads to `next`, and "yes" ends the guide, so it leads to no step.
+pub type Step =
+  | ask(question: Question, yes: Step, no: Step)
+  | end(Ending)
+  | attempt(remedy_id: Text, next: Step)
+
+// Returns the step that these answers lead to, or none if the guide ends before there is one.
 pub fn Step.at(self, path: [Answer]) -> read Step? {
   from self
 
   [answer, ..] = path else return self
-  :ask(_, yes, no) = self else return none
-  if answer is :yes { yes.at(path[1..]) } else { no.at(path[1..]) }
+  match self {
+    :ask(_, yes, no) => if answer is :yes { yes.at(path[1..]) } else { no.at(path[1..]) }
+    :attempt(_, next) if answer is :no => next.at(path[1..])
+    else => none
+  }
+}
+
+// Whether the last of these answers is a "yes" to a try.
+pub spec fn Step.is_fixed_by(self, path: [Answer]) -> Bool {
+  [answer, ..] = path else return false
+  match self {
+    :ask(_, yes, no) => if answer is :yes {
+      yes.is_fixed_by(path[1..])
+    } else {
+      no.is_fixed_by(path[1..])
+    }
+    :attempt(_, next) => if answer is :yes { path.size == 1 } else { next.is_fixed_by(path[1..]) }
+    :end(_) => false
+  }
+}
+
+// Whether a customer can give all of these answers before the guide ends.
+pub spec fn Step.accepts(self, path: [Answer]) -> Bool {
+  @at(path) is not none or @is_fixed_by(path)
+}
+
+// The remedy that this step itself offers, as a try or as an ending.
+pub fn Step.remedy_id(self) -> Text? {
+  match self {
+    :attempt(id, _) | :end(:remedy(id)) => id
+    else => none
+  }
 }
 
 pub fn Step.is_finished(self) -> Bool {
   match self {
     :ask(_, yes, no) => yes.is_finished() and no.is_finished()
+    :attempt(_, next) => next.is_finished()
     :end(ending) => ending is not :unfinished
   }
 }
 
-pub data Turn { question: Question, answer: Answer }
+// What a customer says yes or no to.
+pub type Prompt = question(Question) | attempt(remedy_id: Text)
 
-// A step, with the questions and answers that lead to it. That's all that an edit of it depends on,
-// so writers who work on different branches don't get in each other's way.
+pub fn Step.prompt(self) -> Prompt? {
+  match self {
+    :ask(question, _, _) => :question(question)
+    :attempt(remedy_id, _) => :attempt(remedy_id)
+    :end(_) => none
+  }
+}
+
+// What's asked after these answers, if they lead to a question or a try.
+pub spec fn Step.prompt_at(self, path: [Answer]) -> Prompt? { (try @at(path)).prompt() }
+
+// The id of its symptom or its remedy. No symptom has the same id as a remedy.
+pub fn Prompt.subject_id(self) -> Text {
+  match self {
+    :question(question) => question.symptom_id
+    :attempt(remedy_id) => remedy_id
+  }
+}
+
+pub data Turn { prompt: Prompt, answer: Answer }
+
+// Puts each answer beside what it was given to. Returns none if they run past the guide's end.
+pub fn Step.trail(self, path: [Answer]) -> List<Turn>? {
+  claim (result is not none) == @accepts(path)
+  claim if result is some(turns) {
+    turns.size == path.size and every i, turn in turns {
+      turn.answer == path[i] and @prompt_at(path[..i]) == turn.prompt
+    }
+  }
+
+  [answer, ..] = path else return []
+  var turns: List<Turn> = match self {
+    :ask(_, yes, no) => try if answer is :yes { yes.trail(path[1..]) } else { no.trail(path[1..]) }
+    :attempt(_, next) if answer is :no => try next.trail(path[1..])
+    :attempt(_, _) if path.size == 1 => []
+    else => return none
+  }
+
+  turns.insert(0, Turn { prompt: try @prompt(), answer })
+  turns
+}
+
+// A step, with the questions, tries and answers that lead to it. That's all that an edit of it
+// depends on, so writers who work on different branches don't get in each other's way.
 pub data Place { trail: List<Turn>, step: Step }
 
 pub fn Place.path(self) -> List<Answer> { @trail.map(turn => turn.answer) }
 
-// What a customer has said of one symptom, whatever the question's words were.
-pub data Reply { symptom_id: Text, answer: Answer }
+// What a customer has said of one symptom or remedy, whatever the question's words were.
+pub data Reply { subject_id: Text, answer: Answer }
 
-// A path can come to mean another branch when a question is added or removed, but these can't.
+// A path can come to mean another branch when a step is added or removed, but these can't.
 pub fn Place.replies(self) -> List<Reply> {
-  @trail.map(turn => Reply { symptom_id: turn.question.symptom_id, answer: turn.answer })
-}
-
-// The question that's asked after these answers, if they lead to one.
-pub spec fn Step.question_at(self, path: [Answer]) -> Question? {
-  if @at(path) is some(:ask(question, _, _)) { question } else { none }
+  @trail.map(turn => Reply { subject_id: turn.prompt.subject_id(), answer: turn.answer })
 }
 
 pub fn Step.place(self, path: [Answer]) -> Place? {
   claim result?.step == @at(path)
   claim if result is some(place) {
     place.trail.size == path.size and every i, turn in place.trail {
-      turn.answer == path[i] and @question_at(path[..i]) == turn.question
+      turn.answer == path[i] and @prompt_at(path[..i]) == turn.prompt
     }
   }
 
-  [answer, ..] = path else return Place { trail: [], step: self }
-  :ask(question, yes, no) = self else return none
-  var found = try if answer is :yes { yes.place(path[1..]) } else { no.place(path[1..]) }
-  found.trail.insert(0, Turn { question, answer })
-  found
+  Place { trail: try @trail(path), step: try @at(path) }
 }
 
-// It has `new_step` at the path. The questions on the way, and their other branches, are as before.
+// It has `new_step` at the path. The steps on the way, and their other branches, are as before.
 pub spec fn Step.has_only_changed(self, before: Step, path: [Answer], new_step: Step) -> Bool {
   [answer, ..] = path else return self == new_step
-  (:ask(question, yes, no), :ask(old_question, old_yes, old_no)) = (self, before) else return false
-  question == old_question and match answer {
-    :yes => no == old_no and yes.has_only_changed(old_yes, path[1..], new_step)
-    :no => yes == old_yes and no.has_only_changed(old_no, path[1..], new_step)
+  match (self, before) {
+    (:ask(question, yes, no), :ask(old_question, old_yes, old_no)) => {
+      question == old_question and match answer {
+        :yes => no == old_no and yes.has_only_changed(old_yes, path[1..], new_step)
+        :no => yes == old_yes and no.has_only_changed(old_no, path[1..], new_step)
+      }
+    }
+    (:attempt(id, next), :attempt(old_id, old_next)) => {
+      id == old_id and answer is :no and next.has_only_changed(old_next, path[1..], new_step)
+    }
+    else => false
   }
 }
 
-// Changes nothing if the path runs past an ending.
+// Changes nothing if the path leads to no step.
 pub fn Step.replaced(self, path: [Answer], new_step: Step) -> Step {
   claim if @at(path) is not none { result.has_only_changed(self, path, new_step) }
 
   [answer, ..] = path else return copy new_step
-  :ask(question, yes, no) = self else return copy self
-  match answer {
-    :yes => :ask(question, yes.replaced(path[1..], new_step), no)
-    :no => :ask(question, yes, no.replaced(path[1..], new_step))
+  match self {
+    :ask(question, yes, no) => match answer {
+      :yes => :ask(question, yes.replaced(path[1..], new_step), no)
+      :no => :ask(question, yes, no.replaced(path[1..], new_step))
+    }
+    :attempt(id, next) if answer is :no => :attempt(id, next.replaced(path[1..], new_step))
+    else => copy self
   }
 }
 
@@ -127,26 +208,43 @@ pub fn Step.paths(self) -> List<List<Answer>> {
   }
 
   var all: List<List<Answer>> = [[]]
-  :ask(_, yes, no) = self else return all
-  for path in yes.paths() { all.push([Answer.yes] + path) }
-  for path in no.paths() { all.push([Answer.no] + path) }
+  if self is :ask(_, yes, _) {
+    for path in yes.paths() { all.push([Answer.yes] + path) }
+  }
+
+  if self is :ask(_, _, no) | :attempt(_, no) {
+    for path in no.paths() { all.push([Answer.no] + path) }
+  }
+
   all
 }
 
-pub fn Step.questions(self) -> List<Question> {
-  claim every id: Text {
-    (any it in result { it.symptom_id == id }) == @asks_about(id)
+// A try counts as a question, here and in `depth`.
+pub fn Step.question_count(self) -> Int {
+  match self {
+    :ask(_, yes, no) => 1 + yes.question_count() + no.question_count()
+    :attempt(_, next) => 1 + next.question_count()
+    :end(_) => 0
   }
+}
 
-  :ask(question, yes, no) = self else return []
-  var all: List<Question> = [question]
-  all + yes.questions() + no.questions()
+// The most questions that one customer can be asked.
+pub fn Step.depth(self) -> Int {
+  match self {
+    :ask(_, yes, no) => 1 + max(yes.depth(), no.depth())
+    :attempt(_, next) => 1 + next.depth()
+    :end(_) => 0
+  }
 }
 
 pub fn Step.symptom_ids(self) -> List<Text> {
   claim every id: Text { result.has(id) == @asks_about(id) }
 
-  @questions().map(question => question.symptom_id)
+  match self {
+    :ask(question, yes, no) => [question.symptom_id] + yes.symptom_ids() + no.symptom_ids()
+    :attempt(_, next) => next.symptom_ids()
+    :end(_) => []
+  }
 }
 
 pub fn Step.remedy_ids(self) -> List<Text> {
@@ -154,6 +252,7 @@ pub fn Step.remedy_ids(self) -> List<Text> {
 
   match self {
     :ask(_, yes, no) => yes.remedy_ids() + no.remedy_ids()
+    :attempt(id, next) => [id] + next.remedy_ids()
     :end(:remedy(id)) => [id]
     :end(_) => []
   }
@@ -166,19 +265,19 @@ pub fn Step.refers_to(self, id: Str) -> Bool {
 }
 
 pub spec fn Step.asks_about(self, symptom_id: Str) -> Bool {
-  :ask(question, yes, no) = self else return false
-  question.symptom_id == symptom_id or yes.asks_about(symptom_id) or no.asks_about(symptom_id)
+  match self {
+    :ask(question, yes, no) => {
+      question.symptom_id == symptom_id or yes.asks_about(symptom_id) or no.asks_about(symptom_id)
+    }
+    :attempt(_, next) => next.asks_about(symptom_id)
+    :end(_) => false
+  }
 }
 
 pub spec fn Step.offers(self, remedy_id: Str) -> Bool {
   match self {
     :ask(_, yes, no) => yes.offers(remedy_id) or no.offers(remedy_id)
+    :attempt(id, next) => id == remedy_id or next.offers(remedy_id)
     :end(ending) => ending == :remedy(remedy_id)
   }
-}
-
-// The most questions that one customer can be asked.
-pub fn Step.depth(self) -> Int {
-  :ask(_, yes, no) = self else return 0
-  1 + max(yes.depth(), no.depth())
 }

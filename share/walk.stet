@@ -1,7 +1,7 @@
 // Walks a fault through a guide. This decides what may be published, and where customers are
 // cautioned. promises.stet proves what that means for a customer.
 import ./fault { Fault }
-import ./tree { Answer, Ending, Step }
+import ./tree { Answer, Step }
 
 // Whether a customer who has the fault could give this answer about the symptom.
 pub fn may_answer(fault: Fault, symptom_id: Str, answer: Answer) -> Bool {
@@ -12,18 +12,20 @@ pub fn may_answer(fault: Fault, symptom_id: Str, answer: Answer) -> Bool {
   }
 }
 
-pub fn suits(ending: Ending, fault: Fault) -> Bool {
-  match ending {
-    :remedy(id) => fault.remedy_id == id
-    :referral => true
-    :unfinished => false
+// Whether this step itself does no harm to a customer who has the fault.
+pub fn suits(step: Step, fault: Fault) -> Bool {
+  match step {
+    :attempt(id, _) | :end(:remedy(id)) => fault.remedy_id == id
+    :ask(_, _, _) | :end(:referral) => true
+    :end(:unfinished) => false
   }
 }
 
-// Whether every ending that the fault can reach suits it.
+// Whether every step that the fault can reach suits it.
 pub fn passes(step: Step, fault: Fault) -> Bool {
-  match step {
-    :end(ending) => suits(ending, fault)
+  suits(step, fault) and match step {
+    :end(_) => true
+    :attempt(id, next) => fault.remedy_id == id or passes(next, fault)
     :ask(question, yes, no) => {
       (not may_answer(fault, question.symptom_id, :yes) or passes(yes, fault))
         and (not may_answer(fault, question.symptom_id, :no) or passes(no, fault))
@@ -40,14 +42,22 @@ pub fn can_publish(root: Step, faults: [Fault]) -> Bool {
 // Whether a customer who has the fault could give all of these answers.
 pub fn reaches(step: Step, path: [Answer], fault: Fault) -> Bool {
   [answer, ..] = path else return true
-  :ask(question, yes, no) = step else return false
-  may_answer(fault, question.symptom_id, answer)
-    and if answer is :yes { reaches(yes, path[1..], fault) } else { reaches(no, path[1..], fault) }
+  match step {
+    :ask(question, yes, no) => may_answer(fault, question.symptom_id, answer)
+      and if answer is :yes {
+        reaches(yes, path[1..], fault)
+      } else {
+        reaches(no, path[1..], fault)
+      }
+    :attempt(id, _) if fault.remedy_id == id => answer is :yes and path.size == 1
+    :attempt(_, next) => answer is :no and reaches(next, path[1..], fault)
+    :end(_) => false
+  }
 }
 
-// Whether the path leads to an ending that the fault would wrongly reach.
+// Whether the path leads to an ending or a try that the fault would wrongly reach.
 pub fn misleads(root: Step, path: [Answer], fault: Fault) -> Bool {
-  root.at(path) is some(:end(ending)) and not suits(ending, fault) and reaches(root, path, fault)
+  root.at(path) is some(step) and not suits(step, fault) and reaches(root, path, fault)
 }
 
 pub fn needs_caution(root: Step, path: [Answer], faults: [Fault]) -> Bool {
@@ -56,7 +66,7 @@ pub fn needs_caution(root: Step, path: [Answer], faults: [Fault]) -> Bool {
 
 // Whether the path leads to a remedy that none of the faults can reach.
 pub fn is_untested(root: Step, path: [Answer], faults: [Fault]) -> Bool {
-  root.at(path) is some(:end(:remedy(_))) and not faults.any(fault => reaches(root, path, fault))
+  root.at(path)?.remedy_id() is not none and not faults.any(fault => reaches(root, path, fault))
 }
 
 pub fn untested_paths(root: Step, faults: [Fault]) -> List<List<Answer>> {

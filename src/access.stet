@@ -125,14 +125,11 @@ pub fn State.live_edition(self, id: Str) -> Edition {
   @live.get(id) else fail calls.not_found("That guide isn't available.")
 }
 
-// The page is the step that its own answers lead to in this guide. It has that remedy's steps as
-// they're saved now, and a caution just if that same ending needs one.
+// The page is the step that its own answers lead to in this guide. It has the remedies as they're
+// saved now, and a caution just if that same step needs one.
 pub spec fn State.is_true_page(self, page: HelpPage, guide: Guide, path: [Answer]) -> Bool {
-  page.is_at(guide, path)
+  page.is_at(guide, path, unstamped(@remedies))
     and page.has_caution == walk.needs_caution(guide.root, path, recorded(@faults))
-    and if guide.root.at(path) is some(:end(:remedy(id))) {
-      @remedies.row(id) is some(saved) and page.screen == :remedy(saved.value.directions())
-    }
 }
 
 // The caution is all that a customer learns from the faults. It's worked out each time, so it can't

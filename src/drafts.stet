@@ -74,7 +74,7 @@ export mutation reword(
   claim if succeeds {
     (old db).saved_draft(id) is some(was)
       and (every i, reply in replies {
-        was.root.question_at(path_seen[..i])?.symptom_id == reply.symptom_id
+        was.root.prompt_at(path_seen[..i])?.subject_id() == reply.subject_id
       })
       and was.root.at(path_seen) is some(:ask(saved, yes, no))
       and result == change.over(saved)

@@ -1,7 +1,7 @@
 import test_tabs { becomes_true, BrowserTab, css, wait }
 import server/scenarios
 import ../share/catalog { Symptom }
-import ../share/examples { ask, cure, support, unfinished }
+import ../share/examples { ask, attempt, cure, support, unfinished }
 import ../share/tree { Answer }
 import ./guides
 import ./main { play }
@@ -66,6 +66,22 @@ test "a guide can ask 20 questions in a row, and no more" with scenarios {
   })
 }
 
+test "a path of 19 questions can take one try, and not a second" with scenarios {
+  play(() => {
+    (ids, wendy) = (stock(engineer()), writer())
+    var root = copy support
+    for _ in 0..19 { root = ask(ids.blank, root, support) }
+    id = new_guide(wendy, root)
+    path = List.filled(each(0, 7, 19), Answer.yes)
+    place = place_in(wendy, id, path)
+    wendy.send(Server.drafts.replace(id, place, attempt(ids.batteries, place.value.step)))
+    tried = place_in(wendy, id, path)
+    expect wendy.send(
+      Server.drafts.replace(id, tried, attempt(ids.breaker, tried.value.step))
+    ) fails e and e.message == "A guide can have 200 questions, and ask 20 in a row."
+  })
+}
+
 fn bushy(symptom_id: Str, questions: Int) -> Step {
   if questions == 0 { return copy support }
   half = (questions - 1) / 2
@@ -79,6 +95,16 @@ test "a guide can have 200 questions, and no more" with scenarios {
     expect wendy.send(
       Server.drafts.replace(id, place_in(wendy, id, []), bushy(ids.blank, 201))
     ) fails e and e.message == "A guide can have 200 questions, and ask 20 in a row."
+  })
+}
+
+test "a try is one of a guide's 200 questions" with scenarios {
+  play(() => {
+    (ids, wendy) = (stock(engineer()), writer())
+    _ = new_guide(wendy, attempt(ids.batteries, bushy(ids.blank, 199)))
+    expect wendy.send(Server.guides.list())[0].question_count == 200
+    expect new_guide(wendy, attempt(ids.batteries, bushy(ids.blank, 200))) fails e
+      and e.message == "A guide can have 200 questions, and ask 20 in a row."
   })
 }
 
@@ -242,7 +268,7 @@ test "a writer is asked first exactly if other questions would go too" with scen
       tab.click("Remove {going} questions")
     }
 
-    expect draft_of(wendy, id).guide.root.questions().size == 7 - going
+    expect draft_of(wendy, id).guide.root.question_count() == 7 - going
     tab.click("Undo")
     expect draft_of(wendy, id) == before
   })
@@ -438,6 +464,6 @@ test "a suggestion uses only the room that's left in the guide" with scenarios, 
     tab.click(css("#step-n"))
     tab.click("Suggest the rest")
     root = draft_of(wendy, id).guide.root
-    expect root.is_finished() and root.questions().size == 200
+    expect root.is_finished() and root.question_count() == 200
   })
 }

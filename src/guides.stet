@@ -53,7 +53,7 @@ fn summarize(db: State, id: Str, saved: Stamped<Guide>, faults: [Fault]) -> Summ
   Summary {
     id,
     about: draft.about,
-    question_count: draft.root.questions().size,
+    question_count: draft.root.question_count(),
     misled_count: faults.count(fault => review.verdict(draft.root, fault) is :misled),
     untested_count: walk.untested_paths(draft.root, faults).size,
     can_publish: walk.can_publish(draft.root, faults),

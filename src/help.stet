@@ -55,38 +55,39 @@ export query step(db: State, id: Text, edition: Int?, answers: Text) -> Visit by
 spec fn given_in(db: State, id: Str, number: Int?, answers: Str) -> (Step, [Answer])? {
   root = (try db.editions.row((id, try number))).guide.root
   given = try tree.read_letters(answers)
-  if root.at(given) is none { none } else { (root, given) }
+  if root.accepts(given) { (root, given) } else { none }
 }
 
-// `kept` is all of the answers, up to the first question that isn't the same in the live guide.
+// `kept` is all of the answers, up to the first question or try that differs in the live guide.
 spec fn carries_over(followed: Step, given: [Answer], live: Step, kept: [Answer]) -> Bool {
   kept.size <= given.size
     and (every i, answer in kept {
-      answer == given[i] and live.question_at(kept[..i]) == followed.question_at(given[..i])
+      answer == given[i] and live.prompt_at(kept[..i]) == followed.prompt_at(given[..i])
     })
-    and (kept.size == given.size
-      or live.question_at(kept) != followed.question_at(given[..kept.size]))
+    and (kept.size == given.size or live.prompt_at(kept) != followed.prompt_at(given[..kept.size]))
 }
 
 // An address that makes no sense leads to the first question.
 fn trail_in(db: State, id: Str, number: Int?, answers: Str) -> List<Turn> {
   edition = db.editions.get((id, number else return [])) else return []
   path = tree.read_letters(answers) else return []
-  edition.guide.root.place(path)?.trail else []
+  edition.guide.root.trail(path) else []
 }
 
-// An answer only carries over to the very question that it was given to.
+// An answer only carries over to the very question that it was given to, or a try of its remedy.
 fn still_apply(trail: [Turn], step: Step) -> List<Answer> {
-  claim result.size <= trail.size and step.at(result) is not none
+  claim result.size <= trail.size and step.accepts(result)
   claim every i, answer in result {
-    answer == trail[i].answer and step.question_at(result[..i]) == trail[i].question
+    answer == trail[i].answer and step.prompt_at(result[..i]) == trail[i].prompt
   }
 
-  claim result.size == trail.size or step.question_at(result) != trail[result.size].question
+  claim result.size == trail.size or step.prompt_at(result) != trail[result.size].prompt
 
   [turn, ..] = trail else return []
-  :ask(question, yes, no) = step else return []
-  if question != turn.question { return [] }
-  [turn.answer]
-    + if turn.answer is :yes { still_apply(trail[1..], yes) } else { still_apply(trail[1..], no) }
+  if step.prompt() != turn.prompt { return [] }
+  [turn.answer] + match (step, turn.answer) {
+    (:ask(_, next, _), :yes) | (:ask(_, _, next) | :attempt(_, next), :no) =>
+      still_apply(trail[1..], next)
+    else => []
+  }
 }

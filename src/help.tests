@@ -2,7 +2,7 @@
 import calls { Edit, Seen }
 import test_tabs { becomes_true, css, open_tab, wait }
 import server/scenarios { anonymous, kill, start }
-import ../share/examples { ask, cure, support }
+import ../share/examples { ask, attempt, cure, support }
 import ../share/fault { Fault }
 import ../share/tree { Question }
 import ./drafts
@@ -11,7 +11,7 @@ import ./guides
 import ./main { play }
 import ./publishing
 import ./team {
-  add_fault, engineer, good_root, live_guide, new_guide, place_in, publish, stock, writer,
+  add_fault, engineer, good_root, live_guide, new_guide, place_in, publish, Stock, stock, writer,
 }
 
 const caution = "Caution: this may not be the right fix"
@@ -222,5 +222,54 @@ test "a double click answers only one question" with scenarios, test_tabs {
     tab = open_tab("/help/{id}")
     tab.double_click("Yes")
     expect tab.texts(css(".so-far strong")) == ["Yes"]
+  })
+}
+
+// ## Tries
+
+// Only Wrong mode gets to the try.
+fn trying_root(ids: Stock) -> Step { ask(ids.blank, support, attempt(ids.heat_mode, support)) }
+
+test "a customer says whether a try worked, and can change that" with scenarios, test_tabs {
+  play(() => {
+    id = live_guide(writer(), trying_root(stock(engineer())))
+    tab = open_tab("/help/{id}")
+    expect tab.is_visible("Question 1 of at most 2")
+    tab.click("No")
+    expect tab.texts(css("h2")) == ["Try this: Switch to Heat"] and tab.is_focused(css("h2"))
+    expect tab.texts(css(".steps li")) == ["Get ready.", "Switch to Heat, please."]
+    expect tab.is_visible("Did that fix it?") and tab.is_visible("Last question")
+    tab.click("Yes")
+    tab.reload()
+    expect tab.is_visible("Thank you for working through this with us.")
+    expect tab.count(css(".answers")) == 0
+      and tab.texts(css(".so-far strong")) == ["No", "Fixed it"]
+
+    tab.click("Change answer 2")
+    tab.click("No")
+    expect tab.is_visible("Please contact support") and tab.is_visible("Tried: Switch to Heat")
+    expect tab.texts(css(".so-far strong")) == ["No", "Didn't help"]
+    expect anonymous().send(Server.help.step(id, 1, each("nyy", "nyn"))).page.answered.is_empty()
+  })
+}
+
+test "an answer to a try is kept exactly if the same remedy is tried there" with scenarios {
+  play(() => {
+    (eric, wendy) = (engineer(), writer())
+    ids = stock(eric)
+    id = live_guide(wendy, trying_root(ids))
+    (step, is_kept) = each(
+      (attempt(ids.heat_mode, ask(ids.cold, support, support)), true),
+      (cure(ids.heat_mode), false),
+      (ask(ids.cold, attempt(ids.heat_mode, support), support), false),
+    )
+    wendy.send(Server.drafts.replace(id, place_in(wendy, id, [:no]), step))
+    publish(wendy, id)
+    for answers in ["ny", "nn"] {
+      visit = anonymous().send(Server.help.step(id, 1, answers))
+      expect visit.was_updated
+        and tree.letters(visit.page.path()) == if is_kept { answers } else { "n" }
+      expect (visit.page.screen is :fixed) == (is_kept and answers == "ny")
+    }
   })
 }

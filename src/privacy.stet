@@ -28,7 +28,7 @@ spec fn publish_the_same(db: State, other: State) -> Bool {
     and db.support_contact == other.support_contact
     and every id: Text {
       every path: List<Answer> {
-        if db.live.row(id)?.guide.root.at(path) is some(:end(:remedy(remedy_id))) {
+        if db.live.row(id)?.guide.root.at(path)?.remedy_id() is some(remedy_id) {
           db.remedies.row(remedy_id)?.value.name == other.remedies.row(remedy_id)?.value.name
             and db.remedies.row(remedy_id)?.value.instructions
               == other.remedies.row(remedy_id)?.value.instructions

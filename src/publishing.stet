@@ -41,7 +41,7 @@ fn why_not(known: Catalog, root: Step) -> Text {
 
   var names = Set<Text>()
   for path in walk.untested_paths(root, faults) {
-    if root.at(path) is some(:end(:remedy(id))) { names.add("“{known.remedy_name(id)}”") }
+    if root.at(path)?.remedy_id() is some(id) { names.add("“{known.remedy_name(id)}”") }
   }
 
   if names.is_empty() { return reason }

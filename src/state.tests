@@ -1,6 +1,6 @@
 // These tests break each rule in rules.stet on purpose. The mutations never do, so nothing else
 // would notice if a rule were weakened or removed.
-import ../share/examples { ask, cure, support, unfinished }
+import ../share/examples { ask, attempt, cure, support, unfinished }
 import ../share/guide { About }
 import ../share/tree { Step }
 
@@ -31,6 +31,8 @@ fn workshop() -> State {
   db.faults.insert("flat", stamped(flat))
   db.remedies.insert("heat", stamped(Remedy { ..batteries, name: "Switch to Heat" }))
   db.drafts.insert("help", guide_of(cure("heat")))
+  db.remedies.insert("tap", stamped(Remedy { ..batteries, name: "Tap it" }))
+  db.drafts.insert("trying", guide_of(attempt("tap", support)))
   db.drafts.insert("old", guide_of(support))
   db.go_live("old", support, number: 1)
   db.go_live("old", cure("batteries"), number: 3)
@@ -92,6 +94,13 @@ test "a guide never refers to a symptom or a remedy that isn't there" {
   expect not can(:admin, db => db.drafts.put("new", guide_of(cure("gone"))))
   expect not can(:admin, db => db.drafts.put("new", guide_of(ask("gone", support, support))))
   expect not can(:admin, db => db.remedies.remove("heat"))
+}
+
+test "a remedy that's tried has to be there, and so does what follows the try" {
+  next = each(cure("gone"), ask("gone", support, support))
+  expect not can(:admin, db => db.drafts.put("new", guide_of(attempt("heat", next))))
+  expect not can(:admin, db => db.drafts.put("new", guide_of(attempt("gone", support))))
+  expect breaks("isn't deleted while it's used", db => db.remedies.remove("tap"))
 }
 
 test "a guide is published only if every fault reaches its own remedy or a referral" {

@@ -52,7 +52,7 @@ pub view Bench(
           guide_id={guide_id}
           known={known}
           stop={stop}
-          room={max_questions - stops.count(it => it.place.step is :ask(_, _, _))}
+          room={max_questions - stops.count(it => it.place.step is not :end(_))}
           may_edit={may_edit}
           on.close={@selected_id = none}
         />

@@ -17,7 +17,7 @@ fn lay_out(stops: [Stop]) -> List<Cell> {
     row_above = if path.is_empty() { row } else { rows.get(path[..path.size - 1]) else row }
     cells.push(Cell { stop, row, column: 1 + path.count(it => it is :yes), row_above })
     rows[path] = row
-    if stop.place.step is :end(_) { row += 1 }
+    if stop.place.step is not :ask(_, _, _) { row += 1 }
   }
 
   cells
@@ -81,7 +81,9 @@ view Node(known: Catalog, stop: Stop, ...button) {
   >
     <span class="sr-only">"{phrases.whereabouts(@path)}: "</span>
     match stop.place.step {
-      :ask(question, _, _) => <span class="words">{question.wording}</span>
+      :ask(_, _, _) | :attempt(_, _) => <span class="words">
+        {phrases.step(known, stop.place.step)}
+      </span>
       :end(ending) => <span class="words ending" class.referral={ending is :referral}>
         <Icon name={icon_for(ending)}/>{phrases.ending(known, ending)}
       </span>

@@ -86,10 +86,15 @@ fn outline(known: Catalog, guide: Guide) -> Text {
 }
 
 fn step_lines(known: Catalog, step: Step, indent: Str, lead: Str) -> Text {
-  :ask(question, yes, no) = step else return "{indent}{lead}{phrases.step(known, step)}\n"
-  inner = "{indent}    "
-  hint = if question.hint.is_empty() { "" } else { "{inner}({question.hint})\n" }
-  "{indent}{lead}{question.wording} [{known.symptom_name(question.symptom_id)}]\n{hint}"
-    + step_lines(known, yes, inner, "Yes: ")
-    + step_lines(known, no, inner, "No: ")
+  (first, inner) = ("{indent}{lead}{phrases.step(known, step)}", "{indent}    ")
+  match step {
+    :ask(question, yes, no) => {
+      hint = if question.hint.is_empty() { "" } else { "{inner}({question.hint})\n" }
+      "{first} [{known.symptom_name(question.symptom_id)}]\n{hint}"
+        + step_lines(known, yes, inner, "Yes: ")
+        + step_lines(known, no, inner, "No: ")
+    }
+    :attempt(_, next) => "{first}\n" + step_lines(known, next, inner, "No: ")
+    :end(_) => "{first}\n"
+  }
 }

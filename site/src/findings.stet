@@ -60,7 +60,7 @@ view FindingText(known: Catalog, stop: Stop, finding: Finding) {
       <strong>"Unfinished branch"</strong>
       <small>
         if stop.place.trail.last() is some(turn) {
-          "Nothing follows “{turn.answer.label}” to “{turn.question.wording}”"
+          "Nothing follows “{turn.answer.label}” to “{phrases.prompt(known, turn.prompt)}”"
         } else {
           "The guide has no first step yet."
         }

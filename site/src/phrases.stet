@@ -2,7 +2,7 @@
 import ../../share/catalog { Catalog }
 import ../../share/fault { Frequency }
 import ../../share/review { Pointless }
-import ../../share/tree { Answer, Ending, Step }
+import ../../share/tree { Answer, Ending, Prompt, Step }
 
 pub fn ending(known: Catalog, end: Ending) -> Text {
   match end {
@@ -15,9 +15,19 @@ pub fn ending(known: Catalog, end: Ending) -> Text {
 pub fn step(known: Catalog, shown: Step) -> Text {
   match shown {
     :ask(question, _, _) => question.wording
+    :attempt(id, _) => attempt(known, id)
     :end(end) => ending(known, end)
   }
 }
+
+pub fn prompt(known: Catalog, shown: Prompt) -> Text {
+  match shown {
+    :question(question) => question.wording
+    :attempt(id) => attempt(known, id)
+  }
+}
+
+fn attempt(known: Catalog, remedy_id: Str) -> Text { "Try: {known.remedy_name(remedy_id)}" }
 
 pub fn whereabouts(path: [Answer]) -> Text {
   if path.is_empty() { "First step" } else { "After {path.map(it => it.name).join(", ")}" }

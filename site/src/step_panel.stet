@@ -63,8 +63,8 @@ view Outcome(step: Step, fault: Fault) {
     :ask(question, _, _) => <span class="badge">
       {phrases.answer(fault.frequency(question.symptom_id))}
     </span>
-    :end(ending) => {
-      verdict = review.verdict_at(ending, fault)
+    :end(_) | :attempt(_, _) => {
+      verdict = review.verdict(step, fault)
       <span class="badge {verdict.tone}">{verdict.label}</span>
     }
   }
@@ -80,7 +80,7 @@ view Changes(guide_id: Text, known: Catalog, stop: Stop, room: Int) {
   fn remove(kept: Step) {
     // The count and `kept` are of the step as it is now, so it mustn't change while they answer.
     seen = @decision.seen
-    count = seen.value.step.questions().size - kept.questions().size
+    count = seen.value.step.question_count() - kept.question_count()
     if count == 1 or await confirm_removal(count) {
       done = if count == 1 { "The question has" } else { "{count} questions have" }
       await replace_step(guide_id, seen, kept, "{done} been removed.")
@@ -111,6 +111,7 @@ view Changes(guide_id: Text, known: Catalog, stop: Stop, room: Int) {
         <Icon name={icons.wand_sparkles}/>"Suggest the rest"
       </button>
     }
+    :attempt(_, _) => {}
     :ask(question, yes, no) => {
       <div class="row">
         // The key closes the form if another question takes this one's place.

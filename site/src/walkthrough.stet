@@ -19,13 +19,31 @@ pub view Walkthrough(page: HelpPage, on.go: List<Answer>) {
           <Progress number={@path.size + 1} most={@path.size + page.most_questions_left}/>
           <h2 tabindex="-1" autofocus>{wording}</h2>
           if not hint.is_blank() { <p class="muted hint">{hint}</p> }
-          <div class="answers">
-            for answer in Answer.all key answer {
-              <button type="button" on.click={on.go(@path + [answer])}>{answer.label}</button>
-            }
-          </div>
+          <Answers on.answer={on.go(@path + [value])}/>
         }
-        :remedy(remedy) => <RemedySteps remedy={remedy} has_caution={page.has_caution}/>
+        :attempt(remedy) => {
+          <Progress number={@path.size + 1} most={@path.size + page.most_questions_left}/>
+          <h2 tabindex="-1" autofocus>"Try this: {remedy.name}"</h2>
+          if page.has_caution {
+            <Caution heading="Caution: contact support before you try this">
+              <p>
+                "Our engineers have found a fault that gives the same answers, and for which these steps may not be safe."
+              </p>
+              if @support_contact is some(words) and not words.is_blank() {
+                <p class="words">{words}</p>
+              }
+            </Caution>
+          }
+          <Steps remedy={remedy}/>
+          <h3 class="outcome">"Did that fix it?"</h3>
+          <Answers on.answer={on.go(@path + [value])}/>
+        }
+        :fixed => {
+          <p class="kicker"><Icon name={icons.circle_check}/>"All done"</p>
+          <h2 tabindex="-1" autofocus>"We're glad that fixed it"</h2>
+          <p>"Thank you for working through this with us."</p>
+        }
+        :remedy(remedy) => <RemedyEnding remedy={remedy} has_caution={page.has_caution}/>
         :referral => {
           <p class="kicker"><Icon name={icons.headset}/>"One for our team"</p>
           <h2 tabindex="-1" autofocus>"Please contact support"</h2>
@@ -56,20 +74,35 @@ view Progress(number: Int, most: Int) {
   </p>
 }
 
-view RemedySteps(remedy: Directions, has_caution: Bool) {
+view Answers(on.answer: Answer) {
+  <div class="answers">
+    for answer in Answer.all key answer {
+      <button type="button" on.click={on.answer(answer)}>{answer.label}</button>
+    }
+  </div>
+}
+
+view RemedyEnding(remedy: Directions, has_caution: Bool) {
   <p class="kicker"><Icon name={icons.wrench}/>"Try this"</p>
   <h2 tabindex="-1" autofocus>{remedy.name}</h2>
   if has_caution {
-    <div class="alert warning caution" role="alert">
-      <Icon name={icons.triangle_alert}/>
-      <div>
-        <strong>"Caution: this may not be the right fix"</strong>
-        <p>
-          "Our engineers have found a fault that gives the same answers, and that these steps won't cure. If you're unsure, or they don't help, please contact support."
-        </p>
-      </div>
-    </div>
+    <Caution heading="Caution: this may not be the right fix">
+      <p>
+        "Our engineers have found a fault that gives the same answers, and that these steps won't cure. If you're unsure, or they don't help, please contact support."
+      </p>
+    </Caution>
   }
+  <Steps remedy={remedy}/>
+}
+
+view Caution(heading: Str, children: view()) {
+  <div class="alert warning caution" role="alert">
+    <Icon name={icons.triangle_alert}/>
+    <div><strong>{heading}</strong>children()</div>
+  </div>
+}
+
+view Steps(remedy: Directions) {
   <ol class="steps">
     for i, step in remedy.steps() key i { <li>{step}</li> }
   </ol>
@@ -80,8 +113,18 @@ view AnswersSoFar(page: HelpPage, on.go: List<Answer>) {
   <ol class="list so-far">
     for i, answered in page.answered key i {
       <li>
-        <div>{answered.wording}</div>
-        <strong>{answered.answer.label}</strong>
+        match answered.asked {
+          :question(wording) => {
+            <div>{wording}</div>
+            <strong>{answered.answer.label}</strong>
+          }
+          :attempt(name) => {
+            <div>"Tried: {name}"</div>
+            <strong>
+              if answered.answer is :yes { "Fixed it" } else { "Didn't help" }
+            </strong>
+          }
+        }
         <button
           type="button"
           class="link"
