@@ -21,6 +21,8 @@ pub data Symptom { name: Name, wording: Wording, hint: Note = "" }
 // the cure.
 pub data Remedy { name: Name, instructions: Instructions, is_safe_to_try: Bool = false }
 
+pub type Remedies = Map<Text, Remedy>  // by id
+
 // All that a customer may be shown of a remedy, so it has no mark.
 pub data Directions { name: Name, instructions: Instructions }
 
@@ -35,7 +37,7 @@ pub fn Directions.steps(self) -> List<Text> {
 // Each map is by id.
 pub data Catalog {
   symptoms: Map<Text, Symptom> = Map(),
-  remedies: Map<Text, Remedy> = Map(),
+  remedies: Remedies = Map(),
   faults: Map<Text, Fault> = Map(),
 }
 

@@ -1,4 +1,5 @@
 // Short ways to write guides and faults, and small random ones, for the tests in this folder.
+import ./catalog { Remedies, Remedy }
 import ./fault { Fault, Frequency }
 import ./tree { Question, Step }
 
@@ -30,20 +31,34 @@ pub fn good_guide() -> Step {
 // With so few symptoms and remedies, random guides and faults have much to do with each other.
 pub type Sign = blank | icon | cold
 pub type Cure = batteries | breaker | heat
-pub type SmallGuide = asks(Sign, SmallGuide, SmallGuide) | cures(Cure) | refers | stops
-pub data SmallFault { cure: Cure?, blank: Frequency, icon: Frequency, cold: Frequency }
+
+pub type SmallGuide =
+  | asks(Sign, SmallGuide, SmallGuide)
+  | cures(Cure)
+  | refers
+  | stops
+  | tries(Cure, SmallGuide)
+
+pub data SmallFault {
+  cure: Cure?,
+  blank: Frequency,
+  icon: Frequency,
+  cold: Frequency,
+  is_dangerous: Bool,
+}
 
 pub fn SmallGuide.step(self) -> Step {
   match self {
     :asks(sign, yes, no) => ask(sign.name, yes.step(), no.step())
     :cures(remedy) => cure(remedy.name)
+    :tries(remedy, next) => attempt(remedy.name, next.step())
     :refers => support
     :stops => unfinished
   }
 }
 
 pub fn SmallFault.fault(self) -> Fault {
-  Fault { name: "random", remedy_id: @cure.map(it => Text(it.name)) }
+  Fault { name: "random", remedy_id: @cure.map(it => Text(it.name)), is_dangerous: @is_dangerous }
     .with_frequency("blank", @blank)
     .with_frequency("icon", @icon)
     .with_frequency("cold", @cold)
@@ -54,3 +69,13 @@ pub fn numbered(faults: [SmallFault]) -> Map<Text, Fault> {
   for i, small in faults { by_id["{i}"] = small.fault() }
   by_id
 }
+
+// Every remedy, of which just these are safe to try.
+pub fn marking(safe: [Cure]) -> Remedies {
+  Map.of(Cure.all, it => {
+    (Text(it.name), Remedy { name: it.name, instructions: "Do it.", is_safe_to_try: safe.has(it) })
+  })
+}
+
+pub const unmarked = marking([])
+pub const all_safe = marking(Cure.all)

@@ -1,5 +1,5 @@
 // What a customer is shown at one step of a guide. It says nothing about any fault or mark.
-import ./catalog { Directions, Remedy }
+import ./catalog { Directions, Remedies }
 import ./guide { About, Guide }
 import ./tree { Answer }
 
@@ -27,12 +27,7 @@ pub fn HelpPage.path(self) -> List<Answer> { @answered.map(it => it.answer) }
 
 // The page lists just these answers, each beside the question or the try that it was given to, and
 // shows what they lead to.
-pub spec fn HelpPage.is_at(
-  self,
-  guide: Guide,
-  path: [Answer],
-  remedies: Map<Text, Remedy>,
-) -> Bool {
+pub spec fn HelpPage.is_at(self, guide: Guide, path: [Answer], remedies: Remedies) -> Bool {
   @about == guide.about
     and @most_questions_left == (guide.root.at(path)?.depth() else 0)
     and @answered.size == path.size
@@ -55,12 +50,7 @@ pub spec fn HelpPage.is_at(
 }
 
 // Returns none if the path runs past the guide's end, or meets a remedy that isn't there.
-pub fn at(
-  guide: Guide,
-  path: [Answer],
-  remedies: Map<Text, Remedy>,
-  has_caution: Bool,
-) -> HelpPage? {
+pub fn at(guide: Guide, path: [Answer], remedies: Remedies, has_caution: Bool) -> HelpPage? {
   claim if result is some(page) {
     page.is_at(guide, path, remedies) and page.has_caution == has_caution
   }

@@ -4,6 +4,7 @@
 //
 // A symptom that a fault only shows sometimes may come or go between two questions. So a customer
 // has `looks`, with what they could see at each. A steady customer sees the same at all of them.
+import ./catalog { Remedies }
 import ./fault { Fault }
 import ./look_alikes { can_tell_apart }
 import ./tree { Answer, Step }
@@ -42,24 +43,27 @@ spec fn are_steady(step: Step, answers: [Answer], seen: [Text]) -> Bool {
   }
 }
 
-// These answers end at something other than the fault's own remedy or a referral.
-spec fn end_badly(root: Step, answers: [Answer], fault: Fault) -> Bool {
+// These answers end at something other than the fault's own remedy or a referral, or lead to a try
+// that could do harm.
+spec fn end_badly(root: Step, answers: [Answer], fault: Fault, remedies: Remedies) -> Bool {
   match root.at(answers) {
     some(:end(:remedy(id))) => fault.remedy_id != id
+    some(:attempt(id, _)) =>
+      fault.remedy_id != id and (fault.is_dangerous or remedies.get(id)?.is_safe_to_try != true)
     some(:end(:unfinished)) => true
     else => false
   }
 }
 
 // Some truthful customer who has the fault gives these answers, and ends badly.
-spec fn harms(root: Step, answers: [Answer], fault: Fault) -> Bool {
-  end_badly(root, answers, fault)
+spec fn harms(root: Step, answers: [Answer], fault: Fault, remedies: Remedies) -> Bool {
+  end_badly(root, answers, fault, remedies)
     and any customer: Customer { are_truthful(root, answers, fault, customer.looks) }
 }
 
 // The same, for a customer whose symptoms neither come nor go.
-spec fn harms_steady(root: Step, answers: [Answer], fault: Fault) -> Bool {
-  end_badly(root, answers, fault) and any look: Look {
+spec fn harms_steady(root: Step, answers: [Answer], fault: Fault, remedies: Remedies) -> Bool {
+  end_badly(root, answers, fault, remedies) and any look: Look {
     could_have(look.seen, fault) and are_steady(root, answers, look.seen)
   }
 }
@@ -86,12 +90,19 @@ spec fn asks_twice(step: Step) -> Bool {
 
 // A guide that can be published takes everyone who has a recorded fault to its remedy or to
 // support.
-pub proof fn published_guides_help(root: Step, faults: [Fault], fault: Fault, answers: [Answer]) {
-  require can_publish(root, faults) and faults.has(fault)
-  claim not harms(root, answers, fault) and not harms_steady(root, answers, fault)
+pub proof fn published_guides_help(
+  root: Step,
+  faults: [Fault],
+  fault: Fault,
+  answers: [Answer],
+  remedies: Remedies,
+) {
+  require can_publish(root, faults, remedies) and faults.has(fault)
+  claim not harms(root, answers, fault, remedies)
+    and not harms_steady(root, answers, fault, remedies)
 
-  misleading_is_harm(root, answers, fault)
-  passing_never_misleads(root, answers, fault)
+  misleading_is_harm(root, answers, fault, remedies)
+  passing_never_misleads(root, answers, fault, remedies)
 }
 
 // Whoever is given a remedy by a guide that can be published has answered as someone with a
@@ -101,25 +112,32 @@ pub proof fn published_remedies_are_tested(
   faults: [Fault],
   answers: List<Answer>,
   remedy_id: Text,
+  remedies: Remedies,
 ) {
-  require can_publish(root, faults) and root.at(answers) == some(:end(:remedy(remedy_id)))
+  require can_publish(root, faults, remedies) and root.at(answers) == some(:end(:remedy(remedy_id)))
 
   claim any fault in faults { could_give(root, answers, fault) }
   claim every fault in faults {
     if could_give(root, answers, fault) { fault.remedy_id == remedy_id }
   }
 
-  untested_endings_are_guesses(root, faults, answers)
-  prove every fault in faults { not harms(root, answers, fault) } by {
-    published_guides_help(root, faults, fault, answers)
+  untested_endings_are_guesses(root, faults, answers, remedies)
+  prove every fault in faults { not harms(root, answers, fault, remedies) } by {
+    published_guides_help(root, faults, fault, answers, remedies)
   }
 }
 
 // An ending is untested exactly when it offers a remedy for answers that fit no recorded fault. So
 // it's never a wrong ending too, and has no caution.
-pub proof fn untested_endings_are_guesses(root: Step, faults: [Fault], answers: [Answer]) {
-  claim is_untested(root, answers, faults) == end_at_a_guess(root, answers, faults)
-  claim not (is_untested(root, answers, faults) and needs_caution(root, answers, faults))
+pub proof fn untested_endings_are_guesses(
+  root: Step,
+  faults: [Fault],
+  answers: [Answer],
+  remedies: Remedies,
+) {
+  claim is_untested(root, answers, faults, remedies) == end_at_a_guess(root, answers, faults)
+  claim not (is_untested(root, answers, faults, remedies)
+    and needs_caution(root, answers, faults, remedies))
 
   prove every fault in faults {
     reaches(root, answers, fault) == could_give(root, answers, fault)
@@ -130,13 +148,19 @@ pub proof fn untested_endings_are_guesses(root: Step, faults: [Fault], answers: 
 
 // Whatever the guide and the faults have become, an ending has a caution exactly when somebody who
 // has a recorded fault would be given the wrong thing there.
-pub proof fn cautions_are_exact(root: Step, faults: [Fault], answers: [Answer]) {
-  claim needs_caution(root, answers, faults) == any fault in faults { harms(root, answers, fault) }
+pub proof fn cautions_are_exact(
+  root: Step,
+  faults: [Fault],
+  answers: [Answer],
+  remedies: Remedies,
+) {
+  claim needs_caution(root, answers, faults, remedies)
+    == any fault in faults { harms(root, answers, fault, remedies) }
 
   prove every fault in faults {
-    misleads(root, answers, fault) == harms(root, answers, fault)
+    misleads(root, answers, fault, remedies) == harms(root, answers, fault, remedies)
   } by {
-    misleading_is_harm(root, answers, fault)
+    misleading_is_harm(root, answers, fault, remedies)
   }
 }
 
@@ -147,77 +171,85 @@ pub proof fn cautions_are_exact_for_the_steady(
   faults: [Fault],
   answers: [Answer],
   seen: [Text],
+  remedies: Remedies,
 ) {
   require are_steady(root, answers, seen)
-  claim needs_caution(root, answers, faults)
-    == any fault in faults { harms_steady(root, answers, fault) }
+  claim needs_caution(root, answers, faults, remedies)
+    == any fault in faults { harms_steady(root, answers, fault, remedies) }
 
   prove every fault in faults {
-    misleads(root, answers, fault) == harms_steady(root, answers, fault)
+    misleads(root, answers, fault, remedies) == harms_steady(root, answers, fault, remedies)
   } by {
-    misleading_is_steady_harm(root, answers, fault, seen)
+    misleading_is_steady_harm(root, answers, fault, seen, remedies)
   }
 }
 
 // A guide is only refused for a branch that's unfinished, for a remedy that nobody who has a
 // recorded fault would get to, or because such a person would end badly. Unless it asks about a
 // symptom twice, that's so even for steady customers.
-pub proof fn refusals_are_deserved(root: Step, faults: [Fault]) {
-  require not can_publish(root, faults)
+pub proof fn refusals_are_deserved(root: Step, faults: [Fault], remedies: Remedies) {
+  require not can_publish(root, faults, remedies)
 
   // No guide that fits in memory is deeper.
-  require every fault in faults { wrong_path(root, fault).size <= Size.max_items() }
+  require every fault in faults { wrong_path(root, fault, remedies).size <= Size.max_items() }
   require unfinished_path(root).size <= Size.max_items()
 
   spec has_dead_end = root.at(unfinished_path(root)) is some(:end(:unfinished))
   spec has_guess = any answers: List<Answer> { end_at_a_guess(root, answers, faults) }
-  claim has_dead_end
-    or has_guess
-    or any fault in faults { harms(root, wrong_path(root, fault), fault) }
-  claim has_dead_end
-    or has_guess
-    or asks_twice(root)
-    or any fault in faults { harms_steady(root, wrong_path(root, fault), fault) }
+  claim has_dead_end or has_guess or any fault in faults {
+    harms(root, wrong_path(root, fault, remedies), fault, remedies)
+  }
+
+  claim has_dead_end or has_guess or asks_twice(root) or any fault in faults {
+    harms_steady(root, wrong_path(root, fault, remedies), fault, remedies)
+  }
 
   unfinished_guides_have_a_dead_end(root)
-  if walk.untested_paths(root, faults).first() is some(path) {
-    untested_endings_are_guesses(root, faults, path)
+  if walk.untested_paths(root, faults, remedies).first() is some(path) {
+    untested_endings_are_guesses(root, faults, path, remedies)
   }
 
   prove every fault in faults {
-    if not passes(root, fault) {
-      harms(root, wrong_path(root, fault), fault)
-        and (asks_twice(root) or harms_steady(root, wrong_path(root, fault), fault))
+    if not passes(root, fault, remedies) {
+      harms(root, wrong_path(root, fault, remedies), fault, remedies)
+        and (asks_twice(root)
+          or harms_steady(root, wrong_path(root, fault, remedies), fault, remedies))
     }
   } by {
-    failing_is_harm(root, fault)
+    failing_is_harm(root, fault, remedies)
   }
 }
 
 // There are no false alarms: a guide has no caution anywhere while every fault still passes, even
 // if it has untested endings.
-pub proof fn passing_guides_have_no_caution(root: Step, faults: [Fault], path: [Answer]) {
-  require can_publish(root, faults) or every fault in faults { passes(root, fault) }
-  claim not needs_caution(root, path, faults)
+pub proof fn passing_guides_have_no_caution(
+  root: Step,
+  faults: [Fault],
+  path: [Answer],
+  remedies: Remedies,
+) {
+  require can_publish(root, faults, remedies)
+    or every fault in faults { passes(root, fault, remedies) }
+  claim not needs_caution(root, path, faults, remedies)
 
-  prove every fault in faults { not misleads(root, path, fault) } by {
-    passing_never_misleads(root, path, fault)
+  prove every fault in faults { not misleads(root, path, fault, remedies) } by {
+    passing_never_misleads(root, path, fault, remedies)
   }
 }
 
 // A fault only fails a guide if there's an ending to show for it.
-pub proof fn failures_have_an_ending(step: Step, fault: Fault) {
-  require not passes(step, fault)
+pub proof fn failures_have_an_ending(step: Step, fault: Fault, remedies: Remedies) {
+  require not passes(step, fault, remedies)
 
   // No guide that fits in memory is deeper.
-  require wrong_path(step, fault).size <= Size.max_items()
-  claim misleads(step, wrong_path(step, fault), fault)
+  require wrong_path(step, fault, remedies).size <= Size.max_items()
+  claim misleads(step, wrong_path(step, fault, remedies), fault, remedies)
 
   if step is :ask(question, yes, no) {
-    if walk.may_answer(fault, question.symptom_id, :yes) and not passes(yes, fault) {
-      failures_have_an_ending(yes, fault)
+    if walk.may_answer(fault, question.symptom_id, :yes) and not passes(yes, fault, remedies) {
+      failures_have_an_ending(yes, fault, remedies)
     } else {
-      failures_have_an_ending(no, fault)
+      failures_have_an_ending(no, fault, remedies)
     }
   }
 }
@@ -247,12 +279,12 @@ pub proof fn look_alikes_are_alike(first: Fault, second: Fault, seen: [Text]) {
 
 // ## Lemmas
 
-spec fn wrong_path(step: Step, fault: Fault) -> [Answer] {
+spec fn wrong_path(step: Step, fault: Fault, remedies: Remedies) -> [Answer] {
   :ask(question, yes, no) = step else return []
-  if walk.may_answer(fault, question.symptom_id, :yes) and not passes(yes, fault) {
-    [Answer.yes] + wrong_path(yes, fault)
+  if walk.may_answer(fault, question.symptom_id, :yes) and not passes(yes, fault, remedies) {
+    [Answer.yes] + wrong_path(yes, fault, remedies)
   } else {
-    [Answer.no] + wrong_path(no, fault)
+    [Answer.no] + wrong_path(no, fault, remedies)
   }
 }
 
@@ -278,25 +310,25 @@ proof fn unfinished_guides_have_a_dead_end(step: Step) {
   }
 }
 
-proof fn failing_is_harm(root: Step, fault: Fault) {
-  spec answers = wrong_path(root, fault)
+proof fn failing_is_harm(root: Step, fault: Fault, remedies: Remedies) {
+  spec answers = wrong_path(root, fault, remedies)
 
-  require not passes(root, fault) and answers.size <= Size.max_items()
+  require not passes(root, fault, remedies) and answers.size <= Size.max_items()
 
-  claim harms(root, answers, fault)
-  claim asks_twice(root) or harms_steady(root, answers, fault)
+  claim harms(root, answers, fault, remedies)
+  claim asks_twice(root) or harms_steady(root, answers, fault, remedies)
 
-  failures_have_an_ending(root, fault)
-  misleading_is_harm(root, answers, fault)
+  failures_have_an_ending(root, fault, remedies)
+  misleading_is_harm(root, answers, fault, remedies)
   if not asks_twice(root) {
     single_questions_suit_the_steady(root, answers, [])
-    misleading_is_steady_harm(root, answers, fault, affirmed(root, answers, []))
+    misleading_is_steady_harm(root, answers, fault, affirmed(root, answers, []), remedies)
   }
 }
 
-proof fn misleading_is_harm(root: Step, answers: [Answer], fault: Fault) {
-  claim misleads(root, answers, fault) == harms(root, answers, fault)
-  claim if harms_steady(root, answers, fault) { misleads(root, answers, fault) }
+proof fn misleading_is_harm(root: Step, answers: [Answer], fault: Fault, remedies: Remedies) {
+  claim misleads(root, answers, fault, remedies) == harms(root, answers, fault, remedies)
+  claim if harms_steady(root, answers, fault, remedies) { misleads(root, answers, fault, remedies) }
 
   reaching_is_answering(root, answers, fault)
   prove every look: Look {
@@ -322,11 +354,17 @@ proof fn reaching_is_answering(root: Step, answers: [Answer], fault: Fault) {
   prove if reaches(root, answers, fault) { are_truthful(root, answers, fault, customer.looks) }
 }
 
-proof fn misleading_is_steady_harm(root: Step, answers: [Answer], fault: Fault, seen: [Text]) {
+proof fn misleading_is_steady_harm(
+  root: Step,
+  answers: [Answer],
+  fault: Fault,
+  seen: [Text],
+  remedies: Remedies,
+) {
   require are_steady(root, answers, seen)
-  claim misleads(root, answers, fault) == harms_steady(root, answers, fault)
+  claim misleads(root, answers, fault, remedies) == harms_steady(root, answers, fault, remedies)
 
-  misleading_is_harm(root, answers, fault)
+  misleading_is_harm(root, answers, fault, remedies)
   steady_customer_follows_walk(root, answers, fault, seen)
   spec look = Look { seen: nearest(seen, fault) }
   prove if reaches(root, answers, fault) {
@@ -415,11 +453,11 @@ proof fn single_questions_suit_the_steady(step: Step, answers: [Answer], earlier
   }
 }
 
-proof fn passing_never_misleads(step: Step, path: [Answer], fault: Fault) {
-  claim not (passes(step, fault) and misleads(step, path, fault))
+proof fn passing_never_misleads(step: Step, path: [Answer], fault: Fault, remedies: Remedies) {
+  claim not (passes(step, fault, remedies) and misleads(step, path, fault, remedies))
 
   if step is :ask(_, yes, no) and path.size > 0 {
-    passing_never_misleads(yes, path[1..], fault)
-    passing_never_misleads(no, path[1..], fault)
+    passing_never_misleads(yes, path[1..], fault, remedies)
+    passing_never_misleads(no, path[1..], fault, remedies)
   }
 }

@@ -1,4 +1,5 @@
 // What a writer is told about each step of a guide, once every fault has been walked through it.
+import ./catalog { Remedies }
 import ./fault { Fault }
 import ./tree { Answer, Place, Step }
 import ./walk
@@ -11,11 +12,7 @@ pub type Pointless =
   | same_cure            // Every fault that gets here needs the same thing.
   | all_go_both_ways
 
-pub type Finding =
-  | wrong_ending(fault_ids: List<Text>)
-  | untested
-  | unfinished
-  | pointless(Pointless)
+pub type Finding = wrong(fault_ids: List<Text>) | untested | unfinished | pointless(Pointless)
 
 // The rest are only advice.
 pub fn Finding.stops_publishing(self) -> Bool { self is not :pointless(_) }
@@ -24,19 +21,25 @@ pub fn Finding.stops_publishing(self) -> Bool { self is not :pointless(_) }
 pub data Stop { key id: Text, place: Place, fault_ids: List<Text>, finding: Finding? }
 
 // Gives each step before those that follow it, and "yes" before "no".
-pub fn stops(root: Step, faults: Map<Text, Fault>) -> List<Stop> {
-  root.paths().map(path => stop_at(root, path, faults))
+pub fn stops(root: Step, faults: Map<Text, Fault>, remedies: Remedies) -> List<Stop> {
+  root.paths().map(path => stop_at(root, path, faults, remedies))
 }
 
-fn stop_at(root: Step, path: [Answer], faults: Map<Text, Fault>) -> Stop {
+fn stop_at(root: Step, path: [Answer], faults: Map<Text, Fault>, remedies: Remedies) -> Stop {
   place = root.place(path) else panic("the path came from this guide")
   fault_ids = ids_where(faults, fault => walk.reaches(root, path, fault))
   finding: Finding? = match place.step {
     :end(:unfinished) => :unfinished
-    :end(:remedy(_)) | :attempt(_, _) if fault_ids.is_empty() => :untested
-    :end(_) | :attempt(_, _) => {
-      misled = ids_where(faults, fault => walk.misleads(root, path, fault))
-      if misled.is_empty() { none } else { :wrong_ending(misled) }
+    :end(:referral) => none
+    :end(:remedy(remedy_id)) | :attempt(remedy_id, _) => {
+      misled = ids_where(faults, fault => walk.misleads(root, path, fault, remedies))
+      if not misled.is_empty() {
+        :wrong(misled)
+      } else if fault_ids.any(id => faults.get(id)?.remedy_id == remedy_id) {
+        none
+      } else {
+        :untested
+      }
     }
     :ask(_, _, _) => why_pointless(place, fault_ids.filter_map(id => copy faults.get(id)))
       .map(why => Finding.pointless(why))
@@ -74,14 +77,15 @@ fn why_pointless(place: Place, faults: [Fault]) -> Pointless? {
   if faults.all(fault => fault.remedy_id == first.remedy_id) { :same_cure } else { none }
 }
 
-// The paths to the endings where customers would see a caution, if this guide were live.
-pub fn cautioned_paths(root: Step, faults: [Fault]) -> List<List<Answer>> {
+// The paths to the endings and tries where customers would see a caution, if this guide were live.
+pub fn cautioned_paths(root: Step, faults: [Fault], remedies: Remedies) -> List<List<Answer>> {
   // Most faults pass, and finding that out is far quicker than trying every path.
-  failing = faults.filter(fault => not walk.passes(root, fault))
-  root.paths().filter(path => walk.needs_caution(root, path, failing))
+  failing = faults.filter(fault => not walk.passes(root, fault, remedies))
+  root.paths().filter(path => walk.needs_caution(root, path, failing, remedies))
 }
 
-// How one fault fares. It gets the first of these that any of its endings deserves.
+// How one fault fares. It gets the first of these that any of its endings deserves, and a
+// wrong try counts as a wrong ending.
 pub table Verdict | label: Str        | tone: Literal {
   misled          | "Wrong ending"    | "danger"
   stranded        | "Unfinished"      | "warning"
@@ -89,18 +93,20 @@ pub table Verdict | label: Str        | tone: Literal {
   cured           | "Right remedy"    | "success"
 }
 
-pub fn verdict(step: Step, fault: Fault) -> Verdict {
+pub fn verdict(step: Step, fault: Fault, remedies: Remedies) -> Verdict {
   // What the writer is shown agrees with what decides whether they can publish.
-  claim (result is :cured | :referred) == walk.passes(step, fault)
+  claim (result is :cured | :referred) == walk.passes(step, fault, remedies)
 
   match step {
     :end(:unfinished) => :stranded
     :end(:referral) => :referred
-    :end(:remedy(id)) | :attempt(id, _) => if fault.remedy_id == id { :cured } else { :misled }
+    :end(:remedy(id)) | :attempt(id, _) if fault.remedy_id == id => :cured
+    :attempt(id, next) if walk.may_try(id, fault, remedies) => verdict(next, fault, remedies)
+    :end(:remedy(_)) | :attempt(_, _) => :misled
     :ask(question, yes, no) => match fault.frequency(question.symptom_id) {
-      :always => verdict(yes, fault)
-      :never_shown => verdict(no, fault)
-      :sometimes => worse(verdict(yes, fault), verdict(no, fault))
+      :always => verdict(yes, fault, remedies)
+      :never_shown => verdict(no, fault, remedies)
+      :sometimes => worse(verdict(yes, fault, remedies), verdict(no, fault, remedies))
     }
   }
 }

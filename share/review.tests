@@ -1,27 +1,29 @@
 import ./examples {
-  ask, by_name, cure, flat, good_guide, SmallFault, SmallGuide, support, tripped, unfinished,
-  wrong_mode,
+  all_safe, ask, attempt, by_name, cure, Cure, flat, good_guide, marking, SmallFault, SmallGuide,
+  support, tripped, unfinished, wrong_mode,
 }
 
 fn findings(root: Step, faults: [Fault]) -> List<(Text, Finding)> {
-  stops(root, by_name(faults)).filter_map(stop => stop.finding.map(it => (stop.id, it)))
+  stops(root, by_name(faults), all_safe).filter_map(stop => stop.finding.map(it => (stop.id, it)))
 }
 
 test "a good guide has no findings, and each step knows the faults that reach it" {
   faults = [flat, tripped, wrong_mode]
   expect findings(good_guide(), faults).is_empty()
-  expect stops(good_guide(), by_name(faults)).map(it => "{it.id}: {it.fault_ids.join(", ")}") == [
-    ": flat, tripped, wrong mode",
-    "y: flat, tripped",
-    "yy: flat",
-    "yn: tripped",
-    "n: wrong mode",
-  ]
+  expect stops(good_guide(), by_name(faults), all_safe)
+      .map(it => "{it.id}: {it.fault_ids.join(", ")}")
+    == [
+      ": flat, tripped, wrong mode",
+      "y: flat, tripped",
+      "yy: flat",
+      "yn: tripped",
+      "n: wrong mode",
+    ]
 }
 
 test "a wrong ending names just the faults that it's wrong for" {
   expect findings(ask("blank", cure("batteries"), unfinished), [flat, tripped, wrong_mode])
-    == [("y", :wrong_ending(["tripped"])), ("n", :unfinished)]
+    == [("y", :wrong(["tripped"])), ("n", :unfinished)]
 }
 
 test "a question is pointless if it has been asked, or both answers end alike" {
@@ -48,34 +50,46 @@ test "a question is pointless if the faults that it separates need the same reme
     == [("", :pointless(:same_cure))]
 }
 
+test "a question after a try is judged by the faults that are left" {
+  root = attempt("batteries", ask("icon", support, cure("breaker")))
+  expect findings(root, [flat, tripped]) == [("n", :pointless(:same_answer(:no)))]
+}
+
 test "a fault's verdict is that of its worst ending" {
-  expect verdict(ask("cold", cure("batteries"), cure("batteries")), flat) == :cured
-  expect verdict(ask("cold", cure("batteries"), support), flat) == :referred
-  expect verdict(ask("cold", unfinished, support), flat) == :stranded
-  expect verdict(ask("cold", unfinished, cure("heat")), flat) == :misled
+  expect verdict(ask("cold", cure("batteries"), cure("batteries")), flat, all_safe) == :cured
+  expect verdict(ask("cold", cure("batteries"), support), flat, all_safe) == :referred
+  expect verdict(ask("cold", unfinished, support), flat, all_safe) == :stranded
+  expect verdict(ask("cold", unfinished, cure("heat")), flat, all_safe) == :misled
 }
 
 test "there's a finding that stops a guide exactly when it can't be published" (
   guide: SmallGuide,
   small: List<SmallFault>,
+  safe: List<Cure>,
 ) {
   (root, faults) = (guide.step(), examples.numbered(small))
-  is_stopped = stops(root, faults).any(stop => stop.finding?.stops_publishing() == true)
-  expect is_stopped != walk.can_publish(root, faults.values())
+  is_stopped =
+    stops(root, faults, marking(safe)).any(stop => stop.finding?.stops_publishing() == true)
+  expect is_stopped != walk.can_publish(root, faults.values(), marking(safe))
 }
 
 test "the workshop lists just the cautions that customers see" (
   guide: SmallGuide,
   small: List<SmallFault>,
+  safe: List<Cure>,
 ) {
   (root, faults) = (guide.step(), examples.numbered(small).values())
-  expect cautioned_paths(root, faults)
-    == root.paths().filter(it => walk.needs_caution(root, it, faults))
+  expect cautioned_paths(root, faults, marking(safe))
+    == root.paths().filter(it => walk.needs_caution(root, it, faults, marking(safe)))
 }
 
 // A plain model: every step that the fault can reach, by its path.
 fn visits(guide: SmallGuide, fault: SmallFault, path: Str) -> List<(Text, SmallGuide)> {
   var found: List<(Text, SmallGuide)> = [(Text(path), copy guide)]
+  if guide is :tries(remedy, next) and fault.cure != remedy {
+    found += visits(next, fault, "{path}n")
+  }
+
   :asks(sign, yes, no) = guide else return found
   shown = match sign {
     :blank => fault.blank
@@ -88,13 +102,20 @@ fn visits(guide: SmallGuide, fault: SmallFault, path: Str) -> List<(Text, SmallG
   found
 }
 
-fn is_wrong(step: SmallGuide, fault: SmallFault) -> Bool { step is :cures(it) and fault.cure != it }
+fn is_wrong(step: SmallGuide, fault: SmallFault, safe: [Cure]) -> Bool {
+  match step {
+    :cures(it) => fault.cure != it
+    :tries(it, _) => fault.cure != it and (not safe.has(it) or fault.is_dangerous)
+    else => false
+  }
+}
 
 test "each step names all the faults that reach it, and all that it's wrong for" (
   guide: SmallGuide,
   small: List<SmallFault>,
+  safe: List<Cure>,
 ) {
-  found = stops(guide.step(), examples.numbered(small))
+  found = stops(guide.step(), examples.numbered(small), marking(safe))
   visited = small.map(fault => visits(guide, fault, ""))
   expect visited.all(steps => steps.all(((path, _)) => found.count(it => it.id == path) == 1))
   for stop in found {
@@ -102,37 +123,56 @@ test "each step names all the faults that reach it, and all that it's wrong for"
     for i, fault in small {
       (_, step) = visited[i].first_where(((path, _)) => path == stop.id) else continue
       arrivals.push("{i}")
-      if is_wrong(step, fault) { misled.push("{i}") }
+      if is_wrong(step, fault, safe) { misled.push("{i}") }
     }
 
     expect stop.fault_ids == arrivals
-    expect (if stop.finding is some(:wrong_ending(ids)) { copy ids } else { [] }) == misled
+    expect (if stop.finding is some(:wrong(ids)) { copy ids } else { [] }) == misled
   }
 }
 
-test "a step is untested exactly if it's a remedy that no fault visits" (
+test "the untested steps are the remedies that no fault visits, and the harmless tries that cure none" (
   guide: SmallGuide,
   small: List<SmallFault>,
+  safe: List<Cure>,
 ) {
   // This fault visits every step.
-  vague = SmallFault { cure: none, blank: :sometimes, icon: :sometimes, cold: :sometimes }
-  visited = small.flat_map(fault => visits(guide, fault, "")).map(it => it.0)
-  expected = visits(guide, vague, "")
-    .filter(((path, step)) => step is :cures(_) and not visited.has(path))
-    .map(it => it.0)
+  vague = SmallFault {
+    cure: none,
+    blank: :sometimes,
+    icon: :sometimes,
+    cold: :sometimes,
+    is_dangerous: false,
+  }
+
+  var expected = List<Text>()
+  for (path, step) in visits(guide, vague, "") {
+    visitors = small.filter(fault => visits(guide, fault, "").any(it => it.0 == path))
+    is_untested = match step {
+      :cures(_) => visitors.is_empty()
+      :tries(remedy, _) => visitors.all(it => it.cure != remedy and not is_wrong(step, it, safe))
+      else => false
+    }
+
+    if is_untested { expected.push(path) }
+  }
 
   (root, faults) = (guide.step(), examples.numbered(small))
-  expect stops(root, faults).filter(it => it.finding is some(:untested)).map(it => it.id)
+  expect stops(root, faults, marking(safe))
+      .filter(it => it.finding is some(:untested))
+      .map(it => it.id)
     == expected
-  expect walk.untested_paths(root, faults.values()).map(path => tree.letters(path)) == expected
+  expect walk.untested_paths(root, faults.values(), marking(safe)).map(path => tree.letters(path))
+    == expected
 }
 
 test "a fault is counted under the worst of the endings that it can reach" (
   guide: SmallGuide,
   fault: SmallFault,
+  safe: List<Cure>,
 ) {
   steps = visits(guide, fault, "").map(it => it.1)
-  expected: Verdict = if steps.any(step => is_wrong(step, fault)) {
+  expected: Verdict = if steps.any(step => is_wrong(step, fault, safe)) {
     :misled
   } else if steps.has(:stops) {
     :stranded
@@ -142,5 +182,5 @@ test "a fault is counted under the worst of the endings that it can reach" (
     :cured
   }
 
-  expect verdict(guide.step(), fault.fault()) == expected
+  expect verdict(guide.step(), fault.fault(), marking(safe)) == expected
 }

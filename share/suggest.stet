@@ -1,15 +1,21 @@
 // Proposes the questions that would take some faults to their remedies, for a writer to start from.
-import ./catalog { Symptom }
+import ./catalog { Remedies, Symptom }
 import ./fault { Fault }
 import ./tree { Answer, Question, Step }
 import ./walk { is_untested, may_answer, passes }
 
 // Uses at most `budget` questions, and `depth` in a row. Faults that it can't separate within those
 // limits are referred to support.
-pub fn branch(faults: [Fault], symptoms: Map<Text, Symptom>, budget: Int, depth: Int) -> Step {
-  claim every fault in faults { passes(result, fault) }
+pub fn branch(
+  faults: [Fault],
+  symptoms: Map<Text, Symptom>,
+  remedies: Remedies,
+  budget: Int,
+  depth: Int,
+) -> Step {
+  claim every fault in faults { passes(result, fault, remedies) }
   claim result.is_finished()
-  claim every path: List<Answer> { not is_untested(result, path, faults) }
+  claim every path: List<Answer> { not is_untested(result, path, faults, remedies) }
 
   first = faults.first() else return :end(:referral)
   if first.remedy_id is some(id) and faults.all(fault => fault.remedy_id == id) {
@@ -24,8 +30,8 @@ pub fn branch(faults: [Fault], symptoms: Map<Text, Symptom>, budget: Int, depth:
   // The answer with fewer faults may use half of the budget, and the other gets whatever is left.
   is_yes_rarer = saying_yes.size <= saying_no.size
   (fewer, more) = if is_yes_rarer { (saying_yes, saying_no) } else { (saying_no, saying_yes) }
-  rare = branch(fewer, symptoms, budget / 2, depth - 1)
-  common = branch(more, symptoms, budget - 1 - rare.question_count(), depth - 1)
+  rare = branch(fewer, symptoms, remedies, budget / 2, depth - 1)
+  common = branch(more, symptoms, remedies, budget - 1 - rare.question_count(), depth - 1)
   if rare is :end(:referral) and common is :end(:referral) { return :end(:referral) }
   if is_yes_rarer { :ask(question, rare, common) } else { :ask(question, common, rare) }
 }

@@ -1,4 +1,4 @@
-import ./examples { flat, SmallFault, support, tripped, wrong_mode }
+import ./examples { flat, SmallFault, support, tripped, unmarked, wrong_mode }
 import ./look_alikes
 import ./review
 
@@ -10,28 +10,35 @@ fn symptoms() -> Map<Text, Symptom> {
 }
 
 test "faults that can be told apart each get their own remedy" {
-  expect branch([flat, tripped, wrong_mode], symptoms(), 40, 20) == examples.good_guide()
+  expect branch([flat, tripped, wrong_mode], symptoms(), unmarked, 40, 20) == examples.good_guide()
 }
 
 test "look-alikes that need different remedies are referred to support" {
-  expect branch([wrong_mode, Fault { ..wrong_mode, remedy_id: "relay" }], symptoms(), 40, 20)
-    == support
+  expect branch(
+    [wrong_mode, Fault { ..wrong_mode, remedy_id: "relay" }],
+    symptoms(),
+    unmarked,
+    40,
+    20,
+  ) == support
 }
 
 test "a fault is only referred if it has no remedy, or has a look-alike" (small: List<SmallFault>) {
   faults = examples.numbered(small).values()
-  root = branch(faults, symptoms(), 40, 20)
+  root = branch(faults, symptoms(), unmarked, 40, 20)
   for fault in faults {
     is_clear = faults.all(
       other => other.remedy_id == fault.remedy_id or look_alikes.can_tell_apart(fault, other)
     )
-    if is_clear and fault.remedy_id is not none { expect review.verdict(root, fault) == :cured }
+    if is_clear and fault.remedy_id is not none {
+      expect review.verdict(root, fault, unmarked) == :cured
+    }
   }
 }
 
 test "a suggestion keeps to its limits" (small: List<SmallFault>) {
   (budget, depth) = (each(0..5), each(0..4))
-  root = branch(examples.numbered(small).values(), symptoms(), budget, depth)
+  root = branch(examples.numbered(small).values(), symptoms(), unmarked, budget, depth)
   expect root.question_count() <= budget and root.depth() <= depth
 }
 
@@ -44,8 +51,8 @@ fn count_cured(shown: [List<Int>], budget: Int) -> Int {
 
   known =
     Map.of(faults.flat_map(it => it.always), id => (copy id, Symptom { name: id, wording: "?" }))
-  root = branch(faults, known, budget, 20)
-  faults.count(fault => review.verdict(root, fault) is :cured)
+  root = branch(faults, known, unmarked, budget, 20)
+  faults.count(fault => review.verdict(root, fault, unmarked) is :cured)
 }
 
 // Ten faults, which each show all but one of ten symptoms, take nine questions.

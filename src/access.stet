@@ -129,15 +129,17 @@ pub fn State.live_edition(self, id: Str) -> Edition {
 // saved now, and a caution just if that same step needs one.
 pub spec fn State.is_true_page(self, page: HelpPage, guide: Guide, path: [Answer]) -> Bool {
   page.is_at(guide, path, unstamped(@remedies))
-    and page.has_caution == walk.needs_caution(guide.root, path, recorded(@faults))
+    and page.has_caution
+      == walk.needs_caution(guide.root, path, recorded(@faults), unstamped(@remedies))
 }
 
-// The caution is all that a customer learns from the faults. It's worked out each time, so it can't
-// fall behind them.
+// The caution is all that a customer learns from the faults and the marks. It's worked out each
+// time, so it can't fall behind them.
 pub fn State.help_page(self, guide: Guide, path: [Answer]) -> HelpPage {
   claim @is_true_page(result, guide, path)
 
-  has_caution = walk.needs_caution(guide.root, path, recorded(@faults))
-  help_page.at(guide, path, unstamped(@remedies), has_caution)
+  remedies = unstamped(@remedies)
+  has_caution = walk.needs_caution(guide.root, path, recorded(@faults), remedies)
+  help_page.at(guide, path, remedies, has_caution)
     else panic("the path is in the guide, and a live guide's remedies can't be deleted")
 }

@@ -1,6 +1,7 @@
 // What writers and engineers see of the guides.
 import calls { Seen }
 import server/backend { Tx, User }
+import ../share/catalog { Remedies }
 import ../share/fault { Fault }
 import ../share/guide { About, Guide }
 import ../share/review
@@ -43,23 +44,34 @@ pub data Summary {
 }
 
 export query list(user: User, db: State) -> List<Summary> {
-  faults = db.catalog(user).faults.values()
-  summaries = db.all_drafts(user).map((id, saved) => summarize(db, id, saved, faults))
+  known = db.catalog(user)
+  faults = known.faults.values()
+  summaries =
+    db.all_drafts(user).map((id, saved) => summarize(db, id, saved, faults, known.remedies))
   summaries.sorted_by(summary => summary.about.title.lower_ascii())
 }
 
-fn summarize(db: State, id: Str, saved: Stamped<Guide>, faults: [Fault]) -> Summary {
+fn summarize(
+  db: State,
+  id: Str,
+  saved: Stamped<Guide>,
+  faults: [Fault],
+  remedies: Remedies,
+) -> Summary {
   (draft, edition) = (saved.value, db.live.get(id))
   Summary {
     id,
     about: draft.about,
     question_count: draft.root.question_count(),
-    misled_count: faults.count(fault => review.verdict(draft.root, fault) is :misled),
-    untested_count: walk.untested_paths(draft.root, faults).size,
-    can_publish: walk.can_publish(draft.root, faults),
+    misled_count: faults.count(fault => review.verdict(draft.root, fault, remedies) is :misled),
+    untested_count: walk.untested_paths(draft.root, faults, remedies).size,
+    can_publish: walk.can_publish(draft.root, faults, remedies),
     live_number: edition?.number,
-    caution_count: edition.map(it => review.cautioned_paths(it.guide.root, faults).size) else 0,
-    live_untested_count: edition.map(it => walk.untested_paths(it.guide.root, faults).size) else 0,
+    caution_count: edition.map(it => review.cautioned_paths(it.guide.root, faults, remedies).size)
+      else 0,
+    live_untested_count: edition.map(
+      it => walk.untested_paths(it.guide.root, faults, remedies).size
+    ) else 0,
     has_unpublished_changes: edition is some(it) and it.guide != draft,
     changed_by: account.name_of(db, saved.by_id),
     changed_at: saved.at,

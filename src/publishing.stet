@@ -33,14 +33,15 @@ fn why_not(known: Catalog, root: Step) -> Text {
   faults = known.faults.values()
   reason = if not root.is_finished() {
     "This can't be published while a branch is unfinished."
-  } else if faults.first_where(fault => not walk.passes(root, fault)) is some(first) {
+  } else if faults.first_where(fault => not walk.passes(root, fault, known.remedies))
+      is some(first) {
     "This can't be published, since “{first.name}” would reach the wrong remedy."
   } else {
     "This can't be published while an ending is untested."
   }
 
   var names = Set<Text>()
-  for path in walk.untested_paths(root, faults) {
+  for path in walk.untested_paths(root, faults, known.remedies) {
     if root.at(path)?.remedy_id() is some(id) { names.add("“{known.remedy_name(id)}”") }
   }
 

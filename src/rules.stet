@@ -41,15 +41,15 @@ pub State is saved_state.Stored {
     )
     proved require kept_guides
 
-    // This only tests a guide as it goes live. A later change to the faults may bring a caution or
-    // leave an ending untested, and isn't refused.
+    // This only tests a guide as it goes live. A later change to the faults or the marks may bring
+    // a caution or leave a remedy untested, and isn't refused.
     only_passing_go_live = live.all_changes(before.live, (_, _, new_edition) => {
       edition = new_edition else return true
-      walk.can_publish(edition.guide.root, recorded(faults))
+      walk.can_publish(edition.guide.root, recorded(faults), unstamped(remedies))
     })
 
     kept_passing = tx.keeps_rule(
-      "a guide goes live only if every fault ends well, and some fault reaches each remedy",
+      "a guide goes live only if every fault ends well, and each remedy cures a fault that gets there",
       only_passing_go_live,
     )
     proved require kept_passing

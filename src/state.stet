@@ -98,7 +98,9 @@ pub fn State.remove_guide(edit self, id: Str) {
   for key in @editions.all().under(id).keys() { @editions.remove(key) }
 }
 
-pub fn State.lets_publish(self, root: Step) -> Bool { walk.can_publish(root, recorded(@faults)) }
+pub fn State.lets_publish(self, root: Step) -> Bool {
+  walk.can_publish(root, recorded(@faults), unstamped(@remedies))
+}
 
 pub fn State.add_edition(edit self, tx: saved_state.Tx, id: Str, guide: Guide) {
   claim identical(self, State { ..old self, editions: @editions, live: @live })

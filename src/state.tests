@@ -112,9 +112,25 @@ test "a guide is published only if every fault reaches its own remedy or a refer
 test "a guide is published only if a fault reaches each of its remedies" {
   expect can(:writer, db => db.go_live("help", ask("blank", cure("batteries"), support)))
   expect breaks(
-    "some fault reaches each remedy",
+    "each remedy cures a fault",
     db => db.go_live(each("help", "old"), ask("blank", cure("batteries"), cure("batteries"))),
   )
+}
+
+test "a guide is published only if its tries are harmless, and cure a fault" {
+  cold = Fault { name: "Wrong mode", remedy_id: "heat", always: ["blank"] }
+  (is_safe_to_try, is_dangerous) = (each(true, false), each(true, false))
+  expect can(:admin, db => {
+    db.remedies.put("heat", stamped(Remedy { ..batteries, is_safe_to_try }))
+    db.faults.put("flat", stamped(Fault { ..flat, is_dangerous }))
+    db.faults.put("cold", stamped(cold))
+    db.go_live("help", attempt("heat", support))
+  }) == (is_safe_to_try and not is_dangerous)
+
+  expect breaks("each remedy cures a fault", db => {
+    db.remedies.put("heat", stamped(Remedy { ..batteries, is_safe_to_try: true }))
+    db.go_live("help", attempt("heat", support))
+  })
 }
 
 test "a live guide doesn't stop the last fault that tests it from being deleted" {

@@ -74,7 +74,7 @@ view Node(known: Catalog, stop: Stop, ...button) {
     type="button"
     id="step-{stop.id}"
     class="plain node"
-    class.wrong={stop.finding is some(:wrong_ending(_))}
+    class.wrong={stop.finding is some(:wrong(_))}
     class.untested={stop.finding is some(:untested)}
     class.unfinished={stop.finding is some(:unfinished)}
     ...
@@ -91,7 +91,7 @@ view Node(known: Catalog, stop: Stop, ...button) {
     <span class="foot">
       <span class="count">{phrases.fault_count(stop.fault_ids.size)}</span>
       match stop.finding {
-        some(:wrong_ending(ids)) => <span class="badge danger">"{ids.size} wrong"</span>
+        some(:wrong(ids)) => <span class="badge danger">"{ids.size} wrong"</span>
         some(:untested) => <span class="badge warning">"Untested"</span>
         some(:pointless(_)) => <span class="badge warning">"Pointless"</span>
         some(:unfinished) | none => {}

@@ -55,6 +55,6 @@ fn row_for(known: Catalog, root: Step, stops: [Stop], id: Str, fault: Fault) -> 
     name: fault.name,
     needs: known.cure_for(fault),
     endings: endings.join(", or "),
-    verdict: review.verdict(root, fault),
+    verdict: review.verdict(root, fault, known.remedies),
   }
 }

@@ -77,7 +77,9 @@ fn row_for(known: Catalog, editions: [LiveEdition], id: Str, fault: Fault) -> Ro
     name: fault.name,
     symptoms: fault.symptom_ids().map(it => known.symptom_name(it)).join(", "),
     remedy: known.cure_for(fault),
-    misled_count: editions.count(edition => not walk.passes(edition.guide.root, fault)),
+    misled_count: editions.count(
+      edition => not walk.passes(edition.guide.root, fault, known.remedies)
+    ),
   }
 }
 

@@ -32,17 +32,17 @@ pub view Findings(known: Catalog, stops: [Stop], on.select: Text) {
 }
 
 table urgency(finding: Finding) -> Int {
-  :wrong_ending(_) => 0
-  :untested        => 1
-  :unfinished      => 2
-  :pointless(_)    => 3
+  :wrong(_)     => 0
+  :untested     => 1
+  :unfinished   => 2
+  :pointless(_) => 3
 }
 
 view FindingText(known: Catalog, stop: Stop, finding: Finding) {
   live words = phrases.step(known, stop.place.step)
 
   match finding {
-    :wrong_ending(ids) => {
+    :wrong(ids) => {
       <Icon name={icons.circle_x} class="danger"/>
       <strong>"Wrong ending: {@words}"</strong>
       for id in ids {

@@ -38,7 +38,7 @@ pub view Impact(known: Catalog, editions: [LiveEdition], fault: Fault, own_id: T
 
 view GuideImpact(known: Catalog, edition: LiveEdition, fault: Fault) {
   live root = edition.guide.root
-  live verdict = review.verdict(@root, fault)
+  live verdict = review.verdict(@root, fault, known.remedies)
 
   <div class="finding impact">
     <Icon
@@ -47,7 +47,7 @@ view GuideImpact(known: Catalog, edition: LiveEdition, fault: Fault) {
     />
     <strong>{edition.guide.about.title}</strong>
     if @verdict is not :misled { <small>{@verdict.label}</small> }
-    for path in review.cautioned_paths(@root, [fault]) key tree.letters(path) {
+    for path in review.cautioned_paths(@root, [fault], known.remedies) key tree.letters(path) {
       ending = @root.at(path) else continue
       <small>"Customers see a caution on “{phrases.step(known, ending)}”."</small>
     }

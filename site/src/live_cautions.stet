@@ -6,8 +6,8 @@ import ../../src/guides { LiveEdition }
 import ./phrases
 
 pub view LiveCautions(known: Catalog, edition: LiveEdition) {
-  live cautioned = review.stops(edition.guide.root, known.faults)
-    .filter(stop => stop.finding is some(:wrong_ending(_)))
+  live cautioned = review.stops(edition.guide.root, known.faults, known.remedies)
+    .filter(stop => stop.finding is some(:wrong(_)))
 
   if not @cautioned.is_empty() {
     <div class="alert warning live-cautions">
@@ -17,7 +17,7 @@ pub view LiveCautions(known: Catalog, edition: LiveEdition) {
           "Customers see a caution on {@cautioned.size.with_noun("ending", "endings")}. Mend the draft and publish it again."
         </strong>
         for stop in @cautioned {
-          some(:wrong_ending(ids)) = stop.finding else continue
+          some(:wrong(ids)) = stop.finding else continue
           <p>
             <a href="/help/{edition.id}?edition={edition.number}&answers={stop.id}">
               {phrases.step(known, stop.place.step)}

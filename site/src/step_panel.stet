@@ -50,7 +50,7 @@ pub view StepPanel(
         fault = known.faults.get(id) else continue
         <li>
           <div><a href="/faults/{id}">{fault.name}</a><small>{known.cure_for(fault)}</small></div>
-          <Outcome step={stop.place.step} fault={fault}/>
+          <Outcome known={known} step={stop.place.step} fault={fault}/>
         </li>
       }
     </ul>
@@ -58,13 +58,13 @@ pub view StepPanel(
 }
 
 // What becomes of a fault at this step.
-view Outcome(step: Step, fault: Fault) {
+view Outcome(known: Catalog, step: Step, fault: Fault) {
   match step {
     :ask(question, _, _) => <span class="badge">
       {phrases.answer(fault.frequency(question.symptom_id))}
     </span>
     :end(_) | :attempt(_, _) => {
-      verdict = review.verdict(step, fault)
+      verdict = review.verdict(step, fault, known.remedies)
       <span class="badge {verdict.tone}">{verdict.label}</span>
     }
   }
@@ -148,7 +148,13 @@ const most_suggested = 40
 fn suggestion(known: Catalog, stop: Stop, room: Int) -> Step {
   faults = stop.fault_ids.filter_map(id => copy known.faults.get(id))
   budget = min(most_suggested, room)
-  suggest.branch(faults, known.symptoms, budget, max_in_a_row - stop.place.trail.size)
+  suggest.branch(
+    faults,
+    known.symptoms,
+    known.remedies,
+    budget,
+    max_in_a_row - stop.place.trail.size,
+  )
 }
 
 fn confirm_removal(count: Int) -> Bool {

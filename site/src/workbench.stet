@@ -33,7 +33,7 @@ view WorkbenchScreen(id: Text, edit show: Tab = :chart) at "/guides/{id}" in She
   live permissions = await Server.account.my_permissions()
   live support_contact = await Server.contact.get()
   live may_edit = @permissions.has(:write_guides)
-  live stops = review.stops(@draft.root, @known.faults)
+  live stops = review.stops(@draft.root, @known.faults, @known.remedies)
   var traced_id = ""
 
   <title>{@draft.about.title}</title>
@@ -55,7 +55,7 @@ view WorkbenchScreen(id: Text, edit show: Tab = :chart) at "/guides/{id}" in She
         if @may_edit {
           <PublishButton
             bench={@bench}
-            can_publish={walk.can_publish(@draft.root, @known.faults.values())}
+            can_publish={walk.can_publish(@draft.root, @known.faults.values(), @known.remedies)}
           >
             <ContactNotice contact={@support_contact} may_set={@permissions.has(:administer)}/>
           </PublishButton>
@@ -97,7 +97,7 @@ view WorkbenchScreen(id: Text, edit show: Tab = :chart) at "/guides/{id}" in She
 
 // How many faults get each verdict.
 view Score(known: Catalog, root: Step) {
-  live verdicts = known.faults.values().map(fault => review.verdict(root, fault))
+  live verdicts = known.faults.values().map(fault => review.verdict(root, fault, known.remedies))
 
   <dl class="score" aria-label="Where the faults end up">
     for verdict in Verdict.all.reversed() key verdict {
