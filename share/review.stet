@@ -84,6 +84,13 @@ pub fn cautioned_paths(root: Step, faults: [Fault], remedies: Remedies) -> List<
   root.paths().filter(path => walk.needs_caution(root, path, failing, remedies))
 }
 
+// A count of endings and tries together, and how many of those are tries.
+pub data Tally { total: Int = 0, tries: Int = 0 }
+
+pub fn tally(root: Step, paths: [List<Answer>]) -> Tally {
+  Tally { total: paths.size, tries: paths.count(path => root.at(path) is some(:attempt(_, _))) }
+}
+
 // How one fault fares. It gets the first of these that any of its endings deserves, and a
 // wrong try counts as a wrong ending.
 pub table Verdict | label: Str        | tone: Literal {

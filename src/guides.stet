@@ -4,7 +4,8 @@ import server/backend { Tx, User }
 import ../share/catalog { Remedies }
 import ../share/fault { Fault }
 import ../share/guide { About, Guide }
-import ../share/review
+import ../share/review { Tally }
+import ../share/tree { Step }
 import ../share/walk
 import ./account
 import ./state { Edition, permit, Stamped, State }
@@ -33,11 +34,11 @@ pub data Summary {
   about: About,
   question_count: Int,
   misled_count: Int,
-  untested_count: Int,
+  untested: Tally,
   can_publish: Bool,
   live_number: Int?,
   caution_count: Int,
-  live_untested_count: Int,
+  live_untested: Tally,
   has_unpublished_changes: Bool,
   changed_by: Text,
   changed_at: Moment,
@@ -64,18 +65,20 @@ fn summarize(
     about: draft.about,
     question_count: draft.root.question_count(),
     misled_count: faults.count(fault => review.verdict(draft.root, fault, remedies) is :misled),
-    untested_count: walk.untested_paths(draft.root, faults, remedies).size,
+    untested: untested(draft.root, faults, remedies),
     can_publish: walk.can_publish(draft.root, faults, remedies),
     live_number: edition?.number,
     caution_count: edition.map(it => review.cautioned_paths(it.guide.root, faults, remedies).size)
       else 0,
-    live_untested_count: edition.map(
-      it => walk.untested_paths(it.guide.root, faults, remedies).size
-    ) else 0,
+    live_untested: edition.map(it => untested(it.guide.root, faults, remedies)) else Tally {},
     has_unpublished_changes: edition is some(it) and it.guide != draft,
     changed_by: account.name_of(db, saved.by_id),
     changed_at: saved.at,
   }
+}
+
+fn untested(root: Step, faults: [Fault], remedies: Remedies) -> Tally {
+  review.tally(root, walk.untested_paths(root, faults, remedies))
 }
 
 pub fn shown_live(id: Str, edition: Edition) -> LiveEdition {

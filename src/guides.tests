@@ -2,7 +2,7 @@
 import calls { Edit }
 import test_tabs { becomes_true, css, open_tab }
 import server/scenarios
-import ../share/examples { ask, cure, support, unfinished }
+import ../share/examples { ask, attempt, cure, support, unfinished }
 import ../share/fault { Fault }
 import ../share/guide { About }
 import ../share/tree { Step }
@@ -11,7 +11,7 @@ import ./faults
 import ./main { play }
 import ./team {
   add_fault, delete_fault, draft_of, engineer, fault_named, good_root, live_guide, load_sample,
-  new_guide, place_in, publish, Stock, stock, writer,
+  mark_dangerous, mark_safe, new_guide, place_in, publish, Stock, stock, writer,
 }
 
 // Flat batteries can go either way at the second question, and Wrong mode is left unfinished.
@@ -139,6 +139,113 @@ test "a draft can be previewed as a customer would see it" with scenarios, test_
   })
 }
 
+// ## Tries
+
+// Flat batteries is cured by the try, and Tripped breaker goes on.
+fn trying_root(ids: Stock) -> Step {
+  ask(ids.blank, attempt(ids.batteries, cure(ids.breaker)), cure(ids.heat_mode))
+}
+
+test "a try has a row of its own on the chart, and a traced fault stops or goes on there"
+    with scenarios, test_tabs {
+  play(() => {
+    (eric, wendy) = (engineer(), writer())
+    ids = stock(eric)
+    mark_safe(eric, ids.batteries, true)
+    tab = wendy.open_tab("/guides/{new_guide(wendy, trying_root(ids))}")
+    expect tab.texts(css(".node.attempt .words")) == ["Try: New batteries"]
+    expect tab.texts(css(".node .count")) == ["3 faults", "2 faults", "1 fault", "1 fault"]
+    [first, y, fixed, yn, n] = tab.bounding_boxes(css(".node, .fixed")) else panic("there are five")
+    expect first.y == y.y and first.x < y.x < fixed.x and yn.x == y.x and fixed.y < yn.y < n.y
+
+    tab.type("Trace a fault", "Flat batteries")
+    expect tab.texts(css(".node.faded .words")) == ["Reset the breaker", "Switch to Heat"]
+    expect tab.texts(css(".fixed:not(.faded)")) == ["Fixed: 1 fault"]
+    tab.type("Trace a fault", "Tripped breaker")
+    expect tab.texts(css(".node.faded .words, .fixed.faded"))
+      == ["Fixed: 1 fault", "Switch to Heat"]
+    tab.click(css("#step-y"))
+    expect tab.texts(css(".arrivals .badge")) == ["Right remedy", "Goes on"]
+    tab.click("Fault by fault")
+    expect tab.texts(css("tbody td:nth-child(3)"))
+      == ["Try: New batteries", "Reset the breaker", "Switch to Heat"]
+  })
+}
+
+test "the finding says why a try is wrong" with scenarios, test_tabs {
+  (is_safe, is_dangerous, why) = each(
+    (false, false, "This remedy isn't safe to try."),
+    (true, true, "The fault is dangerous."),
+    (false, true, "The fault is dangerous, and this remedy isn't safe to try."),
+  )
+  play(() => {
+    (eric, wendy) = (engineer(), writer())
+    ids = stock(eric)
+    mark_safe(eric, ids.batteries, is_safe)
+    mark_dangerous(eric, "Tripped breaker", is_dangerous)
+    tab = wendy.open_tab("/guides/{new_guide(wendy, trying_root(ids))}")
+    expect tab.texts(css(".finding strong")) == ["Wrong try: New batteries"]
+    expect tab.texts(css(".finding small"))
+      == ["“Tripped breaker” gets here, but needs “Reset the breaker”. {why}"]
+    expect tab.texts(css(".score dd")) == ["2 faults", "0 faults", "0 faults", "1 fault"]
+    expect tab.texts(css("#step-y.wrong .badge")) == ["1 wrong"] and tab.is_disabled("Publish")
+    tab.click(css("button.finding"))
+    expect tab.texts(css(".arrivals .badge")) == ["Right remedy", "Wrong try"]
+    tab.click("Fault by fault")
+    expect tab.texts(css("tbody td:nth-child(3)"))[0]
+      == "Reset the breaker (wrongly tries “New batteries”)"
+    tab.visit("/guides")
+    expect tab.texts(css(".tile .status")) == ["Draft ends wrongly for 1 fault"]
+  })
+}
+
+test "untested tries are counted with untested endings, and named in the refusal"
+    with scenarios, test_tabs {
+  play(() => {
+    (eric, wendy) = (engineer(), writer())
+    ids = stock(eric)
+    mark_safe(eric, ids.batteries, true)
+    (next, counted, reason) = each(
+      (support, "1 untested try", "a try is untested."),
+      (
+        ask(ids.icon, cure(ids.breaker), support),
+        "2 untested endings and tries",
+        "an ending is untested. It offers “Reset the breaker” where no recorded fault leads.",
+      ),
+    )
+    id = new_guide(wendy, ask(ids.blank, support, attempt(ids.batteries, next)))
+    expect publish(wendy, id) fails e
+      and e.message
+        == "This can't be published while {reason} It tries “New batteries” where that cures no recorded fault."
+    tab = wendy.open_tab("/guides/{id}")
+    expect tab.is_visible("Untested try: New batteries") and tab.is_disabled("Publish")
+    expect tab.texts(css("#step-n.untested .badge")) == ["Untested"]
+    tab.visit("/guides")
+    expect tab.texts(css(".tile .status")) == ["Draft has {counted}"]
+  })
+}
+
+test "a try can be previewed, and compared with an edition" with scenarios, test_tabs {
+  play(() => {
+    (ids, wendy) = (stock(engineer()), writer())
+    id = live_guide(wendy, support)
+    wendy.send(Server.drafts.replace(id, place_in(wendy, id, []), attempt(ids.breaker, unfinished)))
+    tab = wendy.open_tab("/guides/{id}")
+    expect tab.is_visible("Nothing follows “No” to “Try: Reset the breaker”")
+    tab.click("Preview")
+    expect tab.texts(css("dialog .steps li")) == ["Get ready.", "Reset the breaker, please."]
+    tab.click("Yes")
+    expect tab.is_visible("We're glad that fixed it")
+    tab.click("Change answer 1")
+    tab.click("No")
+    expect tab.is_visible("This branch hasn't been written yet.")
+    tab.click("Close the preview")
+    tab.click("Editions")
+    expect tab.has_text(css(".editions"), "Try: Reset the breaker")
+      and tab.has_text(css(".editions"), "No: Unfinished")
+  })
+}
+
 // ## With the sample
 
 test "a remedy that no fault reaches is marked, and has to be mended before it's published"
@@ -200,7 +307,7 @@ test "a live ending that loses its fault stays live, and only staff are told"
     for answer in ["No", "No", "Yes"] { customer.click(answer) }
     expect customer.texts(css("h2")) == ["Switch to Heat mode"]
     expect customer.count(css("main .alert")) == 0
-    expect not customer.received_text().contains("untested_count")
+    expect not customer.received_text().contains("live_untested")
 
     list = eric.open_tab("/guides")
     expect list.texts(css(".tile .badge"))

@@ -159,12 +159,12 @@ fn Team.compare(self, model: Model, id: Str) {
   history = @wendy.send(Server.guides.history(id)).reversed()
   expect history.map(it => it.guide.root) == model.editions.map(plan => @root(plan))
   summary = @wendy.send(Server.guides.list())[0]
-  expect summary.untested_count == model.count_untested(model.draft)
+  expect summary.untested.total == model.count_untested(model.draft)
   expect anonymous().send(Server.help.list()).size == if model.is_live { 1 } else { 0 }
   if not model.is_live {
     expect anonymous().send(Server.help.step(id, 1, "n")) fails e and e.kind is :not_found
     expect summary.live_number is none and summary.caution_count == 0
-    expect summary.live_untested_count == 0
+    expect summary.live_untested.total == 0
     return
   }
 
@@ -178,7 +178,7 @@ fn Team.compare(self, model: Model, id: Str) {
   expect summary.live_number == number and summary.has_unpublished_changes == (live != model.draft)
   expect summary.caution_count
     == live.endings().count(((answers, end)) => model.is_wrong(live, answers, end))
-  expect summary.live_untested_count == model.count_untested(live)
+  expect summary.live_untested.total == model.count_untested(live)
 
   // Someone who began on the first edition keeps their answers up to the first question that's new.
   began = model.editions[0]

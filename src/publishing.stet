@@ -28,25 +28,38 @@ export mutation publish(user: User, edit db: State, edit tx: Tx, seen: Seen<Show
   if db.live.get(id)?.guide != draft { db.add_edition(tx, id, draft) }
 }
 
-// This names the remedies of any untested endings, whatever else is wrong.
+// This names the remedies of any untested endings and tries, whatever else is wrong.
 fn why_not(known: Catalog, root: Step) -> Text {
   faults = known.faults.values()
-  reason = if not root.is_finished() {
+  var endings = Set<Text>(), tries = Set<Text>()
+  for path in walk.untested_paths(root, faults, known.remedies) {
+    match root.at(path) {
+      some(:end(:remedy(id))) => { endings.add("“{known.remedy_name(id)}”") }
+      some(:attempt(id, _)) => { tries.add("“{known.remedy_name(id)}”") }
+      else => {}
+    }
+  }
+
+  var reason: Text = if not root.is_finished() {
     "This can't be published while a branch is unfinished."
   } else if faults.first_where(fault => not walk.passes(root, fault, known.remedies))
       is some(first) {
     "This can't be published, since “{first.name}” would reach the wrong remedy."
+  } else if endings.is_empty() {
+    "This can't be published while a try is untested."
   } else {
     "This can't be published while an ending is untested."
   }
 
-  var names = Set<Text>()
-  for path in walk.untested_paths(root, faults, known.remedies) {
-    if root.at(path)?.remedy_id() is some(id) { names.add("“{known.remedy_name(id)}”") }
+  if not endings.is_empty() {
+    reason.add(" It offers {endings.keys().join(", ")} where no recorded fault leads.")
   }
 
-  if names.is_empty() { return reason }
-  "{reason} It offers {names.keys().join(", ")} where no recorded fault leads."
+  if not tries.is_empty() {
+    reason.add(" It tries {tries.keys().join(", ")} where that cures no recorded fault.")
+  }
+
+  reason
 }
 
 export mutation withdraw(edit db: State, edit tx: Tx, seen: Seen<LiveEdition>) {

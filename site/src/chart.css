@@ -42,16 +42,19 @@
 .node[aria-pressed=true] { outline: 3px solid var(--ring); outline-offset: 2px }
 .node:has(.ending) { border-color: var(--success-mark); background: var(--success-soft) }
 .node:has(.referral) { border-color: var(--ring); background: var(--selected) }
+.node.attempt { padding-inline: 0.75rem; border: 4px double var(--muted-foreground); border-radius: 1.25rem }
 .node.wrong { border-color: var(--destructive); background: var(--destructive-soft) }
 .node.untested { border-color: var(--warning-mark); background: var(--warning-soft) }
 .node.unfinished { border: 1px dashed var(--warning-mark); background: var(--warning-soft) }
 
 .words { font-weight: 550 }
-.ending { display: flex; gap: 0.375rem }
-.ending :global(svg) { flex: none; margin-top: 0.0625rem }
+.ending, .attempt .words { display: flex; gap: 0.375rem }
+.words :global(svg) { flex: none; margin-top: 0.0625rem }
 .foot { display: flex; align-items: center; justify-content: space-between; font-size: 0.75rem }
 .wrong .badge { background: var(--destructive-fill); color: var(--destructive-foreground) }
 .count { color: var(--muted-foreground) }
+.fixed { display: flex; align-self: center; align-items: center; gap: 0.375rem; padding-inline-start: 0.375rem; font-size: 0.8125rem; font-weight: 550 }
+.fixed:not(.success) { color: var(--muted-foreground) }
 
 /* A "yes" lies in the gap before its step. A "no" runs down from its question, behind that. */
 .edge { position: relative; color: var(--muted-foreground); font-size: 0.75rem; font-weight: 600 }
@@ -63,6 +66,6 @@
 
 /* While a fault is traced, its way stands out. A faded step stays opaque, to hide the line behind it. */
 .tracing .edge:not(.faded) { --line: var(--ring); color: var(--primary-text) }
-.tracing .node:not(.faded, :has(.ending)) { border-color: var(--ring) }
+.tracing .node:not(.faded, .wrong, .untested, :has(.ending)) { border-color: var(--ring) }
 .tracing .node.faded { border-color: var(--border); background: var(--muted) }
-.node.faded > *, .edge.faded { opacity: 0.4 }
+.node.faded > *, .edge.faded, .fixed.faded { opacity: 0.4 }

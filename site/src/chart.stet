@@ -1,12 +1,12 @@
 // Draws a guide as a ladder: "yes" goes across, and "no" goes down. That takes one row for each
-// ending and few columns, so the words stay at full size.
+// ending or try, and few columns, so the words stay at full size.
 import icons { Icon }
 import ../../share/catalog { Catalog }
 import ../../share/review { Stop }
 import ../../share/tree { Answer, Ending }
 import ./phrases
 
-// A step's cell in the grid, counting from 1. `row_above` is the row of the question before it.
+// A step's cell in the grid, counting from 1. `row_above` is the row of the step before it.
 data Cell { stop: Stop, row: Int, column: Int, row_above: Int }
 
 fn lay_out(stops: [Stop]) -> List<Cell> {
@@ -50,6 +50,13 @@ pub view Chart(
         aria-pressed={selected_id == cell.stop.id}
         on.click={on.select(cell.stop.id)}
       />
+      if cell.stop.place.step is :attempt(remedy_id, _) {
+        <Fixed
+          cell={Cell { ..cell, column: cell.column + 1, row_above: cell.row }}
+          cured_ids={cell.stop.fault_ids.filter(id => known.faults.get(id)?.remedy_id == remedy_id)}
+          traced_id={traced_id}
+        />
+      }
     }
   </div>
 }
@@ -67,6 +74,22 @@ view Edge(cell: Cell, answer: Answer, is_faded: Bool) {
   </div>
 }
 
+// Where "yes" leads from a try. It isn't a step, so it can't be selected.
+view Fixed(cell: Cell, cured_ids: [Text], traced_id: Text?) {
+  live is_faded = traced_id is some(id) and not cured_ids.has(id)
+
+  <Edge cell={cell} answer={:yes} is_faded={@is_faded}/>
+  <div
+    class="fixed"
+    class.success={not cured_ids.is_empty()}
+    class.faded={@is_faded}
+    style.grid-row="{cell.row}"
+    style.grid-column="{cell.column}"
+  >
+    <Icon name={icons.circle_check}/>"Fixed: {phrases.fault_count(cured_ids.size).lower_ascii()}"
+  </div>
+}
+
 view Node(known: Catalog, stop: Stop, ...button) {
   live path = stop.place.path()
 
@@ -74,6 +97,7 @@ view Node(known: Catalog, stop: Stop, ...button) {
     type="button"
     id="step-{stop.id}"
     class="plain node"
+    class.attempt={stop.place.step is :attempt(_, _)}
     class.wrong={stop.finding is some(:wrong(_))}
     class.untested={stop.finding is some(:untested)}
     class.unfinished={stop.finding is some(:unfinished)}
@@ -81,8 +105,9 @@ view Node(known: Catalog, stop: Stop, ...button) {
   >
     <span class="sr-only">"{phrases.whereabouts(@path)}: "</span>
     match stop.place.step {
-      :ask(_, _, _) | :attempt(_, _) => <span class="words">
-        {phrases.step(known, stop.place.step)}
+      :ask(question, _, _) => <span class="words">{question.wording}</span>
+      :attempt(_, _) => <span class="words">
+        <Icon name={icons.hand}/>{phrases.step(known, stop.place.step)}
       </span>
       :end(ending) => <span class="words ending" class.referral={ending is :referral}>
         <Icon name={icon_for(ending)}/>{phrases.ending(known, ending)}

@@ -5,6 +5,7 @@ import ../../share/catalog { Catalog }
 import ../../share/fault { Fault }
 import ../../share/review { Stop, Verdict }
 import ../../share/tree { Step }
+import ../../share/walk
 import ./phrases
 
 data Row { id: Text, name: Text, needs: Text, endings: Text, verdict: Verdict }
@@ -43,18 +44,30 @@ pub view FaultResults(known: Catalog, root: Step, stops: [Stop], on.trace: Text)
 }
 
 fn row_for(known: Catalog, root: Step, stops: [Stop], id: Str, fault: Fault) -> Row {
-  var endings = List<Text>()
+  var endings = Set<Text>(), wrong_tries = Set<Text>()
   for stop in stops {
-    :end(ending) = stop.place.step else continue
-    words = phrases.ending(known, ending)
-    if stop.fault_ids.has(id) and not endings.has(words) { endings.push(words) }
+    step = stop.place.step
+    if step is :ask(_, _, _) or not stop.fault_ids.has(id) { continue }
+    if step is :attempt(remedy_id, _) and fault.remedy_id != remedy_id {
+      if not walk.suits(step, fault, known.remedies) {
+        wrong_tries.add("“{known.remedy_name(remedy_id)}”")
+      }
+    } else {
+      endings.add(phrases.step(known, step))
+    }
+  }
+
+  on_the_way = if wrong_tries.is_empty() {
+    ""
+  } else {
+    " (wrongly tries {wrong_tries.keys().join(", ")})"
   }
 
   Row {
     id,
     name: fault.name,
     needs: known.cure_for(fault),
-    endings: endings.join(", or "),
+    endings: endings.keys().join(", or ") + on_the_way,
     verdict: review.verdict(root, fault, known.remedies),
   }
 }

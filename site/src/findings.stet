@@ -3,6 +3,7 @@ import icons { Icon }
 import ../../share/catalog { Catalog }
 import ../../share/look_alikes { LookAlikes }
 import ../../share/review { Finding, Stop }
+import ../../share/walk
 import ./phrases
 
 pub view Findings(known: Catalog, stops: [Stop], on.select: Text) {
@@ -42,6 +43,20 @@ view FindingText(known: Catalog, stop: Stop, finding: Finding) {
   live words = phrases.step(known, stop.place.step)
 
   match finding {
+    :wrong(ids) if stop.place.step is :attempt(remedy_id, _) => {
+      <Icon name={icons.circle_x} class="danger"/>
+      <strong>"Wrong try: {known.remedy_name(remedy_id)}"</strong>
+      for id in ids {
+        fault = known.faults.get(id) else continue
+        why = phrases.why_wrong(walk.is_safe(remedy_id, known.remedies), fault.is_dangerous)
+        <small>"“{fault.name}” gets here, but needs “{known.cure_for(fault)}”. {why}"</small>
+      }
+    }
+    :untested if stop.place.step is :attempt(remedy_id, _) => {
+      <Icon name={icons.flask_conical_off} class="warning"/>
+      <strong>"Untested try: {known.remedy_name(remedy_id)}"</strong>
+      <small>"It cures no fault that gets here, so remove it or have such a fault recorded."</small>
+    }
     :wrong(ids) => {
       <Icon name={icons.circle_x} class="danger"/>
       <strong>"Wrong ending: {@words}"</strong>

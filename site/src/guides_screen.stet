@@ -3,6 +3,7 @@ import icons { Icon }
 import router
 import widgets/dialog
 import widgets/relative_time { RelativeTime }
+import ../../share/review { Tally }
 import ../../src/account
 import ../../src/contact
 import ../../src/drafts
@@ -10,6 +11,7 @@ import ../../src/guides { Summary }
 import ../../src/samples
 import ./contact_notice { ContactNotice }
 import ./layout { Field, LongField, SaveOrCancel, Shell }
+import ./phrases
 import ./publish_button { LiveBadge }
 
 view GuidesScreen() at "/guides" in Shell {
@@ -25,7 +27,7 @@ view GuidesScreen() at "/guides" in Shell {
       <hgroup>
         <h1>"Guides"</h1>
         <p>
-          "A guide can go live once every fault reaches its own remedy or support, and no remedy is untested."
+          "A guide can go live once every fault reaches its own remedy or support, and no remedy is wrong or untested."
         </p>
       </hgroup>
       if @permissions.has(:write_guides) {
@@ -59,8 +61,8 @@ view GuideTile(summary: Summary) {
       if summary.caution_count > 0 {
         <span class="badge warning">{summary.caution_count.with_noun("caution", "cautions")}</span>
       }
-      if summary.live_untested_count > 0 {
-        <span class="badge warning">"{untested_endings(summary.live_untested_count)} live"</span>
+      if summary.live_untested.total > 0 {
+        <span class="badge warning">"{untested(summary.live_untested)} live"</span>
       }
       if summary.has_unpublished_changes {
         <span class="badge primary">"Unpublished changes"</span>
@@ -79,8 +81,8 @@ view DraftStatus(summary: Summary) {
     <p class="status danger">
       "Draft ends wrongly for {summary.misled_count.with_noun("fault", "faults")}"
     </p>
-  } else if summary.untested_count > 0 {
-    <p class="status warning">"Draft has {untested_endings(summary.untested_count)}"</p>
+  } else if summary.untested.total > 0 {
+    <p class="status warning">"Draft has {untested(summary.untested)}"</p>
   } else if not summary.can_publish {
     <p class="status warning">"Draft is unfinished"</p>
   } else {
@@ -88,7 +90,7 @@ view DraftStatus(summary: Summary) {
   }
 }
 
-fn untested_endings(count: Int) -> Text { count.with_noun("untested ending", "untested endings") }
+fn untested(counted: Tally) -> Text { phrases.tally(counted, kind: "untested ") }
 
 view NewGuideForm(on.close) {
   <dialog.Dialog aria-label="New guide" on.close={on.close()}>

@@ -1,7 +1,7 @@
 // The words that the workshop's screens use for steps, faults and findings.
 import ../../share/catalog { Catalog }
 import ../../share/fault { Frequency }
-import ../../share/review { Pointless }
+import ../../share/review { Pointless, Tally }
 import ../../share/tree { Answer, Ending, Prompt, Step }
 
 pub fn ending(known: Catalog, end: Ending) -> Text {
@@ -35,6 +35,23 @@ pub fn whereabouts(path: [Answer]) -> Text {
 
 pub fn fault_count(count: Int) -> Text {
   if count == 0 { "No known fault" } else { count.with_noun("fault", "faults") }
+}
+
+// As in "2 untested endings", where `kind` is "untested ".
+pub fn tally(counted: Tally, kind: Str = "") -> Text {
+  if counted.tries == 0 {
+    return counted.total.with_noun("{kind}ending", "{kind}endings")
+  }
+
+  if counted.tries == counted.total { return counted.total.with_noun("{kind}try", "{kind}tries") }
+  "{counted.total} {kind}endings and tries"
+}
+
+// Why a try is wrong for a fault that needs something else.
+pub table why_wrong(is_safe_to_try: Bool, is_dangerous: Bool) -> Str {
+  true  | _     => "The fault is dangerous."
+  false | false => "This remedy isn't safe to try."
+  false | true  => "The fault is dangerous, and this remedy isn't safe to try."
 }
 
 pub table pointless(why: Pointless) -> Str {

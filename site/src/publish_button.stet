@@ -32,7 +32,7 @@ pub view PublishButton(bench: Workbench, can_publish: Bool, children: view()) {
   }
 
   if not can_publish and not @is_published {
-    <small class="muted wide-only" style.order="-1">"Mend the endings to publish"</small>
+    <small class="muted wide-only" style.order="-1">"Mend the draft to publish"</small>
   }
   <button class="primary" disabled={@is_published or not can_publish} on.click={await publish()}>
     if @is_published {

@@ -10,6 +10,7 @@ import ../../share/guide { max_in_a_row }
 import ../../share/review { Stop }
 import ../../share/suggest
 import ../../share/tree { Ending, Step }
+import ../../share/walk
 import ./layout { IconButton }
 import ./phrases
 import ./question_forms { EditQuestionButton, NewQuestionForm }
@@ -34,6 +35,15 @@ pub view StepPanel(
     </header>
     if stop.place.step is :ask(question, _, _) {
       <p class="muted">"Asks about “{known.symptom_name(question.symptom_id)}”."</p>
+    }
+    if stop.place.step is :attempt(id, _) {
+      <p class="muted">
+        if walk.is_safe(id, known.remedies) {
+          "It's marked as safe to try."
+        } else {
+          "It isn't marked as safe to try."
+        }
+      </p>
     }
     if stop.finding is some(:pointless(why)) {
       <p class="alert warning">{phrases.pointless(why)}</p>
@@ -63,6 +73,11 @@ view Outcome(known: Catalog, step: Step, fault: Fault) {
     :ask(question, _, _) => <span class="badge">
       {phrases.answer(fault.frequency(question.symptom_id))}
     </span>
+    :attempt(id, _) if fault.remedy_id != id => if walk.suits(step, fault, known.remedies) {
+      <span class="badge">"Goes on"</span>
+    } else {
+      <span class="badge danger">"Wrong try"</span>
+    }
     :end(_) | :attempt(_, _) => {
       verdict = review.verdict(step, fault, known.remedies)
       <span class="badge {verdict.tone}">{verdict.label}</span>
