@@ -413,6 +413,79 @@ test "a question is added once, even if the reply is lost" with scenarios, test_
   })
 }
 
+test "a try goes before any step, is changed and is removed, and each can be undone"
+    with scenarios, test_tabs {
+  (step_id, undone_after) = (each("", "y", "ny", "nn"), each(1..=3))
+  play(() => {
+    (ids, wendy) = (stock(engineer()), writer())
+    root = ask(ids.blank, attempt(ids.breaker, support), ask(ids.cold, support, unfinished))
+    id = new_guide(wendy, root)
+    path = tree.read_letters(step_id) else panic("it's a path")
+    step = place_in(wendy, id, path).value.step
+    steps = [step, attempt(ids.batteries, step), attempt(ids.heat_mode, step), step]
+
+    tab = wendy.open_tab("/guides/{id}")
+    tab.click(css("#step-{step_id}"))
+    for turn in 1..=undone_after {
+      wait(1s)
+      tab.click(["Try a remedy first", "Change remedy", "Remove try"][turn - 1])
+      if turn < 3 {
+        options = tab.texts(css("dialog option"))
+        tab.type("Remedy", options[if turn == 1 { 1 } else { 3 }])
+        tab.click(if turn == 1 { "Add try" } else { "Save" })
+      }
+
+      expect draft_of(wendy, id).guide.root == root.replaced(path, steps[turn])
+      expect tab.count(css("dialog")) == 0
+    }
+
+    tab.click("Undo")
+    expect draft_of(wendy, id).guide.root == root.replaced(path, steps[undone_after - 1])
+  })
+}
+
+test "a change to a try doesn't undo another writer's, at it or under it"
+    with scenarios, test_tabs {
+  play(() => {
+    (ids, wendy, will) = (stock(engineer()), writer(), writer("will"))
+    id = new_guide(wendy, attempt(ids.batteries, unfinished))
+    tab = wendy.open_tab("/guides/{id}")
+    tab.click(css("#step-"))
+    tab.click("Change remedy")
+    tab.type("Remedy", "Switch to Heat (cures 1)")
+    if each(true, false) {
+      tab.set_network(:late_request(5s))
+      tab.click("Save")
+    }
+
+    his = each(attempt(ids.batteries, support), attempt(ids.breaker, unfinished))
+    will.send(Server.drafts.replace(id, place_in(will, id, []), his))
+    tab.set_network(:ok)
+    wait(10s)
+    if tab.is_visible("Save") and not tab.has_text(css("body"), "changed since") {
+      tab.click("Save")
+    }
+
+    expect draft_of(will, id).guide.root == his
+  })
+}
+
+test "a question under a try is reworded only while the same remedy is tried" with scenarios {
+  play(() => {
+    (ids, wendy) = (stock(engineer()), writer())
+    before = Question { symptom_id: ids.blank, wording: "Blank?" }
+    after = Question { ..before, wording: "Still blank?" }
+    id = new_guide(wendy, attempt(ids.batteries, :ask(before, support, unfinished)))
+    replies = place_in(wendy, id, [:no]).value.replies()
+    _ = wendy.send(Server.drafts.reword(id, replies, Edit.of(before, after)))
+    reworded = Step.ask(after, support, unfinished)
+    expect draft_of(wendy, id).guide.root == attempt(ids.batteries, reworded)
+    wendy.send(Server.drafts.replace(id, place_in(wendy, id, []), attempt(ids.breaker, reworded)))
+    expect wendy.send(Server.drafts.reword(id, replies, Edit.of(after, before))) fails e
+      and e.message.contains("removed that step")
+  })
+}
+
 test "a writer renames a guide and deletes it, which an engineer isn't offered"
     with scenarios, test_tabs {
   play(() => {

@@ -15,6 +15,7 @@ import ./layout { IconButton }
 import ./phrases
 import ./question_forms { EditQuestionButton, NewQuestionForm }
 import ./step_changes { replace_step }
+import ./try_forms { TryButton }
 
 // `room` is how many more questions the guide can have.
 pub view StepPanel(
@@ -126,7 +127,24 @@ view Changes(guide_id: Text, known: Catalog, stop: Stop, room: Int) {
         <Icon name={icons.wand_sparkles}/>"Suggest the rest"
       </button>
     }
-    :attempt(_, _) => {}
+    :attempt(remedy_id, next) => {
+      <div class="row">
+        // The key closes the form if another try takes this one's place.
+        <TryButton
+          key={(stop.place.replies(), remedy_id)}
+          known={known}
+          stop={stop}
+          tried_id={remedy_id}
+          on.choose={await change_to(:attempt(value, next), "The try has been changed.")}
+        />
+        <button on.click={await change_to(next, "The try has been removed.")}>
+          <Icon name={icons.scissors}/>"Remove try"
+        </button>
+      </div>
+      <button on.click={@is_asking = true}>
+        <Icon name={icons.git_fork}/>"Ask a question first"
+      </button>
+    }
     :ask(question, yes, no) => {
       <div class="row">
         // The key closes the form if another question takes this one's place.
@@ -144,6 +162,12 @@ view Changes(guide_id: Text, known: Catalog, stop: Stop, room: Int) {
       </button>
     }
   }
+  <TryButton
+    known={known}
+    stop={stop}
+    tried_id={none}
+    on.choose={await change_to(:attempt(value, stop.place.step), "The try has been added.")}
+  />
   if @is_asking {
     <NewQuestionForm
       known={known}
@@ -175,7 +199,7 @@ fn suggestion(known: Catalog, stop: Stop, room: Int) -> Step {
 fn confirm_removal(count: Int) -> Bool {
   await dialog.confirm(
     "Remove {count} questions?",
-    detail: "This question would go, along with {count - 1} more under it.",
+    detail: "This question would go, along with {count - 1} more under it. A try counts as one.",
     accept: "Remove {count} questions",
     is_destructive: true,
   )
