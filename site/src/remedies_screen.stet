@@ -109,16 +109,14 @@ view RemedyForm(saved: ShownRemedy?, on.close) {
         rows="5"
         required
       />
+      if saved is not none {
+        <p class="muted">"Customers see new words at once, in every live guide that offers it."</p>
+      }
       <Checkbox
         label="Safe to try"
         hint="It's harmless when it isn't the cure. Without this, a live try has a caution if a fault that needs something else gets there."
         checked={edit @draft.is_safe_to_try}
       />
-      if saved is not none {
-        <p class="muted">
-          "Customers see this change at once, in every live guide that offers it."
-        </p>
-      }
       <SaveOrCancel on.cancel={on.close()}/>
     </form>
   </dialog.Dialog>

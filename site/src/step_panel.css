@@ -1,6 +1,6 @@
 .step-panel { --gap: 0.625rem; overflow-wrap: anywhere }
 .step-panel > header { display: flex; align-items: start; justify-content: space-between; gap: 0.5rem; margin: 0 }
-.step-panel > button { align-self: stretch; width: 100% }
+.step-panel > :global(button) { align-self: stretch; width: 100% }
 h3 { margin-top: 0.5rem; font-size: 0.875rem }
 .row > :global(*) { flex: 1 }
 .ending-form { display: flex; flex-flow: row wrap; gap: 0.5rem }
