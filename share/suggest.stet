@@ -1,11 +1,11 @@
-// Proposes the questions that would take some faults to their remedies, for a writer to start from.
+// Proposes the steps that would take some faults to their remedies, for a writer to start from.
 import ./catalog { Remedies, Symptom }
 import ./fault { Fault }
 import ./tree { Answer, Question, Step }
 import ./walk { is_untested, may_answer, passes }
 
-// Uses at most `budget` questions, and `depth` in a row. Faults that it can't separate within those
-// limits are referred to support.
+// Uses at most `budget` questions and tries, and `depth` in a row. Faults that it can't cure within
+// those limits are referred to support.
 pub fn branch(
   faults: [Fault],
   symptoms: Map<Text, Symptom>,
@@ -23,7 +23,12 @@ pub fn branch(
   }
 
   if budget <= 0 or depth <= 0 { return :end(:referral) }
-  question = best_question(faults, symptoms) else return :end(:referral)
+  question = best_question(faults, symptoms) else {
+    id = best_try(faults, remedies) else return :end(:referral)
+    left = faults.filter(fault => fault.remedy_id != id)
+    return :attempt(id, branch(left, symptoms, remedies, budget - 1, depth - 1))
+  }
+
   saying_yes = faults.filter(fault => may_answer(fault, question.symptom_id, :yes))
   saying_no = faults.filter(fault => may_answer(fault, question.symptom_id, :no))
 
@@ -48,6 +53,18 @@ fn best_question(faults: [Fault], symptoms: Map<Text, Symptom>) -> Question? {
   }
 
   best
+}
+
+// The safe remedy that cures most of the faults, unless one of them is dangerous. Ties go by name.
+fn best_try(faults: [Fault], remedies: Remedies) -> Text? {
+  if faults.any(fault => fault.is_dangerous) { return none }
+  safe = faults.filter_map(fault => {
+    id = try fault.remedy_id
+    remedy = try remedies.get(id)
+    if remedy.is_safe_to_try { (copy id, remedy.name.lower_ascii()) } else { none }
+  })
+
+  safe.min_by(((id, name)) => (-safe.count(other => other.0 == id), copy name))?.0
 }
 
 fn pairs_separated(faults: [Fault], symptom_id: Str) -> Int {

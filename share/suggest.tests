@@ -1,4 +1,8 @@
-import ./examples { flat, SmallFault, support, tripped, unmarked, wrong_mode }
+import ./examples {
+  all_safe, ask, attempt, cure, Cure, flat, marking, SmallFault, support, tripped, unmarked,
+  wrong_mode,
+}
+import ./catalog { Remedy }
 import ./look_alikes
 import ./review
 
@@ -13,7 +17,7 @@ test "faults that can be told apart each get their own remedy" {
   expect branch([flat, tripped, wrong_mode], symptoms(), unmarked, 40, 20) == examples.good_guide()
 }
 
-test "look-alikes that need different remedies are referred to support" {
+test "look-alikes that need different remedies are referred, if neither is safe to try" {
   expect branch(
     [wrong_mode, Fault { ..wrong_mode, remedy_id: "relay" }],
     symptoms(),
@@ -36,9 +40,11 @@ test "a fault is only referred if it has no remedy, or has a look-alike" (small:
   }
 }
 
-test "a suggestion keeps to its limits" (small: List<SmallFault>) {
+test "a suggestion passes, and keeps to its limits" (small: List<SmallFault>, safe: List<Cure>) {
   (budget, depth) = (each(0..5), each(0..4))
-  root = branch(examples.numbered(small).values(), symptoms(), unmarked, budget, depth)
+  faults = examples.numbered(small).values()
+  root = branch(faults, symptoms(), marking(safe), budget, depth)
+  expect walk.can_publish(root, faults, marking(safe))
   expect root.question_count() <= budget and root.depth() <= depth
 }
 
@@ -68,4 +74,62 @@ test "a suggestion cures every fault if it may ask one question fewer than there
   bits = List.filled_by(8, it => it)
   shown = Set.of(patterns).keys().map(pattern => bits.filter(bit => (Int(pattern) >> bit) & 1 == 1))
   expect count_cured(shown, shown.size - 1) == shown.size
+}
+
+// ## Tries
+
+// Faults that all look the same, and need these remedies. "" is for one that has none.
+fn alike(needs: [Str]) -> List<Fault> {
+  needs.map(id => Fault { ..wrong_mode, remedy_id: if id == "" { none } else { Text(id) } })
+}
+
+test "the remedy that cures most is tried first, and the last that's needed is an ending" {
+  faults = alike(["batteries", "heat", "breaker", "heat", "breaker", "heat"])
+  expect branch(faults, symptoms(), all_safe, 40, 20)
+    == attempt("heat", attempt("breaker", cure("batteries")))
+  expect branch(faults, symptoms(), marking([:batteries, :breaker]), 40, 20)
+    == attempt("breaker", attempt("batteries", cure("heat")))
+}
+
+test "a tie goes by the remedies' names, and not by their ids or their case" {
+  var remedies = copy all_safe
+  remedies["batteries"] = Remedy { name: "Swap cells", instructions: "Do.", is_safe_to_try: true }
+  expect branch(alike(["batteries", "heat", "breaker", ""]), symptoms(), remedies, 40, 20)
+    == attempt("breaker", attempt("heat", attempt("batteries", support)))
+}
+
+test "faults are referred once the safe remedies or the room have run out" {
+  faults = alike(["batteries", "breaker", "heat"])
+  expect branch(faults, symptoms(), marking([:heat]), 40, 20) == attempt("heat", support)
+  (budget, depth) = each((1, 20), (40, 1))
+  expect branch(faults, symptoms(), all_safe, budget, depth) == attempt("batteries", support)
+  expect branch(faults[1..], symptoms(), all_safe, budget, depth)
+    == attempt("breaker", cure("heat"))
+}
+
+test "nothing is tried among faults of which one is dangerous, even its own remedy" {
+  var faults = alike(["batteries", "breaker"])
+  faults[each(0, 1)].is_dangerous = true
+  expect branch(faults, symptoms(), all_safe, 40, 20) == support
+}
+
+test "a question comes before a try, and can set a dangerous fault aside" {
+  expect branch([flat, tripped, wrong_mode], symptoms(), all_safe, 40, 20) == examples.good_guide()
+  burnt = Fault { name: "burnt", always: ["blank"], is_dangerous: true }
+  expect branch(alike(["heat", ""]) + [burnt], symptoms(), all_safe, 40, 20)
+    == ask("blank", support, attempt("heat", support))
+}
+
+test "given room, a fault whose remedy is safe is cured if none is dangerous" (
+  small: List<SmallFault>,
+  safe: List<Cure>,
+) {
+  faults = small.map(it => Fault { ..it.fault(), is_dangerous: false })
+  root = branch(faults, symptoms(), marking(safe), 1_000, 20)
+  for fault in faults {
+    id = fault.remedy_id else continue
+    if walk.is_safe(id, marking(safe)) {
+      expect review.verdict(root, fault, marking(safe)) == :cured
+    }
+  }
 }

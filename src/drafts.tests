@@ -8,8 +8,8 @@ import ./main { play }
 import ./remedies
 import ./symptoms
 import ./team {
-  add_remedy, add_symptom, draft_of, engineer, good_root, load_sample, new_guide, place_in, stock,
-  writer,
+  add_remedy, add_symptom, draft_of, engineer, good_root, load_sample, mark_dangerous, new_guide,
+  place_in, stock, writer,
 }
 
 test "two writers who work on different branches keep both changes" with scenarios {
@@ -538,5 +538,24 @@ test "a suggestion uses only the room that's left in the guide" with scenarios, 
     tab.click("Suggest the rest")
     root = draft_of(wendy, id).guide.root
     expect root.is_finished() and root.question_count() == 200
+  })
+}
+
+test "a suggestion tries the boiler's reset, unless its look-alike is dangerous"
+    with scenarios, test_tabs {
+  (is_dangerous, tries, right, referred) = each<(Bool, List<Text>, Str, Str)>(
+    (false, ["Try: Reset the boiler"], "9 faults", "2 faults"),
+    (true, [], "8 faults", "3 faults"),
+  )
+  play(() => {
+    (id, wendy) = (load_sample(), writer())
+    mark_dangerous(engineer(), "Failed relay", is_dangerous)
+    tab = wendy.open_tab("/guides/{id}")
+    tab.click(css("#step-nnnnn"))
+    tab.click("Suggest the rest")
+    expect tab.texts(css(".node.attempt .words")) == tries and tab.is_enabled("Publish")
+    expect tab.texts(css(".score dd")) == [right, referred, "0 faults", "0 faults"]
+    root = draft_of(wendy, id).guide.root
+    expect root.paths().count(it => root.at(it) == attempt("boiler", support)) == tries.size
   })
 }
