@@ -1,12 +1,21 @@
 // Finds the faults that no question can be relied on to tell apart.
+import ./catalog { Remedies }
 import ./fault { Fault }
+import ./walk
 
-pub data LookAlikes { first_id: Text, second_id: Text, have_same_cure: Bool }
+pub data LookAlikes { first_id: Text, second_id: Text }
 
 // There has to be a symptom that one always shows, and the other never does.
 pub fn can_tell_apart(first: Fault, second: Fault) -> Bool {
   first.always.any(id => second.frequency(id) is :never_shown)
     or second.always.any(id => first.frequency(id) is :never_shown)
+}
+
+// The remedies that cure just one of the two, and that it isn't wrong to try for the other.
+pub fn helpful_tries(first: Fault, second: Fault, remedies: Remedies) -> List<Text> {
+  if first.remedy_id == second.remedy_id { return [] }
+  first.remedy_ids().filter(id => walk.may_try(id, second, remedies))
+    + second.remedy_ids().filter(id => walk.may_try(id, first, remedies))
 }
 
 // Gives each pair once.
@@ -16,8 +25,7 @@ pub fn pairs(faults: Map<Text, Fault>) -> List<LookAlikes> {
   for i, first in all {
     for j in i + 1..all.size {
       if can_tell_apart(first, all[j]) { continue }
-      have_same_cure = first.remedy_id == all[j].remedy_id
-      found.push(LookAlikes { first_id: ids[i], second_id: ids[j], have_same_cure })
+      found.push(LookAlikes { first_id: ids[i], second_id: ids[j] })
     }
   }
 

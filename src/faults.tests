@@ -7,7 +7,7 @@ import ./main { play }
 import ./symptoms
 import ./team {
   add_fault, add_symptom, engineer, fault_named, good_root, live_guide, load_sample, mark_dangerous,
-  stock, writer,
+  mark_safe, stock, writer,
 }
 
 test "the table shows each fault's symptoms and remedy" with scenarios, test_tabs {
@@ -331,5 +331,25 @@ test "a fault isn't its own look-alike, and a pointless question isn't a caution
     expect tab.texts(css(".impact small")) == ["Sent to support"] and tab.count(css(".alike")) == 0
     tab.visit("/guides/{id}")
     expect tab.is_visible("Pointless") and tab.count(css(".live-cautions")) == 0
+  })
+}
+
+test "the advice on look-alikes names a try only while one could help" with scenarios, test_tabs {
+  (is_safe, dangerous, way_out) = each(
+    (true, "Scorched terminal", "a guide could try “Reset the boiler” first"),
+    (true, "Boiler lockout", "a guide could try “Reset the boiler” first"),
+    (true, "Failed relay", "guides must refer to support"),
+    (false, "Scorched terminal", "guides must refer to support"),
+  )
+  play(() => {
+    (id, eric) = (load_sample(), engineer())
+    mark_safe(eric, "boiler", is_safe)
+    mark_dangerous(eric, dangerous, true)
+    tab = eric.open_tab("/")
+    for address in ["/guides/{id}", "/faults", "/faults/{fault_named(eric, "Failed relay").0}"] {
+      tab.visit(address)
+      expect tab.texts(css(".look-alikes small, .alike small"))
+        == ["Where they look the same, {way_out}. A new symptom could separate them."]
+    }
   })
 }

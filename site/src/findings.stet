@@ -95,6 +95,9 @@ pub view LookAlikeNote(known: Catalog, pair: LookAlikes) {
     <strong>
       "Can't tell apart: {known.fault_name(pair.first_id)} and {known.fault_name(pair.second_id)}"
     </strong>
-    <small>{phrases.look_alike_advice(pair.have_same_cure)}</small>
+    if known.faults.get(pair.first_id) is some(first)
+        and known.faults.get(pair.second_id) is some(second) {
+      <small>{phrases.look_alike_advice(known, first, second)}</small>
+    }
   </div>
 }

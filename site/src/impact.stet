@@ -29,7 +29,7 @@ pub view Impact(known: Catalog, editions: [LiveEdition], fault: Fault, own_id: T
         <div class="finding alike">
           <Icon name={icons.equal_approximately} class="muted"/>
           <strong>{other.name}</strong>
-          <small>{phrases.look_alike_advice(other.remedy_id == fault.remedy_id)}</small>
+          <small>{phrases.look_alike_advice(known, fault, other)}</small>
         </div>
       }
     </section>

@@ -1,6 +1,7 @@
 // The words that the workshop's screens use for steps, faults and findings.
 import ../../share/catalog { Catalog }
-import ../../share/fault { Frequency }
+import ../../share/fault { Fault, Frequency }
+import ../../share/look_alikes
 import ../../share/review { Pointless, Tally }
 import ../../share/tree { Answer, Ending, Prompt, Step }
 
@@ -70,7 +71,18 @@ pub table answer(frequency: Frequency) -> Str {
   :never_shown => "No"
 }
 
-pub table look_alike_advice(have_same_cure: Bool) -> Str {
-  true  => "They need the same remedy, so that does no harm."
-  false => "Where they look the same, guides must refer to support. A new symptom could separate them."
+pub fn look_alike_advice(known: Catalog, first: Fault, second: Fault) -> Text {
+  if first.remedy_id == second.remedy_id {
+    return "They need the same remedy, so that does no harm."
+  }
+
+  names =
+    look_alikes.helpful_tries(first, second, known.remedies).map(id => "“{known.remedy_name(id)}”")
+  way_out = if names.is_empty() {
+    "guides must refer to support"
+  } else {
+    "a guide could try {names.join(" or ")} first"
+  }
+
+  "Where they look the same, {way_out}. A new symptom could separate them."
 }
