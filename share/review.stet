@@ -121,3 +121,16 @@ pub fn verdict(step: Step, fault: Fault, remedies: Remedies) -> Verdict {
 fn worse(first: Verdict, second: Verdict) -> Verdict {
   if Int(first) <= Int(second) { first } else { second }
 }
+
+// Whether the fault can get to its own remedy at all, even if it's referred at other times.
+pub fn may_be_cured(step: Step, fault: Fault) -> Bool {
+  match step {
+    :end(:remedy(id)) | :attempt(id, _) if fault.remedy_id == id => true
+    :end(_) => false
+    :attempt(_, next) => may_be_cured(next, fault)
+    :ask(question, yes, no) => {
+      (walk.may_answer(fault, question.symptom_id, :yes) and may_be_cured(yes, fault))
+        or (walk.may_answer(fault, question.symptom_id, :no) and may_be_cured(no, fault))
+    }
+  }
+}

@@ -184,3 +184,11 @@ test "a fault is counted under the worst of the endings that it can reach" (
 
   expect verdict(guide.step(), fault.fault(), marking(safe)) == expected
 }
+
+test "a fault may be cured exactly if it visits its own remedy" (
+  guide: SmallGuide,
+  fault: SmallFault,
+) {
+  expect may_be_cured(guide.step(), fault.fault()) == visits(guide, fault, "")
+    .any(it => it.1 is :cures(own) | :tries(own, _) and fault.cure == own)
+}

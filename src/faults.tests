@@ -1,6 +1,6 @@
 import test_tabs { BrowserTab, css, wait }
 import server/scenarios
-import ../share/examples { ask, support }
+import ../share/examples { ask, cure, support }
 import ../share/fault { Frequency }
 import ./account { sign_in_by_form }
 import ./main { play }
@@ -351,5 +351,23 @@ test "the advice on look-alikes names a try only while one could help" with scen
       expect tab.texts(css(".look-alikes small, .alike small"))
         == ["Where they look the same, {way_out}. A new symptom could separate them."]
     }
+  })
+}
+
+test "a fault is only sent to support if it has a remedy that no live guide ever takes it to"
+    with scenarios, test_tabs {
+  play(() => {
+    (eric, wendy) = (engineer(), writer())
+    ids = stock(eric)
+    _ = add_fault(eric, Fault { name: "Burnt relay", always: [ids.blank, ids.cold] })
+    tab = wendy.open_tab("/faults")
+    expect tab.count(css("tbody .status")) == 0
+
+    // Flat batteries is only cured when the heating isn't cold.
+    _ = live_guide(wendy, support, title: "Call us")
+    _ = live_guide(wendy, ask(ids.cold, support, cure(ids.batteries)))
+    tab.reload()
+    expect tab.texts(css("tbody .status"))
+      == ["Handled", "Handled", "Only sent to support", "Only sent to support"]
   })
 }

@@ -5,6 +5,7 @@ import extra/data_table { column, DataTable }
 import ../../share/catalog { Catalog }
 import ../../share/fault { Fault }
 import ../../share/look_alikes
+import ../../share/review
 import ../../share/walk
 import ../../src/account
 import ../../src/faults
@@ -54,7 +55,11 @@ view FaultsScreen() at "/faults" in Shell {
           "misled_count" => if row.misled_count > 0 {
             <span class="status warning">"Caution in {row.misled_count}"</span>
           } else if not @editions.is_empty() {
-            <span class="status success">"Handled"</span>
+            if is_only_referred(@editions, fault) {
+              <span class="status primary">"Only sent to support"</span>
+            } else {
+              <span class="status success">"Handled"</span>
+            }
           }
           else => "{@table.cell_text(row, field)}"
         }
@@ -81,6 +86,11 @@ fn row_for(known: Catalog, editions: [LiveEdition], id: Str, fault: Fault) -> Ro
       edition => not walk.passes(edition.guide.root, fault, known.remedies)
     ),
   }
+}
+
+// It has a remedy, and no live guide takes it there.
+fn is_only_referred(editions: [LiveEdition], fault: Fault) -> Bool {
+  fault.remedy_id is not none and not editions.any(it => review.may_be_cured(it.guide.root, fault))
 }
 
 pub view DangerBadge(fault: Fault) {
