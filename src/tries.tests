@@ -1,0 +1,242 @@
+// Tries in the sample's guides, from the writer's chart to the customer's screen.
+import calls { Edit, Seen }
+import test_tabs { becomes_true, BrowserTab, css, open_tab, wait }
+import server/scenarios { anonymous, TestClient }
+import ../share/examples { ask, attempt, cure, support }
+import ../share/fault { Fault }
+import ../share/guide { About }
+import ../share/support_contact
+import ./drafts
+import ./faults
+import ./guides
+import ./help
+import ./main { play }
+import ./remedies
+import ./team {
+  add_fault, delete_fault, draft_of, engineer, fault_named, load_sample, mark_dangerous, mark_safe,
+  place_in, publish, writer,
+}
+
+const caution = "Caution: contact support before you try this"
+const updated = "This guide has been updated. We've kept the answers that still apply."
+
+fn add_try(tab: BrowserTab, step_id: Str, choice: Str) {
+  tab.click(css("#step-{step_id}"))
+  tab.click("Try a remedy first")
+  tab.type("Remedy", choice)
+  tab.click("Add try")
+}
+
+fn publish_on(tab: BrowserTab) {
+  tab.click("Publish")
+  tab.click("Publish now")
+}
+
+fn customer_at(id: Str, answers: [Str]) -> BrowserTab {
+  tab = open_tab("/help/{id}")
+  for answer in answers { tab.click(answer) }
+  tab
+}
+
+// What the table of faults says of each of these.
+fn statuses(tab: BrowserTab, names: [Str]) -> List<Text> {
+  (listed, all) = (tab.texts(css("tbody .row-link")), tab.texts(css("tbody .status")))
+  names.map(name => copy all[listed.find(name) else panic("it's in the sample")])
+}
+
+fn caution_counts(colleague: TestClient) -> List<Int> {
+  colleague.send(Server.guides.list()).map(it => it.caution_count)
+}
+
+// ## My heating won't come on
+
+const to_the_reset: [Str] = ["No", "No", "No", "No", "No", "Yes"]
+
+test "a writer offers the boiler's reset, and a customer tries it" with scenarios, test_tabs {
+  play(() => {
+    (id, wendy) = (load_sample(), writer())
+    names: [Str] = ["Boiler lockout", "Sensor drift", "Lost Wi-Fi", "Failed relay"]
+    (fault_table, referred) = (wendy.open_tab("/faults"), "Only sent to support")
+    expect statuses(fault_table, names) == [referred, referred, referred, "Handled"]
+
+    tab = wendy.open_tab("/guides/{id}")
+    tab.click(css("#step-nnnnn"))
+    tab.click("Ask a question here")
+    tab.type("Symptom", "Flame icon (2 yes, 2 no)")
+    tab.click("Add question")
+    tab.click(css("#step-nnnnnn"))
+    tab.click("End here")
+    add_try(tab, "nnnnny", "Reset the boiler (cures 1)")
+    expect tab.texts(css(".score dd")) == ["7 faults", "4 faults", "0 faults", "0 faults"]
+    publish_on(tab)
+    expect tab.is_visible("Live: edition 2") and open_tab("/").is_visible("At most 7 questions")
+    expect becomes_true(
+      2s,
+      () => statuses(fault_table, names) == ["Handled", referred, referred, "Handled"],
+    )
+
+    customer = customer_at(id, to_the_reset)
+    expect customer.texts(css(".steps li")) == [
+      "Hold the boiler's Reset button for five seconds.",
+      "Wait ten minutes for the radiators to warm.",
+    ]
+    expect customer.count(css("main .alert")) == 0
+    customer.click("Yes")
+    expect customer.is_visible("We're glad that fixed it") and customer.count(css(".answers")) == 0
+    customer.back()
+    customer.click("No")
+    expect customer.is_visible("Please contact support")
+    expect customer.texts(css(".so-far li:last-child :is(div, strong)"))
+      == ["Tried: Reset the boiler", "Didn't help"]
+  })
+}
+
+// Publishes the same steps as the test above, and returns the guide's id.
+fn offer_the_reset(wendy: TestClient) -> Text {
+  id = load_sample()
+  step = ask("flame", attempt("boiler", support), support)
+  wendy.send(Server.drafts.replace(id, place_in(wendy, id, [:no, :no, :no, :no, :no]), step))
+  publish(wendy, id)
+  id
+}
+
+test "either mark brings the same caution to an open try, and clears it" with scenarios, test_tabs {
+  play(() => {
+    (eric, wendy) = (engineer(), writer())
+    id = offer_the_reset(wendy)
+    customer = customer_at(id, to_the_reset)
+    mark_safe(eric, "boiler", false)
+    expect becomes_true(2s, () => customer.is_visible(caution))
+    expect customer.texts(css(".caution:has(+ .steps) .words")) == [support_contact.sample]
+    for answers in ["nnnnnyn", "nnnnnyy"] {
+      expect not anonymous().send(Server.help.step(id, 2, answers)).page.has_caution
+    }
+
+    unmarked = anonymous().post_call(Server.help.step(id, 2, "nnnnny")).body
+    tab = wendy.open_tab("/guides")
+    expect tab.texts(css(".tile .badge.warning")) == ["1 caution"]
+    tab.click("My heating won't come on")
+    expect tab.has_text(css(".live-cautions"), "Customers see a caution on 1 try.")
+    expect tab.texts(css(".live-cautions p"))
+      == ["Try: Reset the boiler is wrong for “Failed relay”."]
+
+    mark_safe(eric, "boiler", true)
+    expect becomes_true(2s, () => not customer.is_visible(caution))
+    mark_dangerous(eric, "Failed relay", true)
+    expect becomes_true(2s, () => customer.is_visible(caution))
+    expect anonymous().post_call(Server.help.step(id, 2, "nnnnny")).body == unmarked
+
+    mark_dangerous(eric, "Failed relay", false)
+    mark_dangerous(eric, "Boiler lockout", true)
+    expect becomes_true(2s, () => not customer.is_visible(caution))
+    expect caution_counts(wendy) == [0, 0, 0]
+    for secret in ["is_safe_to_try", "is_dangerous", "Failed relay"] {
+      expect not customer.received_text().contains(secret)
+    }
+  })
+}
+
+test "an engineer sees that a mark will bring a caution before saving it"
+    with scenarios, test_tabs {
+  play(() => {
+    (_, eric) = (offer_the_reset(writer()), engineer())
+    tab = eric.open_tab("/faults/{fault_named(eric, "Failed relay").0}")
+    expect tab.texts(css(".impact small")) == ["Sent to support", "Sent to support"]
+    tab.click("Dangerous")
+    expect tab.texts(css(".impact small"))
+      == ["Sent to support", "Customers see a caution on “Try: Reset the boiler”."]
+    tab.click("Save fault")
+    expect statuses(tab, ["Failed relay"]) == ["Caution in 1"]
+  })
+}
+
+test "a live try that loses its fault stays live, and keeps its remedy in use"
+    with scenarios, test_tabs {
+  play(() => {
+    (eric, wendy) = (engineer(), writer())
+    id = offer_the_reset(wendy)
+    _ = add_fault(eric, Fault { name: "Seized pump", always: ["cold", "flame"] })
+    expect caution_counts(eric) == [0, 0, 0]
+    delete_fault(eric, fault_named(eric, "Boiler lockout").0)
+    customer = customer_at(id, to_the_reset)
+    expect customer.is_visible("Did that fix it?") and customer.count(css("main .alert")) == 0
+    expect eric.open_tab("/guides").texts(css(".tile .badge"))
+      == ["Live: edition 2", "1 untested try live", "Live: edition 1", "Not live"]
+
+    about = draft_of(wendy, id).guide.about
+    _ = wendy.send(Server.drafts.describe(id, Edit.of(about, About { ..about, summary: "Brr." })))
+    expect publish(wendy, id) fails e and e.message.contains("It tries “Reset the boiler”")
+    reset = eric.send(Server.remedies.list()).first_where(it => it.id == "boiler")
+      else panic("it's in the sample")
+    expect eric.send(Server.remedies.delete(Seen.of(reset))) fails e
+      and e.message.contains("used by")
+
+    tab = wendy.open_tab("/guides/{id}")
+    tab.click(css("#step-nnnnn"))
+    tab.click("Remove")
+    tab.click("Keep neither")
+    tab.click("Remove 2 questions")
+
+    // Now only the live edition tries it.
+    expect not draft_of(wendy, id).guide.root.refers_to("boiler")
+    expect eric.send(Server.remedies.delete(Seen.of(reset))) fails e
+      and e.message.contains("used by")
+  })
+}
+
+// ## My screen is blank
+
+test "batteries can't be tried before the question about burning" with scenarios, test_tabs {
+  play(() => {
+    (id, wendy) = (load_sample("My screen is blank"), writer())
+    before = draft_of(wendy, id)
+    tab = wendy.open_tab("/guides/{id}")
+    add_try(tab, "", "Replace the batteries (cures 1)")
+    expect tab.texts(css(".finding:has(.danger) small"))
+      == ["“Scorched terminal” gets here, but needs “Refer to support”. The fault is dangerous."]
+    expect tab.texts(css(".node.untested .words")) == ["Replace the batteries"]
+    expect tab.texts(css(".score dd")) == ["3 faults", "7 faults", "0 faults", "1 fault"]
+    expect publish(wendy, id) fails e and e.message.contains("“Scorched terminal”")
+    tab.click("Undo")
+    expect draft_of(wendy, id) == before
+  })
+}
+
+test "a try mends a guide once flat batteries only sometimes show their icon"
+    with scenarios, test_tabs {
+  play(() => {
+    (id, eric, wendy) = (load_sample("My screen is blank"), engineer(), writer())
+    (flat_id, flat) = fault_named(eric, "Flat batteries")
+    _ = eric.send(
+      Server.faults.update(flat_id, Edit.of(flat, flat.with_frequency("icon", :sometimes)))
+    )
+    customer = customer_at(id, ["No", "Yes", "No", "No"])
+    expect caution_counts(eric) == [1, 1, 0] and customer.is_visible(css(".caution"))
+
+    tab = wendy.open_tab("/guides/{id}")
+    add_try(tab, "nynn", "Reset the circuit breaker (cures 0)")
+    expect tab.texts(css(".arrivals a")) == ["Flat batteries", "Loose faceplate"]
+    expect tab.texts(css(".arrivals .badge")) == ["Wrong try", "Wrong try"]
+    expect tab.texts(css("#step-nynn .badge")) == ["2 wrong"] and tab.count(css(".untested")) == 0
+    wait(1s)
+    tab.click("Change remedy")
+    tab.type("Remedy", "Replace the batteries (cures 1)")
+    tab.click("Save")
+    expect tab.texts(css(".score dd")) == ["3 faults", "8 faults", "0 faults", "0 faults"]
+    publish_on(tab)
+    expect caution_counts(eric) == [1, 0, 0]
+    expect becomes_true(2s, () => customer.texts(css("h2")) == ["Try this: Replace the batteries"])
+    expect customer.texts(css(".so-far strong")) == ["No", "Yes", "No", "No"]
+
+    // The customer's "no" was to the batteries, so it doesn't count once the two are swapped.
+    customer.click("No")
+    expect customer.texts(css("h2")) == ["Reseat the thermostat"]
+    expect customer.count(css("main .alert")) == 0
+    place = place_in(wendy, id, [:no, :yes, :no, :no])
+    wendy.send(Server.drafts.replace(id, place, attempt("reseat", cure("batteries"))))
+    publish(wendy, id)
+    expect becomes_true(2s, () => customer.texts(css("h2")) == ["Try this: Reseat the thermostat"])
+    expect customer.texts(css(".so-far strong")) == ["No", "Yes", "No", "No"]
+    expect customer.is_visible(updated)
+  })
+}
