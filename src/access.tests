@@ -3,7 +3,7 @@ import server/access_test { Customer }
 import server/scenarios { anonymous, TestClient }
 import server/two_worlds
 import ../share/catalog { Remedy, Symptom }
-import ../share/examples { ask, cure, support }
+import ../share/examples { ask, attempt, cure, support }
 import ../share/fault { Fault }
 import ../share/guide { About }
 import ../share/tree { Place, Question }
@@ -145,6 +145,30 @@ test "customers can't tell of any work that leaves the live guides and their cau
     }
 
     expect bo.send(Server.symptoms.delete(symptom)) fails e and e.kind is :forbidden
+    expect_writes_refused(bo, ids, place, draft)
+  })
+}
+
+test "customers can't tell which mark brings a try its caution" with scenarios {
+  set_time_limit(5m)
+  two_worlds.run(play, worlds => {
+    (admin, bo) = (signed_in("admin"), joined("bo"))
+    ids = stock(admin)
+    mark_safe(admin, ids.batteries, true)
+    id = live_guide(admin, attempt(ids.batteries, support))
+    mark_safe(admin, ids.batteries, false)
+    (place, draft) = (place_in(admin, id, [:no]), Seen.of(draft_of(admin, id)))
+    saved = admin.send(Server.remedies.list())[0].remedy
+    _ = worlds.secretly(owner: admin, outsiders: [copy bo, anonymous()], () => {
+      mark_dangerous(admin, "Wrong mode", true)
+      change = Edit.of(saved, Remedy { ..saved, is_safe_to_try: true })
+      admin.post_call(Server.remedies.update(ids.batteries, change))
+    })
+
+    for answers in ["", "y", "n"] {
+      expect bo.send(Server.help.step(id, 1, answers)).page.has_caution == (answers == "")
+    }
+
     expect_writes_refused(bo, ids, place, draft)
   })
 }

@@ -1,8 +1,8 @@
-// Runs one guide through random edits, faults, publications and restarts, beside a plain model.
-// The model is written from NOTES.md, and uses nothing from share/walk.stet or share/review.stet.
+// Runs one guide through random edits, faults, marks, publications and restarts, beside a plain
+// model. That's written from NOTES.md, and uses nothing from share/walk.stet or share/review.stet.
 import calls { Edit, Seen }
 import server/scenarios { anonymous, kill, start, TestClient }
-import ../share/examples { ask, cure, support, unfinished }
+import ../share/examples { ask, attempt, cure, support, unfinished }
 import ../share/fault { Fault, Frequency }
 import ../share/tree { Step }
 import ./drafts
@@ -11,23 +11,28 @@ import ./guides
 import ./help
 import ./main { play }
 import ./publishing
-import ./team { add_remedy, add_symptom, draft_of, engineer, new_guide, place_in, publish, writer }
+import ./team {
+  add_remedy, add_symptom, draft_of, engineer, mark_safe, new_guide, place_in, publish, writer,
+}
 
 type Sign = blank | cold
+type Cure = batteries | breaker
 type End = batteries | breaker | referral | missing
 
 // The guide asks about `first`, and after a yes about `second`, which may be the same symptom.
-data Plan { first: Sign, second: Sign, yy: End, yn: End, n: End }
+// If it has a try, that comes between the two.
+data Plan { first: Sign, tried: Cure?, second: Sign, yy: End, yn: End, n: End }
 
 // Every fault also shows a hum, which no guide asks about, since it needs at least one symptom.
-data Trouble { needs_batteries: Bool, blank: Frequency, cold: Frequency }
+data Trouble { needs: Cure, blank: Frequency, cold: Frequency, is_dangerous: Bool = false }
 
 type Action =
   | write(Plan)
-  | mend  // Refers each bad ending to support and publishes, since few random drafts pass.
+  | mend  // Refers each bad ending, drops a bad try and publishes, since few random drafts pass.
   | record(Trouble)
   | revise(Trouble)
   | forget
+  | mark(Cure, is_safe: Bool)
   | go_live
   | withdraw
   | crash
@@ -39,19 +44,27 @@ data Model {
   editions: List<Plan> = [],
   is_live: Bool = false,
   troubles: List<(Text, Trouble)> = [],
+  safe: List<Cure> = [],
 }
 
 fn Trouble.shows(self, sign: Sign) -> Frequency {
   if sign is :blank { @blank } else { @cold }
 }
 
+// Each is named by the answers to the questions alone.
 fn Plan.endings(self) -> List<(Text, End)> { [("yy", @yy), ("yn", @yn), ("n", @n)] }
+
+fn Plan.address(self, answers: Str) -> Text {
+  if @tried is none or answers == "n" { answers } else { "yn{answers[1..]}" }
+}
 
 fn Trouble.gets_to(self, plan: Plan, answers: Str) -> Bool {
   (first, second) = (@shows(plan.first), @shows(plan.second))
+  is_asked_second = first is not :never_shown and plan.tried != @needs
   match answers {
-    "yy" => first is not :never_shown and second is not :never_shown
-    "yn" => first is not :never_shown and second is not :always
+    "y" => first is not :never_shown
+    "yy" => is_asked_second and second is not :never_shown
+    "yn" => is_asked_second and second is not :always
     else => first is not :always
   }
 }
@@ -59,7 +72,7 @@ fn Trouble.gets_to(self, plan: Plan, answers: Str) -> Bool {
 fn Model.is_wrong(self, plan: Plan, answers: Str, end: End) -> Bool {
   @troubles.any(((_, trouble)) => {
     trouble.gets_to(plan, answers)
-      and end == if trouble.needs_batteries { :breaker } else { :batteries }
+      and end == if trouble.needs is :batteries { :breaker } else { :batteries }
   })
 }
 
@@ -67,8 +80,24 @@ fn Model.is_untested(self, plan: Plan, answers: Str, end: End) -> Bool {
   end is :batteries | :breaker and not @troubles.any(((_, it)) => it.gets_to(plan, answers))
 }
 
+fn Model.has_wrong_try(self, plan: Plan) -> Bool {
+  tried = plan.tried else return false
+  @troubles.any(((_, it)) => {
+    it.gets_to(plan, "y") and it.needs != tried and (it.is_dangerous or not @safe.has(tried))
+  })
+}
+
+fn Model.has_untested_try(self, plan: Plan) -> Bool {
+  plan.tried is not none
+    and not @has_wrong_try(plan)
+    and not @troubles.any(((_, it)) => it.gets_to(plan, "y") and plan.tried == it.needs)
+}
+
+fn Model.has_bad_try(self) -> Bool { @has_wrong_try(@draft) or @has_untested_try(@draft) }
+
 fn Model.count_untested(self, plan: Plan) -> Int {
   plan.endings().count(((answers, end)) => @is_untested(plan, answers, end))
+    + if @has_untested_try(plan) { 1 } else { 0 }
 }
 
 // Whether this ending stops the draft from being published.
@@ -93,13 +122,14 @@ fn Team.ending(self, end: End) -> Step {
 }
 
 fn Team.root(self, plan: Plan) -> Step {
-  after_yes = ask(@id(plan.second.name), @ending(plan.yy), @ending(plan.yn))
+  second = ask(@id(plan.second.name), @ending(plan.yy), @ending(plan.yn))
+  after_yes = if plan.tried is some(it) { attempt(@id(it.name), second) } else { second }
   ask(@id(plan.first.name), after_yes, @ending(plan.n))
 }
 
 fn Team.fault(self, name: Str, trouble: Trouble) -> Fault {
-  remedy_id = @id(if trouble.needs_batteries { "batteries" } else { "breaker" })
-  Fault { name, remedy_id, always: [@id("hum")] }
+  remedy_id = @id(trouble.needs.name)
+  Fault { name, remedy_id, always: [@id("hum")], is_dangerous: trouble.is_dangerous }
     .with_frequency(@id("blank"), trouble.blank)
     .with_frequency(@id("cold"), trouble.cold)
 }
@@ -112,6 +142,7 @@ fn Team.act(self, edit model: Model, id: Str, action: Action, turn: Int) {
       model.draft = plan
     }
     :mend => {
+      if model.has_bad_try() { model.draft.tried = none }
       plan = Plan {
         ..model.draft,
         yy: model.mended("yy", model.draft.yy),
@@ -133,9 +164,15 @@ fn Team.act(self, edit model: Model, id: Str, action: Action, turn: Int) {
     :forget => if model.troubles.pop() is some((fault_id, _)) {
       @eric.send(Server.faults.delete(Seen.of(@eric.send(Server.faults.one(fault_id)).shown)))
     }
+    :mark(remedy, is_safe) => {
+      mark_safe(@eric, @id(remedy.name), is_safe)
+      model.safe.retain(it => it != remedy)
+      if is_safe { model.safe.push(remedy) }
+    }
     :go_live => {
       draft = model.draft
-      if draft.endings().any(((answers, end)) => model.is_bad(answers, end)) {
+      if model.has_bad_try()
+          or draft.endings().any(((answers, end)) => model.is_bad(answers, end)) {
         expect publish(@wendy, id) fails e and e.kind is :invalid
         return
       }
@@ -170,23 +207,39 @@ fn Team.compare(self, model: Model, id: Str) {
 
   (number, live) = (model.editions.size, model.editions.last() else panic("it was published"))
   for (answers, end) in live.endings() {
-    page = anonymous().send(Server.help.step(id, number, answers)).page
+    page = anonymous().send(Server.help.step(id, number, live.address(answers))).page
     expect (if page.screen is :remedy(remedy) { remedy.name } else { "referral" }) == end.name
     expect page.has_caution == model.is_wrong(live, answers, end)
   }
 
+  after_yes = anonymous().send(Server.help.step(id, number, "y")).page
+  expect (after_yes.screen is :attempt(_)) == (live.tried is not none)
+  expect after_yes.has_caution == model.has_wrong_try(live)
+
   expect summary.live_number == number and summary.has_unpublished_changes == (live != model.draft)
   expect summary.caution_count
     == live.endings().count(((answers, end)) => model.is_wrong(live, answers, end))
+      + if model.has_wrong_try(live) { 1 } else { 0 }
   expect summary.live_untested.total == model.count_untested(live)
 
-  // Someone who began on the first edition keeps their answers up to the first question that's new.
+  // Someone who began on the first edition keeps their answers up to the first step that's new.
   began = model.editions[0]
-  kept = if began.first != live.first { 0 } else if began.second != live.second { 1 } else { 2 }
-  expect anonymous().send(Server.help.step(id, 1, "yn")).page.answered.size == kept
+  given = began.address("yn")
+  kept = if began.first != live.first {
+    0
+  } else if began.tried != live.tried {
+    1
+  } else if began.second != live.second {
+    given.size - 1
+  } else {
+    given.size
+  }
+
+  expect anonymous().send(Server.help.step(id, 1, given)).page.answered.size == kept
 }
 
-test "the server agrees with a plain model of a guide's life" (actions: Actions) with scenarios {
+test "the server agrees with a plain model of a guide's life" (has_try: Bool, actions: Actions)
+    with scenarios {
   set_time_limit(2m)
   play(() => {
     var team = Team { eric: engineer(), wendy: writer(), ids: Map() }
@@ -198,13 +251,21 @@ test "the server agrees with a plain model of a guide's life" (actions: Actions)
 
     // It begins live, since most of the rules are about a guide that is.
     var model = Model {
-      draft: Plan { first: :blank, second: :cold, yy: :breaker, yn: :batteries, n: :referral },
+      draft: Plan {
+        first: :blank,
+        tried: if has_try { :batteries } else { none },
+        second: :cold,
+        yy: :breaker,
+        yn: if has_try { :referral } else { :batteries },
+        n: :referral,
+      },
     }
 
     id = new_guide(team.wendy, team.root(model.draft))
     opening: List<Action> = [
-      :record(Trouble { needs_batteries: false, blank: :always, cold: :always }),
-      :record(Trouble { needs_batteries: true, blank: :always, cold: :never_shown }),
+      :record(Trouble { needs: :breaker, blank: :always, cold: :always }),
+      :record(Trouble { needs: :batteries, blank: :always, cold: :never_shown }),
+      :mark(:batteries, has_try),
       :go_live,
     ]
 
