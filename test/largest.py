@@ -1,49 +1,13 @@
 #!/usr/bin/env python3
 """Runs the largest guide against over 500 faults on the built server, with several writers at once."""
 import json
-import os
 import random
-import subprocess
 import time
-import urllib.error
-import urllib.request
-import uuid
 from concurrent.futures import ThreadPoolExecutor
 
-URL = os.environ["URL"]
-ADMIN = {"email": "admin@example.com", "password": "a-long-password"}
+from built_server import call, run, send
+
 REFERRAL = {"end": "referral"}
-
-
-def call(name, cookie="", **arguments):
-    """Returns the reply's status, its JSON and its headers."""
-    headers = {
-        "content-type": "application/json",
-        "origin": URL,
-        "cookie": cookie,
-        "idempotency-key": uuid.uuid4().hex,
-    }
-    request = urllib.request.Request(f"{URL}/_calls/{name}", json.dumps(arguments).encode(), headers)
-    try:
-        reply = urllib.request.urlopen(request, timeout=60)
-    except urllib.error.HTTPError as refusal:
-        reply = refusal
-    return reply.status, json.loads(reply.read() or "null"), reply.headers
-
-
-def send(name, cookie="", **arguments):
-    status, result, _ = call(name, cookie, **arguments)
-    assert status == 200, (name, status, result)
-    return result
-
-
-def wait_for_server():
-    for _ in range(300):
-        try:
-            return urllib.request.urlopen(f"{URL}/healthz", timeout=5)
-        except OSError:
-            time.sleep(0.1)
-    raise TimeoutError("the server didn't start")
 
 
 def ask(symptom_id, yes, no):
@@ -61,7 +25,7 @@ def place(step, answers):
     trail = []
     for answer in answers:
         question, yes, no = step["ask"]
-        trail.append({"question": question, "answer": answer})
+        trail.append({"prompt": {"question": question}, "answer": answer})
         step = yes if answer == "yes" else no
     return {"trail": trail, "step": step}
 
@@ -99,8 +63,7 @@ def write_guide(admin, symptoms, remedy):
     return id
 
 
-def main():
-    admin = call("account/sign_in", **ADMIN)[2]["set-cookie"].split(";")[0]
+def main(admin):
     symptoms, remedy = record_faults(admin)
     id = write_guide(admin, symptoms, remedy)
     draft = send("guides/one", admin, id=id)["draft"]
@@ -122,10 +85,4 @@ def main():
     print(f"A customer's step took {(time.monotonic() - began) / 24 * 1000:.1f} ms.")
 
 
-settings = {"ADMIN_EMAIL": ADMIN["email"], "ADMIN_PASSWORD": ADMIN["password"]}
-with subprocess.Popen([os.environ["PROGRAM"]], env=os.environ | settings, stderr=subprocess.DEVNULL) as server:
-    try:
-        wait_for_server()
-        main()
-    finally:
-        server.terminate()
+run(main)
