@@ -1,5 +1,5 @@
 #!/usr/bin/env python3
-"""Runs the largest guide against over 500 faults on the built server, with several writers at once."""
+"""Runs the largest guides against over 500 faults on the built server, with several writers at once."""
 import json
 import random
 import time
@@ -63,6 +63,38 @@ def write_guide(admin, symptoms, remedy):
     return id
 
 
+def try_the_most(admin, symptoms):
+    """Publishes 15 questions and 185 tries, of which up to 20 are in a row."""
+    remedies = [{"name": f"R{n}", "instructions": "é" * 2000, "is_safe_to_try": True} for n in range(16)]
+    ids = [send("remedies/add", admin, remedy=remedy) for remedy in remedies]
+    for n, remedy_id in enumerate(ids):
+        fault = {"name": f"V{n}", "remedy_id": remedy_id, "sometimes": symptoms[10:14]}
+        send("faults/add", admin, fault=fault)
+
+    steps = []
+    for length in [16] * 11 + [9, 0, 0, 0, 0]:
+        step = REFERRAL
+        for remedy_id in reversed(ids[:length]):
+            step = {"attempt": [remedy_id, step]}
+        steps.append(step)
+    for symptom_id in symptoms[10:14]:
+        steps = [ask(symptom_id, yes, no) for yes, no in zip(steps[::2], steps[1::2])]
+    id = send("drafts/create", admin, about={"title": "Most tries"})
+    send("drafts/replace", admin, id=id, seen=place({"end": "unfinished"}, []), step=steps[0])
+    send("publishing/publish", admin, seen=send("guides/one", admin, id=id)["draft"])
+
+    # This answers "yes" four times, and so meets 16 tries that are wrong for it.
+    send("faults/add", admin, fault={"name": "Fire", "always": symptoms[10:14], "is_dangerous": True})
+    began = time.monotonic()
+    summary = send("guides/list", admin)[1]
+    print(f"The list of guides took {(time.monotonic() - began) * 1000:.1f} ms.")
+    assert (summary["question_count"], summary["caution_count"]) == (200, 16), summary
+    for answers in [first + "n" * tried for first in ("yyyy", "yyyn") for tried in range(17)]:
+        page = send("help/step", id=id, edition=1, answers=answers)["page"]
+        assert len(page["answered"]) == len(answers), answers
+        assert page["has_caution"] == (answers.startswith("yyyy") and len(answers) < 20), answers
+
+
 def main(admin):
     symptoms, remedy = record_faults(admin)
     id = write_guide(admin, symptoms, remedy)
@@ -83,6 +115,7 @@ def main(admin):
         page = send("help/step", id=id, edition=1, answers=answers)["page"]
         assert page["has_caution"] == (answers == "nnny"), answers
     print(f"A customer's step took {(time.monotonic() - began) / 24 * 1000:.1f} ms.")
+    try_the_most(admin, symptoms)
 
 
 run(main)
