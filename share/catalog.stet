@@ -27,6 +27,9 @@ pub type Remedies = Map<Text, Remedy>  // by id
 pub data Directions { name: Name, instructions: Instructions }
 
 pub fn Remedy.directions(self) -> Directions {
+  // A page and its claim both call this, so only this claim would notice a mistake in it.
+  claim result.name == @name and result.instructions == @instructions
+
   Directions { name: @name, instructions: @instructions }
 }
 

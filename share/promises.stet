@@ -19,28 +19,52 @@ spec fn could_have(seen: [Text], fault: Fault) -> Bool {
 spec data Look { seen: [Text] }
 spec data Customer { looks: [Look] }
 
-// Someone who has the fault gives these answers, by what they see at each question.
+// Someone who has the fault gives these answers, by what they see at each question. A try works for
+// them exactly if it's their fault's remedy, and then they stop.
 spec fn are_truthful(step: Step, answers: [Answer], fault: Fault, looks: [Look]) -> Bool {
   [answer, ..] = answers else return true
   [look, ..] = looks else return false
-  :ask(question, yes, no) = step else return false
-  could_have(look.seen, fault)
-    and if look.seen.has(question.symptom_id) {
+  could_have(look.seen, fault) and match step {
+    :ask(question, yes, no) => if look.seen.has(question.symptom_id) {
       answer is :yes and are_truthful(yes, answers[1..], fault, looks[1..])
     } else {
       answer is :no and are_truthful(no, answers[1..], fault, looks[1..])
     }
+    :attempt(id, next) => if fault.remedy_id == id {
+      answer is :yes and answers.size == 1
+    } else {
+      answer is :no and are_truthful(next, answers[1..], fault, looks[1..])
+    }
+    :end(_) => false
+  }
 }
 
-// Someone who sees just these symptoms throughout gives these answers.
-spec fn are_steady(step: Step, answers: [Answer], seen: [Text]) -> Bool {
+// Someone who sees just these symptoms throughout, and needs this cure, gives these answers.
+spec fn are_steady(step: Step, answers: [Answer], seen: [Text], cure: Text?) -> Bool {
   [answer, ..] = answers else return true
-  :ask(question, yes, no) = step else return false
-  if seen.has(question.symptom_id) {
-    answer is :yes and are_steady(yes, answers[1..], seen)
-  } else {
-    answer is :no and are_steady(no, answers[1..], seen)
+  match step {
+    :ask(question, yes, no) => if seen.has(question.symptom_id) {
+      answer is :yes and are_steady(yes, answers[1..], seen, cure)
+    } else {
+      answer is :no and are_steady(no, answers[1..], seen, cure)
+    }
+    :attempt(id, next) => if cure == id {
+      answer is :yes and answers.size == 1
+    } else {
+      answer is :no and are_steady(next, answers[1..], seen, cure)
+    }
+    :end(_) => false
   }
+}
+
+// These answers lead to a try of the remedy, or end at it.
+spec fn lead_to(root: Step, answers: [Answer], remedy_id: Text) -> Bool {
+  root.at(answers) is some(:attempt(id, _) | :end(:remedy(id))) and id == remedy_id
+}
+
+// The remedy is safe to try, and the fault isn't dangerous.
+spec fn is_harmless(remedy_id: Text, fault: Fault, remedies: Remedies) -> Bool {
+  remedies.get(remedy_id) is some(remedy) and remedy.is_safe_to_try and not fault.is_dangerous
 }
 
 // These answers end at something other than the fault's own remedy or a referral, or lead to a try
@@ -64,7 +88,7 @@ spec fn harms(root: Step, answers: [Answer], fault: Fault, remedies: Remedies) -
 // The same, for a customer whose symptoms neither come nor go.
 spec fn harms_steady(root: Step, answers: [Answer], fault: Fault, remedies: Remedies) -> Bool {
   end_badly(root, answers, fault, remedies) and any look: Look {
-    could_have(look.seen, fault) and are_steady(root, answers, look.seen)
+    could_have(look.seen, fault) and are_steady(root, answers, look.seen, fault.remedy_id)
   }
 }
 
@@ -73,23 +97,58 @@ spec fn could_give(root: Step, answers: [Answer], fault: Fault) -> Bool {
   any customer: Customer { are_truthful(root, answers, fault, customer.looks) }
 }
 
-// These answers end at a remedy, and nobody who has a recorded fault would give them.
-spec fn end_at_a_guess(root: Step, answers: [Answer], faults: [Fault]) -> Bool {
-  root.at(answers) is some(:end(:remedy(_)))
-    and every fault in faults { not could_give(root, answers, fault) }
+// These answers end at a remedy, and nobody who has a recorded fault would give them. Or they lead
+// to a try that would neither cure nor harm any such person.
+spec fn lead_to_a_guess(
+  root: Step,
+  answers: [Answer],
+  faults: [Fault],
+  remedies: Remedies,
+) -> Bool {
+  match root.at(answers) {
+    some(:end(:remedy(_))) => every fault in faults { not could_give(root, answers, fault) }
+    some(:attempt(id, _)) => every fault in faults {
+      if could_give(root, answers, fault) {
+        fault.remedy_id != id and is_harmless(id, fault, remedies)
+      }
+    }
+    else => false
+  }
 }
 
 // Some path asks about one symptom twice.
 spec fn asks_twice(step: Step) -> Bool {
-  :ask(question, yes, no) = step else return false
-  yes.asks_about(question.symptom_id)
-    or no.asks_about(question.symptom_id)
-    or asks_twice(yes)
-    or asks_twice(no)
+  match step {
+    :ask(question, yes, no) => yes.asks_about(question.symptom_id)
+      or no.asks_about(question.symptom_id)
+      or asks_twice(yes)
+      or asks_twice(no)
+    :attempt(_, next) => asks_twice(next)
+    :end(_) => false
+  }
+}
+
+// Whatever the guide, the faults and the marks have become, a remedy that someone who has a
+// recorded fault is shown with no caution is their own, or else is a harmless try.
+pub proof fn nobody_is_put_at_risk_unwarned(
+  root: Step,
+  faults: [Fault],
+  fault: Fault,
+  answers: [Answer],
+  remedy_id: Text,
+  remedies: Remedies,
+) {
+  require faults.has(fault) and could_give(root, answers, fault)
+  require lead_to(root, answers, remedy_id) and not needs_caution(root, answers, faults, remedies)
+
+  claim fault.remedy_id == remedy_id
+    or (root.at(answers) is some(:attempt(_, _)) and is_harmless(remedy_id, fault, remedies))
+
+  reaching_is_answering(root, answers, fault)
 }
 
 // A guide that can be published takes everyone who has a recorded fault to its remedy or to
-// support.
+// support, by no try that could harm them.
 pub proof fn published_guides_help(
   root: Step,
   faults: [Fault],
@@ -105,8 +164,8 @@ pub proof fn published_guides_help(
   passing_never_misleads(root, answers, fault, remedies)
 }
 
-// Whoever is given a remedy by a guide that can be published has answered as someone with a
-// recorded fault could, and it's the remedy of every recorded fault that fits those answers.
+// Each remedy that's offered by a guide that can be published cures someone with a recorded fault
+// who could get there. If it's an ending, it cures every such person.
 pub proof fn published_remedies_are_tested(
   root: Step,
   faults: [Fault],
@@ -114,28 +173,33 @@ pub proof fn published_remedies_are_tested(
   remedy_id: Text,
   remedies: Remedies,
 ) {
-  require can_publish(root, faults, remedies) and root.at(answers) == some(:end(:remedy(remedy_id)))
+  require can_publish(root, faults, remedies) and lead_to(root, answers, remedy_id)
 
-  claim any fault in faults { could_give(root, answers, fault) }
-  claim every fault in faults {
-    if could_give(root, answers, fault) { fault.remedy_id == remedy_id }
+  claim any fault in faults {
+    could_give(root, answers, fault) and fault.remedy_id == remedy_id
   }
 
-  untested_endings_are_guesses(root, faults, answers, remedies)
+  claim every fault in faults {
+    if could_give(root, answers, fault) and root.at(answers) is some(:end(_)) {
+      fault.remedy_id == remedy_id
+    }
+  }
+
+  untested_steps_are_guesses(root, faults, answers, remedies)
   prove every fault in faults { not harms(root, answers, fault, remedies) } by {
     published_guides_help(root, faults, fault, answers, remedies)
   }
 }
 
-// An ending is untested exactly when it offers a remedy for answers that fit no recorded fault. So
-// it's never a wrong ending too, and has no caution.
-pub proof fn untested_endings_are_guesses(
+// A step is untested exactly when it's such a guess. So it's never wrong too, and has no caution.
+pub proof fn untested_steps_are_guesses(
   root: Step,
   faults: [Fault],
   answers: [Answer],
   remedies: Remedies,
 ) {
-  claim is_untested(root, answers, faults, remedies) == end_at_a_guess(root, answers, faults)
+  claim is_untested(root, answers, faults, remedies)
+    == lead_to_a_guess(root, answers, faults, remedies)
   claim not (is_untested(root, answers, faults, remedies)
     and needs_caution(root, answers, faults, remedies))
 
@@ -146,8 +210,8 @@ pub proof fn untested_endings_are_guesses(
   }
 }
 
-// Whatever the guide and the faults have become, an ending has a caution exactly when somebody who
-// has a recorded fault would be given the wrong thing there.
+// Whatever the guide, the faults and the marks have become, an ending or a try has a caution
+// exactly when somebody who has a recorded fault would be given the wrong thing there.
 pub proof fn cautions_are_exact(
   root: Step,
   faults: [Fault],
@@ -165,28 +229,30 @@ pub proof fn cautions_are_exact(
 }
 
 // That doesn't rest on symptoms that come and go, unless the answers contradict each other. Where a
-// steady customer ends, whatever their fault, there's a caution exactly when one could be misled.
+// steady customer gets to, whatever their fault, there's a caution exactly when one could be
+// misled.
 pub proof fn cautions_are_exact_for_the_steady(
   root: Step,
   faults: [Fault],
   answers: [Answer],
   seen: [Text],
+  cure: Text?,
   remedies: Remedies,
 ) {
-  require are_steady(root, answers, seen)
+  require are_steady(root, answers, seen, cure)
   claim needs_caution(root, answers, faults, remedies)
     == any fault in faults { harms_steady(root, answers, fault, remedies) }
 
   prove every fault in faults {
     misleads(root, answers, fault, remedies) == harms_steady(root, answers, fault, remedies)
   } by {
-    misleading_is_steady_harm(root, answers, fault, seen, remedies)
+    misleading_is_steady_harm(root, answers, fault, seen, cure, remedies)
   }
 }
 
-// A guide is only refused for a branch that's unfinished, for a remedy that nobody who has a
-// recorded fault would get to, or because such a person would end badly. Unless it asks about a
-// symptom twice, that's so even for steady customers.
+// A guide is only refused for a branch that's unfinished, for a remedy that's a guess, or because
+// somebody who has a recorded fault would be given the wrong thing. Unless it asks about a symptom
+// twice, that's so even for steady customers.
 pub proof fn refusals_are_deserved(root: Step, faults: [Fault], remedies: Remedies) {
   require not can_publish(root, faults, remedies)
 
@@ -195,7 +261,7 @@ pub proof fn refusals_are_deserved(root: Step, faults: [Fault], remedies: Remedi
   require unfinished_path(root).size <= Size.max_items()
 
   spec has_dead_end = root.at(unfinished_path(root)) is some(:end(:unfinished))
-  spec has_guess = any answers: List<Answer> { end_at_a_guess(root, answers, faults) }
+  spec has_guess = any answers: List<Answer> { lead_to_a_guess(root, answers, faults, remedies) }
   claim has_dead_end or has_guess or any fault in faults {
     harms(root, wrong_path(root, fault, remedies), fault, remedies)
   }
@@ -206,7 +272,7 @@ pub proof fn refusals_are_deserved(root: Step, faults: [Fault], remedies: Remedi
 
   unfinished_guides_have_a_dead_end(root)
   if walk.untested_paths(root, faults, remedies).first() is some(path) {
-    untested_endings_are_guesses(root, faults, path, remedies)
+    untested_steps_are_guesses(root, faults, path, remedies)
   }
 
   prove every fault in faults {
@@ -221,7 +287,7 @@ pub proof fn refusals_are_deserved(root: Step, faults: [Fault], remedies: Remedi
 }
 
 // There are no false alarms: a guide has no caution anywhere while every fault still passes, even
-// if it has untested endings.
+// if it has untested endings or tries.
 pub proof fn passing_guides_have_no_caution(
   root: Step,
   faults: [Fault],
@@ -237,8 +303,8 @@ pub proof fn passing_guides_have_no_caution(
   }
 }
 
-// A fault only fails a guide if there's an ending to show for it.
-pub proof fn failures_have_an_ending(step: Step, fault: Fault, remedies: Remedies) {
+// A fault only fails a guide if there's an ending or a try to show for it.
+pub proof fn failures_have_a_step(step: Step, fault: Fault, remedies: Remedies) {
   require not passes(step, fault, remedies)
 
   // No guide that fits in memory is deeper.
@@ -247,10 +313,12 @@ pub proof fn failures_have_an_ending(step: Step, fault: Fault, remedies: Remedie
 
   if step is :ask(question, yes, no) {
     if walk.may_answer(fault, question.symptom_id, :yes) and not passes(yes, fault, remedies) {
-      failures_have_an_ending(yes, fault, remedies)
+      failures_have_a_step(yes, fault, remedies)
     } else {
-      failures_have_an_ending(no, fault, remedies)
+      failures_have_a_step(no, fault, remedies)
     }
+  } else if step is :attempt(id, next) and walk.may_try(id, fault, remedies) {
+    failures_have_a_step(next, fault, remedies)
   }
 }
 
@@ -262,6 +330,8 @@ pub proof fn finished_guides_always_end(step: Step, path: [Answer]) {
   if step is :ask(_, yes, no) and path.size > 0 {
     finished_guides_always_end(yes, path[1..])
     finished_guides_always_end(no, path[1..])
+  } else if step is :attempt(_, next) and path.size > 0 {
+    finished_guides_always_end(next, path[1..])
   }
 }
 
@@ -280,6 +350,10 @@ pub proof fn look_alikes_are_alike(first: Fault, second: Fault, seen: [Text]) {
 // ## Lemmas
 
 spec fn wrong_path(step: Step, fault: Fault, remedies: Remedies) -> [Answer] {
+  if step is :attempt(id, next) and walk.may_try(id, fault, remedies) {
+    return [Answer.no] + wrong_path(next, fault, remedies)
+  }
+
   :ask(question, yes, no) = step else return []
   if walk.may_answer(fault, question.symptom_id, :yes) and not passes(yes, fault, remedies) {
     [Answer.yes] + wrong_path(yes, fault, remedies)
@@ -289,6 +363,7 @@ spec fn wrong_path(step: Step, fault: Fault, remedies: Remedies) -> [Answer] {
 }
 
 spec fn unfinished_path(step: Step) -> [Answer] {
+  if step is :attempt(_, next) { return [Answer.no] + unfinished_path(next) }
   :ask(_, yes, no) = step else return []
   if yes.is_finished() {
     [Answer.no] + unfinished_path(no)
@@ -307,6 +382,8 @@ proof fn unfinished_guides_have_a_dead_end(step: Step) {
     } else {
       unfinished_guides_have_a_dead_end(yes)
     }
+  } else if step is :attempt(_, next) {
+    unfinished_guides_have_a_dead_end(next)
   }
 }
 
@@ -318,11 +395,11 @@ proof fn failing_is_harm(root: Step, fault: Fault, remedies: Remedies) {
   claim harms(root, answers, fault, remedies)
   claim asks_twice(root) or harms_steady(root, answers, fault, remedies)
 
-  failures_have_an_ending(root, fault, remedies)
+  failures_have_a_step(root, fault, remedies)
   misleading_is_harm(root, answers, fault, remedies)
   if not asks_twice(root) {
     single_questions_suit_the_steady(root, answers, [])
-    misleading_is_steady_harm(root, answers, fault, affirmed(root, answers, []), remedies)
+    misleading_is_steady_harm(root, answers, fault, affirmed(root, answers, []), none, remedies)
   }
 }
 
@@ -332,7 +409,7 @@ proof fn misleading_is_harm(root: Step, answers: [Answer], fault: Fault, remedie
 
   reaching_is_answering(root, answers, fault)
   prove every look: Look {
-    if could_have(look.seen, fault) and are_steady(root, answers, look.seen) {
+    if could_have(look.seen, fault) and are_steady(root, answers, look.seen, fault.remedy_id) {
       reaches(root, answers, fault)
     }
   } by {
@@ -359,16 +436,17 @@ proof fn misleading_is_steady_harm(
   answers: [Answer],
   fault: Fault,
   seen: [Text],
+  cure: Text?,
   remedies: Remedies,
 ) {
-  require are_steady(root, answers, seen)
+  require are_steady(root, answers, seen, cure)
   claim misleads(root, answers, fault, remedies) == harms_steady(root, answers, fault, remedies)
 
   misleading_is_harm(root, answers, fault, remedies)
-  steady_customer_follows_walk(root, answers, fault, seen)
+  steady_customer_follows_walk(root, answers, fault, seen, cure)
   spec look = Look { seen: nearest(seen, fault) }
   prove if reaches(root, answers, fault) {
-    could_have(look.seen, fault) and are_steady(root, answers, look.seen)
+    could_have(look.seen, fault) and are_steady(root, answers, look.seen, fault.remedy_id)
   }
 }
 
@@ -378,16 +456,20 @@ proof fn walk_follows_customer(step: Step, answers: [Answer], fault: Fault, look
   if step is :ask(_, yes, no) and answers.size > 0 and looks.size > 0 {
     walk_follows_customer(yes, answers[1..], fault, looks[1..])
     walk_follows_customer(no, answers[1..], fault, looks[1..])
+  } else if step is :attempt(_, next) and answers.size > 0 and looks.size > 0 {
+    walk_follows_customer(next, answers[1..], fault, looks[1..])
   }
 }
 
 proof fn walk_follows_steady_customer(step: Step, answers: [Answer], fault: Fault, seen: [Text]) {
   require could_have(seen, fault)
-  claim if are_steady(step, answers, seen) { reaches(step, answers, fault) }
+  claim if are_steady(step, answers, seen, fault.remedy_id) { reaches(step, answers, fault) }
 
   if step is :ask(_, yes, no) and answers.size > 0 {
     walk_follows_steady_customer(yes, answers[1..], fault, seen)
     walk_follows_steady_customer(no, answers[1..], fault, seen)
+  } else if step is :attempt(_, next) and answers.size > 0 {
+    walk_follows_steady_customer(next, answers[1..], fault, seen)
   }
 }
 
@@ -406,6 +488,8 @@ proof fn customer_follows_walk(step: Step, answers: [Answer], fault: Fault) {
   if step is :ask(_, yes, no) and answers.size > 0 {
     customer_follows_walk(yes, answers[1..], fault)
     customer_follows_walk(no, answers[1..], fault)
+  } else if step is :attempt(_, next) and answers.size > 0 {
+    customer_follows_walk(next, answers[1..], fault)
   }
 }
 
@@ -414,15 +498,23 @@ spec fn nearest(seen: [Text], fault: Fault) -> [Text] {
   fault.always + fault.sometimes.filter(id => seen.has(id))
 }
 
-proof fn steady_customer_follows_walk(step: Step, answers: [Answer], fault: Fault, seen: [Text]) {
+proof fn steady_customer_follows_walk(
+  step: Step,
+  answers: [Answer],
+  fault: Fault,
+  seen: [Text],
+  cure: Text?,
+) {
   claim could_have(nearest(seen, fault), fault)
-  claim if reaches(step, answers, fault) and are_steady(step, answers, seen) {
-    are_steady(step, answers, nearest(seen, fault))
+  claim if reaches(step, answers, fault) and are_steady(step, answers, seen, cure) {
+    are_steady(step, answers, nearest(seen, fault), fault.remedy_id)
   }
 
   if step is :ask(_, yes, no) and answers.size > 0 {
-    steady_customer_follows_walk(yes, answers[1..], fault, seen)
-    steady_customer_follows_walk(no, answers[1..], fault, seen)
+    steady_customer_follows_walk(yes, answers[1..], fault, seen, cure)
+    steady_customer_follows_walk(no, answers[1..], fault, seen, cure)
+  } else if step is :attempt(_, next) and answers.size > 0 {
+    steady_customer_follows_walk(next, answers[1..], fault, seen, cure)
   }
 }
 
@@ -431,6 +523,7 @@ spec fn affirmed(step: Step, answers: [Answer], earlier: [Text]) -> [Text] {
   claim every id: Text { step.asks_about(id) or result.has(id) == earlier.has(id) }
 
   [answer, ..] = answers else return earlier
+  if step is :attempt(_, next) { return affirmed(next, answers[1..], earlier) }
   :ask(question, yes, no) = step else return earlier
   if answer is :yes {
     affirmed(yes, answers[1..], earlier + [question.symptom_id])
@@ -442,7 +535,7 @@ spec fn affirmed(step: Step, answers: [Answer], earlier: [Text]) -> [Text] {
 proof fn single_questions_suit_the_steady(step: Step, answers: [Answer], earlier: [Text]) {
   require not asks_twice(step) and step.at(answers) is not none
   require every id in earlier { not step.asks_about(id) }
-  claim are_steady(step, answers, affirmed(step, answers, earlier))
+  claim are_steady(step, answers, affirmed(step, answers, earlier), none)
 
   if step is :ask(question, yes, no) and answers.size > 0 {
     if answers[0] is :yes {
@@ -450,6 +543,8 @@ proof fn single_questions_suit_the_steady(step: Step, answers: [Answer], earlier
     } else {
       single_questions_suit_the_steady(no, answers[1..], earlier)
     }
+  } else if step is :attempt(_, next) and answers.size > 0 {
+    single_questions_suit_the_steady(next, answers[1..], earlier)
   }
 }
 
@@ -459,5 +554,7 @@ proof fn passing_never_misleads(step: Step, path: [Answer], fault: Fault, remedi
   if step is :ask(_, yes, no) and path.size > 0 {
     passing_never_misleads(yes, path[1..], fault, remedies)
     passing_never_misleads(no, path[1..], fault, remedies)
+  } else if step is :attempt(_, next) and path.size > 0 {
+    passing_never_misleads(next, path[1..], fault, remedies)
   }
 }

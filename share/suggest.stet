@@ -38,7 +38,33 @@ pub fn branch(
   rare = branch(fewer, symptoms, remedies, budget / 2, depth - 1)
   common = branch(more, symptoms, remedies, budget - 1 - rare.question_count(), depth - 1)
   if rare is :end(:referral) and common is :end(:referral) { return :end(:referral) }
-  if is_yes_rarer { :ask(question, rare, common) } else { :ask(question, common, rare) }
+  (yes, no) = if is_yes_rarer { (rare, common) } else { (common, rare) }
+  prove every path: List<Answer> {
+    not is_untested(:ask(question, yes, no), path, faults, remedies)
+  } by {
+    tested_branches_stay_tested(question, yes, no, path, faults, remedies)
+  }
+
+  :ask(question, yes, no)
+}
+
+// A step under a question is tested if the faults that give that answer test it.
+proof fn tested_branches_stay_tested(
+  question: Question,
+  yes: Step,
+  no: Step,
+  path: [Answer],
+  faults: [Fault],
+  remedies: Remedies,
+) {
+  spec saying_yes = faults.filter(fault => may_answer(fault, question.symptom_id, :yes))
+  spec saying_no = faults.filter(fault => may_answer(fault, question.symptom_id, :no))
+  claim if is_untested(:ask(question, yes, no), path, faults, remedies) {
+    path.size > 0 and match path[0] {
+      :yes => is_untested(yes, path[1..], saying_yes, remedies)
+      :no => is_untested(no, path[1..], saying_no, remedies)
+    }
+  }
 }
 
 // The one that separates the most pairs of faults that need different things.

@@ -111,7 +111,13 @@ pub fn Step.prompt(self) -> Prompt? {
 }
 
 // What's asked after these answers, if they lead to a question or a try.
-pub spec fn Step.prompt_at(self, path: [Answer]) -> Prompt? { (try @at(path)).prompt() }
+pub spec fn Step.prompt_at(self, path: [Answer]) -> Prompt? {
+  match @at(path) {
+    some(:ask(question, _, _)) => :question(question)
+    some(:attempt(remedy_id, _)) => :attempt(remedy_id)
+    else => none
+  }
+}
 
 // The id of its symptom or its remedy. No symptom has the same id as a remedy.
 pub fn Prompt.subject_id(self) -> Text {

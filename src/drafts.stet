@@ -74,7 +74,11 @@ export mutation reword(
   claim if succeeds {
     (old db).saved_draft(id) is some(was)
       and (every i, reply in replies {
-        was.root.prompt_at(path_seen[..i])?.subject_id() == reply.subject_id
+        match was.root.at(path_seen[..i]) {
+          some(:ask(question, _, _)) => question.symptom_id == reply.subject_id
+          some(:attempt(remedy_id, _)) => remedy_id == reply.subject_id
+          else => false
+        }
       })
       and was.root.at(path_seen) is some(:ask(saved, yes, no))
       and result == change.over(saved)
