@@ -444,6 +444,18 @@ test "a try goes before any step, is changed and is removed, and each can be und
   })
 }
 
+test "a double click removes only one try" with scenarios, test_tabs {
+  play(() => {
+    (ids, wendy) = (stock(engineer()), writer())
+    next = attempt(each(ids.batteries, ids.breaker), support)
+    id = new_guide(wendy, attempt(ids.batteries, next))
+    tab = wendy.open_tab("/guides/{id}")
+    tab.click(css("#step-"))
+    tab.double_click("Remove try")
+    expect draft_of(wendy, id).guide.root == next
+  })
+}
+
 test "a change to a try doesn't undo another writer's, at it or under it"
     with scenarios, test_tabs {
   play(() => {
