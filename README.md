@@ -1,60 +1,61 @@
 # Troubleshooting Guides Put to Test
 
-A help guide builder for thermostats. Engineers keep a table of faults, each with its symptoms and its remedy. Writers build guides of yes-or-no questions on a chart, which walks every fault through the draft and marks wrong endings, untested remedies, pointless questions and faults that can't be told apart. A guide goes live only once every fault reaches its own remedy or support, and some fault reaches each remedy that it offers. Customers follow it one question at a time, with no account, and see a caution on any ending that a later fault would wrongly reach.
+A help guide builder for thermostats. Engineers keep a table of faults, each with its symptoms and its remedy. They mark which remedies are safe to try, and which faults are dangerous. Writers build guides from yes-or-no questions and *tries*, which offer a remedy and go on if it doesn't work. A chart walks every fault through the draft, and marks wrong or untested endings and tries, pointless questions and faults that can't be told apart. A guide goes live only once every fault safely reaches its own remedy or support, and each remedy that it offers cures a fault that gets there. Customers follow it one question at a time, with no account, and see a caution on any ending or try that a later fault or mark makes wrong.
 
 NOTES.md has the rules, and who may do what.
 
 ## Trying it
     ADMIN_EMAIL=you@example.com ADMIN_PASSWORD=a-long-password stet run --watch
 
-That needs Node 22.15 or later. Open http://127.0.0.1:8081, sign in, and press **Load a sample thermostat**. Then mend the guide “The temperature looks wrong”, or record a fault whose only symptom is a blank screen and see the cautions appear.
+That needs Node 22.15 or later. Open http://127.0.0.1:8081, sign in, and press **Load a sample thermostat**. Then mend the guide “The temperature looks wrong”, or record a fault whose only symptom is a blank screen and see the cautions appear. To see a try, select the last referral in “My heating won't come on”, and press **Suggest the rest**.
 
 An admin invites writers and engineers at /people, or gives a role to someone who has joined. Admins can demote or disable each other. `stet run` prints the mail that it would send.
 
 ## What's proved
 ### What the walk means for a customer
-This is for every guide, every table of faults and every customer who answers truthfully (share/promises.stet). A symptom that a fault only shows sometimes may come or go between two questions.
-- A guide that passes takes anyone who has a recorded fault to that fault's remedy or to support, and has no unfinished branch.
-- Someone who has a recorded fault could get to each remedy in a guide that passes, and it's the right one for every such person who could.
-- An ending is untested exactly when it offers a remedy that no such customer could get to. That brings no caution. Marking and counting those endings for staff is only tested.
-- An ending needs a caution exactly when such a customer would get there and it's wrong for their fault. A guide that still passes needs none.
-- A guide only fails if it has an unfinished branch or an untested ending, or such a customer would end badly.
-- If symptoms instead hold still, a caution is still exact at any ending that a customer can reach, and a failure is still deserved unless some path asks about one symptom twice. An ending that takes both answers about one symptom can count as tested, though no steady customer gets there.
+This is for every guide, every table of faults, any marks and every customer who answers truthfully (share/promises.stet). A symptom that a fault only shows sometimes may come or go between two questions. A try works exactly if it's the remedy for the customer's fault, and it's *harmless* if it's safe to try and that fault isn't dangerous.
+- Wherever someone who has a recorded fault gets to a remedy that needs no caution, it's their own, or else it's a harmless try.
+- A guide that passes takes anyone who has a recorded fault to that fault's remedy or to support, by only harmless tries, and has no unfinished branch.
+- Each ending's or try's remedy in a guide that passes cures someone with a recorded fault who could get there. An ending's is the right one for every such person.
+- An ending is untested exactly when it offers a remedy that no such customer could get to, and a try exactly when it would be harmless and no cure for all who could. Neither brings a caution. Marking and counting them for staff is only tested.
+- An ending or a try needs a caution exactly when such a customer would get there and it's wrong for their fault. A guide that still passes needs none.
+- A guide only fails if it has an unfinished branch or an untested ending or try, or such a customer would meet a wrong one.
+- If symptoms instead hold still, a caution is still exact at any step that a customer can reach, and a failure is still deserved unless some path asks about one symptom twice. A step that takes both answers about one symptom can count as tested, though no steady customer gets there.
 - Two faults count as look-alikes exactly when one customer's symptoms could fit both. Listing the pairs is only tested.
 
-All of that takes a question's words on trust. Nothing can check that “Yes” really means the customer has the symptom, or that a remedy's steps work.
+All of that takes a question's words and the marks on trust. Nothing can check that “Yes” really means the customer has the symptom, that a remedy's steps work or are safe, or that a try which fails leaves the symptoms as they were.
 
 ### What a customer is sent
 These claims are on the queries themselves (src/help.stet, src/privacy.stet). Drawing the reply, with its caution, is only tested.
-- A step has the question or ending that the answers listed on it lead to in the live edition, with a remedy's steps as they're saved now. It has a caution exactly when that same ending needs one, by the faults as they're saved now.
-- A customer keeps all their answers while their edition is live. After a new one, they keep just those before the first question that has changed.
-- Apart from that caution, nothing in a step, the list of guides, the support contact or a person's own name and role depends on a fault, a draft, a symptom or a remedy that no live guide uses. Past editions aren't counted as secret.
+- A step has the question, try or ending that the answers listed on it lead to in the live edition, or the thanks after a Yes to a try. Remedies' names and steps are as they're saved now. It has a caution exactly when that same step needs one, by the faults and marks as they're saved now.
+- A customer keeps all their answers while their edition is live. After a new one, they keep just those before the first question that has changed, or the first try that's no longer of the same remedy.
+- Apart from that caution, nothing in a step, the list of guides, the support contact or a person's own name and role depends on a fault, either mark, a draft, a symptom or a remedy that no live guide uses. Past editions aren't counted as secret.
 - Each of the workshop's nine queries refuses a customer, in the same words whatever is saved.
 
 The last two cover the queries that src/privacy.stet lists. They don't cover one that's added later, a mutation's refusal, or timing, such as when an open page is told to refresh.
 
 ### What's saved
 This is for every mutation, including any that's added later (src/rules.stet). Each is also checked on every change.
-- A guide goes live only if it passes against all the faults that are recorded at that moment, so with no untested ending. One that's live already may come to have some.
+- A guide goes live only if it passes against all the faults and marks that are recorded at that moment, so with no wrong or untested ending or try. One that's live already may come to have some.
 - An edition is only added as it goes live, is never rewritten, and is only deleted with its guide. What's live is the guide's newest edition.
 - Editing a draft doesn't change what's live, and a live guide isn't deleted.
-- A symptom or a remedy isn't deleted while a fault, a draft or a live guide uses it.
-- Only engineers and admins change faults, symptoms and remedies, only writers and admins change guides, and only admins set the support contact.
+- A symptom or a remedy isn't deleted while a fault, a draft or a live guide uses it, even just in a try.
+- Only engineers and admins change faults, symptoms, remedies and their marks, only writers and admins change guides, and only admins set the support contact.
 
 ### What each mutation does
 These claims are on today's mutations, so a new one needs its own.
 - Publishing succeeds exactly when a writer or an admin has seen the draft as it's saved, nobody has published or withdrawn the guide since, and it passes. That draft is then what's live. That the run-time checks below let it through is only tested.
 - Nobody saves over a step, a question, a title, a fault, a symptom, a remedy or the support contact, or deletes one of those or a draft, unless it's as they saw it. The same goes for restoring over a draft, and for withdrawing an edition. For a form, the comparison itself is Stet's `Edit.over`.
 - Adding, changing or deleting a fault, a symptom, a remedy or a draft touches no other, and nor does publishing or withdrawing a guide. That a new one's id is unused is left to Stet. Restoring an edition makes the draft a copy of it.
-- Replacing or rewording a step leaves the guide's title and its other branches alone. A question is only reworded if the same symptoms and answers still lead to it.
-- A fault is saved with the symptoms and the remedy that were sent for it.
+- Replacing or rewording a step leaves the guide's title and its other branches alone. A question is only reworded if the same symptoms, tries and answers still lead to it.
+- A fault is saved with the symptoms, the remedy and the mark that were sent for it.
 
 These begin with what the page sends. That it sends what the person really saw and chose, and how a form merges two people's changes, are only tested. So is that any of these but publishing ever succeeds.
 
 ### In single functions
 - Each of the four permissions belongs to exactly the roles in NOTES.md's table, and whoever has just joined has none.
 - The verdict that a writer is shown for a fault is a good one exactly when that fault passes.
-- A suggested branch is finished, ends well for the faults that it was given, and offers no remedy that none of them reaches. That it's given the faults that reach its step, cures them where it can, and keeps to its limits, is only tested.
+- A suggested branch is finished, ends well for the faults that it was given, and has no ending or try that's wrong or untested for them. That it's given the faults that reach its step, cures them where it can, tries remedies in the right order, and keeps to its limits, is only tested.
 
 Every proof is about calls that return, and not about one that panics. All take Stet's store at its word, and trust its sign-in to say who is calling.
 
@@ -65,11 +66,12 @@ Checked on every change, and not proved:
 - Only an admin sets someone else's name.
 
 Only tested:
-- src/access.tests finds every route, and tries it as each role. That's all that covers the People screen's routes. It also plays scenes twice, with different faults, notes, symptoms, unused remedies and drafts, and compares all that customers are sent.
-- No guide stops an engineer from saving a fault. src/lifecycle.tests takes a guide through random edits, faults, publications and restarts, beside a plain model.
-- The faults that the chart lists at each step, their verdicts, the untested endings and the look-alike pairs are compared with plain models.
-- Pointless questions, unique names, lost replies, the words of a refusal, and everything that the page shows. That includes asking before a branch is removed, and the notices about the support contact.
-- test/largest.py runs a guide of 200 questions against over 500 faults on the built server, with several edits at once.
+- src/access.tests finds every route, and tries it as each role. That's all that covers the People screen's routes. It also plays scenes twice, with different faults, marks, notes, symptoms, unused remedies and drafts, and compares all that customers are sent.
+- No guide stops an engineer from saving a fault or a mark. src/lifecycle.tests takes a guide through random edits, tries, faults, marks, publications and restarts, beside a plain model.
+- The faults that the chart lists at each step, their verdicts, the untested endings and tries, whether a fault is ever cured, and the look-alike pairs are compared with plain models.
+- Pointless questions, the advice on look-alikes, unique names, lost replies, the words of a refusal, and everything that the page shows. That includes asking before a branch is removed, and the notices about the support contact.
+- test/largest.py runs a guide of 200 questions against over 500 faults on the built server, with several edits at once, and then one with 185 tries.
+- test/old_data.py opens data that was saved before there were tries or marks.
 
 ## The code
     stet test           # checks the code and runs its tests; --scripts also tries the built server
@@ -85,7 +87,7 @@ The page uses Stet's look, data_table, diff_view, drafts, icons, dialog, toasts,
 - tree_view draws an outline, where the chart has to show both answers to a question and a fault's way through them.
 - zoomable begins by shrinking the chart until it all fits, and panes can't stack on a phone. The chart scrolls at full size.
 - undo keeps one person's history, and a draft is shared. Undo here is a change that the server checks like any other.
-- combobox suits lists that are too long to scroll. Symptoms and remedies are few, and a plain select shows how each would split the faults.
+- combobox suits lists that are too long to scroll. Symptoms and remedies are few, and a plain select shows how each would split or cure the faults.
 - data_table isn't used for People, which is still the starter's short list.
 
 ## Putting it online

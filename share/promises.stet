@@ -72,8 +72,7 @@ spec fn is_harmless(remedy_id: Text, fault: Fault, remedies: Remedies) -> Bool {
 spec fn end_badly(root: Step, answers: [Answer], fault: Fault, remedies: Remedies) -> Bool {
   match root.at(answers) {
     some(:end(:remedy(id))) => fault.remedy_id != id
-    some(:attempt(id, _)) =>
-      fault.remedy_id != id and (fault.is_dangerous or remedies.get(id)?.is_safe_to_try != true)
+    some(:attempt(id, _)) => fault.remedy_id != id and not is_harmless(id, fault, remedies)
     some(:end(:unfinished)) => true
     else => false
   }
