@@ -1,7 +1,7 @@
 # Notes
 
 ## Open questions
-None. The owner's answers to the earlier ones are among the rules below.
+- Should staff be told of a caution that's only shown after a skip? Someone who skips their own fault's remedy goes on to steps that were written for other faults, so they can meet a caution in a guide that passes. For now the chart, the counts, the table of faults and a fault's form go by customers who skip nothing, and staff only see such a caution in the preview or on the help site.
 
 ## Rules that always hold
 ### Who may see and do what
@@ -20,14 +20,18 @@ The cautions are all that a customer learns of the faults, or of either mark. Th
 An ending is *untested* if it offers a remedy and no recorded fault can reach it. A fault that reaches it through a "sometimes" symptom counts. So a referral is never untested, and nor is a wrong ending.
 
 A *try* shows a remedy's steps and asks "Did that fix it?" A fault whose own remedy is tried stops there, and every other goes on by No. A remedy can be marked *safe to try*, and a fault *dangerous*. A try is *wrong* for a fault that reaches it and needs something else, if the remedy isn't safe to try or the fault is dangerous. It's *untested* if it isn't wrong, and cures no recorded fault that reaches it. Endings are judged without the marks.
-- A customer who has a recorded fault and answers truthfully is never asked, without a caution, to try a remedy other than their own, unless it's safe to try and their fault isn't dangerous.
+
+A customer may *skip* any try, and goes on as No does. A skip rules out no fault, so even the one that the try would have cured goes on. Only a customer's cautions allow for that. Publishing, and all that staff are told of a guide, go by customers who skip nothing.
+- A customer who has a recorded fault and answers truthfully is never asked, without a caution, to try a remedy other than their own, unless it's safe to try and their fault isn't dangerous. That holds whatever they skip.
+- A skipped try is never listed as tried, and one that was tried is never listed as skipped.
+- Apart from the button, skipping changes nothing for a customer who skips nothing.
 - A guide is published only if every fault that's recorded at that moment ends at its own remedy or a referral to support, and meets no wrong try.
 - When a guide goes live, each remedy that it offers, by a try or an ending, cures a recorded fault that gets there. An ending's is right for every one that does.
 - A finished guide with no wrong or untested ending or try is never refused for what's in it.
 - A live guide has no unfinished branch, even one that no fault reaches.
 - Customers follow a guide's questions as they were published. Editing its draft changes nothing for them.
 - A published edition is never rewritten, and is only deleted with its guide. What's live is the guide's newest edition.
-- A customer sees a caution on a live ending exactly while some recorded fault would wrongly reach it, and on a live try exactly while it's wrong for some recorded fault.
+- A customer sees a caution on a live ending exactly while some recorded fault would wrongly reach it, and on a live try exactly while it's wrong for some recorded fault. That goes by their own answers, so a step can have a caution after a skip and none after No.
 - No guide ever stops an engineer from adding or changing a fault, or from changing a mark.
 - A symptom or a remedy can't be deleted while a fault, a draft or a live guide uses it. Trying a remedy is using it.
 - Nobody saves over, publishes or deletes a change that they haven't seen. Publishing or withdrawing a guide counts as a change to it.
@@ -51,7 +55,10 @@ A *try* shows a remedy's steps and asks "Did that fix it?" A fault whose own rem
 - A writer can put a try before any step, change its remedy, or remove it. Removing it keeps what follows, so they aren't asked first.
 - A try counts as a question wherever questions are counted or limited. It's never called pointless.
 - Wrong and untested tries count as wrong and untested endings do, in the findings, the counts and publishing. So a fault that meets a wrong try is counted under "Wrong ending", wherever it goes next. The finding says whether the remedy isn't safe, the fault is dangerous, or both.
-- After a new edition, an answer to a try is kept only if the same remedy is tried at that place.
+- Every try, with a caution or without, has a third and quieter button, "I can't try this now". A question has only Yes and No. "Your answers" lists a skip as "Skipped" and "Not tried", and it counts and can be changed like any other answer.
+- An address keeps a skip, as "s". One that skips a question leads to the first question.
+- After a new edition, an answer to a try, or a skip of it, is kept only if the same remedy is tried at that place.
+- The preview has the button too, and the cautions that a customer would see if the draft were live.
 - Where no symptom separates faults that need different things, and none of them is dangerous, a suggestion tries their safe remedies. The one that cures most comes first, and ties go by name. Once the faults that are left all need the same thing it ends with that, and if it runs out of safe remedies or room it refers. It never adds a wrong or an untested try.
 - The advice on two look-alikes names a try if one's remedy is safe and the other isn't dangerous. It goes by those two faults alone, so the chart may still find that try wrong for a third.
 - The table of faults says "Only sent to support" of a fault that has a remedy, brings no caution, and can't get to that remedy in any live guide. One that gets there only by a "sometimes" symptom is "Handled".
