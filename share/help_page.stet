@@ -49,7 +49,8 @@ pub spec fn HelpPage.is_at(self, guide: Guide, path: [Answer], remedies: Remedie
     }
 }
 
-// Returns none if the path runs past the guide's end, or meets a remedy that isn't there.
+// Returns none if the path runs past the guide's end, skips a question, or meets a remedy that
+// isn't there.
 pub fn at(guide: Guide, path: [Answer], remedies: Remedies, has_caution: Bool) -> HelpPage? {
   claim if result is some(page) {
     page.is_at(guide, path, remedies) and page.has_caution == has_caution

@@ -63,6 +63,7 @@ proof fn tested_branches_stay_tested(
     path.size > 0 and match path[0] {
       :yes => is_untested(yes, path[1..], saying_yes, remedies)
       :no => is_untested(no, path[1..], saying_no, remedies)
+      :skip => false
     }
   }
 }

@@ -1,10 +1,14 @@
 // A guide's questions, tries and endings. A step is named by its path: the answers that lead to it.
 import ./catalog { Note, Wording }
 
-pub table Answer | label: Str | letter: Str {
-  yes            | "Yes"      | "y"
-  no             | "No"       | "n"
+// Only a try can be skipped. That leads where "no" does, so a step's own path has no skip in it.
+pub table Answer | label: Str             | letter: Str {
+  yes            | "Yes"                  | "y"
+  no             | "No"                   | "n"
+  skip           | "I can't try this now" | "s"
 }
+
+pub const yes_and_no: [Answer] = [:yes, :no]
 
 // A path as it's written in an address, such as "yny".
 pub fn letters(path: [Answer]) -> Text {
@@ -14,25 +18,22 @@ pub fn letters(path: [Answer]) -> Text {
 }
 
 pub spec fn spells(text: Str, path: [Answer]) -> Bool {
-  text.size == path.size and every i, answer in path {
-    text[i] == if answer is :yes { 'y' } else { 'n' }
-  }
+  text.size == path.size and every i, answer in path { text[i] == answer.letter[0] }
 }
 
 pub fn read_letters(text: Str) -> List<Answer>? {
   claim if result is some(path) { spells(text, path) }
-  claim (result is none) == any letter in text.bytes { letter != 'y' and letter != 'n' }
+  claim (result is none) == any letter in text.bytes { letter is not 'y' | 'n' | 's' }
 
   var path = List<Answer>()
   for at, letter in text.bytes {
     invariant path.size == at
-    invariant every i, answer in path {
-      text[i] == if answer is :yes { 'y' } else { 'n' }
-    }
+    invariant every i, answer in path { text[i] == answer.letter[0] }
 
     match letter {
       'y' => path.push(:yes)
       'n' => path.push(:no)
+      's' => path.push(:skip)
       else => return none
     }
   }
@@ -46,20 +47,22 @@ pub data Question { symptom_id: Text, wording: Wording, hint: Note = "" }
 pub type Ending = remedy(id: Text) | referral | unfinished
 
 // An `attempt` is what people call a try, which is a reserved word. It offers a remedy, and asks if
-// that fixed it. "No" leads to `next`, and "yes" ends the guide, so it leads to no step.
+// that fixed it. "No" or a skip leads to `next`, and "yes" ends the guide, so it leads to no step.
 pub type Step =
   | ask(question: Question, yes: Step, no: Step)
   | end(Ending)
   | attempt(remedy_id: Text, next: Step)
 
-// Returns the step that these answers lead to, or none if the guide ends before there is one.
+// Returns the step that these answers lead to, or none if the guide ends first or they skip a
+// question.
 pub fn Step.at(self, path: [Answer]) -> read Step? {
   from self
 
   [answer, ..] = path else return self
   match self {
-    :ask(_, yes, no) => if answer is :yes { yes.at(path[1..]) } else { no.at(path[1..]) }
-    :attempt(_, next) if answer is :no => next.at(path[1..])
+    :ask(_, yes, _) if answer is :yes => yes.at(path[1..])
+    :ask(_, _, no) if answer is :no => no.at(path[1..])
+    :attempt(_, next) if answer is not :yes => next.at(path[1..])
     else => none
   }
 }
@@ -68,10 +71,10 @@ pub fn Step.at(self, path: [Answer]) -> read Step? {
 pub spec fn Step.is_fixed_by(self, path: [Answer]) -> Bool {
   [answer, ..] = path else return false
   match self {
-    :ask(_, yes, no) => if answer is :yes {
-      yes.is_fixed_by(path[1..])
-    } else {
-      no.is_fixed_by(path[1..])
+    :ask(_, yes, no) => match answer {
+      :yes => yes.is_fixed_by(path[1..])
+      :no => no.is_fixed_by(path[1..])
+      :skip => false
     }
     :attempt(_, next) => if answer is :yes { path.size == 1 } else { next.is_fixed_by(path[1..]) }
     :end(_) => false
@@ -99,7 +102,7 @@ pub fn Step.is_finished(self) -> Bool {
   }
 }
 
-// What a customer says yes or no to.
+// What a customer gives an answer to.
 pub type Prompt = question(Question) | attempt(remedy_id: Text)
 
 pub fn Step.prompt(self) -> Prompt? {
@@ -129,7 +132,8 @@ pub fn Prompt.subject_id(self) -> Text {
 
 pub data Turn { prompt: Prompt, answer: Answer }
 
-// Puts each answer beside what it was given to. Returns none if they run past the guide's end.
+// Puts each answer beside what it was given to. Returns none if they run past the guide's end, or
+// skip a question.
 pub fn Step.trail(self, path: [Answer]) -> List<Turn>? {
   claim (result is not none) == @accepts(path)
   claim if result is some(turns) {
@@ -140,8 +144,9 @@ pub fn Step.trail(self, path: [Answer]) -> List<Turn>? {
 
   [answer, ..] = path else return []
   var turns: List<Turn> = match self {
-    :ask(_, yes, no) => try if answer is :yes { yes.trail(path[1..]) } else { no.trail(path[1..]) }
-    :attempt(_, next) if answer is :no => try next.trail(path[1..])
+    :ask(_, yes, _) if answer is :yes => try yes.trail(path[1..])
+    :ask(_, _, no) if answer is :no => try no.trail(path[1..])
+    :attempt(_, next) if answer is not :yes => try next.trail(path[1..])
     :attempt(_, _) if path.size == 1 => []
     else => return none
   }
@@ -183,10 +188,11 @@ pub spec fn Step.has_only_changed(self, before: Step, path: [Answer], new_step: 
       question == old_question and match answer {
         :yes => no == old_no and yes.has_only_changed(old_yes, path[1..], new_step)
         :no => yes == old_yes and no.has_only_changed(old_no, path[1..], new_step)
+        :skip => false
       }
     }
     (:attempt(id, next), :attempt(old_id, old_next)) => {
-      id == old_id and answer is :no and next.has_only_changed(old_next, path[1..], new_step)
+      id == old_id and answer is not :yes and next.has_only_changed(old_next, path[1..], new_step)
     }
     else => false
   }
@@ -201,8 +207,9 @@ pub fn Step.replaced(self, path: [Answer], new_step: Step) -> Step {
     :ask(question, yes, no) => match answer {
       :yes => :ask(question, yes.replaced(path[1..], new_step), no)
       :no => :ask(question, yes, no.replaced(path[1..], new_step))
+      :skip => copy self
     }
-    :attempt(id, next) if answer is :no => :attempt(id, next.replaced(path[1..], new_step))
+    :attempt(id, next) if answer is not :yes => :attempt(id, next.replaced(path[1..], new_step))
     else => copy self
   }
 }

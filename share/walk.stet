@@ -8,7 +8,7 @@ import ./tree { Answer, Step }
 pub fn may_answer(fault: Fault, symptom_id: Str, answer: Answer) -> Bool {
   match fault.frequency(symptom_id) {
     :always => answer is :yes
-    :sometimes => true
+    :sometimes => answer is not :skip
     :never_shown => answer is :no
   }
 }
@@ -32,7 +32,7 @@ pub fn suits(step: Step, fault: Fault, remedies: Remedies) -> Bool {
   }
 }
 
-// Whether every step that the fault can reach suits it.
+// Whether every step that the fault can reach, with no try skipped, suits it.
 pub fn passes(step: Step, fault: Fault, remedies: Remedies) -> Bool {
   suits(step, fault, remedies) and match step {
     :end(_) => true
@@ -50,7 +50,8 @@ pub fn can_publish(root: Step, faults: [Fault], remedies: Remedies) -> Bool {
     and untested_paths(root, faults, remedies).is_empty()
 }
 
-// Whether a customer who has the fault could give all of these answers.
+// Whether a customer who has the fault could give all of these answers. Anyone can skip a try, even
+// if it would have cured them.
 pub fn reaches(step: Step, path: [Answer], fault: Fault) -> Bool {
   [answer, ..] = path else return true
   match step {
@@ -60,6 +61,7 @@ pub fn reaches(step: Step, path: [Answer], fault: Fault) -> Bool {
       } else {
         reaches(no, path[1..], fault)
       }
+    :attempt(_, next) if answer is :skip => reaches(next, path[1..], fault)
     :attempt(id, _) if fault.remedy_id == id => answer is :yes and path.size == 1
     :attempt(_, next) => answer is :no and reaches(next, path[1..], fault)
     :end(_) => false

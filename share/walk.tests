@@ -113,3 +113,32 @@ test "a try that cures nothing is untested, unless it's wrong" {
   expect not needs_caution(root, [], [tripped], all_safe)
   expect untested_paths(root, [tripped], unmarked).is_empty()
 }
+
+// ## Skips
+
+test "someone who skips their own remedy is cautioned at another's, whatever the marks" {
+  (root, faults) = (attempt("batteries", cure("breaker")), [flat, tripped])
+  expect can_publish(root, faults, all_safe)
+  expect needs_caution(root, [:skip], faults, all_safe)
+  expect not needs_caution(root, [:no], faults, all_safe)
+}
+
+test "after skipping their own remedy, they're cautioned at just a try that could harm them" {
+  (is_safe_to_try, is_dangerous, is_harmless) =
+    each((true, false, true), (true, true, false), (false, false, false))
+  remedies = if is_safe_to_try { all_safe } else { marking([:batteries]) }
+  root = attempt("batteries", attempt("breaker", support))
+  faults = [Fault { ..flat, is_dangerous }, tripped]
+  expect can_publish(root, faults, remedies) and not needs_caution(root, [:no], faults, remedies)
+  expect needs_caution(root, [:skip], faults, remedies) != is_harmless
+  expect not needs_caution(root, [:skip, each(:yes, :no, :skip)], faults, remedies)
+}
+
+test "a skip brings no caution once a later answer rules the skipped remedy's fault out" {
+  root = attempt("batteries", ask("icon", support, cure("breaker")))
+  expect not needs_caution(root, [:skip, :no], [flat, tripped], all_safe)
+}
+
+test "nobody skips a question, even about a symptom that comes and goes" {
+  expect not reaches(ask(each("blank", "cold", "hum"), support, support), [:skip], flat)
+}

@@ -171,6 +171,7 @@ test "a wrong ending is mended by a question, which keeps it under one answer"
     expect tab.texts(css(".arrivals .badge")) == ["Wrong ending", "Right remedy"]
     tab.click("Ask a question here")
     tab.type("Symptom", "Battery icon (1 yes, 1 no)")
+    expect tab.texts(css("dialog form > label:last-of-type option")) == ["Yes", "No"]
     tab.type("Move “Reset the breaker” under", "No")
     tab.click("Add question")
     expect tab.texts(css(".node .ending"))

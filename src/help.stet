@@ -23,7 +23,7 @@ export query list(db: State) -> List<Listing> by anyone {
 // `was_updated` says that the customer's answers were to an earlier edition.
 pub data Visit { edition: Int, was_updated: Bool, page: HelpPage }
 
-// `answers` is a path such as "yny", in the edition that the customer was following.
+// `answers` is a path such as "yns", in the edition that the customer was following.
 export query step(db: State, id: Text, edition: Int?, answers: Text) -> Visit by anyone {
   claim succeeds == (db.live.row(id) is not none)
   claim if succeeds and db.live.row(id) is some(live) {
@@ -86,7 +86,7 @@ fn still_apply(trail: [Turn], step: Step) -> List<Answer> {
   [turn, ..] = trail else return []
   if step.prompt() != turn.prompt { return [] }
   [turn.answer] + match (step, turn.answer) {
-    (:ask(_, next, _), :yes) | (:ask(_, _, next) | :attempt(_, next), :no) =>
+    (:ask(_, next, _), :yes) | (:ask(_, _, next), :no) | (:attempt(_, next), :no | :skip) =>
       still_apply(trail[1..], next)
     else => []
   }

@@ -11,7 +11,8 @@ import ./guides
 import ./main { play }
 import ./publishing
 import ./team {
-  add_fault, engineer, good_root, live_guide, new_guide, place_in, publish, Stock, stock, writer,
+  add_fault, engineer, good_root, live_guide, mark_safe, new_guide, place_in, publish, Stock, stock,
+  writer,
 }
 
 const caution = "Caution: this may not be the right fix"
@@ -253,6 +254,40 @@ test "a customer says whether a try worked, and can change that" with scenarios,
   })
 }
 
+test "a customer can skip a try, but not a question" with scenarios, test_tabs {
+  play(() => {
+    id = live_guide(writer(), trying_root(stock(engineer())))
+    tab = open_tab("/help/{id}")
+    expect tab.texts(css(".now button")) == ["Yes", "No"]
+    tab.click("No")
+    expect tab.texts(css(".now button")) == ["Yes", "No", "I can't try this now"]
+    tab.click("I can't try this now")
+    expect tab.is_visible("Please contact support") and tab.is_visible("Skipped: Switch to Heat")
+    expect tab.texts(css(".so-far strong")) == ["No", "Not tried"]
+    for answers in ["s", "sn", "ys", "nss", "nys", "nsn"] {
+      expect anonymous().send(Server.help.step(id, 1, answers)).page.answered.is_empty()
+    }
+  })
+}
+
+test "a customer who may have skipped their own remedy is cautioned at the next"
+    with scenarios, test_tabs {
+  play(() => {
+    eric = engineer()
+    ids = stock(eric)
+    mark_safe(eric, ids.batteries, true)
+    id = live_guide(writer(), ask(ids.blank, attempt(ids.batteries, cure(ids.breaker)), support))
+    tab = open_tab("/help/{id}")
+    tab.click("Yes")
+    tab.click("I can't try this now")
+    expect tab.texts(css("h2")) == ["Reset the breaker"] and tab.is_visible(caution)
+    expect not tab.received_text().contains("Flat batteries")
+    tab.back()
+    tab.click("No")
+    expect tab.texts(css("h2")) == ["Reset the breaker"] and not tab.is_visible(caution)
+  })
+}
+
 test "an answer to a try is kept exactly if the same remedy is tried there" with scenarios {
   play(() => {
     (eric, wendy) = (engineer(), writer())
@@ -265,7 +300,7 @@ test "an answer to a try is kept exactly if the same remedy is tried there" with
     )
     wendy.send(Server.drafts.replace(id, place_in(wendy, id, [:no]), step))
     publish(wendy, id)
-    for answers in ["ny", "nn"] {
+    for answers in ["ny", "nn", "ns"] {
       visit = anonymous().send(Server.help.step(id, 1, answers))
       expect visit.was_updated
         and tree.letters(visit.page.path()) == if is_kept { answers } else { "n" }

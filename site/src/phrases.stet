@@ -55,13 +55,12 @@ pub table why_wrong(is_safe_to_try: Bool, is_dangerous: Bool) -> Str {
   false | true  => "The fault is dangerous, and this remedy isn't safe to try."
 }
 
-pub table pointless(why: Pointless) -> Str {
-  :already_asked     => "The customer has already been asked about this symptom."
-  :same_either_way   => "Both answers lead to the same thing."
-  :same_answer(:yes) => "Every fault that gets here answers yes."
-  :same_answer(:no)  => "Every fault that gets here answers no."
-  :same_cure         => "Every fault that gets here needs the same remedy."
-  :all_go_both_ways  => "Every fault that gets here could answer either way."
+pub table pointless(why: Pointless) -> Text {
+  :already_asked      => "The customer has already been asked about this symptom."
+  :same_either_way    => "Both answers lead to the same thing."
+  :same_answer(given) => "Every fault that gets here answers {given.name}."
+  :same_cure          => "Every fault that gets here needs the same remedy."
+  :all_go_both_ways   => "Every fault that gets here could answer either way."
 }
 
 // How a customer answers, if their fault shows the symptom this often.

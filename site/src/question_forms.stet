@@ -33,7 +33,7 @@ pub view NewQuestionForm(known: Catalog, stop: Stop, on.add: Step, on.close) {
         <label>
           "Move “{phrases.step(known, stop.place.step)}” under"
           <select value={edit @moves_under}>
-            for answer in Answer.all key answer {
+            for answer in tree.yes_and_no key answer {
               <option value={answer.name}>{answer.label}</option>
             }
           </select>

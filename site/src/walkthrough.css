@@ -7,6 +7,7 @@
 .answers { display: grid; grid-template-columns: 1fr 1fr; gap: 0.75rem; margin-top: 0.5rem }
 .answers button { height: 3.5rem; border: 2px solid var(--ring); background: var(--card); color: var(--primary-text); font-size: 1.125rem; font-weight: 600 }
 .answers button:hover { background: var(--selected) }
+.skip { align-self: center; min-height: 2.75rem; color: var(--muted-foreground); text-decoration: underline }
 
 .caution { border: 1px solid var(--warning-mark) }
 .caution p { margin-top: 0.25rem; color: var(--foreground); font-size: 0.9375rem }

@@ -37,6 +37,9 @@ pub view Walkthrough(page: HelpPage, on.go: List<Answer>) {
           <Steps remedy={remedy}/>
           <h3 class="outcome">"Did that fix it?"</h3>
           <Answers on.answer={on.go(@path + [value])}/>
+          <button type="button" class="ghost skip" on.click={on.go(@path + [Answer.skip])}>
+            {Answer.skip.label}
+          </button>
         }
         :fixed => {
           <p class="kicker"><Icon name={icons.circle_check}/>"All done"</p>
@@ -76,7 +79,7 @@ view Progress(number: Int, most: Int) {
 
 view Answers(on.answer: Answer) {
   <div class="answers">
-    for answer in Answer.all key answer {
+    for answer in tree.yes_and_no key answer {
       <button type="button" on.click={on.answer(answer)}>{answer.label}</button>
     }
   </div>
@@ -119,10 +122,9 @@ view AnswersSoFar(page: HelpPage, on.go: List<Answer>) {
             <strong>{answered.answer.label}</strong>
           }
           :attempt(name) => {
-            <div>"Tried: {name}"</div>
-            <strong>
-              if answered.answer is :yes { "Fixed it" } else { "Didn't help" }
-            </strong>
+            (done, outcome) = words_for_try(answered.answer)
+            <div>"{done}: {name}"</div>
+            <strong>{outcome}</strong>
           }
         }
         <button
@@ -136,4 +138,10 @@ view AnswersSoFar(page: HelpPage, on.go: List<Answer>) {
       </li>
     }
   </ol>
+}
+
+table words_for_try(answer: Answer) -> (Str, Str) {
+  :yes  => ("Tried", "Fixed it")
+  :no   => ("Tried", "Didn't help")
+  :skip => ("Skipped", "Not tried")
 }
