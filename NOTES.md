@@ -58,7 +58,7 @@ A customer may *skip* any try, and goes on as No does. A skip rules out no fault
 - Every try, with a caution or without, has a third and quieter button, "I can't try this now". A question has only Yes and No. "Your answers" lists a skip as "Skipped" and "Not tried", and it counts and can be changed like any other answer.
 - An address keeps a skip, as "s". One that skips a question leads to the first question.
 - After a new edition, an answer to a try, or a skip of it, is kept only if the same remedy is tried at that place.
-- The preview has the button too, and the cautions that a customer would see if the draft were live.
+- The preview has the button too, and the cautions that a customer would see if the draft were live. If another writer changes which tries are on the way to its step, it says that the step has been removed, and offers to start again.
 - Where no symptom separates faults that need different things, and none of them is dangerous, a suggestion tries their safe remedies. The one that cures most comes first, and ties go by name. Once the faults that are left all need the same thing it ends with that, and if it runs out of safe remedies or room it refers. It never adds a wrong or an untested try.
 - The advice on two look-alikes names a try if one's remedy is safe and the other isn't dangerous. It goes by those two faults alone, so the chart may still find that try wrong for a third.
 - The table of faults says "Only sent to support" of a fault that has a remedy, brings no caution, and can't get to that remedy in any live guide. One that gets there only by a "sometimes" symptom is "Handled".

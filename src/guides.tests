@@ -246,6 +246,53 @@ test "a try can be previewed, and compared with an edition" with scenarios, test
   })
 }
 
+test "the preview shows the cautions that a customer would see" with scenarios, test_tabs {
+  play(() => {
+    (eric, wendy) = (engineer(), writer())
+    ids = stock(eric)
+    mark_safe(eric, ids.batteries, true)
+    tab = wendy.open_tab("/guides/{live_guide(wendy, trying_root(ids))}")
+    tab.click("Preview")
+    tab.click("Yes")
+    tab.click("No")
+    expect tab.texts(css("dialog h2")) == ["Reset the breaker"] and tab.count(css(".caution")) == 0
+    tab.click("Change answer 2")
+    tab.click("I can't try this now")
+    expect tab.texts(css("dialog h2")) == ["Reset the breaker"]
+    expect tab.is_visible("Caution: this may not be the right fix")
+
+    tab.click("Change answer 2")
+    expect tab.count(css(".caution")) == 0
+    mark_safe(eric, ids.batteries, false)
+    expect becomes_true(2s, () => tab.is_visible("Caution: contact support before you try this"))
+  })
+}
+
+test "the preview never lists an answer under a try that it wasn't given to"
+    with scenarios, test_tabs {
+  play(() => {
+    (ids, wendy, will) = (stock(engineer()), writer(), writer("will"))
+    id = new_guide(wendy, attempt(ids.batteries, attempt(ids.breaker, support)))
+    tab = wendy.open_tab("/guides/{id}")
+    tab.click("Preview")
+    tab.click("I can't try this now")
+    tab.click("No")
+    will.send(Server.drafts.replace(id, place_in(will, id, [:no, :no]), cure(ids.heat_mode)))
+    expect becomes_true(2s, () => tab.texts(css("dialog h2")) == ["Switch to Heat"])
+    expect tab.texts(css(".so-far div")) == ["Skipped: New batteries", "Tried: Reset the breaker"]
+
+    other = each(
+      attempt(ids.breaker, attempt(ids.batteries, support)),
+      ask(ids.blank, support, attempt(ids.breaker, support)),
+    )
+    will.send(Server.drafts.replace(id, place_in(will, id, []), other))
+    expect becomes_true(2s, () => tab.is_visible("Another writer has removed this step."))
+    expect tab.count(css(".so-far")) == 0
+    tab.click("Start again")
+    expect tab.is_visible("Question 1 of at most 2")
+  })
+}
+
 // ## With the sample
 
 test "a remedy that no fault reaches is marked, and has to be mended before it's published"

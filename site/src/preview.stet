@@ -4,7 +4,8 @@ import widgets/dialog
 import ../../share/catalog { Catalog }
 import ../../share/guide { Guide }
 import ../../share/help_page
-import ../../share/tree { Answer }
+import ../../share/tree { Turn }
+import ../../share/walk
 import ./layout { IconButton }
 import ./walkthrough { Walkthrough }
 
@@ -18,7 +19,12 @@ pub view PreviewButton(known: Catalog, draft: Guide) {
 }
 
 view Preview(known: Catalog, draft: Guide, on.close) {
-  var path = List<Answer>()
+  var trail = List<Turn>()
+  live path = @trail.map(turn => turn.answer)
+  live has_caution = walk.needs_caution(draft.root, @path, known.faults.values(), known.remedies)
+
+  // If another writer swaps two tries, the one that was skipped mustn't be listed as tried.
+  live has_same_tries = draft.root.trail(@path) is some(now) and tries_in(now) == tries_in(@trail)
 
   <dialog.Dialog class="stack" aria-label="Preview" on.close={on.close()}>
     <div class="row">
@@ -27,11 +33,16 @@ view Preview(known: Catalog, draft: Guide, on.close) {
         <IconButton icon={icons.x} label="Close the preview" on.click={on.close()}/>
       </span>
     </div>
-    if help_page.at(draft, @path, known.remedies, has_caution: false) is some(page) {
-      <Walkthrough page={page} on.go={@path = value}/>
+    if @has_same_tries and help_page.at(draft, @path, known.remedies, @has_caution) is some(page) {
+      <Walkthrough page={page} on.go={@trail = draft.root.trail(value) else []}/>
     } else {
       <p>"Another writer has removed this step."</p>
-      <button on.click={@path = []}>"Start again"</button>
+      <button on.click={@trail = []}>"Start again"</button>
     }
   </dialog.Dialog>
+}
+
+// Has none for each question, so that the tries keep their places.
+fn tries_in(trail: [Turn]) -> List<Text?> {
+  trail.map(turn => if turn.prompt is :attempt(id) { some(copy id) } else { none })
 }
