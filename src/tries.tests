@@ -17,22 +17,22 @@ import ./team {
   place_in, publish, writer,
 }
 
-const caution = "Caution: contact support before you try this"
-const updated = "This guide has been updated. We've kept the answers that still apply."
+pub const caution = "Caution: contact support before you try this"
+pub const updated = "This guide has been updated. We've kept the answers that still apply."
 
-fn add_try(tab: BrowserTab, step_id: Str, choice: Str) {
+pub fn add_try(tab: BrowserTab, step_id: Str, choice: Str) {
   tab.click(css("#step-{step_id}"))
   tab.click("Try a remedy first")
   tab.type("Remedy", choice)
   tab.click("Add try")
 }
 
-fn publish_on(tab: BrowserTab) {
+pub fn publish_on(tab: BrowserTab) {
   tab.click("Publish")
   tab.click("Publish now")
 }
 
-fn customer_at(id: Str, answers: [Str]) -> BrowserTab {
+pub fn customer_at(id: Str, answers: [Str]) -> BrowserTab {
   tab = open_tab("/help/{id}")
   for answer in answers { tab.click(answer) }
   tab

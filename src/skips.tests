@@ -1,0 +1,225 @@
+// Skipping a try in the sample's guides.
+import calls { Edit }
+import test_tabs { becomes_true, BrowserTab, css, open_tab }
+import server/scenarios { TestClient }
+import ../share/examples { ask, attempt, cure, support }
+import ../share/guide { About }
+import ../share/support_contact
+import ../share/tree { Step }
+import ./drafts
+import ./faults
+import ./main { play }
+import ./team {
+  draft_of, engineer, fault_named, load_sample, mark_dangerous, mark_safe, place_in, publish,
+  writer,
+}
+import ./tries { add_try, caution, customer_at, publish_on, updated }
+
+const cannot = "I can't try this now"
+
+// The customer's answers from the `first` on, counting from 1, each after what it was given to.
+fn answers_from(tab: BrowserTab, first: Int) -> List<Text> {
+  tab.texts(css(".so-far li:nth-child(n+{first}) :is(div, strong)"))
+}
+
+// Puts `step` in the draft, and publishes it. Returns how many faults got each verdict.
+fn publish_with(wendy: TestClient, id: Str, step_id: Str, step: Step) -> List<Text> {
+  path = tree.read_letters(step_id) else panic("it's a path")
+  wendy.send(Server.drafts.replace(id, place_in(wendy, id, path), step))
+  tab = wendy.open_tab("/guides/{id}")
+  publish_on(tab)
+  tab.texts(css(".score dd"))
+}
+
+// ## My heating won't come on
+
+const five_nos: List<Text> = ["No", "No", "No", "No", "No"]
+
+// Returns the guide's id.
+fn offer_the_reset(wendy: TestClient) -> Text {
+  id = load_sample()
+  tab = wendy.open_tab("/guides/{id}")
+  add_try(tab, "nnnnn", "Reset the boiler (cures 1)")
+  publish_on(tab)
+  id
+}
+
+fn skip_the_reset(tab: BrowserTab) {
+  for answer in five_nos {
+    expect tab.texts(css(".now button")) == ["Yes", "No"]
+    tab.click(answer)
+  }
+
+  expect tab.texts(css(".now button")) == ["Yes", "No", cannot]
+  tab.click(cannot)
+  expect_reset_skipped(tab)
+}
+
+fn expect_reset_skipped(tab: BrowserTab) {
+  expect tab.texts(css(".now h2")) == ["Please contact support"]
+  expect answers_from(tab, 6) == ["Skipped: Reset the boiler", "Not tried"]
+}
+
+test "a skip is kept by a reload and a copied link, and the preview shows the same"
+    with scenarios, test_tabs {
+  play(() => {
+    wendy = writer()
+    id = offer_the_reset(wendy)
+    customer = open_tab("/help/{id}")
+    skip_the_reset(customer)
+    customer.reload()
+    expect_reset_skipped(customer)
+    expect_reset_skipped(open_tab(customer.address(), browser: "phone"))
+
+    tab = wendy.open_tab("/guides/{id}")
+    tab.click("Preview")
+    skip_the_reset(tab)
+  })
+}
+
+test "a skip can be changed like any other answer" with scenarios, test_tabs {
+  play(() => {
+    customer = open_tab("/help/{offer_the_reset(writer())}")
+    skip_the_reset(customer)
+    customer.click("Change answer 6")
+    expect customer.texts(css("h2")) == ["Try this: Reset the boiler"]
+    expect customer.texts(css(".so-far strong")) == five_nos
+    customer.click("No")
+    expect customer.texts(css("h2")) == ["Please contact support"]
+    expect answers_from(customer, 6) == ["Tried: Reset the boiler", "Didn't help"]
+    customer.back()
+    customer.click("Yes")
+    expect customer.texts(css("h2")) == ["We're glad that fixed it"]
+
+    for _ in 0..2 { customer.back() }
+    expect_reset_skipped(customer)
+  })
+}
+
+test "a try that has a caution can be skipped" with scenarios, test_tabs {
+  play(() => {
+    id = offer_the_reset(writer())
+    mark_safe(engineer(), "boiler", false)
+    customer = customer_at(id, ["No"; 5])
+    expect customer.is_visible(caution)
+    expect customer.texts(css(".now button")) == ["Yes", "No", cannot]
+    customer.click(cannot)
+    expect_reset_skipped(customer)
+    expect customer.texts(css(".contact p")) == [support_contact.sample]
+    expect not customer.is_visible(caution)
+  })
+}
+
+test "a skip leads on to a question, and to a caution only if its fault could get there"
+    with scenarios, test_tabs {
+  play(() => {
+    (id, eric) = (load_sample(), engineer())
+    step = attempt("boiler", ask("reading", cure("calibrate"), support))
+    expect publish_with(writer(), id, "nnnnn", step)
+      == ["8 faults", "3 faults", "0 faults", "0 faults"]
+    customer = customer_at(id, ["No"; 5])
+    customer.click(cannot)
+    expect customer.texts(css("h2")) == ["reading?"]
+    customer.click("Yes")
+    expect customer.texts(css("h2")) == ["Calibrate the sensor"]
+    expect customer.count(css(".caution")) == 0
+
+    (lockout_id, lockout) = fault_named(eric, "Boiler lockout")
+    vaguer = lockout.with_frequency("reading", :sometimes)
+    _ = eric.send(Server.faults.update(lockout_id, Edit.of(lockout, vaguer)))
+    expect becomes_true(2s, () => customer.is_visible("Caution: this may not be the right fix"))
+    customer.click("Change answer 6")
+    customer.click("No")
+    customer.click("Yes")
+    expect customer.texts(css("h2")) == ["Calibrate the sensor"]
+    expect customer.count(css(".caution")) == 0
+  })
+}
+
+// ## My screen is blank
+
+// Returns the guide's id.
+fn offer_two_tries(wendy: TestClient) -> Text {
+  id = load_sample("My screen is blank")
+  expect publish_with(wendy, id, "nyn", attempt("batteries", attempt("reseat", support)))
+    == ["3 faults", "8 faults", "0 faults", "0 faults"]
+  id
+}
+
+const both_skipped: List<Text> = [
+  "Skipped: Replace the batteries",
+  "Not tried",
+  "Skipped: Reseat the thermostat",
+  "Not tried",
+]
+
+test "a skip counts as one answer, and every try can be skipped" with scenarios, test_tabs {
+  play(() => {
+    customer = customer_at(offer_two_tries(writer()), ["No", "Yes", "No"])
+    expect customer.is_visible("Question 4 of at most 5")
+    customer.click(cannot)
+    expect customer.is_visible("Last question") and customer.count(css(".caution")) == 0
+    expect customer.texts(css("h2")) == ["Try this: Reseat the thermostat"]
+    customer.click("Yes")
+    expect customer.texts(css("h2")) == ["We're glad that fixed it"]
+    expect answers_from(customer, 4)
+      == ["Skipped: Replace the batteries", "Not tried", "Tried: Reseat the thermostat", "Fixed it"]
+
+    customer.back()
+    customer.click(cannot)
+    expect customer.texts(css("h2")) == ["Please contact support"]
+    expect answers_from(customer, 4) == both_skipped
+  })
+}
+
+test "a double click skips only one try" with scenarios, test_tabs {
+  play(() => {
+    customer = customer_at(offer_two_tries(writer()), ["No", "Yes", "No"])
+    customer.double_click(cannot)
+    expect answers_from(customer, 4) == both_skipped[..2]
+  })
+}
+
+test "someone who skips a dangerous fault's remedy is cautioned at the next try"
+    with scenarios, test_tabs {
+  play(() => {
+    id = offer_two_tries(writer())
+    mark_dangerous(engineer(), "Flat batteries", true)
+    for (answer, has_caution) in [(cannot, true), ("No", false)] {
+      customer = customer_at(id, ["No", "Yes", "No", answer])
+      expect customer.texts(css("h2")) == ["Try this: Reseat the thermostat"]
+      expect customer.is_visible(caution) == has_caution
+    }
+  })
+}
+
+test "skips are kept by a new edition, until their tries are swapped" with scenarios, test_tabs {
+  play(() => {
+    wendy = writer()
+    id = offer_two_tries(wendy)
+    customer = customer_at(id, ["No", "Yes", "No", cannot, cannot])
+    about = draft_of(wendy, id).guide.about
+    _ = wendy.send(Server.drafts.describe(id, Edit.of(about, About { ..about, summary: "Dark." })))
+    publish(wendy, id)
+    expect becomes_true(2s, () => customer.is_visible(updated))
+    expect customer.texts(css("h2")) == ["Please contact support"]
+    expect answers_from(customer, 4) == both_skipped
+
+    _ = publish_with(wendy, id, "nyn", attempt("reseat", attempt("batteries", support)))
+    expect becomes_true(2s, () => customer.texts(css("h2")) == ["Try this: Reseat the thermostat"])
+    expect customer.texts(css(".so-far strong")) == ["No", "Yes", "No"]
+  })
+}
+
+test "an address can't skip a question, and an older one leads where it did"
+    with scenarios, test_tabs {
+  play(() => {
+    id = load_sample("My screen is blank")
+    customer = open_tab("/help/{id}?edition=1&answers=ns")
+    expect customer.texts(css("h2")) == ["Can you smell burning?"]
+    expect customer.count(css(".so-far")) == 0 and not customer.is_visible(updated)
+    customer.visit("/help/{id}?edition=1&answers=nyny")
+    expect customer.texts(css("h2")) == ["Replace the batteries"]
+    expect customer.texts(css(".so-far strong")) == ["No", "Yes", "No", "Yes"]
+  })
+}
