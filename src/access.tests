@@ -165,7 +165,7 @@ test "customers can't tell which mark brings a try its caution" with scenarios {
       admin.post_call(Server.remedies.update(ids.batteries, change))
     })
 
-    for answers in ["", "y", "n"] {
+    for answers in ["", "y", "n", "s"] {
       expect bo.send(Server.help.step(id, 1, answers)).page.has_caution == (answers == "")
     }
 

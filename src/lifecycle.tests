@@ -54,8 +54,9 @@ fn Trouble.shows(self, sign: Sign) -> Frequency {
 // Each is named by the answers to the questions alone.
 fn Plan.endings(self) -> List<(Text, End)> { [("yy", @yy), ("yn", @yn), ("n", @n)] }
 
-fn Plan.address(self, answers: Str) -> Text {
-  if @tried is none or answers == "n" { answers } else { "yn{answers[1..]}" }
+// `to_try` is "n" if the try didn't help, or "s" if it was skipped.
+fn Plan.address(self, answers: Str, to_try: Str) -> Text {
+  if @tried is none or answers == "n" { answers } else { "y{to_try}{answers[1..]}" }
 }
 
 fn Trouble.gets_to(self, plan: Plan, answers: Str) -> Bool {
@@ -206,10 +207,14 @@ fn Team.compare(self, model: Model, id: Str) {
   }
 
   (number, live) = (model.editions.size, model.editions.last() else panic("it was published"))
-  for (answers, end) in live.endings() {
-    page = anonymous().send(Server.help.step(id, number, live.address(answers))).page
-    expect (if page.screen is :remedy(remedy) { remedy.name } else { "referral" }) == end.name
-    expect page.has_caution == model.is_wrong(live, answers, end)
+
+  // For someone who skips the try, it's as if there were none.
+  for (to_try, plan) in [("n", live), ("s", Plan { ..live, tried: none })] {
+    for (answers, end) in live.endings() {
+      page = anonymous().send(Server.help.step(id, number, live.address(answers, to_try))).page
+      expect (if page.screen is :remedy(remedy) { remedy.name } else { "referral" }) == end.name
+      expect page.has_caution == model.is_wrong(plan, answers, end)
+    }
   }
 
   after_yes = anonymous().send(Server.help.step(id, number, "y")).page
@@ -224,18 +229,21 @@ fn Team.compare(self, model: Model, id: Str) {
 
   // Someone who began on the first edition keeps their answers up to the first step that's new.
   began = model.editions[0]
-  given = began.address("yn")
+  size = began.address("yn", "n").size
   kept = if began.first != live.first {
     0
   } else if began.tried != live.tried {
     1
   } else if began.second != live.second {
-    given.size - 1
+    size - 1
   } else {
-    given.size
+    size
   }
 
-  expect anonymous().send(Server.help.step(id, 1, given)).page.answered.size == kept
+  for given in ["n", "s"].map(to_try => began.address("yn", to_try)) {
+    page = anonymous().send(Server.help.step(id, 1, given)).page
+    expect tree.letters(page.path()) == given[..kept]
+  }
 }
 
 test "the server agrees with a plain model of a guide's life" (has_try: Bool, actions: Actions)
