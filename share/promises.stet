@@ -1,6 +1,6 @@
 // What the walk promises, from a customer's side. A customer here is just the symptoms that they
-// can see, and answers each question truthfully. None of this runs: `stet prove` checks it for
-// every guide, fault and customer.
+// can see. They answer each question truthfully, and may skip any try. None of this runs:
+// `stet prove` checks it for every guide, fault and customer.
 //
 // A symptom that a fault only shows sometimes may come or go between two questions. So a customer
 // has `looks`, with what they could see at each. A steady customer sees the same at all of them.
@@ -20,7 +20,7 @@ spec data Look { seen: [Text] }
 spec data Customer { looks: [Look] }
 
 // Someone who has the fault gives these answers, by what they see at each question. A try works for
-// them exactly if it's their fault's remedy, and then they stop.
+// them exactly if it's their fault's remedy, and then they stop. If they skip it, they go on.
 spec fn are_truthful(step: Step, answers: [Answer], fault: Fault, looks: [Look]) -> Bool {
   [answer, ..] = answers else return true
   [look, ..] = looks else return false
@@ -30,6 +30,7 @@ spec fn are_truthful(step: Step, answers: [Answer], fault: Fault, looks: [Look])
     } else {
       answer is :no and are_truthful(no, answers[1..], fault, looks[1..])
     }
+    :attempt(_, next) if answer is :skip => are_truthful(next, answers[1..], fault, looks[1..])
     :attempt(id, next) => if fault.remedy_id == id {
       answer is :yes and answers.size == 1
     } else {
@@ -48,10 +49,29 @@ spec fn are_steady(step: Step, answers: [Answer], seen: [Text], cure: Text?) -> 
     } else {
       answer is :no and are_steady(no, answers[1..], seen, cure)
     }
+    :attempt(_, next) if answer is :skip => are_steady(next, answers[1..], seen, cure)
     :attempt(id, next) => if cure == id {
       answer is :yes and answers.size == 1
     } else {
       answer is :no and are_steady(next, answers[1..], seen, cure)
+    }
+    :end(_) => false
+  }
+}
+
+// One of these answers skips a try of the fault's own remedy.
+spec fn skip_the_cure(step: Step, answers: [Answer], fault: Fault) -> Bool {
+  claim if result { answers.has(:skip) }
+
+  [answer, ..] = answers else return false
+  match step {
+    :ask(_, yes, no) => if answer is :yes {
+      skip_the_cure(yes, answers[1..], fault)
+    } else {
+      skip_the_cure(no, answers[1..], fault)
+    }
+    :attempt(id, next) => {
+      (answer is :skip and fault.remedy_id == id) or skip_the_cure(next, answers[1..], fault)
     }
     :end(_) => false
   }
@@ -128,7 +148,8 @@ spec fn asks_twice(step: Step) -> Bool {
 }
 
 // Whatever the guide, the faults and the marks have become, a remedy that someone who has a
-// recorded fault is shown with no caution is their own, or else is a harmless try.
+// recorded fault is shown with no caution is their own, or else is a harmless try. That's so
+// whatever they skip.
 pub proof fn nobody_is_put_at_risk_unwarned(
   root: Step,
   faults: [Fault],
@@ -147,7 +168,7 @@ pub proof fn nobody_is_put_at_risk_unwarned(
 }
 
 // A guide that can be published takes everyone who has a recorded fault to its remedy or to
-// support, by no try that could harm them.
+// support, by no try that could harm them, unless they skip that very remedy.
 pub proof fn published_guides_help(
   root: Step,
   faults: [Fault],
@@ -156,6 +177,7 @@ pub proof fn published_guides_help(
   remedies: Remedies,
 ) {
   require can_publish(root, faults, remedies) and faults.has(fault)
+  require not skip_the_cure(root, answers, fault)
   claim not harms(root, answers, fault, remedies)
     and not harms_steady(root, answers, fault, remedies)
 
@@ -164,7 +186,7 @@ pub proof fn published_guides_help(
 }
 
 // Each remedy that's offered by a guide that can be published cures someone with a recorded fault
-// who could get there. If it's an ending, it cures every such person.
+// who could get there without a skip. If it's an ending, it cures every such person.
 pub proof fn published_remedies_are_tested(
   root: Step,
   faults: [Fault],
@@ -173,6 +195,7 @@ pub proof fn published_remedies_are_tested(
   remedies: Remedies,
 ) {
   require can_publish(root, faults, remedies) and lead_to(root, answers, remedy_id)
+  require not answers.has(:skip)
 
   claim any fault in faults {
     could_give(root, answers, fault) and fault.remedy_id == remedy_id
@@ -251,7 +274,7 @@ pub proof fn cautions_are_exact_for_the_steady(
 
 // A guide is only refused for a branch that's unfinished, for a remedy that's a guess, or because
 // somebody who has a recorded fault would be given the wrong thing. Unless it asks about a symptom
-// twice, that's so even for steady customers.
+// twice, that's so even for steady customers. It's never refused for what follows a skip.
 pub proof fn refusals_are_deserved(root: Step, faults: [Fault], remedies: Remedies) {
   require not can_publish(root, faults, remedies)
 
@@ -260,7 +283,11 @@ pub proof fn refusals_are_deserved(root: Step, faults: [Fault], remedies: Remedi
   require unfinished_path(root).size <= Size.max_items()
 
   spec has_dead_end = root.at(unfinished_path(root)) is some(:end(:unfinished))
-  spec has_guess = any answers: List<Answer> { lead_to_a_guess(root, answers, faults, remedies) }
+  spec has_guess = any answers: List<Answer> {
+    not answers.has(:skip) and lead_to_a_guess(root, answers, faults, remedies)
+  }
+
+  claim every fault in faults { not wrong_path(root, fault, remedies).has(:skip) }
   claim has_dead_end or has_guess or any fault in faults {
     harms(root, wrong_path(root, fault, remedies), fault, remedies)
   }
@@ -285,8 +312,8 @@ pub proof fn refusals_are_deserved(root: Step, faults: [Fault], remedies: Remedi
   }
 }
 
-// There are no false alarms: a guide has no caution anywhere while every fault still passes, even
-// if it has untested endings or tries.
+// There are no false alarms: while every fault still passes, a guide has no caution for anyone who
+// hasn't skipped a recorded fault's remedy, even if it has untested endings or tries.
 pub proof fn passing_guides_have_no_caution(
   root: Step,
   faults: [Fault],
@@ -295,6 +322,7 @@ pub proof fn passing_guides_have_no_caution(
 ) {
   require can_publish(root, faults, remedies)
     or every fault in faults { passes(root, fault, remedies) }
+  require not path.has(:skip) or every fault in faults { not skip_the_cure(root, path, fault) }
   claim not needs_caution(root, path, faults, remedies)
 
   prove every fault in faults { not misleads(root, path, fault, remedies) } by {
@@ -334,6 +362,23 @@ pub proof fn finished_guides_always_end(step: Step, path: [Answer]) {
   }
 }
 
+// Whatever was skipped before it, a try can be skipped, and that leads to the step that follows it.
+// Nothing else can be.
+pub proof fn only_tries_can_be_skipped(step: Step, path: [Answer]) {
+  require path.size > 0 and path[path.size - 1] is :skip
+  claim match step.at(path[..path.size - 1]) {
+    some(:attempt(_, next)) => step.at(path) == next
+    else => not step.accepts(path)
+  }
+
+  if step is :ask(_, yes, no) and path.size > 1 {
+    only_tries_can_be_skipped(yes, path[1..])
+    only_tries_can_be_skipped(no, path[1..])
+  } else if step is :attempt(_, next) and path.size > 1 {
+    only_tries_can_be_skipped(next, path[1..])
+  }
+}
+
 // Two faults are reported as look-alikes exactly when one customer could have either.
 pub proof fn look_alikes_are_alike(first: Fault, second: Fault, seen: [Text]) {
   claim if could_have(seen, first) and could_have(seen, second) {
@@ -349,6 +394,8 @@ pub proof fn look_alikes_are_alike(first: Fault, second: Fault, seen: [Text]) {
 // ## Lemmas
 
 spec fn wrong_path(step: Step, fault: Fault, remedies: Remedies) -> [Answer] {
+  claim not result.has(:skip)
+
   if step is :attempt(id, next) and walk.may_try(id, fault, remedies) {
     return [Answer.no] + wrong_path(next, fault, remedies)
   }
@@ -548,7 +595,9 @@ proof fn single_questions_suit_the_steady(step: Step, answers: [Answer], earlier
 }
 
 proof fn passing_never_misleads(step: Step, path: [Answer], fault: Fault, remedies: Remedies) {
-  claim not (passes(step, fault, remedies) and misleads(step, path, fault, remedies))
+  claim if passes(step, fault, remedies) and misleads(step, path, fault, remedies) {
+    skip_the_cure(step, path, fault)
+  }
 
   if step is :ask(_, yes, no) and path.size > 0 {
     passing_never_misleads(yes, path[1..], fault, remedies)

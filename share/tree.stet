@@ -132,13 +132,15 @@ pub fn Prompt.subject_id(self) -> Text {
 
 pub data Turn { prompt: Prompt, answer: Answer }
 
+pub spec fn Turn.is_possible(self) -> Bool { @answer is not :skip or @prompt is :attempt(_) }
+
 // Puts each answer beside what it was given to. Returns none if they run past the guide's end, or
 // skip a question.
 pub fn Step.trail(self, path: [Answer]) -> List<Turn>? {
   claim (result is not none) == @accepts(path)
   claim if result is some(turns) {
     turns.size == path.size and every i, turn in turns {
-      turn.answer == path[i] and @prompt_at(path[..i]) == turn.prompt
+      turn.answer == path[i] and @prompt_at(path[..i]) == turn.prompt and turn.is_possible()
     }
   }
 
@@ -217,8 +219,10 @@ pub fn Step.replaced(self, path: [Answer], new_step: Step) -> Step {
 // The path to every step, with each before those that follow it, and "yes" before "no".
 pub fn Step.paths(self) -> List<List<Answer>> {
   claim every path: List<Answer> {
-    if @at(path) is not none { result.has(path) }
+    if @at(path) is not none and not path.has(:skip) { result.has(path) }
   }
+
+  claim every path in result { not path.has(:skip) }
 
   var all: List<List<Answer>> = [[]]
   if self is :ask(_, yes, _) {

@@ -89,7 +89,7 @@ pub fn is_untested(root: Step, path: [Answer], faults: [Fault], remedies: Remedi
 
 pub fn untested_paths(root: Step, faults: [Fault], remedies: Remedies) -> List<List<Answer>> {
   claim every path: List<Answer> {
-    result.has(path) == is_untested(root, path, faults, remedies)
+    result.has(path) == (not path.has(:skip) and is_untested(root, path, faults, remedies))
   }
 
   root.paths().filter(path => is_untested(root, path, faults, remedies))

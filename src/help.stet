@@ -76,6 +76,7 @@ fn trail_in(db: State, id: Str, number: Int?, answers: Str) -> List<Turn> {
 
 // An answer only carries over to the very question that it was given to, or a try of its remedy.
 fn still_apply(trail: [Turn], step: Step) -> List<Answer> {
+  proved require every turn in trail { turn.is_possible() }
   claim result.size <= trail.size and step.accepts(result)
   claim every i, answer in result {
     answer == trail[i].answer and step.prompt_at(result[..i]) == trail[i].prompt
