@@ -18,7 +18,8 @@ pub fn letters(path: [Answer]) -> Text {
 }
 
 pub spec fn spells(text: Str, path: [Answer]) -> Bool {
-  text.size == path.size and every i, answer in path { text[i] == answer.letter[0] }
+  text.size == path.size
+    and every i, answer in path { (answer, text[i]) is (:yes, 'y') | (:no, 'n') | (:skip, 's') }
 }
 
 pub fn read_letters(text: Str) -> List<Answer>? {
@@ -28,7 +29,9 @@ pub fn read_letters(text: Str) -> List<Answer>? {
   var path = List<Answer>()
   for at, letter in text.bytes {
     invariant path.size == at
-    invariant every i, answer in path { text[i] == answer.letter[0] }
+    invariant every i, answer in path {
+      (answer, text[i]) is (:yes, 'y') | (:no, 'n') | (:skip, 's')
+    }
 
     match letter {
       'y' => path.push(:yes)
