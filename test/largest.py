@@ -67,9 +67,10 @@ def try_the_most(admin, symptoms):
     """Publishes 15 questions and 185 tries, of which up to 20 are in a row."""
     remedies = [{"name": f"R{n}", "instructions": "é" * 2000, "is_safe_to_try": True} for n in range(16)]
     ids = [send("remedies/add", admin, remedy=remedy) for remedy in remedies]
+    fault_ids = []
     for n, remedy_id in enumerate(ids):
         fault = {"name": f"V{n}", "remedy_id": remedy_id, "sometimes": symptoms[10:14]}
-        send("faults/add", admin, fault=fault)
+        fault_ids.append(send("faults/add", admin, fault=fault))
 
     steps = []
     for length in [16] * 11 + [9, 0, 0, 0, 0]:
@@ -93,6 +94,17 @@ def try_the_most(admin, symptoms):
         page = send("help/step", id=id, edition=1, answers=answers)["page"]
         assert len(page["answered"]) == len(answers), answers
         assert page["has_caution"] == (answers.startswith("yyyy") and len(answers) < 20), answers
+
+    # Once V0 is dangerous, only those who skip its remedy take it on to the other tries.
+    fault = send("faults/one", admin, id=fault_ids[0])["shown"]
+    send("faults/delete", admin, seen=fault)
+    send("faults/add", admin, fault=fault["fault"] | {"is_dangerous": True})
+    began = time.monotonic()
+    for answers in ["yyyn" + first + "s" * skipped for first in "ns" for skipped in range(16)]:
+        page = send("help/step", id=id, edition=1, answers=answers)["page"]
+        assert "".join(it["answer"][0] for it in page["answered"]) == answers, answers
+        assert page["has_caution"] == (answers.startswith("yyyns") and len(answers) < 20), answers
+    print(f"A step after skips took {(time.monotonic() - began) / 32 * 1000:.1f} ms.")
 
 
 def main(admin):
