@@ -1,6 +1,6 @@
 # Troubleshooting Guides Put to Test
 
-A help guide builder for thermostats. Engineers keep a table of faults, each with its symptoms and its remedy. They mark which remedies are safe to try, and which faults are dangerous. Writers build guides from yes-or-no questions and *tries*, which offer a remedy and go on if it doesn't work. A chart walks every fault through the draft, and marks wrong or untested endings and tries, pointless questions and faults that can't be told apart. A guide goes live only once every fault safely reaches its own remedy or support, and each remedy that it offers cures a fault that gets there. Customers follow it one question at a time, with no account, and see a caution on any ending or try that a later fault or mark makes wrong.
+A help guide builder for thermostats. Engineers keep a table of faults, each with its symptoms and its remedy. They mark which remedies are safe to try, and which faults are dangerous. Writers build guides from yes-or-no questions and *tries*, which offer a remedy and go on if it doesn't work. A chart walks every fault through the draft, and marks wrong or untested endings and tries, pointless questions and faults that can't be told apart. A guide goes live only once every fault safely reaches its own remedy or support, and each remedy that it offers cures a fault that gets there. Customers follow it one question at a time, with no account, and can skip a try that they can't do now. They see a caution on any ending or try that a later fault or mark makes wrong, or that's wrong for a fault whose remedy they skipped.
 
 NOTES.md has the rules, and who may do what.
 
@@ -13,22 +13,23 @@ An admin invites writers and engineers at /people, or gives a role to someone wh
 
 ## What's proved
 ### What the walk means for a customer
-This is for every guide, every table of faults, any marks and every customer who answers truthfully (share/promises.stet). A symptom that a fault only shows sometimes may come or go between two questions. A try works exactly if it's the remedy for the customer's fault, and it's *harmless* if it's safe to try and that fault isn't dangerous.
+This is for every guide, every table of faults, any marks and every customer who answers truthfully (share/promises.stet). They may skip any try, unless a line says otherwise. A symptom that a fault only shows sometimes may come or go between two questions. A try works exactly if it's the remedy for the customer's fault, and it's *harmless* if it's safe to try and that fault isn't dangerous.
 - Wherever someone who has a recorded fault gets to a remedy that needs no caution, it's their own, or else it's a harmless try.
-- A guide that passes takes anyone who has a recorded fault to that fault's remedy or to support, by only harmless tries, and has no unfinished branch.
-- Each ending's or try's remedy in a guide that passes cures someone with a recorded fault who could get there. An ending's is the right one for every such person.
-- An ending is untested exactly when it offers a remedy that no such customer could get to, and a try exactly when it would be harmless and no cure for all who could. Neither brings a caution. Marking and counting them for staff is only tested.
-- An ending or a try needs a caution exactly when such a customer would get there and it's wrong for their fault. A guide that still passes needs none.
-- A guide only fails if it has an unfinished branch or an untested ending or try, or such a customer would meet a wrong one.
+- A guide that passes takes anyone who has a recorded fault to that fault's remedy or to support, by only harmless tries, unless they skip that very remedy. It has no unfinished branch.
+- Each ending's or try's remedy in a guide that passes cures someone with a recorded fault who could get there without a skip. An ending's is the right one for every such person.
+- An ending is untested exactly when it offers a remedy that no such customer could get to without a skip, and a try exactly when it would be harmless and no cure for all who could. Neither brings a caution for those who skip nothing. Marking and counting them for staff is only tested.
+- An ending or a try needs a caution exactly when someone with a recorded fault could get there by the same answers and skips, and it's wrong for their fault. A guide that still passes needs none, unless a recorded fault's remedy was skipped.
+- A guide only fails if it has an unfinished branch or an untested ending or try, or such a customer would meet a wrong one without a skip.
+- Any try can be skipped, which leads to the step that follows it, and nothing else can be.
 - If symptoms instead hold still, a caution is still exact at any step that a customer can reach, and a failure is still deserved unless some path asks about one symptom twice. A step that takes both answers about one symptom can count as tested, though no steady customer gets there.
 - Two faults count as look-alikes exactly when one customer's symptoms could fit both. Listing the pairs is only tested.
 
 All of that takes a question's words and the marks on trust. Nothing can check that “Yes” really means the customer has the symptom, that a remedy's steps work or are safe, or that a try which fails leaves the symptoms as they were.
 
 ### What a customer is sent
-These claims are on the queries themselves (src/help.stet, src/privacy.stet). Drawing the reply, with its caution, is only tested.
+These claims are on the queries themselves (src/help.stet, src/privacy.stet). Drawing the reply is only tested, with its caution, its buttons and the words “Tried” and “Skipped”. So is the preview.
 - A step has the question, try or ending that the answers listed on it lead to in the live edition, or the thanks after a Yes to a try. Remedies' names and steps are as they're saved now. It has a caution exactly when that same step needs one, by the faults and marks as they're saved now.
-- A customer keeps all their answers while their edition is live. After a new one, they keep just those before the first question that has changed, or the first try that's no longer of the same remedy.
+- A customer keeps all their answers while their edition is live, each as it was given, so a skip never becomes a Yes or a No, nor either of those a skip. After a new one, they keep just those before the first question that has changed, or the first try that's no longer of the same remedy.
 - Apart from that caution, nothing in a step, the list of guides, the support contact or a person's own name and role depends on a fault, either mark, a draft, a symptom or a remedy that no live guide uses. Past editions aren't counted as secret.
 - Each of the workshop's nine queries refuses a customer, in the same words whatever is saved.
 
@@ -67,10 +68,10 @@ Checked on every change, and not proved:
 
 Only tested:
 - src/access.tests finds every route, and tries it as each role. That's all that covers the People screen's routes. It also plays scenes twice, with different faults, marks, notes, symptoms, unused remedies and drafts, and compares all that customers are sent.
-- No guide stops an engineer from saving a fault or a mark. src/lifecycle.tests takes a guide through random edits, tries, faults, marks, publications and restarts, beside a plain model.
+- No guide stops an engineer from saving a fault or a mark. src/lifecycle.tests takes a guide through random edits, tries, skips, faults, marks, publications and restarts, beside a plain model.
 - The faults that the chart lists at each step, their verdicts, the untested endings and tries, whether a fault is ever cured, and the look-alike pairs are compared with plain models.
 - Pointless questions, the advice on look-alikes, unique names, lost replies, the words of a refusal, and everything that the page shows. That includes asking before a branch is removed, and the notices about the support contact.
-- test/largest.py runs a guide of 200 questions against over 500 faults on the built server, with several edits at once, and then one with 185 tries.
+- test/largest.py runs a guide of 200 questions against over 500 faults on the built server, with several edits at once, and then one with 185 tries, skipping up to 16 in a row.
 - test/old_data.py opens data that was saved before there were tries or marks.
 
 ## The code
