@@ -12,22 +12,31 @@ That needs Node 22.15 or later. Open http://127.0.0.1:8081, sign in, and press *
 An admin invites writers and engineers at /people, or gives a role to someone who has joined. Admins can demote or disable each other. `stet run` prints the mail that it would send.
 
 ## What's proved
-### What the walk means for a customer
-This is for every guide, every table of faults, any marks and every customer who answers truthfully (share/promises.stet). They may skip any try, unless a line says otherwise. A symptom that a fault only shows sometimes may come or go between two questions. A try works exactly if it's the remedy for the customer's fault, and it's *harmless* if it's safe to try and that fault isn't dangerous.
-- Wherever someone who has a recorded fault gets to a remedy that needs no caution, it's their own, or else it's a harmless try.
-- A guide that passes takes anyone who has a recorded fault to that fault's remedy or to support, by only harmless tries, unless they skip that very remedy. It has no unfinished branch.
-- Each ending's or try's remedy in a guide that passes cures someone with a recorded fault who could get there without a skip. An ending's is the right one for every such person.
-- An ending is untested exactly when it offers a remedy that no such customer could get to without a skip, and a try exactly when it would be harmless and no cure for all who could. Neither brings a caution for those who skip nothing. Marking and counting them for staff is only tested.
-- An ending or a try needs a caution exactly when someone with a recorded fault could get there by the same answers and skips, and it's wrong for their fault. A guide that still passes needs none, unless a recorded fault's remedy was skipped.
-- A guide only fails if it has an unfinished branch or an untested ending or try, or such a customer would meet a wrong one without a skip.
-- Any try can be skipped, which leads to the step that follows it, and nothing else can be.
-- If symptoms instead hold still, a caution is still exact at any step that a customer can reach, and a failure is still deserved unless some path asks about one symptom twice. A step that takes both answers about one symptom can count as tested, though no steady customer gets there.
+### What a guide does for a customer
+This is for every guide, every table of faults and any marks (share/promises.stet). A *customer* here has just one recorded fault, sees no symptom beyond those recorded for it, and answers truthfully. Someone who has two faults, or one more symptom, can be given a wrong remedy with no caution.
+
+A “sometimes” symptom may come or go between two questions. A try works exactly if it's the customer's own remedy, and it's *harmless* if it's marked as safe and their fault isn't dangerous.
+
+These allow for customers who skip tries:
+- A remedy that a customer gets to with no caution is their own, or else a harmless try.
+- An ending or a try needs a caution exactly when it's wrong for some customer who could get there by the same answers and skips.
+- A guide that passes has no unfinished branch. It takes a customer to their own remedy or to support, by only harmless tries, unless they skip their own remedy.
+- A guide that still passes needs no caution, except after a skip of some recorded fault's remedy.
+- Every try can be skipped, which leads to the step that follows it. A question can't be.
+
+Whether a guide *passes*, here and below, goes by customers who skip nothing:
+- A guide only fails if it has an unfinished branch, or an ending or a try that's untested, or is wrong for a customer who could get there.
+- Each remedy in a guide that passes cures some customer who could get to it. At an ending, it cures every one who could.
+- An ending is untested exactly when it offers a remedy and no customer could get there. A try is untested exactly when it would be harmless, and no cure, for all who could. Neither needs a caution. Marking and counting them for staff is only tested.
+
+Also:
+- If symptoms never come or go, the cautions are still exact wherever a customer can get to. But a path that asks about one symptom twice can then fail a guide, or count as tested, by a Yes and a No that nobody would give.
 - Two faults count as look-alikes exactly when one customer's symptoms could fit both. Listing the pairs is only tested.
 
 All of that takes a question's words and the marks on trust. Nothing can check that “Yes” really means the customer has the symptom, that a remedy's steps work or are safe, or that a try which fails leaves the symptoms as they were.
 
 ### What a customer is sent
-These claims are on the queries themselves (src/help.stet, src/privacy.stet). Drawing the reply is only tested, with its caution, its buttons and the words “Tried” and “Skipped”. So is the preview.
+These claims are on the queries themselves (src/help.stet, src/privacy.stet). The page is only tested: that each button sends its own answer, that the caution is drawn, and the words “Tried” and “Skipped”. So is the preview.
 - A step has the question, try or ending that the answers listed on it lead to in the live edition, or the thanks after a Yes to a try. Remedies' names and steps are as they're saved now. It has a caution exactly when that same step needs one, by the faults and marks as they're saved now.
 - A customer keeps all their answers while their edition is live, each as it was given, so a skip never becomes a Yes or a No, nor either of those a skip. After a new one, they keep just those before the first question that has changed, or the first try that's no longer of the same remedy.
 - Apart from that caution, nothing in a step, the list of guides, the support contact or a person's own name and role depends on a fault, either mark, a draft, a symptom or a remedy that no live guide uses. Past editions aren't counted as secret.
@@ -56,9 +65,9 @@ These begin with what the page sends. That it sends what the person really saw a
 ### In single functions
 - Each of the four permissions belongs to exactly the roles in NOTES.md's table, and whoever has just joined has none.
 - The verdict that a writer is shown for a fault is a good one exactly when that fault passes.
-- A suggested branch is finished, ends well for the faults that it was given, and has no ending or try that's wrong or untested for them. That it's given the faults that reach its step, cures them where it can, tries remedies in the right order, and keeps to its limits, is only tested.
+- A suggested branch is finished, and passes for the faults that it was given. It can still need a caution after a skip. That it's given the faults that reach its step, cures them where it can, tries remedies in the right order, and keeps to its limits, is only tested.
 
-Every proof is about calls that return, and not about one that panics. All take Stet's store at its word, and trust its sign-in to say who is calling.
+Every proof is about calls that return, and not about one that panics. All take Stet's store at its word, and trust its sign-in to say who is calling. That only an admin can give someone a role is only tested.
 
 ## What's only checked or tested
 Checked on every change, and not proved:
