@@ -49,3 +49,37 @@ The owner has already accepted these, and they're still so.
 - "Is Wi-Fi connected?" is published as the question for "Wi-Fi icon crossed out", though its Yes means the opposite.
 - An edit to a live remedy brings no caution. It also changes "Your answers", which then says "Tried" beside the new name.
 - An ending counts as tested if the only way to it is Yes and then No about one "sometimes" symptom.
+
+## 2027-01-09, a second look at the same code
+Three more bugs. One hides a caution from a customer, though only in a narrow case, and two lose what staff have typed. The code hasn't changed, so I didn't try the five above again.
+
+### What I tried
+All of it was on the built server, with the page in Chromium.
+- Customers: Back, Forward and "Change" after a new fault or mark, on a slow or a lost connection. Also a frozen tab, a guide that's withdrawn and published again, the search, and markup in a title or a question.
+- Forms: the keyboard alone, a phone, two tabs, a table with several pages, and a colleague who changes, renames or deletes what a form uses.
+- Accounts: inviting twice, old links, a changed password, a session that ends over a half-written fault, and ADMIN_EMAIL at a restart.
+- Data: killing the server under eight callers and repeating their calls, which lost and doubled nothing. Each saved file was also cut short, altered or removed. A journal that's cut short loses its end, and the log says so. I couldn't try out/backup, which this copy of Stet doesn't write.
+- Sizes: 20 questions in a row, 300 editions of 200 questions, and suggestions for 11 to 511 faults, which could all be published.
+- Many look-alikes are slow, since every pair is drawn. With 511 faults that share a few symptoms, there were 48,029 pairs. A guide took 9 seconds to open, and 2 to select a step. With 111 faults it opened in under half a second.
+
+### Bugs, worst first
+Each starts from a freshly loaded sample, with staff signed in as the admin.
+
+**1. Back shows a try without the caution that it has gained since the customer left it.**
+- Input: in "My heating won't come on", put a try of "Reset the boiler" before the referral after five Nos, and publish. A customer answers No five times, and skips the try. Mark "Failed relay" as dangerous. Five seconds later the customer loses their connection, and presses the browser's Back to do the try after all.
+- Right: the try has its caution, or isn't shown until the server has answered, as when they get back to it by "Change" and No. NOTES.md says that a customer sees a caution on a live try exactly while it's wrong for some recorded fault.
+- Seen: the try appears at once, with its steps and no caution. It was still so a minute later, and the caution only came once they were online again. The only sign is "This page couldn't be brought up to date", after two seconds. On a slow connection there's no sign, and the caution is missing until the reply comes. Forward to an ending does the same. It didn't happen when Back was pressed nearly seven minutes after the skip.
+
+**2. A writer's own question and hint are wiped if they then choose its symptom by the keyboard.**
+- Input: in "My heating won't come on", select the last referral, and press "Ask a question here". Type a question and how to check it. Then move to "Symptom", and type `bu` for "Burning smell".
+- Right: both are kept, as when that symptom is chosen in one go. They weren't written for any other symptom, and src/drafts.tests has "a question that's typed before its symptom is chosen is kept".
+- Seen: they become "Can you smell burning?" and its usual hint, with no notice. Ctrl+Z doesn't bring the question back. Pressing the down arrow twice replaces it too.
+
+**3. The form for a remedy or a symptom closes in mid-edit when a colleague adds an unrelated one.**
+- Input: add 16 remedies, "Extra 0" to "Extra 15", so that "Switch to Heat mode" is the last of the 25 on the first page. Edit it, rewrite its steps, and tick "Safe to try". In another session, add a remedy "Bleed the radiators".
+- Right: the form stays open and can be saved. Nobody has touched that remedy, and an engineer's work shouldn't depend on which page its row is on.
+- Seen: the form vanishes. A notice quotes the steps, so they can be copied by hand, but the tick is lost. The remedy is now on page 2, where its form opens with the old steps. With 25 symptoms, editing "Wrong reading" ends in the same way.
+
+### For the owner to decide
+- **Should a question that only helps those who skip be called pointless?** This adds to the open question in NOTES.md. In "My screen is blank", put a try of "Replace the batteries" before the question about the battery icon. Someone who skips the try and then answers Yes would end at their own remedy, but publishing refuses that ending as untested. With a referral there it passes, and the question is called pointless. Yet that question is all that keeps someone who skips with flat batteries from "Reseat the thermostat".
+- **Should disabling an admin end the invitations that they sent?** An admin invites a new address as an admin, and is then disabled. The link still works, and whoever has it signs in as an admin. People lists the invitation, but not who sent it.
