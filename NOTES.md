@@ -1,7 +1,7 @@
 # Notes
 
 ## Open questions
-- Should staff be told of a caution that's only shown after a skip? Someone who skips their own fault's remedy goes on to steps that were written for other faults, so they can meet a caution in a guide that passes. For now the chart, the counts, the table of faults and a fault's form go by customers who skip nothing, and staff only see such a caution in the preview or on the help site.
+None.
 
 ## Rules that always hold
 ### Who may see and do what
@@ -46,6 +46,9 @@ A customer may *skip* any try, and goes on as No does. A skip rules out no fault
 - A guide may be published while no fault is recorded, but only if it offers no remedy.
 - A caution names no fault.
 - The sample's two passing guides go live as it's loaded.
+- Findings and counts go by customers who skip nothing. So staff aren't told of a caution that only follows a skip, and a step that only serves those who skip is still pointless or untested.
+- A guide needn't ask about dangerous faults first.
+- Disabling an admin leaves their invitations, which another admin can withdraw.
 
 ### Tries
 - Both marks start unset, also in data from before there were any. All staff see them. The sample marks "Reset the boiler", "Replace the batteries" and "Reseat the thermostat" as safe, and "Scorched terminal" as dangerous.
