@@ -2,11 +2,14 @@
 import calls { Edit }
 import test_tabs { becomes_true, BrowserTab, css }
 import server/scenarios { TestClient }
+import ../share/examples { ask, attempt, cure, support }
 import ../share/fault { Fault }
 import ./account { signed_in }
 import ./contact
 import ./main { play }
-import ./team { add_fault, engineer, load_sample, mark_dangerous, writer }
+import ./team {
+  add_fault, engineer, live_guide, load_sample, mark_dangerous, mark_safe, stock, writer,
+}
 import ./tries { caution, customer_at }
 
 const to_the_breaker: [Str] = ["No", "Yes", "Yes"]
@@ -61,5 +64,35 @@ test "an ending's caution says to contact support first, whichever fault brought
     }
 
     expect other.texts(css("h2")) == ["Replace the batteries"]
+  })
+}
+
+type Cause = another_fault | dangerous_fault | a_skip
+
+test "every caution is above its steps, warns of them, and says whom to contact first"
+    with scenarios, test_tabs {
+  set_time_limit(2m)
+  (is_try, cause) = (each(true, false), each(Cause.all))
+  play(() => {
+    (eric, wendy) = (engineer(), writer())
+    ids = stock(eric)
+    mark_safe(eric, ids.batteries, true)
+    step = if is_try { attempt(ids.breaker, support) } else { cure(ids.breaker) }
+    id = live_guide(wendy, ask(ids.blank, attempt(ids.batteries, step), support))
+    if cause is not :a_skip {
+      is_dangerous = cause is :dangerous_fault
+      _ = add_fault(eric, Fault { name: "Cut wire", always: [ids.blank], is_dangerous })
+    }
+
+    answers: [Str] = ["Yes", if cause is :a_skip { "I can't try this now" } else { "No" }]
+    tabs = [customer_at(id, answers), preview_at(wendy, id, answers)]
+    for (words, shown) in [("Ring us.", List.filled(1, Text("Ring us."))), (" ", [])] {
+      set_contact(words)
+      for tab in tabs {
+        expect becomes_true(2s, () => tab.texts(css(".caution .words")) == shown)
+        expect tab.texts(css(".caution:has(+ .steps) strong")) == [caution]
+        expect tab.has_text(css(".caution"), "may not be safe")
+      }
+    }
   })
 }
