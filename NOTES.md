@@ -32,6 +32,7 @@ A customer may *skip* any try, and goes on as No does. A skip rules out no fault
 - Customers follow a guide's questions as they were published. Editing its draft changes nothing for them.
 - A published edition is never rewritten, and is only deleted with its guide. What's live is the guide's newest edition.
 - A customer sees a caution on a live ending exactly while some recorded fault would wrongly reach it, and on a live try exactly while it's wrong for some recorded fault. That goes by their own answers, so a step can have a caution after a skip and none after No.
+- Every caution says to contact support first.
 - No guide ever stops an engineer from adding or changing a fault, or from changing a mark.
 - A symptom or a remedy can't be deleted while a fault, a draft or a live guide uses it. Trying a remedy is using it.
 - Nobody saves over, publishes or deletes a change that they haven't seen. Publishing or withdrawing a guide counts as a change to it.
@@ -50,11 +51,13 @@ A customer may *skip* any try, and goes on as No does. A skip rules out no fault
 - A guide needn't ask about dangerous faults first.
 - Disabling an admin leaves their invitations, which another admin can withdraw.
 
+### Cautions
+- A caution is above the steps, is headed "Caution: contact support before you try this", and gives the contact unless that's blank. A try's says that the steps may not be safe, and an ending's that they may not help and may not be safe. Each reads the same whichever fault or mark brought it.
+
 ### Tries
 - Both marks start unset, also in data from before there were any. All staff see them. The sample marks "Reset the boiler", "Replace the batteries" and "Reseat the thermostat" as safe, and "Scorched terminal" as dangerous.
 - Editing a remedy's steps doesn't clear its mark.
 - Yes to a try ends the guide with a word of thanks, and No leads to a step of any kind. "Your answers" lists what was tried and whether it helped, and lets that be changed.
-- A try's caution is above its steps, says to contact support before trying it, and gives the contact unless that's blank. It's the same whichever mark brought it.
 - A writer can put a try before any step, change its remedy, or remove it. Removing it keeps what follows, so they aren't asked first.
 - A try counts as a question wherever questions are counted or limited. It's never called pointless.
 - Wrong and untested tries count as wrong and untested endings do, in the findings, the counts and publishing. So a fault that meets a wrong try is counted under "Wrong ending", wherever it goes next. The finding says whether the remedy isn't safe, the fault is dangerous, or both.

@@ -317,7 +317,7 @@ test "the workshop shows which faults and endings have cautions" with scenarios,
       "Switch to Heat is wrong for “Burnt relay”.",
     ]
     tab.click(css(".live-cautions a", text: "Switch to Heat"))
-    expect tab.is_visible("Caution: this may not be the right fix")
+    expect tab.is_visible("Caution: contact support before you try this")
   })
 }
 

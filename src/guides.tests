@@ -259,7 +259,7 @@ test "the preview shows the cautions that a customer would see" with scenarios, 
     tab.click("Change answer 2")
     tab.click("I can't try this now")
     expect tab.texts(css("dialog h2")) == ["Reset the breaker"]
-    expect tab.is_visible("Caution: this may not be the right fix")
+    expect tab.is_visible("Caution: contact support before you try this")
 
     tab.click("Change answer 2")
     expect tab.count(css(".caution")) == 0

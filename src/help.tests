@@ -15,7 +15,7 @@ import ./team {
   writer,
 }
 
-const caution = "Caution: this may not be the right fix"
+const caution = "Caution: contact support before you try this"
 const updated = "This guide has been updated. We've kept the answers that still apply."
 
 // Returns which of the three endings of `good_root` have a caution.

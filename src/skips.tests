@@ -127,7 +127,7 @@ test "a skip leads on to a question, and to a caution only if its fault could ge
     (lockout_id, lockout) = fault_named(eric, "Boiler lockout")
     vaguer = lockout.with_frequency("reading", :sometimes)
     _ = eric.send(Server.faults.update(lockout_id, Edit.of(lockout, vaguer)))
-    expect becomes_true(2s, () => customer.is_visible("Caution: this may not be the right fix"))
+    expect becomes_true(2s, () => customer.is_visible(caution))
     customer.click("Change answer 6")
     customer.click("No")
     customer.click("Yes")

@@ -24,16 +24,7 @@ pub view Walkthrough(page: HelpPage, on.go: List<Answer>) {
         :attempt(remedy) => {
           <Progress number={@path.size + 1} most={@path.size + page.most_questions_left}/>
           <h2 tabindex="-1" autofocus>"Try this: {remedy.name}"</h2>
-          if page.has_caution {
-            <Caution heading="Caution: contact support before you try this">
-              <p>
-                "Our engineers have found a fault that gives the same answers, and for which these steps may not be safe."
-              </p>
-              if @support_contact is some(words) and not words.is_blank() {
-                <p class="words">{words}</p>
-              }
-            </Caution>
-          }
+          if page.has_caution { <Caution risk="may not be safe" contact={@support_contact}/> }
           <Steps remedy={remedy}/>
           <h3 class="outcome">"Did that fix it?"</h3>
           <Answers on.answer={on.go(@path + [value])}/>
@@ -46,7 +37,14 @@ pub view Walkthrough(page: HelpPage, on.go: List<Answer>) {
           <h2 tabindex="-1" autofocus>"We're glad that fixed it"</h2>
           <p>"Thank you for working through this with us."</p>
         }
-        :remedy(remedy) => <RemedyEnding remedy={remedy} has_caution={page.has_caution}/>
+        :remedy(remedy) => {
+          <p class="kicker"><Icon name={icons.wrench}/>"Try this"</p>
+          <h2 tabindex="-1" autofocus>{remedy.name}</h2>
+          if page.has_caution {
+            <Caution risk="may not help and may not be safe" contact={@support_contact}/>
+          }
+          <Steps remedy={remedy}/>
+        }
         :referral => {
           <p class="kicker"><Icon name={icons.headset}/>"One for our team"</p>
           <h2 tabindex="-1" autofocus>"Please contact support"</h2>
@@ -85,23 +83,17 @@ view Answers(on.answer: Answer) {
   </div>
 }
 
-view RemedyEnding(remedy: Directions, has_caution: Bool) {
-  <p class="kicker"><Icon name={icons.wrench}/>"Try this"</p>
-  <h2 tabindex="-1" autofocus>{remedy.name}</h2>
-  if has_caution {
-    <Caution heading="Caution: this may not be the right fix">
-      <p>
-        "Our engineers have found a fault that gives the same answers, and that these steps won't cure. If you're unsure, or they don't help, please contact support."
-      </p>
-    </Caution>
-  }
-  <Steps remedy={remedy}/>
-}
-
-view Caution(heading: Str, children: view()) {
+// Any caution may be for a dangerous fault, and customers mustn't learn which are.
+view Caution(risk: Str, contact: Text?) {
   <div class="alert warning caution" role="alert">
     <Icon name={icons.triangle_alert}/>
-    <div><strong>{heading}</strong>children()</div>
+    <div>
+      <strong>"Caution: contact support before you try this"</strong>
+      <p>
+        "Our engineers have found a fault that gives the same answers, and for which these steps {risk}."
+      </p>
+      if contact is some(words) and not words.is_blank() { <p class="words">{words}</p> }
+    </div>
   </div>
 }
 
