@@ -1,6 +1,7 @@
 // What a caution says, and that no remedy's steps get to a customer ahead of it.
 import calls { Edit }
-import test_tabs { becomes_true, BrowserTab, css }
+import sim { always }
+import test_tabs { becomes_true, BrowserTab, css, wait }
 import server/scenarios { TestClient }
 import ../share/examples { ask, attempt, cure, support }
 import ../share/fault { Fault }
@@ -10,6 +11,7 @@ import ./main { play }
 import ./team {
   add_fault, engineer, live_guide, load_sample, mark_dangerous, mark_safe, stock, writer,
 }
+import ./skips { cannot, offer_the_reset }
 import ./tries { caution, customer_at }
 
 const to_the_breaker: [Str] = ["No", "Yes", "Yes"]
@@ -94,5 +96,68 @@ test "every caution is above its steps, warns of them, and says whom to contact 
         expect tab.has_text(css(".caution"), "may not be safe")
       }
     }
+  })
+}
+
+// ## Coming back to a step
+
+const out_of_date = "This page couldn't be brought up to date"
+
+fn has_bare_steps(tab: BrowserTab) -> Bool {
+  tab.count(css(".steps")) > tab.count(css(".caution + .steps"))
+}
+
+test "Forward doesn't show an ending without the caution that it has gained"
+    with scenarios, test_tabs {
+  play(() => {
+    customer = customer_at(load_sample("My screen is blank"), to_the_breaker)
+    expect has_bare_steps(customer)
+    customer.back()
+    record_live_wire(engineer())
+    wait(5s)
+    customer.set_network(:offline)
+    always(
+      () => not has_bare_steps(customer),
+      () => {
+        customer.forward()
+        wait(1m)
+        expect customer.has_text(css("body"), out_of_date)
+        customer.set_network(:ok)
+        expect becomes_true(5s, () => customer.is_visible(caution))
+      },
+    )
+
+    expect customer.is_visible("Find the switch marked Boiler or Heating in your fuse box.")
+  })
+}
+
+test "Back doesn't show a try without the caution that it has gained" with scenarios, test_tabs {
+  is_slow = each(false, true)
+  play(() => {
+    customer = customer_at(offer_the_reset(writer()), ["No", "No", "No", "No", "No", cannot])
+    customer.back()
+    expect customer.texts(css("h2")) == ["Try this: Reset the boiler"] and has_bare_steps(customer)
+    customer.forward()
+    expect customer.texts(css("h2")) == ["Please contact support"]
+    mark_dangerous(engineer(), "Failed relay", true)
+    wait(5s)
+    if is_slow {
+      customer.set_network(:late_reply(5s), only: "help/step")
+    } else {
+      customer.set_network(:offline)
+    }
+
+    always(
+      () => not has_bare_steps(customer),
+      () => {
+        customer.back()
+        wait(5s)
+        customer.set_network(:ok)
+        expect becomes_true(5s, () => customer.is_visible(caution))
+      },
+    )
+
+    expect customer.is_visible("Hold the boiler's Reset button for five seconds.")
+    expect customer.texts(css(".now button")) == ["Yes", "No", cannot]
   })
 }

@@ -15,7 +15,7 @@ import ./team {
 }
 import ./tries { add_try, caution, customer_at, publish_on, updated }
 
-const cannot = "I can't try this now"
+pub const cannot = "I can't try this now"
 
 // The customer's answers from the `first` on, counting from 1, each after what it was given to.
 fn answers_from(tab: BrowserTab, first: Int) -> List<Text> {
@@ -36,7 +36,7 @@ fn publish_with(wendy: TestClient, id: Str, step_id: Str, step: Step) -> List<Te
 const five_nos: List<Text> = ["No", "No", "No", "No", "No"]
 
 // Returns the guide's id.
-fn offer_the_reset(wendy: TestClient) -> Text {
+pub fn offer_the_reset(wendy: TestClient) -> Text {
   id = load_sample()
   tab = wendy.open_tab("/guides/{id}")
   add_try(tab, "nnnnn", "Reset the boiler (cures 1)")
