@@ -1,7 +1,7 @@
 // What a caution says, and that no remedy's steps get to a customer ahead of it.
 import calls { Edit }
 import sim { always }
-import test_tabs { becomes_true, BrowserTab, css, wait }
+import test_tabs { becomes_true, BrowserTab, css, open_tab, role, wait }
 import server/scenarios { TestClient }
 import ../share/examples { ask, attempt, cure, support }
 import ../share/fault { Fault }
@@ -159,5 +159,92 @@ test "Back doesn't show a try without the caution that it has gained" with scena
 
     expect customer.is_visible("Hold the boiler's Reset button for five seconds.")
     expect customer.texts(css(".now button")) == ["Yes", "No", cannot]
+  })
+}
+
+type Move = back | forward | answer | change_answer | follow_link | pause
+type Moves = List<Move> where it.size <= 8
+
+// A tab's place in its history, and the last place that it has.
+data History { place: Int = 0, last: Int = 0 }
+
+// Does nothing if the move can't be made.
+fn History.make(edit self, tab: BrowserTab, move: Move) {
+  match move {
+    :back => if @place > 0 {
+      tab.back()
+      @place -= 1
+    }
+    :forward => if @place < @last {
+      tab.forward()
+      @place += 1
+    }
+    :answer => @press(tab, "No")
+    :change_answer => @press(tab, "Change answer 1")
+    :follow_link => @press(tab, if tab.is_visible("All guides") { "All guides" } else { "No heat" })
+    :pause => wait(10s)
+  }
+}
+
+fn History.press(edit self, tab: BrowserTab, label: Str) {
+  wait(1s)  // or it could be taken for a double click
+  if tab.count(role(:button, label)) + tab.count(role(:link, label)) == 0 { return }
+  address = tab.address()
+  tab.click(label)
+  if tab.address() != address { (@place, @last) = (@place + 1, @place + 1) }
+}
+
+type Line = lost | slow | sound
+
+// The customer has seen every step without a caution. Then a fault is recorded that gives one to
+// each try and ending.
+test "however a customer comes to a remedy, its steps never show without their caution" (
+  steps_back: u8,
+  line: Line,
+  moves: Moves,
+) with scenarios, test_tabs {
+  set_time_limit(2m)
+  play(() => {
+    eric = engineer()
+    ids = stock(eric)
+    for id in [ids.batteries, ids.breaker] { mark_safe(eric, id, true) }
+    last = ask(ids.blank, support, cure(ids.heat_mode))
+    _ = live_guide(writer(), attempt(ids.batteries, attempt(ids.breaker, last)))
+    tab = open_tab("/")
+    var history = History {}
+    for move in [Move.follow_link, :answer, :answer, :answer, :follow_link] {
+      history.make(tab, move)
+    }
+
+    for _ in 0..Int(steps_back) % 6 {
+      history.make(tab, :back)
+      expect has_bare_steps(tab) == (history.place is 1 | 2 | 4)
+    }
+
+    if line is :lost { tab.set_network(:offline) }
+    _ = add_fault(eric, Fault { name: "Live wire", sometimes: [ids.blank], is_dangerous: true })
+
+    // Only the steps that are showing already may stay, and only until they're left.
+    var staying: Text? = if has_bare_steps(tab) { tab.texts(css("h2"))[0] } else { none }
+    for move in moves {
+      if line is :slow {
+        tab.set_network(:late_reply(5s), only: "help/step", optional: true)
+      }
+
+      allowed = copy staying
+      always(
+        () => not has_bare_steps(tab) or tab.texts(css("h2")).first() == allowed,
+        () => { history.make(tab, move) },
+      )
+
+      if not has_bare_steps(tab) { staying = none }
+    }
+
+    // Nobody is left waiting.
+    tab.set_network(:ok)
+    wait(30s)
+    is_at_remedy = tab.address() != "/" and not tab.address().ends_with("answers=nn")
+    expect tab.count(css(".steps")) == if is_at_remedy { 1 } else { 0 }
+    expect not has_bare_steps(tab)
   })
 }
