@@ -32,7 +32,7 @@ A customer may *skip* any try, and goes on as No does. A skip rules out no fault
 - Customers follow a guide's questions as they were published. Editing its draft changes nothing for them.
 - A published edition is never rewritten, and is only deleted with its guide. What's live is the guide's newest edition.
 - A customer sees a caution on a live ending exactly while some recorded fault would wrongly reach it, and on a live try exactly while it's wrong for some recorded fault. That goes by their own answers, so a step can have a caution after a skip and none after No.
-- Every caution says to contact support first.
+- A customer never arrives at a remedy's steps without the caution that they need, and every caution says to contact support first.
 - No guide ever stops an engineer from adding or changing a fault, or from changing a mark.
 - A symptom or a remedy can't be deleted while a fault, a draft or a live guide uses it. Trying a remedy is using it.
 - Nobody saves over, publishes or deletes a change that they haven't seen. Publishing or withdrawing a guide counts as a change to it.
@@ -53,6 +53,7 @@ A customer may *skip* any try, and goes on as No does. A skip rules out no fault
 
 ### Cautions
 - A caution is above the steps, is headed "Caution: contact support before you try this", and gives the contact unless that's blank. A try's says that the steps may not be safe, and an ending's that they may not help and may not be safe. Each reads the same whichever fault or mark brought it.
+- However a customer comes to a try or an ending, its steps wait until the server has said afresh whether they need a caution. Meanwhile they see the step that they're leaving, or "Checking this step…". If the server can't be reached they're told, and the step comes by itself once it can.
 
 ### Tries
 - Both marks start unset, also in data from before there were any. All staff see them. The sample marks "Reset the boiler", "Replace the batteries" and "Reseat the thermostat" as safe, and "Scorched terminal" as dangerous.

@@ -2,6 +2,8 @@
 
 A help guide builder for thermostats. Engineers keep a table of faults, each with its symptoms and its remedy. They mark which remedies are safe to try, and which faults are dangerous. Writers build guides from yes-or-no questions and *tries*, which offer a remedy and go on if it doesn't work. A chart walks every fault through the draft, and marks wrong or untested endings and tries, pointless questions and faults that can't be told apart. A guide goes live only once every fault safely reaches its own remedy or support, and each remedy that it offers cures a fault that gets there. Customers follow it one question at a time, with no account, and can skip a try that they can't do now. They see a caution on any ending or try that a later fault or mark makes wrong, or that's wrong for a fault whose remedy they skipped.
 
+A remedy's steps wait until the server has said whether they need a caution, even after Back or Forward. But a step that's already showing when the connection goes stays as it is, so it doesn't get a new caution until the connection returns.
+
 NOTES.md has the rules, and who may do what.
 
 ## Trying it
@@ -36,7 +38,7 @@ Also:
 All of that takes a question's words and the marks on trust. Nothing can check that “Yes” really means the customer has the symptom, that a remedy's steps work or are safe, or that a try which fails leaves the symptoms as they were.
 
 ### What a customer is sent
-These claims are on the queries themselves (src/help.stet, src/privacy.stet). The page is only tested: that each button sends its own answer, that the caution is drawn, and the words “Tried” and “Skipped”. So is the preview.
+These claims are on the queries themselves (src/help.stet, src/privacy.stet). The page is only tested: that each button sends its own answer, that the caution is drawn and what it says, that no steps are drawn before the server has answered, and the words “Tried” and “Skipped”. So is the preview.
 - A step has the question, try or ending that the answers listed on it lead to in the live edition, or the thanks after a Yes to a try. Remedies' names and steps are as they're saved now. It has a caution exactly when that same step needs one, by the faults and marks as they're saved now.
 - A customer keeps all their answers while their edition is live, each as it was given, so a skip never becomes a Yes or a No, nor either of those a skip. After a new one, they keep just those before the first question that has changed, or the first try that's no longer of the same remedy.
 - Apart from that caution, nothing in a step, the list of guides, the support contact or a person's own name and role depends on a fault, either mark, a draft, a symptom or a remedy that no live guide uses. Past editions aren't counted as secret.
@@ -78,6 +80,7 @@ Checked on every change, and not proved:
 Only tested:
 - src/access.tests finds every route, and tries it as each role. That's all that covers the People screen's routes. It also plays scenes twice, with different faults, marks, notes, symptoms, unused remedies and drafts, and compares all that customers are sent.
 - No guide stops an engineer from saving a fault or a mark. src/lifecycle.tests takes a guide through random edits, tries, skips, faults, marks, publications and restarts, beside a plain model.
+- src/cautions.tests takes a customer through random moves, such as Back and Forward, on a lost or a slow connection, and looks for steps that lack their caution.
 - The faults that the chart lists at each step, their verdicts, the untested endings and tries, whether a fault is ever cured, and the look-alike pairs are compared with plain models.
 - Pointless questions, the advice on look-alikes, unique names, lost replies, the words of a refusal, and everything that the page shows. That includes asking before a branch is removed, and the notices about the support contact.
 - test/largest.py runs a guide of 200 questions against over 500 faults on the built server, with several edits at once, and then one with 185 tries, skipping up to 16 in a row.

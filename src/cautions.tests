@@ -248,3 +248,24 @@ test "however a customer comes to a remedy, its steps never show without their c
     expect not has_bare_steps(tab)
   })
 }
+
+test "only a remedy waits for the server, and one that hasn't changed comes back too"
+    with scenarios, test_tabs {
+  play(() => {
+    customer = customer_at(load_sample("My screen is blank"), to_the_breaker)
+    customer.set_network(:offline)
+    customer.back()
+    expect customer.texts(css("h2")) == ["Are all the lights on your boiler off?"]
+    customer.forward()
+    wait(1m)
+    expect customer.texts(css(".now")) == ["Checking this step…"]
+    customer.set_network(:ok)
+    expect becomes_true(5s, () => has_bare_steps(customer))
+    expect customer.is_focused(css("h2", text: "Reset the circuit breaker"))
+
+    // They may well lose their connection at the fuse box.
+    customer.set_network(:offline)
+    wait(1m)
+    expect has_bare_steps(customer)
+  })
+}

@@ -3,7 +3,7 @@ import icons { Icon }
 import router
 import text_search
 import ../../share/tree
-import ../../src/help { Listing }
+import ../../src/help { Listing, Visit }
 import ./layout { BackLink, Shell }
 import ./walkthrough { Walkthrough }
 
@@ -57,6 +57,7 @@ fn matches(listing: Listing, search: Str) -> Bool {
 // The answers are in the address, so Back undoes one, and a reload keeps them.
 view FollowScreen(id: Text, edition: Int? = none, answers: Text = "") at "/help/{id}" in Shell {
   live visit = await Server.help.step(id, edition, answers)
+  live remedy = remedy_check(id, edition, answers, @visit)
 
   // The server can only tell of a new edition by the answers, and at first there are none.
   var opened_on = @visit.edition
@@ -72,7 +73,39 @@ view FollowScreen(id: Text, edition: Int? = none, answers: Text = "") at "/help/
     }
     <Walkthrough
       page={@visit.page}
+      is_waiting={@remedy.is_unchecked}
       on.go={router.push("/help/{id}?edition={@visit.edition}&answers={tree.letters(value)}")}
     />
   </main>
+}
+
+// Back and Forward bring a step as the customer left it, and it may have gained a caution since.
+// Any other way to a step waits for the server by itself.
+helper remedy_check(id: Text, edition: Int?, answers: Text, visit: Visit) {
+  pub var is_unchecked = false
+
+  task check {
+    restart on id, edition, answers
+
+    @is_unchecked =
+      router.arrival is :back_forward and visit.page.screen is :attempt(_) | :remedy(_)
+    if not @is_unchecked { return }
+
+    // The screen's query is run again, but that can only be seen if its result changes.
+    recalled = copy visit
+    await race(
+      () => { await until visit != recalled },
+      () => await until_server_gives(recalled, id, edition, answers),
+    )
+    @is_unchecked = false
+  }
+}
+
+fn until_server_gives(visit: Visit, id: Text, edition: Int?, answers: Text) {
+  loop {
+    // The screen's query fails too, and the page tells the customer of that.
+    reply = some(await Server.help.step(id, edition, answers)) catch _ { none }
+    if reply == visit { return }
+    await sleep(1s)
+  }
 }

@@ -5,16 +5,18 @@ import ../../share/help_page { HelpPage }
 import ../../share/tree { Answer }
 import ../../src/contact
 
-// `on.go` is given all the answers that lead to the step that's wanted.
-pub view Walkthrough(page: HelpPage, on.go: List<Answer>) {
+// `on.go` is given all the answers that lead to the step that's wanted. While `is_waiting`, the
+// step is held back.
+pub view Walkthrough(page: HelpPage, is_waiting: Bool = false, on.go: List<Answer>) {
   live path = page.path()
   live support_contact = Server.contact.get()
 
   <div class="stack walkthrough">
     // The key gives each step a card of its own, so a double click can't answer two questions, and
     // a question that replaces another gets the focus.
-    <section class="card stack now" key={(@path, page.screen)} aria-label="This step">
+    <section class="card stack now" key={(@path, page.screen, is_waiting)} aria-label="This step">
       match page.screen {
+        _ if is_waiting => <h2 tabindex="-1" autofocus>"Checking this step…"</h2>
         :question(wording, hint) => {
           <Progress number={@path.size + 1} most={@path.size + page.most_questions_left}/>
           <h2 tabindex="-1" autofocus>{wording}</h2>
@@ -24,7 +26,9 @@ pub view Walkthrough(page: HelpPage, on.go: List<Answer>) {
         :attempt(remedy) => {
           <Progress number={@path.size + 1} most={@path.size + page.most_questions_left}/>
           <h2 tabindex="-1" autofocus>"Try this: {remedy.name}"</h2>
-          if page.has_caution { <Caution risk="may not be safe" contact={@support_contact}/> }
+          if page.has_caution {
+            <Caution risk="may not be safe" contact={@support_contact}/>
+          }
           <Steps remedy={remedy}/>
           <h3 class="outcome">"Did that fix it?"</h3>
           <Answers on.answer={on.go(@path + [value])}/>
@@ -54,7 +58,8 @@ pub view Walkthrough(page: HelpPage, on.go: List<Answer>) {
         }
         :unfinished => <h2 tabindex="-1" autofocus>"This branch hasn't been written yet."</h2>
       }
-      if page.screen is :remedy(_) | :referral
+      if not is_waiting
+          and page.screen is :remedy(_) | :referral
           and @support_contact is some(words)
           and not words.is_blank() {
         <div class="contact">
