@@ -1,0 +1,43 @@
+// When someone who leaves the page is warned that a change may not have been saved.
+import test_server
+import test_tabs { BrowserTab, css, wait }
+import server/scenarios
+import ./main { play }
+import ./team { draft_of, load_sample, writer }
+
+// Returns whether the browser asked, and whether the next page warned.
+fn reload(tab: BrowserTab) -> (Bool, Bool) {
+  tab.reload()
+  (
+    tab.browser_messages().has("Leave site?"),
+    tab.has_text(css("body"), "Your last change may not have been saved before you left."),
+  )
+}
+
+test "a reload while Undo is showing brings no warning" with scenarios, test_tabs {
+  play(() => {
+    (id, wendy) = (load_sample(), writer())
+    tab = wendy.open_tab("/guides/{id}")
+    tab.click(css("#step-nnnnn"))
+    tab.click("Suggest the rest")
+    wait(3s)
+    expect tab.is_visible("Undo")
+    expect reload(tab) == (false, false)
+    expect tab.texts(css(".node.attempt .words")) == ["Try: Reset the boiler"]
+  })
+}
+
+test "a change or an Undo that's unanswered does bring a warning" with scenarios, test_tabs {
+  presses = each<List<Text>>(["Suggest the rest"], ["Suggest the rest", "Undo"])
+  play(() => {
+    (id, wendy) = (load_sample(), writer())
+    tab = wendy.open_tab("/guides/{id}")
+    tab.click(css("#step-nnnnn"))
+    for label in presses[..presses.size - 1] { tab.click(label) }
+    wait(1s)
+    before = draft_of(wendy, id)
+    tab.set_network(:lost_request(test_server.every_time))
+    tab.click(presses[presses.size - 1])
+    expect reload(tab) == (true, true) and draft_of(wendy, id) == before
+  })
+}
