@@ -2,6 +2,7 @@
 import test_server
 import test_tabs { BrowserTab, css, wait }
 import server/scenarios
+import ./account { signed_in }
 import ./main { play }
 import ./team { draft_of, load_sample, writer }
 
@@ -39,5 +40,36 @@ test "a change or an Undo that's unanswered does bring a warning" with scenarios
     tab.set_network(:lost_request(test_server.every_time))
     tab.click(presses[presses.size - 1])
     expect reload(tab) == (true, true) and draft_of(wendy, id) == before
+  })
+}
+
+// The last press leaves the page waiting for the person, with a question or a toast.
+test "nobody is warned while the server has answered all that they've asked"
+    with scenarios, test_tabs {
+  (ending, question) = (css("#step-nnnnn"), css("#step-nn"))
+  (screen, presses) = each<(Str, List<Text>)>(
+    ("guide", [ending, "End here"]),
+    ("guide", [ending, "Suggest the rest", "Undo"]),
+    ("guide", [ending, "End here", "Suggest the rest", "Undo"]),
+    ("guide", [ending, "Suggest the rest", "Publish"]),
+    ("guide", [ending, "Suggest the rest", "Publish", "Publish now"]),
+    ("guide", [ending, "Suggest the rest", "Editions", "Go back to edition 1"]),
+    ("guide", [question, "Remove", "Keep what follows No"]),
+    ("guide", [question, "Remove", "Keep neither"]),
+    ("guide", [question, "Remove", "Keep neither", "Remove 3 questions"]),
+    ("guide", ["More for this guide", "Withdraw from the help site"]),
+    ("/guides", ["The temperature looks wrong", "More for this guide", "Delete guide"]),
+    ("/faults", ["Failed relay", "Delete fault"]),
+    ("/remedies", ["Delete Reset the boiler"]),
+  )
+  play(() => {
+    id = load_sample()
+    tab = signed_in("admin").open_tab(if screen == "guide" { "/guides/{id}" } else { screen })
+    for target in presses {
+      tab.click(target)
+      wait(1s)
+    }
+
+    expect reload(tab) == (false, false)
   })
 }
