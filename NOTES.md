@@ -81,6 +81,9 @@ A customer may *skip* any try, and goes on as No does. A skip rules out no fault
 - If removing a question would take any other with it, the writer is asked first, and told how many would go in all. Undo is offered for ten seconds, whether or not they were asked.
 - If the step changes while they're being asked, confirming removes nothing, and they're told.
 
+### Undo
+- Leaving the page while Undo is offered brings no question and no warning, and ends the offer. A change or an Undo that the server hasn't answered brings both.
+
 ### The support contact
 - While it's blank, or is still exactly the sample's, the list of guides and the confirmation to publish say so. An admin gets a link to set it, and other staff are told to ask an admin. Publishing is still allowed, and the help site says nothing of it.
 - A contact that's only white space counts as blank.
