@@ -241,7 +241,7 @@ test "a question is removed, and that can be undone" with scenarios, test_tabs {
   })
 }
 
-fn choose_removal(tab: BrowserTab, step_id: Str, choice: Str) {
+pub fn choose_removal(tab: BrowserTab, step_id: Str, choice: Str) {
   tab.click(css("#step-{step_id}"))
   tab.click("Remove")
   tab.click(choice)
