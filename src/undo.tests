@@ -1,10 +1,12 @@
 // Taking back a writer's changes to a draft's steps.
 import test_tabs { BrowserTab, css, wait }
 import server/scenarios
-import ../share/examples { support, unfinished }
+import ../share/examples { ask, attempt, cure, support, unfinished }
+import ../share/tree { Answer, Step }
 import ./drafts { choose_removal }
 import ./main { play }
-import ./team { draft_of, load_sample, place_in, writer }
+import ./team { draft_of, engineer, load_sample, new_guide, place_in, stock, writer }
+import ./tries { add_try }
 
 // The message beside each Undo.
 fn offers(tab: BrowserTab) -> List<Text> {
@@ -74,5 +76,87 @@ test "changes to two branches are undone, unless another writer has changed one"
     tab.click("Undo")
     expect draft_of(wendy, id).guide.root == his and tab.has_text(css("body"), "changed since")
     expect offers(tab).is_empty()
+  })
+}
+
+// ## Against a plain model
+
+// The guide is one question, and each move is at the step after its Yes or its No.
+type Side = yes | no
+type Move = change(Side) | add_a_try(Side) | undo | short_pause | long_pause | colleague(Side)
+type Moves = List<Move> where it.size <= 10
+
+data Made { side: Side, was: Step, now: Step, message: Text }
+
+// `made` is all that can be undone, and its last has been on offer for `shown_for`.
+data Model { steps: [Step; 2], made: List<Made> = [], shown_for: Duration = 0s }
+
+fn Model.change(edit self, side: Side, now: Step, message: Str) {
+  @made.push(Made { side, was: @steps[Int(side)], now, message })
+  @steps[Int(side)] = copy now
+  @shown_for = 0s
+}
+
+fn Model.pass(edit self, time: Duration) {
+  wait(time)
+  @shown_for += time
+  if @shown_for > 10s { @made.clear() }
+}
+
+// Every wait is a multiple of a second and a half, so none ends just as an offer does.
+test "Undo takes back what's on offer, newest first, and never another writer's change" (
+  moves: Moves,
+) with scenarios, test_tabs {
+  set_time_limit(2m)
+  play(() => {
+    (ids, wendy, will) = (stock(engineer()), writer(), writer("will"))
+    id = new_guide(wendy, ask(ids.blank, unfinished, unfinished))
+    tab = wendy.open_tab("/guides/{id}")
+    var model = Model { steps: [unfinished, unfinished] }
+
+    // It begins with two changes to undo, and ends by undoing all that it can.
+    for move in [Move.change(:yes), :add_a_try(:no)] + moves + [Move.undo; 12] {
+      // A step that's open as it changes would stop her next press.
+      tab.click(css("#step-"))
+      match move {
+        :change(side) => {
+          tab.click(css("#step-{side.name[..1]}"))
+          if model.steps[Int(side)] is :attempt(_, next) {
+            tab.click("Remove try")
+            model.change(side, copy next, "The try has been removed.")
+          } else {
+            tab.type("Ending", "Reset the breaker")
+            tab.click("End here")
+            model.change(side, cure(ids.breaker), "The ending has been changed.")
+          }
+        }
+        :add_a_try(side) => {
+          add_try(tab, side.name[..1], "New batteries (cures {if side is :yes { 1 } else { 0 }})")
+          tried = attempt(ids.batteries, model.steps[Int(side)])
+          model.change(side, tried, "The try has been added.")
+        }
+        :undo => {
+          last = model.made.pop() else continue
+          tab.click("Undo")
+          model.shown_for = 0s
+          if model.steps[Int(last.side)] == last.now {
+            model.steps[Int(last.side)] = last.was
+          } else {
+            expect tab.has_text(css("#notices"), "changed since")
+          }
+        }
+        :short_pause => model.pass(3s)
+        :long_pause => model.pass(7.5s)
+        :colleague(side) => {
+          place = place_in(will, id, [if side is :yes { Answer.yes } else { :no }])
+          will.send(Server.drafts.replace(id, place, support))
+          model.steps[Int(side)] = copy support
+        }
+      }
+
+      model.pass(1.5s)
+      expect draft_of(will, id).guide.root == ask(ids.blank, model.steps[0], model.steps[1])
+      expect offers(tab) == if model.made.last() is some(last) { [last.message] } else { [] }
+    }
   })
 }
