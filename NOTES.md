@@ -36,6 +36,7 @@ A customer may *skip* any try, and goes on as No does. A skip rules out no fault
 - No guide ever stops an engineer from adding or changing a fault, or from changing a mark.
 - A symptom or a remedy can't be deleted while a fault, a draft or a live guide uses it. Trying a remedy is using it.
 - Nobody saves over, publishes or deletes a change that they haven't seen. Publishing or withdrawing a guide counts as a change to it.
+- Undo never overwrites another writer's change.
 
 ## Other rules
 ### Decided by the owner
@@ -82,6 +83,10 @@ A customer may *skip* any try, and goes on as No does. A skip rules out no fault
 - If the step changes while they're being asked, confirming removes nothing, and they're told.
 
 ### Undo
+- Changing an ending, filling in a suggestion, adding or removing a question or a try, and changing a try are each offered for Undo for ten seconds. Editing a question or a title, and going back to an edition, aren't.
+- Undo takes back a writer's changes one at a time, newest first. After each, the change before it is offered for ten seconds, with its own message, if it was still on offer when the later one was made. Dismissing an offer ends the earlier ones too.
+- An Undo is refused if its step, or the way to it, has changed in some other way. The writer is told, and the change before it is offered.
+- Nothing is offered while one of those changes, or an Undo, is being saved. If the change fails, or the Undo can't reach the server, what was on offer has another ten seconds.
 - Leaving the page while Undo is offered brings no question and no warning, and ends the offer. A change or an Undo that the server hasn't answered brings both.
 
 ### The support contact

@@ -81,6 +81,7 @@ Only tested:
 - src/access.tests finds every route, and tries it as each role. That's all that covers the People screen's routes. It also plays scenes twice, with different faults, marks, notes, symptoms, unused remedies and drafts, and compares all that customers are sent.
 - No guide stops an engineer from saving a fault or a mark. src/lifecycle.tests takes a guide through random edits, tries, skips, faults, marks, publications and restarts, beside a plain model.
 - src/cautions.tests takes a customer through random moves, such as Back and Forward, on a lost or a slow connection, and looks for steps that lack their caution.
+- src/undo.tests compares Undo with a plain model, through random changes and pauses, with a second writer. An Undo is saved as any change to a step is, so the proofs above cover it once it's sent. src/leaving.tests checks who is warned that a change may not have been saved.
 - The faults that the chart lists at each step, their verdicts, the untested endings and tries, whether a fault is ever cured, and the look-alike pairs are compared with plain models.
 - Pointless questions, the advice on look-alikes, unique names, lost replies, the words of a refusal, and everything that the page shows. That includes asking before a branch is removed, and the notices about the support contact.
 - test/largest.py runs a guide of 200 questions against over 500 faults on the built server, with several edits at once, and then one with 185 tries, skipping up to 16 in a row.

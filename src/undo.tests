@@ -1,5 +1,5 @@
 // Taking back a writer's changes to a draft's steps.
-import test_tabs { BrowserTab, css, wait }
+import test_tabs { becomes_true, BrowserTab, css, wait }
 import server/scenarios
 import ../share/examples { ask, attempt, cure, support, unfinished }
 import ../share/tree { Answer, Step }
@@ -76,6 +76,54 @@ test "changes to two branches are undone, unless another writer has changed one"
     tab.click("Undo")
     expect draft_of(wendy, id).guide.root == his and tab.has_text(css("body"), "changed since")
     expect offers(tab).is_empty()
+  })
+}
+
+test "a change that's slow to save keeps the Undo that was on offer, and goes first"
+    with scenarios, test_tabs {
+  play(() => {
+    (id, wendy) = (load_sample(), writer())
+    before = draft_of(wendy, id)
+    tab = wendy.open_tab("/guides/{id}")
+    remove_three_questions(tab)
+    wait(8s)
+    tab.set_network(:offline)
+    tab.click("End here")
+    expect offers(tab).is_empty()
+    wait(8s)
+    tab.set_network(:ok)
+    expect becomes_true(10s, () => offers(tab) == ["The ending has been changed."])
+    for _ in 0..2 { tab.click("Undo") }
+    expect draft_of(wendy, id) == before
+  })
+}
+
+test "a change or an Undo that can't reach the server leaves the offer as it was"
+    with scenarios, test_tabs {
+  press = each("End here", "Undo")
+  play(() => {
+    (id, wendy) = (load_sample(), writer())
+    before = draft_of(wendy, id)
+    tab = wendy.open_tab("/guides/{id}")
+    remove_three_questions(tab)
+    wait(1s)
+    tab.set_network(:offline)
+    tab.click(press)
+    expect offers(tab).is_empty()
+    expect becomes_true(1m, () => offers(tab) == ["3 questions have been removed."])
+    tab.set_network(:ok)
+    tab.click("Undo")
+    expect becomes_true(5s, () => draft_of(wendy, id) == before)
+  })
+}
+
+test "a double click takes back only one change" with scenarios, test_tabs {
+  play(() => {
+    (id, wendy) = (load_sample(), writer())
+    tab = wendy.open_tab("/guides/{id}")
+    remove_and_suggest(tab)
+    tab.double_click("Undo")
+    expect offers(tab) == ["2 questions have been removed."]
   })
 }
 

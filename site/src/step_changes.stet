@@ -1,4 +1,4 @@
-// Saves a change to one step of a draft, and offers to undo it.
+// Saves a change to one step of a draft, and offers to undo the writer's changes, newest first.
 import calls { Seen }
 import widgets/toasts
 import ../../share/tree { Place, Step }
@@ -7,27 +7,38 @@ import ../../src/drafts
 // `step` has taken the place of the one in `before`, and `done` tells the writer so.
 data Change { guide_id: Text, before: Place, step: Step, done: Text }
 
-var undoable: Change? = none
+// The last is on offer, and each of the others was when the next was made.
+var undoable: List<Change> = []
+var unanswered_saves = 0
 
 pub fn replace_step(guide_id: Text, seen: Seen<Place>, step: Step, done: Text) {
+  await save(guide_id, seen, step)
+  @undoable.push(Change { guide_id, before: seen.value, step, done })
+}
+
+fn save(guide_id: Text, seen: Seen<Place>, step: Step) {
+  @unanswered_saves += 1
+  on_exit(() => { @unanswered_saves -= 1 })
   await Server.drafts.replace(guide_id, seen, step)
-  @undoable = Change { guide_id, before: seen.value, step, done }
-  offer_undo.restart()
 }
 
 // This is a task because an action that waits before a save counts as unsaved work.
 task offer_undo {
-  run while @undoable is some(change)
+  // While a later change is on its way, the offer mustn't run out, or be taken out of turn.
+  run while @unanswered_saves == 0 and @undoable.last() is some(change)
 
-  if await toasts.show_with_button(change.done, "Undo") { undo(change) }
-  @undoable = none
+  if await toasts.show_with_button(change.done, "Undo") { undo_last() } else { @undoable.clear() }
 }
 
 // Undoing is a change like any other, so it's refused if someone has edited that step since.
-action undo(change: Change) {
+action undo_last() {
   overlap if running
 
+  change = @undoable.pop() else panic("it was on offer")
   after = Place { ..change.before, step: change.step }
   // allow(unchecked-edit): This is what the writer saved, and no refresh can change it.
-  await Server.drafts.replace(change.guide_id, Seen.of(after), change.before.step)
+  await save(change.guide_id, Seen.of(after), change.before.step) catch error {
+    if error.kind is :unreachable | :uncertain { @undoable.push(change) }
+    fail error
+  }
 }
