@@ -202,6 +202,38 @@ test "a question that's typed before its symptom is chosen is kept" with scenari
   })
 }
 
+// Returns the option that's for this symptom.
+fn option_for(tab: BrowserTab, name: Str) -> Text {
+  tab.texts(css("dialog option")).first_where(it => it.starts_with(name)) else panic("it's offered")
+}
+
+test "words that were typed first stay, as the keyboard passes one symptom for another"
+    with scenarios, test_tabs {
+  (smoke, usual_hint) =
+    ("Is there any smoke?", "If you can, switch the heating off at the fuse box first.")
+  (typed, saved) = each<((Str, Str), (Str, Str))>(
+    ((smoke, "Look behind it."), (smoke, "Look behind it.")),
+    ((smoke, ""), (smoke, usual_hint)),
+    (("", ""), ("Can you smell burning?", usual_hint)),
+  )
+  play(() => {
+    (id, wendy) = (load_sample(), writer())
+    tab = wendy.open_tab("/guides/{id}")
+    tab.click(css("#step-nnnnn"))
+    tab.click("Ask a question here")
+    tab.type("Question", typed.0)
+    tab.type("How to check (optional)", typed.1)
+    for name in ["Blank screen", "Burning smell"] { tab.type("Symptom", option_for(tab, name)) }
+    expect tab.value("Question") == saved.0 and tab.value("How to check (optional)") == saved.1
+    tab.click("Add question")
+    expect place_in(wendy, id, List.filled(5, Answer.no)).value.step == :ask(
+      Question { symptom_id: "smell", wording: saved.0, hint: saved.1 },
+      support,
+      unfinished,
+    )
+  })
+}
+
 test "a choice of symptom replaces just the words that were for another" with scenarios, test_tabs {
   (had_symptom, wording, hint) = (each(true, false), each("", "Dark?"), each("", "Look."))
   play(() => {
