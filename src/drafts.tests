@@ -254,6 +254,63 @@ test "a choice of symptom replaces just the words that were for another" with sc
   })
 }
 
+type Sign = hum | buzz
+type Box = wording | hint
+type Entry = choose(Sign) | choose_none | write(Box) | erase(Box)
+type Entries = List<Entry> where it.size <= 8
+
+// `meant_for` is the symptom that was chosen when the text was written or filled in.
+data Words { text: Text = "", meant_for: Sign? = none }
+
+fn usual_words(sign: Sign) -> [Words; 2] {
+  [Words { text: "{sign.name}?", meant_for: sign }, Words { text: "Listen.", meant_for: sign }]
+}
+
+test "in any order of typing and choosing, only words that were meant for a symptom are replaced" (
+  is_new: Bool,
+  entries: Entries,
+) with scenarios, test_tabs {
+  set_time_limit(2m)
+  play(() => {
+    (eric, wendy) = (engineer(), writer())
+    ids = Sign.all.map(sign => eric.send(Server.symptoms.add(Symptom {
+      name: sign.name,
+      wording: "{sign.name}?",
+      hint: "Listen.",
+    })))
+
+    saved = Question { symptom_id: ids[0], wording: "hum?", hint: "Listen." }
+    tab = wendy.open_tab("/guides/{new_guide(wendy, :ask(saved, support, support))}")
+    tab.click(css("#step-"))
+    tab.click(if is_new { "Ask another question first" } else { "Edit question" })
+    labels: [Str] = ["Question", "How to check (optional)"]
+    var chosen: Sign? = if is_new { none } else { :hum }
+    var boxes = if is_new { [Words {}, Words {}] } else { usual_words(:hum) }
+    for turn, entry in entries {
+      match entry {
+        :choose(sign) => if chosen != sign {
+          tab.type("Symptom", option_for(tab, sign.name))
+          chosen = sign
+          for i, usual in usual_words(sign) {
+            if boxes[i].text.is_blank() or boxes[i].meant_for is not none { boxes[i] = copy usual }
+          }
+        }
+        :choose_none => {
+          tab.type("Symptom", "Choose one…")
+          chosen = none
+        }
+        :write(box) | :erase(box) => {
+          text = if entry is :write(_) { "Words {turn}" } else { "" }
+          tab.type(labels[Int(box)], text)
+          boxes[Int(box)] = Words { text, meant_for: chosen }
+        }
+      }
+
+      expect labels.map(label => tab.value(label)) == boxes.map(it => copy it.text)
+    }
+  })
+}
+
 test "a question is removed, and that can be undone" with scenarios, test_tabs {
   play(() => {
     (ids, wendy) = (stock(engineer()), writer())
