@@ -102,6 +102,7 @@ A customer may *skip* any try, and goes on as No does. A skip rules out no fault
 - Two symptoms, two remedies or two faults can't share a name.
 - An edit to a remedy shows in live guides at once. An edit to a symptom doesn't, since each guide has its own wording.
 - Any writer may edit any draft. A guide can have 200 questions, and ask 20 in a row.
+- Choosing a question's symptom fills in its usual question and hint. Each is left alone if it was last typed in while no symptom was chosen, and isn't blank, however many are then chosen.
 - If another writer moves a question, or changes its symptom or a try above it, while it's being edited, the form closes, and quotes what was typed.
 - A live guide has to be withdrawn before it can be deleted.
 - When a new edition goes live, a customer who has the guide open is told, moves to it, and keeps their answers up to the first question that has changed.

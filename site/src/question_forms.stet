@@ -79,17 +79,16 @@ view EditQuestionForm(guide_id: Text, known: Catalog, stop: Stop, question: Ques
 }
 
 view QuestionFields(known: Catalog, stop: Stop, edit question: Draft<Question>) {
-  var had_symptom = not @question.symptom_id.text().is_empty()
+  var keeps_wording = false
+  var keeps_hint = false
 
   // Words that were written for another symptom would be wrong, so a choice replaces those.
+  fn is_kept(typed: Str) -> Bool { @question.symptom_id.text().is_empty() and not typed.is_blank() }
+
   fn use_usual_words() {
     symptom = known.symptoms.get(@question.symptom_id.text()) else return
-    if @had_symptom or @question.wording.text().is_blank() {
-      @question.wording.set(symptom.wording)
-    }
-
-    if @had_symptom or @question.hint.text().is_blank() { @question.hint.set(symptom.hint) }
-    @had_symptom = true
+    if not @keeps_wording { @question.wording.set(symptom.wording) }
+    if not @keeps_hint { @question.hint.set(symptom.hint) }
   }
 
   <div>
@@ -103,8 +102,17 @@ view QuestionFields(known: Catalog, stop: Stop, edit question: Draft<Question>) 
       </select>
     </label>
   </div>
-  <Field label="Question" value={edit @question.wording} required/>
-  <LongField label="How to check (optional)" value={edit @question.hint}/>
+  <Field
+    label="Question"
+    value={edit @question.wording}
+    on.input={@keeps_wording = is_kept(value)}
+    required
+  />
+  <LongField
+    label="How to check (optional)"
+    value={edit @question.hint}
+    on.input={@keeps_hint = is_kept(value)}
+  />
   <p class="muted">
     "Word it so that “Yes” means the customer has the symptom. The test takes that on trust."
   </p>
