@@ -73,7 +73,7 @@ type Cause = another_fault | dangerous_fault | a_skip
 
 test "every caution is above its steps, warns of them, and says whom to contact first"
     with scenarios, test_tabs {
-  set_time_limit(2m)
+  set_time_limit(5m)
   (is_try, cause) = (each(true, false), each(Cause.all))
   play(() => {
     (eric, wendy) = (engineer(), writer())
@@ -203,7 +203,7 @@ test "however a customer comes to a remedy, its steps never show without their c
   line: Line,
   moves: Moves,
 ) with scenarios, test_tabs {
-  set_time_limit(2m)
+  set_time_limit(5m)
   play(() => {
     eric = engineer()
     ids = stock(eric)

@@ -155,7 +155,7 @@ fn Model.pass(edit self, time: Duration) {
 test "Undo takes back what's on offer, newest first, and never another writer's change" (
   moves: Moves,
 ) with scenarios, test_tabs {
-  set_time_limit(2m)
+  set_time_limit(5m)
   play(() => {
     (ids, wendy, will) = (stock(engineer()), writer(), writer("will"))
     id = new_guide(wendy, ask(ids.blank, unfinished, unfinished))

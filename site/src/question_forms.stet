@@ -83,7 +83,9 @@ view QuestionFields(known: Catalog, stop: Stop, edit question: Draft<Question>) 
   var keeps_hint = false
 
   // Words that were written for another symptom would be wrong, so a choice replaces those.
-  fn is_kept(typed: Str) -> Bool { @question.symptom_id.text().is_empty() and not typed.is_blank() }
+  fn is_kept(typed: Str) -> Bool {
+    @question.symptom_id.text().is_empty() and not typed.is_blank()
+  }
 
   fn use_usual_words() {
     symptom = known.symptoms.get(@question.symptom_id.text()) else return

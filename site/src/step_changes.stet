@@ -36,6 +36,7 @@ action undo_last() {
 
   change = @undoable.pop() else panic("it was on offer")
   after = Place { ..change.before, step: change.step }
+
   // allow(unchecked-edit): This is what the writer saved, and no refresh can change it.
   await save(change.guide_id, Seen.of(after), change.before.step) catch error {
     if error.kind is :unreachable | :uncertain { @undoable.push(change) }
