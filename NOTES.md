@@ -85,7 +85,7 @@ A customer may *skip* any try, and goes on as No does. A skip rules out no fault
 ### Undo
 - Changing an ending, filling in a suggestion, adding or removing a question or a try, and changing a try are each offered for Undo for ten seconds. Editing a question or a title, and going back to an edition, aren't.
 - Undo takes back a writer's changes one at a time, newest first. After each, the change before it is offered for ten seconds, with its own message, if it was still on offer when the later one was made. Dismissing an offer ends the earlier ones too, and its time stands still while the pointer is on it.
-- An Undo is refused if its step, or the way to it, has changed in some other way. The writer is told, and the change before it is offered.
+- An Undo is refused if its step, or the way to it, has changed in some other way. The writer is told. Their earlier changes to that step, or to one above or under it, are no longer offered, and the rest still are.
 - Nothing is offered while one of those changes, or an Undo, is being saved. If the change fails, or the Undo can't reach the server, what was on offer has another ten seconds.
 - Leaving the page while Undo is offered brings no question and no warning, and ends the offer. A change or an Undo that the server hasn't answered brings both.
 

@@ -79,6 +79,31 @@ test "changes to two branches are undone, unless another writer has changed one"
   })
 }
 
+// The server can't tell Will's referral from the one that Wendy chose first.
+test "a refused Undo ends the earlier offers for its step, and no others"
+    with scenarios, test_tabs {
+  play(() => {
+    (id, wendy, will) = (load_sample(), writer(), writer("will"))
+    before = draft_of(wendy, id).guide.root
+    tab = wendy.open_tab("/guides/{id}")
+    remove_three_questions(tab)
+    tab.click(css("#step-nyy"))
+    for ending in ["Refer to support", "Cancel the hold"] {
+      wait(1s)
+      tab.type("Ending", ending)
+      tab.click("End here")
+    }
+
+    will.send(Server.drafts.replace(id, place_in(will, id, [:no, :yes, :yes]), support))
+    tab.click("Undo")
+    expect tab.has_text(css("#notices"), "changed since")
+    expect offers(tab) == ["3 questions have been removed."]
+    tab.click("Undo")
+    expect draft_of(will, id).guide.root == before.replaced([:no, :yes, :yes], support)
+    expect offers(tab).is_empty()
+  })
+}
+
 test "a change that's slow to save keeps the Undo that was on offer, and goes first"
     with scenarios, test_tabs {
   play(() => {
@@ -191,6 +216,7 @@ test "Undo takes back what's on offer, newest first, and never another writer's 
             model.steps[Int(last.side)] = last.was
           } else {
             expect tab.has_text(css("#notices"), "changed since")
+            model.made.retain(it => it.side != last.side)
           }
         }
         :short_pause => model.pass(3s)

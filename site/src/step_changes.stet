@@ -39,7 +39,30 @@ action undo_last() {
 
   // allow(unchecked-edit): This is what the writer saved, and no refresh can change it.
   await save(change.guide_id, Seen.of(after), change.before.step) catch error {
-    if error.kind is :unreachable | :uncertain { @undoable.push(change) }
+    if error.kind is :unreachable | :uncertain {
+      @undoable.push(change)
+    } else {
+      @undoable = apart_from(@undoable, change)
+    }
+
     fail error
   }
+}
+
+// Leaves out the changes that `refused` was built on. Another writer may have chosen just what one
+// of those left, and the server would then let its Undo overwrite that.
+fn apart_from(earlier: [Change], refused: Change) -> List<Change> {
+  var stuck: List<Change> = [refused], free = List<Change>()
+  for change in reverse earlier {
+    if stuck.any(it => it.overlaps(change)) { stuck.push(change) } else { free.insert(0, change) }
+  }
+
+  free
+}
+
+// Whether both are to the same step, or one's step is under the other's.
+fn Change.overlaps(self, other: Change) -> Bool {
+  (path, other_path) = (@before.path(), other.before.path())
+  shared_size = min(path.size, other_path.size)
+  @guide_id == other.guide_id and path[..shared_size] == other_path[..shared_size]
 }
