@@ -8,11 +8,11 @@ import ../share/fault { Fault }
 import ./account { signed_in }
 import ./contact
 import ./main { play }
+import ./screens { cannot, caution, customer_at, preview_at }
+import ./skips { offer_the_reset }
 import ./team {
   add_fault, engineer, live_guide, load_sample, mark_dangerous, mark_safe, stock, writer,
 }
-import ./skips { cannot, offer_the_reset }
-import ./tries { caution, customer_at }
 
 const to_the_breaker: [Str] = ["No", "Yes", "Yes"]
 
@@ -24,13 +24,6 @@ fn record_live_wire(eric: TestClient) {
 fn set_contact(words: Str) {
   admin = signed_in("admin")
   _ = admin.send(Server.contact.update(Edit.of(admin.send(Server.contact.get()), words)))
-}
-
-fn preview_at(wendy: TestClient, id: Str, answers: [Str]) -> BrowserTab {
-  tab = wendy.open_tab("/guides/{id}")
-  tab.click("Preview")
-  for answer in answers { tab.click(answer) }
-  tab
 }
 
 // ## What a caution says
@@ -86,7 +79,7 @@ test "every caution is above its steps, warns of them, and says whom to contact 
       _ = add_fault(eric, Fault { name: "Cut wire", always: [ids.blank], is_dangerous })
     }
 
-    answers: [Str] = ["Yes", if cause is :a_skip { "I can't try this now" } else { "No" }]
+    answers: [Str] = ["Yes", if cause is :a_skip { cannot } else { "No" }]
     tabs = [customer_at(id, answers), preview_at(wendy, id, answers)]
     for (words, shown) in [("Ring us.", List.filled(1, Text("Ring us."))), (" ", [])] {
       set_contact(words)

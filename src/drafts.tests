@@ -3,9 +3,9 @@ import server/scenarios
 import ../share/catalog { Symptom }
 import ../share/examples { ask, attempt, cure, support, unfinished }
 import ../share/tree { Answer }
-import ./guides
 import ./main { play }
 import ./remedies
+import ./screens { choose_removal, score }
 import ./symptoms
 import ./team {
   add_remedy, add_symptom, draft_of, engineer, good_root, load_sample, mark_dangerous, new_guide,
@@ -157,7 +157,7 @@ test "a writer builds a guide from nothing" with scenarios, test_tabs {
     tab.click("End here")
     expect tab.texts(css(".node .words"))
       == ["Is the screen blank?", "Refer to support", "Switch to Heat"]
-    expect tab.texts(css(".score dd")) == ["1 fault", "2 faults", "0 faults", "0 faults"]
+    expect score(tab) == ["1 fault", "2 faults", "0 faults", "0 faults"]
   })
 }
 
@@ -321,19 +321,11 @@ test "a question is removed, and that can be undone" with scenarios, test_tabs {
       ("Keep what follows No", "Reset the breaker"),
       ("Keep neither", "Unfinished"),
     )
-    tab.click(css("#step-y"))
-    tab.click("Remove")
-    tab.click(choice)
+    choose_removal(tab, "y", choice)
     expect tab.texts(css(".node .ending")) == [kept, "Switch to Heat"]
     tab.click("Undo")
     expect draft_of(wendy, id).guide.root == good_root(ids)
   })
-}
-
-pub fn choose_removal(tab: BrowserTab, step_id: Str, choice: Str) {
-  tab.click(css("#step-{step_id}"))
-  tab.click("Remove")
-  tab.click(choice)
 }
 
 // The sample's guide has 7 questions. The second has 2 under its Yes, and 3 under its No.
@@ -656,7 +648,7 @@ test "a suggestion tries the boiler's reset, unless its look-alike is dangerous"
     tab.click(css("#step-nnnnn"))
     tab.click("Suggest the rest")
     expect tab.texts(css(".node.attempt .words")) == tries and tab.is_enabled("Publish")
-    expect tab.texts(css(".score dd")) == [right, referred, "0 faults", "0 faults"]
+    expect score(tab) == [right, referred, "0 faults", "0 faults"]
     root = draft_of(wendy, id).guide.root
     expect root.paths().count(it => root.at(it) == attempt("boiler", support)) == tries.size
   })

@@ -4,6 +4,7 @@ import ../share/examples { ask, cure, support }
 import ../share/fault { Frequency }
 import ./account { sign_in_by_form }
 import ./main { play }
+import ./screens { caution }
 import ./symptoms
 import ./team {
   add_fault, add_symptom, engineer, fault_named, good_root, live_guide, load_sample, mark_dangerous,
@@ -317,7 +318,7 @@ test "the workshop shows which faults and endings have cautions" with scenarios,
       "Switch to Heat is wrong for “Burnt relay”.",
     ]
     tab.click(css(".live-cautions a", text: "Switch to Heat"))
-    expect tab.is_visible("Caution: contact support before you try this")
+    expect tab.is_visible(caution)
   })
 }
 

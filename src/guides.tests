@@ -1,14 +1,12 @@
 // What the workshop shows of a guide. The faults are those of `stock`, in team.tests.
 import calls { Edit }
-import test_tabs { becomes_true, css, open_tab }
+import test_tabs { becomes_true, css }
 import server/scenarios
 import ../share/examples { ask, attempt, cure, support, unfinished }
-import ../share/fault { Fault }
-import ../share/guide { About }
-import ../share/tree { Step }
 import ./drafts
 import ./faults
 import ./main { play }
+import ./screens { cannot, caution, customer_at, publish_on, score }
 import ./team {
   add_fault, delete_fault, draft_of, engineer, fault_named, good_root, live_guide, load_sample,
   mark_dangerous, mark_safe, new_guide, place_in, publish, Stock, stock, writer,
@@ -42,7 +40,7 @@ test "the score and the findings say where each fault ends up" with scenarios, t
     tab = wendy.open_tab("/guides/{new_guide(wendy, flawed_root(ids))}")
     expect tab.texts(css(".score dt"))
       == ["Right remedy", "Sent to support", "Unfinished", "Wrong ending"]
-    expect tab.texts(css(".score dd")) == ["1 fault", "0 faults", "1 fault", "1 fault"]
+    expect score(tab) == ["1 fault", "0 faults", "1 fault", "1 fault"]
     expect tab.texts(css(".finding strong"))
       == ["Wrong ending: Reset the breaker", "Unfinished branch"]
     expect tab.is_visible("“Flat batteries” ends here, but needs “New batteries”.")
@@ -187,7 +185,7 @@ test "the finding says why a try is wrong" with scenarios, test_tabs {
     expect tab.texts(css(".finding strong")) == ["Wrong try: New batteries"]
     expect tab.texts(css(".finding small"))
       == ["“Tripped breaker” gets here, but needs “Reset the breaker”. {why}"]
-    expect tab.texts(css(".score dd")) == ["2 faults", "0 faults", "0 faults", "1 fault"]
+    expect score(tab) == ["2 faults", "0 faults", "0 faults", "1 fault"]
     expect tab.texts(css("#step-y.wrong .badge")) == ["1 wrong"] and tab.is_disabled("Publish")
     tab.click(css("button.finding"))
     expect tab.texts(css(".arrivals .badge")) == ["Right remedy", "Wrong try"]
@@ -257,14 +255,14 @@ test "the preview shows the cautions that a customer would see" with scenarios, 
     tab.click("No")
     expect tab.texts(css("dialog h2")) == ["Reset the breaker"] and tab.count(css(".caution")) == 0
     tab.click("Change answer 2")
-    tab.click("I can't try this now")
+    tab.click(cannot)
     expect tab.texts(css("dialog h2")) == ["Reset the breaker"]
-    expect tab.is_visible("Caution: contact support before you try this")
+    expect tab.is_visible(caution)
 
     tab.click("Change answer 2")
     expect tab.count(css(".caution")) == 0
     mark_safe(eric, ids.batteries, false)
-    expect becomes_true(2s, () => tab.is_visible("Caution: contact support before you try this"))
+    expect becomes_true(2s, () => tab.is_visible(caution))
   })
 }
 
@@ -275,7 +273,7 @@ test "the preview never lists an answer under a try that it wasn't given to"
     id = new_guide(wendy, attempt(ids.batteries, attempt(ids.breaker, support)))
     tab = wendy.open_tab("/guides/{id}")
     tab.click("Preview")
-    tab.click("I can't try this now")
+    tab.click(cannot)
     tab.click("No")
     will.send(Server.drafts.replace(id, place_in(will, id, [:no, :no]), cure(ids.heat_mode)))
     expect becomes_true(2s, () => tab.texts(css("dialog h2")) == ["Switch to Heat"])
@@ -303,7 +301,7 @@ test "a remedy that no fault reaches is marked, and has to be mended before it's
     tab = wendy.open_tab("/guides/{id}")
     expect tab.texts(css(".node.untested .ending")) == ["Reconnect to Wi-Fi"]
     expect tab.texts(css("#step-yy .badge")) == ["Untested"]
-    expect tab.texts(css(".score dd")) == ["0 faults", "11 faults", "0 faults", "0 faults"]
+    expect score(tab) == ["0 faults", "11 faults", "0 faults", "0 faults"]
     expect tab.is_visible("No fault ends here, so it needs a referral or a recorded fault.")
     expect not tab.is_visible("Every fault reaches its own remedy, or support.")
     expect tab.is_disabled("Publish")
@@ -318,8 +316,7 @@ test "a remedy that no fault reaches is marked, and has to be mended before it's
     }
 
     expect tab.texts(css("#step-yy .ending")) == ["Refer to support"]
-    tab.click("Publish")
-    tab.click("Publish now")
+    publish_on(tab)
     expect tab.is_visible("Live: edition 1")
   })
 }
@@ -350,8 +347,7 @@ test "a live ending that loses its fault stays live, and only staff are told"
     (id, eric, wendy) = (load_sample(), engineer(), writer())
     (fault_id, wrong_mode) = fault_named(eric, "Wrong mode")
     delete_fault(eric, fault_id)
-    customer = open_tab("/help/{id}")
-    for answer in ["No", "No", "Yes"] { customer.click(answer) }
+    customer = customer_at(id, ["No", "No", "Yes"])
     expect customer.texts(css("h2")) == ["Switch to Heat mode"]
     expect customer.count(css("main .alert")) == 0
     expect not customer.received_text().contains("live_untested")

@@ -10,13 +10,11 @@ import ./faults
 import ./guides
 import ./main { play }
 import ./publishing
+import ./screens { cannot, caution, updated }
 import ./team {
   add_fault, engineer, good_root, live_guide, mark_safe, new_guide, place_in, publish, Stock, stock,
   writer,
 }
-
-const caution = "Caution: contact support before you try this"
-const updated = "This guide has been updated. We've kept the answers that still apply."
 
 // Returns which of the three endings of `good_root` have a caution.
 fn cautioned(id: Str) -> List<Text> {
@@ -260,8 +258,8 @@ test "a customer can skip a try, but not a question" with scenarios, test_tabs {
     tab = open_tab("/help/{id}")
     expect tab.texts(css(".now button")) == ["Yes", "No"]
     tab.click("No")
-    expect tab.texts(css(".now button")) == ["Yes", "No", "I can't try this now"]
-    tab.click("I can't try this now")
+    expect tab.texts(css(".now button")) == ["Yes", "No", cannot]
+    tab.click(cannot)
     expect tab.is_visible("Please contact support") and tab.is_visible("Skipped: Switch to Heat")
     expect tab.texts(css(".so-far strong")) == ["No", "Not tried"]
     for answers in ["s", "sn", "ys", "nss", "nys", "nsn"] {
@@ -279,7 +277,7 @@ test "a customer who may have skipped their own remedy is cautioned at the next"
     id = live_guide(writer(), ask(ids.blank, attempt(ids.batteries, cure(ids.breaker)), support))
     tab = open_tab("/help/{id}")
     tab.click("Yes")
-    tab.click("I can't try this now")
+    tab.click(cannot)
     expect tab.texts(css("h2")) == ["Reset the breaker"] and tab.is_visible(caution)
     expect not tab.received_text().contains("Flat batteries")
     tab.back()

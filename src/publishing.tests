@@ -7,6 +7,7 @@ import ../share/guide { About }
 import ./drafts
 import ./main { play }
 import ./remedies
+import ./screens { publish_on }
 import ./team {
   add_fault, add_remedy, add_symptom, delete_fault, draft_of, engineer, good_root, live_guide,
   new_guide, place_in, publish, stock, writer,
@@ -22,8 +23,7 @@ test "a writer publishes a draft that passes, and withdraws it" with scenarios, 
     id = new_guide(wendy, good_root(ids))
     tab = wendy.open_tab("/guides/{id}")
     expect tab.is_visible("Not live")
-    tab.click("Publish")
-    tab.click("Publish now")
+    publish_on(tab)
     expect tab.is_visible("Live: edition 1") and tab.is_disabled("Published")
     expect live_of(wendy, id)?.guide.root == good_root(ids)
     tab.click("More for this guide")
@@ -145,8 +145,7 @@ test "a writer is stopped once if the draft changes before or while they confirm
     if not is_confirming { tab.click("Publish") }
     tab.click("Publish now")
     expect live_of(wendy, id) is none and tab.has_text(css("body"), "has changed since")
-    tab.click("Publish")
-    tab.click("Publish now")
+    publish_on(tab)
     expect live_of(wendy, id)?.number == 1
   })
 }
@@ -176,8 +175,7 @@ test "a writer doesn't undo another's withdrawal unseen" with scenarios, test_ta
     expect live_of(wendy, id) is none and tab.has_text(css("body"), "has changed since")
 
     // Now she knows.
-    tab.click("Publish")
-    tab.click("Publish now")
+    publish_on(tab)
     expect live_of(wendy, id)?.number == 2
   })
 }

@@ -2,6 +2,7 @@ import test_tabs { css }
 import server/scenarios
 import ./account { signed_in }
 import ./main { play }
+import ./screens { score }
 import ./team { add_symptom, engineer }
 
 test "an admin loads the sample, whose last guide has each kind of finding"
@@ -13,7 +14,7 @@ test "an admin loads the sample, whose last guide has each kind of finding"
     expect tab.texts(css(".tile .status"))
       == ["Draft passes", "Draft passes", "Draft ends wrongly for 1 fault"]
     tab.click("The temperature looks wrong")
-    expect tab.texts(css(".score dd")) == ["2 faults", "0 faults", "8 faults", "1 fault"]
+    expect score(tab) == ["2 faults", "0 faults", "8 faults", "1 fault"]
     expect tab.texts(css(".finding strong")) == [
       "Wrong ending: Calibrate the sensor",
       "Untested ending: Reconnect to Wi-Fi",

@@ -9,17 +9,10 @@ import ../share/tree { Step }
 import ./drafts
 import ./faults
 import ./main { play }
+import ./screens { add_try, answers_from, cannot, caution, customer_at, publish_on, score, updated }
 import ./team {
   draft_of, engineer, fault_named, load_sample, mark_dangerous, mark_safe, place_in, publish,
   writer,
-}
-import ./tries { add_try, caution, customer_at, publish_on, updated }
-
-pub const cannot = "I can't try this now"
-
-// The customer's answers from the `first` on, counting from 1, each after what it was given to.
-fn answers_from(tab: BrowserTab, first: Int) -> List<Text> {
-  tab.texts(css(".so-far li:nth-child(n+{first}) :is(div, strong)"))
 }
 
 // Puts `step` in the draft, and publishes it. Returns how many faults got each verdict.
@@ -28,7 +21,7 @@ fn publish_with(wendy: TestClient, id: Str, step_id: Str, step: Step) -> List<Te
   wendy.send(Server.drafts.replace(id, place_in(wendy, id, path), step))
   tab = wendy.open_tab("/guides/{id}")
   publish_on(tab)
-  tab.texts(css(".score dd"))
+  score(tab)
 }
 
 // ## My heating won't come on

@@ -1,6 +1,6 @@
 // Tries in the sample's guides, from the writer's chart to the customer's screen.
 import calls { Edit, Seen }
-import test_tabs { becomes_true, BrowserTab, css, open_tab, wait }
+import test_tabs { becomes_true, css, open_tab, wait }
 import server/scenarios { anonymous, TestClient }
 import ../share/examples { ask, attempt, cure, support }
 import ../share/fault { Fault }
@@ -12,36 +12,12 @@ import ./guides
 import ./help
 import ./main { play }
 import ./remedies
+import ./screens {
+  add_try, caution, choose_removal, customer_at, publish_on, score, statuses, updated,
+}
 import ./team {
   add_fault, delete_fault, draft_of, engineer, fault_named, load_sample, mark_dangerous, mark_safe,
   place_in, publish, writer,
-}
-
-pub const caution = "Caution: contact support before you try this"
-pub const updated = "This guide has been updated. We've kept the answers that still apply."
-
-pub fn add_try(tab: BrowserTab, step_id: Str, choice: Str) {
-  tab.click(css("#step-{step_id}"))
-  tab.click("Try a remedy first")
-  tab.type("Remedy", choice)
-  tab.click("Add try")
-}
-
-pub fn publish_on(tab: BrowserTab) {
-  tab.click("Publish")
-  tab.click("Publish now")
-}
-
-pub fn customer_at(id: Str, answers: [Str]) -> BrowserTab {
-  tab = open_tab("/help/{id}")
-  for answer in answers { tab.click(answer) }
-  tab
-}
-
-// What the table of faults says of each of these.
-fn statuses(tab: BrowserTab, names: [Str]) -> List<Text> {
-  (listed, all) = (tab.texts(css("tbody .row-link")), tab.texts(css("tbody .status")))
-  names.map(name => copy all[listed.find(name) else panic("it's in the sample")])
 }
 
 fn caution_counts(colleague: TestClient) -> List<Int> {
@@ -67,7 +43,7 @@ test "a writer offers the boiler's reset, and a customer tries it" with scenario
     tab.click(css("#step-nnnnnn"))
     tab.click("End here")
     add_try(tab, "nnnnny", "Reset the boiler (cures 1)")
-    expect tab.texts(css(".score dd")) == ["7 faults", "4 faults", "0 faults", "0 faults"]
+    expect score(tab) == ["7 faults", "4 faults", "0 faults", "0 faults"]
     publish_on(tab)
     expect tab.is_visible("Live: edition 2") and open_tab("/").is_visible("At most 7 questions")
     expect becomes_true(
@@ -172,9 +148,7 @@ test "a live try that loses its fault stays live, and keeps its remedy in use"
       and e.message.contains("used by")
 
     tab = wendy.open_tab("/guides/{id}")
-    tab.click(css("#step-nnnnn"))
-    tab.click("Remove")
-    tab.click("Keep neither")
+    choose_removal(tab, "nnnnn", "Keep neither")
     tab.click("Remove 2 questions")
 
     // Now only the live edition tries it.
@@ -195,7 +169,7 @@ test "batteries can't be tried before the question about burning" with scenarios
     expect tab.texts(css(".finding:has(.danger) small"))
       == ["“Scorched terminal” gets here, but needs “Refer to support”. The fault is dangerous."]
     expect tab.texts(css(".node.untested .words")) == ["Replace the batteries"]
-    expect tab.texts(css(".score dd")) == ["3 faults", "7 faults", "0 faults", "1 fault"]
+    expect score(tab) == ["3 faults", "7 faults", "0 faults", "1 fault"]
     expect publish(wendy, id) fails e and e.message.contains("“Scorched terminal”")
     tab.click("Undo")
     expect draft_of(wendy, id) == before
@@ -222,7 +196,7 @@ test "a try mends a guide once flat batteries only sometimes show their icon"
     tab.click("Change remedy")
     tab.type("Remedy", "Replace the batteries (cures 1)")
     tab.click("Save")
-    expect tab.texts(css(".score dd")) == ["3 faults", "8 faults", "0 faults", "0 faults"]
+    expect score(tab) == ["3 faults", "8 faults", "0 faults", "0 faults"]
     publish_on(tab)
     expect caution_counts(eric) == [1, 0, 0]
     expect becomes_true(2s, () => customer.texts(css("h2")) == ["Try this: Replace the batteries"])

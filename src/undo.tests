@@ -3,10 +3,10 @@ import test_tabs { becomes_true, BrowserTab, css, wait }
 import server/scenarios
 import ../share/examples { ask, attempt, cure, support, unfinished }
 import ../share/tree { Answer, Step }
-import ./drafts { choose_removal }
+import ./drafts
 import ./main { play }
+import ./screens { add_try, choose_removal }
 import ./team { draft_of, engineer, load_sample, new_guide, place_in, stock, writer }
-import ./tries { add_try }
 
 // The message beside each Undo.
 fn offers(tab: BrowserTab) -> List<Text> {
