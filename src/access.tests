@@ -19,8 +19,8 @@ import ./remedies
 import ./samples
 import ./symptoms
 import ./team {
-  add_fault, add_remedy, add_symptom, draft_of, good_root, live_guide, mark_dangerous, mark_safe,
-  place_in, Stock, stock,
+  add_fault, add_remedy, add_symptom, change_fault, draft_of, engineer, good_root, live_guide,
+  mark_dangerous, mark_safe, place_in, Stock, stock, writer,
 }
 
 // This fails if a user can see or change what's another's, or use what isn't for their role. It
@@ -171,11 +171,6 @@ test "customers can't tell which mark brings a try its caution" with scenarios {
 
     expect_writes_refused(bo, ids, place, draft)
   })
-}
-
-fn change_fault(admin: TestClient, id: Str, change: fn(Fault) -> Fault) {
-  saved = admin.send(Server.faults.one(id)).shown.fault
-  _ = admin.send(Server.faults.update(id, Edit.of(saved, change(saved))))
 }
 
 // Each role is refused everything but what follows `except`, so a route that's added later is too.

@@ -1,17 +1,15 @@
 // What a caution says, and that no remedy's steps get to a customer ahead of it.
-import calls { Edit }
 import sim { always }
 import test_tabs { becomes_true, BrowserTab, css, open_tab, role, wait }
 import server/scenarios { TestClient }
 import ../share/examples { ask, attempt, cure, support }
 import ../share/fault { Fault }
-import ./account { signed_in }
-import ./contact
 import ./main { play }
 import ./screens { cannot, caution, customer_at, preview_at }
 import ./skips { offer_the_reset }
 import ./team {
-  add_fault, engineer, live_guide, load_sample, mark_dangerous, mark_safe, stock, writer,
+  add_fault, engineer, live_guide, load_sample, mark_dangerous, mark_safe, set_contact, stock,
+  writer,
 }
 
 const to_the_breaker: [Str] = ["No", "Yes", "Yes"]
@@ -19,11 +17,6 @@ const to_the_breaker: [Str] = ["No", "Yes", "Yes"]
 // It gets to "Reset the circuit breaker" in the sample's guides.
 fn record_live_wire(eric: TestClient) {
   _ = add_fault(eric, Fault { name: "Live wire", always: ["blank", "power"], is_dangerous: true })
-}
-
-fn set_contact(words: Str) {
-  admin = signed_in("admin")
-  _ = admin.send(Server.contact.update(Edit.of(admin.send(Server.contact.get()), words)))
 }
 
 // ## What a caution says

@@ -2,9 +2,8 @@ import test_tabs { becomes_true, BrowserTab, css, open_tab }
 import server/scenarios
 import ../share/examples { ask, cure, support }
 import ./account { signed_in }
-import ./guides
 import ./main { play }
-import ./team { engineer, live_guide, load_sample, new_guide, stock, writer }
+import ./team { engineer, live_guide, live_of, load_sample, new_guide, stock, writer }
 
 test "an admin says how to reach support, and each ending shows it" with scenarios, test_tabs {
   play(() => {
@@ -77,7 +76,7 @@ test "the confirmation to publish says so too, and doesn't stop the guide"
       expect notices(tab).is_empty() and notices(office).is_empty()
     }
 
-    expect wendy.send(Server.guides.one(id)).live is none
+    expect live_of(wendy, id) is none
     tab.click("Publish now")
     expect tab.is_visible("Live: edition 1")
   })

@@ -9,7 +9,7 @@ import ./screens { choose_removal, score }
 import ./symptoms
 import ./team {
   add_remedy, add_symptom, draft_of, engineer, good_root, load_sample, mark_dangerous, new_guide,
-  place_in, stock, writer,
+  place_in, replace_step, stock, writer,
 }
 
 test "two writers who work on different branches keep both changes" with scenarios {
@@ -29,7 +29,7 @@ test "a step isn't replaced if it, or the way to it, has changed" with scenarios
     id = new_guide(wendy, ask(ids.blank, unfinished, unfinished))
     hers = place_in(wendy, id, [:yes])
     his = each(ask(ids.blank, support, unfinished), ask(ids.cold, unfinished, unfinished), support)
-    will.send(Server.drafts.replace(id, place_in(will, id, []), his))
+    replace_step(will, id, [], his)
     expect wendy.send(Server.drafts.replace(id, hers, cure(ids.breaker))) fails e
       and (e.message.contains("changed since you saw it") or e.message.contains("has removed"))
     expect draft_of(wendy, id).guide.root == his
@@ -42,7 +42,7 @@ test "rewording a question keeps another writer's changes under it" with scenari
     before = Question { symptom_id: ids.blank, wording: "Blank?" }
     after = Question { ..before, wording: "Is it blank?" }
     id = new_guide(wendy, :ask(before, unfinished, unfinished))
-    will.send(Server.drafts.replace(id, place_in(will, id, [:no]), support))
+    replace_step(will, id, [:no], support)
     _ = wendy.send(Server.drafts.reword(id, [], Edit.of(before, after)))
     expect draft_of(wendy, id).guide.root == :ask(after, unfinished, support)
     expect will.send(Server.drafts.reword(id, [], Edit.of(before, before))) fails _
@@ -61,7 +61,7 @@ test "a guide can ask 20 questions in a row, and no more" with scenarios {
     scenarios.start([])
     expect draft_of(wendy, id).guide.root == root
     longer = ask(ids.cold, root, support)
-    expect wendy.send(Server.drafts.replace(id, place_in(wendy, id, []), longer)) fails e
+    expect replace_step(wendy, id, [], longer) fails e
       and e.message == "A guide can have 200 questions, and ask 20 in a row."
   })
 }
@@ -92,9 +92,8 @@ test "a guide can have 200 questions, and no more" with scenarios {
   play(() => {
     (ids, wendy) = (stock(engineer()), writer())
     id = new_guide(wendy, bushy(ids.blank, 200))
-    expect wendy.send(
-      Server.drafts.replace(id, place_in(wendy, id, []), bushy(ids.blank, 201))
-    ) fails e and e.message == "A guide can have 200 questions, and ask 20 in a row."
+    expect replace_step(wendy, id, [], bushy(ids.blank, 201)) fails e
+      and e.message == "A guide can have 200 questions, and ask 20 in a row."
   })
 }
 
@@ -118,9 +117,9 @@ test "a draft can't use what's been deleted, and what it uses can't be deleted" 
     expect eric.send(Server.symptoms.delete(symptom)) fails e and e.message.contains("“No heat”")
     expect eric.send(Server.remedies.delete(remedy)) fails e and e.message.contains("“No heat”")
 
-    wendy.send(Server.drafts.replace(id, place_in(wendy, id, []), support))
+    replace_step(wendy, id, [], support)
     eric.send(Server.remedies.delete(remedy))
-    expect wendy.send(Server.drafts.replace(id, place_in(wendy, id, []), cure(remedy_id))) fails e
+    expect replace_step(wendy, id, [], cure(remedy_id)) fails e
       and e.message.contains("deleted a remedy")
   })
 }
@@ -129,7 +128,7 @@ test "an engineer can read a draft, but can't change it" with scenarios {
   play(() => {
     eric = engineer()
     id = new_guide(writer(), support)
-    expect eric.send(Server.drafts.replace(id, place_in(eric, id, []), unfinished)) fails e
+    expect replace_step(eric, id, [], unfinished) fails e
       and e.message == "Only a writer can change a guide."
     expect eric.send(Server.guides.delete(Seen.of(draft_of(eric, id)))) fails e
       and e.kind is :forbidden
@@ -375,7 +374,7 @@ test "confirming removes nothing if another writer has changed the step" with sc
       ([:no], support),
       ([], support),
     )
-    will.send(Server.drafts.replace(id, place_in(will, id, path), step))
+    replace_step(will, id, path, step)
     his = draft_of(will, id)
     tab.set_network(:ok)
     wait(6s)
@@ -408,7 +407,7 @@ test "a writer is stopped once if a step changes while it's open" with scenarios
     (ids, wendy, will) = (stock(engineer()), writer(), writer("will"))
     id = new_guide(wendy, unfinished)
     tab = wendy.open_tab("/guides/{id}")
-    will.send(Server.drafts.replace(id, place_in(will, id, []), cure(ids.breaker)))
+    replace_step(will, id, [], cure(ids.breaker))
     expect becomes_true(2s, () => tab.is_visible(css(".node.wrong")))
     wait(1s)
     tab.type("Ending", "Refer to support")
@@ -465,7 +464,7 @@ test "new words are saved exactly when their question is still asked after the s
 
     first = Question { symptom_id: each(ids.blank, ids.cold), wording: "Reworded?" }
     second = each(ask(ids.icon, support, support), ask(ids.cold, support, support), support)
-    will.send(Server.drafts.replace(id, place_in(will, id, []), :ask(first, second, support)))
+    replace_step(will, id, [], :ask(first, second, support))
     tab.set_network(:ok)
     insist(tab)
 
@@ -553,7 +552,7 @@ test "a change to a try doesn't undo another writer's, at it or under it"
     }
 
     his = each(attempt(ids.batteries, support), attempt(ids.breaker, unfinished))
-    will.send(Server.drafts.replace(id, place_in(will, id, []), his))
+    replace_step(will, id, [], his)
     tab.set_network(:ok)
     wait(10s)
     if tab.is_visible("Save") and not tab.has_text(css("body"), "changed since") {
@@ -574,7 +573,7 @@ test "a question under a try is reworded only while the same remedy is tried" wi
     _ = wendy.send(Server.drafts.reword(id, replies, Edit.of(before, after)))
     reworded = Step.ask(after, support, unfinished)
     expect draft_of(wendy, id).guide.root == attempt(ids.batteries, reworded)
-    wendy.send(Server.drafts.replace(id, place_in(wendy, id, []), attempt(ids.breaker, reworded)))
+    replace_step(wendy, id, [], attempt(ids.breaker, reworded))
     expect wendy.send(Server.drafts.reword(id, replies, Edit.of(after, before))) fails e
       and e.message.contains("removed that step")
   })

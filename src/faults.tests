@@ -7,8 +7,8 @@ import ./main { play }
 import ./screens { caution }
 import ./symptoms
 import ./team {
-  add_fault, add_symptom, engineer, fault_named, good_root, live_guide, load_sample, mark_dangerous,
-  mark_safe, stock, writer,
+  add_fault, add_symptom, change_fault, delete_fault, engineer, fault_named, fault_of, good_root,
+  live_guide, load_sample, mark_dangerous, mark_safe, stock, writer,
 }
 
 test "the table shows each fault's symptoms and remedy" with scenarios, test_tabs {
@@ -108,10 +108,9 @@ test "a writer can't change a fault, by the page or without it" with scenarios, 
     tab = wendy.open_tab("/faults/{ids.flat}")
     expect tab.is_visible("No heat (sometimes)") and tab.is_visible("New batteries")
     expect not tab.is_visible("No heat: Always") and not tab.is_visible("Save fault")
-    shown = wendy.send(Server.faults.one(ids.flat)).shown
-    change = Edit.of(shown.fault, Fault { ..shown.fault, remedy_id: none })
-    expect wendy.send(Server.faults.update(ids.flat, change)) fails e and e.kind is :forbidden
-    expect wendy.send(Server.faults.delete(Seen.of(shown))) fails e and e.kind is :forbidden
+    expect change_fault(wendy, ids.flat, it => Fault { ..it, remedy_id: none }) fails e
+      and e.kind is :forbidden
+    expect delete_fault(wendy, ids.flat) fails e and e.kind is :forbidden
   })
 }
 
@@ -154,11 +153,7 @@ test "one engineer doesn't save over another's change" with scenarios {
     (eric, eva) = (engineer(), engineer("eva"))
     id = stock(eric).flat
     shown = eric.send(Server.faults.one(id)).shown
-    _ = eva.send(Server.faults.update(id, Edit.of(shown.fault, Fault {
-      ..shown.fault,
-      note: "AA",
-    })))
-
+    change_fault(eva, id, it => Fault { ..it, note: "AA" })
     expect eric.send(Server.faults.update(id, Edit.of(shown.fault, shown.fault))) fails _
     expect eric.send(Server.faults.delete(Seen.of(shown))) fails _
     now_saved = eric.send(Server.faults.one(id))
@@ -182,12 +177,10 @@ test "two engineers who give one fault different symptoms keep both" with scenar
     (hum, smell) = (add_symptom(eric, "Hum", "Hum?"), add_symptom(eric, "Smell", "Smell?"))
     tab = eric.open_tab("/faults/{ids.flat}")
     tab.click("Hum: Always")
-    was = eva.send(Server.faults.one(ids.flat)).shown.fault
-    _ = eva.send(Server.faults.update(ids.flat, Edit.of(was, was.with_frequency(smell, :always))))
+    change_fault(eva, ids.flat, it => it.with_frequency(smell, :always))
     wait(2s)
     save_keeping_mine(tab)
-    expect eva.send(Server.faults.one(ids.flat)).shown.fault.always
-      == [ids.blank, ids.icon, hum, smell]
+    expect fault_of(eva, ids.flat).always == [ids.blank, ids.icon, hum, smell]
   })
 }
 
@@ -199,12 +192,12 @@ test "a save that arrives after another engineer's is refused" with scenarios, t
     tab.click("No heat: Never")
     tab.set_network(:late_request(5s))
     tab.click("Save fault")
-    was = eva.send(Server.faults.one(ids.flat)).shown.fault
-    hers = eva.send(Server.faults.update(ids.flat, Edit.of(was, Fault { ..was, note: "AA" })))
+    hers = Fault { ..fault_of(eva, ids.flat), note: "AA" }
+    change_fault(eva, ids.flat, _ => copy hers)
     tab.set_network(:ok)
     wait(10s)
     expect tab.has_text(css("form"), "has changed since you saw it")
-    expect eva.send(Server.faults.one(ids.flat)).shown.fault == hers
+    expect fault_of(eva, ids.flat) == hers
   })
 }
 
@@ -235,14 +228,12 @@ test "each symptom is saved as the last engineer to change it chose" with scenar
     tab = eric.open_tab("/faults/{id}")
     tab.click("Hum: {his.label}")
 
-    was = eva.send(Server.faults.one(id)).shown.fault
-    changed = was.with_frequency(hum, hers).with_frequency(smell, :sometimes)
-    _ = eva.send(Server.faults.update(id, Edit.of(was, changed)))
+    change_fault(eva, id, it => it.with_frequency(hum, hers).with_frequency(smell, :sometimes))
     wait(2s)
     expect tab.texts(css(".saved-as"))
       == if his == first or his == hers { [] } else { ["Saved as “{hers.label}”"] }
     save_keeping_mine(tab)
-    saved = eva.send(Server.faults.one(id)).shown.fault
+    saved = fault_of(eva, id)
     expect tab.address() == "/faults" and saved.frequency(smell) == :sometimes
     expect saved.frequency(hum) == if his == first { hers } else { his }
   })
@@ -258,8 +249,7 @@ test "a fault lists each symptom once, and can't use what isn't there" with scen
     expect eric.send(Server.faults.add(Fault { ..fault, remedy_id: "gone" })) fails e
       and e.message.contains("deleted a remedy")
     id = eric.send(Server.faults.add(fault))
-    expect eric.send(Server.faults.one(id)).shown.fault
-      == Fault { name: "Odd", always: [ids.blank] }
+    expect fault_of(eric, id) == Fault { name: "Odd", always: [ids.blank] }
   })
 }
 

@@ -1,15 +1,12 @@
 // What the workshop shows of a guide. The faults are those of `stock`, in team.tests.
-import calls { Edit }
 import test_tabs { becomes_true, css }
 import server/scenarios
 import ../share/examples { ask, attempt, cure, support, unfinished }
-import ./drafts
-import ./faults
 import ./main { play }
 import ./screens { cannot, caution, customer_at, publish_on, score }
 import ./team {
-  add_fault, delete_fault, draft_of, engineer, fault_named, good_root, live_guide, load_sample,
-  mark_dangerous, mark_safe, new_guide, place_in, publish, Stock, stock, writer,
+  add_fault, change_fault, delete_fault, engineer, fault_named, good_root, live_guide, load_sample,
+  mark_dangerous, mark_safe, new_guide, publish, replace_step, set_summary, Stock, stock, writer,
 }
 
 // Flat batteries can go either way at the second question, and Wrong mode is left unfinished.
@@ -78,7 +75,7 @@ test "the list says how each draft does, in the order of their titles" with scen
   play(() => {
     (ids, wendy) = (stock(engineer()), writer())
     edited = live_guide(wendy, support, title: "C")
-    wendy.send(Server.drafts.replace(edited, place_in(wendy, edited, []), cure(ids.breaker)))
+    replace_step(wendy, edited, [], cure(ids.breaker))
     _ = live_guide(wendy, good_root(ids), title: "A")
     _ = new_guide(wendy, ask(ids.cold, support, unfinished), title: "b")
     tab = wendy.open_tab("/guides")
@@ -227,7 +224,7 @@ test "a try can be previewed, and compared with an edition" with scenarios, test
   play(() => {
     (ids, wendy) = (stock(engineer()), writer())
     id = live_guide(wendy, support)
-    wendy.send(Server.drafts.replace(id, place_in(wendy, id, []), attempt(ids.breaker, unfinished)))
+    replace_step(wendy, id, [], attempt(ids.breaker, unfinished))
     tab = wendy.open_tab("/guides/{id}")
     expect tab.is_visible("Nothing follows “No” to “Try: Reset the breaker”")
     tab.click("Preview")
@@ -275,7 +272,7 @@ test "the preview never lists an answer under a try that it wasn't given to"
     tab.click("Preview")
     tab.click(cannot)
     tab.click("No")
-    will.send(Server.drafts.replace(id, place_in(will, id, [:no, :no]), cure(ids.heat_mode)))
+    replace_step(will, id, [:no, :no], cure(ids.heat_mode))
     expect becomes_true(2s, () => tab.texts(css("dialog h2")) == ["Switch to Heat"])
     expect tab.texts(css(".so-far div")) == ["Skipped: New batteries", "Tried: Reset the breaker"]
 
@@ -283,7 +280,7 @@ test "the preview never lists an answer under a try that it wasn't given to"
       attempt(ids.breaker, attempt(ids.batteries, support)),
       ask(ids.blank, support, attempt(ids.breaker, support)),
     )
-    will.send(Server.drafts.replace(id, place_in(will, id, []), other))
+    replace_step(will, id, [], other)
     expect becomes_true(2s, () => tab.is_visible("Another writer has removed this step."))
     expect tab.count(css(".so-far")) == 0
     tab.click("Start again")
@@ -327,9 +324,8 @@ test "an ending isn't untested if a fault sometimes reaches it, or wrongly does"
     (id, eric) = (load_sample("The temperature looks wrong"), engineer())
     tab = writer().open_tab("/guides/{id}")
     expect tab.texts(css(".node.untested .ending")) == ["Reconnect to Wi-Fi"]
-    (fault_id, lost) = fault_named(eric, "Lost Wi-Fi")
-    vaguer = lost.with_frequency("reading", :sometimes)
-    _ = eric.send(Server.faults.update(fault_id, Edit.of(lost, vaguer)))
+    (fault_id, _) = fault_named(eric, "Lost Wi-Fi")
+    change_fault(eric, fault_id, it => it.with_frequency("reading", :sometimes))
     expect becomes_true(2s, () => tab.count(css(".node.untested")) == 0)
 
     tab.click(css("#step-ny"))
@@ -355,8 +351,7 @@ test "a live ending that loses its fault stays live, and only staff are told"
     list = eric.open_tab("/guides")
     expect list.texts(css(".tile .badge"))
       == ["Live: edition 1", "1 untested ending live", "Live: edition 1", "Not live"]
-    about = draft_of(wendy, id).guide.about
-    _ = wendy.send(Server.drafts.describe(id, Edit.of(about, About { ..about, summary: "Brr." })))
+    set_summary(wendy, id, "Brr.")
     expect wendy.open_tab("/guides/{id}").is_disabled("Publish")
     expect publish(wendy, id) fails e and e.message.contains("“Switch to Heat mode”")
 

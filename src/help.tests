@@ -1,19 +1,14 @@
 // What customers see. The faults are those of `stock`, in team.tests.
-import calls { Edit, Seen }
 import test_tabs { becomes_true, css, open_tab, wait }
 import server/scenarios { anonymous, kill, start }
 import ../share/examples { ask, attempt, cure, support }
 import ../share/fault { Fault }
 import ../share/tree { Question }
-import ./drafts
-import ./faults
-import ./guides
 import ./main { play }
-import ./publishing
 import ./screens { cannot, caution, updated }
 import ./team {
-  add_fault, engineer, good_root, live_guide, mark_safe, new_guide, place_in, publish, Stock, stock,
-  writer,
+  add_fault, change_fault, delete_fault, engineer, fault_of, good_root, live_guide, mark_safe,
+  new_guide, publish, replace_step, Stock, stock, withdraw, writer,
 }
 
 // Returns which of the three endings of `good_root` have a caution.
@@ -53,7 +48,7 @@ test "customers find only live guides, as they were published" with scenarios, t
     hidden = new_guide(wendy, support, title: "A draft")
     id = live_guide(wendy, support, title: "No heat")
     _ = live_guide(wendy, support, title: "Blank screen")
-    wendy.send(Server.drafts.replace(id, place_in(wendy, id, []), cure(ids.breaker)))
+    replace_step(wendy, id, [], cure(ids.breaker))
     tab = open_tab("/")
     expect tab.texts(css(".tile h2")) == ["Blank screen", "No heat"]
     tab.type("Search the guides", "HEAT no")
@@ -62,8 +57,7 @@ test "customers find only live guides, as they were published" with scenarios, t
     expect tab.is_visible("Please contact support")
     expect anonymous().send(Server.help.step(hidden, none, "")) fails e and e.kind is :not_found
 
-    edition = wendy.send(Server.guides.one(id)).live else panic("it's live")
-    wendy.send(Server.publishing.withdraw(Seen.of(edition)))
+    withdraw(wendy, id)
     expect becomes_true(2s, () => tab.is_visible("That guide isn't available."))
   })
 }
@@ -91,17 +85,13 @@ test "cautions follow a fault as it's changed and deleted" with scenarios {
     id = live_guide(writer(), good_root(ids))
     expect cautioned(id).is_empty()
 
-    flat = eric.send(Server.faults.one(ids.flat)).shown.fault
+    flat = fault_of(eric, ids.flat)
     vaguer = flat.with_frequency(ids.icon, :sometimes).with_frequency(ids.blank, :sometimes)
-    saved = eric.send(Server.faults.update(ids.flat, Edit.of(flat, vaguer)))
+    change_fault(eric, ids.flat, _ => copy vaguer)
     expect cautioned(id) == ["yn", "n"]
-    _ = eric.send(Server.faults.update(ids.flat, Edit.of(saved, Fault {
-      ..flat,
-      remedy_id: ids.breaker,
-    })))
-
+    change_fault(eric, ids.flat, _ => Fault { ..flat, remedy_id: ids.breaker })
     expect cautioned(id) == ["yy"]
-    eric.send(Server.faults.delete(Seen.of(eric.send(Server.faults.one(ids.flat)).shown)))
+    delete_fault(eric, ids.flat)
     expect cautioned(id).is_empty()
   })
 }
@@ -132,7 +122,7 @@ test "a caution stays until the mended guide is published" with scenarios {
     ids = stock(eric)
     id = live_guide(wendy, good_root(ids))
     _ = add_fault(eric, Fault { name: "Burnt relay", always: [ids.cold] })
-    wendy.send(Server.drafts.replace(id, place_in(wendy, id, [:no]), support))
+    replace_step(wendy, id, [:no], support)
     expect cautioned(id) == ["n"]
     publish(wendy, id)
     expect cautioned(id).is_empty()
@@ -148,7 +138,7 @@ test "a customer's answers never count for a new edition's other questions"
     tab.click("Yes")
     tab.click("No")
     other = ask(ids.cold, support, cure(ids.batteries))
-    wendy.send(Server.drafts.replace(id, place_in(wendy, id, [:yes]), other))
+    replace_step(wendy, id, [:yes], other)
     publish(wendy, id)
     expect becomes_true(2s, () => tab.texts(css("h2")) == ["{ids.cold}?"])
     expect tab.texts(css(".so-far strong")) == ["Yes"]
@@ -166,7 +156,7 @@ test "a customer is told if the first question changes while they're checking it
     (ids, wendy) = (stock(engineer()), writer())
     id = live_guide(wendy, good_root(ids))
     tab = open_tab("/help/{id}")
-    wendy.send(Server.drafts.replace(id, place_in(wendy, id, []), ask(ids.cold, support, support)))
+    replace_step(wendy, id, [], ask(ids.cold, support, support))
     publish(wendy, id)
     expect becomes_true(2s, () => tab.texts(css("h2")) == ["{ids.cold}?"])
     expect tab.is_visible(updated)
@@ -188,9 +178,7 @@ test "however a customer got to a question, it isn't replaced unnoticed" with sc
     for wording in ["Second edition?", "Third edition?"] {
       tab.focus("Yes")
       question = Question { symptom_id: ids.cold, wording }
-      wendy.send(
-        Server.drafts.replace(id, place_in(wendy, id, path), :ask(question, support, support))
-      )
+      replace_step(wendy, id, path, :ask(question, support, support))
       publish(wendy, id)
       expect becomes_true(2s, () => tab.texts(css("h2")) == [wording])
 
@@ -296,7 +284,7 @@ test "an answer to a try is kept exactly if the same remedy is tried there" with
       (cure(ids.heat_mode), false),
       (ask(ids.cold, attempt(ids.heat_mode, support), support), false),
     )
-    wendy.send(Server.drafts.replace(id, place_in(wendy, id, [:no]), step))
+    replace_step(wendy, id, [:no], step)
     publish(wendy, id)
     for answers in ["ny", "nn", "ns"] {
       visit = anonymous().send(Server.help.step(id, 1, answers))

@@ -1,18 +1,15 @@
 // Runs one guide through random edits, faults, marks, publications and restarts, beside a plain
 // model. That's written from NOTES.md, and uses nothing from share/walk.stet or share/review.stet.
-import calls { Edit, Seen }
 import server/scenarios { anonymous, kill, start, TestClient }
 import ../share/examples { ask, attempt, cure, support, unfinished }
 import ../share/fault { Fault, Frequency }
 import ../share/tree { Step }
-import ./drafts
-import ./faults
 import ./guides
 import ./help
 import ./main { play }
-import ./publishing
 import ./team {
-  add_remedy, add_symptom, draft_of, engineer, mark_safe, new_guide, place_in, publish, writer,
+  add_fault, add_remedy, add_symptom, change_fault, delete_fault, engineer, live_of, mark_safe,
+  new_guide, publish, replace_step, withdraw, writer,
 }
 
 type Sign = blank | cold
@@ -139,7 +136,7 @@ fn Team.fault(self, name: Str, trouble: Trouble) -> Fault {
 fn Team.act(self, edit model: Model, id: Str, action: Action, turn: Int) {
   match action {
     :write(plan) => {
-      @wendy.send(Server.drafts.replace(id, place_in(@wendy, id, []), @root(plan)))
+      replace_step(@wendy, id, [], @root(plan))
       model.draft = plan
     }
     :mend => {
@@ -155,16 +152,13 @@ fn Team.act(self, edit model: Model, id: Str, action: Action, turn: Int) {
       @act(edit model, id, :go_live, turn)
     }
     :record(trouble) => {
-      model.troubles.push((@eric.send(Server.faults.add(@fault("Fault {turn}", trouble))), trouble))
+      model.troubles.push((add_fault(@eric, @fault("Fault {turn}", trouble)), trouble))
     }
     :revise(trouble) => if model.troubles.pop() is some((fault_id, _)) {
-      saved = @eric.send(Server.faults.one(fault_id)).shown.fault
-      _ = @eric.send(Server.faults.update(fault_id, Edit.of(saved, @fault(saved.name, trouble))))
+      change_fault(@eric, fault_id, saved => @fault(saved.name, trouble))
       model.troubles.insert(0, (fault_id, trouble))
     }
-    :forget => if model.troubles.pop() is some((fault_id, _)) {
-      @eric.send(Server.faults.delete(Seen.of(@eric.send(Server.faults.one(fault_id)).shown)))
-    }
+    :forget => if model.troubles.pop() is some((fault_id, _)) { delete_fault(@eric, fault_id) }
     :mark(remedy, is_safe) => {
       mark_safe(@eric, @id(remedy.name), is_safe)
       model.safe.retain(it => it != remedy)
@@ -182,8 +176,8 @@ fn Team.act(self, edit model: Model, id: Str, action: Action, turn: Int) {
       if not model.is_live or model.editions.last() != draft { model.editions.push(draft) }
       model.is_live = true
     }
-    :withdraw => if @wendy.send(Server.guides.one(id)).live is some(edition) {
-      @wendy.send(Server.publishing.withdraw(Seen.of(edition)))
+    :withdraw => if live_of(@wendy, id) is not none {
+      withdraw(@wendy, id)
       model.is_live = false
     }
     :crash => {

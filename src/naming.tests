@@ -2,11 +2,10 @@ import calls { Edit }
 import server/scenarios
 import ../share/catalog { Remedy, Symptom }
 import ../share/fault { Fault }
-import ./faults
 import ./main { play }
 import ./remedies
 import ./symptoms
-import ./team { add_fault, engineer, stock }
+import ./team { add_fault, change_fault, engineer, stock }
 
 const taken = "That name is already in use."
 
@@ -26,9 +25,8 @@ test "nothing can be renamed to a name that's taken" with scenarios {
   play(() => {
     eric = engineer()
     ids = stock(eric)
-    flat = eric.send(Server.faults.one(ids.flat)).shown.fault
-    fault = Edit.of(flat, Fault { ..flat, name: "Wrong mode" })
-    expect eric.send(Server.faults.update(ids.flat, fault)) fails e and e.message == taken
+    expect change_fault(eric, ids.flat, it => Fault { ..it, name: "Wrong mode" }) fails e
+      and e.message == taken
 
     blank = eric.send(Server.symptoms.list())[0]
     symptom = Edit.of(blank.symptom, Symptom { ..blank.symptom, name: "No heat" })

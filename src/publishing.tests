@@ -10,11 +10,7 @@ import ./remedies
 import ./screens { publish_on }
 import ./team {
   add_fault, add_remedy, add_symptom, delete_fault, draft_of, engineer, good_root, live_guide,
-  new_guide, place_in, publish, stock, writer,
-}
-
-fn live_of(colleague: TestClient, id: Str) -> LiveEdition? {
-  colleague.send(Server.guides.one(id)).live
+  live_of, new_guide, publish, replace_step, stock, withdraw, writer,
 }
 
 test "a writer publishes a draft that passes, and withdraws it" with scenarios, test_tabs {
@@ -126,7 +122,7 @@ test "a writer doesn't publish another's change unseen" with scenarios {
     (ids, wendy, will) = (stock(engineer()), writer(), writer("will"))
     id = new_guide(wendy, good_root(ids))
     seen = Seen.of(draft_of(wendy, id))
-    will.send(Server.drafts.replace(id, place_in(will, id, [:no]), support))
+    replace_step(will, id, [:no], support)
     expect wendy.send(Server.publishing.publish(seen)) fails e
       and e.message.contains("changed since")
   })
@@ -140,7 +136,7 @@ test "a writer is stopped once if the draft changes before or while they confirm
     id = new_guide(wendy, good_root(ids))
     tab = wendy.open_tab("/guides/{id}")
     if is_confirming { tab.click("Publish") }
-    will.send(Server.drafts.replace(id, place_in(will, id, [:no]), support))
+    replace_step(will, id, [:no], support)
     wait(2s)
     if not is_confirming { tab.click("Publish") }
     tab.click("Publish now")
@@ -166,10 +162,10 @@ test "a writer doesn't undo another's withdrawal unseen" with scenarios, test_ta
   play(() => {
     (ids, wendy, will) = (stock(engineer()), writer(), writer("will"))
     id = live_guide(wendy, good_root(ids))
-    wendy.send(Server.drafts.replace(id, place_in(wendy, id, [:no]), support))
+    replace_step(wendy, id, [:no], support)
     tab = wendy.open_tab("/guides/{id}")
     tab.click("Publish")
-    will.send(Server.publishing.withdraw(Seen.of(live_of(will, id) else panic("it's live"))))
+    withdraw(will, id)
     wait(2s)
     tab.click("Publish now")
     expect live_of(wendy, id) is none and tab.has_text(css("body"), "has changed since")
@@ -186,10 +182,7 @@ type Move = idle | go_live | take_down
 fn make_move(will: TestClient, id: Str, move: Move) -> Bool {
   was = live_of(will, id)
   if move is :go_live { publish(will, id) }
-  if move is :take_down and was is some(edition) {
-    will.send(Server.publishing.withdraw(Seen.of(edition)))
-  }
-
+  if move is :take_down and was is not none { withdraw(will, id) }
   live_of(will, id) != was
 }
 
@@ -221,7 +214,7 @@ test "publishing twice makes one edition, and a late withdrawal spares the next"
     first = live_of(will, id) else panic("it's live")
     expect first.number == 1
 
-    wendy.send(Server.drafts.replace(id, place_in(wendy, id, [:no]), support))
+    replace_step(wendy, id, [:no], support)
     expect live_of(wendy, id) == first
     publish(wendy, id)
     expect will.send(Server.publishing.withdraw(Seen.of(first))) fails _
@@ -234,7 +227,7 @@ test "a guide that's withdrawn and published again gets a new number" with scena
     wendy = writer()
     (id, other) = (live_guide(wendy, support), live_guide(wendy, support))
     for _ in 0..2 {
-      wendy.send(Server.publishing.withdraw(Seen.of(live_of(wendy, id) else panic("it's live"))))
+      withdraw(wendy, id)
       publish(wendy, id)
     }
 
@@ -270,7 +263,7 @@ test "a remedy that only a live guide still uses can't be deleted" with scenario
   play(() => {
     (eric, wendy) = (engineer(), writer())
     id = sole_user_of_a_remedy(eric, wendy)
-    wendy.send(Server.drafts.replace(id, place_in(wendy, id, []), support))
+    replace_step(wendy, id, [], support)
     remedy = Seen.of(eric.send(Server.remedies.list())[0])
     expect eric.send(Server.remedies.delete(remedy)) fails e and e.message.contains("“No heat”")
   })
@@ -281,7 +274,7 @@ test "a writer compares the draft with an earlier edition, and goes back to it"
   play(() => {
     (ids, wendy, will) = (stock(engineer()), writer(), writer("will"))
     id = live_guide(wendy, good_root(ids))
-    will.send(Server.drafts.replace(id, place_in(will, id, [:no]), support))
+    replace_step(will, id, [:no], support)
     publish(will, id)
     tab = wendy.open_tab("/guides/{id}?show=editions")
     expect tab.texts(css(".editions li strong")) == ["Edition 2", "Edition 1"]
@@ -302,7 +295,7 @@ test "an old edition isn't restored over unseen work, or with a deleted remedy" 
     (eric, wendy) = (engineer(), writer())
     id = sole_user_of_a_remedy(eric, wendy)
     stale = Seen.of(draft_of(wendy, id))
-    wendy.send(Server.drafts.replace(id, place_in(wendy, id, []), support))
+    replace_step(wendy, id, [], support)
     publish(wendy, id)
     expect wendy.send(Server.drafts.restore(stale, 1)) fails e
       and e.message.contains("changed since")
@@ -328,7 +321,7 @@ test "deleting a guide takes its editions, and no other guide's" with scenarios 
   play(() => {
     wendy = writer()
     (kept, deleted) = (live_guide(wendy, support), live_guide(wendy, support))
-    wendy.send(Server.publishing.withdraw(Seen.of(live_of(wendy, deleted) else panic("it's live"))))
+    withdraw(wendy, deleted)
     wendy.send(Server.guides.delete(Seen.of(draft_of(wendy, deleted))))
     expect wendy.send(Server.guides.history(deleted)).is_empty()
     expect wendy.send(Server.guides.history(kept)).size == 1

@@ -1,24 +1,20 @@
 // Skipping a try in the sample's guides.
-import calls { Edit }
 import test_tabs { becomes_true, BrowserTab, css, open_tab }
 import server/scenarios { TestClient }
 import ../share/examples { ask, attempt, cure, support }
-import ../share/guide { About }
 import ../share/support_contact
 import ../share/tree { Step }
-import ./drafts
-import ./faults
 import ./main { play }
 import ./screens { add_try, answers_from, cannot, caution, customer_at, publish_on, score, updated }
 import ./team {
-  draft_of, engineer, fault_named, load_sample, mark_dangerous, mark_safe, place_in, publish,
-  writer,
+  change_fault, engineer, fault_named, load_sample, mark_dangerous, mark_safe, publish,
+  replace_step, set_summary, writer,
 }
 
 // Puts `step` in the draft, and publishes it. Returns how many faults got each verdict.
 fn publish_with(wendy: TestClient, id: Str, step_id: Str, step: Step) -> List<Text> {
   path = tree.read_letters(step_id) else panic("it's a path")
-  wendy.send(Server.drafts.replace(id, place_in(wendy, id, path), step))
+  replace_step(wendy, id, path, step)
   tab = wendy.open_tab("/guides/{id}")
   publish_on(tab)
   score(tab)
@@ -117,9 +113,8 @@ test "a skip leads on to a question, and to a caution only if its fault could ge
     expect customer.texts(css("h2")) == ["Calibrate the sensor"]
     expect customer.count(css(".caution")) == 0
 
-    (lockout_id, lockout) = fault_named(eric, "Boiler lockout")
-    vaguer = lockout.with_frequency("reading", :sometimes)
-    _ = eric.send(Server.faults.update(lockout_id, Edit.of(lockout, vaguer)))
+    (lockout_id, _) = fault_named(eric, "Boiler lockout")
+    change_fault(eric, lockout_id, it => it.with_frequency("reading", :sometimes))
     expect becomes_true(2s, () => customer.is_visible(caution))
     customer.click("Change answer 6")
     customer.click("No")
@@ -191,8 +186,7 @@ test "skips are kept by a new edition, until their tries are swapped" with scena
     wendy = writer()
     id = offer_two_tries(wendy)
     customer = customer_at(id, ["No", "Yes", "No", cannot, cannot])
-    about = draft_of(wendy, id).guide.about
-    _ = wendy.send(Server.drafts.describe(id, Edit.of(about, About { ..about, summary: "Dark." })))
+    set_summary(wendy, id, "Dark.")
     publish(wendy, id)
     expect becomes_true(2s, () => customer.is_visible(updated))
     expect customer.texts(css("h2")) == ["Please contact support"]

@@ -1,13 +1,10 @@
 // Tries in the sample's guides, from the writer's chart to the customer's screen.
-import calls { Edit, Seen }
+import calls { Seen }
 import test_tabs { becomes_true, css, open_tab, wait }
 import server/scenarios { anonymous, TestClient }
 import ../share/examples { ask, attempt, cure, support }
 import ../share/fault { Fault }
-import ../share/guide { About }
 import ../share/support_contact
-import ./drafts
-import ./faults
 import ./guides
 import ./help
 import ./main { play }
@@ -16,8 +13,8 @@ import ./screens {
   add_try, caution, choose_removal, customer_at, publish_on, score, statuses, updated,
 }
 import ./team {
-  add_fault, delete_fault, draft_of, engineer, fault_named, load_sample, mark_dangerous, mark_safe,
-  place_in, publish, writer,
+  add_fault, change_fault, delete_fault, draft_of, engineer, fault_named, load_sample,
+  mark_dangerous, mark_safe, publish, replace_step, set_summary, writer,
 }
 
 fn caution_counts(colleague: TestClient) -> List<Int> {
@@ -71,7 +68,7 @@ test "a writer offers the boiler's reset, and a customer tries it" with scenario
 fn offer_the_reset(wendy: TestClient) -> Text {
   id = load_sample()
   step = ask("flame", attempt("boiler", support), support)
-  wendy.send(Server.drafts.replace(id, place_in(wendy, id, [:no, :no, :no, :no, :no]), step))
+  replace_step(wendy, id, [:no, :no, :no, :no, :no], step)
   publish(wendy, id)
   id
 }
@@ -139,8 +136,7 @@ test "a live try that loses its fault stays live, and keeps its remedy in use"
     expect eric.open_tab("/guides").texts(css(".tile .badge"))
       == ["Live: edition 2", "1 untested try live", "Live: edition 1", "Not live"]
 
-    about = draft_of(wendy, id).guide.about
-    _ = wendy.send(Server.drafts.describe(id, Edit.of(about, About { ..about, summary: "Brr." })))
+    set_summary(wendy, id, "Brr.")
     expect publish(wendy, id) fails e and e.message.contains("It tries “Reset the boiler”")
     reset = eric.send(Server.remedies.list()).first_where(it => it.id == "boiler")
       else panic("it's in the sample")
@@ -180,10 +176,8 @@ test "a try mends a guide once flat batteries only sometimes show their icon"
     with scenarios, test_tabs {
   play(() => {
     (id, eric, wendy) = (load_sample("My screen is blank"), engineer(), writer())
-    (flat_id, flat) = fault_named(eric, "Flat batteries")
-    _ = eric.send(
-      Server.faults.update(flat_id, Edit.of(flat, flat.with_frequency("icon", :sometimes)))
-    )
+    (flat_id, _) = fault_named(eric, "Flat batteries")
+    change_fault(eric, flat_id, it => it.with_frequency("icon", :sometimes))
     customer = customer_at(id, ["No", "Yes", "No", "No"])
     expect caution_counts(eric) == [1, 1, 0] and customer.is_visible(css(".caution"))
 
@@ -206,8 +200,7 @@ test "a try mends a guide once flat batteries only sometimes show their icon"
     customer.click("No")
     expect customer.texts(css("h2")) == ["Reseat the thermostat"]
     expect customer.count(css("main .alert")) == 0
-    place = place_in(wendy, id, [:no, :yes, :no, :no])
-    wendy.send(Server.drafts.replace(id, place, attempt("reseat", cure("batteries"))))
+    replace_step(wendy, id, [:no, :yes, :no, :no], attempt("reseat", cure("batteries")))
     publish(wendy, id)
     expect becomes_true(2s, () => customer.texts(css("h2")) == ["Try this: Reseat the thermostat"])
     expect customer.texts(css(".so-far strong")) == ["No", "Yes", "No", "No"]

@@ -3,10 +3,9 @@ import test_tabs { becomes_true, BrowserTab, css, wait }
 import server/scenarios
 import ../share/examples { ask, attempt, cure, support, unfinished }
 import ../share/tree { Answer, Step }
-import ./drafts
 import ./main { play }
 import ./screens { add_try, choose_removal }
-import ./team { draft_of, engineer, load_sample, new_guide, place_in, stock, writer }
+import ./team { draft_of, engineer, load_sample, new_guide, place_in, replace_step, stock, writer }
 
 // The message beside each Undo.
 fn offers(tab: BrowserTab) -> List<Text> {
@@ -69,7 +68,7 @@ test "changes to two branches are undone, unless another writer has changed one"
 
     wait(1s)
     remove_and_suggest(tab)
-    will.send(Server.drafts.replace(id, place_in(will, id, [:no, :yes]), support))
+    replace_step(will, id, [:no, :yes], support)
     his = before.guide.root.replaced([:no, :yes], support)
     tab.click("Undo")
     expect draft_of(wendy, id).guide.root == his and not tab.has_text(css("body"), "changed since")
@@ -94,7 +93,7 @@ test "a refused Undo ends the earlier offers for its step, and no others"
       tab.click("End here")
     }
 
-    will.send(Server.drafts.replace(id, place_in(will, id, [:no, :yes, :yes]), support))
+    replace_step(will, id, [:no, :yes, :yes], support)
     tab.click("Undo")
     expect tab.has_text(css("#notices"), "changed since")
     expect offers(tab) == ["3 questions have been removed."]
@@ -222,8 +221,7 @@ test "Undo takes back what's on offer, newest first, and never another writer's 
         :short_pause => model.pass(3s)
         :long_pause => model.pass(7.5s)
         :colleague(side) => {
-          place = place_in(will, id, [if side is :yes { Answer.yes } else { :no }])
-          will.send(Server.drafts.replace(id, place, support))
+          replace_step(will, id, [if side is :yes { Answer.yes } else { :no }], support)
           model.steps[Int(side)] = copy support
         }
       }
