@@ -17,10 +17,11 @@ import ./main { play }
 import ./people { invited }
 import ./remedies
 import ./samples
+import ./setups { good_root, Stock, stock }
 import ./symptoms
 import ./team {
-  add_fault, add_remedy, add_symptom, change_fault, draft_of, engineer, good_root, live_guide,
-  mark_dangerous, mark_safe, place_in, Stock, stock, writer,
+  add_fault, add_remedy, add_symptom, change_fault, draft_of, engineer, live_guide, mark_dangerous,
+  mark_safe, place_in, writer,
 }
 
 // This fails if a user can see or change what's another's, or use what isn't for their role. It

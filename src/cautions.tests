@@ -6,13 +6,8 @@ import ../share/examples { ask, attempt, cure, support }
 import ../share/fault { Fault }
 import ./main { play }
 import ./screens { cannot, caution, customer_at, preview_at }
-import ./skips { offer_the_reset }
-import ./team {
-  add_fault, engineer, live_guide, load_sample, mark_dangerous, mark_safe, set_contact, stock,
-  writer,
-}
-
-const to_the_breaker: [Str] = ["No", "Yes", "Yes"]
+import ./setups { five_nos, load_sample, offer_the_reset, stock, to_the_breaker }
+import ./team { add_fault, engineer, live_guide, mark_dangerous, mark_safe, set_contact, writer }
 
 // It gets to "Reset the circuit breaker" in the sample's guides.
 fn record_live_wire(eric: TestClient) {
@@ -120,7 +115,7 @@ test "Forward doesn't show an ending without the caution that it has gained"
 test "Back doesn't show a try without the caution that it has gained" with scenarios, test_tabs {
   is_slow = each(false, true)
   play(() => {
-    customer = customer_at(offer_the_reset(writer()), ["No", "No", "No", "No", "No", cannot])
+    customer = customer_at(offer_the_reset(writer()), five_nos + [cannot])
     customer.back()
     expect customer.texts(css("h2")) == ["Try this: Reset the boiler"] and has_bare_steps(customer)
     customer.forward()

@@ -3,7 +3,8 @@ import server/scenarios
 import ../share/examples { ask, cure, support }
 import ./account { signed_in }
 import ./main { play }
-import ./team { engineer, live_guide, live_of, load_sample, new_guide, stock, writer }
+import ./setups { load_sample, stock }
+import ./team { engineer, live_guide, live_of, new_guide, writer }
 
 test "an admin says how to reach support, and each ending shows it" with scenarios, test_tabs {
   play(() => {

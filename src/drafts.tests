@@ -6,10 +6,11 @@ import ../share/tree { Answer }
 import ./main { play }
 import ./remedies
 import ./screens { choose_removal, score }
+import ./setups { bushy, good_root, load_sample, stock }
 import ./symptoms
 import ./team {
-  add_remedy, add_symptom, draft_of, engineer, good_root, load_sample, mark_dangerous, new_guide,
-  place_in, replace_step, stock, writer,
+  add_remedy, add_symptom, draft_of, engineer, mark_dangerous, new_guide, place_in, replace_step,
+  writer,
 }
 
 test "two writers who work on different branches keep both changes" with scenarios {
@@ -80,12 +81,6 @@ test "a path of 19 questions can take one try, and not a second" with scenarios 
       Server.drafts.replace(id, tried, attempt(ids.breaker, tried.value.step))
     ) fails e and e.message == "A guide can have 200 questions, and ask 20 in a row."
   })
-}
-
-fn bushy(symptom_id: Str, questions: Int) -> Step {
-  if questions == 0 { return copy support }
-  half = (questions - 1) / 2
-  ask(symptom_id, bushy(symptom_id, half), bushy(symptom_id, questions - 1 - half))
 }
 
 test "a guide can have 200 questions, and no more" with scenarios {

@@ -5,10 +5,11 @@ import ../share/fault { Frequency }
 import ./account { sign_in_by_form }
 import ./main { play }
 import ./screens { caution }
+import ./setups { good_root, load_sample, stock }
 import ./symptoms
 import ./team {
-  add_fault, add_symptom, change_fault, delete_fault, engineer, fault_named, fault_of, good_root,
-  live_guide, load_sample, mark_dangerous, mark_safe, stock, writer,
+  add_fault, add_symptom, change_fault, delete_fault, engineer, fault_named, fault_of, live_guide,
+  mark_dangerous, mark_safe, writer,
 }
 
 test "the table shows each fault's symptoms and remedy" with scenarios, test_tabs {

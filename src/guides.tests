@@ -1,17 +1,13 @@
-// What the workshop shows of a guide. The faults are those of `stock`, in team.tests.
+// What the workshop shows of a guide. The faults are those of `stock`, in setups.tests.
 import test_tabs { becomes_true, css }
 import server/scenarios
 import ../share/examples { ask, attempt, cure, support, unfinished }
 import ./main { play }
 import ./screens { cannot, caution, customer_at, publish_on, score }
+import ./setups { flawed_root, good_root, load_sample, stock, trying_batteries }
 import ./team {
-  add_fault, change_fault, delete_fault, engineer, fault_named, good_root, live_guide, load_sample,
-  mark_dangerous, mark_safe, new_guide, publish, replace_step, set_summary, Stock, stock, writer,
-}
-
-// Flat batteries can go either way at the second question, and Wrong mode is left unfinished.
-fn flawed_root(ids: Stock) -> Step {
-  ask(ids.blank, ask(ids.cold, cure(ids.breaker), cure(ids.batteries)), unfinished)
+  add_fault, change_fault, delete_fault, engineer, fault_named, live_guide, mark_dangerous,
+  mark_safe, new_guide, publish, replace_step, set_summary, writer,
 }
 
 test "the chart shows each step in its cell, with the faults that reach it"
@@ -136,18 +132,13 @@ test "a draft can be previewed as a customer would see it" with scenarios, test_
 
 // ## Tries
 
-// Flat batteries is cured by the try, and Tripped breaker goes on.
-fn trying_root(ids: Stock) -> Step {
-  ask(ids.blank, attempt(ids.batteries, cure(ids.breaker)), cure(ids.heat_mode))
-}
-
 test "a try has a row of its own on the chart, and a traced fault stops or goes on there"
     with scenarios, test_tabs {
   play(() => {
     (eric, wendy) = (engineer(), writer())
     ids = stock(eric)
     mark_safe(eric, ids.batteries, true)
-    tab = wendy.open_tab("/guides/{new_guide(wendy, trying_root(ids))}")
+    tab = wendy.open_tab("/guides/{new_guide(wendy, trying_batteries(ids))}")
     expect tab.texts(css(".node.attempt .words")) == ["Try: New batteries"]
     expect tab.texts(css(".node .count")) == ["3 faults", "2 faults", "1 fault", "1 fault"]
     [first, y, fixed, yn, n] = tab.bounding_boxes(css(".node, .fixed")) else panic("there are five")
@@ -178,7 +169,7 @@ test "the finding says why a try is wrong" with scenarios, test_tabs {
     ids = stock(eric)
     mark_safe(eric, ids.batteries, is_safe)
     mark_dangerous(eric, "Tripped breaker", is_dangerous)
-    tab = wendy.open_tab("/guides/{new_guide(wendy, trying_root(ids))}")
+    tab = wendy.open_tab("/guides/{new_guide(wendy, trying_batteries(ids))}")
     expect tab.texts(css(".finding strong")) == ["Wrong try: New batteries"]
     expect tab.texts(css(".finding small"))
       == ["“Tripped breaker” gets here, but needs “Reset the breaker”. {why}"]
@@ -246,7 +237,7 @@ test "the preview shows the cautions that a customer would see" with scenarios, 
     (eric, wendy) = (engineer(), writer())
     ids = stock(eric)
     mark_safe(eric, ids.batteries, true)
-    tab = wendy.open_tab("/guides/{live_guide(wendy, trying_root(ids))}")
+    tab = wendy.open_tab("/guides/{live_guide(wendy, trying_batteries(ids))}")
     tab.click("Preview")
     tab.click("Yes")
     tab.click("No")

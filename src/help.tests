@@ -1,4 +1,4 @@
-// What customers see. The faults are those of `stock`, in team.tests.
+// What customers see. The faults are those of `stock`, in setups.tests.
 import test_tabs { becomes_true, css, open_tab, wait }
 import server/scenarios { anonymous, kill, start }
 import ../share/examples { ask, attempt, cure, support }
@@ -6,9 +6,10 @@ import ../share/fault { Fault }
 import ../share/tree { Question }
 import ./main { play }
 import ./screens { cannot, caution, updated }
+import ./setups { good_root, stock, trying_heat_mode }
 import ./team {
-  add_fault, change_fault, delete_fault, engineer, fault_of, good_root, live_guide, mark_safe,
-  new_guide, publish, replace_step, Stock, stock, withdraw, writer,
+  add_fault, change_fault, delete_fault, engineer, fault_of, live_guide, mark_safe, new_guide,
+  publish, replace_step, withdraw, writer,
 }
 
 // Returns which of the three endings of `good_root` have a caution.
@@ -214,12 +215,9 @@ test "a double click answers only one question" with scenarios, test_tabs {
 
 // ## Tries
 
-// Only Wrong mode gets to the try.
-fn trying_root(ids: Stock) -> Step { ask(ids.blank, support, attempt(ids.heat_mode, support)) }
-
 test "a customer says whether a try worked, and can change that" with scenarios, test_tabs {
   play(() => {
-    id = live_guide(writer(), trying_root(stock(engineer())))
+    id = live_guide(writer(), trying_heat_mode(stock(engineer())))
     tab = open_tab("/help/{id}")
     expect tab.is_visible("Question 1 of at most 2")
     tab.click("No")
@@ -242,7 +240,7 @@ test "a customer says whether a try worked, and can change that" with scenarios,
 
 test "a customer can skip a try, but not a question" with scenarios, test_tabs {
   play(() => {
-    id = live_guide(writer(), trying_root(stock(engineer())))
+    id = live_guide(writer(), trying_heat_mode(stock(engineer())))
     tab = open_tab("/help/{id}")
     expect tab.texts(css(".now button")) == ["Yes", "No"]
     tab.click("No")
@@ -278,7 +276,7 @@ test "an answer to a try is kept exactly if the same remedy is tried there" with
   play(() => {
     (eric, wendy) = (engineer(), writer())
     ids = stock(eric)
-    id = live_guide(wendy, trying_root(ids))
+    id = live_guide(wendy, trying_heat_mode(ids))
     (step, is_kept) = each(
       (attempt(ids.heat_mode, ask(ids.cold, support, support)), true),
       (cure(ids.heat_mode), false),

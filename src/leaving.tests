@@ -4,7 +4,8 @@ import test_tabs { BrowserTab, css, wait }
 import server/scenarios
 import ./account { signed_in }
 import ./main { play }
-import ./team { draft_of, load_sample, writer }
+import ./setups { load_sample }
+import ./team { draft_of, writer }
 
 // Returns whether the browser asked, and whether the next page warned.
 fn reload(tab: BrowserTab) -> (Bool, Bool) {

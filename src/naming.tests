@@ -4,8 +4,9 @@ import ../share/catalog { Remedy, Symptom }
 import ../share/fault { Fault }
 import ./main { play }
 import ./remedies
+import ./setups { stock }
 import ./symptoms
-import ./team { add_fault, change_fault, engineer, stock }
+import ./team { add_fault, change_fault, engineer }
 
 const taken = "That name is already in use."
 

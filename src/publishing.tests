@@ -8,9 +8,10 @@ import ./drafts
 import ./main { play }
 import ./remedies
 import ./screens { publish_on }
+import ./setups { good_root, sole_user_of_a_remedy, stock }
 import ./team {
-  add_fault, add_remedy, add_symptom, delete_fault, draft_of, engineer, good_root, live_guide,
-  live_of, new_guide, publish, replace_step, stock, withdraw, writer,
+  add_fault, add_remedy, add_symptom, delete_fault, draft_of, engineer, live_guide, live_of,
+  new_guide, publish, replace_step, withdraw, writer,
 }
 
 test "a writer publishes a draft that passes, and withdraws it" with scenarios, test_tabs {
@@ -248,15 +249,6 @@ test "an engineer can't publish or withdraw, and a live guide can't be deleted"
     expect wendy.send(Server.guides.delete(Seen.of(draft_of(wendy, id)))) fails e
       and e.message == "This guide is live. Withdraw it before you delete it."
   })
-}
-
-// Publishes a guide whose only step is a new remedy, and then deletes the fault that tested it.
-fn sole_user_of_a_remedy(eric: TestClient, wendy: TestClient) -> Text {
-  (hum, tap_it) = (add_symptom(eric, "Hum", "Hum?"), add_remedy(eric, "Tap it"))
-  fault_id = add_fault(eric, Fault { name: "Loose case", remedy_id: tap_it, always: [hum] })
-  id = live_guide(wendy, cure(tap_it))
-  delete_fault(eric, fault_id)
-  id
 }
 
 test "a remedy that only a live guide still uses can't be deleted" with scenarios {

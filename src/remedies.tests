@@ -1,7 +1,8 @@
 import test_tabs { css }
 import server/scenarios
 import ./main { play }
-import ./team { engineer, load_sample, mark_safe, writer }
+import ./setups { load_sample }
+import ./team { engineer, mark_safe, writer }
 
 const batteries = Remedy { name: "New batteries", instructions: "Put them in." }
 

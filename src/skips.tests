@@ -1,37 +1,16 @@
 // Skipping a try in the sample's guides.
 import test_tabs { becomes_true, BrowserTab, css, open_tab }
-import server/scenarios { TestClient }
+import server/scenarios
 import ../share/examples { ask, attempt, cure, support }
 import ../share/support_contact
-import ../share/tree { Step }
 import ./main { play }
-import ./screens { add_try, answers_from, cannot, caution, customer_at, publish_on, score, updated }
+import ./screens { answers_from, cannot, caution, customer_at, updated }
+import ./setups { five_nos, load_sample, offer_the_reset, offer_two_tries, publish_with }
 import ./team {
-  change_fault, engineer, fault_named, load_sample, mark_dangerous, mark_safe, publish,
-  replace_step, set_summary, writer,
-}
-
-// Puts `step` in the draft, and publishes it. Returns how many faults got each verdict.
-fn publish_with(wendy: TestClient, id: Str, step_id: Str, step: Step) -> List<Text> {
-  path = tree.read_letters(step_id) else panic("it's a path")
-  replace_step(wendy, id, path, step)
-  tab = wendy.open_tab("/guides/{id}")
-  publish_on(tab)
-  score(tab)
+  change_fault, engineer, fault_named, mark_dangerous, mark_safe, publish, set_summary, writer,
 }
 
 // ## My heating won't come on
-
-const five_nos: List<Text> = ["No", "No", "No", "No", "No"]
-
-// Returns the guide's id.
-pub fn offer_the_reset(wendy: TestClient) -> Text {
-  id = load_sample()
-  tab = wendy.open_tab("/guides/{id}")
-  add_try(tab, "nnnnn", "Reset the boiler (cures 1)")
-  publish_on(tab)
-  id
-}
 
 fn skip_the_reset(tab: BrowserTab) {
   for answer in five_nos {
@@ -72,7 +51,7 @@ test "a skip can be changed like any other answer" with scenarios, test_tabs {
     skip_the_reset(customer)
     customer.click("Change answer 6")
     expect customer.texts(css("h2")) == ["Try this: Reset the boiler"]
-    expect customer.texts(css(".so-far strong")) == five_nos
+    expect customer.texts(css(".so-far strong")) == ["No", "No", "No", "No", "No"]
     customer.click("No")
     expect customer.texts(css("h2")) == ["Please contact support"]
     expect answers_from(customer, 6) == ["Tried: Reset the boiler", "Didn't help"]
@@ -89,7 +68,7 @@ test "a try that has a caution can be skipped" with scenarios, test_tabs {
   play(() => {
     id = offer_the_reset(writer())
     mark_safe(engineer(), "boiler", false)
-    customer = customer_at(id, ["No"; 5])
+    customer = customer_at(id, five_nos)
     expect customer.is_visible(caution)
     expect customer.texts(css(".now button")) == ["Yes", "No", cannot]
     customer.click(cannot)
@@ -106,7 +85,7 @@ test "a skip leads on to a question, and to a caution only if its fault could ge
     step = attempt("boiler", ask("reading", cure("calibrate"), support))
     expect publish_with(writer(), id, "nnnnn", step)
       == ["8 faults", "3 faults", "0 faults", "0 faults"]
-    customer = customer_at(id, ["No"; 5])
+    customer = customer_at(id, five_nos)
     customer.click(cannot)
     expect customer.texts(css("h2")) == ["reading?"]
     customer.click("Yes")
@@ -125,14 +104,6 @@ test "a skip leads on to a question, and to a caution only if its fault could ge
 }
 
 // ## My screen is blank
-
-// Returns the guide's id.
-fn offer_two_tries(wendy: TestClient) -> Text {
-  id = load_sample("My screen is blank")
-  expect publish_with(wendy, id, "nyn", attempt("batteries", attempt("reseat", support)))
-    == ["3 faults", "8 faults", "0 faults", "0 faults"]
-  id
-}
 
 const both_skipped: List<Text> = [
   "Skipped: Replace the batteries",

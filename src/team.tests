@@ -1,8 +1,7 @@
-// The people and the faults that most scenes need.
+// The people in scenes, and the calls that they make without a page.
 import calls { Edit, Seen }
 import server/scenarios { TestClient }
 import ../share/catalog { Remedy, Symptom }
-import ../share/examples { ask, cure }
 import ../share/fault { Fault }
 import ../share/guide { About }
 import ../share/tree { Answer, Place, Step }
@@ -14,47 +13,17 @@ import ./guides { LiveEdition, ShownDraft }
 import ./people { invited }
 import ./publishing
 import ./remedies
-import ./samples
 import ./symptoms
 
 pub fn writer(name: Str = "wendy") -> TestClient { invited(name, :writer).0 }
 pub fn engineer(name: Str = "eric") -> TestClient { invited(name, :engineer).0 }
 
-// The ids of what `stock` records.
-pub data Stock {
-  blank: Text,
-  icon: Text,
-  cold: Text,
-  batteries: Text,
-  breaker: Text,
-  heat_mode: Text,
-  flat: Text,
+pub fn set_contact(words: Str) {
+  admin = signed_in("admin")
+  _ = admin.send(Server.contact.update(Edit.of(admin.send(Server.contact.get()), words)))
 }
 
-// Records these three faults:
-//
-//                     Blank screen  Battery icon  No heat    Remedy
-//     Flat batteries  always        always        sometimes  New batteries
-//     Tripped breaker always        never         always     Reset the breaker
-//     Wrong mode      never         never         always     Switch to Heat
-pub fn stock(eric: TestClient) -> Stock {
-  blank = add_symptom(eric, "Blank screen", "Is the screen blank?")
-  icon = add_symptom(eric, "Battery icon", "Did you see a battery icon?")
-  cold = add_symptom(eric, "No heat", "Is the heating cold?")
-  batteries = add_remedy(eric, "New batteries")
-  breaker = add_remedy(eric, "Reset the breaker")
-  heat_mode = add_remedy(eric, "Switch to Heat")
-  flat = add_fault(eric, Fault {
-    name: "Flat batteries",
-    remedy_id: batteries,
-    always: [blank, icon],
-    sometimes: [cold],
-  })
-
-  _ = add_fault(eric, Fault { name: "Tripped breaker", remedy_id: breaker, always: [blank, cold] })
-  _ = add_fault(eric, Fault { name: "Wrong mode", remedy_id: heat_mode, always: [cold] })
-  Stock { blank, icon, cold, batteries, breaker, heat_mode, flat }
-}
+// ## Faults, symptoms and remedies
 
 pub fn add_symptom(eric: TestClient, name: Str, wording: Str) -> Text {
   eric.send(Server.symptoms.add(Symptom { name, wording }))
@@ -96,10 +65,7 @@ pub fn mark_safe(eric: TestClient, remedy_id: Str, is_safe_to_try: Bool) {
   _ = eric.send(Server.remedies.update(remedy_id, change))
 }
 
-// This takes each of those faults to its remedy.
-pub fn good_root(ids: Stock) -> Step {
-  ask(ids.blank, ask(ids.icon, cure(ids.batteries), cure(ids.breaker)), cure(ids.heat_mode))
-}
+// ## Guides
 
 // Returns the id of a new draft.
 pub fn new_guide(wendy: TestClient, root: Step, title: Str = "No heat") -> Text {
@@ -141,17 +107,4 @@ pub fn replace_step(wendy: TestClient, id: Str, path: [Answer], step: Step) {
 pub fn set_summary(wendy: TestClient, id: Str, summary: Str) {
   about = draft_of(wendy, id).guide.about
   _ = wendy.send(Server.drafts.describe(id, Edit.of(about, About { ..about, summary })))
-}
-
-pub fn set_contact(words: Str) {
-  admin = signed_in("admin")
-  _ = admin.send(Server.contact.update(Edit.of(admin.send(Server.contact.get()), words)))
-}
-
-// Returns the id of the sample's guide that has this title.
-pub fn load_sample(title: Str = "My heating won't come on") -> Text {
-  admin = signed_in("admin")
-  admin.send(Server.samples.load())
-  admin.send(Server.guides.list()).first_where(it => it.about.title == title)?.id
-    else panic("the sample has no such guide")
 }

@@ -2,7 +2,7 @@
 import calls { Seen }
 import test_tabs { becomes_true, css, open_tab, wait }
 import server/scenarios { anonymous, TestClient }
-import ../share/examples { ask, attempt, cure, support }
+import ../share/examples { attempt, cure }
 import ../share/fault { Fault }
 import ../share/support_contact
 import ./guides
@@ -12,9 +12,10 @@ import ./remedies
 import ./screens {
   add_try, caution, choose_removal, customer_at, publish_on, score, statuses, updated,
 }
+import ./setups { five_nos_and_a_flame, load_sample, offer_the_reset_after_a_flame }
 import ./team {
-  add_fault, change_fault, delete_fault, draft_of, engineer, fault_named, load_sample,
-  mark_dangerous, mark_safe, publish, replace_step, set_summary, writer,
+  add_fault, change_fault, delete_fault, draft_of, engineer, fault_named, mark_dangerous, mark_safe,
+  publish, replace_step, set_summary, writer,
 }
 
 fn caution_counts(colleague: TestClient) -> List<Int> {
@@ -22,8 +23,6 @@ fn caution_counts(colleague: TestClient) -> List<Int> {
 }
 
 // ## My heating won't come on
-
-const to_the_reset: [Str] = ["No", "No", "No", "No", "No", "Yes"]
 
 test "a writer offers the boiler's reset, and a customer tries it" with scenarios, test_tabs {
   play(() => {
@@ -48,7 +47,7 @@ test "a writer offers the boiler's reset, and a customer tries it" with scenario
       () => statuses(fault_table, names) == ["Handled", referred, referred, "Handled"],
     )
 
-    customer = customer_at(id, to_the_reset)
+    customer = customer_at(id, five_nos_and_a_flame)
     expect customer.texts(css(".steps li")) == [
       "Hold the boiler's Reset button for five seconds.",
       "Wait ten minutes for the radiators to warm.",
@@ -64,20 +63,11 @@ test "a writer offers the boiler's reset, and a customer tries it" with scenario
   })
 }
 
-// Publishes the same steps as the test above, and returns the guide's id.
-fn offer_the_reset(wendy: TestClient) -> Text {
-  id = load_sample()
-  step = ask("flame", attempt("boiler", support), support)
-  replace_step(wendy, id, [:no, :no, :no, :no, :no], step)
-  publish(wendy, id)
-  id
-}
-
 test "either mark brings the same caution to an open try, and clears it" with scenarios, test_tabs {
   play(() => {
     (eric, wendy) = (engineer(), writer())
-    id = offer_the_reset(wendy)
-    customer = customer_at(id, to_the_reset)
+    id = offer_the_reset_after_a_flame(wendy)
+    customer = customer_at(id, five_nos_and_a_flame)
     mark_safe(eric, "boiler", false)
     expect becomes_true(2s, () => customer.is_visible(caution))
     expect customer.texts(css(".caution:has(+ .steps) .words")) == [support_contact.sample]
@@ -112,7 +102,7 @@ test "either mark brings the same caution to an open try, and clears it" with sc
 test "an engineer sees that a mark will bring a caution before saving it"
     with scenarios, test_tabs {
   play(() => {
-    (_, eric) = (offer_the_reset(writer()), engineer())
+    (_, eric) = (offer_the_reset_after_a_flame(writer()), engineer())
     tab = eric.open_tab("/faults/{fault_named(eric, "Failed relay").0}")
     expect tab.texts(css(".impact small")) == ["Sent to support", "Sent to support"]
     tab.click("Dangerous")
@@ -127,11 +117,11 @@ test "a live try that loses its fault stays live, and keeps its remedy in use"
     with scenarios, test_tabs {
   play(() => {
     (eric, wendy) = (engineer(), writer())
-    id = offer_the_reset(wendy)
+    id = offer_the_reset_after_a_flame(wendy)
     _ = add_fault(eric, Fault { name: "Seized pump", always: ["cold", "flame"] })
     expect caution_counts(eric) == [0, 0, 0]
     delete_fault(eric, fault_named(eric, "Boiler lockout").0)
-    customer = customer_at(id, to_the_reset)
+    customer = customer_at(id, five_nos_and_a_flame)
     expect customer.is_visible("Did that fix it?") and customer.count(css("main .alert")) == 0
     expect eric.open_tab("/guides").texts(css(".tile .badge"))
       == ["Live: edition 2", "1 untested try live", "Live: edition 1", "Not live"]

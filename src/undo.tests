@@ -5,7 +5,8 @@ import ../share/examples { ask, attempt, cure, support, unfinished }
 import ../share/tree { Answer, Step }
 import ./main { play }
 import ./screens { add_try, choose_removal }
-import ./team { draft_of, engineer, load_sample, new_guide, place_in, replace_step, stock, writer }
+import ./setups { load_sample, stock }
+import ./team { draft_of, engineer, new_guide, place_in, replace_step, writer }
 
 // The message beside each Undo.
 fn offers(tab: BrowserTab) -> List<Text> {
