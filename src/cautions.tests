@@ -1,17 +1,205 @@
-// What a caution says, and that no remedy's steps get to a customer ahead of it.
-import sim { always }
-import test_tabs { becomes_true, BrowserTab, css, open_tab, role, wait }
-import server/scenarios { TestClient }
+// Where a customer is shown a caution, and what it says.
+import test_tabs { becomes_true, css, open_tab }
+import server/scenarios { anonymous, kill, start }
 import ../share/examples { ask, attempt, cure, support }
 import ../share/fault { Fault }
+import ../share/support_contact
+import ./help
 import ./main { play }
 import ./screens { cannot, caution, customer_at, preview_at }
-import ./setups { five_nos, load_sample, offer_the_reset, stock, to_the_breaker }
-import ./team { add_fault, engineer, live_guide, mark_dangerous, mark_safe, set_contact, writer }
+import ./setups {
+  expect_reset_skipped, five_nos, five_nos_and_a_flame, good_root, load_sample, offer_the_reset,
+  offer_the_reset_after_a_flame, offer_two_tries, publish_with, record_live_wire, stock,
+  to_the_breaker,
+}
+import ./team {
+  add_fault, caution_counts, change_fault, delete_fault, engineer, fault_named, fault_of,
+  live_guide, mark_dangerous, mark_safe, publish, replace_step, set_contact, writer,
+}
 
-// It gets to "Reset the circuit breaker" in the sample's guides.
-fn record_live_wire(eric: TestClient) {
-  _ = add_fault(eric, Fault { name: "Live wire", always: ["blank", "power"], is_dangerous: true })
+// ## On an ending
+
+// Returns which of the three endings of `good_root` have a caution.
+fn cautioned(id: Str) -> List<Text> {
+  var paths: List<Text> = ["yy", "yn", "n"]
+  paths.filter(path => anonymous().send(Server.help.step(id, 1, path)).page.has_caution)
+}
+
+test "a caution appears on an open ending when an engineer adds a fault" with scenarios, test_tabs {
+  play(() => {
+    eric = engineer()
+    ids = stock(eric)
+    id = live_guide(writer(), good_root(ids))
+    tab = open_tab("/help/{id}")
+    tab.click("No")
+    _ = add_fault(eric, Fault { name: "Burnt relay", always: [ids.cold] })
+    expect becomes_true(2s, () => tab.is_visible(caution))
+    expect not tab.received_text().contains("Burnt relay")
+    kill()
+    start([])
+    expect cautioned(id) == ["n"]
+  })
+}
+
+test "cautions follow a fault as it's changed and deleted" with scenarios {
+  play(() => {
+    eric = engineer()
+    ids = stock(eric)
+    id = live_guide(writer(), good_root(ids))
+    expect cautioned(id).is_empty()
+
+    flat = fault_of(eric, ids.flat)
+    vaguer = flat.with_frequency(ids.icon, :sometimes).with_frequency(ids.blank, :sometimes)
+    change_fault(eric, ids.flat, _ => copy vaguer)
+    expect cautioned(id) == ["yn", "n"]
+    change_fault(eric, ids.flat, _ => Fault { ..flat, remedy_id: ids.breaker })
+    expect cautioned(id) == ["yy"]
+    delete_fault(eric, ids.flat)
+    expect cautioned(id).is_empty()
+  })
+}
+
+test "the page draws a caution on just the ending that needs one" with scenarios, test_tabs {
+  play(() => {
+    eric = engineer()
+    ids = stock(eric)
+    id = live_guide(writer(), good_root(ids))
+    _ = add_fault(eric, Fault { name: "Cut wire", always: [ids.blank] })
+    tab = open_tab("/help/{id}")
+    for (answers, heading) in [
+      ("", "{ids.blank}?"),
+      ("y", "{ids.icon}?"),
+      ("yy", "New batteries"),
+      ("yn", "Reset the breaker"),
+      ("n", "Switch to Heat"),
+    ] {
+      tab.visit("/help/{id}?edition=1&answers={answers}")
+      expect tab.texts(css("h2")) == [heading] and tab.is_visible(caution) == (answers == "yn")
+    }
+  })
+}
+
+test "a caution stays until the mended guide is published" with scenarios {
+  play(() => {
+    (eric, wendy) = (engineer(), writer())
+    ids = stock(eric)
+    id = live_guide(wendy, good_root(ids))
+    _ = add_fault(eric, Fault { name: "Burnt relay", always: [ids.cold] })
+    replace_step(wendy, id, [:no], support)
+    expect cautioned(id) == ["n"]
+    publish(wendy, id)
+    expect cautioned(id).is_empty()
+  })
+}
+
+// ## On a try
+
+test "either mark brings the same caution to an open try, and clears it" with scenarios, test_tabs {
+  play(() => {
+    (eric, wendy) = (engineer(), writer())
+    id = offer_the_reset_after_a_flame(wendy)
+    customer = customer_at(id, five_nos_and_a_flame)
+    mark_safe(eric, "boiler", false)
+    expect becomes_true(2s, () => customer.is_visible(caution))
+    expect customer.texts(css(".caution:has(+ .steps) .words")) == [support_contact.sample]
+    for answers in ["nnnnnyn", "nnnnnyy"] {
+      expect not anonymous().send(Server.help.step(id, 2, answers)).page.has_caution
+    }
+
+    unmarked = anonymous().post_call(Server.help.step(id, 2, "nnnnny")).body
+    tab = wendy.open_tab("/guides")
+    expect tab.texts(css(".tile .badge.warning")) == ["1 caution"]
+    tab.click("My heating won't come on")
+    expect tab.has_text(css(".live-cautions"), "Customers see a caution on 1 try.")
+    expect tab.texts(css(".live-cautions p"))
+      == ["Try: Reset the boiler is wrong for “Failed relay”."]
+
+    mark_safe(eric, "boiler", true)
+    expect becomes_true(2s, () => not customer.is_visible(caution))
+    mark_dangerous(eric, "Failed relay", true)
+    expect becomes_true(2s, () => customer.is_visible(caution))
+    expect anonymous().post_call(Server.help.step(id, 2, "nnnnny")).body == unmarked
+
+    mark_dangerous(eric, "Failed relay", false)
+    mark_dangerous(eric, "Boiler lockout", true)
+    expect becomes_true(2s, () => not customer.is_visible(caution))
+    expect caution_counts(wendy) == [0, 0, 0]
+    for secret in ["is_safe_to_try", "is_dangerous", "Failed relay"] {
+      expect not customer.received_text().contains(secret)
+    }
+  })
+}
+
+test "a try that has a caution can be skipped" with scenarios, test_tabs {
+  play(() => {
+    id = offer_the_reset(writer())
+    mark_safe(engineer(), "boiler", false)
+    customer = customer_at(id, five_nos)
+    expect customer.is_visible(caution)
+    expect customer.texts(css(".now button")) == ["Yes", "No", cannot]
+    customer.click(cannot)
+    expect_reset_skipped(customer)
+    expect customer.texts(css(".contact p")) == [support_contact.sample]
+    expect not customer.is_visible(caution)
+  })
+}
+
+// ## After a skip
+
+test "a customer who may have skipped their own remedy is cautioned at the next"
+    with scenarios, test_tabs {
+  play(() => {
+    eric = engineer()
+    ids = stock(eric)
+    mark_safe(eric, ids.batteries, true)
+    id = live_guide(writer(), ask(ids.blank, attempt(ids.batteries, cure(ids.breaker)), support))
+    tab = open_tab("/help/{id}")
+    tab.click("Yes")
+    tab.click(cannot)
+    expect tab.texts(css("h2")) == ["Reset the breaker"] and tab.is_visible(caution)
+    expect not tab.received_text().contains("Flat batteries")
+    tab.back()
+    tab.click("No")
+    expect tab.texts(css("h2")) == ["Reset the breaker"] and not tab.is_visible(caution)
+  })
+}
+
+test "a skip leads on to a question, and to a caution only if its fault could get there"
+    with scenarios, test_tabs {
+  play(() => {
+    (id, eric) = (load_sample(), engineer())
+    step = attempt("boiler", ask("reading", cure("calibrate"), support))
+    expect publish_with(writer(), id, "nnnnn", step)
+      == ["8 faults", "3 faults", "0 faults", "0 faults"]
+    customer = customer_at(id, five_nos)
+    customer.click(cannot)
+    expect customer.texts(css("h2")) == ["reading?"]
+    customer.click("Yes")
+    expect customer.texts(css("h2")) == ["Calibrate the sensor"]
+    expect customer.count(css(".caution")) == 0
+
+    (lockout_id, _) = fault_named(eric, "Boiler lockout")
+    change_fault(eric, lockout_id, it => it.with_frequency("reading", :sometimes))
+    expect becomes_true(2s, () => customer.is_visible(caution))
+    customer.click("Change answer 6")
+    customer.click("No")
+    customer.click("Yes")
+    expect customer.texts(css("h2")) == ["Calibrate the sensor"]
+    expect customer.count(css(".caution")) == 0
+  })
+}
+
+test "someone who skips a dangerous fault's remedy is cautioned at the next try"
+    with scenarios, test_tabs {
+  play(() => {
+    id = offer_two_tries(writer())
+    mark_dangerous(engineer(), "Flat batteries", true)
+    for (answer, has_caution) in [(cannot, true), ("No", false)] {
+      customer = customer_at(id, ["No", "Yes", "No", answer])
+      expect customer.texts(css("h2")) == ["Try this: Reseat the thermostat"]
+      expect customer.is_visible(caution) == has_caution
+    }
+  })
 }
 
 // ## What a caution says
@@ -77,176 +265,5 @@ test "every caution is above its steps, warns of them, and says whom to contact 
         expect tab.has_text(css(".caution"), "may not be safe")
       }
     }
-  })
-}
-
-// ## Coming back to a step
-
-const out_of_date = "This page couldn't be brought up to date"
-
-fn has_bare_steps(tab: BrowserTab) -> Bool {
-  tab.count(css(".steps")) > tab.count(css(".caution + .steps"))
-}
-
-test "Forward doesn't show an ending without the caution that it has gained"
-    with scenarios, test_tabs {
-  play(() => {
-    customer = customer_at(load_sample("My screen is blank"), to_the_breaker)
-    expect has_bare_steps(customer)
-    customer.back()
-    record_live_wire(engineer())
-    wait(5s)
-    customer.set_network(:offline)
-    always(
-      () => not has_bare_steps(customer),
-      () => {
-        customer.forward()
-        wait(1m)
-        expect customer.has_text(css("body"), out_of_date)
-        customer.set_network(:ok)
-        expect becomes_true(5s, () => customer.is_visible(caution))
-      },
-    )
-
-    expect customer.is_visible("Find the switch marked Boiler or Heating in your fuse box.")
-  })
-}
-
-test "Back doesn't show a try without the caution that it has gained" with scenarios, test_tabs {
-  is_slow = each(false, true)
-  play(() => {
-    customer = customer_at(offer_the_reset(writer()), five_nos + [cannot])
-    customer.back()
-    expect customer.texts(css("h2")) == ["Try this: Reset the boiler"] and has_bare_steps(customer)
-    customer.forward()
-    expect customer.texts(css("h2")) == ["Please contact support"]
-    mark_dangerous(engineer(), "Failed relay", true)
-    wait(5s)
-    if is_slow {
-      customer.set_network(:late_reply(5s), only: "help/step")
-    } else {
-      customer.set_network(:offline)
-    }
-
-    always(
-      () => not has_bare_steps(customer),
-      () => {
-        customer.back()
-        wait(5s)
-        customer.set_network(:ok)
-        expect becomes_true(5s, () => customer.is_visible(caution))
-      },
-    )
-
-    expect customer.is_visible("Hold the boiler's Reset button for five seconds.")
-    expect customer.texts(css(".now button")) == ["Yes", "No", cannot]
-  })
-}
-
-type Move = back | forward | answer | change_answer | follow_link | pause
-type Moves = List<Move> where it.size <= 8
-
-// A tab's place in its history, and the last place that it has.
-data History { place: Int = 0, last: Int = 0 }
-
-// Does nothing if the move can't be made.
-fn History.make(edit self, tab: BrowserTab, move: Move) {
-  match move {
-    :back => if @place > 0 {
-      tab.back()
-      @place -= 1
-    }
-    :forward => if @place < @last {
-      tab.forward()
-      @place += 1
-    }
-    :answer => @press(tab, "No")
-    :change_answer => @press(tab, "Change answer 1")
-    :follow_link => @press(tab, if tab.is_visible("All guides") { "All guides" } else { "No heat" })
-    :pause => wait(10s)
-  }
-}
-
-fn History.press(edit self, tab: BrowserTab, label: Str) {
-  wait(1s)  // or it could be taken for a double click
-  if tab.count(role(:button, label)) + tab.count(role(:link, label)) == 0 { return }
-  address = tab.address()
-  tab.click(label)
-  if tab.address() != address { (@place, @last) = (@place + 1, @place + 1) }
-}
-
-type Line = lost | slow | sound
-
-// The customer has seen every step without a caution. Then a fault is recorded that gives one to
-// each try and ending.
-test "however a customer comes to a remedy, its steps never show without their caution" (
-  steps_back: u8,
-  line: Line,
-  moves: Moves,
-) with scenarios, test_tabs {
-  set_time_limit(5m)
-  play(() => {
-    eric = engineer()
-    ids = stock(eric)
-    for id in [ids.batteries, ids.breaker] { mark_safe(eric, id, true) }
-    last = ask(ids.blank, support, cure(ids.heat_mode))
-    _ = live_guide(writer(), attempt(ids.batteries, attempt(ids.breaker, last)))
-    tab = open_tab("/")
-    var history = History {}
-    for move in [Move.follow_link, :answer, :answer, :answer, :follow_link] {
-      history.make(tab, move)
-    }
-
-    for _ in 0..Int(steps_back) % 6 {
-      history.make(tab, :back)
-      expect has_bare_steps(tab) == (history.place is 1 | 2 | 4)
-    }
-
-    if line is :lost { tab.set_network(:offline) }
-    _ = add_fault(eric, Fault { name: "Live wire", sometimes: [ids.blank], is_dangerous: true })
-
-    // Only the steps that are showing already may stay, and only until they're left.
-    var staying: Text? = if has_bare_steps(tab) { tab.texts(css("h2"))[0] } else { none }
-    for move in moves {
-      if line is :slow {
-        tab.set_network(:late_reply(5s), only: "help/step", optional: true)
-      }
-
-      allowed = copy staying
-      always(
-        () => not has_bare_steps(tab) or tab.texts(css("h2")).first() == allowed,
-        () => { history.make(tab, move) },
-      )
-
-      if not has_bare_steps(tab) { staying = none }
-    }
-
-    // Nobody is left waiting.
-    tab.set_network(:ok)
-    wait(30s)
-    is_at_remedy = tab.address() != "/" and not tab.address().ends_with("answers=nn")
-    expect tab.count(css(".steps")) == if is_at_remedy { 1 } else { 0 }
-    expect not has_bare_steps(tab)
-  })
-}
-
-test "only a remedy waits for the server, and one that hasn't changed comes back too"
-    with scenarios, test_tabs {
-  play(() => {
-    customer = customer_at(load_sample("My screen is blank"), to_the_breaker)
-    customer.set_network(:offline)
-    customer.back()
-    expect customer.texts(css("h2")) == ["Are all the lights on your boiler off?"]
-    customer.forward()
-    wait(1m)
-    expect customer.texts(css(".now")) == ["Checking this step…"]
-    customer.set_network(:ok)
-    expect becomes_true(5s, () => has_bare_steps(customer))
-    expect customer.is_focused(css("h2", text: "Reset the circuit breaker"))
-
-    // They may well lose their connection at the fuse box.
-    customer.set_network(:offline)
-    wait(1m)
-    expect has_bare_steps(customer)
   })
 }

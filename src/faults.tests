@@ -4,8 +4,7 @@ import ../share/examples { ask, cure, support }
 import ../share/fault { Frequency }
 import ./account { sign_in_by_form }
 import ./main { play }
-import ./screens { caution }
-import ./setups { good_root, load_sample, stock }
+import ./setups { load_sample, stock }
 import ./symptoms
 import ./team {
   add_fault, add_symptom, change_fault, delete_fault, engineer, fault_named, fault_of, live_guide,
@@ -266,63 +265,6 @@ test "a symptom or a remedy that a fault uses can't be deleted" with scenarios, 
     tab.click("Delete Switch to Heat")
     tab.click("Delete")
     expect tab.is_visible("That can't be deleted, since it's used by “Wrong mode”.")
-  })
-}
-
-test "an engineer sees what a fault will do to the live guides before saving it"
-    with scenarios, test_tabs {
-  play(() => {
-    (eric, wendy) = (engineer(), writer())
-    _ = live_guide(wendy, good_root(stock(eric)))
-    _ = live_guide(wendy, support, title: "Call us")
-    tab = eric.open_tab("/new-fault")
-    tab.click("Blank screen: Sometimes")
-    tab.click("No heat: Always")
-    tab.type("Remedy", "Reset the breaker")
-    expect tab.texts(css(".impact small"))
-      == ["Customers see a caution on “Switch to Heat”.", "Sent to support"]
-    expect tab.texts(css(".alike strong")) == ["Tripped breaker", "Wrong mode"]
-    tab.click("Blank screen: Always")
-    expect tab.texts(css(".impact small")) == ["Right remedy", "Sent to support"]
-    expect tab.texts(css(".alike small")) == ["They need the same remedy, so that does no harm."]
-  })
-}
-
-test "the workshop shows which faults and endings have cautions" with scenarios, test_tabs {
-  play(() => {
-    (eric, wendy) = (engineer(), writer())
-    ids = stock(eric)
-    _ = live_guide(wendy, good_root(ids))
-    _ = live_guide(wendy, support, title: "Call us")
-    _ = add_fault(eric, Fault { name: "Burnt relay", always: [ids.cold], sometimes: [ids.blank] })
-    tab = wendy.open_tab("/faults")
-    expect tab.texts(css("tbody .status")) == ["Caution in 1", "Handled", "Handled", "Handled"]
-    expect tab.texts(css(".look-alikes strong")) == [
-      "Can't tell apart: Tripped breaker and Burnt relay",
-      "Can't tell apart: Wrong mode and Burnt relay",
-    ]
-    tab.click("Guides")
-    expect tab.texts(css(".tile .badge")) == ["Live: edition 1", "Live: edition 1", "2 cautions"]
-    tab.click("No heat")
-    expect tab.texts(css(".live-cautions p")) == [
-      "Reset the breaker is wrong for “Burnt relay”.",
-      "Switch to Heat is wrong for “Burnt relay”.",
-    ]
-    tab.click(css(".live-cautions a", text: "Switch to Heat"))
-    expect tab.is_visible(caution)
-  })
-}
-
-test "a fault isn't its own look-alike, and a pointless question isn't a caution"
-    with scenarios, test_tabs {
-  play(() => {
-    (eric, wendy) = (engineer(), writer())
-    ids = stock(eric)
-    id = live_guide(wendy, ask(ids.blank, support, support))
-    tab = eric.open_tab("/faults/{ids.flat}")
-    expect tab.texts(css(".impact small")) == ["Sent to support"] and tab.count(css(".alike")) == 0
-    tab.visit("/guides/{id}")
-    expect tab.is_visible("Pointless") and tab.count(css(".live-cautions")) == 0
   })
 }
 

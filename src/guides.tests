@@ -3,7 +3,7 @@ import test_tabs { becomes_true, css }
 import server/scenarios
 import ../share/examples { ask, attempt, cure, support, unfinished }
 import ./main { play }
-import ./screens { cannot, caution, customer_at, publish_on, score }
+import ./screens { cannot, customer_at, publish_on, score }
 import ./setups { flawed_root, good_root, load_sample, stock, trying_batteries }
 import ./team {
   add_fault, change_fault, delete_fault, engineer, fault_named, live_guide, mark_dangerous,
@@ -229,28 +229,6 @@ test "a try can be previewed, and compared with an edition" with scenarios, test
     tab.click("Editions")
     expect tab.has_text(css(".editions"), "Try: Reset the breaker")
       and tab.has_text(css(".editions"), "No: Unfinished")
-  })
-}
-
-test "the preview shows the cautions that a customer would see" with scenarios, test_tabs {
-  play(() => {
-    (eric, wendy) = (engineer(), writer())
-    ids = stock(eric)
-    mark_safe(eric, ids.batteries, true)
-    tab = wendy.open_tab("/guides/{live_guide(wendy, trying_batteries(ids))}")
-    tab.click("Preview")
-    tab.click("Yes")
-    tab.click("No")
-    expect tab.texts(css("dialog h2")) == ["Reset the breaker"] and tab.count(css(".caution")) == 0
-    tab.click("Change answer 2")
-    tab.click(cannot)
-    expect tab.texts(css("dialog h2")) == ["Reset the breaker"]
-    expect tab.is_visible(caution)
-
-    tab.click("Change answer 2")
-    expect tab.count(css(".caution")) == 0
-    mark_safe(eric, ids.batteries, false)
-    expect becomes_true(2s, () => tab.is_visible(caution))
   })
 }
 

@@ -1,22 +1,12 @@
 // What customers see. The faults are those of `stock`, in setups.tests.
 import test_tabs { becomes_true, css, open_tab, wait }
-import server/scenarios { anonymous, kill, start }
+import server/scenarios { anonymous }
 import ../share/examples { ask, attempt, cure, support }
-import ../share/fault { Fault }
 import ../share/tree { Question }
 import ./main { play }
 import ./screens { cannot, caution, updated }
 import ./setups { good_root, stock, trying_heat_mode }
-import ./team {
-  add_fault, change_fault, delete_fault, engineer, fault_of, live_guide, mark_safe, new_guide,
-  publish, replace_step, withdraw, writer,
-}
-
-// Returns which of the three endings of `good_root` have a caution.
-fn cautioned(id: Str) -> List<Text> {
-  var paths: List<Text> = ["yy", "yn", "n"]
-  paths.filter(path => anonymous().send(Server.help.step(id, 1, path)).page.has_caution)
-}
+import ./team { engineer, live_guide, new_guide, publish, replace_step, withdraw, writer }
 
 test "a customer follows a guide one question at a time, with no account"
     with scenarios, test_tabs {
@@ -60,73 +50,6 @@ test "customers find only live guides, as they were published" with scenarios, t
 
     withdraw(wendy, id)
     expect becomes_true(2s, () => tab.is_visible("That guide isn't available."))
-  })
-}
-
-test "a caution appears on an open ending when an engineer adds a fault" with scenarios, test_tabs {
-  play(() => {
-    eric = engineer()
-    ids = stock(eric)
-    id = live_guide(writer(), good_root(ids))
-    tab = open_tab("/help/{id}")
-    tab.click("No")
-    _ = add_fault(eric, Fault { name: "Burnt relay", always: [ids.cold] })
-    expect becomes_true(2s, () => tab.is_visible(caution))
-    expect not tab.received_text().contains("Burnt relay")
-    kill()
-    start([])
-    expect cautioned(id) == ["n"]
-  })
-}
-
-test "cautions follow a fault as it's changed and deleted" with scenarios {
-  play(() => {
-    eric = engineer()
-    ids = stock(eric)
-    id = live_guide(writer(), good_root(ids))
-    expect cautioned(id).is_empty()
-
-    flat = fault_of(eric, ids.flat)
-    vaguer = flat.with_frequency(ids.icon, :sometimes).with_frequency(ids.blank, :sometimes)
-    change_fault(eric, ids.flat, _ => copy vaguer)
-    expect cautioned(id) == ["yn", "n"]
-    change_fault(eric, ids.flat, _ => Fault { ..flat, remedy_id: ids.breaker })
-    expect cautioned(id) == ["yy"]
-    delete_fault(eric, ids.flat)
-    expect cautioned(id).is_empty()
-  })
-}
-
-test "the page draws a caution on just the ending that needs one" with scenarios, test_tabs {
-  play(() => {
-    eric = engineer()
-    ids = stock(eric)
-    id = live_guide(writer(), good_root(ids))
-    _ = add_fault(eric, Fault { name: "Cut wire", always: [ids.blank] })
-    tab = open_tab("/help/{id}")
-    for (answers, heading) in [
-      ("", "{ids.blank}?"),
-      ("y", "{ids.icon}?"),
-      ("yy", "New batteries"),
-      ("yn", "Reset the breaker"),
-      ("n", "Switch to Heat"),
-    ] {
-      tab.visit("/help/{id}?edition=1&answers={answers}")
-      expect tab.texts(css("h2")) == [heading] and tab.is_visible(caution) == (answers == "yn")
-    }
-  })
-}
-
-test "a caution stays until the mended guide is published" with scenarios {
-  play(() => {
-    (eric, wendy) = (engineer(), writer())
-    ids = stock(eric)
-    id = live_guide(wendy, good_root(ids))
-    _ = add_fault(eric, Fault { name: "Burnt relay", always: [ids.cold] })
-    replace_step(wendy, id, [:no], support)
-    expect cautioned(id) == ["n"]
-    publish(wendy, id)
-    expect cautioned(id).is_empty()
   })
 }
 
@@ -251,24 +174,6 @@ test "a customer can skip a try, but not a question" with scenarios, test_tabs {
     for answers in ["s", "sn", "ys", "nss", "nys", "nsn"] {
       expect anonymous().send(Server.help.step(id, 1, answers)).page.answered.is_empty()
     }
-  })
-}
-
-test "a customer who may have skipped their own remedy is cautioned at the next"
-    with scenarios, test_tabs {
-  play(() => {
-    eric = engineer()
-    ids = stock(eric)
-    mark_safe(eric, ids.batteries, true)
-    id = live_guide(writer(), ask(ids.blank, attempt(ids.batteries, cure(ids.breaker)), support))
-    tab = open_tab("/help/{id}")
-    tab.click("Yes")
-    tab.click(cannot)
-    expect tab.texts(css("h2")) == ["Reset the breaker"] and tab.is_visible(caution)
-    expect not tab.received_text().contains("Flat batteries")
-    tab.back()
-    tab.click("No")
-    expect tab.texts(css("h2")) == ["Reset the breaker"] and not tab.is_visible(caution)
   })
 }
 

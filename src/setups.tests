@@ -1,4 +1,5 @@
 // The faults and the guides that scenes start from.
+import test_tabs { BrowserTab, css }
 import server/scenarios { TestClient }
 import ../share/examples { ask, attempt, cure, support, unfinished }
 import ../share/fault { Fault }
@@ -6,7 +7,7 @@ import ../share/tree { Step }
 import ./account { signed_in }
 import ./guides
 import ./samples
-import ./screens { add_try, publish_on, score }
+import ./screens { add_try, answers_from, publish_on, score }
 import ./team {
   add_fault, add_remedy, add_symptom, delete_fault, live_guide, publish, replace_step,
 }
@@ -100,6 +101,11 @@ pub fn load_sample(title: Str = "My heating won't come on") -> Text {
 // Answers that lead to "Reset the circuit breaker", in either live guide.
 pub const to_the_breaker: [Str] = ["No", "Yes", "Yes"]
 
+// It gets to "Reset the circuit breaker" in the sample's guides.
+pub fn record_live_wire(eric: TestClient) {
+  _ = add_fault(eric, Fault { name: "Live wire", always: ["blank", "power"], is_dangerous: true })
+}
+
 // Answers that lead to the last referral of "My heating won't come on", or to what's put there.
 pub const five_nos: [Str] = ["No", "No", "No", "No", "No"]
 
@@ -112,7 +118,13 @@ pub fn offer_the_reset(wendy: TestClient) -> Text {
   id
 }
 
-// The same, but the try is only for those who then say that there's a flame on the screen.
+// The customer has just skipped that try.
+pub fn expect_reset_skipped(tab: BrowserTab) {
+  expect tab.texts(css(".now h2")) == ["Please contact support"]
+  expect answers_from(tab, 6) == ["Skipped: Reset the boiler", "Not tried"]
+}
+
+// Like `offer_the_reset`, but the try is only for those who say that there's a flame on the screen.
 pub fn offer_the_reset_after_a_flame(wendy: TestClient) -> Text {
   id = load_sample()
   step = ask("flame", attempt("boiler", support), support)

@@ -1,14 +1,13 @@
 // Skipping a try in the sample's guides.
 import test_tabs { becomes_true, BrowserTab, css, open_tab }
 import server/scenarios
-import ../share/examples { ask, attempt, cure, support }
-import ../share/support_contact
+import ../share/examples { attempt, support }
 import ./main { play }
-import ./screens { answers_from, cannot, caution, customer_at, updated }
-import ./setups { five_nos, load_sample, offer_the_reset, offer_two_tries, publish_with }
-import ./team {
-  change_fault, engineer, fault_named, mark_dangerous, mark_safe, publish, set_summary, writer,
+import ./screens { answers_from, cannot, customer_at, updated }
+import ./setups {
+  expect_reset_skipped, five_nos, load_sample, offer_the_reset, offer_two_tries, publish_with,
 }
+import ./team { publish, set_summary, writer }
 
 // ## My heating won't come on
 
@@ -21,11 +20,6 @@ fn skip_the_reset(tab: BrowserTab) {
   expect tab.texts(css(".now button")) == ["Yes", "No", cannot]
   tab.click(cannot)
   expect_reset_skipped(tab)
-}
-
-fn expect_reset_skipped(tab: BrowserTab) {
-  expect tab.texts(css(".now h2")) == ["Please contact support"]
-  expect answers_from(tab, 6) == ["Skipped: Reset the boiler", "Not tried"]
 }
 
 test "a skip is kept by a reload and a copied link, and the preview shows the same"
@@ -64,45 +58,6 @@ test "a skip can be changed like any other answer" with scenarios, test_tabs {
   })
 }
 
-test "a try that has a caution can be skipped" with scenarios, test_tabs {
-  play(() => {
-    id = offer_the_reset(writer())
-    mark_safe(engineer(), "boiler", false)
-    customer = customer_at(id, five_nos)
-    expect customer.is_visible(caution)
-    expect customer.texts(css(".now button")) == ["Yes", "No", cannot]
-    customer.click(cannot)
-    expect_reset_skipped(customer)
-    expect customer.texts(css(".contact p")) == [support_contact.sample]
-    expect not customer.is_visible(caution)
-  })
-}
-
-test "a skip leads on to a question, and to a caution only if its fault could get there"
-    with scenarios, test_tabs {
-  play(() => {
-    (id, eric) = (load_sample(), engineer())
-    step = attempt("boiler", ask("reading", cure("calibrate"), support))
-    expect publish_with(writer(), id, "nnnnn", step)
-      == ["8 faults", "3 faults", "0 faults", "0 faults"]
-    customer = customer_at(id, five_nos)
-    customer.click(cannot)
-    expect customer.texts(css("h2")) == ["reading?"]
-    customer.click("Yes")
-    expect customer.texts(css("h2")) == ["Calibrate the sensor"]
-    expect customer.count(css(".caution")) == 0
-
-    (lockout_id, _) = fault_named(eric, "Boiler lockout")
-    change_fault(eric, lockout_id, it => it.with_frequency("reading", :sometimes))
-    expect becomes_true(2s, () => customer.is_visible(caution))
-    customer.click("Change answer 6")
-    customer.click("No")
-    customer.click("Yes")
-    expect customer.texts(css("h2")) == ["Calibrate the sensor"]
-    expect customer.count(css(".caution")) == 0
-  })
-}
-
 // ## My screen is blank
 
 const both_skipped: List<Text> = [
@@ -136,19 +91,6 @@ test "a double click skips only one try" with scenarios, test_tabs {
     customer = customer_at(offer_two_tries(writer()), ["No", "Yes", "No"])
     customer.double_click(cannot)
     expect answers_from(customer, 4) == both_skipped[..2]
-  })
-}
-
-test "someone who skips a dangerous fault's remedy is cautioned at the next try"
-    with scenarios, test_tabs {
-  play(() => {
-    id = offer_two_tries(writer())
-    mark_dangerous(engineer(), "Flat batteries", true)
-    for (answer, has_caution) in [(cannot, true), ("No", false)] {
-      customer = customer_at(id, ["No", "Yes", "No", answer])
-      expect customer.texts(css("h2")) == ["Try this: Reseat the thermostat"]
-      expect customer.is_visible(caution) == has_caution
-    }
   })
 }
 

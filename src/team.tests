@@ -92,6 +92,11 @@ pub fn live_of(colleague: TestClient, id: Str) -> LiveEdition? {
   colleague.send(Server.guides.one(id)).live
 }
 
+// How many cautions each guide has, in the order of their titles.
+pub fn caution_counts(colleague: TestClient) -> List<Int> {
+  colleague.send(Server.guides.list()).map(it => it.caution_count)
+}
+
 pub fn draft_of(colleague: TestClient, id: Str) -> ShownDraft {
   colleague.send(Server.guides.one(id)).draft
 }

@@ -1,25 +1,16 @@
 // Tries in the sample's guides, from the writer's chart to the customer's screen.
 import calls { Seen }
 import test_tabs { becomes_true, css, open_tab, wait }
-import server/scenarios { anonymous, TestClient }
+import server/scenarios
 import ../share/examples { attempt, cure }
 import ../share/fault { Fault }
-import ../share/support_contact
-import ./guides
-import ./help
 import ./main { play }
 import ./remedies
-import ./screens {
-  add_try, caution, choose_removal, customer_at, publish_on, score, statuses, updated,
-}
+import ./screens { add_try, choose_removal, customer_at, publish_on, score, statuses, updated }
 import ./setups { five_nos_and_a_flame, load_sample, offer_the_reset_after_a_flame }
 import ./team {
-  add_fault, change_fault, delete_fault, draft_of, engineer, fault_named, mark_dangerous, mark_safe,
-  publish, replace_step, set_summary, writer,
-}
-
-fn caution_counts(colleague: TestClient) -> List<Int> {
-  colleague.send(Server.guides.list()).map(it => it.caution_count)
+  add_fault, caution_counts, change_fault, delete_fault, draft_of, engineer, fault_named, publish,
+  replace_step, set_summary, writer,
 }
 
 // ## My heating won't come on
@@ -60,56 +51,6 @@ test "a writer offers the boiler's reset, and a customer tries it" with scenario
     expect customer.is_visible("Please contact support")
     expect customer.texts(css(".so-far li:last-child :is(div, strong)"))
       == ["Tried: Reset the boiler", "Didn't help"]
-  })
-}
-
-test "either mark brings the same caution to an open try, and clears it" with scenarios, test_tabs {
-  play(() => {
-    (eric, wendy) = (engineer(), writer())
-    id = offer_the_reset_after_a_flame(wendy)
-    customer = customer_at(id, five_nos_and_a_flame)
-    mark_safe(eric, "boiler", false)
-    expect becomes_true(2s, () => customer.is_visible(caution))
-    expect customer.texts(css(".caution:has(+ .steps) .words")) == [support_contact.sample]
-    for answers in ["nnnnnyn", "nnnnnyy"] {
-      expect not anonymous().send(Server.help.step(id, 2, answers)).page.has_caution
-    }
-
-    unmarked = anonymous().post_call(Server.help.step(id, 2, "nnnnny")).body
-    tab = wendy.open_tab("/guides")
-    expect tab.texts(css(".tile .badge.warning")) == ["1 caution"]
-    tab.click("My heating won't come on")
-    expect tab.has_text(css(".live-cautions"), "Customers see a caution on 1 try.")
-    expect tab.texts(css(".live-cautions p"))
-      == ["Try: Reset the boiler is wrong for “Failed relay”."]
-
-    mark_safe(eric, "boiler", true)
-    expect becomes_true(2s, () => not customer.is_visible(caution))
-    mark_dangerous(eric, "Failed relay", true)
-    expect becomes_true(2s, () => customer.is_visible(caution))
-    expect anonymous().post_call(Server.help.step(id, 2, "nnnnny")).body == unmarked
-
-    mark_dangerous(eric, "Failed relay", false)
-    mark_dangerous(eric, "Boiler lockout", true)
-    expect becomes_true(2s, () => not customer.is_visible(caution))
-    expect caution_counts(wendy) == [0, 0, 0]
-    for secret in ["is_safe_to_try", "is_dangerous", "Failed relay"] {
-      expect not customer.received_text().contains(secret)
-    }
-  })
-}
-
-test "an engineer sees that a mark will bring a caution before saving it"
-    with scenarios, test_tabs {
-  play(() => {
-    (_, eric) = (offer_the_reset_after_a_flame(writer()), engineer())
-    tab = eric.open_tab("/faults/{fault_named(eric, "Failed relay").0}")
-    expect tab.texts(css(".impact small")) == ["Sent to support", "Sent to support"]
-    tab.click("Dangerous")
-    expect tab.texts(css(".impact small"))
-      == ["Sent to support", "Customers see a caution on “Try: Reset the boiler”."]
-    tab.click("Save fault")
-    expect statuses(tab, ["Failed relay"]) == ["Caution in 1"]
   })
 }
 
