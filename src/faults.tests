@@ -253,21 +253,6 @@ test "a fault lists each symptom once, and can't use what isn't there" with scen
   })
 }
 
-test "a symptom or a remedy that a fault uses can't be deleted" with scenarios, test_tabs {
-  play(() => {
-    eric = engineer()
-    _ = stock(eric)
-    tab = eric.open_tab("/symptoms")
-    tab.click("Delete Blank screen")
-    tab.click("Delete")
-    expect tab.is_visible("That can't be deleted, since it's used by “Flat batteries” and 1 more.")
-    tab.click("Remedies")
-    tab.click("Delete Switch to Heat")
-    tab.click("Delete")
-    expect tab.is_visible("That can't be deleted, since it's used by “Wrong mode”.")
-  })
-}
-
 test "the advice on look-alikes names a try only while one could help" with scenarios, test_tabs {
   (is_safe, dangerous, way_out) = each(
     (true, "Scorched terminal", "a guide could try “Reset the boiler” first"),

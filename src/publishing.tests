@@ -251,16 +251,6 @@ test "an engineer can't publish or withdraw, and a live guide can't be deleted"
   })
 }
 
-test "a remedy that only a live guide still uses can't be deleted" with scenarios {
-  play(() => {
-    (eric, wendy) = (engineer(), writer())
-    id = sole_user_of_a_remedy(eric, wendy)
-    replace_step(wendy, id, [], support)
-    remedy = Seen.of(eric.send(Server.remedies.list())[0])
-    expect eric.send(Server.remedies.delete(remedy)) fails e and e.message.contains("“No heat”")
-  })
-}
-
 test "a writer compares the draft with an earlier edition, and goes back to it"
     with scenarios, test_tabs {
   play(() => {

@@ -1,16 +1,88 @@
-// Tries in the sample's guides, from the writer's chart to the customer's screen.
+// Tries, from the writer's chart to the customer's screen.
 import calls { Seen }
 import test_tabs { becomes_true, css, open_tab, wait }
 import server/scenarios
-import ../share/examples { attempt, cure }
+import ../share/examples { ask, attempt, cure, support, unfinished }
 import ../share/fault { Fault }
+import ../share/tree
 import ./main { play }
 import ./remedies
 import ./screens { add_try, choose_removal, customer_at, publish_on, score, statuses, updated }
-import ./setups { five_nos_and_a_flame, load_sample, offer_the_reset_after_a_flame }
+import ./setups { five_nos_and_a_flame, load_sample, offer_the_reset_after_a_flame, stock }
 import ./team {
-  add_fault, caution_counts, change_fault, delete_fault, draft_of, engineer, fault_named, publish,
-  replace_step, set_summary, writer,
+  add_fault, caution_counts, change_fault, delete_fault, draft_of, engineer, fault_named, new_guide,
+  place_in, publish, replace_step, set_summary, writer,
+}
+
+// ## Adding, changing and removing one
+
+test "a try goes before any step, is changed and is removed, and each can be undone"
+    with scenarios, test_tabs {
+  (step_id, undone_after) = (each("", "y", "ny", "nn"), each(1..=3))
+  play(() => {
+    (ids, wendy) = (stock(engineer()), writer())
+    root = ask(ids.blank, attempt(ids.breaker, support), ask(ids.cold, support, unfinished))
+    id = new_guide(wendy, root)
+    path = tree.read_letters(step_id) else panic("it's a path")
+    step = place_in(wendy, id, path).value.step
+    steps = [step, attempt(ids.batteries, step), attempt(ids.heat_mode, step), step]
+
+    tab = wendy.open_tab("/guides/{id}")
+    tab.click(css("#step-{step_id}"))
+    for turn in 1..=undone_after {
+      wait(1s)
+      tab.click(["Try a remedy first", "Change remedy", "Remove try"][turn - 1])
+      if turn < 3 {
+        options = tab.texts(css("dialog option"))
+        tab.type("Remedy", options[if turn == 1 { 1 } else { 3 }])
+        tab.click(if turn == 1 { "Add try" } else { "Save" })
+      }
+
+      expect draft_of(wendy, id).guide.root == root.replaced(path, steps[turn])
+      expect tab.count(css("dialog")) == 0
+    }
+
+    tab.click("Undo")
+    expect draft_of(wendy, id).guide.root == root.replaced(path, steps[undone_after - 1])
+  })
+}
+
+test "a double click removes only one try" with scenarios, test_tabs {
+  play(() => {
+    (ids, wendy) = (stock(engineer()), writer())
+    next = attempt(each(ids.batteries, ids.breaker), support)
+    id = new_guide(wendy, attempt(ids.batteries, next))
+    tab = wendy.open_tab("/guides/{id}")
+    tab.click(css("#step-"))
+    tab.double_click("Remove try")
+    expect draft_of(wendy, id).guide.root == next
+  })
+}
+
+test "a change to a try doesn't undo another writer's, at it or under it"
+    with scenarios, test_tabs {
+  play(() => {
+    (ids, wendy, will) = (stock(engineer()), writer(), writer("will"))
+    id = new_guide(wendy, attempt(ids.batteries, unfinished))
+    tab = wendy.open_tab("/guides/{id}")
+    tab.click(css("#step-"))
+    tab.click("Change remedy")
+    tab.type("Remedy", "Switch to Heat (cures 1)")
+    if each(true, false) {
+      tab.set_network(:late_request(5s))
+      tab.click("Save")
+    }
+
+    his = each(attempt(ids.batteries, support), attempt(ids.breaker, unfinished))
+    replace_step(will, id, [], his)
+    tab.set_network(:ok)
+    wait(10s)
+    if tab.is_visible("Save") and not tab.has_text(css("body"), "changed since") {
+      tab.click("Save")
+    }
+
+    expect draft_of(will, id).guide.root == his
+  })
 }
 
 // ## My heating won't come on
