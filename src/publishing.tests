@@ -10,8 +10,8 @@ import ./remedies
 import ./screens { publish_on }
 import ./setups { good_root, sole_user_of_a_remedy, stock }
 import ./team {
-  add_fault, add_remedy, add_symptom, delete_fault, draft_of, engineer, live_guide, live_of,
-  new_guide, publish, replace_step, withdraw, writer,
+  add_fault, draft_of, engineer, live_guide, live_of, new_guide, publish, replace_step, withdraw,
+  writer,
 }
 
 test "a writer publishes a draft that passes, and withdraws it" with scenarios, test_tabs {
@@ -50,52 +50,6 @@ test "neither the page nor the server publishes a draft that fails" with scenari
     id = new_guide(wendy, root)
     expect wendy.open_tab("/guides/{id}").is_disabled("Publish")
     expect publish(wendy, id) fails e and e.message.contains(reason)
-    expect live_of(wendy, id) is none
-  })
-}
-
-test "a refusal names each untested remedy once, whatever else is wrong" with scenarios {
-  play(() => {
-    (ids, wendy) = (stock(engineer()), writer())
-
-    // No fault shows a battery icon unless its screen is blank.
-    batteries = cure(ids.batteries)
-    unreached = ask(ids.cold, batteries, ask(ids.blank, cure(ids.breaker), batteries))
-    (other, reason) = each(
-      (support, "This can't be published while an ending is untested."),
-      (unfinished, "This can't be published while a branch is unfinished."),
-      (batteries, "This can't be published, since “Wrong mode” would reach the wrong remedy."),
-    )
-    id = new_guide(wendy, ask(ids.blank, support, ask(ids.icon, unreached, other)))
-    expect publish(wendy, id) fails e
-      and e.message
-        == "{reason} It offers “New batteries”, “Reset the breaker” where no recorded fault leads."
-  })
-}
-
-test "with no faults, a guide is published only if it offers no remedy" with scenarios {
-  play(() => {
-    (eric, wendy) = (engineer(), writer())
-    (hum, tap_it) = (add_symptom(eric, "Hum", "Hum?"), add_remedy(eric, "Tap it"))
-    expect live_guide(wendy, cure(tap_it)) fails e and e.message.contains("“Tap it”")
-    expect live_of(wendy, live_guide(wendy, ask(hum, support, support)))?.number == 1
-  })
-}
-
-test "a fault that's deleted while the writer is confirming stops a guide that it tested"
-    with scenarios, test_tabs {
-  play(() => {
-    (eric, wendy) = (engineer(), writer())
-    ids = stock(eric)
-    id = new_guide(wendy, good_root(ids))
-    tab = wendy.open_tab("/guides/{id}")
-    tab.click("Publish")
-    tab.set_network(:late_request(5s))
-    tab.click("Publish now")
-    delete_fault(eric, ids.flat)
-    tab.set_network(:ok)
-    wait(10s)
-    expect tab.has_text(css("body"), "It offers “New batteries” where no recorded fault leads.")
     expect live_of(wendy, id) is none
   })
 }

@@ -145,6 +145,14 @@ pub fn offer_two_tries(wendy: TestClient) -> Text {
   id
 }
 
+// What a customer's answers end with, once they've skipped both.
+pub const both_skipped: List<Text> = [
+  "Skipped: Replace the batteries",
+  "Not tried",
+  "Skipped: Reseat the thermostat",
+  "Not tried",
+]
+
 // Puts `step` in the draft, and publishes it. Returns how many faults got each verdict.
 pub fn publish_with(wendy: TestClient, id: Str, step_id: Str, step: Step) -> List<Text> {
   path = tree.read_letters(step_id) else panic("it's a path")

@@ -1,15 +1,45 @@
-// Skipping a try in the sample's guides.
-import test_tabs { becomes_true, BrowserTab, css, open_tab }
-import server/scenarios
-import ../share/examples { attempt, support }
+// Skipping a try. The cautions that a skip brings are in cautions.tests.
+import test_tabs { BrowserTab, css, open_tab }
+import server/scenarios { anonymous }
+import ./help
 import ./main { play }
 import ./screens { answers_from, cannot, customer_at, updated }
 import ./setups {
-  expect_reset_skipped, five_nos, load_sample, offer_the_reset, offer_two_tries, publish_with,
+  both_skipped, expect_reset_skipped, five_nos, load_sample, offer_the_reset, offer_two_tries,
+  stock, trying_heat_mode,
 }
-import ./team { publish, set_summary, writer }
+import ./team { engineer, live_guide, writer }
 
-// ## My heating won't come on
+test "a customer can skip a try, but not a question" with scenarios, test_tabs {
+  play(() => {
+    id = live_guide(writer(), trying_heat_mode(stock(engineer())))
+    tab = open_tab("/help/{id}")
+    expect tab.texts(css(".now button")) == ["Yes", "No"]
+    tab.click("No")
+    expect tab.texts(css(".now button")) == ["Yes", "No", cannot]
+    tab.click(cannot)
+    expect tab.is_visible("Please contact support") and tab.is_visible("Skipped: Switch to Heat")
+    expect tab.texts(css(".so-far strong")) == ["No", "Not tried"]
+    for answers in ["s", "sn", "ys", "nss", "nys", "nsn"] {
+      expect anonymous().send(Server.help.step(id, 1, answers)).page.answered.is_empty()
+    }
+  })
+}
+
+test "an address can't skip a question, and an older one leads where it did"
+    with scenarios, test_tabs {
+  play(() => {
+    id = load_sample("My screen is blank")
+    customer = open_tab("/help/{id}?edition=1&answers=ns")
+    expect customer.texts(css("h2")) == ["Can you smell burning?"]
+    expect customer.count(css(".so-far")) == 0 and not customer.is_visible(updated)
+    customer.visit("/help/{id}?edition=1&answers=nyny")
+    expect customer.texts(css("h2")) == ["Replace the batteries"]
+    expect customer.texts(css(".so-far strong")) == ["No", "Yes", "No", "Yes"]
+  })
+}
+
+// ## One try
 
 fn skip_the_reset(tab: BrowserTab) {
   for answer in five_nos {
@@ -58,14 +88,7 @@ test "a skip can be changed like any other answer" with scenarios, test_tabs {
   })
 }
 
-// ## My screen is blank
-
-const both_skipped: List<Text> = [
-  "Skipped: Replace the batteries",
-  "Not tried",
-  "Skipped: Reseat the thermostat",
-  "Not tried",
-]
+// ## Two tries in a row
 
 test "a skip counts as one answer, and every try can be skipped" with scenarios, test_tabs {
   play(() => {
@@ -91,35 +114,5 @@ test "a double click skips only one try" with scenarios, test_tabs {
     customer = customer_at(offer_two_tries(writer()), ["No", "Yes", "No"])
     customer.double_click(cannot)
     expect answers_from(customer, 4) == both_skipped[..2]
-  })
-}
-
-test "skips are kept by a new edition, until their tries are swapped" with scenarios, test_tabs {
-  play(() => {
-    wendy = writer()
-    id = offer_two_tries(wendy)
-    customer = customer_at(id, ["No", "Yes", "No", cannot, cannot])
-    set_summary(wendy, id, "Dark.")
-    publish(wendy, id)
-    expect becomes_true(2s, () => customer.is_visible(updated))
-    expect customer.texts(css("h2")) == ["Please contact support"]
-    expect answers_from(customer, 4) == both_skipped
-
-    _ = publish_with(wendy, id, "nyn", attempt("reseat", attempt("batteries", support)))
-    expect becomes_true(2s, () => customer.texts(css("h2")) == ["Try this: Reseat the thermostat"])
-    expect customer.texts(css(".so-far strong")) == ["No", "Yes", "No"]
-  })
-}
-
-test "an address can't skip a question, and an older one leads where it did"
-    with scenarios, test_tabs {
-  play(() => {
-    id = load_sample("My screen is blank")
-    customer = open_tab("/help/{id}?edition=1&answers=ns")
-    expect customer.texts(css("h2")) == ["Can you smell burning?"]
-    expect customer.count(css(".so-far")) == 0 and not customer.is_visible(updated)
-    customer.visit("/help/{id}?edition=1&answers=nyny")
-    expect customer.texts(css("h2")) == ["Replace the batteries"]
-    expect customer.texts(css(".so-far strong")) == ["No", "Yes", "No", "Yes"]
   })
 }

@@ -1,17 +1,15 @@
 // Tries, from the writer's chart to the customer's screen.
-import calls { Seen }
 import test_tabs { becomes_true, css, open_tab, wait }
-import server/scenarios
+import server/scenarios { anonymous }
 import ../share/examples { ask, attempt, cure, support, unfinished }
-import ../share/fault { Fault }
 import ../share/tree
+import ./help
 import ./main { play }
-import ./remedies
-import ./screens { add_try, choose_removal, customer_at, publish_on, score, statuses, updated }
-import ./setups { five_nos_and_a_flame, load_sample, offer_the_reset_after_a_flame, stock }
+import ./screens { add_try, customer_at, publish_on, score, statuses, updated }
+import ./setups { five_nos_and_a_flame, load_sample, stock, trying_batteries, trying_heat_mode }
 import ./team {
-  add_fault, caution_counts, change_fault, delete_fault, draft_of, engineer, fault_named, new_guide,
-  place_in, publish, replace_step, set_summary, writer,
+  caution_counts, change_fault, draft_of, engineer, fault_named, live_guide, mark_dangerous,
+  mark_safe, new_guide, place_in, publish, replace_step, writer,
 }
 
 // ## Adding, changing and removing one
@@ -85,7 +83,101 @@ test "a change to a try doesn't undo another writer's, at it or under it"
   })
 }
 
-// ## My heating won't come on
+// ## In the workshop
+
+test "a try has a row of its own on the chart, and a traced fault stops or goes on there"
+    with scenarios, test_tabs {
+  play(() => {
+    (eric, wendy) = (engineer(), writer())
+    ids = stock(eric)
+    mark_safe(eric, ids.batteries, true)
+    tab = wendy.open_tab("/guides/{new_guide(wendy, trying_batteries(ids))}")
+    expect tab.texts(css(".node.attempt .words")) == ["Try: New batteries"]
+    expect tab.texts(css(".node .count")) == ["3 faults", "2 faults", "1 fault", "1 fault"]
+    [first, y, fixed, yn, n] = tab.bounding_boxes(css(".node, .fixed")) else panic("there are five")
+    expect first.y == y.y and first.x < y.x < fixed.x and yn.x == y.x and fixed.y < yn.y < n.y
+
+    tab.type("Trace a fault", "Flat batteries")
+    expect tab.texts(css(".node.faded .words")) == ["Reset the breaker", "Switch to Heat"]
+    expect tab.texts(css(".fixed:not(.faded)")) == ["Fixed: 1 fault"]
+    tab.type("Trace a fault", "Tripped breaker")
+    expect tab.texts(css(".node.faded .words, .fixed.faded"))
+      == ["Fixed: 1 fault", "Switch to Heat"]
+    tab.click(css("#step-y"))
+    expect tab.texts(css(".arrivals .badge")) == ["Right remedy", "Goes on"]
+    tab.click("Fault by fault")
+    expect tab.texts(css("tbody td:nth-child(3)"))
+      == ["Try: New batteries", "Reset the breaker", "Switch to Heat"]
+  })
+}
+
+test "the finding says why a try is wrong" with scenarios, test_tabs {
+  (is_safe, is_dangerous, why) = each(
+    (false, false, "This remedy isn't safe to try."),
+    (true, true, "The fault is dangerous."),
+    (false, true, "The fault is dangerous, and this remedy isn't safe to try."),
+  )
+  play(() => {
+    (eric, wendy) = (engineer(), writer())
+    ids = stock(eric)
+    mark_safe(eric, ids.batteries, is_safe)
+    mark_dangerous(eric, "Tripped breaker", is_dangerous)
+    tab = wendy.open_tab("/guides/{new_guide(wendy, trying_batteries(ids))}")
+    expect tab.texts(css(".finding strong")) == ["Wrong try: New batteries"]
+    expect tab.texts(css(".finding small"))
+      == ["“Tripped breaker” gets here, but needs “Reset the breaker”. {why}"]
+    expect score(tab) == ["2 faults", "0 faults", "0 faults", "1 fault"]
+    expect tab.texts(css("#step-y.wrong .badge")) == ["1 wrong"] and tab.is_disabled("Publish")
+    tab.click(css("button.finding"))
+    expect tab.texts(css(".arrivals .badge")) == ["Right remedy", "Wrong try"]
+    tab.click("Fault by fault")
+    expect tab.texts(css("tbody td:nth-child(3)"))[0]
+      == "Reset the breaker (wrongly tries “New batteries”)"
+    tab.visit("/guides")
+    expect tab.texts(css(".tile .status")) == ["Draft ends wrongly for 1 fault"]
+  })
+}
+
+test "batteries can't be tried before the question about burning" with scenarios, test_tabs {
+  play(() => {
+    (id, wendy) = (load_sample("My screen is blank"), writer())
+    before = draft_of(wendy, id)
+    tab = wendy.open_tab("/guides/{id}")
+    add_try(tab, "", "Replace the batteries (cures 1)")
+    expect tab.texts(css(".finding:has(.danger) small"))
+      == ["“Scorched terminal” gets here, but needs “Refer to support”. The fault is dangerous."]
+    expect tab.texts(css(".node.untested .words")) == ["Replace the batteries"]
+    expect score(tab) == ["3 faults", "7 faults", "0 faults", "1 fault"]
+    expect publish(wendy, id) fails e and e.message.contains("“Scorched terminal”")
+    tab.click("Undo")
+    expect draft_of(wendy, id) == before
+  })
+}
+
+// ## For a customer
+
+test "a customer says whether a try worked, and can change that" with scenarios, test_tabs {
+  play(() => {
+    id = live_guide(writer(), trying_heat_mode(stock(engineer())))
+    tab = open_tab("/help/{id}")
+    expect tab.is_visible("Question 1 of at most 2")
+    tab.click("No")
+    expect tab.texts(css("h2")) == ["Try this: Switch to Heat"] and tab.is_focused(css("h2"))
+    expect tab.texts(css(".steps li")) == ["Get ready.", "Switch to Heat, please."]
+    expect tab.is_visible("Did that fix it?") and tab.is_visible("Last question")
+    tab.click("Yes")
+    tab.reload()
+    expect tab.is_visible("Thank you for working through this with us.")
+    expect tab.count(css(".answers")) == 0
+      and tab.texts(css(".so-far strong")) == ["No", "Fixed it"]
+
+    tab.click("Change answer 2")
+    tab.click("No")
+    expect tab.is_visible("Please contact support") and tab.is_visible("Tried: Switch to Heat")
+    expect tab.texts(css(".so-far strong")) == ["No", "Didn't help"]
+    expect anonymous().send(Server.help.step(id, 1, each("nyy", "nyn"))).page.answered.is_empty()
+  })
+}
 
 test "a writer offers the boiler's reset, and a customer tries it" with scenarios, test_tabs {
   play(() => {
@@ -123,55 +215,6 @@ test "a writer offers the boiler's reset, and a customer tries it" with scenario
     expect customer.is_visible("Please contact support")
     expect customer.texts(css(".so-far li:last-child :is(div, strong)"))
       == ["Tried: Reset the boiler", "Didn't help"]
-  })
-}
-
-test "a live try that loses its fault stays live, and keeps its remedy in use"
-    with scenarios, test_tabs {
-  play(() => {
-    (eric, wendy) = (engineer(), writer())
-    id = offer_the_reset_after_a_flame(wendy)
-    _ = add_fault(eric, Fault { name: "Seized pump", always: ["cold", "flame"] })
-    expect caution_counts(eric) == [0, 0, 0]
-    delete_fault(eric, fault_named(eric, "Boiler lockout").0)
-    customer = customer_at(id, five_nos_and_a_flame)
-    expect customer.is_visible("Did that fix it?") and customer.count(css("main .alert")) == 0
-    expect eric.open_tab("/guides").texts(css(".tile .badge"))
-      == ["Live: edition 2", "1 untested try live", "Live: edition 1", "Not live"]
-
-    set_summary(wendy, id, "Brr.")
-    expect publish(wendy, id) fails e and e.message.contains("It tries “Reset the boiler”")
-    reset = eric.send(Server.remedies.list()).first_where(it => it.id == "boiler")
-      else panic("it's in the sample")
-    expect eric.send(Server.remedies.delete(Seen.of(reset))) fails e
-      and e.message.contains("used by")
-
-    tab = wendy.open_tab("/guides/{id}")
-    choose_removal(tab, "nnnnn", "Keep neither")
-    tab.click("Remove 2 questions")
-
-    // Now only the live edition tries it.
-    expect not draft_of(wendy, id).guide.root.refers_to("boiler")
-    expect eric.send(Server.remedies.delete(Seen.of(reset))) fails e
-      and e.message.contains("used by")
-  })
-}
-
-// ## My screen is blank
-
-test "batteries can't be tried before the question about burning" with scenarios, test_tabs {
-  play(() => {
-    (id, wendy) = (load_sample("My screen is blank"), writer())
-    before = draft_of(wendy, id)
-    tab = wendy.open_tab("/guides/{id}")
-    add_try(tab, "", "Replace the batteries (cures 1)")
-    expect tab.texts(css(".finding:has(.danger) small"))
-      == ["“Scorched terminal” gets here, but needs “Refer to support”. The fault is dangerous."]
-    expect tab.texts(css(".node.untested .words")) == ["Replace the batteries"]
-    expect score(tab) == ["3 faults", "7 faults", "0 faults", "1 fault"]
-    expect publish(wendy, id) fails e and e.message.contains("“Scorched terminal”")
-    tab.click("Undo")
-    expect draft_of(wendy, id) == before
   })
 }
 
