@@ -7,7 +7,7 @@ import ../share/fault { Fault }
 import ./main { play }
 import ./screens { cannot, caution, customer_at }
 import ./setups { five_nos, load_sample, offer_the_reset, record_live_wire, stock, to_the_breaker }
-import ./team { add_fault, engineer, live_guide, mark_dangerous, mark_safe, writer }
+import ./team { add_fault, engineer, live_guide, mark_dangerous, mark_safe, withdraw, writer }
 
 const out_of_date = "This page couldn't be brought up to date"
 
@@ -67,6 +67,27 @@ test "Back doesn't show a try without the caution that it has gained" with scena
 
     expect customer.is_visible("Hold the boiler's Reset button for five seconds.")
     expect customer.texts(css(".now button")) == ["Yes", "No", cannot]
+  })
+}
+
+test "Forward doesn't show the steps of a guide that has been withdrawn" with scenarios, test_tabs {
+  play(() => {
+    id = load_sample("My screen is blank")
+    customer = customer_at(id, to_the_breaker)
+    customer.back()
+    always(
+      () => customer.count(css(".steps")) == 0,
+      () => {
+        customer.set_network(:offline)
+        withdraw(writer(), id)
+        customer.forward()
+        wait(5s)
+        expect customer.texts(css(".now")) == ["Checking this step…"]
+        customer.set_network(:ok)
+        expect becomes_true(10s, () => customer.is_visible("That guide isn't available."))
+        wait(1m)
+      },
+    )
   })
 }
 

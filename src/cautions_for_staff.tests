@@ -4,8 +4,8 @@ import server/scenarios
 import ../share/examples { ask, support }
 import ../share/fault { Fault }
 import ./main { play }
-import ./screens { cannot, caution, statuses }
-import ./setups { good_root, offer_the_reset_after_a_flame, stock, trying_batteries }
+import ./screens { add_try, cannot, caution, choose_removal, publish_on, statuses }
+import ./setups { good_root, load_sample, offer_the_reset_after_a_flame, stock, trying_batteries }
 import ./team { add_fault, engineer, fault_named, live_guide, mark_safe, writer }
 
 test "the workshop shows which faults and endings have cautions" with scenarios, test_tabs {
@@ -98,5 +98,40 @@ test "the preview shows the cautions that a customer would see" with scenarios, 
     expect tab.count(css(".caution")) == 0
     mark_safe(eric, ids.batteries, false)
     expect becomes_true(2s, () => tab.is_visible(caution))
+  })
+}
+
+test "every screen agrees on the cautions that a fault brings to a try and an ending"
+    with scenarios, test_tabs {
+  play(() => {
+    id = load_sample("My screen is blank")
+    hers = writer().open_tab("/guides/{id}")
+    add_try(hers, "nyn", "Replace the batteries (cures 1)")
+    choose_removal(hers, "nynn", "Keep what follows No")
+    publish_on(hers)
+
+    tab = engineer().open_tab("/new-fault")
+    tab.type("Name", "Arcing supply")
+    tab.click("Dangerous")
+    tab.click("Blank screen: Always")
+    expect tab.texts(css(".impact :is(strong, small)")) == [
+      "My screen is blank",
+      "Customers see a caution on “Try: Replace the batteries”.",
+      "Customers see a caution on “Reseat the thermostat”.",
+      "My heating won't come on",
+      "Customers see a caution on “Reseat the thermostat”.",
+    ]
+
+    tab.click("Save fault")
+    expect statuses(tab, ["Arcing supply"]) == ["Caution in 2"]
+    tab.click("Guides")
+    expect tab.texts(css(".tile:has(.badge.warning) :is(h2, .badge.warning)"))
+      == ["My heating won't come on", "1 caution", "My screen is blank", "2 cautions"]
+    tab.click("My screen is blank")
+    expect tab.has_text(css(".live-cautions"), "Customers see a caution on 2 endings and tries.")
+    expect tab.texts(css(".live-cautions p")) == [
+      "Try: Replace the batteries is wrong for “Arcing supply”.",
+      "Reseat the thermostat is wrong for “Arcing supply”.",
+    ]
   })
 }

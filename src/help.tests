@@ -2,9 +2,10 @@
 import test_tabs { becomes_true, css, open_tab }
 import server/scenarios { anonymous }
 import ../share/examples { cure, support }
+import ./guides
 import ./main { play }
-import ./screens { caution }
-import ./setups { good_root, stock }
+import ./screens { caution, customer_at }
+import ./setups { good_root, load_sample, stock, to_the_breaker }
 import ./team { engineer, live_guide, new_guide, replace_step, withdraw, writer }
 
 test "a customer follows a guide one question at a time, with no account"
@@ -49,6 +50,31 @@ test "customers find only live guides, as they were published" with scenarios, t
 
     withdraw(wendy, id)
     expect becomes_true(2s, () => tab.is_visible("That guide isn't available."))
+  })
+}
+
+test "an edit to a remedy shows in a live guide at once, and one to a symptom doesn't"
+    with scenarios, test_tabs {
+  play(() => {
+    (id, eric) = (load_sample("My screen is blank"), engineer())
+    customer = customer_at(id, to_the_breaker)
+    tab = eric.open_tab("/symptoms")
+    tab.click("Edit Blank screen")
+    tab.type("Question for customers", "Is it dark?")
+    tab.click("Save")
+    tab.click("Remedies")
+    tab.click("Edit Reset the circuit breaker")
+    tab.type("Steps, one on each line", "Open the fuse box.\nFlip the switch.")
+    tab.click("Save")
+
+    expect becomes_true(
+      2s,
+      () => customer.texts(css(".steps li")) == ["Open the fuse box.", "Flip the switch."],
+    )
+    expect customer.count(css("main .alert")) == 0
+    expect customer.texts(css(".so-far div"))[1] == "Is the screen blank?"
+    summary = eric.send(Server.guides.list()).first_where(it => it.id == id)
+    expect summary?.live_number == 1 and summary?.has_unpublished_changes == false
   })
 }
 

@@ -1,4 +1,4 @@
-import test_tabs { open_tab }
+import test_tabs { BrowserTab, css, open_tab }
 import server/scenarios { TestClient, anonymous, checkpoint }
 import ./account { mailed_code, signed_in }
 import ./main { play }
@@ -20,14 +20,18 @@ fn id_of(staff: TestClient, name: Str) -> Text {
   copy (everyone.first_where(it => it.email == "{name}@example.com") else panic("not listed")).id
 }
 
+fn invite_ann(office: BrowserTab) {
+  office.type("Their name", "ann")
+  office.type("Their email", "ann@example.com")
+  office.type("Their role", "writer")
+  office.click("Invite")
+}
+
 test "an admin invites someone as a writer, demotes them, and disables them"
     with scenarios, test_tabs {
   play(() => {
     (office, since) = (signed_in("admin").open_tab("/people"), checkpoint())
-    office.type("Their name", "ann")
-    office.type("Their email", "ann@example.com")
-    office.type("Their role", "writer")
-    office.click("Invite")
+    invite_ann(office)
     anonymous().send(Server.reset.set_password(mailed_code("ann", since), "a-password"))
 
     ann = signed_in("ann")
@@ -38,6 +42,19 @@ test "an admin invites someone as a writer, demotes them, and disables them"
     office.click("Change ann@example.com")
     office.click("Disable")
     expect ann.send(Server.symptoms.list()) fails e and e.kind is :signed_out
+  })
+}
+
+test "an invitation that's withdrawn leaves the list, and its link stops working"
+    with scenarios, test_tabs {
+  play(() => {
+    (office, since) = (signed_in("admin").open_tab("/people"), checkpoint())
+    invite_ann(office)
+    code = mailed_code("ann", since)
+    office.click("Change ann@example.com")
+    office.click("Withdraw the invitation")
+    expect office.texts(css(".list small")) == ["admin@example.com"]
+    expect anonymous().send(Server.reset.set_password(code, "a-password")) fails _
   })
 }
 

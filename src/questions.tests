@@ -7,9 +7,15 @@ import ../share/examples { ask, attempt, cure, support, unfinished }
 import ../share/tree { Answer, Question, Step }
 import ./drafts
 import ./main { play }
+import ./screens { add_try, score }
 import ./setups { good_root, load_sample, stock }
 import ./symptoms
 import ./team { draft_of, engineer, new_guide, place_in, replace_step, writer }
+
+// Returns the option that's for this symptom.
+fn option_for(tab: BrowserTab, name: Str) -> Text {
+  tab.texts(css("dialog option")).first_where(it => it.starts_with(name)) else panic("it's offered")
+}
 
 test "a wrong ending is mended by a question, which keeps it under one answer"
     with scenarios, test_tabs {
@@ -41,6 +47,23 @@ test "a wrong ending is mended by a question, which keeps it under one answer"
   })
 }
 
+test "a question that's asked before a try keeps it, and what follows it, under one answer"
+    with scenarios, test_tabs {
+  play(() => {
+    (id, wendy) = (load_sample(), writer())
+    tab = wendy.open_tab("/guides/{id}")
+    add_try(tab, "nnnnn", "Reset the boiler (cures 1)")
+    wait(1s)
+    tab.click("Ask a question first")
+    tab.type("Symptom", option_for(tab, "Flame icon"))
+    tab.click("Add question")
+    :ask(question, yes, no) =
+      place_in(wendy, id, List.filled(5, Answer.no)).value.step else panic("a question was added")
+    expect question.symptom_id == "flame" and yes == attempt("boiler", support) and no == unfinished
+    expect score(tab) == ["7 faults", "2 faults", "2 faults", "0 faults"]
+  })
+}
+
 test "a question is added once, even if the reply is lost" with scenarios, test_tabs {
   play(() => {
     (_, wendy) = (stock(engineer()), writer())
@@ -66,11 +89,6 @@ test "a question that's typed before its symptom is chosen is kept" with scenari
     tab.type("Symptom", "Blank screen (2 yes, 1 no)")
     expect tab.value("Question") == "Has the display gone dark?"
   })
-}
-
-// Returns the option that's for this symptom.
-fn option_for(tab: BrowserTab, name: Str) -> Text {
-  tab.texts(css("dialog option")).first_where(it => it.starts_with(name)) else panic("it's offered")
 }
 
 test "words that were typed first stay, as the keyboard passes one symptom for another"

@@ -1,11 +1,15 @@
 // What "Suggest the rest" does to a draft. share/suggest.tests has which steps it chooses.
+import sim { always }
 import test_tabs { css, wait }
 import server/scenarios
 import ../share/examples { ask, attempt, support, unfinished }
+import ../share/fault { Fault }
 import ./main { play }
-import ./screens { score }
+import ./screens { publish_on, score }
 import ./setups { bushy, load_sample, stock }
-import ./team { add_symptom, draft_of, engineer, mark_dangerous, new_guide, writer }
+import ./team {
+  add_fault, add_remedy, add_symptom, draft_of, engineer, mark_dangerous, new_guide, writer,
+}
 
 test "a suggestion finishes a branch, and leaves the rest alone" with scenarios, test_tabs {
   play(() => {
@@ -38,6 +42,30 @@ test "a suggestion uses only the room that's left in the guide" with scenarios, 
     tab.click("Suggest the rest")
     root = draft_of(wendy, id).guide.root
     expect root.is_finished() and root.question_count() == 200
+  })
+}
+
+// Each number's bits are one fault's symptoms, so curing them all would take 62 questions.
+test "a suggestion has at most 40 questions, and refers the faults that are left"
+    with scenarios, test_tabs {
+  set_time_limit(2m)
+  play(() => {
+    (eric, wendy) = (engineer(), writer())
+    bits = List.filled_by(6, it => it)
+    symptom_ids = bits.map(bit => add_symptom(eric, "Symptom {bit}", "{bit}?"))
+    for number in 1..=63 {
+      always = bits.filter(bit => (number >> bit) & 1 == 1).map(bit => copy symptom_ids[bit])
+      remedy_id = add_remedy(eric, "Remedy {number}")
+      _ = add_fault(eric, Fault { name: "Fault {number}", remedy_id, always })
+    }
+
+    id = new_guide(wendy, unfinished)
+    tab = wendy.open_tab("/guides/{id}")
+    tab.click("Suggest the rest")
+    expect draft_of(wendy, id).guide.root.question_count() == 39
+    expect score(tab) == ["25 faults", "38 faults", "0 faults", "0 faults"]
+    publish_on(tab)
+    expect tab.is_visible("Live: edition 1")
   })
 }
 

@@ -154,6 +154,36 @@ test "batteries can't be tried before the question about burning" with scenarios
   })
 }
 
+test "a fault that meets two wrong tries is listed with both, wherever it ends"
+    with scenarios, test_tabs {
+  play(() => {
+    (id, wendy) = (load_sample("My screen is blank"), writer())
+    tab = wendy.open_tab("/guides/{id}")
+    add_try(tab, "ny", "Reset the circuit breaker (cures 1)")
+    wait(1s)
+    add_try(tab, "ny", "Switch to Heat mode (cures 0)")
+    expect score(tab) == ["0 faults", "8 faults", "0 faults", "3 faults"]
+    expect tab.texts(css(".fixed")) == ["Fixed: no known fault", "Fixed: 1 fault"]
+
+    tab.click(css("#step-nyn"))
+    expect tab.is_visible("It isn't marked as safe to try.")
+    expect tab.texts(css(".arrivals a")) == ["Flat batteries", "Tripped breaker", "Loose faceplate"]
+    expect tab.texts(css(".arrivals .badge")) == ["Wrong try", "Right remedy", "Wrong try"]
+
+    tab.click("Fault by fault")
+    expect tab.texts(css("tbody a"))[..3]
+      == ["Flat batteries", "Loose faceplate", "Tripped breaker"]
+    expect tab.texts(css("tbody td:nth-child(3)"))[..3] == [
+      "Replace the batteries (wrongly tries “Switch to Heat mode”, “Reset the circuit breaker”)",
+      "Reseat the thermostat (wrongly tries “Switch to Heat mode”, “Reset the circuit breaker”)",
+      "Try: Reset the circuit breaker (wrongly tries “Switch to Heat mode”)",
+    ]
+    expect publish(wendy, id) fails e
+      and e.message
+        == "This can't be published, since “Flat batteries” would reach the wrong remedy. It offers “Reset the circuit breaker” where no recorded fault leads."
+  })
+}
+
 // ## For a customer
 
 test "a customer says whether a try worked, and can change that" with scenarios, test_tabs {

@@ -3,6 +3,7 @@ import test_tabs { becomes_true, BrowserTab, css, wait }
 import server/scenarios
 import ../share/examples { ask, attempt, cure, support, unfinished }
 import ../share/tree { Answer, Step }
+import ./guides
 import ./main { play }
 import ./screens { add_try, choose_removal }
 import ./setups { load_sample, stock }
@@ -50,11 +51,15 @@ test "a change whose ten seconds had passed isn't offered again" with scenarios,
   })
 }
 
+fn suggest_the_rest(tab: BrowserTab) {
+  tab.click(css("#step-nnnnn"))
+  tab.click("Suggest the rest")
+}
+
 fn remove_and_suggest(tab: BrowserTab) {
   choose_removal(tab, "ny", "Keep neither")
   tab.click("Remove 2 questions")
-  tab.click(css("#step-nnnnn"))
-  tab.click("Suggest the rest")
+  suggest_the_rest(tab)
 }
 
 test "changes to two branches are undone, unless another writer has changed one"
@@ -76,6 +81,47 @@ test "changes to two branches are undone, unless another writer has changed one"
     tab.click("Undo")
     expect draft_of(wendy, id).guide.root == his and tab.has_text(css("body"), "changed since")
     expect offers(tab).is_empty()
+  })
+}
+
+fn refer_instead_of_the_breaker(tab: BrowserTab) {
+  tab.click(css("#step-nyy"))
+  tab.type("Ending", "Refer to support")
+  tab.click("End here")
+}
+
+test "changes to two guides are undone, newest first" with scenarios, test_tabs {
+  play(() => {
+    (id, wendy) = (load_sample(), writer())
+    tab = wendy.open_tab("/guides/{id}")
+    suggest_the_rest(tab)
+    for link in [css("nav a", text: "Guides"), "My screen is blank"] { tab.click(link) }
+    refer_instead_of_the_breaker(tab)
+    expect offers(tab) == ["The ending has been changed."]
+    tab.click("Undo")
+    expect tab.texts(css("#step-nyy .ending")) == ["Reset the circuit breaker"]
+    expect offers(tab) == ["A suggestion has been filled in."]
+    expect wendy.send(Server.guides.list()).map(it => it.has_unpublished_changes)
+      == [true, false, false]
+
+    tab.click("Undo")
+    tab.click(css("nav a", text: "Guides"))
+    expect tab.texts(css(".tile .badge")) == ["Live: edition 1", "Live: edition 1", "Not live"]
+  })
+}
+
+test "dismissing an offer ends the earlier ones too, and the changes stay"
+    with scenarios, test_tabs {
+  play(() => {
+    (id, wendy) = (load_sample(), writer())
+    tab = wendy.open_tab("/guides/{id}")
+    suggest_the_rest(tab)
+    refer_instead_of_the_breaker(tab)
+    tab.click("Dismiss")
+    wait(1s)
+    expect offers(tab).is_empty()
+    root = draft_of(wendy, id).guide.root
+    expect root.at([:no, :yes, :yes]) == support and root.refers_to("boiler")
   })
 }
 
