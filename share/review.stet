@@ -27,31 +27,31 @@ pub fn stops(root: Step, faults: Map<Text, Fault>, remedies: Remedies) -> List<S
 
 fn stop_at(root: Step, path: [Answer], faults: Map<Text, Fault>, remedies: Remedies) -> Stop {
   place = root.place(path) else panic("the path came from this guide")
-  fault_ids = ids_where(faults, fault => walk.reaches(root, path, fault))
+  arrivals = faults.filter((_, fault) => walk.reaches(root, path, fault))
   finding: Finding? = match place.step {
     :end(:unfinished) => :unfinished
     :end(:referral) => none
-    :end(:remedy(remedy_id)) | :attempt(remedy_id, _) => {
-      misled = ids_where(faults, fault => walk.misleads(root, path, fault, remedies))
-      if not misled.is_empty() {
-        :wrong(misled)
-      } else if fault_ids.any(id => faults.get(id)?.remedy_id == remedy_id) {
-        none
-      } else {
-        :untested
-      }
+    _ if walk.is_untested(root, path, arrivals.values(), remedies) => :untested
+    :end(:remedy(_)) | :attempt(_, _) => {
+      misled = misled_ids(root, path, arrivals, remedies)
+      if misled.is_empty() { none } else { :wrong(misled) }
     }
-    :ask(_, _, _) => why_pointless(place, fault_ids.filter_map(id => copy faults.get(id)))
-      .map(why => Finding.pointless(why))
+    :ask(_, _, _) => why_pointless(place, arrivals.values()).map(why => Finding.pointless(why))
   }
 
-  Stop { id: tree.letters(path), place, fault_ids, finding }
+  Stop { id: tree.letters(path), place, fault_ids: arrivals.keys(), finding }
 }
 
-fn ids_where(faults: Map<Text, Fault>, is_wanted: fn(Fault) -> Bool) -> List<Text> {
+// The faults that would wrongly reach the ending or the try at this path.
+pub fn misled_ids(
+  root: Step,
+  path: [Answer],
+  faults: Map<Text, Fault>,
+  remedies: Remedies,
+) -> List<Text> {
   var ids = List<Text>()
   for id, fault in faults {
-    if is_wanted(fault) { ids.push(id) }
+    if walk.misleads(root, path, fault, remedies) { ids.push(id) }
   }
 
   ids

@@ -83,6 +83,32 @@ test "the workshop lists just the cautions that customers see" (
     == root.paths().filter(it => walk.needs_caution(root, it, faults, marking(safe)))
 }
 
+test "a finished guide's cautions are at its wrong steps, and for the same faults" (
+  guide: SmallGuide,
+  small: List<SmallFault>,
+  safe: List<Cure>,
+) {
+  (root, faults, remedies) = (finished(guide.step()), examples.numbered(small), marking(safe))
+  wrong = stops(root, faults, remedies).filter_map(it => if it.finding is some(:wrong(ids)) {
+    (it.place.path(), copy ids)
+  } else {
+    none
+  })
+
+  expect wrong == cautioned_paths(root, faults.values(), remedies)
+    .map(path => (copy path, misled_ids(root, path, faults, remedies)))
+}
+
+// Refers each unfinished branch to support.
+fn finished(step: Step) -> Step {
+  match step {
+    :ask(question, yes, no) => :ask(question, finished(yes), finished(no))
+    :attempt(id, next) => :attempt(id, finished(next))
+    :end(:unfinished) => support
+    :end(_) => step
+  }
+}
+
 // A plain model: every step that the fault can reach, by its path.
 fn visits(guide: SmallGuide, fault: SmallFault, path: Str) -> List<(Text, SmallGuide)> {
   var found: List<(Text, SmallGuide)> = [(Text(path), copy guide)]
