@@ -20,6 +20,11 @@ pub fn Finding.stops_publishing(self) -> Bool { self is not :pointless(_) }
 // One step, with the faults that can reach it. Its `id` is its path, as in "yny".
 pub data Stop { key id: Text, place: Place, fault_ids: List<Text>, finding: Finding? }
 
+// Those of the step's faults that this remedy would cure.
+pub fn Stop.cured_ids(self, remedy_id: Str, faults: Map<Text, Fault>) -> List<Text> {
+  @fault_ids.filter(id => faults.get(id)?.remedy_id == remedy_id)
+}
+
 // Gives each step before those that follow it, and "yes" before "no".
 pub fn stops(root: Step, faults: Map<Text, Fault>, remedies: Remedies) -> List<Stop> {
   root.paths().map(path => stop_at(root, path, faults, remedies))
@@ -91,6 +96,19 @@ pub fn tally(root: Step, paths: [List<Answer>]) -> Tally {
   Tally { total: paths.size, tries: paths.count(path => root.at(path) is some(:attempt(_, _))) }
 }
 
+// What a try does to a fault that gets to it. One that it's wrong for goes on by No as well.
+pub type TryEffect = cures | lets_go_on | wrong
+
+pub fn try_effect(remedy_id: Str, fault: Fault, remedies: Remedies) -> TryEffect {
+  // What staff are told agrees with the walk.
+  spec tried = Step.attempt(remedy_id, :end(:referral))
+  claim (result is :cures) == walk.reaches(tried, [:yes], fault)
+  claim (result is :wrong) == not walk.suits(tried, fault, remedies)
+
+  if fault.remedy_id == remedy_id { return :cures }
+  if walk.may_try(remedy_id, fault, remedies) { :lets_go_on } else { :wrong }
+}
+
 // How one fault fares. It gets the first of these that any of its endings deserves, and a
 // wrong try counts as a wrong ending.
 pub table Verdict | label: Str        | tone: Literal {
@@ -107,9 +125,12 @@ pub fn verdict(step: Step, fault: Fault, remedies: Remedies) -> Verdict {
   match step {
     :end(:unfinished) => :stranded
     :end(:referral) => :referred
-    :end(:remedy(id)) | :attempt(id, _) if fault.remedy_id == id => :cured
-    :attempt(id, next) if walk.may_try(id, fault, remedies) => verdict(next, fault, remedies)
-    :end(:remedy(_)) | :attempt(_, _) => :misled
+    :end(:remedy(id)) => if fault.remedy_id == id { :cured } else { :misled }
+    :attempt(id, next) => match try_effect(id, fault, remedies) {
+      :cures => :cured
+      :lets_go_on => verdict(next, fault, remedies)
+      :wrong => :misled
+    }
     :ask(question, yes, no) => match fault.frequency(question.symptom_id) {
       :always => verdict(yes, fault, remedies)
       :never_shown => verdict(no, fault, remedies)

@@ -218,3 +218,26 @@ test "a fault may be cured exactly if it visits its own remedy" (
   expect may_be_cured(guide.step(), fault.fault()) == visits(guide, fault, "")
     .any(it => it.1 is :cures(own) | :tries(own, _) and fault.cure == own)
 }
+
+test "a try cures its own faults, and lets another go on unless it's wrong for it" (
+  tried: Cure,
+  small: List<SmallFault>,
+  safe: List<Cure>,
+) {
+  var cured = List<Text>()
+  for i, fault in small {
+    expected: TryEffect = if fault.cure == tried {
+      :cures
+    } else if is_wrong(:tries(tried, :refers), fault, safe) {
+      :wrong
+    } else {
+      :lets_go_on
+    }
+
+    expect try_effect(tried.name, fault.fault(), marking(safe)) == expected
+    if expected is :cures and fault.blank is not :never_shown { cured.push("{i}") }
+  }
+
+  (root, faults) = (ask("blank", attempt(tried.name, support), support), examples.numbered(small))
+  expect stops(root, faults, marking(safe))[1].cured_ids(tried.name, faults) == cured
+}

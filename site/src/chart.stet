@@ -53,7 +53,7 @@ pub view Chart(
       if cell.stop.place.step is :attempt(remedy_id, _) {
         <Fixed
           cell={Cell { ..cell, column: cell.column + 1, row_above: cell.row }}
-          cured_ids={cell.stop.fault_ids.filter(id => known.faults.get(id)?.remedy_id == remedy_id)}
+          cured_ids={cell.stop.cured_ids(remedy_id, known.faults)}
           traced_id={traced_id}
         />
       }

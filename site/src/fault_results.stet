@@ -5,7 +5,6 @@ import ../../share/catalog { Catalog }
 import ../../share/fault { Fault }
 import ../../share/review { Stop, Verdict }
 import ../../share/tree { Step }
-import ../../share/walk
 import ./phrases
 
 data Row { id: Text, name: Text, needs: Text, endings: Text, verdict: Verdict }
@@ -48,12 +47,13 @@ fn row_for(known: Catalog, root: Step, stops: [Stop], id: Str, fault: Fault) -> 
   for stop in stops {
     step = stop.place.step
     if step is :ask(_, _, _) or not stop.fault_ids.has(id) { continue }
-    if step is :attempt(remedy_id, _) and fault.remedy_id != remedy_id {
-      if not walk.suits(step, fault, known.remedies) {
-        wrong_tries.add("“{known.remedy_name(remedy_id)}”")
+    match step {
+      :attempt(remedy_id, _) => match review.try_effect(remedy_id, fault, known.remedies) {
+        :cures => { endings.add(phrases.step(known, step)) }
+        :lets_go_on => {}
+        :wrong => { wrong_tries.add("“{known.remedy_name(remedy_id)}”") }
       }
-    } else {
-      endings.add(phrases.step(known, step))
+      else => { endings.add(phrases.step(known, step)) }
     }
   }
 

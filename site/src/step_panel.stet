@@ -7,7 +7,7 @@ import widgets/toasts
 import ../../share/catalog { Catalog }
 import ../../share/fault { Fault }
 import ../../share/guide { max_in_a_row }
-import ../../share/review { Stop }
+import ../../share/review { Stop, Verdict }
 import ../../share/suggest
 import ../../share/tree { Ending, Step }
 import ../../share/walk
@@ -74,12 +74,12 @@ view Outcome(known: Catalog, step: Step, fault: Fault) {
     :ask(question, _, _) => <span class="badge">
       {phrases.answer(fault.frequency(question.symptom_id))}
     </span>
-    :attempt(id, _) if fault.remedy_id != id => if walk.suits(step, fault, known.remedies) {
-      <span class="badge">"Goes on"</span>
-    } else {
-      <span class="badge danger">"Wrong try"</span>
+    :attempt(id, _) => match review.try_effect(id, fault, known.remedies) {
+      :cures => <span class="badge {Verdict.cured.tone}">{Verdict.cured.label}</span>
+      :lets_go_on => <span class="badge">"Goes on"</span>
+      :wrong => <span class="badge danger">"Wrong try"</span>
     }
-    :end(_) | :attempt(_, _) => {
+    :end(_) => {
       verdict = review.verdict(step, fault, known.remedies)
       <span class="badge {verdict.tone}">{verdict.label}</span>
     }

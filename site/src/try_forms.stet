@@ -65,7 +65,7 @@ view TryForm(known: Catalog, stop: Stop, tried_id: Text?, on.choose: Text, on.cl
 view Choices(known: Catalog, stop: Stop, is_safe: Bool) {
   <optgroup label={if is_safe { "Safe to try" } else { "Not marked as safe to try" }}>
     for id in known.remedy_ids() if walk.is_safe(id, known.remedies) == is_safe {
-      cured = stop.fault_ids.count(it => known.faults.get(it)?.remedy_id == id)
+      cured = stop.cured_ids(id, known.faults).size
       <option value={id}>"{known.remedy_name(id)} (cures {cured})"</option>
     }
   </optgroup>
