@@ -1,8 +1,20 @@
 // Proposes the steps that would take some faults to their remedies, for a writer to start from.
-import ./catalog { Remedies, Symptom }
+import ./catalog { Catalog, Remedies, Symptom }
 import ./fault { Fault }
+import ./guide { max_in_a_row }
+import ./review { Stop }
 import ./tree { Answer, Question, Step }
 import ./walk { is_untested, may_answer, passes }
+
+// More questions than this would be too much for a writer to check at once.
+const most_suggested = 40
+
+// The steps to put in this one's place. `room` is how many more questions its guide can have.
+pub fn for_stop(known: Catalog, stop: Stop, room: Int) -> Step {
+  faults = stop.fault_ids.filter_map(id => copy known.faults.get(id))
+  (budget, depth) = (min(most_suggested, room), max_in_a_row - stop.place.trail.size)
+  branch(faults, known.symptoms, known.remedies, budget, depth)
+}
 
 // Uses at most `budget` questions and tries, and `depth` in a row. Faults that it can't cure within
 // those limits are referred to support.

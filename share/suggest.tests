@@ -4,7 +4,6 @@ import ./examples {
 }
 import ./catalog { Remedy }
 import ./look_alikes
-import ./review
 
 fn symptoms() -> Map<Text, Symptom> {
   Map.of(
@@ -74,6 +73,25 @@ test "a suggestion cures every fault if it may ask one question fewer than there
   bits = List.filled_by(8, it => it)
   shown = Set.of(patterns).keys().map(pattern => bits.filter(bit => (Int(pattern) >> bit) & 1 == 1))
   expect count_cured(shown, shown.size - 1) == shown.size
+}
+
+test "a suggestion for a step has at most 40 questions, and keeps to its guide's limits" {
+  (room, above, expected) = each((200, 0, 40), (41, 0, 40), (9, 0, 9), (200, 17, 7), (200, 20, 0))
+
+  // Three questions part these into four groups of look-alikes, whose tries use all that's left.
+  var known = Catalog { symptoms: symptoms() }
+  for always in [List<Text>(), ["blank"], ["cold"], ["blank", "cold"]] {
+    for _ in 0..20 {
+      id: Text = "{known.faults.size}"
+      known.remedies[id] = Remedy { name: id, instructions: "Do it.", is_safe_to_try: true }
+      known.faults[id] = Fault { name: id, remedy_id: id, always }
+    }
+  }
+
+  var root = copy support
+  for _ in 0..above { root = ask("hum", support, root) }
+  stop = review.stops(root, known.faults, known.remedies).last() else panic("it has a step")
+  expect for_stop(known, stop, room).question_count() == expected
 }
 
 // ## Tries

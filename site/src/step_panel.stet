@@ -6,7 +6,6 @@ import widgets/menus
 import widgets/toasts
 import ../../share/catalog { Catalog }
 import ../../share/fault { Fault }
-import ../../share/guide { max_in_a_row }
 import ../../share/review { Stop, Verdict }
 import ../../share/suggest
 import ../../share/tree { Ending, Step }
@@ -104,7 +103,7 @@ view Changes(guide_id: Text, known: Catalog, stop: Stop, room: Int) {
   }
 
   fn fill_in() {
-    suggested = suggestion(known, stop, room)
+    suggested = suggest.for_stop(known, stop, room)
     if suggested == stop.place.step {
       toasts.show("There's nothing better to suggest for this ending.")
     } else {
@@ -179,21 +178,6 @@ view Changes(guide_id: Text, known: Catalog, stop: Stop, room: Int) {
       on.close={@is_asking = false}
     />
   }
-}
-
-// More than this would be too much for a writer to check at once.
-const most_suggested = 40
-
-fn suggestion(known: Catalog, stop: Stop, room: Int) -> Step {
-  faults = stop.fault_ids.filter_map(id => copy known.faults.get(id))
-  budget = min(most_suggested, room)
-  suggest.branch(
-    faults,
-    known.symptoms,
-    known.remedies,
-    budget,
-    max_in_a_row - stop.place.trail.size,
-  )
 }
 
 fn confirm_removal(count: Int) -> Bool {
