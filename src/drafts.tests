@@ -4,7 +4,7 @@ import server/scenarios
 import ../share/examples { ask, cure, support, unfinished }
 import ./main { play }
 import ./screens { score }
-import ./setups { stock }
+import ./setups { stock, trying_heat_mode }
 import ./team { draft_of, engineer, new_guide, place_in, replace_step, writer }
 
 test "two writers who work on different branches keep both changes" with scenarios {
@@ -81,6 +81,22 @@ test "a writer is stopped once if a step changes while it's open" with scenarios
     expect draft_of(wendy, id).guide.root == cure(ids.breaker)
     tab.click("End here")
     expect draft_of(wendy, id).guide.root == support
+  })
+}
+
+test "each kind of step has its own buttons" with scenarios, test_tabs {
+  play(() => {
+    (ids, wendy) = (stock(engineer()), writer())
+    tab = wendy.open_tab("/guides/{new_guide(wendy, trying_heat_mode(ids))}")
+    for (step_id, labels) in [
+      ("", "Edit question, Remove, Ask another question first"),
+      ("n", "Change remedy, Remove try, Ask a question first"),
+      ("y", "End here, Ask a question here, Suggest the rest"),
+    ] {
+      tab.click(css("#step-{step_id}"))
+      expect tab.texts(css(".step-panel button:not(.icon)")).join(", ")
+        == "{labels}, Try a remedy first"
+    }
   })
 }
 

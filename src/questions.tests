@@ -64,6 +64,26 @@ test "a question that's asked before a try keeps it, and what follows it, under 
   })
 }
 
+test "a half-written question stays if its step changes kind, and its writer is stopped once"
+    with scenarios, test_tabs {
+  play(() => {
+    (ids, wendy, will) = (stock(engineer()), writer(), writer("will"))
+    id = new_guide(wendy, unfinished)
+    tab = wendy.open_tab("/guides/{id}")
+    tab.click("Ask a question here")
+    tab.type("Symptom", "Blank screen (2 yes, 1 no)")
+    his = each(attempt(ids.batteries, support), ask(ids.cold, support, support))
+    replace_step(will, id, [], his)
+    wait(2s)
+    expect tab.value("Question") == "Is the screen blank?"
+    tab.click("Add question")
+    expect tab.has_text(css("body"), "has changed since") and draft_of(will, id).guide.root == his
+    wait(1s)
+    tab.click("Add question")
+    expect draft_of(will, id).guide.root.at([:yes]) == his
+  })
+}
+
 test "a question is added once, even if the reply is lost" with scenarios, test_tabs {
   play(() => {
     (_, wendy) = (stock(engineer()), writer())

@@ -9,8 +9,34 @@ import ../../src/drafts
 import ./layout { Field, LongField, SaveOrCancel }
 import ./phrases
 
+// The form stays open, with what's been typed, if another writer changes the step.
+pub view NewQuestionButton(known: Catalog, stop: Stop, on.add: Step) {
+  live label = label_before(stop.place.step)
+  var is_open = false
+
+  // With another label it's another button, which doesn't inherit the focus.
+  <button key={@label} on.click={@is_open = true}><Icon name={icons.git_fork}/>{@label}</button>
+  if @is_open {
+    <NewQuestionForm
+      known={known}
+      stop={stop}
+      on.add={
+        await on.add(value)
+        @is_open = false
+      }
+      on.close={@is_open = false}
+    />
+  }
+}
+
+table label_before(step: Step) -> Str {
+  :end(_)        => "Ask a question here"
+  :attempt(_, _) => "Ask a question first"
+  :ask(_, _, _)  => "Ask another question first"
+}
+
 // The step that's there now moves under one of the new question's answers.
-pub view NewQuestionForm(known: Catalog, stop: Stop, on.add: Step, on.close) {
+view NewQuestionForm(known: Catalog, stop: Stop, on.add: Step, on.close) {
   var draft = Draft<Question>.blank()
   var moves_under = Answer.yes
 

@@ -11,6 +11,15 @@ data Change { guide_id: Text, before: Place, step: Step, done: Text }
 var undoable: List<Change> = []
 var unanswered_saves = 0
 
+// Changes the step at `place`. If someone else has changed it while it was shown, the writer's next
+// change is stopped, and they're told.
+pub helper step_editor(guide_id: Text, place: Place) {
+  live decision = calls.deciding_on(place)
+  pub live seen = @decision.seen
+
+  pub fn change_to(step: Step, done: Text) { await replace_step(guide_id, @seen, step, done) }
+}
+
 pub fn replace_step(guide_id: Text, seen: Seen<Place>, step: Step, done: Text) {
   await save(guide_id, seen, step)
   @undoable.push(Change { guide_id, before: seen.value, step, done })

@@ -2,9 +2,6 @@
 .step-panel > header { display: flex; align-items: start; justify-content: space-between; gap: 0.5rem; margin: 0 }
 .step-panel > :global(button) { align-self: stretch; width: 100% }
 h3 { margin-top: 0.5rem; font-size: 0.875rem }
-.row > :global(*) { flex: 1 }
-.ending-form { display: flex; flex-flow: row wrap; gap: 0.5rem }
-.ending-form select { flex: 1 1 0; min-width: 0; text-overflow: ellipsis }
 
 .arrivals { display: grid; gap: 0.5rem; max-height: 16rem; overflow-y: auto; margin: 0; padding: 0; list-style: none; font-size: 0.875rem }
 .arrivals li { display: flex; align-items: start; justify-content: space-between; gap: 0.5rem }

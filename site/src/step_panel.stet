@@ -1,20 +1,13 @@
 // The step that's selected in the chart: which faults reach it, and what a writer can do to it.
-import calls
-import icons { Icon }
-import widgets/dialog
-import widgets/menus
-import widgets/toasts
+import icons
 import ../../share/catalog { Catalog }
 import ../../share/fault { Fault }
 import ../../share/review { Stop, Verdict }
-import ../../share/suggest
-import ../../share/tree { Ending, Step }
+import ../../share/tree { Step }
 import ../../share/walk
 import ./layout { IconButton }
 import ./phrases
-import ./question_forms { EditQuestionButton, NewQuestionForm }
-import ./step_changes { replace_step }
-import ./try_forms { TryButton }
+import ./step_actions { StepActions }
 
 // `room` is how many more questions the guide can have.
 pub view StepPanel(
@@ -49,7 +42,7 @@ pub view StepPanel(
       <p class="alert warning">{phrases.pointless(why)}</p>
     }
     if may_edit {
-      <Changes guide_id={guide_id} known={known} stop={stop} room={room}/>
+      <StepActions guide_id={guide_id} known={known} stop={stop} room={room}/>
     }
     <h3>"Faults that get here"</h3>
     if stop.fault_ids.is_empty() {
@@ -83,148 +76,4 @@ view Outcome(known: Catalog, step: Step, fault: Fault) {
       <span class="badge {verdict.tone}">{verdict.label}</span>
     }
   }
-}
-
-view Changes(guide_id: Text, known: Catalog, stop: Stop, room: Int) {
-  live decision = calls.deciding_on(stop.place)
-  var is_asking = false
-
-  fn change_to(step: Step, done: Text) { await replace_step(guide_id, @decision.seen, step, done) }
-
-  // `kept` takes the question's place.
-  fn remove(kept: Step) {
-    // The count and `kept` are of the step as it is now, so it mustn't change while they answer.
-    seen = @decision.seen
-    count = seen.value.step.question_count() - kept.question_count()
-    if count == 1 or await confirm_removal(count) {
-      done = if count == 1 { "The question has" } else { "{count} questions have" }
-      await replace_step(guide_id, seen, kept, "{done} been removed.")
-    }
-  }
-
-  fn fill_in() {
-    suggested = suggest.for_stop(known, stop, room)
-    if suggested == stop.place.step {
-      toasts.show("There's nothing better to suggest for this ending.")
-    } else {
-      await change_to(suggested, "A suggestion has been filled in.")
-    }
-  }
-
-  match stop.place.step {
-    :end(ending) => {
-      <EndingForm
-        known={known}
-        stop={stop}
-        ending={ending}
-        on.choose={await change_to(:end(value), "The ending has been changed.")}
-      />
-      <button on.click={@is_asking = true}>
-        <Icon name={icons.git_fork}/>"Ask a question here"
-      </button>
-      <button on.click={await fill_in()}>
-        <Icon name={icons.wand_sparkles}/>"Suggest the rest"
-      </button>
-    }
-    :attempt(remedy_id, next) => {
-      <div class="row">
-        // The key closes the form if another try takes this one's place.
-        <TryButton
-          key={(stop.place.replies(), remedy_id)}
-          known={known}
-          stop={stop}
-          tried_id={remedy_id}
-          on.choose={await change_to(:attempt(value, next), "The try has been changed.")}
-        />
-        <button on.click={await change_to(next, "The try has been removed.")}>
-          <Icon name={icons.scissors}/>"Remove try"
-        </button>
-      </div>
-      <button on.click={@is_asking = true}>
-        <Icon name={icons.git_fork}/>"Ask a question first"
-      </button>
-    }
-    :ask(question, yes, no) => {
-      <div class="row">
-        // The key closes the form if another question takes this one's place.
-        <EditQuestionButton
-          key={(stop.place.replies(), question.symptom_id)}
-          guide_id={guide_id}
-          known={known}
-          stop={stop}
-          question={question}
-        />
-        <RemoveMenu yes={yes} no={no} on.keep={await remove(value)}/>
-      </div>
-      <button on.click={@is_asking = true}>
-        <Icon name={icons.git_fork}/>"Ask another question first"
-      </button>
-    }
-  }
-  <TryButton
-    known={known}
-    stop={stop}
-    tried_id={none}
-    on.choose={await change_to(:attempt(value, stop.place.step), "The try has been added.")}
-  />
-  if @is_asking {
-    <NewQuestionForm
-      known={known}
-      stop={stop}
-      on.add={
-        await change_to(value, "The question has been added.")
-        @is_asking = false
-      }
-      on.close={@is_asking = false}
-    />
-  }
-}
-
-fn confirm_removal(count: Int) -> Bool {
-  await dialog.confirm(
-    "Remove {count} questions?",
-    detail: "This question would go, along with {count - 1} more under it. A try counts as one.",
-    accept: "Remove {count} questions",
-    is_destructive: true,
-  )
-}
-
-// `on.keep` is given what takes the question's place.
-view RemoveMenu(yes: Step, no: Step, on.keep: Step) {
-  <menus.Menu>
-    view label() { <Icon name={icons.scissors}/>"Remove" }
-    <menus.MenuItem on.click={await on.keep(yes)}>"Keep what follows Yes"</menus.MenuItem>
-    <menus.MenuItem on.click={await on.keep(no)}>"Keep what follows No"</menus.MenuItem>
-    <menus.MenuItem on.click={await on.keep(:end(:unfinished))}>"Keep neither"</menus.MenuItem>
-  </menus.Menu>
-}
-
-view EndingForm(known: Catalog, stop: Stop, ending: Ending, on.choose: Ending) {
-  live needed = stop.fault_ids.filter_map(id => copy known.faults.get(id)?.remedy_id)
-
-  fn choose(remedy_id: Text?) {
-    await on.choose(if remedy_id is some(id) { :remedy(id) } else { :referral })
-  }
-
-  // allow(unchecked-edit): Whoever is given the choice saves it with a decision on this step.
-  <form class="ending-form" on.submit={await choose(form)}>
-    <select
-      name="remedy_id"
-      aria-label="Ending"
-      value={if ending is :remedy(id) { id } else { "" }}
-    >
-      <option value="">"Refer to support"</option>
-      <optgroup label="Needed by a fault that gets here">
-        for id in known.remedy_ids() if @needed.has(id) {
-          <option value={id}>{known.remedy_name(id)}</option>
-        }
-      </optgroup>
-      <optgroup label="Other remedies">
-        for id in known.remedy_ids() if not @needed.has(id) {
-          <option value={id}>{known.remedy_name(id)}</option>
-        }
-      </optgroup>
-    </select>
-    <button>"End here"</button>
-  </form>
 }
