@@ -4,7 +4,7 @@ import ../share/examples { ask, cure, support }
 import ./account { signed_in }
 import ./main { play }
 import ./setups { load_sample, stock }
-import ./team { engineer, live_guide, live_of, new_guide, writer }
+import ./team { engineer, live_guide, live_of, new_guide, set_contact, writer }
 
 test "an admin says how to reach support, and each ending shows it" with scenarios, test_tabs {
   play(() => {
@@ -19,8 +19,12 @@ test "an admin says how to reach support, and each ending shows it" with scenari
 
     tab = open_tab("/help/{id}")
     expect tab.count(css(".contact")) == 0
-    tab.click(each("Yes", "No"))
+    (answer, heading) = each(("Yes", "How to reach us"), ("No", "Still not working?"))
+    tab.click(answer)
     expect tab.texts(css(".contact p")) == ["Call 555 0100."]
+    expect tab.texts(css(".contact strong")) == [heading]
+    set_contact(" ")
+    expect becomes_true(2s, () => tab.count(css(".contact")) == 0)
   })
 }
 

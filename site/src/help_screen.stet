@@ -57,7 +57,7 @@ fn matches(listing: Listing, search: Str) -> Bool {
 // The answers are in the address, so Back undoes one, and a reload keeps them.
 view FollowScreen(id: Text, edition: Int? = none, answers: Text = "") at "/help/{id}" in Shell {
   live visit = await Server.help.step(id, edition, answers)
-  live remedy = remedy_check(id, edition, answers, @visit)
+  live recheck = remedy_check(id, edition, answers, @visit)
 
   // The server can only tell of a new edition by the answers, and at first there are none.
   var opened_on = @visit.edition
@@ -73,7 +73,7 @@ view FollowScreen(id: Text, edition: Int? = none, answers: Text = "") at "/help/
     }
     <Walkthrough
       page={@visit.page}
-      is_waiting={@remedy.is_unchecked}
+      is_waiting={@recheck.is_waiting}
       on.go={router.push("/help/{id}?edition={@visit.edition}&answers={tree.letters(value)}")}
     />
   </main>
@@ -82,14 +82,13 @@ view FollowScreen(id: Text, edition: Int? = none, answers: Text = "") at "/help/
 // Back and Forward bring a step as the customer left it, and it may have gained a caution since.
 // Any other way to a step waits for the server by itself.
 helper remedy_check(id: Text, edition: Int?, answers: Text, visit: Visit) {
-  pub var is_unchecked = false
+  pub var is_waiting = false
 
   task check {
     restart on id, edition, answers
 
-    @is_unchecked =
-      router.arrival is :back_forward and visit.page.screen is :attempt(_) | :remedy(_)
-    if not @is_unchecked { return }
+    @is_waiting = router.arrival is :back_forward and visit.page.screen is :attempt(_) | :remedy(_)
+    if not @is_waiting { return }
 
     // The screen's query is run again, but that can only be seen if its result changes.
     recalled = copy visit
@@ -97,10 +96,15 @@ helper remedy_check(id: Text, edition: Int?, answers: Text, visit: Visit) {
       () => { await until visit != recalled },
       () => await until_server_gives(recalled, id, edition, answers),
     )
-    @is_unchecked = false
+    @is_waiting = false
   }
 }
 
+// Returns once the server's reply is this very visit, so that what's on the screen is up to date.
+//
+// A reply that differs can't end the wait, since the screen has the old step until its own query
+// brings the new one. Nor can the wait be left to that query: if the change is taken back before it
+// runs, its result won't change, and the customer would wait for ever. So this asks again.
 fn until_server_gives(visit: Visit, id: Text, edition: Int?, answers: Text) {
   loop {
     // The screen's query fails too, and the page tells the customer of that.
