@@ -1,4 +1,4 @@
-// The cures that a guide can end at. Engineers keep them, and several faults may share one.
+// The cures that a guide can try or end at. Engineers keep them, and several faults may share one.
 import calls { Edit, Seen }
 import server/backend { Tx, User }
 import ../share/catalog { Remedy }

@@ -7,7 +7,8 @@ import ../../share/review { Stop, Verdict }
 import ../../share/tree { Step }
 import ./phrases
 
-data Row { id: Text, name: Text, needs: Text, endings: Text, verdict: Verdict }
+// `ends_at` names the endings that the fault can reach, and any try that cures it.
+data Row { id: Text, name: Text, needs: Text, ends_at: Text, verdict: Verdict }
 
 Row is fields.Fields
 
@@ -17,7 +18,7 @@ pub view FaultResults(known: Catalog, root: Step, stops: [Stop], on.trace: Text)
   live columns = [
     column("name", "Fault", cell_class: "wrap"),
     column("needs", "Needs", cell_class: "wrap"),
-    column("endings", "Ends at", cell_class: "wrap"),
+    column("ends_at", "Ends at", cell_class: "wrap"),
     column("verdict", "Result", options: @verdicts),
     data_table.actions_column("Actions", width: 96),
   ]
@@ -43,17 +44,17 @@ pub view FaultResults(known: Catalog, root: Step, stops: [Stop], on.trace: Text)
 }
 
 fn row_for(known: Catalog, root: Step, stops: [Stop], id: Str, fault: Fault) -> Row {
-  var endings = Set<Text>(), wrong_tries = Set<Text>()
+  var last_steps = Set<Text>(), wrong_tries = Set<Text>()
   for stop in stops {
     step = stop.place.step
     if step is :ask(_, _, _) or not stop.fault_ids.has(id) { continue }
     match step {
       :attempt(remedy_id, _) => match review.try_effect(remedy_id, fault, known.remedies) {
-        :cures => { endings.add(phrases.step(known, step)) }
+        :cures => { last_steps.add(phrases.step(known, step)) }
         :lets_go_on => {}
         :wrong => { wrong_tries.add("“{known.remedy_name(remedy_id)}”") }
       }
-      else => { endings.add(phrases.step(known, step)) }
+      else => { last_steps.add(phrases.step(known, step)) }
     }
   }
 
@@ -67,7 +68,7 @@ fn row_for(known: Catalog, root: Step, stops: [Stop], id: Str, fault: Fault) -> 
     id,
     name: fault.name,
     needs: known.cure_for(fault),
-    endings: endings.keys().join(", or ") + on_the_way,
+    ends_at: last_steps.keys().join(", or ") + on_the_way,
     verdict: review.verdict(root, fault, known.remedies),
   }
 }

@@ -14,7 +14,7 @@ import ./findings { LookAlikeNote }
 import ./layout { Shell }
 
 // `symptoms` is only for the search, since its cell draws them as badges.
-data Row { id: Text, name: Text, symptoms: Text, remedy: Text, misled_count: Int }
+data Row { id: Text, name: Text, symptoms: Text, remedy: Text, cautioned_guide_count: Int }
 
 Row is fields.Fields
 
@@ -26,7 +26,7 @@ view FaultsScreen() at "/faults" in Shell {
     column("name", "Fault", cell_class: "wrap"),
     column("symptoms", "Symptoms", sortable: false, cell_class: "wrap"),
     column("remedy", "Remedy", filter: true, cell_class: "wrap"),
-    column("misled_count", "Live guides", searchable: false),
+    column("cautioned_guide_count", "Live guides", searchable: false),
   ]
   live rows = @known.faults.map((id, fault) => row_for(@known, @editions, id, fault))
   live pairs = look_alikes.pairs(@known.faults)
@@ -52,8 +52,8 @@ view FaultsScreen() at "/faults" in Shell {
             <DangerBadge fault={fault}/>
           </div>
           "symptoms" => <SymptomBadges known={@known} fault={fault}/>
-          "misled_count" => if row.misled_count > 0 {
-            <span class="status warning">"Caution in {row.misled_count}"</span>
+          "cautioned_guide_count" => if row.cautioned_guide_count > 0 {
+            <span class="status warning">"Caution in {row.cautioned_guide_count}"</span>
           } else if not @editions.is_empty() {
             if is_only_referred(@editions, fault) {
               <span class="status primary">"Only sent to support"</span>
@@ -82,7 +82,7 @@ fn row_for(known: Catalog, editions: [LiveEdition], id: Str, fault: Fault) -> Ro
     name: fault.name,
     symptoms: fault.symptom_ids().map(it => known.symptom_name(it)).join(", "),
     remedy: known.cure_for(fault),
-    misled_count: editions.count(
+    cautioned_guide_count: editions.count(
       edition => not walk.passes(edition.guide.root, fault, known.remedies)
     ),
   }

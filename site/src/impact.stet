@@ -5,9 +5,9 @@ import ../../share/catalog { Catalog }
 import ../../share/fault { Fault }
 import ../../share/look_alikes
 import ../../share/review
+import ../../share/tree
 import ../../src/guides { LiveEdition }
 import ./phrases
-import ../../share/tree
 
 // `own_id` is none for a fault that hasn't been saved.
 pub view Impact(known: Catalog, editions: [LiveEdition], fault: Fault, own_id: Text?) {
@@ -48,8 +48,8 @@ view GuideImpact(known: Catalog, edition: LiveEdition, fault: Fault) {
     <strong>{edition.guide.about.title}</strong>
     if @verdict is not :misled { <small>{@verdict.label}</small> }
     for path in review.cautioned_paths(@root, [fault], known.remedies) key tree.letters(path) {
-      ending = @root.at(path) else continue
-      <small>"Customers see a caution on “{phrases.step(known, ending)}”."</small>
+      step = @root.at(path) else continue
+      <small>"Customers see a caution on “{phrases.step(known, step)}”."</small>
     }
   </div>
 }

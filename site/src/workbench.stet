@@ -10,7 +10,7 @@ import ../../src/account
 import ../../src/contact
 import ../../src/faults
 import ../../src/guides
-import ./bench { Bench }
+import ./chart_tab { ChartTab }
 import ./contact_notice { ContactNotice }
 import ./editions { Editions }
 import ./fault_results { FaultResults }
@@ -76,7 +76,7 @@ view WorkbenchScreen(id: Text, edit show: Tab = :chart) at "/guides/{id}" in She
     </tabs.Tabs>
     <tabs.Panel id="views">
       match @show {
-        :chart => <Bench
+        :chart => <ChartTab
           guide_id={id}
           known={@known}
           stops={@stops}

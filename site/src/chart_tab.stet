@@ -7,7 +7,7 @@ import ./findings { Findings }
 import ./step_panel { StepPanel }
 
 // `traced_id` is the fault whose way is picked out on the chart, or "" for none.
-pub view Bench(
+pub view ChartTab(
   guide_id: Text,
   known: Catalog,
   stops: [Stop],
@@ -22,7 +22,7 @@ pub view Bench(
     Window.focus("step-{id}")
   }
 
-  <div class="bench">
+  <div class="chart-tab">
     <div class="stack">
       <div class="row tools">
         <select aria-label="Trace a fault" value={edit @traced_id}>
