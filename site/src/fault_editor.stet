@@ -13,8 +13,8 @@ import ../../share/fault { Fault, Frequency }
 import ../../src/account
 import ../../src/faults { ShownFault }
 import ../../src/guides { LiveEdition }
+import ./badges { DangerBadge, SymptomBadges }
 import ./fault_sheet { Sheet }
-import ./faults_screen { DangerBadge, SymptomBadges }
 import ./impact { Impact }
 import ./layout { BackLink, Checkbox, Field, LongField, Shell }
 

@@ -10,6 +10,7 @@ import ../../share/walk
 import ../../src/account
 import ../../src/faults
 import ../../src/guides { LiveEdition }
+import ./badges { DangerBadge, SymptomBadges }
 import ./findings { LookAlikeNote }
 import ./layout { Shell }
 
@@ -91,17 +92,4 @@ fn row_for(known: Catalog, editions: [LiveEdition], id: Str, fault: Fault) -> Ro
 // It has a remedy, and no live guide takes it there.
 fn is_only_referred(editions: [LiveEdition], fault: Fault) -> Bool {
   fault.remedy_id is not none and not editions.any(it => review.may_be_cured(it.guide.root, fault))
-}
-
-pub view DangerBadge(fault: Fault) {
-  if fault.is_dangerous { <span class="badge danger">"Dangerous"</span> }
-}
-
-pub view SymptomBadges(known: Catalog, fault: Fault) {
-  <div class="badges">
-    for id in fault.always { <span class="badge">{known.symptom_name(id)}</span> }
-    for id in fault.sometimes {
-      <span class="badge sometimes">"{known.symptom_name(id)} (sometimes)"</span>
-    }
-  </div>
 }

@@ -9,10 +9,10 @@ import ../../src/contact
 import ../../src/drafts
 import ../../src/guides { Summary }
 import ../../src/samples
+import ./badges { LiveBadge }
 import ./contact_notice { ContactNotice }
 import ./layout { Field, LongField, SaveOrCancel, Shell }
 import ./phrases
-import ./publish_button { LiveBadge }
 
 view GuidesScreen() at "/guides" in Shell {
   live summaries = await Server.guides.list()

@@ -1,19 +1,10 @@
-// Whether a guide is live, and the button that makes it so.
+// The button that publishes a draft, and the question that it asks first.
 import calls
 import icons { Icon }
 import widgets/dialog
 import widgets/toasts
 import ../../src/guides { Workbench }
 import ../../src/publishing
-
-// `number` is that of the live edition, if there is one.
-pub view LiveBadge(number: Int?) {
-  if number is some(edition) {
-    <span class="badge success">"Live: edition {edition}"</span>
-  } else {
-    <span class="badge">"Not live"</span>
-  }
-}
 
 // `children` are shown in the confirmation.
 pub view PublishButton(bench: Workbench, can_publish: Bool, children: view()) {

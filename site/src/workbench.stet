@@ -10,6 +10,7 @@ import ../../src/account
 import ../../src/contact
 import ../../src/faults
 import ../../src/guides
+import ./badges { LiveBadge }
 import ./chart_tab { ChartTab }
 import ./contact_notice { ContactNotice }
 import ./editions { Editions }
@@ -18,7 +19,7 @@ import ./guide_menu { GuideMenu }
 import ./layout { BackLink, Shell }
 import ./live_cautions { LiveCautions }
 import ./preview { PreviewButton }
-import ./publish_button { LiveBadge, PublishButton }
+import ./publish_button { PublishButton }
 
 table Tab  | label: Str {
   chart    | "Chart"
