@@ -320,9 +320,8 @@ pub proof fn passing_guides_have_no_caution(
   path: [Answer],
   remedies: Remedies,
 ) {
-  require can_publish(root, faults, remedies)
-    or every fault in faults { passes(root, fault, remedies) }
-  require not path.has(:skip) or every fault in faults { not skip_the_cure(root, path, fault) }
+  require every fault in faults { passes(root, fault, remedies) }
+  require every fault in faults { not skip_the_cure(root, path, fault) }
   claim not needs_caution(root, path, faults, remedies)
 
   prove every fault in faults { not misleads(root, path, fault, remedies) } by {
