@@ -1,8 +1,8 @@
-import test_tabs { css }
+import test_tabs { becomes_true, css, open_tab }
 import server/scenarios
-import ./account { signed_in }
+import ./account { sign_in_by_form, signed_in }
 import ./main { play }
-import ./screens { score }
+import ./screens { caution, publish_on, score }
 import ./team { add_symptom, engineer }
 
 test "an admin loads the sample, whose last guide has each kind of finding"
@@ -22,6 +22,40 @@ test "an admin loads the sample, whose last guide has each kind of finding"
       "Pointless question: Is the Wi-Fi icon crossed out?",
       "Can't tell apart: Boiler lockout and Failed relay",
     ]
+  })
+}
+
+test "the example in README.md runs as shown" with scenarios, test_tabs {
+  play(() => {
+    tab = open_tab("/")
+    tab.click("Staff sign-in")
+    sign_in_by_form(tab, "admin", "a-password")
+    tab.click("Guides")
+    tab.click("Load a sample thermostat")
+    tab.click("The temperature looks wrong")
+    expect tab.is_disabled("Publish")
+
+    tab.click(css(".node .words", text: "Is the Wi-Fi icon crossed out?"))
+    tab.click("Edit question")
+    tab.type("Symptom", "Sun or heat on it (1 yes, 1 no)")
+    tab.click("Save")
+    tab.click(css(".node .words", text: "Reconnect to Wi-Fi"))
+    tab.type("Ending", "Shade the thermostat")
+    tab.click("End here")
+    tab.click(css(".node .words", text: "Unfinished"))
+    tab.click("End here")
+    expect score(tab) == ["3 faults", "8 faults", "0 faults", "0 faults"]
+    publish_on(tab)
+
+    for label in ["Help site", "The temperature looks wrong", "Yes", "Yes"] { tab.click(label) }
+    expect tab.texts(css("h2")) == ["Shade the thermostat"] and not tab.is_visible(caution)
+
+    other = open_tab("/faults")
+    other.click("Record a fault")
+    other.type("Name", "Cracked sensor")
+    for symptom in ["Wrong reading", "Sun or heat on it"] { other.click("{symptom}: Always") }
+    other.click("Save fault")
+    expect becomes_true(2s, () => tab.is_visible(caution))
   })
 }
 
