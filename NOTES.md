@@ -36,7 +36,8 @@ None.
 ### Working together
 - No guide ever stops an engineer from adding or changing a fault, or from changing a mark.
 - A symptom or a remedy can't be deleted while a fault, a draft or a live guide uses it, even just in a try.
-- Nobody saves over, undoes, publishes or deletes a change that they haven't seen. Publishing or withdrawing a guide counts as a change to it.
+- Nobody saves over, publishes or deletes a change that they haven't seen. Publishing or withdrawing a guide counts as a change to it.
+- Undo never overwrites another writer's change.
 
 ## Other rules
 The owner decided those that end in "(owner)".
