@@ -36,12 +36,13 @@ To bring in colleagues, an admin invites them at /people, or gives a role to som
 
 ## What's proved, in short
 Stet's prover has checked these for every guide and every table of faults:
-- A guide goes live only if it passes. It then takes a customer to their own remedy or to support, unless they skip that remedy.
+- A guide goes live only if it passes. A guide that passes takes a customer to their own remedy or to support, unless they skip that remedy.
 - However the faults change later, the server sends a caution with a step exactly when that step is wrong for someone who could have given the same answers.
-- Apart from those cautions, today's queries tell customers nothing of the faults, the marks or the drafts.
-- Only engineers and admins change the faults, and only writers and admins change the guides. Today's mutations don't save over a change that wasn't seen.
+- Apart from those cautions, the guides and lists that a customer can ask for tell nothing of the faults, the marks or the drafts.
+- Only engineers and admins change the faults, and only writers and admins change the guides.
+- The server refuses an edit to a fault or a draft if what it would replace isn't as the page says that it was seen.
 
-The proofs are about a customer who has just one recorded fault, and answers truthfully. They take a question's words and the marks on trust.
+The proofs are about a customer who has just one recorded fault, and answers truthfully. They take a question's words and the marks on trust, and a query or a mutation that's added later may need claims of its own.
 
 All that the page shows and sends is only tested, including that it draws a caution. So are Undo, the preview, the chart's advice and the People screen. [The proofs in full](#the-proofs-in-full) gives each proof's limits, and the list of tests follows that.
 
